@@ -1,0 +1,33 @@
+// Where each variable is, in a frame or among the globals.
+
+import ./code { Variable, WordCount }
+
+// A slot is a word's distance from the start of its frame.
+pub data Placed { name: Text, slot: Size, size: WordCount }
+
+// The variables are in the order that they were declared, with no gaps between them.
+pub type Layout {
+  pub readonly variables: List<Placed> = [],
+  pub readonly size: Size = 0,
+  indexes: Map<Text, Size> = Map(),
+}
+
+pub fn Layout.empty() -> Layout { Layout {} }
+
+// Puts a variable after the others. Returns false if its name is taken.
+pub fn Layout.add(edit self, variable: Variable) -> Bool {
+  if @indexes.has(variable.name) { return false }
+  @indexes[variable.name] = @variables.size
+  @variables.push(Placed { name: variable.name, slot: @size, size: variable.size })
+  @size += variable.size
+  true
+}
+
+pub fn Layout.find(self, name: Str) -> read Placed? { @variables[try @indexes.get(name)] }
+
+// Returns the index of the variable that has this slot among its words.
+pub fn Layout.index_at(self, slot: Size) -> Size {
+  require slot < @size
+
+  @variables.partition_point(variable => variable.slot <= slot) - 1
+}

@@ -1,0 +1,205 @@
+// Checks a function, and replaces its names with slots and addresses. Code that passes can't run
+// off its end or take an operand that isn't there, so the machine doesn't test for either.
+
+import ./code { Function, Instruction, Operator, Program, Variable }
+import ./layout { Layout, Placed }
+
+// An instruction as the machine runs it. A jump has an address in its own routine's code.
+pub type Op =
+  | push(Int)
+  | drop
+  | apply(Operator)
+  | load(slot: Size)
+  | store(slot: Size)
+  | address(slot: Size, size: u32)
+  | load_global(address: Size)
+  | store_global(address: Size)
+  | address_global(address: Size, size: u32)
+  | offset
+  | read
+  | write
+  | jump(Size)
+  | jump_unless(Size)
+  | call(routine: Size)
+  | ret
+  | print
+
+// The addresses of a statement's code.
+pub data Span { start: Size, end: Size, line: Int }
+
+// A function that's ready to run. Its parameters are the first variables of its layout.
+pub data Routine {
+  name: Text,
+  parameter_count: Size,
+  layout: Layout,
+  code: List<Op>,
+  statements: List<Span>,
+}
+
+pub data Signature { index: Size, parameter_count: Size }
+
+// The names that every function can use. No swap changes them.
+pub data Symbols { globals: Layout, functions: Map<Text, Signature> }
+
+pub type Flaw =
+  | duplicate_name(Text)
+  | unknown_variable(Text)
+  | unknown_function(Text)
+  | unknown_statement(Size)
+  | wrong_parameter_count(expected: Size)
+  | empty_statement
+  | missing_operand
+  | leftover_operand
+  | runs_off_the_end
+
+// There's no function for a flaw in the program as a whole, and no line for one in no statement.
+pub data InvalidCode { flaw: Flaw, function: Text? = none, line: Int? = none }
+
+InvalidCode is Shown {
+  fn text(self) -> Text {
+    function = @function else return describe(@flaw)
+    line = @line else return "{function}: {describe(@flaw)}"
+    "{function}, line {line}: {describe(@flaw)}"
+  }
+}
+
+fn describe(flaw: Flaw) -> Text {
+  match flaw {
+    :duplicate_name(name) => "{name} is declared twice"
+    :unknown_variable(name) => "there's no variable named {name}"
+    :unknown_function(name) => "there's no function named {name}"
+    :unknown_statement(index) => "there's no statement {index} to jump to"
+    :wrong_parameter_count(count) => "it has to take {count.with_noun("parameter", "parameters")}"
+    :empty_statement => "the statement has no code"
+    :missing_operand => "an instruction needs more operands than there are"
+    :leftover_operand => "the statement leaves an operand on the stack"
+    :runs_off_the_end => "it has to end with ret or jump"
+  }
+}
+
+pub fn Symbols.new(program: Program) -> Symbols {
+  var functions = Map<Text, Signature>()
+  for index, function in program.functions {
+    if functions.has(function.name) { fail InvalidCode { flaw: :duplicate_name(function.name) } }
+    functions[function.name] = Signature { index, parameter_count: function.parameters.size }
+  }
+
+  globals = lay_out(program.globals) catch flaw { fail InvalidCode { flaw } }
+  Symbols { globals, functions }
+}
+
+// Returns the index of a function that has to exist, and to take this many parameters.
+pub fn Symbols.index_of(self, name: Str, parameter_count: Size) -> Size {
+  signature = @functions.get(name) else fail InvalidCode { flaw: :unknown_function(name) }
+  if signature.parameter_count != parameter_count {
+    fail InvalidCode { flaw: :wrong_parameter_count(signature.parameter_count), function: name }
+  }
+
+  signature.index
+}
+
+pub fn Symbols.link(self, function: Function) -> Routine {
+  name = function.name
+  variables = function.parameters.map(parameter => Variable { name: parameter }) + function.locals
+  layout = lay_out(variables) catch flaw { fail InvalidCode { flaw, function: name } }
+
+  var statements = List<Span>(), start = 0
+  for statement in function.statements {
+    statements.push(Span { start, end: start + statement.code.size, line: statement.line })
+    start += statement.code.size
+  }
+
+  var code = List<Op>()
+  for statement in function.statements {
+    {
+      for instruction in statement.code { code.push(@resolve(instruction, layout, statements)) }
+      @check_operands(statement.code)
+    } catch flaw {
+      fail InvalidCode { flaw, function: name, line: statement.line }
+    }
+  }
+
+  if code.last() is not some(:ret | :jump(_)) {
+    fail InvalidCode { flaw: :runs_off_the_end, function: name }
+  }
+
+  Routine { name, parameter_count: function.parameters.size, layout, code, statements }
+}
+
+// Returns the index of the statement that has this address in its code.
+pub fn Routine.statement_at(self, address: Size) -> Size {
+  require address < @code.size
+
+  @statements.partition_point(span => span.end <= address)
+}
+
+pub fn Routine.line_at(self, address: Size) -> Int { @statements[@statement_at(address)].line }
+
+fn lay_out(variables: [Variable]) -> Layout {
+  var layout = Layout.empty()
+  for variable in variables {
+    if not layout.add(variable) { fail Flaw.duplicate_name(variable.name) }
+  }
+
+  layout
+}
+
+fn Symbols.resolve(self, instruction: Instruction, locals: Layout, statements: [Span]) -> Op {
+  match instruction {
+    :push(number) => :push(number)
+    :drop => :drop
+    :apply(operator) => :apply(operator)
+    :load(name) if locals.find(name) is some(local) => :load(local.slot)
+    :store(name) if locals.find(name) is some(local) => :store(local.slot)
+    :address(name) if locals.find(name) is some(local) => :address(local.slot, u32(local.size))
+    :load(name) => :load_global(@global(name).slot)
+    :store(name) => :store_global(@global(name).slot)
+    :address(name) => :address_global(@global(name).slot, u32(@global(name).size))
+    :offset => :offset
+    :read => :read
+    :write => :write
+    :jump(index) => :jump(start_of(index, statements))
+    :jump_unless(index) => :jump_unless(start_of(index, statements))
+    :call(name) => :call(@signature(name).index)
+    :ret => :ret
+    :print => :print
+  }
+}
+
+fn Symbols.check_operands(self, code: [Instruction]) {
+  if code.is_empty() { fail Flaw.empty_statement }
+  var count = 0
+  for instruction in code {
+    (popped, pushed) = @operand_use(instruction)
+    if count < popped { fail Flaw.missing_operand }
+    count += pushed - popped
+    if count > 0 and instruction is :jump(_) | :jump_unless(_) | :ret { fail Flaw.leftover_operand }
+  }
+
+  if count > 0 { fail Flaw.leftover_operand }
+}
+
+// Returns how many operands an instruction pops, and how many it then pushes.
+fn Symbols.operand_use(self, instruction: Instruction) -> (Int, Int) {
+  match instruction {
+    :jump(_) => (0, 0)
+    :push(_) | :load(_) | :address(_) => (0, 1)
+    :drop | :store(_) | :jump_unless(_) | :ret | :print => (1, 0)
+    :read => (1, 1)
+    :write => (2, 0)
+    :apply(_) | :offset => (2, 1)
+    :call(name) => (@signature(name).parameter_count, 1)
+  }
+}
+
+fn Symbols.global(self, name: Str) -> read Placed {
+  @globals.find(name) else fail Flaw.unknown_variable(name)
+}
+
+fn Symbols.signature(self, name: Str) -> Signature {
+  @functions.get(name) else fail Flaw.unknown_function(name)
+}
+
+fn start_of(index: Size, statements: [Span]) -> Size {
+  statements.get(index)?.start else fail Flaw.unknown_statement(index)
+}
