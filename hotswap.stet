@@ -5,6 +5,8 @@ pub module
 
 import ./src/assembler
 import ./src/code
+import ./src/link
+import ./src/machine
 
 // Code, and the descriptions of its statements and variables.
 pub type Program = code.Program
@@ -15,12 +17,20 @@ pub type Statement = code.Statement
 pub type Instruction = code.Instruction
 pub type Operator = code.Operator
 
+// The machine, and why it stops.
+pub type Machine = machine.Machine
+pub type Stop = machine.Stop
+pub type Fault = machine.Fault
+
+// What can be wrong with code.
 pub type SyntaxError = assembler.SyntaxError
+pub type InvalidCode = link.InvalidCode
+pub type Flaw = link.Flaw
 
 // Reads a whole program from text that has one statement on each line.
-pub fn assemble(source: Str) -> Program fails assembler.SyntaxError { assembler.assemble(source) }
+pub fn assemble(source: Str) -> Program fails SyntaxError { assembler.assemble(source) }
 
 // Reads one function, such as the new code for a swap.
-pub fn assemble_function(source: Str) -> Function fails assembler.SyntaxError {
+pub fn assemble_function(source: Str) -> Function fails SyntaxError {
   assembler.assemble_function(source)
 }

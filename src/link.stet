@@ -51,6 +51,7 @@ pub type Flaw =
   | missing_operand
   | leftover_operand
   | runs_off_the_end
+  | exceeds_max_words(Size)
 
 // There's no function for a flaw in the program as a whole, and no line for one in no statement.
 pub data InvalidCode { flaw: Flaw, function: Text? = none, line: Int? = none }
@@ -74,6 +75,7 @@ fn describe(flaw: Flaw) -> Text {
     :missing_operand => "an instruction needs more operands than there are"
     :leftover_operand => "the statement leaves an operand on the stack"
     :runs_off_the_end => "it has to end with ret or jump"
+    :exceeds_max_words(limit) => "the globals and main don't fit in max_words, which is {limit}"
   }
 }
 
@@ -88,14 +90,13 @@ pub fn Symbols.new(program: Program) -> Symbols {
   Symbols { globals, functions }
 }
 
-// Returns the index of a function that has to exist, and to take this many parameters.
-pub fn Symbols.index_of(self, name: Str, parameter_count: Size) -> Size {
-  signature = @functions.get(name) else fail InvalidCode { flaw: :unknown_function(name) }
-  if signature.parameter_count != parameter_count {
-    fail InvalidCode { flaw: :wrong_parameter_count(signature.parameter_count), function: name }
+pub fn Symbols.index_of_main(self) -> Size {
+  main = @signature("main") catch flaw { fail InvalidCode { flaw } }
+  if main.parameter_count > 0 {
+    fail InvalidCode { flaw: :wrong_parameter_count(0), function: "main" }
   }
 
-  signature.index
+  main.index
 }
 
 pub fn Symbols.link(self, function: Function) -> Routine {

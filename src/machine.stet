@@ -1,0 +1,174 @@
+// The simulated machine. It's paused whenever `run` isn't running.
+
+import ./code { Operator, Program, WordCount }
+import ./link { InvalidCode, Routine, Symbols }
+import ./memory { Cell, Frame, Word, unlocked }
+
+pub type Machine {
+  symbols: Symbols,
+  routines: List<Routine>,
+  memory: List<Cell>,
+  frames: List<Frame>,  // The oldest is first.
+  max_words: WordCount,
+  last_key: Int = unlocked,
+  answer: Int = 0,  // What main returned, once there are no frames.
+}
+
+// Why `run` returned. An instruction that faults has no effect, and the next run tries it again.
+pub type Stop = printed(Int) | finished(Int) | out_of_steps | fault(Fault)
+
+pub type Fault =
+  | overflow
+  | division_by_zero
+  | not_a_number
+  | not_a_pointer
+  | dangling_pointer
+  | out_of_bounds
+  | stack_overflow
+
+// Returns a machine that's paused at the start of main. A call faults if it would need more than
+// `max_words` in all, counting one word for each frame as well as the variables and operands.
+pub fn Machine.new(program: Program, max_words: WordCount = 1 << 22) -> Machine fails InvalidCode {
+  symbols = Symbols.new(program)
+  routines = program.functions.map(function => symbols.link(function))
+  main = symbols.index_of_main()
+  size = symbols.globals.size + routines[main].layout.size
+  if size + 1 > max_words { fail InvalidCode { flaw: :exceeds_max_words(max_words) } }
+
+  frames = [Frame { routine: main, next: 0, base: symbols.globals.size }]
+  Machine { symbols, routines, memory: List.filled(size, Cell {}), frames, max_words }
+}
+
+// Runs until the program prints, finishes or faults, or has run this many instructions.
+pub fn Machine.run(edit self, max_steps: Int = Int.max_value()) -> Stop {
+  var steps_left = max_steps
+  while @frames.size > 0 {
+    if steps_left <= 0 { return :out_of_steps }
+    steps_left -= 1
+    printed = @step() catch fault { return :fault(fault) }
+    if printed is some(number) { return :printed(number) }
+  }
+
+  :finished(@answer)
+}
+
+// Runs one instruction, and returns the number that it printed, if any. Each makes all of its
+// tests before it changes anything.
+inline fn Machine.step(edit self) -> Int? {
+  depth = @frames.size - 1
+  frame = @frames[depth]
+  var next = frame.next + 1, printed: Int? = none
+  match @routines[frame.routine].code[frame.next] {
+    :push(number) => @push(:number(number))
+    :drop => _ = @pop()
+    :apply(operator) => @replace_operands(2, :number(apply(operator, @operand(1), @operand(0))))
+    :load(slot) => @push(@memory[frame.base + slot].word)
+    :store(slot) => @store(frame.base + slot)
+    :address(slot, size) => @push_address(frame.base + slot, size)
+    :load_global(address) => @push(@memory[address].word)
+    :store_global(address) => @store(address)
+    :address_global(address, size) => @push_address(address, size)
+    :offset => @replace_operands(2, @offset(@operand(1), as_number(@operand(0))))
+    :read => @replace_operands(1, @memory[@follow(@operand(0))].word)
+    :write => {
+      @store(@follow(@operand(1)))
+      _ = @pop()
+    }
+    :jump(address) => next = address
+    :jump_unless(address) => if @pop() is :number(0) { next = address }
+    :call(routine) => @call(routine)
+    :ret => {
+      @return_from(frame)
+      return none
+    }
+    :print => {
+      printed = as_number(@operand(0))
+      _ = @pop()
+    }
+  }
+
+  @frames[depth].next = next
+  printed
+}
+
+// The arguments stay where they are, and become the new frame's first variables.
+fn Machine.call(edit self, routine: Size) {
+  base = @memory.size - @routines[routine].parameter_count
+  end = base + @routines[routine].layout.size
+  if end + @frames.size + 1 > @max_words { fail Fault.stack_overflow }
+  @memory.grow_to(end, Cell {})
+  @frames.push(Frame { routine, next: 0, base })
+}
+
+fn Machine.return_from(edit self, frame: Frame) {
+  word = @operand(0)
+  if @frames.size == 1 { @answer = as_number(word) }
+  @frames.pop()
+  @memory.truncate(frame.base)
+  if @frames.size > 0 { @push(word) }
+}
+
+// Returns the operand that has this many others above it.
+fn Machine.operand(self, above: Size) -> Word { @memory[@memory.size - 1 - above].word }
+
+fn Machine.push(edit self, word: Word) { @memory.push(Cell { word }) }
+
+fn Machine.pop(edit self) -> Word { @memory.pop()?.word else panic("linking counts operands") }
+
+fn Machine.replace_operands(edit self, count: Size, word: Word) {
+  @memory.truncate(@memory.size - count + 1)
+  @memory[@memory.size - 1].word = word
+}
+
+fn Machine.store(edit self, address: Size) {
+  word = @pop()
+  @memory[address].word = word
+}
+
+fn Machine.push_address(edit self, address: Size, size: u32) {
+  if @memory[address].lock == unlocked {
+    @last_key += 1
+    for edit cell in @memory[address..address + size] { cell.lock = @last_key }
+  }
+
+  @push(:pointer(u32(address), @memory[address].lock))
+}
+
+fn Machine.follow(self, word: Word) -> Size {
+  if word is :number(_) { fail Fault.not_a_pointer }
+  word.target(@memory) else fail Fault.dangling_pointer
+}
+
+// A pointer can't leave its variable, even by one word. If it could, a swap that moved the
+// variables apart would have to guess which of them it belonged to.
+fn Machine.offset(self, pointer: Word, count: Int) -> Word {
+  address = @follow(pointer)
+  moved = u32.of(i128(address) + count) else fail Fault.out_of_bounds
+  word = Word.pointer(moved, @memory[address].lock)
+  if word.target(@memory) is none { fail Fault.out_of_bounds }
+  word
+}
+
+fn as_number(word: Word) -> Int {
+  :number(number) = word else fail Fault.not_a_number
+  number
+}
+
+// Only `equal` accepts pointers. Nothing else could hide the fact that a swap has moved one.
+inline fn apply(operator: Operator, left: Word, right: Word) -> Int {
+  if operator == :equal { return Int(left == right) }
+  a = as_number(left)
+  b = as_number(right)
+  if b == 0 and operator is :divide | :remainder { fail Fault.division_by_zero }
+  exact: Int? = match operator {
+    :add => a.checked_add(b)
+    :subtract => a.checked_sub(b)
+    :multiply => a.checked_mul(b)
+    :divide => a.checked_div(b)
+    :remainder => if b == -1 { 0 } else { a % b }
+    :equal => Int(a == b)
+    :less => Int(a < b)
+  }
+
+  exact else fail Fault.overflow
+}

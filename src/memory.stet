@@ -1,0 +1,24 @@
+// The machine's memory. The globals come first, and the stack grows upward from them. Each frame
+// is its function's variables, followed by the operands of its unfinished statement.
+//
+// A variable gets a lock when its address is first taken, and each pointer to it carries the same
+// number as a key. No number is used twice, so a pointer that has outlived its variable never opens
+// whatever has that address next.
+
+// The cases say which words are pointers, so a swap never mistakes a number for one.
+pub type Word = number(Int) | pointer(address: u32, key: Int)
+
+pub const unlocked = 0
+
+// All the cells of a variable have the same lock.
+pub data Cell { word: Word = :number(0), lock: Int = unlocked }
+
+// An active call. `next` is where it goes on in its routine's code, so for every frame but the
+// newest, that's the return address of the call that it's waiting for.
+pub data Frame { routine: Size, next: Size, base: Size }
+
+// Returns the address that a word points at, or none if it's a number or its target is gone.
+pub fn Word.target(self, memory: [Cell]) -> Size? {
+  :pointer(address, key) = self else return none
+  if (try memory.get(address)).lock == key { address } else { none }
+}
