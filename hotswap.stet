@@ -22,6 +22,11 @@ pub type Machine = machine.Machine
 pub type Stop = machine.Stop
 pub type Fault = machine.Fault
 
+// What a paused machine shows of itself.
+pub type FrameView = machine.FrameView
+pub type Value = machine.Value
+pub type Location = machine.Location
+
 // What can be wrong with code.
 pub type SyntaxError = assembler.SyntaxError
 pub type InvalidCode = link.InvalidCode

@@ -1,6 +1,9 @@
 // The simulated machine. It's paused whenever `run` isn't running.
 
+part inspect
+
 import ./code { Operator, Program, WordCount }
+import ./layout { Layout }
 import ./link { InvalidCode, Routine, Symbols }
 import ./memory { Cell, Frame, Word, unlocked }
 
