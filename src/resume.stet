@@ -1,0 +1,112 @@
+// Decides where a frame goes on in the new version of its function.
+
+import ./align { certain_pairs }
+import ./link { Op, Routine }
+
+// An address in the new code. A frame that restarts its statement gives up its operands.
+pub data Place { next: Size, restarts: Bool = false }
+
+pub type NoPlace =
+  // The frame's statement was deleted or moved, or it's unclear which new one stands for it.
+  | no_matching_statement
+  // The frame is partway through a statement, and the edit changes what it has already done there.
+  | past_the_change
+
+// Two versions of a function, with each old statement's partner among the new ones.
+pub type Alignment { before: Version, after: Version, partners: List<Size?> }
+
+// `shapes` is the routine's code without the details that an edit elsewhere would change: a local
+// is known by its name and not its slot, and a jump has no target.
+type Version { routine: read Routine, shapes: List<Op>, jump_targets: Set<Size> }
+
+pub fn Alignment.new(old_routine: Routine, new_routine: Routine) -> Alignment {
+  var names = Map<Text, Size>(), statements = Map<List<Op>, Int>()
+  before = Version(old_routine, edit names)
+  after = Version(new_routine, edit names)
+  partners =
+    certain_pairs(before.statement_ids(edit statements), after.statement_ids(edit statements))
+  Alignment { before, after, partners }
+}
+
+// Returns the place that matches this address in the old code.
+pub fn Alignment.place(self, address: Size) -> Place fails NoPlace {
+  statement = @before.routine.statement_at(address)
+  done = @before.shapes[@before.routine.statements[statement].start..address]
+  partner = @partners[statement] else { @rewrite_of(statement) }
+  span = @after.routine.statements[partner]
+  if @after.shapes[span.start..span.end].starts_with(done) {
+    return Place { next: span.start + done.size }
+  }
+
+  if not done.all(only_computes) { fail NoPlace.past_the_change }
+  Place { next: span.start, restarts: true }
+}
+
+// A statement with no partner is in a run of old ones that a run of new ones replaces. Only the
+// starts of the two runs are known to match.
+fn Alignment.rewrite_of(self, statement: Size) -> Size {
+  start = if statement == 0 {
+    0
+  } else {
+    (@partners[statement - 1] else fail NoPlace.no_matching_statement) + 1
+  }
+
+  end = @next_partner(statement) else @after.routine.statements.size
+  if start == end { fail NoPlace.no_matching_statement }
+
+  // A frame that may have come by a jump needs jumps to enter the new run at its start alone.
+  // Otherwise it could be sent from inside a loop to a new statement that sets the loop up.
+  if @before.is_jumped_to(statement) {
+    for index in start..end {
+      if @after.is_jumped_to(index) != (index == start) { fail NoPlace.no_matching_statement }
+    }
+  }
+
+  start
+}
+
+fn Alignment.next_partner(self, statement: Size) -> Size? {
+  for partner in @partners[statement..] {
+    if partner is not none { return partner }
+  }
+
+  none
+}
+
+// Whether dropping an instruction's operands undoes all that the program could see of it.
+fn only_computes(op: Op) -> Bool {
+  match op {
+    :push(_) | :drop | :apply(_) | :offset | :read | :jump_unless(_) => true
+    :load(_) | :load_global(_) | :address(_, _) | :address_global(_, _) => true
+    :store(_) | :store_global(_) | :write | :call(_) | :print | :jump(_) | :ret => false
+  }
+}
+
+// `names` gives each local's name a number, and is shared by the two versions.
+fn Version.new(routine: Routine, edit names: Map<Text, Size>) -> Version {
+  layout = routine.layout
+  ids = layout.variables.map(variable => names.get_or_insert(variable.name, names.size))
+  var shapes = List<Op>(), jump_targets = Set<Size>()
+  for op in routine.code {
+    if op is :jump(target) | :jump_unless(target) { jump_targets.add(target) }
+    shapes.push(match op {
+      :load(slot) => :load(ids[layout.index_at(slot)])
+      :store(slot) => :store(ids[layout.index_at(slot)])
+      :address(slot, _) => :address(ids[layout.index_at(slot)], 0)
+      :jump(_) => :jump(0)
+      :jump_unless(_) => :jump_unless(0)
+      else => op
+    })
+  }
+
+  Version { routine, shapes, jump_targets }
+}
+
+// Numbers the statements, so that those of the same shape get the same number.
+fn Version.statement_ids(self, edit ids: Map<List<Op>, Int>) -> List<Int> {
+  @routine.statements.map(span => ids.get_or_insert(@shapes[span.start..span.end], ids.size))
+}
+
+fn Version.is_jumped_to(self, statement: Size) -> Bool {
+  @jump_targets.has(@routine.statements[statement].start)
+}

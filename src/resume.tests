@@ -1,0 +1,62 @@
+import ./assembler { assemble }
+import ./link { Symbols }
+
+// In these bodies a / separates two statements, and a capital letter is a statement of its own.
+fn routine_of(body: Str) -> Routine {
+  var lines = body.replace("/", "\n")
+  for index, letter in ["A", "B", "C", "D"] { lines = lines.replace(letter, "push {index}; print") }
+  program = assemble("global g\nfn f()\n{lines}\npush 0; ret")
+  Symbols.new(program).link(program.functions[0])
+}
+
+// Says where a frame goes on if it has run `done` instructions of a statement, as "statement+done".
+fn moved(old_body: Str, statement: Size, done: Size, new_body: Str) -> Text {
+  before = routine_of(old_body)
+  after = routine_of(new_body)
+  address = before.statements[statement].start + done
+  place = Alignment(before, after).place(address) catch NoPlace(reason) { return reason.name }
+  index = after.statement_at(place.next)
+  "{index}+{place.next - after.statements[index].start}{if place.restarts { " again" } else { "" }}"
+}
+
+test "an unchanged statement is found, wherever its variables and jump targets have gone" {
+  expect moved("A/B", 1, 1, "C/A/D/B") == "3+1"
+  expect moved("A/B", 1, 0, "B") == "0+0"
+  expect moved("var x, y/A/load y; call f; add; drop", 1, 2, "var y[2]/load y; call f; add; drop")
+    == "0+2"
+
+  expect moved("l: A/call f; jump_unless l", 1, 1, "B/C/call f; jump_unless l/l: D") == "2+1"
+}
+
+test "a rewritten statement is entered where the frame was, if that part of it is the same" {
+  expect moved("A/B/C", 1, 0, "A/D/D/C") == "1+0"
+  expect moved("A/B", 0, 0, "C/D") == "0+0"
+  expect moved("A/call f; print", 1, 1, "A/call f; push 2; add; print") == "1+1"
+  expect moved("call f; print; A/B", 0, 2, "call f; print/B") == "1+0"
+}
+
+test "a rewritten statement starts again if the frame has only computed in it" {
+  expect moved("A/push 1; load g; divide; print", 1, 2, "A/push 1; push 2; divide; print")
+    == "1+0 again"
+
+  // These are spelled alike, but the new g is a local.
+  expect moved("load g; print", 0, 1, "var g/load g; print") == "0+0 again"
+}
+
+test "an effect is never repeated or passed off as another" {
+  effect = each("call f; drop", "push 1; store g", "push 9; print", "address g; push 1; write")
+  expect moved("{effect}; A", 0, effect.count(";") + 1, "B; {effect}; A") == "past_the_change"
+}
+
+test "there's no place in a statement that's deleted, moved or in doubt" {
+  expect moved("A/B/C", 1, 0, "A/C") == "no_matching_statement"
+  expect moved("A/B/C", 0, 1, "B/C/A") == "no_matching_statement"
+  expect moved("A/B/B/C", 2, 0, "A/B/C") == "no_matching_statement"
+  expect moved("A/B/C", 2, 0, "A/D/D") == "no_matching_statement"
+}
+
+test "a frame at the top of a loop isn't sent to new code above the loop" {
+  expect moved("l: A/B/jump l", 0, 0, "l: C/D/B/jump l") == "0+0"
+  expect moved("l: A/B/jump l", 0, 0, "C/l: D/B/jump l") == "no_matching_statement"
+  expect moved("l: A/B/jump l", 0, 0, "C/l: B/jump l") == "no_matching_statement"
+}
