@@ -1,0 +1,125 @@
+// Gives some frames a new layout, in place. The words above each one slide up or down to fit, and
+// the pointers to everything that moves are adjusted.
+
+import ./layout { Layout }
+import ./memory { Cell }
+
+// A variable that both layouts have. It may have grown, and then `new_size` is the larger.
+type Kept { from: Size, to: Size, size: Size, new_size: Size }
+
+pub type Relocation {
+  bases: List<Size>,  // Where the frames start before they're moved, in order.
+  old_size: Size,
+  new_size: Size,
+  kept: List<Kept>,  // In the order of the old layout.
+}
+
+// Returns the variables that are too small in the new layout to retain their values.
+pub fn shrunk_variables(before: Layout, after: Layout) -> List<Text> {
+  before.variables.filter_map(variable => {
+    if (try after.find(variable.name)).size < variable.size { variable.name } else { none }
+  })
+}
+
+// A variable is kept if both layouts have its name. None of those may have shrunk.
+pub fn Relocation.new(before: Layout, after: Layout, take bases: List<Size>) -> Relocation {
+  var kept = List<Kept>()
+  for variable in before.variables {
+    successor = after.find(variable.name) else continue
+    kept.push(Kept {
+      from: variable.slot,
+      to: successor.slot,
+      size: variable.size,
+      new_size: successor.size,
+    })
+  }
+
+  Relocation { bases, old_size: before.size, new_size: after.size, kept }
+}
+
+pub fn Relocation.removes_a_variable(self) -> Bool { @kept.sum(kept => kept.size) < @old_size }
+
+// Returns where the word at this address goes, or none if its variable is removed.
+pub fn Relocation.new_address(self, address: Size) -> Size? {
+  frames_below = @bases.partition_point(base => base <= address)
+  if frames_below == 0 { return address }
+  index = frames_below - 1
+  slot = address - @bases[index]
+  if slot >= @old_size { return @new_base(index) + @new_size + (slot - @old_size) }
+  kept = try @kept.get(@kept.partition_point(kept => kept.from <= slot) - 1)
+  if slot < kept.from + kept.size { @new_base(index) + kept.to + (slot - kept.from) } else { none }
+}
+
+// Moves the frames, and adjusts the pointers. One whose variable is removed is left to dangle.
+pub fn Relocation.apply(self, edit memory: List<Cell>) {
+  if @changes_nothing() { return }
+  @adjust_pointers(edit memory)
+  @move_frames(edit memory)
+}
+
+// Most fixes leave the variables alone, and then there's no need to look at memory at all.
+fn Relocation.changes_nothing(self) -> Bool {
+  @bases.is_empty()
+    or (@old_size == @new_size
+      and not @removes_a_variable()
+      and @kept.all(kept => kept.from == kept.to))
+}
+
+fn Relocation.new_base(self, index: Size) -> Size {
+  @bases[index] + index * (@new_size - @old_size)
+}
+
+// This has to come before the move, while each pointer still opens its target's lock.
+fn Relocation.adjust_pointers(self, edit memory: [Cell]) {
+  for holder in 0..memory.size {
+    target = memory[holder].word.target(memory) else continue
+    moved = @new_address(target) else continue
+    if moved != target {
+      memory[holder].word = :pointer(u32(moved), memory[target].lock)
+    }
+  }
+}
+
+// The order of the moves keeps each from overwriting a word that hasn't moved yet.
+fn Relocation.move_frames(self, edit memory: List<Cell>) {
+  old_end = memory.size
+  new_end = old_end + @bases.size * (@new_size - @old_size)
+  var saved = List.filled(@old_size, Cell {})
+  if new_end > old_end {
+    memory.grow_to(new_end, Cell {})
+    for index in reverse 0..@bases.size { @move_frame(index, old_end, edit memory, edit saved) }
+  } else {
+    for index in 0..@bases.size { @move_frame(index, old_end, edit memory, edit saved) }
+    memory.truncate(new_end)
+  }
+}
+
+// Moves one frame's variables, and all that's between them and the next frame that has to change.
+fn Relocation.move_frame(
+  self,
+  index: Size,
+  old_end: Size,
+  edit memory: [Cell],
+  edit saved: [Cell],
+) {
+  base = @bases[index]
+  new_base = @new_base(index)
+  rest = base + @old_size
+  new_rest = new_base + @new_size
+  saved.copy_from(memory[base..rest])
+  if new_rest != rest {
+    memory.copy_items(rest, new_rest, (@bases.get(index + 1) else old_end) - rest)
+  }
+
+  @rebuild(saved, edit memory[new_base..new_rest])
+}
+
+fn Relocation.rebuild(self, old_frame: [Cell], edit frame: [Cell]) {
+  frame.fill(Cell {})
+  for kept in @kept {
+    for i in 0..kept.size { frame[kept.to + i] = old_frame[kept.from + i] }
+
+    // A pointer into an array can reach the words that the array gains.
+    for i in kept.size..kept.new_size { frame[kept.to + i].lock = old_frame[kept.from].lock }
+  }
+}
