@@ -7,6 +7,7 @@ import ./src/assembler
 import ./src/code
 import ./src/link
 import ./src/machine
+import ./src/refusal
 
 // Code, and the descriptions of its statements and variables.
 pub type Program = code.Program
@@ -26,6 +27,12 @@ pub type Fault = machine.Fault
 pub type FrameView = machine.FrameView
 pub type Value = machine.Value
 pub type Location = machine.Location
+
+// Why a swap is refused.
+pub type Refusal = refusal.Refusal
+pub type BlockedFrame = refusal.BlockedFrame
+pub type Reason = refusal.Reason
+pub type Holder = refusal.Holder
 
 // What can be wrong with code.
 pub type SyntaxError = assembler.SyntaxError

@@ -12,6 +12,8 @@ pub type Layout {
   indexes: Map<Text, Size> = Map(),
 }
 
+Layout is Equal
+
 pub fn Layout.empty() -> Layout { Layout {} }
 
 // Puts a variable after the others. Returns false if its name is taken.

@@ -99,6 +99,17 @@ pub fn Symbols.index_of_main(self) -> Size {
   main.index
 }
 
+// Returns the index of the function that this one can stand in for.
+pub fn Symbols.index_of_replaced(self, function: Function) -> Size {
+  replaced = @signature(function.name) catch flaw { fail InvalidCode { flaw } }
+  if function.parameters.size != replaced.parameter_count {
+    flaw = Flaw.wrong_parameter_count(replaced.parameter_count)
+    fail InvalidCode { flaw, function: function.name }
+  }
+
+  replaced.index
+}
+
 pub fn Symbols.link(self, function: Function) -> Routine {
   name = function.name
   variables = function.parameters.map(parameter => Variable { name: parameter }) + function.locals

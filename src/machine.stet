@@ -1,11 +1,14 @@
 // The simulated machine. It's paused whenever `run` isn't running.
 
-part inspect
+part inspect, swap
 
-import ./code { Operator, Program, WordCount }
+import ./code { Function, Operator, Program, WordCount }
 import ./layout { Layout }
 import ./link { InvalidCode, Routine, Symbols }
 import ./memory { Cell, Frame, Word, unlocked }
+import ./refusal { BlockedFrame, Holder, Reason, Refusal }
+import ./relocate { Relocation, shrunk_variables }
+import ./resume { Alignment, Place }
 
 pub type Machine {
   symbols: Symbols,
@@ -16,6 +19,8 @@ pub type Machine {
   last_key: Int = unlocked,
   answer: Int = 0,  // What main returned, once there are no frames.
 }
+
+Machine is Equal
 
 // Why `run` returned. An instruction that faults has no effect, and the next run tries it again.
 pub type Stop = printed(Int) | finished(Int) | out_of_steps | fault(Fault)

@@ -21,7 +21,7 @@ pub fn shrunk_variables(before: Layout, after: Layout) -> List<Text> {
   })
 }
 
-// A variable is kept if both layouts have its name. None of those may have shrunk.
+// A variable is kept if both layouts have its name. If one has shrunk, this mustn't be applied.
 pub fn Relocation.new(before: Layout, after: Layout, take bases: List<Size>) -> Relocation {
   var kept = List<Kept>()
   for variable in before.variables {

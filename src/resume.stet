@@ -2,15 +2,10 @@
 
 import ./align { certain_pairs }
 import ./link { Op, Routine }
+import ./refusal { Reason }
 
 // An address in the new code. A frame that restarts its statement gives up its operands.
 pub data Place { next: Size, restarts: Bool = false }
-
-pub type NoPlace =
-  // The frame's statement was deleted or moved, or it's unclear which new one stands for it.
-  | no_matching_statement
-  // The frame is partway through a statement, and the edit changes what it has already done there.
-  | past_the_change
 
 // Two versions of a function, with each old statement's partner among the new ones.
 pub type Alignment { before: Version, after: Version, partners: List<Size?> }
@@ -29,7 +24,7 @@ pub fn Alignment.new(old_routine: Routine, new_routine: Routine) -> Alignment {
 }
 
 // Returns the place that matches this address in the old code.
-pub fn Alignment.place(self, address: Size) -> Place fails NoPlace {
+pub fn Alignment.place(self, address: Size) -> Place fails Reason {
   statement = @before.routine.statement_at(address)
   done = @before.shapes[@before.routine.statements[statement].start..address]
   partner = @partners[statement] else { @rewrite_of(statement) }
@@ -38,7 +33,7 @@ pub fn Alignment.place(self, address: Size) -> Place fails NoPlace {
     return Place { next: span.start + done.size }
   }
 
-  if not done.all(only_computes) { fail NoPlace.past_the_change }
+  if not done.all(only_computes) { fail Reason.past_the_change }
   Place { next: span.start, restarts: true }
 }
 
@@ -48,17 +43,17 @@ fn Alignment.rewrite_of(self, statement: Size) -> Size {
   start = if statement == 0 {
     0
   } else {
-    (@partners[statement - 1] else fail NoPlace.no_matching_statement) + 1
+    (@partners[statement - 1] else fail Reason.no_matching_statement) + 1
   }
 
   end = @next_partner(statement) else @after.routine.statements.size
-  if start == end { fail NoPlace.no_matching_statement }
+  if start == end { fail Reason.no_matching_statement }
 
   // A frame that may have come by a jump needs jumps to enter the new run at its start alone.
   // Otherwise it could be sent from inside a loop to a new statement that sets the loop up.
   if @before.is_jumped_to(statement) {
     for index in start..end {
-      if @after.is_jumped_to(index) != (index == start) { fail NoPlace.no_matching_statement }
+      if @after.is_jumped_to(index) != (index == start) { fail Reason.no_matching_statement }
     }
   }
 

@@ -14,7 +14,12 @@ fn moved(old_body: Str, statement: Size, done: Size, new_body: Str) -> Text {
   before = routine_of(old_body)
   after = routine_of(new_body)
   address = before.statements[statement].start + done
-  place = Alignment(before, after).place(address) catch NoPlace(reason) { return reason.name }
+  place = Alignment(before, after).place(address) catch reason {
+    if reason == :past_the_change { return "past_the_change" }
+    expect reason == :no_matching_statement
+    return "no_matching_statement"
+  }
+
   index = after.statement_at(place.next)
   "{index}+{place.next - after.statements[index].start}{if place.restarts { " again" } else { "" }}"
 }

@@ -1,4 +1,4 @@
-import hotswap { Machine, Stop, assemble }
+import hotswap { Machine, Refusal, Stop, assemble, assemble_function }
 
 pub fn start(source: Str) -> Machine { Machine(assemble(source)) }
 
@@ -10,4 +10,15 @@ pub fn run_on(edit machine: Machine) -> List<Stop> {
     stops.push(stop)
     if stop is not :printed(_) { return stops }
   }
+}
+
+// Returns the explanation for a swap that has to be refused, and checks that it changed nothing.
+pub fn refusal_of(edit machine: Machine, source: Str) -> Text {
+  before = machine
+  machine.swap(assemble_function(source)) catch Refusal(refusal) {
+    expect machine == before
+    return "{refusal}"
+  }
+
+  "accepted"
 }

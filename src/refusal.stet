@@ -1,0 +1,58 @@
+// Why a swap was refused.
+
+import ./machine { Location }
+
+// Every frame that's in the way, oldest first. They're all frames of the function being swapped.
+pub data Refusal { function: Text, frames: List<BlockedFrame> }
+
+// The depth is the one that `Machine.frame` takes, and the line is in the old code.
+pub data BlockedFrame { depth: Size, line: Int, reasons: List<Reason> }
+
+pub type Reason =
+  // The frame's statement was deleted or moved, or it's unclear which new one stands for it.
+  | no_matching_statement
+  // The frame is partway through a statement, and the edit changes what it has already done there.
+  | past_the_change
+  // The edit keeps this variable, but makes it too small to retain its value.
+  | variable_shrinks(Text)
+  // The edit removes this variable of the frame's, and a live pointer points at it.
+  | loses_target(variable: Text, holder: Holder)
+  // Once the older frames have grown, there's no room for this one to.
+  | exceeds_max_words
+
+// Where a pointer is kept.
+pub type Holder = variable(Location) | operand(frame: Size)
+
+Refusal is Shown {
+  fn text(self) -> Text {
+    var text = "can't swap {@function}:"
+    for frame in @frames {
+      for reason in frame.reasons {
+        text.add("\n  frame {frame.depth}, line {frame.line}: {reason}")
+      }
+    }
+
+    text
+  }
+}
+
+Reason is Shown {
+  fn text(self) -> Text {
+    match self {
+      :no_matching_statement => "no new statement matches the one that it's in"
+      :past_the_change => "it has already run a part of this statement that the edit changes"
+      :variable_shrinks(name) => "{name} would be too small to keep its value"
+      :loses_target(name, holder) => "{name} is removed, but {holder} still points at it"
+      :exceeds_max_words => "the larger frame doesn't fit in the machine's max_words"
+    }
+  }
+}
+
+Holder is Shown {
+  fn text(self) -> Text {
+    match self {
+      :variable(location) => "{location}"
+      :operand(depth) => "an operand in frame {depth}"
+    }
+  }
+}

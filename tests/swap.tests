@@ -1,0 +1,117 @@
+import hotswap { InvalidCode, Machine, Value, WordCount, assemble, assemble_function }
+import ./helpers { refusal_of, run_on, start }
+
+// It adds where it should multiply.
+const factorial = """
+  fn factorial(n)
+    var notes[2]
+    load n; jump_unless base
+    load n; load n; push 1; subtract; call factorial; add; ret
+    base: push 0; print
+    push 1; ret
+  """
+
+// Pauses in the fourth frame of factorial, where n is 0.
+fn deep_in_factorial(max_words: WordCount = 1000) -> Machine {
+  var machine = Machine(assemble("{factorial}\nfn main()\npush 3; call factorial; ret"), max_words)
+  expect machine.run() == :printed(0)
+  machine
+}
+
+test "a fix reaches every frame of a recursion" {
+  var machine = deep_in_factorial()
+  fixed = factorial
+    .replace("add", "multiply")
+    .replace("var notes[2]", "var extra, notes[3]\npush 5; print")
+  machine.swap(assemble_function(fixed))
+
+  expect machine.frame(1)?.line == 5 and machine.frame(4)?.line == 7
+  expect machine.frame(2)?.operands == [Value.number(2)]
+  expect machine.frame(2)?.variables == Map.of_pairs([
+    ("n", [:number(2)]),
+    ("extra", [:number(0)]),
+    ("notes", [:number(0), :number(0), :number(0)]),
+  ])
+
+  expect run_on(edit machine) == [:finished(6)]
+}
+
+test "a statement that faulted can be fixed, and then starts again" {
+  var machine =
+    start("fn main()\nvar total, count\npush 12; store total\nload total; load count; divide; ret")
+  expect machine.run() == :fault(:division_by_zero)
+  machine.swap(
+    assemble_function(
+      "fn main()\nvar total\npush 12; store total\npush 100; load total; divide; ret"
+    )
+  )
+  expect machine.run() == :finished(8)
+}
+
+test "a function with no active frames can change in any way, even after the program ends" {
+  var machine =
+    start("fn f(a)\nvar b[9]\nload a; ret\nfn main()\npush 1; print\npush 2; call f; ret")
+  expect machine.run() == :printed(1)
+  replacement = assemble_function("fn f(c)\nvar b\nload c; load c; add; ret")
+  machine.swap(replacement)
+  expect machine.run() == :finished(4)
+  machine.swap(replacement)
+  expect machine.run() == :finished(4)
+}
+
+test "a refusal lists the frames that have no place, and only those" {
+  var machine = deep_in_factorial()
+  expect refusal_of(edit machine, factorial.replace("push 1; subtract", "push 2; subtract")) == """
+    can't swap factorial:
+      frame 1, line 4: it has already run a part of this statement that the edit changes
+      frame 2, line 4: it has already run a part of this statement that the edit changes
+      frame 3, line 4: it has already run a part of this statement that the edit changes
+    """
+
+  expect refusal_of(edit machine, factorial.replace("push 0; print\n", "push 7; ret\n#")) == """
+    can't swap factorial:
+      frame 4, line 6: no new statement matches the one that it's in
+    """
+
+  expect run_on(edit machine) == [:finished(7)]
+}
+
+test "a kept variable can't shrink, but a renamed one can" {
+  var machine = deep_in_factorial()
+  refusal = refusal_of(edit machine, factorial.replace("notes[2]", "notes"))
+  expect refusal.count("notes would be too small to keep its value") == 4
+  machine.swap(assemble_function(factorial.replace("notes[2]", "note")))
+}
+
+test "frames can grow up to max_words, and no further" {
+  // There are 5 frames, 12 words of variables and 3 operands, and each of 4 frames gains 2 words.
+  larger = factorial.replace("notes[2]", "notes[4]")
+  var machine = deep_in_factorial(28), cramped = deep_in_factorial(27)
+  machine.swap(assemble_function(larger))
+  expect refusal_of(edit cramped, larger) == """
+    can't swap factorial:
+      frame 4, line 6: the larger frame doesn't fit in the machine's max_words
+    """
+
+  expect refusal_of(edit machine, factorial.replace("[2]", "[4294967295]")).count("max_words") == 4
+}
+
+test "new code has to be valid, and to suit the function's callers" {
+  var machine = deep_in_factorial()
+  expect machine.swap(assemble_function("fn other()\npush 0; ret")) fails InvalidCode {
+    flaw: :unknown_function("other"),
+    ..,
+  }
+
+  expect machine.swap(assemble_function(factorial.replace("(n)", "(n, m)"))) fails InvalidCode {
+    flaw: :wrong_parameter_count(1),
+    ..,
+  }
+
+  expect machine.swap(assemble_function(factorial.replace("(n)", "(m)"))) fails InvalidCode {
+    flaw: :unknown_variable("n"),
+    ..,
+  }
+
+  expect machine == deep_in_factorial()
+}
