@@ -1,10 +1,11 @@
 // The simulated machine. It's paused whenever `run` isn't running.
 
-part inspect, swap
+part inspect, swap, live_pointers
 
 import ./code { Function, Operator, Program, WordCount }
 import ./layout { Layout }
 import ./link { InvalidCode, Routine, Symbols }
+import ./liveness { may_read }
 import ./memory { Cell, Frame, Word, unlocked }
 import ./refusal { BlockedFrame, Holder, Reason, Refusal }
 import ./relocate { Relocation, shrunk_variables }

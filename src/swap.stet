@@ -113,25 +113,3 @@ fn Machine.carry_out(edit self, take plan: Plan) {
   plan.relocation.apply(edit @memory)
   @routines[plan.index] = plan.routine
 }
-
-// Objects to each frame that would lose a variable that a pointer points at.
-fn Machine.check_pointers(self, plan: Plan, edit objections: Objections) {
-  if plan.depths.is_empty() or not plan.relocation.removes_a_variable() { return }
-  for holder, cell in @memory {
-    target = cell.word.target(@memory) else continue
-    if plan.relocation.new_address(target) is not none { continue }
-    location = @locate(target)
-    depth = location.frame else panic("no global is ever removed")
-    objections.get_or_insert(depth, []).push(:loses_target(location.variable, @holder(holder)))
-  }
-}
-
-fn Machine.holder(self, address: Size) -> Holder {
-  if @depth_at(address) is some(depth) and @is_operand(depth, address) { return :operand(depth) }
-  :variable(@locate(address))
-}
-
-fn Machine.is_operand(self, depth: Size, address: Size) -> Bool {
-  frame = @frames[depth]
-  address >= frame.base + @routines[frame.routine].layout.size
-}
