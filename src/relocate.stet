@@ -21,11 +21,14 @@ pub fn shrunk_variables(before: Layout, after: Layout) -> List<Text> {
   })
 }
 
-// A variable is kept if both layouts have its name. If one has shrunk, this mustn't be applied.
+// A variable is kept if the new layout has its name, and room for all of it.
 pub fn Relocation.new(before: Layout, after: Layout, take bases: List<Size>) -> Relocation {
+  require every i in 1..bases.size { bases[i - 1] + before.size <= bases[i] }
+
   var kept = List<Kept>()
   for variable in before.variables {
     successor = after.find(variable.name) else continue
+    if successor.size < variable.size { continue }
     kept.push(Kept {
       from: variable.slot,
       to: successor.slot,
@@ -52,6 +55,8 @@ pub fn Relocation.new_address(self, address: Size) -> Size? {
 
 // Moves the frames, and adjusts the pointers. One whose variable is removed is left to dangle.
 pub fn Relocation.apply(self, edit memory: List<Cell>) {
+  require @bases.is_empty() or @bases[@bases.size - 1] + @old_size <= memory.size
+
   if @changes_nothing() { return }
   @adjust_pointers(edit memory)
   @move_frames(edit memory)

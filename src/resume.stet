@@ -25,6 +25,8 @@ pub fn Alignment.new(old_routine: Routine, new_routine: Routine) -> Alignment {
 
 // Returns the place that matches this address in the old code.
 pub fn Alignment.place(self, address: Size) -> Place fails Reason {
+  require address < @before.routine.code.size
+
   statement = @before.routine.statement_at(address)
   done = @before.shapes[@before.routine.statements[statement].start..address]
   partner = @partners[statement] else { @rewrite_of(statement) }

@@ -39,7 +39,8 @@ fn Machine.plan(self, function: Function) -> Plan {
   }
 
   @check_room(routine.layout.size - before.layout.size, depths, edit objections)
-  for name in shrunk_variables(before.layout, routine.layout) {
+  shrunk = shrunk_variables(before.layout, routine.layout)
+  for name in shrunk {
     for depth in depths {
       objections.get_or_insert(depth, []).push(:variable_shrinks(name))
     }
@@ -47,7 +48,9 @@ fn Machine.plan(self, function: Function) -> Plan {
 
   relocation = Relocation(before.layout, routine.layout, depths.map(depth => @frames[depth].base))
   plan = Plan { index, routine, depths, places, relocation }
-  @check_pointers(plan, edit objections)
+
+  // If a variable has shrunk, every frame that a pointer could put in the way is listed already.
+  if shrunk.is_empty() { @check_pointers(plan, edit objections) }
   if not objections.is_empty() { fail @refusal(function.name, objections) }
   plan
 }

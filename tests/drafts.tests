@@ -1,0 +1,71 @@
+// Random programs that are full of recursion, loops and pointers.
+
+import hotswap { Function, Program, Variable, assemble_function }
+import random { Rng }
+
+// A function's source. A label has a line of its own, so statements can go on either side of it.
+pub data Draft { name: Text, parameters: Text, locals: List<Variable>, lines: List<Text> }
+
+pub fn Draft.function(self) -> Function {
+  var source = "fn {@name}({@parameters})\n"
+  for local in @locals { source.add("var {local.name}[{local.size}]\n") }
+  assemble_function("{source}{@lines.join("\n")}\nload n; ret")
+}
+
+pub fn program_of(drafts: [Draft]) -> Program {
+  globals = [Variable { name: "count", size: 2 }, Variable { name: "link" }]
+  Program { globals, functions: drafts.map(draft => draft.function()) }
+}
+
+pub fn random_drafts(edit rng: Rng) -> List<Draft> {
+  main = Draft {
+    name: "main",
+    parameters: "",
+    locals: [Variable { name: "n" }, Variable { name: "p" }],
+    lines: ["address n; store link", "push 4; address count; call f; store n"],
+  }
+
+  [random_draft("f", edit rng), random_draft("g", edit rng), main]
+}
+
+fn random_draft(name: Str, edit rng: Rng) -> Draft {
+  locals = ["x", "y", "q"].map(local => Variable { name: local, size: 1 + rng.below(2) })
+  var lines: List<Text> = ["first:", "second:", recursion(edit rng)]
+  for _ in 0..2 + rng.below(6) { lines.push(random_statement(edit rng)) }
+  rng.shuffle(edit lines)
+  lines.insert(0, "address x; store q")
+  lines.push("last:")
+  Draft { name, parameters: "n, p", locals, lines }
+}
+
+// Most statements keep numbers and pointers in their own variables, so that a run gets somewhere.
+pub fn random_statement(edit rng: Rng) -> Text {
+  number = pick(["x", "y", "count"], edit rng)
+  pointer = pick(["p", "q", "link"], edit rng)
+  other = pick(["p", "q", "link"], edit rng)
+  match rng.below(12) {
+    0 => "load {number}; push 3; {pick(["add", "subtract", "multiply"], edit rng)}; store {number}"
+    1 => "load {number}; print"
+    2 => "address {number}; store {pointer}"
+    3 => "load {pointer}; push {rng.below(3) / 2}; offset; store {other}"
+    4 => "address {pointer}; store {other}"
+    5 => "load {pointer}; read; store {number}"
+    6 => "load {pointer}; push {rng.below(9)}; write"
+    7 => "load {pointer}; load {other}; equal; print"
+    8 => "load {number}; jump_unless {pick(["first", "second"], edit rng)}"
+    9 => "push 9; load {number}; {pick(["less", "divide", "remainder"], edit rng)}; print"
+    else => recursion(edit rng)
+  }
+}
+
+fn recursion(edit rng: Rng) -> Text {
+  pointer = pick(["load p", "load q", "address x", "address y", "address q"], edit rng)
+  call = "load n; push 1; subtract; {pointer}; call {pick(["f", "f", "g"], edit rng)}"
+  "load n; jump_unless last; " + match rng.below(3) {
+    0 => "{call}; store y"
+    1 => "load n; {call}; add; print"
+    else => "address x; {call}; write"
+  }
+}
+
+pub fn pick(choices: [Str], edit rng: Rng) -> Text { choices[rng.below(choices.size)] }
