@@ -69,3 +69,31 @@ fn recursion(edit rng: Rng) -> Text {
 }
 
 pub fn pick(choices: [Str], edit rng: Rng) -> Text { choices[rng.below(choices.size)] }
+
+// Makes one change to the statements or the variables. The result may use an undeclared name.
+pub fn Draft.change(edit self, edit rng: Rng) {
+  at = rng.below(@lines.size)
+  is_label = @lines[at].ends_with(":")
+  local = rng.below(@locals.size)
+  name = copy @locals[local].name
+  match rng.below(10) {
+    0 => @lines.insert(at, random_statement(edit rng))
+    1 if not is_label => @lines[at] = random_statement(edit rng)
+    2 if not is_label => _ = @lines.remove(at)
+    3 if not is_label => @lines.insert(rng.below(@lines.size), copy @lines[at])
+    4 => @lines.swap(at, rng.below(@lines.size))
+    5 => @locals[local].size = 1 + rng.below(4)
+    6 => @locals.push(Variable { name: pick(["link", "count", "x", "y"], edit rng) })
+    7 if @locals.size > 1 => {
+      _ = @locals.remove(local)
+      @lines.retain(line => not line.contains(" {name}"))
+    }
+    8 => {
+      @locals[local].name = "{name}2"
+      for edit line in @lines {
+        line = "{line};".replace(" {name};", " {name}2;").trim_suffix(";")
+      }
+    }
+    else => rng.shuffle(edit @locals)
+  }
+}

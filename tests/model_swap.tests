@@ -1,0 +1,181 @@
+// What a swap should do to the plain machine, worked out from README.md's rules by brute force.
+
+import hotswap { BlockedFrame, Function, Holder, Reason }
+import ./model { Call, Item, Model, variables_of }
+
+// Returns the frames that are in the way. If there are none, it makes the swap.
+pub fn swap(edit model: Model, function: Function) -> List<BlockedFrame> {
+  old_function = model.function(function.name)
+  var after = copy model, reasons = List.filled(model.calls.size, List<Reason>())
+  var placeless = Set<Int>()
+  after.functions[function.name] = function
+  for depth, call in model.calls {
+    if call.function != function.name { continue }
+    after.calls[depth] = resumed(call, old_function, function) catch reason {
+      reasons[depth].push(reason)
+      placeless.add(depth)
+      call
+    }
+
+    reasons[depth].append(rebuild(edit after, depth, function).map(name => :variable_shrinks(name)))
+  }
+
+  if not reasons.any(list => list.any(reason => reason is :variable_shrinks(_))) {
+    for (holder, item) in live_items(after, placeless) {
+      if item is :pointer(id, _) and not after.storage.has(id) and model.locate(id, 0) is some(at) {
+        reasons[at.frame else panic("it's a local")].push(:loses_target(at.variable, holder))
+      }
+    }
+  }
+
+  var blocked = List<BlockedFrame>()
+  for depth, list in reasons {
+    if list.is_empty() { continue }
+    blocked.push(BlockedFrame { depth, line: model.frame(depth).line, reasons: list })
+  }
+
+  if blocked.is_empty() { model = after }
+  blocked
+}
+
+// Gives a call the new function's variables, and returns the names of those that shrink.
+fn rebuild(edit model: Model, depth: Size, function: Function) -> List<Text> {
+  var variables = Map<Text, Int>(), shrunk = List<Text>()
+  for name, id in copy model.calls[depth].variables {
+    if variables_of(function).first_where(variable => variable.name == name) is some(kept) {
+      if kept.size < model.items(id).size { shrunk.push(name) }
+      model.items(id).grow_to(kept.size, :number(0))
+      variables[name] = id
+    } else {
+      _ = model.storage.swap_remove(id)
+    }
+  }
+
+  for variable in variables_of(function) {
+    if not variables.has(variable.name) { variables[variable.name] = model.create(variable.size) }
+  }
+
+  model.calls[depth].variables = variables
+  shrunk
+}
+
+fn resumed(call: Call, before: Function, after: Function) -> Call fails Reason {
+  (olds, news) = (spellings(before), spellings(after))
+  partners = List.filled_by(olds.size, index => partner_of(index, olds, news))
+  statement = partners[call.statement] else {
+    start = if call.statement == 0 {
+      0
+    } else {
+      (partners[call.statement - 1] else fail Reason.no_matching_statement) + 1
+    }
+
+    end = partners[call.statement..].filter_map(partner => partner).first() else news.size
+    entries = jump_targets(after).filter(target => start <= target < end)
+    enters_at_start = entries.size > 0 and entries.all(target => target == start)
+    if start == end or (jump_targets(before).has(call.statement) and not enters_at_start) {
+      fail Reason.no_matching_statement
+    }
+
+    start
+  }
+
+  done = olds[call.statement][..call.done]
+  if news[statement] == done { return Call { ..call, statement: statement + 1, done: 0 } }
+  if news[statement].first_items(done.size) == done { return Call { ..call, statement } }
+  if done.any(word => ["store", "write", "call", "print"].any(effect => word.starts_with(effect))) {
+    fail Reason.past_the_change
+  }
+
+  Call { ..call, statement, done: 0, operands: [] }
+}
+
+// Writes out each statement's instructions, without jump targets, and with locals marked.
+fn spellings(function: Function) -> List<List<Text>> {
+  locals = variables_of(function).map(variable => variable.name)
+  function.statements.map(statement => statement.code.map(instruction => match instruction {
+    :jump(_) => "jump"
+    :jump_unless(_) => "jump_unless"
+    :load(name) | :store(name) | :address(name) if locals.has(name) => "{instruction} local"
+    else => "{instruction}"
+  }))
+}
+
+fn jump_targets(function: Function) -> List<Int> {
+  function.statements.flat_map(statement => statement.code.filter_map(instruction => {
+    if instruction is :jump(target) | :jump_unless(target) { some(Int(target)) } else { none }
+  }))
+}
+
+// Two statements are partners if forbidding their pair shortens the longest common subsequence.
+fn partner_of(index: Int, olds: [List<Text>], news: [List<Text>]) -> Int? {
+  for other in 0..news.size {
+    if olds[index] != news[other] { continue }
+    if longest(olds, news, (index, other)) < longest(olds, news, none) { return other }
+  }
+
+  none
+}
+
+fn longest(olds: [List<Text>], news: [List<Text>], forbidden: (Int, Int)?) -> Int {
+  var lengths = List.filled(olds.size + 1, List.filled(news.size + 1, 0))
+  for i in 0..olds.size {
+    for j in 0..news.size {
+      pairs = Int(olds[i] == news[j] and forbidden != (i, j))
+      lengths[i + 1][j + 1] = max(lengths[i][j] + pairs, max(lengths[i][j + 1], lengths[i + 1][j]))
+    }
+  }
+
+  lengths[olds.size][news.size]
+}
+
+// Returns every word that the program could read, and where it is.
+fn live_items(model: Model, placeless: Set<Int>) -> List<(Holder, Item)> {
+  var found = List<(Holder, Item)>(), ids = model.globals.values()
+  for depth, call in model.calls {
+    if placeless.has(depth) { continue }
+    for item in call.operands { found.push((:operand(depth), item)) }
+    for name, id in call.variables {
+      var seen = Set<Int>()
+      function = model.function(call.function)
+      is_array = model.items(id).size > 1
+      if is_read(function, call.statement, call.done, name, is_array, edit seen) { ids.push(id) }
+    }
+  }
+
+  var next = 0
+  loop {
+    for (_, item) in found {
+      if item is :pointer(id, _) and model.storage.has(id) { ids.push_unique(id) }
+    }
+
+    if next == ids.size { return found }
+    for id in ids[next..] {
+      for index, item in model.items(id) {
+        found.push((:variable(model.locate(id, index) else panic("it exists")), item))
+      }
+    }
+
+    next = ids.size
+  }
+}
+
+fn is_read(
+  function: Function,
+  statement: Int,
+  done: Int,
+  name: Text,
+  is_array: Bool,
+  edit seen: Set<Int>,
+) -> Bool {
+  if done == 0 and not seen.add(statement) { return false }
+  for instruction in function.statements[statement].code[done..] {
+    if instruction == :load(name) or instruction == :address(name) { return true }
+    if instruction == :ret or (instruction == :store(name) and not is_array) { return false }
+    if instruction is :jump(target) | :jump_unless(target) {
+      if is_read(function, target, 0, name, is_array, edit seen) { return true }
+      if instruction is :jump(_) { return false }
+    }
+  }
+
+  is_read(function, statement + 1, 0, name, is_array, edit seen)
+}
