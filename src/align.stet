@@ -13,7 +13,7 @@
 // x on the diagonal where x - y is 2 * i - d.
 type Frontier = List<Int>
 
-// Keeping every frontier would take gigabytes if a long function were all rewritten. So only one in
+// Keeping every frontier would take gigabytes if a long function were all reordered. So only one in
 // this many is kept, and the rest are worked out again on the way back.
 const default_stride = 256
 
@@ -22,6 +22,29 @@ const default_stride = 256
 pub fn certain_pairs(before: [Int], after: [Int], stride: Size = default_stride) -> List<Size?> {
   require stride > 0
 
+  // An item that only one side has is never paired. Leaving those out makes a rewrite cheap.
+  xs = shared_indexes(before, after)
+  ys = shared_indexes(after, before)
+  var pairs = List<Size?>.filled(before.size, none)
+  for i, partner in search(xs.map(x => before[x]), ys.map(y => after[y]), stride) {
+    if partner is some(j) { pairs[xs[i]] = ys[j] }
+  }
+
+  pairs
+}
+
+// Returns the indexes of the items that the other sequence has too.
+fn shared_indexes(items: [Int], others: [Int]) -> List<Size> {
+  known = Set.of(others)
+  var indexes = List<Size>()
+  for index, item in items {
+    if known.has(item) { indexes.push(index) }
+  }
+
+  indexes
+}
+
+fn search(before: [Int], after: [Int], stride: Size) -> List<Size?> {
   var kept = List<Frontier>(), frontier = advance([], before, after)
   while not reaches(frontier, before.size, after.size) {
     if (frontier.size - 1) % stride == 0 { kept.push(frontier) }

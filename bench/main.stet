@@ -1,0 +1,81 @@
+// Times the machine, and swaps on deep stacks and in long functions.
+
+import hotswap { Function, Machine, Refusal, assemble, assemble_function }
+import random
+
+const depth = 1_000_000
+
+// Every frame points into the one below it, and the newest adds up the chain once it's resumed.
+const chain = """
+  fn chain(n, below)
+    var mine, spare
+    load n; store mine
+    load n; jump_unless end
+    load n; push 1; subtract; address mine; call chain; load below; read; add; ret
+    end: push 0; print
+    load below; read; ret
+  """
+
+fn timed_swap(label: Str, edit machine: Machine, function: Function) {
+  start = Clock.monotonic()
+  var ending = "swapped"
+  machine.swap(function) catch Refusal(refusal) { ending = "{refusal.frames.size} in the way" }
+  Console.print("{label}: {ending}, in {Clock.monotonic() - start}")
+}
+
+fn time_loop() {
+  var machine = Machine(assemble("""
+    fn next(n)
+      load n; push 1; add; ret
+    fn main()
+      var i
+      top: load i; call next; store i
+      jump top
+    """))
+
+  start = Clock.monotonic()
+  stop = machine.run(200_000_000)
+  Console.print("200,000,000 instructions: {stop}, in {Clock.monotonic() - start}")
+}
+
+fn time_deep_stack() {
+  main = "fn main()\nvar zero\npush {depth}; address zero; call chain; ret"
+  var machine = Machine(assemble("{chain}\n{main}"), max_words: 1 << 24)
+  _ = machine.run()
+  for (label, source) in [
+    ("new code only", chain.replace("add; ret", "add; push 0; add; ret")),
+    ("larger frames", chain.replace("mine, spare", "spare[4], mine")),
+    ("smaller frames", chain.replace("mine, spare", "mine")),
+    ("a lost target", chain.replace("mine", "renamed")),
+  ] {
+    timed_swap("{depth.with_commas()} frames, {label}", edit machine, assemble_function(source))
+  }
+
+  if machine.run() != :finished(depth * (depth + 1) / 2) { panic("the chain was damaged") }
+}
+
+fn long_main(numbers: [Int]) -> Text {
+  "fn main()\n{numbers.map(number => "push {number}; print\n").join("")}push 0; ret"
+}
+
+fn time_long_function(size: Size) {
+  numbers = List.filled_by(size, i => i)
+  var tweaked = copy numbers, shuffled = copy numbers, rng = random.new(1)
+  for i in 0..size by size / 10 { tweaked[i] = numbers[i + 5] }
+  rng.shuffle(edit shuffled[..10_000])
+  for (label, edited) in [
+    ("ten changed", tweaked),
+    ("all changed", numbers.map(number => -1 - number)),
+    ("10,000 shuffled", shuffled),
+  ] {
+    var machine = Machine(assemble(long_main(numbers)))
+    function = assemble_function(long_main(edited))
+    timed_swap("{size.with_commas()} statements, {label}", edit machine, function)
+  }
+}
+
+fn main() {
+  time_loop()
+  time_deep_stack()
+  time_long_function(100_000)
+}
