@@ -11,6 +11,13 @@ pub type Layout {
   pub readonly size: Size = 0,
   indexes: Map<Text, Size> = Map(),
 }
+  claim every j, later in @variables {
+    later.slot + later.size <= @size
+      and every i in 0..j { @variables[i].slot + @variables[i].size <= later.slot }
+  }
+
+  claim every index, variable in @variables { @indexes.get(variable.name) == index }
+  claim every name, index in @indexes { index < @variables.size and @variables[index].name == name }
 
 Layout is Equal
 

@@ -1,17 +1,33 @@
 // Gives some frames a new layout, in place. The words above each one slide up or down to fit, and
 // the pointers to everything that moves are adjusted.
 
+part proofs/relocate
+
+import ./code { WordCount }
 import ./layout { Layout }
 import ./memory { Cell }
 
 // A variable that both layouts have. It may have grown, and then `new_size` is the larger.
-type Kept { from: Size, to: Size, size: Size, new_size: Size }
+type Kept { from: Size, to: Size, size: WordCount, new_size: WordCount } where size <= new_size
 
 pub type Relocation {
   bases: List<Size>,  // Where the frames start before they're moved, in order.
   old_size: Size,
   new_size: Size,
   kept: List<Kept>,  // In the order of the old layout.
+}
+  claim every j in 0..@bases.size {
+    every i in 0..j { @bases[i] + @old_size <= @bases[j] }
+  }
+  claim every kept in @kept {
+    kept.from + kept.size <= @old_size and kept.to + kept.new_size <= @new_size
+  }
+  claim every j, later in @kept {
+    every i in 0..j { are_apart(@kept[i], later) }
+  }
+
+spec fn are_apart(a: Kept, b: Kept) -> Bool {
+  a.from + a.size <= b.from and (a.to + a.new_size <= b.to or b.to + b.new_size <= a.to)
 }
 
 // Returns the variables that are too small in the new layout to retain their values.
@@ -26,7 +42,21 @@ pub fn Relocation.new(before: Layout, after: Layout, take bases: List<Size>) -> 
   require every i in 1..bases.size { bases[i - 1] + before.size <= bases[i] }
 
   var kept = List<Kept>()
-  for variable in before.variables {
+  for at, variable in before.variables {
+    invariant every each in kept {
+      any i in 0..at {
+        before.variables[i].slot == each.from
+          and before.variables[i].size == each.size
+          and after.find(before.variables[i].name) is some(new)
+          and new.slot == each.to
+          and new.size == each.new_size
+      }
+    }
+
+    invariant every j, later in kept {
+      every i in 0..j { are_apart(kept[i], later) }
+    }
+
     successor = after.find(variable.name) else continue
     if successor.size < variable.size { continue }
     kept.push(Kept {
@@ -87,14 +117,35 @@ fn Relocation.adjust_pointers(self, edit memory: [Cell]) {
 
 // The order of the moves keeps each from overwriting a word that hasn't moved yet.
 fn Relocation.move_frames(self, edit memory: List<Cell>) {
+  proved require @fits_in(memory.size)
+  claim memory.size == (old memory).size + @shift(@bases.size)
+  claim every a in 0..@start(0, (old memory).size) { memory[a] == (old memory)[a] }
+  claim every index in 0..@bases.size { @has_moved(index, old memory, memory) }
+
+  spec original = memory
   old_end = memory.size
+  proof @all_in_order(old_end)
   new_end = old_end + @bases.size * (@new_size - @old_size)
   var saved = List.filled(@old_size, Cell {})
   if new_end > old_end {
     memory.grow_to(new_end, Cell {})
-    for index in reverse 0..@bases.size { @move_frame(index, old_end, edit memory, edit saved) }
+    for index in reverse 0..@bases.size {
+      invariant memory.size == new_end and saved.size == @old_size
+      invariant every a in 0..@start(index, old_end) { memory[a] == original[a] }
+      invariant every done in index..@bases.size { @has_moved(done, original, memory) }
+
+      @move_frame(index, old_end, edit memory, edit saved)
+    }
   } else {
-    for index in 0..@bases.size { @move_frame(index, old_end, edit memory, edit saved) }
+    for index in 0..@bases.size {
+      invariant memory.size == old_end and saved.size == @old_size
+      invariant every a in 0..@start(0, old_end) { memory[a] == original[a] }
+      invariant every a in @start(index, old_end)..old_end { memory[a] == original[a] }
+      invariant every done in 0..index { @has_moved(done, original, memory) }
+
+      @move_frame(index, old_end, edit memory, edit saved)
+    }
+
     memory.truncate(new_end)
   }
 }
@@ -107,6 +158,25 @@ fn Relocation.move_frame(
   edit memory: [Cell],
   edit saved: [Cell],
 ) {
+  spec end = @start(index + 1, old_end)
+
+  proved require index < @bases.size and @fits_in(old_end) and old_end <= memory.size
+  claim every kept in @kept {
+    every i in 0..kept.size {
+      memory[@bases[index] + @shift(index) + kept.to + i]
+        == (old memory)[@bases[index] + kept.from + i]
+    }
+  }
+
+  claim end + @shift(index + 1) <= memory.size or @shift(index + 1) == 0
+  claim every a in @bases[index] + @old_size..end {
+    memory[a + @shift(index + 1)] == (old memory)[a]
+  }
+
+  claim every a in 0..memory.size {
+    @bases[index] + @shift(index) <= a < end + @shift(index + 1) or memory[a] == (old memory)[a]
+  }
+
   base = @bases[index]
   new_base = @new_base(index)
   rest = base + @old_size
@@ -120,8 +190,17 @@ fn Relocation.move_frame(
 }
 
 fn Relocation.rebuild(self, old_frame: [Cell], edit frame: [Cell]) {
+  require old_frame.size == @old_size, frame.size == @new_size
+  claim every kept in @kept {
+    every i in 0..kept.size { frame[kept.to + i] == old_frame[kept.from + i] }
+  }
+
   frame.fill(Cell {})
-  for kept in @kept {
+  for at, kept in @kept {
+    invariant every done in @kept[..at] {
+      every i in 0..done.size { frame[done.to + i] == old_frame[done.from + i] }
+    }
+
     for i in 0..kept.size { frame[kept.to + i] = old_frame[kept.from + i] }
 
     // A pointer into an array can reach the words that the array gains.
