@@ -4,16 +4,16 @@
 part proofs/relocate
 
 import ./code { WordCount }
-import ./layout { Layout }
-import ./memory { Cell }
+import ./layout { Layout, Placed }
+import ./memory { Cell, Word }
 
 // A variable that both layouts have. It may have grown, and then `new_size` is the larger.
 type Kept { from: Size, to: Size, size: WordCount, new_size: WordCount } where size <= new_size
 
 pub type Relocation {
-  bases: List<Size>,  // Where the frames start before they're moved, in order.
-  old_size: Size,
-  new_size: Size,
+  pub readonly bases: List<Size>,  // Where the frames start before they're moved, in order.
+  pub readonly old_size: Size,
+  pub readonly new_size: Size,
   kept: List<Kept>,  // In the order of the old layout.
 }
   claim every j in 0..@bases.size {
@@ -40,6 +40,14 @@ pub fn shrunk_variables(before: Layout, after: Layout) -> List<Text> {
 // A variable is kept if the new layout has its name, and room for all of it.
 pub fn Relocation.new(before: Layout, after: Layout, take bases: List<Size>) -> Relocation {
   require every i in 1..bases.size { bases[i - 1] + before.size <= bases[i] }
+  claim result.bases == old bases
+    and result.old_size == before.size
+    and result.new_size == after.size
+  claim every variable in before.variables {
+    if after.find(variable.name) is some(successor) and successor.size >= variable.size {
+      result.keeps(variable, successor)
+    }
+  }
 
   var kept = List<Kept>()
   for at, variable in before.variables {
@@ -50,6 +58,14 @@ pub fn Relocation.new(before: Layout, after: Layout, take bases: List<Size>) -> 
           and after.find(before.variables[i].name) is some(new)
           and new.slot == each.to
           and new.size == each.new_size
+      }
+    }
+
+    invariant every done in before.variables[..at] {
+      if after.find(done.name) is some(new) and new.size >= done.size {
+        any each in kept {
+          each.from == done.slot and each.to == new.slot and each.size == done.size
+        }
       }
     }
 
@@ -74,6 +90,8 @@ pub fn Relocation.removes_a_variable(self) -> Bool { @kept.sum(kept => kept.size
 
 // Returns where the word at this address goes, or none if its variable is removed.
 pub fn Relocation.new_address(self, address: Size) -> Size? {
+  claim result == @destination(address)
+
   frames_below = @bases.partition_point(base => base <= address)
   if frames_below == 0 { return address }
   index = frames_below - 1
@@ -83,9 +101,31 @@ pub fn Relocation.new_address(self, address: Size) -> Size? {
   if slot < kept.from + kept.size { @new_base(index) + kept.to + (slot - kept.from) } else { none }
 }
 
+// A pointer to a word that's kept has that word's new address and the same key. Nothing else
+// changes.
+pub spec fn Relocation.is_adjusted(self, before: Word, after: Word, memory: [Cell]) -> Bool {
+  if before is :pointer(target, key)
+      and target < memory.size
+      and memory[target].lock == key
+      and @destination(target) is some(moved) {
+    after is :pointer(new_target, new_key) and new_target == moved and new_key == key
+  } else {
+    after == before
+  }
+}
+
 // Moves the frames, and adjusts the pointers. One whose variable is removed is left to dangle.
 pub fn Relocation.apply(self, edit memory: List<Cell>) {
   require @bases.is_empty() or @bases[@bases.size - 1] + @old_size <= memory.size
+
+  // Every word that isn't removed arrives, with its lock, at the address that's given to pointers.
+  claim every address, cell in old memory {
+    if @destination(address) is some(moved) {
+      0 <= moved < memory.size
+        and memory[moved].lock == cell.lock
+        and @is_adjusted(cell.word, memory[moved].word, old memory)
+    }
+  }
 
   if @changes_nothing() { return }
   @adjust_pointers(edit memory)
@@ -106,7 +146,20 @@ fn Relocation.new_base(self, index: Size) -> Size {
 
 // This has to come before the move, while each pointer still opens its target's lock.
 fn Relocation.adjust_pointers(self, edit memory: [Cell]) {
+  claim every address, cell in old memory {
+    memory[address].lock == cell.lock and @is_adjusted(cell.word, memory[address].word, old memory)
+  }
+
   for holder in 0..memory.size {
+    invariant every address, cell in old memory {
+      memory[address].lock == cell.lock
+        and if address < holder {
+          @is_adjusted(cell.word, memory[address].word, old memory)
+        } else {
+          memory[address].word == cell.word
+        }
+    }
+
     target = memory[holder].word.target(memory) else continue
     moved = @new_address(target) else continue
     if moved != target {

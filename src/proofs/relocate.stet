@@ -3,7 +3,7 @@
 part of relocate
 
 // How far the words just below this frame move.
-spec fn Relocation.shift(self, index: Int) -> Int { index * (@new_size - @old_size) }
+pub spec fn Relocation.shift(self, index: Int) -> Int { index * (@new_size - @old_size) }
 
 // Where a frame starts before it's moved. After the last frame comes the end of memory.
 spec fn Relocation.start(self, index: Int, end: Int) -> Int {
@@ -45,4 +45,43 @@ proof fn Relocation.all_in_order(self, end: Int) {
   } by {
     @in_order(i, j, end)
   }
+}
+
+// `new_address` with exact arithmetic, so that it has an answer for any address.
+pub spec fn Relocation.destination(self, address: Int) -> Int? {
+  frames_below = @bases.partition_point(base => base <= address)
+  if frames_below == 0 { return address }
+  slot = address - @bases[frames_below - 1]
+  if slot >= @old_size { return address + @shift(frames_below) }
+  kept = try @kept.get(@kept.partition_point(kept => kept.from <= slot) - 1)
+  if slot >= kept.from + kept.size { return none }
+  address + @shift(frames_below - 1) + kept.to - kept.from
+}
+
+pub spec fn Relocation.keeps(self, variable: Placed, successor: Placed) -> Bool {
+  any kept in @kept {
+    kept.from == variable.slot and kept.to == successor.slot and kept.size == variable.size
+  }
+}
+
+// A word of a kept variable goes to the same word of its successor, in the same frame.
+pub proof fn Relocation.moves_variable(
+  self,
+  index: Int,
+  variable: Placed,
+  successor: Placed,
+  address: Int,
+) {
+  require 0 <= index < @bases.size, @keeps(variable, successor)
+  require 0 <= address - @bases[index] - variable.slot < variable.size
+  claim @destination(address) is some(moved)
+    and moved == address + @shift(index) + successor.slot - variable.slot
+}
+
+// Any other word slides by the growth of the frames below it.
+pub proof fn Relocation.slides(self, frames_below: Int, address: Int) {
+  require 0 <= frames_below <= @bases.size
+  require frames_below == 0 or @bases[frames_below - 1] + @old_size <= address
+  require frames_below == @bases.size or address < @bases[frames_below]
+  claim @destination(address) is some(moved) and moved == address + @shift(frames_below)
 }
