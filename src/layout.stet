@@ -32,7 +32,15 @@ pub fn Layout.add(edit self, variable: Variable) -> Bool {
   true
 }
 
-pub fn Layout.find(self, name: Str) -> read Placed? { @variables[try @indexes.get(name)] }
+pub fn Layout.find(self, name: Str) -> read Placed? {
+  claim if result is some(found) {
+    found.name == name and @variables.has(found)
+  } else {
+    every variable in @variables { variable.name != name }
+  }
+
+  @variables[try @indexes.get(name)]
+}
 
 // Returns the index of the variable that has this slot among its words.
 pub fn Layout.index_at(self, slot: Size) -> Size {

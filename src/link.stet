@@ -111,6 +111,8 @@ pub fn Symbols.index_of_replaced(self, function: Function) -> Size {
 }
 
 pub fn Symbols.link(self, function: Function) -> Routine {
+  claim if succeeds { result.has_variables_of(function) }
+
   name = function.name
   variables = function.parameters.map(parameter => Variable { name: parameter }) + function.locals
   layout = lay_out(variables) catch flaw { fail InvalidCode { flaw, function: name } }
@@ -138,6 +140,11 @@ pub fn Symbols.link(self, function: Function) -> Routine {
   Routine { name, parameter_count: function.parameters.size, layout, code, statements }
 }
 
+pub spec fn Routine.has_variables_of(self, function: Function) -> Bool {
+  (every name in function.parameters { @layout.find(name) is not none })
+    and every local in function.locals { @layout.find(local.name) is not none }
+}
+
 // Returns the index of the statement that has this address in its code.
 pub fn Routine.statement_at(self, address: Size) -> Size {
   require address < @code.size
@@ -148,8 +155,14 @@ pub fn Routine.statement_at(self, address: Size) -> Size {
 pub fn Routine.line_at(self, address: Size) -> Int { @statements[@statement_at(address)].line }
 
 fn lay_out(variables: [Variable]) -> Layout {
+  claim if succeeds {
+    every variable in variables { result.find(variable.name) is not none }
+  }
+
   var layout = Layout.empty()
-  for variable in variables {
+  for at, variable in variables {
+    invariant every done in variables[..at] { layout.find(done.name) is not none }
+
     if not layout.add(variable) { fail Flaw.duplicate_name(variable.name) }
   }
 

@@ -1,9 +1,9 @@
 // The simulated machine. It's paused whenever `run` isn't running.
 
-part inspect, swap, live_pointers
+part inspect, swap, live_pointers, proofs/swap
 
 import ./code { Function, Operator, Program, WordCount }
-import ./layout { Layout }
+import ./layout { Layout, Placed }
 import ./link { InvalidCode, Routine, Symbols }
 import ./liveness { may_read }
 import ./memory { Cell, Frame, Word, unlocked }

@@ -32,6 +32,10 @@ spec fn are_apart(a: Kept, b: Kept) -> Bool {
 
 // Returns the variables that are too small in the new layout to retain their values.
 pub fn shrunk_variables(before: Layout, after: Layout) -> List<Text> {
+  claim result.is_empty() == every variable in before.variables {
+    if after.find(variable.name) is some(successor) { successor.size >= variable.size }
+  }
+
   before.variables.filter_map(variable => {
     if (try after.find(variable.name)).size < variable.size { variable.name } else { none }
   })

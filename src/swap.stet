@@ -18,16 +18,38 @@ type Objections = Map<Size, List<Reason>>
 // to take as many parameters as before, since its callers stay as they are.
 pub fn Machine.swap(edit self, function: Function) fails InvalidCode | Refusal {
   claim if fails { identical(self, old self) }
+  claim if succeeds {
+    every at: Location {
+      if (old self).is_kept_by(function, at) { @variable_at(at) is not none }
+    }
+  }
+
+  claim if succeeds {
+    every at: Location { @has_kept(old self, at) }
+  }
+
+  claim if succeeds {
+    every holder: Location {
+      every target: Location { @has_kept_pointer(old self, holder, target) }
+    }
+  }
 
   @carry_out(@plan(function))
 }
 
 fn Machine.plan(self, function: Function) -> Plan {
+  claim if succeeds { @is_laid_out() and @suits(result) }
+  claim if succeeds { @symbols.functions.get(function.name)?.index == result.index }
+  claim if succeeds { result.routine.has_variables_of(function) }
+
+  if not @frames_are_apart() { panic("two frames overlap") }
   index = @symbols.index_of_replaced(function)
   routine = @symbols.link(function)
   before = @routines[index]
   var depths = List<Size>()
   for depth, frame in @frames {
+    invariant lists_frames_of(depths, index, @frames[..depth])
+
     if frame.routine == index { depths.push(depth) }
   }
 
@@ -40,19 +62,36 @@ fn Machine.plan(self, function: Function) -> Plan {
 
   @check_room(routine.layout.size - before.layout.size, depths, edit objections)
   shrunk = shrunk_variables(before.layout, routine.layout)
-  for name in shrunk {
+  if not shrunk.is_empty() and not depths.is_empty() {
     for depth in depths {
-      objections.get_or_insert(depth, []).push(:variable_shrinks(name))
+      objections.get_or_insert(depth, []).extend(shrunk.map(name => Reason.variable_shrinks(name)))
     }
+
+    // That's every frame that a pointer could put in the way, too.
+    fail @refusal(function.name, objections)
   }
 
   relocation = Relocation(before.layout, routine.layout, depths.map(depth => @frames[depth].base))
   plan = Plan { index, routine, depths, places, relocation }
-
-  // If a variable has shrunk, every frame that a pointer could put in the way is listed already.
-  if shrunk.is_empty() { @check_pointers(plan, edit objections) }
+  @check_pointers(plan, edit objections)
   if not objections.is_empty() { fail @refusal(function.name, objections) }
   plan
+}
+
+// Linking and running keep this true. The proof of a swap relies on it, so each swap tests it.
+fn Machine.frames_are_apart(self) -> Bool {
+  claim if result { @is_laid_out() }
+
+  var end = @symbols.globals.size
+  for depth, frame in @frames {
+    invariant end >= @symbols.globals.size
+    invariant every j in 0..depth { @is_placed(j, end) }
+
+    if frame.base < end { return false }
+    end = frame.base + @routines[frame.routine].layout.size
+  }
+
+  end <= @memory.size
 }
 
 // In a deep recursion most frames share a few return addresses, so each is only looked up once.
@@ -99,20 +138,113 @@ fn Machine.refusal(self, function: Str, take objections: Objections) -> Refusal 
 }
 
 fn Machine.carry_out(edit self, take plan: Plan) {
-  old_size = @routines[plan.index].layout.size
-  var shift = 0
-  for edit frame in @frames {
-    base = frame.base
-    frame.base += shift
-    if frame.routine != plan.index { continue }
-    place = plan.places.get(frame.next) else panic("a plan has a place for every frame")
-    frame.next = place.next
-    shift += plan.routine.layout.size - old_size
-
-    // Only the newest frame can restart, because each of the others has made a call.
-    if place.restarts { @memory.truncate(base + old_size) }
+  proved require @is_laid_out() and @suits(plan)
+  claim every at: Location {
+    if (old self).variable_at(at) is not none and @variable_at(at) is none {
+      at.frame is some(depth)
+        and (old @frames)[depth].routine == (old plan).index
+        and (old plan).routine.layout.find(at.variable) is none
+    }
   }
 
+  claim every at: Location { @has_kept(old self, at) }
+  claim every holder: Location {
+    every target: Location { @has_kept_pointer(old self, holder, target) }
+  }
+
+  spec before = self
+
+  // Only the newest frame can restart its statement, because each of the others has made a call.
+  if @frames.last() is some(newest)
+      and newest.routine == plan.index
+      and plan.place(newest).restarts {
+    @memory.truncate(newest.base + plan.relocation.old_size)
+  }
+
+  plan.update_frames(edit @frames)
   plan.relocation.apply(edit @memory)
   @routines[plan.index] = plan.routine
+  prove every at: Location { @follows(before, old plan, at) } by {
+    @follows_plan(before, old plan, at)
+  }
+}
+
+// Adjusts the return addresses, and moves each base by the growth of the frames below it.
+fn Plan.update_frames(self, edit frames: [Frame]) {
+  proved require lists_frames_of(@depths, @index, frames)
+  claim every depth, frame in old frames { @has_moved(depth, frame, frames[depth]) }
+
+  growth = @relocation.new_size - @relocation.old_size
+  var swapped = 0
+  for depth in 0..frames.size {
+    invariant swapped == count_below(@depths, depth)
+    invariant every done in 0..depth { @has_moved(done, (old frames)[done], frames[done]) }
+    invariant every left in depth..frames.size { frames[left] == (old frames)[left] }
+
+    edit frame = frames[depth]
+    frame.base += swapped * growth
+    if frame.routine == @index {
+      frame.next = @place(frame).next
+      swapped += 1
+    }
+  }
+}
+
+fn Plan.place(self, frame: Frame) -> Place {
+  @places.get(frame.next) else panic("a plan has a place for every frame")
+}
+
+// Where a word of a variable is, if there is such a word.
+spec fn Machine.address_of(self, at: Location) -> Int? {
+  variable = try @variable_at(at)
+  base = if at.frame is some(depth) { (try @frames.get(depth)).base } else { 0 }
+  if at.index < variable.size { base + variable.slot + at.index } else { none }
+}
+
+spec fn Machine.variable_at(self, at: Location) -> Placed? {
+  depth = at.frame else return @symbols.globals.find(at.variable)
+  (try @routines.get((try @frames.get(depth)).routine)).layout.find(at.variable)
+}
+
+// Whether this variable exists, and either isn't the function's or is declared by its new version.
+spec fn Machine.is_kept_by(self, function: Function, at: Location) -> Bool {
+  if @variable_at(at) is none { return false }
+  depth = at.frame else return true
+  @frames.get(depth)?.routine != @symbols.functions.get(function.name)?.index
+    or function.parameters.has(at.variable)
+    or function.locals.any(local => local.name == at.variable)
+}
+
+// If this word's variable is still there, then so is the word, and a number in it is the same.
+spec fn Machine.has_kept(self, before: Machine, at: Location) -> Bool {
+  if before.address_of(at) is some(from) and @variable_at(at) is not none {
+    @address_of(at) is some(to)
+      and before.memory.get(from) is some(old_cell)
+      and @memory.get(to) is some(cell)
+      and if old_cell.word is :number(_) { cell.word == old_cell.word }
+  }
+}
+
+// If one word pointed at another, and both of their variables are still there, then it still does.
+spec fn Machine.has_kept_pointer(
+  self,
+  before: Machine,
+  holder: Location,
+  target: Location,
+) -> Bool {
+  if before.points(holder, target)
+      and @variable_at(holder) is not none
+      and @variable_at(target) is not none {
+    @points(holder, target)
+  }
+}
+
+spec fn Machine.points(self, holder: Location, target: Location) -> Bool {
+  @address_of(holder) is some(from)
+    and @address_of(target) is some(to)
+    and @memory.get(from) is some(cell)
+    and @memory.get(to) is some(locked)
+    and cell.word is :pointer(address, key)
+    and address == to
+    and key == locked.lock
 }
