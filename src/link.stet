@@ -160,9 +160,7 @@ fn lay_out(variables: [Variable]) -> Layout {
   }
 
   var layout = Layout.empty()
-  for at, variable in variables {
-    invariant every done in variables[..at] { layout.find(done.name) is not none }
-
+  for variable in variables {
     if not layout.add(variable) { fail Flaw.duplicate_name(variable.name) }
   }
 

@@ -65,18 +65,6 @@ pub fn Relocation.new(before: Layout, after: Layout, take bases: List<Size>) -> 
       }
     }
 
-    invariant every done in before.variables[..at] {
-      if after.find(done.name) is some(new) and new.size >= done.size {
-        any each in kept {
-          each.from == done.slot and each.to == new.slot and each.size == done.size
-        }
-      }
-    }
-
-    invariant every j, later in kept {
-      every i in 0..j { are_apart(kept[i], later) }
-    }
-
     successor = after.find(variable.name) else continue
     if successor.size < variable.size { continue }
     kept.push(Kept {
@@ -155,15 +143,6 @@ fn Relocation.adjust_pointers(self, edit memory: [Cell]) {
   }
 
   for holder in 0..memory.size {
-    invariant every address, cell in old memory {
-      memory[address].lock == cell.lock
-        and if address < holder {
-          @is_adjusted(cell.word, memory[address].word, old memory)
-        } else {
-          memory[address].word == cell.word
-        }
-    }
-
     target = memory[holder].word.target(memory) else continue
     moved = @new_address(target) else continue
     if moved != target {
@@ -187,7 +166,6 @@ fn Relocation.move_frames(self, edit memory: List<Cell>) {
   if new_end > old_end {
     memory.grow_to(new_end, Cell {})
     for index in reverse 0..@bases.size {
-      invariant memory.size == new_end and saved.size == @old_size
       invariant every a in 0..@start(index, old_end) { memory[a] == original[a] }
       invariant every done in index..@bases.size { @has_moved(done, original, memory) }
 
@@ -195,9 +173,9 @@ fn Relocation.move_frames(self, edit memory: List<Cell>) {
     }
   } else {
     for index in 0..@bases.size {
-      invariant memory.size == old_end and saved.size == @old_size
-      invariant every a in 0..@start(0, old_end) { memory[a] == original[a] }
       invariant every a in @start(index, old_end)..old_end { memory[a] == original[a] }
+
+      // This mirrors the loop above: the frames that are done stay done.
       invariant every done in 0..index { @has_moved(done, original, memory) }
 
       @move_frame(index, old_end, edit memory, edit saved)
@@ -253,11 +231,7 @@ fn Relocation.rebuild(self, old_frame: [Cell], edit frame: [Cell]) {
   }
 
   frame.fill(Cell {})
-  for at, kept in @kept {
-    invariant every done in @kept[..at] {
-      every i in 0..done.size { frame[done.to + i] == old_frame[done.from + i] }
-    }
-
+  for kept in @kept {
     for i in 0..kept.size { frame[kept.to + i] = old_frame[kept.from + i] }
 
     // A pointer into an array can reach the words that the array gains.

@@ -48,8 +48,6 @@ fn Machine.plan(self, function: Function) -> Plan {
   before = @routines[index]
   var depths = List<Size>()
   for depth, frame in @frames {
-    invariant lists_frames_of(depths, index, @frames[..depth])
-
     if frame.routine == index { depths.push(depth) }
   }
 
@@ -178,8 +176,6 @@ fn Plan.update_frames(self, edit frames: [Frame]) {
   var swapped = 0
   for depth in 0..frames.size {
     invariant swapped == count_below(@depths, depth)
-    invariant every done in 0..depth { @has_moved(done, (old frames)[done], frames[done]) }
-    invariant every left in depth..frames.size { frames[left] == (old frames)[left] }
 
     edit frame = frames[depth]
     frame.base += swapped * growth

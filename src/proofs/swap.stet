@@ -100,8 +100,6 @@ proof fn Machine.follows_plan(self, before: Machine, plan: Plan, at: Location) {
       } else {
         plan.relocation.slides(below, from)
       }
-    } else {
-      plan.relocation.slides(0, from)
     }
   }
 }
