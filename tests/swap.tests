@@ -115,3 +115,28 @@ test "new code has to be valid, and to suit the function's callers" {
 
   expect machine == deep_in_factorial()
 }
+
+test "a chain of pointers through a deep stack survives frames that grow and shrink" {
+  chain = """
+    fn chain(n, below)
+      var mine, spare
+      load n; store mine
+      load n; jump_unless end
+      load n; push 1; subtract; address mine; call chain; load below; read; add; ret
+      end: push 0; print
+      load below; read; ret
+    """
+
+  var machine = start("{chain}\nfn main()\nvar zero\npush 70000; address zero; call chain; ret")
+  expect machine.run() == :printed(0)
+  machine.swap(assemble_function(chain.replace("mine, spare", "spare[3], mine")))
+  machine.swap(assemble_function(chain.replace("mine, spare", "mine")))
+  expect machine.run() == :finished(70_000 * 70_001 / 2)
+}
+
+test "a new variable starts as 0, and a new statement that the frame has passed isn't run" {
+  var machine = start("fn main()\nvar a\npush 5; store a\npush 0; print\nload a; ret")
+  expect machine.run() == :printed(0)
+  machine.swap(assemble_function("fn main()\nvar b\npush 5; store b\npush 0; print\nload b; ret"))
+  expect machine.run() == :finished(0)
+}
