@@ -1,9 +1,9 @@
 # Notes
 
 ## Open questions about the spec
-- **Does a rewritten statement give a frame a "matching place"?** We say yes, if the rewrite leaves alone whatever the frame has already done in it. Otherwise the line with the bug could never be fixed while paused on it. A deleted statement gives no place.
+- **Does a rewritten statement give a frame a "matching place"?** We say yes, unless the rewrite changes a part of it in which the frame has already had an effect. Otherwise the line with the bug could never be fixed while paused on it. A deleted statement gives no place.
 - **What if a kept variable gets smaller?** It can't retain its value, so every active frame of the function refuses the edit. Renaming it drops the old value on purpose.
-- **What does a new variable hold in an active frame?** Zero, as in a new call. A new statement above the resume point isn't run, even if it would have set that variable.
+- **What does a new variable hold in an active frame?** Zero, as in a new call, even if a new statement above the resume point would have set it. A renamed variable counts as new. The spec gives no refusal for this, so there's none, though the frame may go on to read that zero.
 - **When is a pointer "live"?** When the program could still read it after the edit. Globals always count as readable.
 
 ## Rules that must always hold
@@ -11,4 +11,12 @@
 2. Every pointer that my program can still use points at the same thing afterward, or else the edit is refused. No pointer ever comes to point at something else.
 3. Every frame carries on from the place that matches where it was, or else the edit is refused.
 4. A refused edit changes nothing, and tells me every frame that's in the way.
-5. An edit that doesn't change what the function does never changes what my program does.
+5. Reordering variables, or adding variables and code that aren't used, never changes what my program does.
+
+## Other rules
+- A refusal lists its frames oldest first. For a lost target it lists the frame that has the variable, with one reason for each live pointer.
+- The pointers in a frame that has no place aren't counted as live, unless a live pointer leads to them. Pointers aren't looked at at all if a variable shrinks. So mending one refusal can reveal another.
+- Parameters are matched by name like any variable, but later calls still pass them by position.
+- A local hides a global of its name, so adding one changes each statement that uses the name.
+- `max_words` counts the variables, the operands and one word for each frame. It's tested at each call, and by a swap that makes frames larger.
+- `divide` rounds toward zero, and `main` has to return a number.

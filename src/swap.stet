@@ -17,13 +17,17 @@ type Objections = Map<Size, List<Reason>>
 // Replaces the function of the same name, in its active frames as well as in later calls. It has
 // to take as many parameters as before, since its callers stay as they are.
 pub fn Machine.swap(edit self, function: Function) fails InvalidCode | Refusal {
+  // A refusal changes nothing.
   claim if fails { identical(self, old self) }
+
+  // A variable only goes away if the new code doesn't declare it.
   claim if succeeds {
     every at: Location {
       if (old self).is_kept_by(function, at) { @variable_at(at) is not none }
     }
   }
 
+  // The variables that stay have all their words, with the same numbers and the same targets.
   claim if succeeds {
     every at: Location { @has_kept(old self, at) }
   }
