@@ -70,6 +70,8 @@ In text, `global a, row[8]` lines come first. `fn name(a, b)` starts a function,
 - If its statement is the first of a run that was replaced, it goes to the first statement of the replacement. It goes on from the same instruction if all that it has done in the statement is unchanged. If that differs, the statement starts again, unless it has already stored, written, called or printed (`past_the_change`). When the old statement was a jump's target, jumps have to enter the replacement at its start, and only there.
 - Otherwise it has no place (`no_matching_statement`).
 
+A move isn't a replacement. A statement has moved if both versions have a copy of it that has no partner. If the frame's statement and the one in its place differ, and either has moved, the frame has no place. Moving other statements around a frame is accepted, and it runs whatever now follows it, even a statement that it has run before.
+
 **Pointers** follow their targets. If the edit removes a variable that a live pointer points at, it's refused (`loses_target`), and a dead pointer is left to dangle. A pointer is live if it's in a global or an operand, in a variable that its frame may load or take the address of before overwriting it, or in a variable that a live pointer points into. All of that is judged by the new code.
 
 It's also refused if the larger frames wouldn't fit in the machine's memory (`exceeds_max_words`).

@@ -8,19 +8,39 @@ import ./refusal { Reason }
 pub data Place { next: Size, restarts: Bool = false }
 
 // Two versions of a function, with each old statement's partner among the new ones.
-pub type Alignment { before: Version, after: Version, partners: List<Size?> }
+pub type Alignment {
+  before: Version,
+  after: Version,
+  partners: List<Size?>,
+  removed: Set<Int>,  // The ids of the old statements that have no partners.
+  added: Set<Int>,    // The ids of the new ones that have none.
+}
 
 // `shapes` is the routine's code without the details that an edit elsewhere would change: a local
-// is known by its name and not its slot, and a jump has no target.
-type Version { routine: read Routine, shapes: List<Op>, jump_targets: Set<Size> }
+// is known by its name and not its slot, and a jump has no target. Each statement has an id, which
+// it shares with those of the same shape.
+type Version { routine: read Routine, shapes: List<Op>, ids: List<Int>, jump_targets: Set<Size> }
 
 pub fn Alignment.new(old_routine: Routine, new_routine: Routine) -> Alignment {
   var names = Map<Text, Size>(), statements = Map<List<Op>, Int>()
-  before = Version(old_routine, edit names)
-  after = Version(new_routine, edit names)
-  partners =
-    certain_pairs(before.statement_ids(edit statements), after.statement_ids(edit statements))
-  Alignment { before, after, partners }
+  before = Version(old_routine, edit names, edit statements)
+  after = Version(new_routine, edit names, edit statements)
+  partners = certain_pairs(before.ids, after.ids)
+
+  var removed = Set<Int>(), added = Set<Int>(), is_paired = List.filled(after.ids.size, false)
+  for statement, partner in partners {
+    if partner is some(index) {
+      is_paired[index] = true
+    } else {
+      removed.add(before.ids[statement])
+    }
+  }
+
+  for statement, id in after.ids {
+    if not is_paired[statement] { added.add(id) }
+  }
+
+  Alignment { before, after, partners, removed, added }
 }
 
 // Returns the place that matches this address in the old code.
@@ -51,6 +71,13 @@ fn Alignment.rewrite_of(self, statement: Size) -> Size {
   end = @next_partner(statement) else @after.routine.statements.size
   if start == end { fail Reason.no_matching_statement }
 
+  // A statement that's removed in one place and added in another has moved. If the frame's has, or
+  // the one in its place, then one isn't a rewrite of the other.
+  (old_id, new_id) = (@before.ids[statement], @after.ids[start])
+  if old_id != new_id and (@added.has(old_id) or @removed.has(new_id)) {
+    fail Reason.no_matching_statement
+  }
+
   // A frame that may have come by a jump needs jumps to enter the new run at its start alone.
   // Otherwise it could be sent from inside a loop to a new statement that sets the loop up.
   if @before.is_jumped_to(statement) {
@@ -79,29 +106,32 @@ fn only_computes(op: Op) -> Bool {
   }
 }
 
-// `names` gives each local's name a number, and is shared by the two versions.
-fn Version.new(routine: Routine, edit names: Map<Text, Size>) -> Version {
+// The maps give numbers to locals' names and statements' shapes, and are shared by the two
+// versions.
+fn Version.new(
+  routine: Routine,
+  edit names: Map<Text, Size>,
+  edit statements: Map<List<Op>, Int>,
+) -> Version {
   layout = routine.layout
-  ids = layout.variables.map(variable => names.get_or_insert(variable.name, names.size))
+  locals = layout.variables.map(variable => names.get_or_insert(variable.name, names.size))
   var shapes = List<Op>(), jump_targets = Set<Size>()
   for op in routine.code {
     if op is :jump(target) | :jump_unless(target) { jump_targets.add(target) }
     shapes.push(match op {
-      :load(slot) => :load(ids[layout.index_at(slot)])
-      :store(slot) => :store(ids[layout.index_at(slot)])
-      :address(slot, _) => :address(ids[layout.index_at(slot)], 0)
+      :load(slot) => :load(locals[layout.index_at(slot)])
+      :store(slot) => :store(locals[layout.index_at(slot)])
+      :address(slot, _) => :address(locals[layout.index_at(slot)], 0)
       :jump(_) => :jump(0)
       :jump_unless(_) => :jump_unless(0)
       else => op
     })
   }
 
-  Version { routine, shapes, jump_targets }
-}
-
-// Numbers the statements, so that those of the same shape get the same number.
-fn Version.statement_ids(self, edit ids: Map<List<Op>, Int>) -> List<Int> {
-  @routine.statements.map(span => ids.get_or_insert(@shapes[span.start..span.end], ids.size))
+  ids = routine.statements.map(
+    span => statements.get_or_insert(shapes[span.start..span.end], statements.size)
+  )
+  Version { routine, shapes, ids, jump_targets }
 }
 
 fn Version.is_jumped_to(self, statement: Size) -> Bool {

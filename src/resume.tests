@@ -60,6 +60,24 @@ test "there's no place in a statement that's deleted, moved or in doubt" {
   expect moved("A/B/C", 2, 0, "A/D/D") == "no_matching_statement"
 }
 
+test "a move isn't taken for a rewrite" {
+  // The frame's statement moves away, or another moves into its place, or both.
+  expect moved("A/B/C", 2, each(0, 1), "C/A/B/D") == "no_matching_statement"
+  expect moved("A/B/C/D", 3, 0, "B/C/A") == "no_matching_statement"
+  expect moved("A/B/C/D", 3, 0, "D/B/C/A") == "no_matching_statement"
+  expect moved("A/B/C/D", 1, 0, "A/C/B/D") == "no_matching_statement"
+}
+
+test "nor is a rewrite taken for a move, just because a statement has a twin that stays" {
+  expect moved("A/B/A/C", 2, 0, "A/B/D/C") == "2+0"
+  expect moved("A/B/D/C", 2, 0, "A/B/A/C") == "2+0"
+}
+
+test "the first of several equal statements keeps its place when their number changes" {
+  expect moved("A/B/B/C", 1, 1, "A/B/C") == "1+1"
+  expect moved("A/B/C", 1, 1, "A/B/B/C") == "1+1"
+}
+
 test "a frame at the top of a loop isn't sent to new code above the loop" {
   expect moved("l: A/B/jump l", 0, 0, "l: C/D/B/jump l") == "0+0"
   expect moved("l: A/B/jump l", 0, 0, "C/l: D/B/jump l") == "no_matching_statement"

@@ -76,6 +76,12 @@ fn resumed(call: Call, before: Function, after: Function) -> Call fails Reason {
       fail Reason.no_matching_statement
     }
 
+    moved_away = any index, new in news { new == olds[call.statement] and not partners.has(index) }
+    moved_here = any index, partner in partners { partner is none and olds[index] == news[start] }
+    if news[start] != olds[call.statement] and (moved_away or moved_here) {
+      fail Reason.no_matching_statement
+    }
+
     start
   }
 

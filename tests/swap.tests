@@ -140,3 +140,36 @@ test "a new variable starts as 0, and a new statement that the frame has passed 
   machine.swap(assemble_function("fn main()\nvar b\npush 5; store b\npush 0; print\nload b; ret"))
   expect machine.run() == :finished(0)
 }
+
+fn printing(numbers: [Int]) -> Text {
+  "fn main()\n{numbers.map(number => "push {number}; print\n").join("")}push 0; ret"
+}
+
+test "a frame whose statement is exchanged with another has no place" {
+  var machine = start(printing([1, 2, 3, 4]))
+  for number in 1..=3 { expect machine.run() == :printed(number) }
+  expect refusal_of(edit machine, printing([4, 2, 3, 1])) == """
+    can't swap main:
+      frame 0, line 5: no new statement matches the one that it's in
+    """
+
+  expect run_on(edit machine) == [:printed(4), :finished(0)]
+}
+
+test "a frame whose statement stays goes on from there, whatever moves around it" {
+  var machine = start(printing([1, 2, 3, 4]))
+  for number in 1..=2 { expect machine.run() == :printed(number) }
+  machine.swap(assemble_function(printing([4, 2, 3, 1])))
+  expect run_on(edit machine) == [:printed(3), :printed(1), :finished(0)]
+}
+
+test "no reordering sends a frame to another statement" {
+  var unplaced: List<Int> = [1, 2, 3, 4], order = List<Int>()
+  while not unplaced.is_empty() { order.push(unplaced.remove(each(0..unplaced.size))) }
+
+  var machine = start(printing([1, 2, 3, 4]))
+  steps = each(0..8)
+  for _ in 0..steps { _ = machine.run(1) }
+  _ = refusal_of(edit machine, printing(order))
+  expect machine.run() == :printed(steps / 2 + 1)
+}
