@@ -19,5 +19,5 @@
 - The pointers in a frame that has no place aren't counted as live, unless a live pointer leads to them. Pointers aren't looked at at all if a variable shrinks. So mending one refusal can reveal another.
 - Parameters are matched by name like any variable, but later calls still pass them by position.
 - A local hides a global of its name, so adding one changes each statement that uses the name.
-- `max_words` counts the variables, the operands and one word for each frame. It's tested at each call, and by a swap that makes frames larger.
+- `max_words` counts the variables, the operands and one word for each frame. It's tested at each call, and by a swap that makes frames larger, which still counts the operands of a statement that starts again.
 - `divide` rounds toward zero, and `main` has to return a number.

@@ -1,6 +1,6 @@
-import hotswap { BlockedFrame, InvalidCode, Machine, Refusal }
-import random
-import ./drafts { program_of, random_drafts }
+import hotswap { BlockedFrame, InvalidCode, Machine, Refusal, WordCount }
+import random { Rng }
+import ./drafts { Draft, program_of, random_drafts }
 import ./model { Model }
 import ./model_swap
 
@@ -10,10 +10,16 @@ fn expect_same(machine: Machine, model: Model) {
   for depth in 0..model.calls.size { expect machine.frame(depth) == model.frame(depth) }
 }
 
+// Half of the machines only have room for a few frames.
+fn random_limit(edit rng: Rng) -> WordCount {
+  if rng.below(2) == 0 { 12 + rng.below(30) } else { 1 << 22 }
+}
+
 test "the machine runs as the model does" (seed: u64) {
   var rng = random.new(seed)
   program = program_of(random_drafts(edit rng))
-  var machine = Machine(program), model = Model(program)
+  max_words = random_limit(edit rng)
+  var machine = Machine(program, max_words), model = Model(program, max_words)
   for _ in 0..30 {
     steps = rng.below(20)
     expect machine.run(steps) == model.run(steps)
@@ -26,16 +32,20 @@ fn listed(frames: [BlockedFrame]) -> List<(Size, Int, List<Text>)> {
   frames.map(frame => (frame.depth, frame.line, frame.reasons.map(reason => "{reason}").sorted()))
 }
 
-// Runs and edits a random program on both machines, and counts how the swaps end.
-fn compare_swaps(seed: u64, edit endings: Map<Text, Int>) {
+// Runs and edits a random program on both machines, and notes which cases came up.
+fn compare_swaps(seed: u64, edit seen: Set<Text>) {
   var rng = random.new(seed), drafts = random_drafts(edit rng)
-  var machine = Machine(program_of(drafts)), model = Model(program_of(drafts))
-  for _ in 0..25 {
+  program = program_of(drafts)
+  max_words = random_limit(edit rng)
+  var machine = Machine(program, max_words), model = Model(program, max_words)
+  for _ in 0..40 {
     steps = rng.below(40)
-    expect machine.run(steps) == model.run(steps)
+    stop = machine.run(steps)
+    expect stop == model.run(steps)
+    if stop == :fault(:stack_overflow) { seen.add("stack overflow") }
     if machine.frame_count() == 0 { return }
 
-    which = rng.below(2)
+    which = rng.below(drafts.size)
     var draft = drafts[which]
     for _ in 0..=rng.below(3) { draft.change(edit rng) }
     function = draft.function()
@@ -54,9 +64,31 @@ fn compare_swaps(seed: u64, edit endings: Map<Text, Int>) {
 
     expect listed(blocked) == listed(model_swap.swap(edit model, function))
     expect_same(machine, model)
-    endings.increment(ending(blocked, model.calls.count(call => call.function == draft.name)))
-    if blocked.is_empty() { drafts[which] = draft }
+    active_frames = model.calls.count(call => call.function == draft.name)
+    seen.add("{if draft.name == "main" { "main: " } else { "" }}{ending(blocked, active_frames)}")
+    if blocked.is_empty() {
+      if active_frames > 0 { seen.extend(accepted_cases(drafts[which], draft, model)) }
+      drafts[which] = draft
+    }
   }
+}
+
+fn accepted_cases(before: Draft, after: Draft, model: Model) -> List<Text> {
+  var cases = List<Text>()
+  for index, name in after.parameters {
+    if name == before.parameters[index] { continue }
+    if before.parameters.has(name) {
+      cases.push("reordered parameter")
+    } else if before.locals.any(local => local.name == name) {
+      cases.push("local to parameter")
+    } else {
+      cases.push("renamed parameter")
+    }
+  }
+
+  has_grown = after.locals.sum(local => local.size) > before.locals.sum(local => local.size)
+  if has_grown and model.word_count() == model.max_words { cases.push("exact fit") }
+  cases
 }
 
 fn ending(blocked: [BlockedFrame], active_frames: Int) -> Text {
@@ -67,19 +99,42 @@ fn ending(blocked: [BlockedFrame], active_frames: Int) -> Text {
     :variable_shrinks(_) => "shrinks"
     :loses_target(_, :operand(_)) => "operand"
     :loses_target(_, :variable(holder)) => if holder.frame is none { "global" } else { "local" }
-    :exceeds_max_words => "no room"
+    :exceeds_max_words => if blocked.size < active_frames { "room for some" } else { "no room" }
   }
 }
 
 test "random edits are made or refused as the model says" (seed: u64) {
-  var endings = Map<Text, Int>()
-  compare_swaps(seed, edit endings)
+  var seen = Set<Text>()
+  compare_swaps(seed, edit seen)
 }
 
 test "those edits end in every way that the model knows" {
-  var endings = Map<Text, Int>()
-  for seed in 0..200 { compare_swaps(u64(seed), edit endings) }
-  for way in ["accepted with 3", "no match", "past", "shrinks", "operand", "global", "local"] {
-    expect endings.has(way)
-  }
+  set_time_limit(120s)
+  var seen = Set<Text>()
+  for seed in 0..200 { compare_swaps(u64(seed), edit seen) }
+  cases = [
+    "accepted with 3",
+    "no match",
+    "past",
+    "shrinks",
+    "operand",
+    "global",
+    "local",
+    "main: accepted with 1",
+    "main: no match",
+    "main: past",
+    "main: shrinks",
+    "main: global",
+    "main: local",
+    "main: no room",
+    "reordered parameter",
+    "renamed parameter",
+    "local to parameter",
+    "stack overflow",
+    "no room",
+    "room for some",
+    "exact fit",
+  ]
+
+  expect cases.filter(case => not seen.has(case)) == []
 }

@@ -4,12 +4,18 @@ import hotswap { Function, Program, Variable, assemble_function }
 import random { Rng }
 
 // A function's source. A label has a line of its own, so statements can go on either side of it.
-pub data Draft { name: Text, parameters: Text, locals: List<Variable>, lines: List<Text> }
+pub data Draft {
+  name: Text,
+  parameters: List<Text>,
+  locals: List<Variable>,
+  lines: List<Text>,
+  returned: Text = "n",
+}
 
 pub fn Draft.function(self) -> Function {
-  var source = "fn {@name}({@parameters})\n"
+  var source = "fn {@name}({@parameters.join(", ")})\n"
   for local in @locals { source.add("var {local.name}[{local.size}]\n") }
-  assemble_function("{source}{@lines.join("\n")}\nload n; ret")
+  assemble_function("{source}{@lines.join("\n")}\nload {@returned}; ret")
 }
 
 pub fn program_of(drafts: [Draft]) -> Program {
@@ -18,12 +24,14 @@ pub fn program_of(drafts: [Draft]) -> Program {
 }
 
 pub fn random_drafts(edit rng: Rng) -> List<Draft> {
-  main = Draft {
-    name: "main",
-    parameters: "",
-    locals: [Variable { name: "n" }, Variable { name: "p" }],
-    lines: ["address n; store link", "push 4; address count; call f; store n"],
-  }
+  var main = random_draft("main", edit rng)
+  main.locals.append(main.parameters.map(name => Variable { name }))
+  main.parameters.clear()
+  main.lines = [
+    "address n; store link",
+    "address y; store p",
+    "push 4; address count; call f; store n",
+  ] + main.lines
 
   [random_draft("f", edit rng), random_draft("g", edit rng), main]
 }
@@ -35,7 +43,7 @@ fn random_draft(name: Str, edit rng: Rng) -> Draft {
   rng.shuffle(edit lines)
   lines.insert(0, "address x; store q")
   lines.push("last:")
-  Draft { name, parameters: "n, p", locals, lines }
+  Draft { name, parameters: ["n", "p"], locals, lines }
 }
 
 // Most statements keep numbers and pointers in their own variables, so that a run gets somewhere.
@@ -70,13 +78,13 @@ fn recursion(edit rng: Rng) -> Text {
 
 pub fn pick(choices: [Str], edit rng: Rng) -> Text { choices[rng.below(choices.size)] }
 
-// Makes one change to the statements or the variables. The result may use an undeclared name.
+// Makes one change to the statements, locals or parameters. The result may use an undeclared name.
 pub fn Draft.change(edit self, edit rng: Rng) {
   at = rng.below(@lines.size)
   is_label = @lines[at].ends_with(":")
   local = rng.below(@locals.size)
   name = copy @locals[local].name
-  match rng.below(10) {
+  match rng.below(13) {
     0 => @lines.insert(at, random_statement(edit rng))
     1 if not is_label => @lines[at] = random_statement(edit rng)
     2 if not is_label => _ = @lines.remove(at)
@@ -88,12 +96,29 @@ pub fn Draft.change(edit self, edit rng: Rng) {
       _ = @locals.remove(local)
       @lines.retain(line => not line.contains(" {name}"))
     }
-    8 => {
-      @locals[local].name = "{name}2"
-      for edit line in @lines {
-        line = "{line};".replace(" {name};", " {name}2;").trim_suffix(";")
-      }
-    }
+    8 => @locals[local].name = @rename_uses(name)
+    9 | 10 | 11 if not @parameters.is_empty() => @change_parameters(local, edit rng)
     else => rng.shuffle(edit @locals)
   }
+}
+
+// Reorders the parameters, renames one, or has one change places with this local.
+fn Draft.change_parameters(edit self, local: Size, edit rng: Rng) {
+  at = rng.below(@parameters.size)
+  match rng.below(3) {
+    0 => @parameters.reverse()
+    1 => @parameters[at] = @rename_uses(@parameters[at])
+    else => swap(edit @parameters[at], edit @locals[local].name)
+  }
+}
+
+// Returns the new name, for the caller to declare.
+fn Draft.rename_uses(edit self, name: Str) -> Text {
+  renamed = "{name}2"
+  for edit line in @lines {
+    line = "{line};".replace(" {name};", " {renamed};").trim_suffix(";")
+  }
+
+  if @returned == name { @returned = renamed }
+  renamed
 }

@@ -1,5 +1,5 @@
 // A slow, plain machine that has no addresses. Variables are known by identity and code by name, so
-// a swap has nothing to move. It shares no code with the real one, and has no memory limit.
+// a swap has nothing to move. It shares no code with the real one.
 
 import hotswap {
   Fault, FrameView, Function, Instruction, Location, Operator, Program, Stop, Value, Variable,
@@ -18,6 +18,7 @@ pub data Call {
 
 pub data Model {
   functions: Map<Text, Function>,
+  max_words: Int,
   storage: Map<Int, List<Item>> = Map(),  // The variables that exist, by their ids.
   last_id: Int = 0,
   globals: Map<Text, Int> = Map(),
@@ -25,8 +26,9 @@ pub data Model {
   answer: Int = 0,
 }
 
-pub fn Model.new(program: Program) -> Model {
-  var model = Model { functions: Map.of(program.functions, function => (function.name, function)) }
+pub fn Model.new(program: Program, max_words: Int) -> Model {
+  functions = Map.of(program.functions, function => (function.name, function))
+  var model = Model { functions, max_words }
   for global in program.globals { model.globals[global.name] = model.create(global.size) }
   model.enter("main", [])
   model
@@ -47,6 +49,10 @@ pub fn Model.function(self, name: Str) -> read Function {
 }
 
 pub fn Model.items(self, id: Int) -> edit List<Item> { @storage.get(id) else panic("it exists") }
+
+pub fn Model.word_count(self) -> Int {
+  @storage.values().sum(items => items.size) + @calls.sum(call => 1 + call.operands.size)
+}
 
 fn Model.enter(edit self, name: Str, arguments: [Item]) {
   var variables = Map<Text, Int>()
@@ -119,6 +125,7 @@ fn Model.execute(edit self, instruction: Instruction) {
       kept = @calls[top].operands.size - @function(name).parameters.size
       arguments = @calls[top].operands.split_off(kept)
       @enter(name, arguments)
+      if @word_count() > @max_words { fail Fault.stack_overflow }
     }
     :ret => {
       item = @pop()

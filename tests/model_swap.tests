@@ -7,7 +7,8 @@ import ./model { Call, Item, Model, variables_of }
 pub fn swap(edit model: Model, function: Function) -> List<BlockedFrame> {
   old_function = model.function(function.name)
   var after = copy model, reasons = List.filled(model.calls.size, List<Reason>())
-  var placeless = Set<Int>()
+  var placeless = Set<Int>(), words = model.word_count()
+  growth = frame_size(function) - frame_size(old_function)
   after.functions[function.name] = function
   for depth, call in model.calls {
     if call.function != function.name { continue }
@@ -17,6 +18,8 @@ pub fn swap(edit model: Model, function: Function) -> List<BlockedFrame> {
       call
     }
 
+    words += growth
+    if growth > 0 and words > model.max_words { reasons[depth].push(:exceeds_max_words) }
     reasons[depth].append(rebuild(edit after, depth, function).map(name => :variable_shrinks(name)))
   }
 
@@ -37,6 +40,8 @@ pub fn swap(edit model: Model, function: Function) -> List<BlockedFrame> {
   if blocked.is_empty() { model = after }
   blocked
 }
+
+fn frame_size(function: Function) -> Int { variables_of(function).sum(variable => variable.size) }
 
 // Gives a call the new function's variables, and returns the names of those that shrink.
 fn rebuild(edit model: Model, depth: Size, function: Function) -> List<Text> {
