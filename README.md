@@ -92,6 +92,8 @@ These are from bench/main.stet, on one core. The machine runs about 300 million 
 | 1,000,000 active frames, with the same variables | 40 ms |
 | 1,000,000 active frames that all move, each with a pointer | 200 ms |
 | 100,000 statements, with ten or all of them rewritten | 20 ms |
+| 100,000 equal statements, cut down to one or to half | 10 ms |
 | 100,000 statements, with 10,000 of them shuffled | 900 ms |
+| 100,000 statements, where 10,000 copies of one become copies of another | 900 ms |
 
-Aligning takes time in proportion to the square of the number of statements that are reordered.
+Aligning leaves out any statement whose code only one version has. Of the rest, an edit removes some and inserts others, and a move does both. At worst, the time is the function's length times the smaller of those two counts. So an edit that only removes or only inserts takes linear time. One that does a lot of both is quadratic, even if it reorders nothing.

@@ -63,12 +63,20 @@ fn time_long_function(size: Size) {
   var tweaked = copy numbers, shuffled = copy numbers, rng = random.new(1)
   for i in 0..size by size / 10 { tweaked[i] = numbers[i + 5] }
   rng.shuffle(edit shuffled[..10_000])
-  for (label, edited) in [
-    ("ten changed", tweaked),
-    ("all changed", numbers.map(number => -1 - number)),
-    ("10,000 shuffled", shuffled),
+  (zeros, ones) = (List.filled(size, 0), List.filled(size, 1))
+  for (label, original, edited) in [
+    ("ten changed", numbers, tweaked),
+    ("all changed", numbers, numbers.map(number => -1 - number)),
+    ("all alike, cut to one", zeros, List.filled(1, 0)),
+    ("all alike, cut to half", zeros, List.filled(size / 2, 0)),
+    ("10,000 shuffled", numbers, shuffled),
+    (
+      "10,000 copies of one turned into another",
+      zeros[1..] + ones[..1],
+      zeros[10_001..] + ones[..10_001],
+    ),
   ] {
-    var machine = Machine(assemble(long_main(numbers)))
+    var machine = Machine(assemble(long_main(original)))
     function = assemble_function(long_main(edited))
     timed_swap("{size.with_commas()} statements, {label}", edit machine, function)
   }

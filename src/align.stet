@@ -5,13 +5,14 @@
 // finds the two outermost of the shortest edits, between which all the others lie, and keeps the
 // pairs that they share.
 //
-// The search is Myers's. A point (x, y) stands for `before[..x]` and `after[..y]`, and its cost is
-// the fewest removals and insertions that turn one into the other. The time is at worst the size
-// of the sequences times the cost of the whole edit.
+// The search is that of Wu, Manber, Myers and Miller. A point (x, y) stands for `before[..x]` and
+// `after[..y]`, and is on the diagonal x - y. A removal or an insertion steps to the next diagonal,
+// and is a *detour* if it leads away from the one where both sequences end. The shortest edits are
+// those with the fewest detours, which is the smaller of their numbers of removals and insertions.
+// The time is at worst the size of the sequences for each detour.
 
-// The points that one cost can reach. For a cost of d it has d + 1 items, and item i is the largest
-// x on the diagonal where x - y is 2 * i - d.
-type Frontier = List<Int>
+// The points that some number of detours can reach, as the largest x on each diagonal.
+type Frontier { detours: Int, lowest_diagonal: Int = 0, furthest: List<Int> = [] }
 
 // Keeping every frontier would take gigabytes if a long function were all reordered. So only one in
 // this many is kept, and the rest are worked out again on the way back.
@@ -45,56 +46,69 @@ fn shared_indexes(items: [Int], others: [Int]) -> List<Size> {
 }
 
 fn search(before: [Int], after: [Int], stride: Size) -> List<Size?> {
-  var kept = List<Frontier>(), frontier = advance([], before, after)
-  while not reaches(frontier, before.size, after.size) {
-    if (frontier.size - 1) % stride == 0 { kept.push(frontier) }
-    frontier = advance(frontier, before, after)
+  var kept = List<Frontier>(), frontier = Frontier { detours: -1 }
+  while not frontier.reaches(before.size, after.size) {
+    if (frontier.detours + 1) % stride == 0 { kept.push(frontier) }
+    frontier = frontier.next(before, after)
   }
 
   var upper = Path(before, after, :removal), lower = Path(before, after, :insertion)
   for first in reverse kept {
     var block: List<Frontier> = [first]
-    for i in 1..min(stride, frontier.size - first.size) {
-      block.push(advance(block[i - 1], before, after))
+    for i in 0..min(stride, frontier.detours - first.detours) {
+      block.push(block[i].next(before, after))
     }
 
-    for cheaper in reverse block {
-      upper.undo_one_edit(cheaper, before, after)
-      lower.undo_one_edit(cheaper, before, after)
+    for i in reverse 1..block.size {
+      upper.undo_detour(block[i], block[i - 1], before, after)
+      lower.undo_detour(block[i], block[i - 1], before, after)
     }
   }
 
-  List.filled_by(before.size, x => if upper.partner(x) == lower.partner(x) {
-    upper.partner(x)
-  } else {
-    none
+  List.filled_by(before.size, x => {
+    if upper.partners[x] == lower.partners[x] { upper.partners[x] } else { none }
   })
 }
 
-// Returns the frontier whose cost is one higher. The one for a cost of 0 follows an empty list.
-fn advance(frontier: [Int], before: [Int], after: [Int]) -> Frontier {
-  cost = frontier.size
-  List.filled_by(cost + 1, i => {
-    by_removal = if i > 0 { frontier[i - 1] + 1 } else { 0 }
-    by_insertion = if i < cost { frontier[i] } else { 0 }
-    diagonal = 2 * i - cost
-    var x = max(by_removal, by_insertion)
-    while x < before.size and x - diagonal < after.size and before[x] == after[x - diagonal] {
-      x += 1
-    }
+// Returns the frontier for one more detour. It works inward from both sides, since a step toward
+// the last diagonal is free.
+fn Frontier.next(self, before: [Int], after: [Int]) -> Frontier {
+  detours = @detours + 1
+  last = before.size - after.size
+  (lowest, highest) = (min(0, last) - detours, max(0, last) + detours)
+  var furthest = List.filled(highest - lowest + 1, 0), by_removal = 0, by_insertion = 0
+  for diagonal in lowest..last {
+    x = skip_equal(max(by_removal, @furthest_on(diagonal + 1)), diagonal, before, after)
+    furthest[diagonal - lowest] = x
+    by_removal = x + 1
+  }
 
-    x
-  })
+  for diagonal in reverse last + 1..highest + 1 {
+    x = skip_equal(max(by_insertion, @furthest_on(diagonal - 1) + 1), diagonal, before, after)
+    furthest[diagonal - lowest] = x
+    by_insertion = x
+  }
+
+  furthest[last - lowest] = skip_equal(max(by_removal, by_insertion), last, before, after)
+  Frontier { detours, lowest_diagonal: lowest, furthest }
 }
 
-fn reaches(frontier: [Int], x: Int, y: Int) -> Bool {
-  doubled_index = x - y + frontier.size - 1
-  x >= 0
-    and y >= 0
-    and doubled_index % 2 == 0
-    and frontier.get(doubled_index / 2) is some(furthest)
-    and x <= furthest
+// Follows a diagonal from this x for as long as the items are equal.
+inline fn skip_equal(start: Int, diagonal: Int, before: [Int], after: [Int]) -> Int {
+  var x = start
+  while x < before.size and x - diagonal < after.size and before[x] == after[x - diagonal] {
+    x += 1
+  }
+
+  x
 }
+
+// Returns -1 for a diagonal that's out of reach.
+fn Frontier.furthest_on(self, diagonal: Int) -> Int {
+  @furthest.get(diagonal - @lowest_diagonal) else -1
+}
+
+fn Frontier.reaches(self, x: Int, y: Int) -> Bool { y >= 0 and 0 <= x <= @furthest_on(x - y) }
 
 type Edit = removal | insertion
 
@@ -106,23 +120,21 @@ fn Path.new(before: [Int], after: [Int], favorite: Edit) -> Path {
   Path { x: before.size, y: after.size, favorite, partners: List.filled(before.size, none) }
 }
 
-// Goes back to a point on the frontier that's one cheaper, and pairs the equal items on the way.
-fn Path.undo_one_edit(edit self, cheaper: [Int], before: [Int], after: [Int]) {
+// Goes back from a point within `current` to one within `cheaper`, or else to the start, and pairs
+// the equal items on the way.
+fn Path.undo_detour(edit self, current: Frontier, cheaper: Frontier, before: [Int], after: [Int]) {
   (dx, dy) = if @favorite == :removal { (1, 0) } else { (0, 1) }
-  while not reaches(cheaper, @x - dx, @y - dy) {
-    if @x == 0 or @y == 0 or before[@x - 1] != after[@y - 1] {
+  last = before.size - after.size
+  while (@x > 0 or @y > 0) and not cheaper.reaches(@x, @y) {
+    is_detour = if @favorite == :removal { @x - @y > last } else { @x - @y < last }
+    source = if is_detour { cheaper } else { current }
+    if source.reaches(@x - dx, @y - dy) {
+      (@x, @y) = (@x - dx, @y - dy)
+    } else if @x > 0 and @y > 0 and before[@x - 1] == after[@y - 1] {
+      (@x, @y) = (@x - 1, @y - 1)
+      @partners[@x] = @y
+    } else {
       (@x, @y) = (@x - dy, @y - dx)
-      return
     }
-
-    (@x, @y) = (@x - 1, @y - 1)
-    @partners[@x] = @y
   }
-
-  (@x, @y) = (@x - dx, @y - dy)
-}
-
-// Once every edit has been undone, the items that are left are the same in both sequences.
-fn Path.partner(self, x: Size) -> Size? {
-  if x < @x { x } else { @partners[x] }
 }

@@ -69,3 +69,11 @@ test "longer ones are too, however few frontiers are kept" (a: Items, b: Items, 
   after = b.map(item => Int(item))
   expect certain_pairs(before, after, stride) == plain_certain_pairs(before, after)
 }
+
+// A search that was quadratic in these would run out of time.
+test "a long run of equal items is cut down or built up quickly" {
+  long = [1] + List.filled(100_000, 0) + [2]
+  short = [1] + List.filled(each(1, 50_000), 0) + [2]
+  expect certain_pairs(long, short).filter_map(pair => pair) == [0, short.size - 1]
+  expect certain_pairs(short, long).filter_map(pair => pair) == [0, long.size - 1]
+}
