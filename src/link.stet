@@ -1,7 +1,9 @@
 // Checks a function, and replaces its names with slots and addresses. Code that passes can't run
 // off its end or take an operand that isn't there, so the machine doesn't test for either.
 
-import ./code { Function, Instruction, Operator, Program, Variable }
+part proofs/link
+
+import ./code { Function, Instruction, Operator, Program, Statement, Variable }
 import ./layout { Layout, Placed }
 
 // An instruction as the machine runs it. A jump has an address in its own routine's code.
@@ -20,7 +22,7 @@ pub type Op =
   | write
   | jump(Size)
   | jump_unless(Size)
-  | call(routine: Size)
+  | call(routine: Size, argument_count: u32)
   | ret
   | print
 
@@ -28,13 +30,25 @@ pub type Op =
 pub data Span { start: Size, end: Size, line: Int }
 
 // A function that's ready to run. Its parameters are the first variables of its layout.
-pub data Routine {
-  name: Text,
-  parameter_count: Size,
-  layout: Layout,
-  code: List<Op>,
-  statements: List<Span>,
+pub type Routine {
+  pub readonly name: Text,
+  pub readonly parameter_count: Size,
+  pub readonly layout: Layout,
+  pub readonly code: List<Op>,
+  pub readonly statements: List<Span>,
 }
+  claim @parameter_count <= @layout.size
+  claim divides(@statements, @code.size)
+  claim @code.last() is some(:ret | :jump(_))
+  claim every span in @statements {
+    span.start < span.end and operands_at(@code, span.start) == 0
+  }
+  claim every address in 0..@code.size { has_its_operands(@code, address) }
+  claim every op in @code {
+    if op is :jump(target) | :jump_unless(target) { starts_at(@statements, target) }
+  }
+
+Routine is Equal
 
 pub data Signature { index: Size, parameter_count: Size }
 
@@ -116,21 +130,26 @@ pub fn Symbols.link(self, function: Function) -> Routine {
   name = function.name
   variables = function.parameters.map(parameter => Variable { name: parameter }) + function.locals
   layout = lay_out(variables) catch flaw { fail InvalidCode { flaw, function: name } }
-
-  var statements = List<Span>(), start = 0
-  for statement in function.statements {
-    statements.push(Span { start, end: start + statement.code.size, line: statement.line })
-    start += statement.code.size
-  }
+  statements = spans_of(function.statements)
 
   var code = List<Op>()
-  for statement in function.statements {
-    {
-      for instruction in statement.code { code.push(@resolve(instruction, layout, statements)) }
-      @check_operands(statement.code)
-    } catch flaw {
+  for index, statement in function.statements {
+    invariant code.size == if index == 0 { 0 } else { statements[index - 1].end }
+    invariant is_balanced(code)
+    invariant every i in 0..index {
+      statements[i].start < statements[i].end and operands_at(code, statements[i].start) == 0
+    }
+
+    invariant every op in code {
+      if op is :jump(target) | :jump_unless(target) { starts_at(statements, target) }
+    }
+
+    ops = @link_statement(statement, layout, statements) catch flaw {
       fail InvalidCode { flaw, function: name, line: statement.line }
     }
+
+    proof joins_balanced(code, ops)
+    code.append(ops)
   }
 
   if code.last() is not some(:ret | :jump(_)) {
@@ -148,6 +167,7 @@ pub spec fn Routine.has_variables_of(self, function: Function) -> Bool {
 // Returns the index of the statement that has this address in its code.
 pub fn Routine.statement_at(self, address: Size) -> Size {
   require address < @code.size
+  claim result < @statements.size and @statements[result].start <= address < @statements[result].end
 
   @statements.partition_point(span => span.end <= address)
 }
@@ -159,12 +179,53 @@ fn lay_out(variables: [Variable]) -> Layout {
     every variable in variables { result.find(variable.name) is not none }
   }
 
+  claim if succeeds { result.size >= variables.size }
+
   var layout = Layout.empty()
   for variable in variables {
     if not layout.add(variable) { fail Flaw.duplicate_name(variable.name) }
   }
 
   layout
+}
+
+fn spans_of(statements: [Statement]) -> List<Span> {
+  claim result.size == statements.size and divides(result, result.last()?.end else 0)
+  claim every index, statement in statements {
+    result[index].line == statement.line
+      and result[index].end == result[index].start + statement.code.size
+  }
+
+  var spans = List<Span>(), start = 0
+  for statement in statements {
+    invariant divides(spans, start)
+
+    spans.push(Span { start, end: start + statement.code.size, line: statement.line })
+    start += statement.code.size
+  }
+
+  spans
+}
+
+fn Symbols.link_statement(
+  self,
+  statement: Statement,
+  locals: Layout,
+  statements: [Span],
+) -> List<Op> {
+  claim if succeeds {
+    result.size == statement.code.size and result.size > 0 and is_balanced(result)
+  }
+
+  claim if succeeds {
+    every op in result {
+      if op is :jump(target) | :jump_unless(target) { starts_at(statements, target) }
+    }
+  }
+
+  ops = statement.code.map(instruction => @resolve(instruction, locals, statements))
+  check_operands(ops)
+  ops
 }
 
 fn Symbols.resolve(self, instruction: Instruction, locals: Layout, statements: [Span]) -> Op {
@@ -183,35 +244,40 @@ fn Symbols.resolve(self, instruction: Instruction, locals: Layout, statements: [
     :write => :write
     :jump(index) => :jump(start_of(index, statements))
     :jump_unless(index) => :jump_unless(start_of(index, statements))
-    :call(name) => :call(@signature(name).index)
+    :call(name) => :call(@signature(name).index, u32(@signature(name).parameter_count))
     :ret => :ret
     :print => :print
   }
 }
 
-fn Symbols.check_operands(self, code: [Instruction]) {
+fn check_operands(code: [Op]) {
+  claim if succeeds { not code.is_empty() and is_balanced(code) }
+
   if code.is_empty() { fail Flaw.empty_statement }
   var count = 0
-  for instruction in code {
-    (popped, pushed) = @operand_use(instruction)
+  for address, op in code {
+    invariant count >= 0 and count == operands_at(code, address)
+    invariant every done in 0..address { has_its_operands(code, done) }
+
+    (popped, pushed) = op.operand_use()
     if count < popped { fail Flaw.missing_operand }
     count += pushed - popped
-    if count > 0 and instruction is :jump(_) | :jump_unless(_) | :ret { fail Flaw.leftover_operand }
+    if count > 0 and op is :jump(_) | :jump_unless(_) | :ret { fail Flaw.leftover_operand }
   }
 
   if count > 0 { fail Flaw.leftover_operand }
 }
 
 // Returns how many operands an instruction pops, and how many it then pushes.
-fn Symbols.operand_use(self, instruction: Instruction) -> (Int, Int) {
-  match instruction {
+pub fn Op.operand_use(self) -> (Size, Size) {
+  match self {
     :jump(_) => (0, 0)
-    :push(_) | :load(_) | :address(_) => (0, 1)
-    :drop | :store(_) | :jump_unless(_) | :ret | :print => (1, 0)
+    :push(_) | :load(_) | :load_global(_) | :address(_, _) | :address_global(_, _) => (0, 1)
+    :drop | :store(_) | :store_global(_) | :jump_unless(_) | :ret | :print => (1, 0)
     :read => (1, 1)
     :write => (2, 0)
     :apply(_) | :offset => (2, 1)
-    :call(name) => (@signature(name).parameter_count, 1)
+    :call(_, argument_count) => (argument_count, 1)
   }
 }
 

@@ -20,7 +20,7 @@ test "names become slots and addresses, and a local hides a global" {
     :store_global(4),
     :address(1, 2),
     :load(0),
-    :call(1),
+    :call(1, 2),
     :jump_unless(2),
     :address_global(0, 3),
     :ret,

@@ -85,7 +85,7 @@ inline fn Machine.step(edit self) -> Int? {
     }
     :jump(address) => next = address
     :jump_unless(address) => if @pop() is :number(0) { next = address }
-    :call(routine) => @call(routine)
+    :call(routine, _) => @call(routine)
     :ret => {
       @return_from(frame)
       return none

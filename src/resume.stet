@@ -102,7 +102,7 @@ fn only_computes(op: Op) -> Bool {
   match op {
     :push(_) | :drop | :apply(_) | :offset | :read | :jump_unless(_) => true
     :load(_) | :load_global(_) | :address(_, _) | :address_global(_, _) => true
-    :store(_) | :store_global(_) | :write | :call(_) | :print | :jump(_) | :ret => false
+    :store(_) | :store_global(_) | :write | :call(_, _) | :print | :jump(_) | :ret => false
   }
 }
 

@@ -1,0 +1,48 @@
+// Terms and lemmas for the proof that linked code has a fixed number of operands at each address.
+
+part of link
+
+// Whether these spans cover the addresses below `size`, in order.
+spec fn divides(spans: [Span], size: Int) -> Bool {
+  size == (spans.last()?.end else 0) and every j, span in spans {
+    span.start == (if j == 0 { 0 } else { spans[j - 1].end })
+      and span.start <= span.end <= size
+      and every i in 0..j { spans[i].end <= span.start }
+  }
+}
+
+pub spec fn starts_at(statements: [Span], address: Int) -> Bool {
+  any span in statements { span.start == address }
+}
+
+// How many operands the instructions before this address leave, if they're run in order. Jumps
+// only go from one address that has none to another, so a frame has this many however it got here.
+pub spec fn operands_at(code: [Op], address: Int) -> Int {
+  decreases max(address, 0)
+
+  op = code.get(address - 1) else return 0
+  operands_at(code, address - 1) - op.operand_use().0 + op.operand_use().1
+}
+
+// Whether this instruction finds the operands that it pops, and leaves none behind if it jumps.
+spec fn has_its_operands(code: [Op], address: Int) -> Bool {
+  code.get(address) is some(op)
+    and op.operand_use().0 <= operands_at(code, address)
+    and if op is :jump(_) | :jump_unless(_) | :ret { operands_at(code, address + 1) == 0 }
+}
+
+spec fn is_balanced(code: [Op]) -> Bool {
+  operands_at(code, code.size) == 0
+    and every address in 0..code.size { has_its_operands(code, address) }
+}
+
+proof fn joins_balanced(first: [Op], second: [Op]) {
+  require is_balanced(first), is_balanced(second)
+  claim every a in 0..=first.size { operands_at(first + second, a) == operands_at(first, a) }
+  claim is_balanced(first + second)
+
+  prove every a in 0..=first.size { operands_at(first + second, a) == operands_at(first, a) }
+  prove every a in first.size..=first.size + second.size {
+    operands_at(first + second, a) == operands_at(second, a - first.size)
+  }
+}
