@@ -22,23 +22,76 @@ const default_stride = 256
 // subsequence pairs it with, if there is one.
 pub fn certain_pairs(before: [Int], after: [Int], stride: Size = default_stride) -> List<Size?> {
   require stride > 0
+  claim is_pairing(result, before, after)
+
+  // That the pairs are just the certain ones is otherwise only tested.
+  claim if keeps_order(before, after) {
+    every x, item in before {
+      if after.has(item) { result[x] is not none }
+    }
+  }
 
   // An item that only one side has is never paired. Leaving those out makes a rewrite cheap.
   xs = shared_indexes(before, after)
   ys = shared_indexes(after, before)
+  partners = search(xs.map(x => before[x]), ys.map(y => after[y]), stride)
   var pairs = List<Size?>.filled(before.size, none)
-  for i, partner in search(xs.map(x => before[x]), ys.map(y => after[y]), stride) {
+  for i, partner in partners {
+    invariant every k in 0..i {
+      if partners[k] is some(j) { pairs[xs[k]] == ys[j] }
+    }
+
+    invariant every x, pair in pairs {
+      pair is none or any k in 0..i { xs[k] == x and partners[k] is not none }
+    }
+
     if partner is some(j) { pairs[xs[i]] = ys[j] }
   }
 
   pairs
 }
 
+// Whether each item's partner is equal to it, and the partners are in order.
+pub spec fn is_pairing<T: Exact + Equal>(partners: [Size?], before: [T], after: [T]) -> Bool {
+  partners.size == before.size and every x, partner in partners {
+    if partner is some(y) {
+      y < after.size and before[x] == after[y] and every earlier in 0..x {
+        if partners[earlier] is some(other) { other < y }
+      }
+    }
+  }
+}
+
+// Whether the sequences are the same, apart from items that only one of them has.
+pub spec fn keeps_order<T: Exact + Equal>(before: [T], after: [T]) -> Bool {
+  (xs, ys) = (indexes_in_both(before, after), indexes_in_both(after, before))
+  xs.size == ys.size and every i in 0..xs.size { before[xs[i]] == after[ys[i]] }
+}
+
+pub spec fn indexes_in_both<T: Exact + Equal>(items: [T], others: [T]) -> [Int] {
+  claim every j, index in result {
+    0 <= index < items.size and every i in 0..j { result[i] < index }
+  }
+
+  claim every index, item in items {
+    if others.has(item) { result.has(index) }
+  }
+
+  if items.size == 0 { return [] }
+  last = items.size - 1
+  earlier = indexes_in_both(items[..last], others)
+  if others.has(items[last]) { earlier + [last] } else { earlier }
+}
+
 // Returns the indexes of the items that the other sequence has too.
 fn shared_indexes(items: [Int], others: [Int]) -> List<Size> {
+  claim result == indexes_in_both(items, others)
+
   known = Set.of(others)
   var indexes = List<Size>()
   for index, item in items {
+    invariant indexes == indexes_in_both(items[..index], others)
+
     if known.has(item) { indexes.push(index) }
   }
 
@@ -46,6 +99,13 @@ fn shared_indexes(items: [Int], others: [Int]) -> List<Size> {
 }
 
 fn search(before: [Int], after: [Int], stride: Size) -> List<Size?> {
+  claim is_pairing(result, before, after)
+  claim if before == after {
+    every partner in result { partner is not none }
+  }
+
+  if before == after { return List.filled_by(before.size, x => Size.of(x)) }
+
   var kept = List<Frontier>(), frontier = Frontier { detours: -1 }
   while not frontier.reaches(before.size, after.size) {
     if (frontier.detours + 1) % stride == 0 { kept.push(frontier) }
@@ -54,12 +114,16 @@ fn search(before: [Int], after: [Int], stride: Size) -> List<Size?> {
 
   var upper = Path(before, after, :removal), lower = Path(before, after, :insertion)
   for first in reverse kept {
+    invariant upper.is_valid(before, after)
+
     var block: List<Frontier> = [first]
     for i in 0..min(stride, frontier.detours - first.detours) {
       block.push(block[i].next(before, after))
     }
 
     for i in reverse 1..block.size {
+      invariant upper.is_valid(before, after)
+
       upper.undo_detour(block[i], block[i - 1], before, after)
       lower.undo_detour(block[i], block[i - 1], before, after)
     }
@@ -120,12 +184,23 @@ fn Path.new(before: [Int], after: [Int], favorite: Edit) -> Path {
   Path { x: before.size, y: after.size, favorite, partners: List.filled(before.size, none) }
 }
 
+// Whether it has only paired items that it has gone back past.
+spec fn Path.is_valid(self, before: [Int], after: [Int]) -> Bool {
+  is_pairing(@partners, before, after) and every x, partner in @partners {
+    if partner is some(y) { x >= @x and y >= @y }
+  }
+}
+
 // Goes back from a point within `current` to one within `cheaper`, or else to the start, and pairs
 // the equal items on the way.
 fn Path.undo_detour(edit self, current: Frontier, cheaper: Frontier, before: [Int], after: [Int]) {
+  claim if (old self).is_valid(before, after) { @is_valid(before, after) }
+
   (dx, dy) = if @favorite == :removal { (1, 0) } else { (0, 1) }
   last = before.size - after.size
   while (@x > 0 or @y > 0) and not cheaper.reaches(@x, @y) {
+    invariant if (old self).is_valid(before, after) { @is_valid(before, after) }
+
     is_detour = if @favorite == :removal { @x - @y > last } else { @x - @y < last }
     source = if is_detour { cheaper } else { current }
     if source.reaches(@x - dx, @y - dy) {
