@@ -16,6 +16,11 @@ pub type Layout {
       and every i in 0..j { @variables[i].slot + @variables[i].size <= later.slot }
   }
 
+  claim (@variables.first()?.slot else @size) == 0
+  claim every index, variable in @variables {
+    variable.slot + variable.size == (@variables.get(index + 1)?.slot else @size)
+  }
+
   claim every index, variable in @variables { @indexes.get(variable.name) == index }
   claim every name, index in @indexes { index < @variables.size and @variables[index].name == name }
 
@@ -42,9 +47,17 @@ pub fn Layout.find(self, name: Str) -> read Placed? {
   @variables[try @indexes.get(name)]
 }
 
+pub fn Layout.name_at(self, slot: Size) -> Str {
+  claim @variables.first_where(variable => variable.slot + variable.size > slot) is some(owner)
+    and result == owner.name
+
+  @variables[@index_at(slot)].name
+}
+
 // Returns the index of the variable that has this slot among its words.
 pub fn Layout.index_at(self, slot: Size) -> Size {
   require slot < @size
+  claim @variables.get(result) is some(owner) and owner.slot <= slot < owner.slot + owner.size
 
   @variables.partition_point(variable => variable.slot <= slot) - 1
 }

@@ -1,7 +1,9 @@
 // Decides where a frame goes on in the new version of its function.
 
-import ./align { certain_pairs }
-import ./link { Op, Routine }
+part rules/resume, proofs/resume
+
+import ./align { certain_pairs, indexes_in_both, is_pairing, keeps_order }
+import ./link { Op, Routine, operands_at }
 import ./refusal { Reason }
 
 // An address in the new code. A frame that restarts its statement gives up its operands.
@@ -9,92 +11,155 @@ pub data Place { next: Size, restarts: Bool = false }
 
 // Two versions of a function, with each old statement's partner among the new ones.
 pub type Alignment {
-  before: Version,
-  after: Version,
-  partners: List<Size?>,
-  removed: Set<Int>,  // The ids of the old statements that have no partners.
-  added: Set<Int>,    // The ids of the new ones that have none.
+  pub readonly before: Version,
+  pub readonly after: Version,
+  pub readonly partners: List<Size?>,
+  // Whether each old statement is the same as a new one that has no partner.
+  moves_away: List<Bool>,
+  moves_in: List<Bool>,  // Whether each new one is the same as an old one that has none.
 }
+  claim is_pairing(@partners, statements_of(@before.routine), statements_of(@after.routine))
+  claim marks_moves(
+    @moves_away,
+    @moves_in,
+    @partners,
+    statements_of(@before.routine),
+    statements_of(@after.routine),
+  )
 
-// `shapes` is the routine's code without the details that an edit elsewhere would change: a local
-// is known by its name and not its slot, and a jump has no target. Each statement has an id, which
-// it shares with those of the same shape.
-type Version { routine: read Routine, shapes: List<Op>, ids: List<Int>, jump_targets: Set<Size> }
+pub type Version {
+  pub readonly routine: read Routine,
+  shapes: List<Shape>,
+  jump_targets: Set<Size>,
+}
+  claim @shapes == shapes_of(@routine)
+  claim every address: Size { @jump_targets.has(address) == jumps_to(@routine, address) }
+
+// An instruction without the details that an edit elsewhere would change: a local is known by its
+// name and not its slot, and a jump has no target.
+pub data Shape { op: Op, local: Str = "" }
 
 pub fn Alignment.new(old_routine: Routine, new_routine: Routine) -> Alignment {
-  var names = Map<Text, Size>(), statements = Map<List<Op>, Int>()
-  before = Version(old_routine, edit names, edit statements)
-  after = Version(new_routine, edit names, edit statements)
-  partners = certain_pairs(before.ids, after.ids)
+  claim identical(result.before.routine, old_routine)
+    and identical(result.after.routine, new_routine)
+  claim is_alignment(result.partners, old_routine, new_routine)
 
-  var removed = Set<Int>(), added = Set<Int>(), is_paired = List.filled(after.ids.size, false)
-  for statement, partner in partners {
-    if partner is some(index) {
-      is_paired[index] = true
-    } else {
-      removed.add(before.ids[statement])
-    }
-  }
-
-  for statement, id in after.ids {
-    if not is_paired[statement] { added.add(id) }
-  }
-
-  Alignment { before, after, partners, removed, added }
+  (before, after) = (Version(old_routine), Version(new_routine))
+  (old_ids, new_ids) = number_alike(before.statements(), after.statements())
+  partners = certain_pairs(old_ids, new_ids)
+  (moves_away, moves_in) = find_moves(partners, old_ids, new_ids)
+  proof ids_stand_in(old_ids, new_ids, statements_of(old_routine), statements_of(new_routine))
+  proof ids_stand_in(new_ids, old_ids, statements_of(new_routine), statements_of(old_routine))
+  Alignment { before, after, partners, moves_away, moves_in }
 }
 
 // Returns the place that matches this address in the old code.
 pub fn Alignment.place(self, address: Size) -> Place fails Reason {
   require address < @before.routine.code.size
 
+  spec expected = matching_place(@before.routine, @after.routine, @partners, address)
+  claim if succeeds { result == expected }
+  claim if fails reason { expected fails reason }
+  claim if succeeds and @before.routine.can_pause_at(address) {
+    is_safe_place(@before.routine, address, @after.routine, result)
+  } by {
+    matching_place_is_safe(@before.routine, @after.routine, @partners, address)
+  }
+
   statement = @before.routine.statement_at(address)
   done = @before.shapes[@before.routine.statements[statement].start..address]
-  partner = @partners[statement] else { @rewrite_of(statement) }
+  partner = @partners[statement] else {
+    @rewrite_of(statement) else fail Reason.no_matching_statement
+  }
+
   span = @after.routine.statements[partner]
   if @after.shapes[span.start..span.end].starts_with(done) {
     return Place { next: span.start + done.size }
   }
 
-  if not done.all(only_computes) { fail Reason.past_the_change }
+  if not done.all(shape => only_computes(shape.op)) { fail Reason.past_the_change }
   Place { next: span.start, restarts: true }
 }
 
 // A statement with no partner is in a run of old ones that a run of new ones replaces. Only the
 // starts of the two runs are known to match.
-fn Alignment.rewrite_of(self, statement: Size) -> Size {
-  start = if statement == 0 {
-    0
-  } else {
-    (@partners[statement - 1] else fail Reason.no_matching_statement) + 1
-  }
+fn Alignment.rewrite_of(self, statement: Size) -> Size? {
+  require statement < @partners.size
+  claim result == replacement_of(@before.routine, @after.routine, @partners, statement)
 
-  end = @next_partner(statement) else @after.routine.statements.size
-  if start == end { fail Reason.no_matching_statement }
+  start = if statement == 0 { 0 } else { (try @partners[statement - 1]) + 1 }
+  end = @end_of_replacement(statement)
+  if start >= end { return none }
 
-  // A statement that's removed in one place and added in another has moved. If the frame's has, or
-  // the one in its place, then one isn't a rewrite of the other.
-  (old_id, new_id) = (@before.ids[statement], @after.ids[start])
-  if old_id != new_id and (@added.has(old_id) or @removed.has(new_id)) {
-    fail Reason.no_matching_statement
-  }
+  // If either statement has moved, then one isn't a rewrite of the other.
+  has_moved = @moves_away[statement] or @moves_in[start]
+  if has_moved and @before.statement(statement) != @after.statement(start) { return none }
 
   // A frame that may have come by a jump needs jumps to enter the new run at its start alone.
   // Otherwise it could be sent from inside a loop to a new statement that sets the loop up.
-  if @before.is_jumped_to(statement) {
-    for index in start..end {
-      if @after.is_jumped_to(index) != (index == start) { fail Reason.no_matching_statement }
-    }
-  }
-
+  if @before.is_jumped_to(statement) and not @after.is_entered_at(start, end) { return none }
   start
 }
 
-fn Alignment.next_partner(self, statement: Size) -> Size? {
+fn Alignment.end_of_replacement(self, statement: Size) -> Size {
+  require statement < @partners.size
+  claim result == (next_partner(@partners, statement) else @after.routine.statements.size)
+
   for partner in @partners[statement..] {
-    if partner is not none { return partner }
+    if partner is some(index) { return index }
   }
 
-  none
+  @after.routine.statements.size
+}
+
+// Numbers the statements of both versions, so that those of the same shape get the same id.
+fn number_alike(olds: [[Shape]], news: [[Shape]]) -> (List<Int>, List<Int>) {
+  claim are_ids(result.0, result.1, olds, news)
+
+  all = olds + news
+  var firsts = Map<[Shape], Int>(), ids = List<Int>()
+  for index, statement in all {
+    invariant every shapes, first in firsts { all.get(first) == shapes }
+    invariant ids.size == index and every i in 0..index { firsts.get(all[i]) == ids[i] }
+
+    ids.push(firsts.get_or_insert(statement, index))
+  }
+
+  new_ids = ids.split_off(olds.size)
+  (ids, new_ids)
+}
+
+fn find_moves(partners: [Size?], old_ids: [Int], new_ids: [Int]) -> (List<Bool>, List<Bool>) {
+  require partners.size == old_ids.size
+  claim marks_moves(result.0, result.1, partners, old_ids, new_ids)
+
+  var is_paired = List.filled(new_ids.size, false)
+  var removed = List.filled(old_ids.size + new_ids.size, false), added = copy removed  // By id.
+  for statement, partner in partners {
+    invariant every id, flag in removed {
+      flag == any i in 0..statement { partners[i] is none and old_ids[i] == id }
+    }
+
+    invariant every index, flag in is_paired {
+      flag == any i in 0..statement { partners[i] == index }
+    }
+
+    if partner is some(index) {
+      is_paired[index] = true
+    } else {
+      removed[old_ids[statement]] = true
+    }
+  }
+
+  for statement in 0..new_ids.size {
+    invariant every id, flag in added {
+      flag == any i in 0..statement { not is_paired[i] and new_ids[i] == id }
+    }
+
+    if not is_paired[statement] { added[new_ids[statement]] = true }
+  }
+
+  (old_ids.map(id => added[id]), new_ids.map(id => removed[id]))
 }
 
 // Whether dropping an instruction's operands undoes all that the program could see of it.
@@ -106,34 +171,50 @@ fn only_computes(op: Op) -> Bool {
   }
 }
 
-// The maps give numbers to locals' names and statements' shapes, and are shared by the two
-// versions.
-fn Version.new(
-  routine: Routine,
-  edit names: Map<Text, Size>,
-  edit statements: Map<List<Op>, Int>,
-) -> Version {
+fn Version.new(routine: Routine) -> Version {
+  claim identical(result.routine, routine)
+
   layout = routine.layout
-  locals = layout.variables.map(variable => names.get_or_insert(variable.name, names.size))
-  var shapes = List<Op>(), jump_targets = Set<Size>()
+  shapes = routine.code.map(op => match op {
+    :load(slot) => Shape { op: :load(0), local: layout.name_at(slot) }
+    :store(slot) => Shape { op: :store(0), local: layout.name_at(slot) }
+    :address(slot, _) => Shape { op: :address(0, 0), local: layout.name_at(slot) }
+    :jump(_) => Shape { op: :jump(0) }
+    :jump_unless(_) => Shape { op: :jump_unless(0) }
+    else => Shape { op }
+  })
+
+  var jump_targets = Set<Size>()
   for op in routine.code {
     if op is :jump(target) | :jump_unless(target) { jump_targets.add(target) }
-    shapes.push(match op {
-      :load(slot) => :load(locals[layout.index_at(slot)])
-      :store(slot) => :store(locals[layout.index_at(slot)])
-      :address(slot, _) => :address(locals[layout.index_at(slot)], 0)
-      :jump(_) => :jump(0)
-      :jump_unless(_) => :jump_unless(0)
-      else => op
-    })
   }
 
-  ids = routine.statements.map(
-    span => statements.get_or_insert(shapes[span.start..span.end], statements.size)
-  )
-  Version { routine, shapes, ids, jump_targets }
+  Version { routine, shapes, jump_targets }
+}
+
+fn Version.statement(self, index: Size) -> [Shape] {
+  claim result == statements_of(@routine)[index]
+
+  span = @routine.statements[index]
+  @shapes[span.start..span.end]
+}
+
+fn Version.statements(self) -> List<[Shape]> {
+  claim result == statements_of(@routine)
+
+  List.filled_by(@routine.statements.size, index => @statement(index))
 }
 
 fn Version.is_jumped_to(self, statement: Size) -> Bool {
   @jump_targets.has(@routine.statements[statement].start)
+}
+
+fn Version.is_entered_at(self, start: Size, end: Size) -> Bool {
+  claim result == jumps_enter_at(@routine, start, end)
+
+  for index in start..end {
+    if @is_jumped_to(index) != (index == start) { return false }
+  }
+
+  true
 }

@@ -46,3 +46,9 @@ proof fn joins_balanced(first: [Op], second: [Op]) {
     operands_at(first + second, a) == operands_at(second, a - first.size)
   }
 }
+
+// Whether a frame could be here, by starting a statement or by running the instruction before.
+pub spec fn Routine.can_pause_at(self, address: Int) -> Bool {
+  0 <= address < @code.size
+    and (starts_at(@statements, address) or @code.get(address - 1) is not some(:ret | :jump(_)))
+}

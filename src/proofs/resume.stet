@@ -1,0 +1,68 @@
+// Terms and lemmas for the proofs about where a frame resumes.
+
+part of resume
+
+spec fn are_ids(ids: [Int], other_ids: [Int], items: [[Shape]], others: [[Shape]]) -> Bool {
+  ids.size == items.size and other_ids.size == others.size and every x, id in ids {
+    every y, other_id in other_ids { (id == other_id) == (items[x] == others[y]) }
+  }
+}
+
+proof fn ids_stand_in(ids: [Int], other_ids: [Int], items: [[Shape]], others: [[Shape]]) {
+  require are_ids(ids, other_ids, items, others)
+  claim indexes_in_both(ids, other_ids) == indexes_in_both(items, others)
+
+  if ids.size > 0 {
+    ids_stand_in(ids[..ids.size - 1], other_ids, items[..items.size - 1], others)
+  }
+}
+
+spec fn marks_moves<T: Exact + Equal>(
+  moves_away: [Bool],
+  moves_in: [Bool],
+  partners: [Size?],
+  olds: [T],
+  news: [T],
+) -> Bool {
+  (every index, statement in olds { moves_away.get(index) == is_added(statement, partners, news) })
+    and every index, statement in news {
+      moves_in.get(index) == is_removed(statement, partners, olds)
+    }
+}
+
+proof fn matching_place_is_safe(before: Routine, after: Routine, partners: [Size?], address: Size) {
+  require before.can_pause_at(address),
+    is_pairing(partners, statements_of(before), statements_of(after))
+  claim if matching_place(before, after, partners, address) returns place {
+    is_safe_place(before, address, after, place)
+  }
+}
+
+// A safe place needs just the operands that the frame has, and follows a call if the old one did.
+pub proof fn safe_place_suits_frame(before: Routine, address: Size, after: Routine, place: Place) {
+  require is_safe_place(before, address, after, place)
+  claim operands_at(after.code, place.next)
+    == if place.restarts { 0 } else { operands_at(before.code, address) }
+  claim if before.code.get(address - 1) is some(:call(_, _)) {
+    not place.restarts and after.code.get(place.next - 1) == before.code.get(address - 1)
+  }
+
+  count = done_at(before, address).size
+  if not place.restarts {
+    same_shapes_leave_same_operands(before, address - count, after, place.next - count, count)
+  }
+}
+
+proof fn same_shapes_leave_same_operands(a: Routine, from: Int, b: Routine, to: Int, count: Int) {
+  require 0 <= from <= from + count <= a.code.size, 0 <= to <= to + count <= b.code.size
+  require every i in 0..count { shapes_of(a)[from + i] == shapes_of(b)[to + i] }
+  claim operands_at(a.code, from + count) - operands_at(a.code, from)
+    == operands_at(b.code, to + count) - operands_at(b.code, to)
+  decreases count
+
+  if count > 0 {
+    same_shapes_leave_same_operands(a, from, b, to, count - 1)
+    prove shapes_of(a)[from + count - 1] == shapes_of(b)[to + count - 1]
+    prove a.code[from + count - 1].operand_use() == b.code[to + count - 1].operand_use()
+  }
+}

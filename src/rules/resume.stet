@@ -1,0 +1,157 @@
+// README.md's rules for where a frame resumes, for claims to use. None of this is compiled.
+
+part of resume
+
+// What has to be true of a place, whatever the rules are. A frame has run just the instructions
+// that lead up to it in a new statement, or else it starts that statement, having had no effect
+// yet.
+pub spec fn is_safe_place(before: Routine, address: Size, after: Routine, place: Place) -> Bool {
+  if address >= before.code.size or not after.can_pause_at(place.next) { return false }
+  (olds, news) = (statements_of(before), statements_of(after))
+  statement = statement_with(before, address)
+  done = done_at(before, address)
+  any index, span in after.statements {
+    fits = if place.restarts {
+      place.next == span.start and not done.any(shape => has_effect(shape.op))
+    } else {
+      place.next == span.start + done.size and done.is_prefix_of(news[index])
+    }
+
+    // A statement that's plainly still there, wherever it has moved, is never taken for another.
+    is_kept = is_plainly_kept(olds, statement, news) or is_plainly_kept(news, index, olds)
+    fits and if is_kept { news[index] == olds[statement] }
+  }
+}
+
+// Whether this statement is like no other in its own version, and the other version has it too.
+spec fn is_plainly_kept(own: [[Shape]], index: Int, other: [[Shape]]) -> Bool {
+  own.get(index) is some(statement)
+    and other.has(statement)
+    and every i in 0..own.size { i == index or own[i] != statement }
+}
+
+pub spec fn matching_place(
+  before: Routine,
+  after: Routine,
+  partners: [Size?],
+  address: Size,
+) -> Place fails Reason {
+  require address < before.code.size,
+    is_pairing(partners, statements_of(before), statements_of(after))
+
+  statement = statement_with(before, address)
+  index = partners[statement] else {
+    replacement_of(before, after, partners, statement) else fail Reason.no_matching_statement
+  }
+
+  start = after.statements[index].start
+  done = done_at(before, address)
+  if done.is_prefix_of(statements_of(after)[index]) { return Place { next: start + done.size } }
+  if done.any(shape => has_effect(shape.op)) { fail Reason.past_the_change }
+  Place { next: start, restarts: true }
+}
+
+// The new statement that stands for an old one that has no partner, if any does.
+spec fn replacement_of(
+  before: Routine,
+  after: Routine,
+  partners: [Size?],
+  statement: Int,
+) -> Size? {
+  require 0 <= statement < partners.size,
+    is_pairing(partners, statements_of(before), statements_of(after))
+  claim if result is some(index) { index < after.statements.size }
+
+  (olds, news) = (statements_of(before), statements_of(after))
+  start = if statement == 0 { 0 } else { (try partners[statement - 1]) + 1 }
+  end = next_partner(partners, statement) else news.size
+  if start >= end { return none }
+
+  has_moved = is_added(olds[statement], partners, news) or is_removed(news[start], partners, olds)
+  if has_moved and olds[statement] != news[start] { return none }
+
+  is_jumped_to = jumps_to(before, before.statements[statement].start)
+  if is_jumped_to and not jumps_enter_at(after, start, end) { return none }
+  start
+}
+
+spec fn next_partner(partners: [Size?], statement: Int) -> Size? {
+  require 0 <= statement <= partners.size
+
+  try partners[statement..].first_where(partner => partner is not none)
+}
+
+// Whether some jump enters this run of statements at its start, and none does anywhere else.
+spec fn jumps_enter_at(routine: Routine, start: Int, end: Int) -> Bool {
+  every index in start..end {
+    routine.statements.get(index) is some(span)
+      and jumps_to(routine, span.start) == (index == start)
+  }
+}
+
+spec fn is_added<T: Exact + Equal>(statement: T, partners: [Size?], news: [T]) -> Bool {
+  any index in 0..news.size {
+    news[index] == statement and every partner in partners { partner != index }
+  }
+}
+
+spec fn is_removed<T: Exact + Equal>(statement: T, partners: [Size?], olds: [T]) -> Bool {
+  any index, partner in partners { partner is none and olds.get(index) == statement }
+}
+
+// Partners are the same and in order. If the statements that both versions have are in the same
+// order in each, then all of those have partners.
+pub spec fn is_alignment(partners: [Size?], before: Routine, after: Routine) -> Bool {
+  (olds, news) = (statements_of(before), statements_of(after))
+  is_pairing(partners, olds, news)
+    and if keeps_order(olds, news) {
+      every index, statement in olds {
+        if news.has(statement) { partners[index] is not none }
+      }
+    }
+}
+
+spec fn has_effect(op: Op) -> Bool {
+  op is :store(_) | :store_global(_) | :write | :call(_, _) | :print | :jump(_) | :ret
+}
+
+spec fn jumps_to(routine: Routine, address: Int) -> Bool {
+  any op in routine.code {
+    op is :jump(target) | :jump_unless(target) and target == address
+  }
+}
+
+spec fn statement_with(routine: Routine, address: Int) -> Int {
+  require 0 <= address < routine.code.size
+  claim routine.statements.get(result) is some(span) and span.start <= address < span.end
+
+  routine.statements.find_where(span => address < span.end) else 0
+}
+
+// What a frame at this address has already run of its statement.
+spec fn done_at(routine: Routine, address: Int) -> [Shape] {
+  require 0 <= address < routine.code.size
+
+  shapes_of(routine)[routine.statements[statement_with(routine, address)].start..address]
+}
+
+pub spec fn statements_of(routine: Routine) -> [[Shape]] {
+  routine.statements.map(span => shapes_of(routine)[span.start..span.end])
+}
+
+spec fn shapes_of(routine: Routine) -> [Shape] {
+  routine.code.map(op => match op {
+    :load(slot) => Shape { op: :load(0), local: owner_of(routine, slot) }
+    :store(slot) => Shape { op: :store(0), local: owner_of(routine, slot) }
+    :address(slot, _) => Shape { op: :address(0, 0), local: owner_of(routine, slot) }
+    :jump(_) => Shape { op: :jump(0) }
+    :jump_unless(_) => Shape { op: :jump_unless(0) }
+    else => Shape { op }
+  })
+}
+
+spec fn owner_of(routine: Routine, slot: Int) -> Str {
+  owner = routine.layout.variables.first_where(variable => variable.slot + variable.size > slot)
+    else return ""
+  owner.name
+}
