@@ -94,6 +94,14 @@ fn describe(flaw: Flaw) -> Text {
 }
 
 pub fn Symbols.new(program: Program) -> Symbols {
+  claim if succeeds {
+    every name, signature in result.functions {
+      program.functions.get(signature.index) is some(function)
+        and function.name == name
+        and function.parameters.size == signature.parameter_count
+    }
+  }
+
   var functions = Map<Text, Signature>()
   for index, function in program.functions {
     if functions.has(function.name) { fail InvalidCode { flaw: :duplicate_name(function.name) } }
@@ -125,7 +133,13 @@ pub fn Symbols.index_of_replaced(self, function: Function) -> Size {
 }
 
 pub fn Symbols.link(self, function: Function) -> Routine {
-  claim if succeeds { result.has_variables_of(function) }
+  claim if succeeds {
+    result.has_variables_of(function) and @knows_calls_in(result.code)
+  }
+
+  claim if succeeds {
+    result.name == function.name and result.parameter_count == function.parameters.size
+  }
 
   name = function.name
   variables = function.parameters.map(parameter => Variable { name: parameter }) + function.locals
@@ -135,7 +149,7 @@ pub fn Symbols.link(self, function: Function) -> Routine {
   var code = List<Op>()
   for index, statement in function.statements {
     invariant code.size == if index == 0 { 0 } else { statements[index - 1].end }
-    invariant is_balanced(code)
+    invariant is_balanced(code) and @knows_calls_in(code)
     invariant every i in 0..index {
       statements[i].start < statements[i].end and operands_at(code, statements[i].start) == 0
     }
@@ -222,6 +236,8 @@ fn Symbols.link_statement(
       if op is :jump(target) | :jump_unless(target) { starts_at(statements, target) }
     }
   }
+
+  claim if succeeds { @knows_calls_in(result) }
 
   ops = statement.code.map(instruction => @resolve(instruction, locals, statements))
   check_operands(ops)

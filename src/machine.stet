@@ -1,15 +1,17 @@
 // The simulated machine. It's paused whenever `run` isn't running.
 
-part inspect, swap, live_pointers, proofs/swap
+part inspect, swap, live_pointers, proofs/machine, proofs/swap
 
 import ./code { Function, Operator, Program, WordCount }
 import ./layout { Layout, Placed }
-import ./link { InvalidCode, Routine, Symbols }
+import ./link { InvalidCode, Routine, Symbols, operands_at }
 import ./liveness { may_read }
-import ./memory { Cell, Frame, Word, unlocked }
+import ./memory {
+  Cell, Frame, Word, load, pop, push, push_address, replace_operands, store, unlocked,
+}
 import ./refusal { BlockedFrame, Holder, Reason, Refusal }
 import ./relocate { Relocation, shrunk_variables }
-import ./resume { Alignment, Place }
+import ./resume { Alignment, Place, is_safe_place, safe_place_suits_frame, suits_frame }
 
 pub type Machine {
   symbols: Symbols,
@@ -20,6 +22,14 @@ pub type Machine {
   last_key: Int = unlocked,
   answer: Int = 0,  // What main returned, once there are no frames.
 }
+  // Memory is the globals and then the frames, with no gap or overlap. Each frame is at a place in
+  // its routine's code, and has its variables and just the operands that the code expects there.
+  claim @start_of(0) == @symbols.globals.size
+  claim every depth in 0..@frames.size { @is_sound(depth) }
+
+  // Every call is of a routine that exists, and passes as many arguments as that takes.
+  claim @symbols.describes(@routines)
+  claim every routine in @routines { @symbols.knows_calls_in(routine.code) }
 
 Machine is Equal
 
@@ -66,33 +76,56 @@ pub fn Machine.run(edit self, max_steps: Int = Int.max_value()) -> Stop {
 inline fn Machine.step(edit self) -> Int? {
   depth = @frames.size - 1
   frame = @frames[depth]
+  prove @is_sound(depth)
+  proof @routines[frame.routine].goes_on_from(frame.next)
   var next = frame.next + 1, printed: Int? = none
   match @routines[frame.routine].code[frame.next] {
-    :push(number) => @push(:number(number))
-    :drop => _ = @pop()
-    :apply(operator) => @replace_operands(2, :number(apply(operator, @operand(1), @operand(0))))
-    :load(slot) => @push(@memory[frame.base + slot].word)
-    :store(slot) => @store(frame.base + slot)
-    :address(slot, size) => @push_address(frame.base + slot, size)
-    :load_global(address) => @push(@memory[address].word)
-    :store_global(address) => @store(address)
-    :address_global(address, size) => @push_address(address, size)
-    :offset => @replace_operands(2, @offset(@operand(1), as_number(@operand(0))))
-    :read => @replace_operands(1, @memory[@follow(@operand(0))].word)
+    :push(number) => push(edit @memory, :number(number))
+    :drop => _ = pop(edit @memory)
+    :apply(operator) => {
+      number = apply(operator, @operand(1), @operand(0))
+      replace_operands(edit @memory, 2, :number(number))
+    }
+    :load(slot) => load(edit @memory, frame.base + slot)
+    :store(slot) => store(edit @memory, frame.base + slot)
+    :address(slot, size) => push_address(edit @memory, frame.base + slot, size, edit @last_key)
+    :load_global(address) => load(edit @memory, address)
+    :store_global(address) => store(edit @memory, address)
+    :address_global(address, size) => push_address(edit @memory, address, size, edit @last_key)
+    :offset => {
+      pointer = @offset(@operand(1), as_number(@operand(0)))
+      replace_operands(edit @memory, 2, pointer)
+    }
+    :read => {
+      word = @memory[@follow(@operand(0))].word
+      replace_operands(edit @memory, 1, word)
+    }
     :write => {
-      @store(@follow(@operand(1)))
-      _ = @pop()
+      address = @follow(@operand(1))
+      store(edit @memory, address)
+      _ = pop(edit @memory)
     }
     :jump(address) => next = address
-    :jump_unless(address) => if @pop() is :number(0) { next = address }
-    :call(routine, _) => @call(routine)
+    :jump_unless(address) => if pop(edit @memory) is :number(0) { next = address }
+    :call(routine, _) => {
+      // The arguments stay where they are, and become the new frame's first variables.
+      base = @memory.size - @routines[routine].parameter_count
+      end = base + @routines[routine].layout.size
+      if end + @frames.size + 1 > @max_words { fail Fault.stack_overflow }
+      @memory.grow_to(end, Cell {})
+      @frames.push(Frame { routine, next: 0, base })
+    }
     :ret => {
-      @return_from(frame)
+      word = @operand(0)
+      if depth == 0 { @answer = as_number(word) }
+      @frames.pop()
+      @memory.truncate(frame.base)
+      if depth > 0 { push(edit @memory, word) }
       return none
     }
     :print => {
       printed = as_number(@operand(0))
-      _ = @pop()
+      _ = pop(edit @memory)
     }
   }
 
@@ -100,48 +133,8 @@ inline fn Machine.step(edit self) -> Int? {
   printed
 }
 
-// The arguments stay where they are, and become the new frame's first variables.
-fn Machine.call(edit self, routine: Size) {
-  base = @memory.size - @routines[routine].parameter_count
-  end = base + @routines[routine].layout.size
-  if end + @frames.size + 1 > @max_words { fail Fault.stack_overflow }
-  @memory.grow_to(end, Cell {})
-  @frames.push(Frame { routine, next: 0, base })
-}
-
-fn Machine.return_from(edit self, frame: Frame) {
-  word = @operand(0)
-  if @frames.size == 1 { @answer = as_number(word) }
-  @frames.pop()
-  @memory.truncate(frame.base)
-  if @frames.size > 0 { @push(word) }
-}
-
 // Returns the operand that has this many others above it.
 fn Machine.operand(self, above: Size) -> Word { @memory[@memory.size - 1 - above].word }
-
-fn Machine.push(edit self, word: Word) { @memory.push(Cell { word }) }
-
-fn Machine.pop(edit self) -> Word { @memory.pop()?.word else panic("linking counts operands") }
-
-fn Machine.replace_operands(edit self, count: Size, word: Word) {
-  @memory.truncate(@memory.size - count + 1)
-  @memory[@memory.size - 1].word = word
-}
-
-fn Machine.store(edit self, address: Size) {
-  word = @pop()
-  @memory[address].word = word
-}
-
-fn Machine.push_address(edit self, address: Size, size: u32) {
-  if @memory[address].lock == unlocked {
-    @last_key += 1
-    for edit cell in @memory[address..address + size] { cell.lock = @last_key }
-  }
-
-  @push(:pointer(u32(address), @memory[address].lock))
-}
 
 fn Machine.follow(self, word: Word) -> Size {
   if word is :number(_) { fail Fault.not_a_pointer }

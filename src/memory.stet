@@ -22,3 +22,32 @@ pub fn Word.target(self, memory: [Cell]) -> Size? {
   :pointer(address, key) = self else return none
   if (try memory.get(address)).lock == key { address } else { none }
 }
+
+pub fn push(edit memory: List<Cell>, word: Word) { memory.push(Cell { word }) }
+
+pub fn pop(edit memory: List<Cell>) -> Word {
+  memory.pop()?.word else panic("linking counts operands")
+}
+
+pub fn replace_operands(edit memory: List<Cell>, count: Size, word: Word) {
+  memory.truncate(memory.size - count + 1)
+  memory[memory.size - 1].word = word
+}
+
+pub fn load(edit memory: List<Cell>, address: Size) { push(edit memory, memory[address].word) }
+
+pub fn store(edit memory: List<Cell>, address: Size) {
+  word = pop(edit memory)
+  memory[address].word = word
+}
+
+pub fn push_address(edit memory: List<Cell>, address: Size, size: u32, edit last_key: Int) {
+  claim memory.size == (old memory).size + 1
+
+  if memory[address].lock == unlocked {
+    last_key += 1
+    for edit cell in memory[address..address + size] { cell.lock = last_key }
+  }
+
+  push(edit memory, :pointer(u32(address), memory[address].lock))
+}

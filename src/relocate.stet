@@ -106,22 +106,31 @@ pub spec fn Relocation.is_adjusted(self, before: Word, after: Word, memory: [Cel
   }
 }
 
+// Every word that isn't removed arrives, with its lock, at the address that's given to pointers.
+pub spec fn Relocation.has_delivered(self, before: [Cell], after: [Cell]) -> Bool {
+  every address, cell in before {
+    if @destination(address) is some(moved) {
+      0 <= moved < after.size
+        and after[moved].lock == cell.lock
+        and @is_adjusted(cell.word, after[moved].word, before)
+    }
+  }
+}
+
 // Moves the frames, and adjusts the pointers. One whose variable is removed is left to dangle.
 pub fn Relocation.apply(self, edit memory: List<Cell>) {
   require @bases.is_empty() or @bases[@bases.size - 1] + @old_size <= memory.size
 
-  // Every word that isn't removed arrives, with its lock, at the address that's given to pointers.
-  claim every address, cell in old memory {
-    if @destination(address) is some(moved) {
-      0 <= moved < memory.size
-        and memory[moved].lock == cell.lock
-        and @is_adjusted(cell.word, memory[moved].word, old memory)
-    }
-  }
+  claim memory.size == (old memory).size + @shift(@bases.size)
+  claim @has_delivered(old memory, memory)
 
   if @changes_nothing() { return }
   @adjust_pointers(edit memory)
+  spec adjusted = memory
   @move_frames(edit memory)
+  prove every address in 0..adjusted.size { @has_arrived(address, adjusted, memory) } by {
+    @arrives(address, adjusted, memory)
+  }
 }
 
 // Most fixes leave the variables alone, and then there's no need to look at memory at all.

@@ -38,15 +38,20 @@ pub fn Machine.swap(edit self, function: Function) fails InvalidCode | Refusal {
     }
   }
 
-  @carry_out(@plan(function))
+  plan = @plan(function)
+  spec (before, planned) = (self, plan)
+  @carry_out(plan)
+  proof @keeps_variables(before, planned)
 }
 
 fn Machine.plan(self, function: Function) -> Plan {
-  claim if succeeds { @is_laid_out() and @suits(result) }
+  claim if succeeds { @suits(result) and @has_places_in(result) }
   claim if succeeds { @symbols.functions.get(function.name)?.index == result.index }
-  claim if succeeds { result.routine.has_variables_of(function) }
+  claim if succeeds {
+    result.routine.has_variables_of(function) and @can_use(result)
+  }
 
-  if not @frames_are_apart() { panic("two frames overlap") }
+  proof @frames_are_apart()
   index = @symbols.index_of_replaced(function)
   routine = @symbols.link(function)
   before = @routines[index]
@@ -80,22 +85,6 @@ fn Machine.plan(self, function: Function) -> Plan {
   plan
 }
 
-// Linking and running keep this true. The proof of a swap relies on it, so each swap tests it.
-fn Machine.frames_are_apart(self) -> Bool {
-  claim if result { @is_laid_out() }
-
-  var end = @symbols.globals.size
-  for depth, frame in @frames {
-    invariant end >= @symbols.globals.size
-    invariant every j in 0..depth { @is_placed(j, end) }
-
-    if frame.base < end { return false }
-    end = frame.base + @routines[frame.routine].layout.size
-  }
-
-  end <= @memory.size
-}
-
 // In a deep recursion most frames share a few return addresses, so each is only looked up once.
 fn Machine.find_places(
   self,
@@ -103,8 +92,12 @@ fn Machine.find_places(
   depths: [Size],
   edit objections: Objections,
 ) -> Map<Size, Place> {
+  claim are_safe(result, alignment.before.routine, alignment.after.routine)
+
   var places = Map<Size, Place>()
   for depth in depths {
+    invariant are_safe(places, alignment.before.routine, alignment.after.routine)
+
     address = @frames[depth].next
     if places.has(address) { continue }
     places[address] = alignment.place(address) catch reason {
@@ -140,21 +133,12 @@ fn Machine.refusal(self, function: Str, take objections: Objections) -> Refusal 
 }
 
 fn Machine.carry_out(edit self, take plan: Plan) {
-  proved require @is_laid_out() and @suits(plan)
-  claim every at: Location {
-    if (old self).variable_at(at) is not none and @variable_at(at) is none {
-      at.frame is some(depth)
-        and (old @frames)[depth].routine == (old plan).index
-        and (old plan).routine.layout.find(at.variable) is none
-    }
-  }
+  proved require @suits(plan) and @has_places_in(plan) and @can_use(plan)
+  claim @has_carried_out(old self, old plan)
 
-  claim every at: Location { @has_kept(old self, at) }
-  claim every holder: Location {
-    every target: Location { @has_kept_pointer(old self, holder, target) }
-  }
-
-  spec before = self
+  proof @frames_are_apart()
+  proof @places_suit_frames(plan)
+  proof @frames_grow(plan)
 
   // Only the newest frame can restart its statement, because each of the others has made a call.
   if @frames.last() is some(newest)
@@ -166,9 +150,6 @@ fn Machine.carry_out(edit self, take plan: Plan) {
   plan.update_frames(edit @frames)
   plan.relocation.apply(edit @memory)
   @routines[plan.index] = plan.routine
-  prove every at: Location { @follows(before, old plan, at) } by {
-    @follows_plan(before, old plan, at)
-  }
 }
 
 // Adjusts the return addresses, and moves each base by the growth of the frames below it.

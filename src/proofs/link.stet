@@ -52,3 +52,37 @@ pub spec fn Routine.can_pause_at(self, address: Int) -> Bool {
   0 <= address < @code.size
     and (starts_at(@statements, address) or @code.get(address - 1) is not some(:ret | :jump(_)))
 }
+
+pub spec fn Symbols.describes(self, routines: [Routine]) -> Bool {
+  every name, signature in @functions {
+    routines.get(signature.index) is some(routine)
+      and routine.name == name
+      and routine.parameter_count == signature.parameter_count
+  }
+}
+
+pub spec fn Symbols.knows_calls_in(self, code: [Op]) -> Bool {
+  every op in code {
+    if op is :call(index, count) {
+      any _, signature in @functions {
+        signature.index == index and signature.parameter_count == count
+      }
+    }
+  }
+}
+
+// An instruction finds its operands, and leads to a place that expects just those that it leaves.
+pub proof fn Routine.goes_on_from(self, address: Int) {
+  require 0 <= address < @code.size
+
+  spec op = @code[address]
+  spec count = operands_at(@code, address) - op.operand_use().0
+  claim count >= 0
+  claim if op is not :ret | :jump(_) {
+    @can_pause_at(address + 1) and operands_at(@code, address + 1) == count + op.operand_use().1
+  }
+
+  claim if op is :jump(target) | :jump_unless(target) {
+    @can_pause_at(target) and operands_at(@code, target) == count
+  }
+}

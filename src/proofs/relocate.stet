@@ -85,3 +85,26 @@ pub proof fn Relocation.slides(self, frames_below: Int, address: Int) {
   require frames_below == @bases.size or address < @bases[frames_below]
   claim @destination(address) is some(moved) and moved == address + @shift(frames_below)
 }
+
+spec fn Relocation.has_arrived(self, address: Int, before: [Cell], after: [Cell]) -> Bool {
+  if @destination(address) is some(moved) { after.get(moved) == before.get(address) }
+}
+
+proof fn Relocation.arrives(self, address: Int, before: [Cell], after: [Cell]) {
+  require 0 <= address < before.size, @fits_in(before.size)
+  require every a in 0..@start(0, before.size) { after.get(a) == before.get(a) }
+  require every index in 0..@bases.size { @has_moved(index, before, after) }
+  claim @has_arrived(address, before, after)
+
+  index = @bases.partition_point(base => base <= address) - 1
+  if index >= 0 {
+    prove @has_moved(index, before, after)
+    slot = address - @bases[index]
+    if @kept.get(@kept.partition_point(kept => kept.from <= slot) - 1) is some(kept)
+        and slot < kept.from + kept.size {
+      i = slot - kept.from
+      prove after.get(@bases[index] + @shift(index) + kept.to + i)
+        == before.get(@bases[index] + kept.from + i)
+    }
+  }
+}

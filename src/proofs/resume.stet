@@ -38,14 +38,20 @@ proof fn matching_place_is_safe(before: Routine, after: Routine, partners: [Size
   }
 }
 
-// A safe place needs just the operands that the frame has, and follows a call if the old one did.
+// Whether a place needs just the operands that the frame has, and follows a call if the old one
+// did.
+pub spec fn suits_frame(before: Routine, address: Size, after: Routine, place: Place) -> Bool {
+  operands = if place.restarts { 0 } else { operands_at(before.code, address) }
+  after.can_pause_at(place.next)
+    and operands_at(after.code, place.next) == operands
+    and if before.code.get(address - 1) is some(:call(_, _)) {
+      not place.restarts and after.code.get(place.next - 1) == before.code.get(address - 1)
+    }
+}
+
 pub proof fn safe_place_suits_frame(before: Routine, address: Size, after: Routine, place: Place) {
   require is_safe_place(before, address, after, place)
-  claim operands_at(after.code, place.next)
-    == if place.restarts { 0 } else { operands_at(before.code, address) }
-  claim if before.code.get(address - 1) is some(:call(_, _)) {
-    not place.restarts and after.code.get(place.next - 1) == before.code.get(address - 1)
-  }
+  claim suits_frame(before, address, after, place)
 
   count = done_at(before, address).size
   if not place.restarts {

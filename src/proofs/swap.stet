@@ -2,25 +2,6 @@
 
 part of machine
 
-// The globals and then each frame's variables come in order, and all are in memory.
-spec fn Machine.is_laid_out(self) -> Bool {
-  @symbols.globals.size <= @memory.size
-    and every depth in 0..@frames.size { @is_placed(depth, @memory.size) }
-}
-
-spec fn Machine.is_placed(self, depth: Int, end: Int) -> Bool {
-  0 <= depth < @frames.size
-    and @frames[depth].routine < @routines.size
-    and @symbols.globals.size <= @frames[depth].base
-    and @end_of_variables(depth) <= end
-    and every older in 0..depth { @end_of_variables(older) <= @frames[depth].base }
-}
-
-spec fn Machine.end_of_variables(self, depth: Int) -> Int {
-  frame = @frames.get(depth) else return 0
-  frame.base + (@routines.get(frame.routine)?.layout.size else 0)
-}
-
 // Whether these are the depths of all the routine's frames, in order.
 spec fn lists_frames_of(depths: [Size], routine: Int, frames: [Frame]) -> Bool {
   (every j, depth in depths {
@@ -61,7 +42,81 @@ spec fn Machine.suits(self, plan: Plan) -> Bool {
 
 spec fn Plan.has_moved(self, depth: Int, before: Frame, after: Frame) -> Bool {
   after.routine == before.routine
-    and after.base == before.base + @relocation.shift(count_below(@depths, depth))
+    and after.base == before.base + @shift_at(depth)
+    and if before.routine == @index {
+      @places.get(before.next)?.next == after.next
+    } else {
+      after.next == before.next
+    }
+}
+
+// Whether the new routine suits its callers, and the routines that it calls.
+spec fn Machine.can_use(self, plan: Plan) -> Bool {
+  @routines.get(plan.index) is some(replaced)
+    and replaced.name == plan.routine.name
+    and replaced.parameter_count == plan.routine.parameter_count
+    and @symbols.knows_calls_in(plan.routine.code)
+}
+
+spec fn Machine.has_places_in(self, plan: Plan) -> Bool {
+  @routines.get(plan.index) is some(replaced) and are_safe(plan.places, replaced, plan.routine)
+}
+
+spec fn are_safe(places: Map<Size, Place>, before: Routine, after: Routine) -> Bool {
+  every address, place in places {
+    if before.can_pause_at(address) { is_safe_place(before, address, after, place) }
+  }
+}
+
+proof fn Machine.places_suit_frames(self, plan: Plan) {
+  require @has_places_in(plan)
+  claim every depth, frame in @frames {
+    if frame.routine == plan.index and plan.places.get(frame.next) is some(place) {
+      suits_frame(@routines[plan.index], frame.next, plan.routine, place)
+    }
+  } by {
+    prove @is_sound(depth)
+    if frame.routine == plan.index and plan.places.get(frame.next) is some(found) {
+      safe_place_suits_frame(@routines[plan.index], frame.next, plan.routine, found)
+    }
+  }
+}
+
+// How far the start of the frame at this depth moves.
+spec fn Plan.shift_at(self, depth: Int) -> Int { @relocation.shift(count_below(@depths, depth)) }
+
+proof fn Machine.frames_grow(self, plan: Plan) {
+  require @suits(plan)
+  claim plan.shift_at(0) == 0
+    and plan.shift_at(@frames.size) == plan.relocation.shift(plan.depths.size)
+  claim every depth, frame in @frames {
+    growth = if frame.routine == plan.index { plan.relocation.shift(1) } else { 0 }
+    plan.shift_at(depth + 1) == plan.shift_at(depth) + growth
+  } by {
+    prove count_below(plan.depths, depth + 1)
+      == count_below(plan.depths, depth) + Int(frame.routine == plan.index)
+  }
+}
+
+// The size of memory, without the operands of a statement that starts again.
+spec fn Machine.carried_size(self, plan: Plan) -> Int {
+  newest = @frames.last() else return @memory.size
+  restarts = newest.routine == plan.index and plan.places.get(newest.next)?.restarts == true
+  if restarts { min(newest.base + plan.relocation.old_size, @memory.size) } else { @memory.size }
+}
+
+spec fn Machine.has_carried_out(self, before: Machine, plan: Plan) -> Bool {
+  carried = before.memory[..before.carried_size(plan)]
+  identical(@symbols, before.symbols)
+    and (@max_words, @last_key, @answer) == (before.max_words, before.last_key, before.answer)
+    and @routines.size == before.routines.size
+    and (every index, routine in @routines {
+      identical(routine, if index == plan.index { plan.routine } else { before.routines[index] })
+    })
+    and @frames.size == before.frames.size
+    and (every depth, frame in before.frames { plan.has_moved(depth, frame, @frames[depth]) })
+    and @memory.size == carried.size + plan.relocation.shift(plan.depths.size)
+    and plan.relocation.has_delivered(carried, @memory)
 }
 
 // Whether a word of a kept variable is now where the relocation sent it.
@@ -80,14 +135,7 @@ spec fn Machine.follows(self, before: Machine, plan: Plan, at: Location) -> Bool
 }
 
 proof fn Machine.follows_plan(self, before: Machine, plan: Plan, at: Location) {
-  require before.is_laid_out(), before.suits(plan)
-  require identical(@symbols, before.symbols), @routines.size == before.routines.size
-  require every index, routine in @routines {
-    identical(routine, if index == plan.index { plan.routine } else { before.routines[index] })
-  }
-
-  require @frames.size == before.frames.size
-  require every depth, frame in before.frames { plan.has_moved(depth, frame, @frames[depth]) }
+  require before.is_laid_out(), before.suits(plan), @has_carried_out(before, plan)
   claim @follows(before, plan, at)
 
   if before.address_of(at) is some(from)
@@ -102,4 +150,15 @@ proof fn Machine.follows_plan(self, before: Machine, plan: Plan, at: Location) {
       }
     }
   }
+}
+
+proof fn Machine.keeps_variables(self, before: Machine, plan: Plan) {
+  require before.suits(plan), @has_carried_out(before, plan)
+  claim every at: Location { @has_kept(before, at) }
+  claim every holder: Location {
+    every target: Location { @has_kept_pointer(before, holder, target) }
+  }
+
+  before.frames_are_apart()
+  prove every at: Location { @follows(before, plan, at) } by { @follows_plan(before, plan, at) }
 }

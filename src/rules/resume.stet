@@ -6,6 +6,8 @@ part of resume
 // that lead up to it in a new statement, or else it starts that statement, having had no effect
 // yet.
 pub spec fn is_safe_place(before: Routine, address: Size, after: Routine, place: Place) -> Bool {
+  opaque
+
   if address >= before.code.size or not after.can_pause_at(place.next) { return false }
   (olds, news) = (statements_of(before), statements_of(after))
   statement = statement_with(before, address)
