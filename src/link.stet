@@ -1,7 +1,7 @@
 // Checks a function, and replaces its names with slots and addresses. Code that passes can't run
 // off its end or take an operand that isn't there, so the machine doesn't test for either.
 
-part proofs/link
+part rules/link, proofs/link
 
 import ./code { Function, Instruction, Operator, Program, Statement, Variable }
 import ./layout { Layout, Placed }
@@ -134,11 +134,7 @@ pub fn Symbols.index_of_replaced(self, function: Function) -> Size {
 
 pub fn Symbols.link(self, function: Function) -> Routine {
   claim if succeeds {
-    result.has_variables_of(function) and @knows_calls_in(result.code)
-  }
-
-  claim if succeeds {
-    result.name == function.name and result.parameter_count == function.parameters.size
+    @has_linked(function, result) and @knows_calls_in(result.code)
   }
 
   name = function.name
@@ -152,6 +148,15 @@ pub fn Symbols.link(self, function: Function) -> Routine {
     invariant is_balanced(code) and @knows_calls_in(code)
     invariant every i in 0..index {
       statements[i].start < statements[i].end and operands_at(code, statements[i].start) == 0
+    }
+
+    invariant every i in 0..index {
+      @translates(
+        function.statements[i],
+        code[statements[i].start..statements[i].end],
+        layout,
+        statements,
+      )
     }
 
     invariant every op in code {
@@ -173,11 +178,6 @@ pub fn Symbols.link(self, function: Function) -> Routine {
   Routine { name, parameter_count: function.parameters.size, layout, code, statements }
 }
 
-pub spec fn Routine.has_variables_of(self, function: Function) -> Bool {
-  (every name in function.parameters { @layout.find(name) is not none })
-    and every local in function.locals { @layout.find(local.name) is not none }
-}
-
 // Returns the index of the statement that has this address in its code.
 pub fn Routine.statement_at(self, address: Size) -> Size {
   require address < @code.size
@@ -190,7 +190,9 @@ pub fn Routine.line_at(self, address: Size) -> Int { @statements[@statement_at(a
 
 fn lay_out(variables: [Variable]) -> Layout {
   claim if succeeds {
-    every variable in variables { result.find(variable.name) is not none }
+    result.variables.size == variables.size and every index, placed in result.variables {
+      placed.name == variables[index].name and placed.size == variables[index].size
+    }
   }
 
   claim if succeeds { result.size >= variables.size }
@@ -237,7 +239,9 @@ fn Symbols.link_statement(
     }
   }
 
-  claim if succeeds { @knows_calls_in(result) }
+  claim if succeeds {
+    @knows_calls_in(result) and @translates(statement, result, locals, statements)
+  }
 
   ops = statement.code.map(instruction => @resolve(instruction, locals, statements))
   check_operands(ops)
@@ -245,6 +249,8 @@ fn Symbols.link_statement(
 }
 
 fn Symbols.resolve(self, instruction: Instruction, locals: Layout, statements: [Span]) -> Op {
+  claim if succeeds { @stands_for(result, instruction, locals, statements) }
+
   match instruction {
     :push(number) => :push(number)
     :drop => :drop

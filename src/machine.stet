@@ -1,6 +1,6 @@
 // The simulated machine. It's paused whenever `run` isn't running.
 
-part inspect, swap, live_pointers, proofs/machine, proofs/swap
+part inspect, swap, live_pointers, rules/swap, proofs/machine, proofs/swap
 
 import ./code { Function, Operator, Program, WordCount }
 import ./layout { Layout, Placed }

@@ -20,6 +20,15 @@ pub fn Machine.swap(edit self, function: Function) fails InvalidCode | Refusal {
   // A refusal changes nothing.
   claim if fails { identical(self, old self) }
 
+  // The function has its new code, and the others keep theirs.
+  claim if succeeds { @has_installed(old self, function) }
+
+  // Every frame goes on from a place that matches where it was.
+  claim if succeeds {
+    @frames.size == old @frames.size
+      and every depth in 0..@frames.size { @has_resumed(old self, function, depth) }
+  }
+
   // A variable only goes away if the new code doesn't declare it.
   claim if succeeds {
     every at: Location {
@@ -48,7 +57,7 @@ fn Machine.plan(self, function: Function) -> Plan {
   claim if succeeds { @suits(result) and @has_places_in(result) }
   claim if succeeds { @symbols.functions.get(function.name)?.index == result.index }
   claim if succeeds {
-    result.routine.has_variables_of(function) and @can_use(result)
+    @symbols.has_linked(function, result.routine) and @can_use(result)
   }
 
   proof @frames_are_apart()
@@ -173,59 +182,4 @@ fn Plan.update_frames(self, edit frames: [Frame]) {
 
 fn Plan.place(self, frame: Frame) -> Place {
   @places.get(frame.next) else panic("a plan has a place for every frame")
-}
-
-// Where a word of a variable is, if there is such a word.
-spec fn Machine.address_of(self, at: Location) -> Int? {
-  variable = try @variable_at(at)
-  base = if at.frame is some(depth) { (try @frames.get(depth)).base } else { 0 }
-  if at.index < variable.size { base + variable.slot + at.index } else { none }
-}
-
-spec fn Machine.variable_at(self, at: Location) -> Placed? {
-  depth = at.frame else return @symbols.globals.find(at.variable)
-  (try @routines.get((try @frames.get(depth)).routine)).layout.find(at.variable)
-}
-
-// Whether this variable exists, and either isn't the function's or is declared by its new version.
-spec fn Machine.is_kept_by(self, function: Function, at: Location) -> Bool {
-  if @variable_at(at) is none { return false }
-  depth = at.frame else return true
-  @frames.get(depth)?.routine != @symbols.functions.get(function.name)?.index
-    or function.parameters.has(at.variable)
-    or function.locals.any(local => local.name == at.variable)
-}
-
-// If this word's variable is still there, then so is the word, and a number in it is the same.
-spec fn Machine.has_kept(self, before: Machine, at: Location) -> Bool {
-  if before.address_of(at) is some(from) and @variable_at(at) is not none {
-    @address_of(at) is some(to)
-      and before.memory.get(from) is some(old_cell)
-      and @memory.get(to) is some(cell)
-      and if old_cell.word is :number(_) { cell.word == old_cell.word }
-  }
-}
-
-// If one word pointed at another, and both of their variables are still there, then it still does.
-spec fn Machine.has_kept_pointer(
-  self,
-  before: Machine,
-  holder: Location,
-  target: Location,
-) -> Bool {
-  if before.points(holder, target)
-      and @variable_at(holder) is not none
-      and @variable_at(target) is not none {
-    @points(holder, target)
-  }
-}
-
-spec fn Machine.points(self, holder: Location, target: Location) -> Bool {
-  @address_of(holder) is some(from)
-    and @address_of(target) is some(to)
-    and @memory.get(from) is some(cell)
-    and @memory.get(to) is some(locked)
-    and cell.word is :pointer(address, key)
-    and address == to
-    and key == locked.lock
 }
