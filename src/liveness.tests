@@ -23,3 +23,9 @@ test is_live {
   "var p/top: load p; drop/here: jump top"                => true
   "var p/here: jump here"                                 => false
 }
+
+// This would run out of time if the code after each jump's target were read again.
+test "a long function that's full of branches is read once" {
+  code = List.filled_by(300_000, address => Op.jump_unless(address + 1)) + [Op.ret]
+  expect not may_read(code, 0, Placed { name: "p", slot: 0, size: 1 })
+}
