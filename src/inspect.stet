@@ -59,6 +59,12 @@ fn Machine.values(self, start: Size, end: Size) -> List<Value> {
 
 // Returns the depth of the frame that has this address, or none if it's a global's.
 fn Machine.depth_at(self, address: Size) -> Size? {
+  require address < @memory.size
+  claim (result is none) == (address < @symbols.globals.size)
+  claim if result is some(depth) { depth < @frames.size }
+  claim every depth in 0..@frames.size { (result == depth) == @is_in_frame(depth, address) }
+
+  proof @frames_are_in_order()
   Size.of(@frames.partition_point(frame => frame.base <= address) - 1)
 }
 

@@ -47,9 +47,30 @@ pub fn Layout.find(self, name: Str) -> read Placed? {
   @variables[try @indexes.get(name)]
 }
 
+// The variable that has this slot among its words.
+pub spec fn Layout.owner(self, slot: Int) -> Placed? {
+  opaque
+
+  claim (result is not none) == (0 <= slot < @size) by {
+    prove every i in 0..@variables.size {
+      if 0 <= slot < @variables[i].slot + @variables[i].size {
+        any each in @variables { each.has(slot) }
+      }
+    }
+  }
+
+  claim if result is some(variable) { @variables.has(variable) and variable.has(slot) }
+  claim every variable in @variables {
+    if variable.has(slot) { result == variable }
+  }
+
+  @variables.first_where(variable => variable.has(slot))
+}
+
+pub spec fn Placed.has(self, slot: Int) -> Bool { @slot <= slot < @slot + @size }
+
 pub fn Layout.name_at(self, slot: Size) -> Str {
-  claim @variables.first_where(variable => variable.slot + variable.size > slot) is some(owner)
-    and result == owner.name
+  claim @owner(slot) is some(variable) and result == variable.name
 
   @variables[@index_at(slot)].name
 }

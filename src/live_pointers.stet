@@ -8,52 +8,108 @@ part of machine
 // What `may_read` answered, by a routine's index, an address in it and a variable's index.
 type ReadCache = Map<(Size, Size, Size), Bool>
 
-// Objects to each frame that would lose a variable that a live pointer points at.
-fn Machine.check_pointers(self, plan: Plan, edit objections: Objections) {
-  if plan.depths.is_empty() or not plan.relocation.removes_a_variable() { return }
+// For each frame that would lose a variable that a live pointer points at, returns a reason for
+// each such pointer.
+fn Machine.lost_targets(self, plan: Plan) -> Map<Size, List<Reason>> {
+  proved require @suits(plan)
+  claim every depth: Size { result.has(depth) == @loses_a_target(plan, depth) }
+  claim every _, reasons in result { are_lost_targets(reasons) }
+
+  var lost = Map<Size, List<Reason>>()
+  proof @removes_just_those(plan)
+  if plan.depths.is_empty() or not plan.relocation.removes_a_variable() { return lost }
 
   // It's much cheaper to find that no pointer loses its target than to find which are live.
-  if not @memory.any(cell => @lost_target(cell.word, plan) is not none) { return }
-  for holder in @live_pointers(plan) {
-    location = @locate(@lost_target(@memory[holder].word, plan) else continue)
-    depth = location.frame else panic("no global is ever removed")
-    objections.get_or_insert(depth, []).push(:loses_target(location.variable, @holder(holder)))
+  if not @memory.any(cell => @lost_target(cell.word, plan) is not none) { return lost }
+  holders = @live_pointers(plan)
+  for done, holder in holders {
+    invariant every _, reasons in lost { are_lost_targets(reasons) }
+    invariant every blocked, _ in lost { @loses_a_target(plan, blocked) }
+    invariant every i in 0..done {
+      every blocked in 0..@frames.size {
+        if @points_at_removed(plan, holders[i], blocked) { lost.has(blocked) }
+      }
+    }
+
+    target = @lost_target(@memory[holder].word, plan) else continue
+    depth = @depth_at(target) else panic("no global is ever removed")
+    prove @points_at_removed(plan, holder, depth)
+    lost.get_or_insert(depth, []).push(:loses_target(@locate(target).variable, @holder(holder)))
   }
+
+  lost
 }
 
 fn Machine.lost_target(self, word: Word, plan: Plan) -> Size? {
   target = try word.target(@memory)
-  if plan.relocation.new_address(target) is none { target } else { none }
+  if plan.relocation.removes(target) { target } else { none }
 }
 
 // Returns the addresses of the words that hold live pointers, in order.
 fn Machine.live_pointers(self, plan: Plan) -> List<Size> {
-  var pending = List<Size>(), behind_lock = Map<Int, List<Size>>(), cache = ReadCache()
-  for holder, cell in @memory {
-    if cell.word.target(@memory) is none or plan.relocation.new_address(holder) is none { continue }
-    if @may_read_directly(holder, plan, edit cache) {
-      pending.push(holder)
-    } else if cell.lock != unlocked {
-      behind_lock.get_or_insert(cell.lock, []).push(holder)
-    }
+  proved require @suits(plan)
+  claim every holder in result { holder < @memory.size and @is_live(plan, holder) }
+  claim every holder in 0..@memory.size {
+    if @is_live(plan, holder) { result.has(holder) }
   }
 
-  var live = List<Size>()
+  var behind_lock = Map<Int, List<Size>>(), live = List<Size>()
+  var pending = @group_pointers(plan, edit behind_lock)
   while pending.pop() is some(holder) {
+    invariant every each in pending { each < @memory.size and @is_live(plan, each) }
+    invariant every each in live { each < @memory.size and @is_live(plan, each) }
+    invariant every each in live {
+      if @memory[each].word is :pointer(_, used) { not behind_lock.has(used) }
+    }
+
+    invariant @has_grouped(plan, @memory.size, live + pending, behind_lock)
+
     live.push(holder)
+    proof @chain_goes_on(plan, holder)
     if @memory[holder].word is :pointer(_, key) and behind_lock.swap_remove(key) is some(reached) {
       pending.extend(reached)
     }
   }
 
+  proof @chains_stay_in(live, plan)
   live.sort_by_int(holder => holder)
   live
+}
+
+// Returns the pointers that can be read directly, and files the others by the lock that's on them.
+fn Machine.group_pointers(self, plan: Plan, edit behind_lock: Map<Int, List<Size>>) -> List<Size> {
+  proved require @suits(plan) and behind_lock.is_empty()
+  claim every holder in result { holder < @memory.size and @is_live(plan, holder) }
+  claim @has_grouped(plan, @memory.size, result, behind_lock)
+
+  var direct = List<Size>(), cache = ReadCache()
+  proof @removes_just_those(plan)
+  for holder, cell in @memory {
+    invariant every each in direct { each < @memory.size and @is_live(plan, each) }
+    invariant @has_grouped(plan, holder, direct, behind_lock)
+    invariant @agrees_with(cache, plan)
+
+    if cell.word.target(@memory) is none or plan.relocation.removes(holder) { continue }
+    if @may_read_directly(holder, plan, edit cache) {
+      proof @chain_starts(plan, holder)
+      direct.push(holder)
+    } else if cell.lock != unlocked {
+      behind_lock.get_or_insert(cell.lock, []).push(holder)
+    }
+  }
+
+  direct
 }
 
 // Whether the program could read this word after the swap, without going through a pointer. A frame
 // that has no place in the new code has no future to judge by, so it reads nothing.
 fn Machine.may_read_directly(self, address: Size, plan: Plan, edit cache: ReadCache) -> Bool {
+  proved require address < @memory.size and @agrees_with(cache, plan)
+  claim result == @is_read_directly(plan, address)
+  claim @agrees_with(cache, plan)
+
   depth = @depth_at(address) else return true
+  prove @is_read_directly(plan, address) == @frame_reads(plan, depth, address)
   frame = @frames[depth]
   is_swapped = frame.routine == plan.index
   place = if is_swapped {

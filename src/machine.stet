@@ -1,11 +1,18 @@
 // The simulated machine. It's paused whenever `run` isn't running.
 
-part inspect, swap, live_pointers, rules/swap, proofs/machine, proofs/swap
+part inspect
+part swap
+part live_pointers
+part rules/live_pointers
+part rules/swap
+part proofs/live_pointers
+part proofs/machine
+part proofs/swap
 
 import ./code { Function, Operator, Program, WordCount }
 import ./layout { Layout, Placed }
 import ./link { InvalidCode, Routine, Symbols, operands_at }
-import ./liveness { may_read }
+import ./liveness { is_read_later, may_read }
 import ./memory {
   Cell, Frame, Word, load, pop, push, push_address, replace_operands, store, unlocked,
 }

@@ -53,6 +53,10 @@ pub fn Relocation.new(before: Layout, after: Layout, take bases: List<Size>) -> 
     }
   }
 
+  claim every variable in before.variables {
+    if after.find(variable.name) is none { result.drops(variable) }
+  }
+
   var kept = List<Kept>()
   for at, variable in before.variables {
     invariant every each in kept {
@@ -78,7 +82,37 @@ pub fn Relocation.new(before: Layout, after: Layout, take bases: List<Size>) -> 
   Relocation { bases, old_size: before.size, new_size: after.size, kept }
 }
 
-pub fn Relocation.removes_a_variable(self) -> Bool { @kept.sum(kept => kept.size) < @old_size }
+pub fn Relocation.removes_a_variable(self) -> Bool {
+  claim if not result {
+    every address: Size { @destination(address) is not none }
+  }
+
+  var end = 0
+  for done, kept in @kept {
+    invariant end == if done == 0 { 0 } else { @kept[done - 1].from + @kept[done - 1].size }
+    invariant every i in 0..done {
+      @kept[i].from == if i == 0 { 0 } else { @kept[i - 1].from + @kept[i - 1].size }
+    }
+
+    if kept.from != end { return true }
+    end += kept.size
+  }
+
+  end < @old_size
+}
+
+// Unlike `new_address`, this can be asked even if the new frames would be far too large.
+pub fn Relocation.removes(self, address: Size) -> Bool {
+  claim result == (@destination(address) is none)
+
+  base = @bases.get(@bases.partition_point(base => base <= address) - 1) else return false
+  address - base < @old_size and @kept_at(address - base) is none
+}
+
+fn Relocation.kept_at(self, slot: Int) -> Kept? {
+  kept = try @kept.get(@kept.partition_point(kept => kept.from <= slot) - 1)
+  if slot < kept.from + kept.size { kept } else { none }
+}
 
 // Returns where the word at this address goes, or none if its variable is removed.
 pub fn Relocation.new_address(self, address: Size) -> Size? {
@@ -89,8 +123,8 @@ pub fn Relocation.new_address(self, address: Size) -> Size? {
   index = frames_below - 1
   slot = address - @bases[index]
   if slot >= @old_size { return @new_base(index) + @new_size + (slot - @old_size) }
-  kept = try @kept.get(@kept.partition_point(kept => kept.from <= slot) - 1)
-  if slot < kept.from + kept.size { @new_base(index) + kept.to + (slot - kept.from) } else { none }
+  kept = try @kept_at(slot)
+  @new_base(index) + kept.to + (slot - kept.from)
 }
 
 // A pointer to a word that's kept has that word's new address and the same key. Nothing else

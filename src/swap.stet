@@ -89,7 +89,7 @@ fn Machine.plan(self, function: Function) -> Plan {
 
   relocation = Relocation(before.layout, routine.layout, depths.map(depth => @frames[depth].base))
   plan = Plan { index, routine, depths, places, relocation }
-  @check_pointers(plan, edit objections)
+  for depth, reasons in @lost_targets(plan) { objections.get_or_insert(depth, []).extend(reasons) }
   if not objections.is_empty() { fail @refusal(function.name, objections) }
   plan
 }

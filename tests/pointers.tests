@@ -114,3 +114,13 @@ test "a pointer left by a call that has returned isn't in the way of the next ca
   machine.swap(assemble_function("fn f(pause)\npush 0; print\npush 1; ret"))
   expect machine.run() == :finished(1)
 }
+
+test "an edit that's far too large for a deep stack is refused, even if it removes a variable" {
+  body = "address kept; call down; ret"
+  var machine = start("fn down(p)\nvar kept, gone\n{body}\nfn main()\npush 0; call down; ret")
+  expect machine.run(20_000) == :out_of_steps
+
+  // The new addresses wouldn't fit in a Size.
+  arrays = List.filled_by(2000, i => "var huge{i}[4294967295]\n").join("")
+  expect refusal_of(edit machine, "fn down(p)\nvar kept\n{arrays}{body}").contains("max_words")
+}

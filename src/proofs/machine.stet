@@ -39,8 +39,11 @@ spec fn Machine.end_of_variables(self, depth: Int) -> Int {
 proof fn Machine.frames_are_apart(self) {
   claim @is_laid_out()
 
-  prove every depth in 0..=@frames.size {
-    @symbols.globals.size <= @start_of(depth)
-      and every older in 0..depth { @end_of_variables(older) <= @start_of(depth) }
+  @frames_are_in_order()
+}
+
+proof fn Machine.frames_are_in_order(self) {
+  claim every depth in 0..=@frames.size {
+    every older in 0..=depth { @start_of(older) <= @start_of(depth) }
   }
 }

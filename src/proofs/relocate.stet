@@ -78,6 +78,17 @@ pub proof fn Relocation.moves_variable(
     and moved == address + @shift(index) + successor.slot - variable.slot
 }
 
+pub spec fn Relocation.drops(self, variable: Placed) -> Bool {
+  variable.slot + variable.size <= @old_size and every kept in @kept {
+    kept.from + kept.size <= variable.slot or variable.slot + variable.size <= kept.from
+  }
+}
+
+pub proof fn Relocation.drops_variable(self, index: Int, variable: Placed, address: Int) {
+  require 0 <= index < @bases.size, @drops(variable), variable.has(address - @bases[index])
+  claim @destination(address) is none
+}
+
 // Any other word slides by the growth of the frames below it.
 pub proof fn Relocation.slides(self, frames_below: Int, address: Int) {
   require 0 <= frames_below <= @bases.size

@@ -36,6 +36,8 @@ spec fn Machine.suits(self, plan: Plan) -> Bool {
     and (plan.depths.is_empty() or every variable in @routines[plan.index].layout.variables {
       if plan.routine.layout.find(variable.name) is some(successor) {
         successor.size >= variable.size and relocation.keeps(variable, successor)
+      } else {
+        relocation.drops(variable)
       }
     })
 }

@@ -153,7 +153,6 @@ spec fn shapes_of(routine: Routine) -> [Shape] {
 }
 
 spec fn owner_of(routine: Routine, slot: Int) -> Str {
-  owner = routine.layout.variables.first_where(variable => variable.slot + variable.size > slot)
-    else return ""
+  owner = routine.layout.owner(slot) else return ""
   owner.name
 }
