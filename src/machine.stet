@@ -1,13 +1,8 @@
 // The simulated machine. It's paused whenever `run` isn't running.
 
-part inspect
-part swap
-part live_pointers
-part rules/live_pointers
-part rules/swap
-part proofs/live_pointers
-part proofs/machine
-part proofs/swap
+part inspect, swap, live_pointers
+part rules/live_pointers, rules/refusal, rules/swap
+part proofs/live_pointers, proofs/machine, proofs/swap
 
 import ./code { Function, Operator, Program, WordCount }
 import ./layout { Layout, Placed }
@@ -17,8 +12,11 @@ import ./memory {
   Cell, Frame, Word, load, pop, push, push_address, replace_operands, store, unlocked,
 }
 import ./refusal { BlockedFrame, Holder, Reason, Refusal }
-import ./relocate { Relocation, shrunk_variables }
-import ./resume { Alignment, Place, is_safe_place, safe_place_suits_frame, suits_frame }
+import ./relocate { Relocation, shrinks, shrunk_variables }
+import ./resume {
+  Alignment, Place, additions_leave_a_place, is_alignment, is_safe_place, matching_place,
+  matching_place_is_safe, only_adds_statements, safe_place_suits_frame, suits_frame,
+}
 
 pub type Machine {
   symbols: Symbols,

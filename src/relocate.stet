@@ -32,13 +32,19 @@ spec fn are_apart(a: Kept, b: Kept) -> Bool {
 
 // Returns the variables that are too small in the new layout to retain their values.
 pub fn shrunk_variables(before: Layout, after: Layout) -> List<Text> {
-  claim result.is_empty() == every variable in before.variables {
-    if after.find(variable.name) is some(successor) { successor.size >= variable.size }
-  }
+  claim every name in result { shrinks(name, before, after) }
+  claim result.is_empty()
+    == every variable in before.variables { not shrinks(variable.name, before, after) }
 
   before.variables.filter_map(variable => {
     if (try after.find(variable.name)).size < variable.size { variable.name } else { none }
   })
+}
+
+pub spec fn shrinks(name: Str, before: Layout, after: Layout) -> Bool {
+  before.find(name) is some(variable)
+    and after.find(name) is some(successor)
+    and successor.size < variable.size
 }
 
 // A variable is kept if the new layout has its name, and room for all of it.

@@ -18,7 +18,7 @@ pub type Alignment {
   moves_away: List<Bool>,
   moves_in: List<Bool>,  // Whether each new one is the same as an old one that has none.
 }
-  claim is_pairing(@partners, statements_of(@before.routine), statements_of(@after.routine))
+  claim is_alignment(@partners, @before.routine, @after.routine)
   claim marks_moves(
     @moves_away,
     @moves_in,
@@ -42,7 +42,6 @@ pub data Shape { op: Op, local: Str = "" }
 pub fn Alignment.new(old_routine: Routine, new_routine: Routine) -> Alignment {
   claim identical(result.before.routine, old_routine)
     and identical(result.after.routine, new_routine)
-  claim is_alignment(result.partners, old_routine, new_routine)
 
   (before, after) = (Version(old_routine), Version(new_routine))
   (old_ids, new_ids) = number_alike(before.statements(), after.statements())
@@ -60,11 +59,6 @@ pub fn Alignment.place(self, address: Size) -> Place fails Reason {
   spec expected = matching_place(@before.routine, @after.routine, @partners, address)
   claim if succeeds { result == expected }
   claim if fails reason { expected fails reason }
-  claim if succeeds and @before.routine.can_pause_at(address) {
-    is_safe_place(@before.routine, address, @after.routine, result)
-  } by {
-    matching_place_is_safe(@before.routine, @after.routine, @partners, address)
-  }
 
   statement = @before.routine.statement_at(address)
   done = @before.shapes[@before.routine.statements[statement].start..address]

@@ -6,19 +6,45 @@ part of machine
 type Plan {
   index: Size,  // Which routine is replaced.
   routine: Routine,
-  depths: List<Size>,        // Which frames are that routine's, in order.
-  places: Map<Size, Place>,  // Where those go on, by their addresses in the old code.
+  depths: List<Size>,          // Which frames are that routine's, in order.
+  places: Map<Size, Place>,    // Where those go on, by their addresses in the old code.
+  misfits: Map<Size, Reason>,  // Why they can't, for the other addresses that they're at.
   relocation: Relocation,
+  partners: ProofOnly<List<Size?>>,  // The alignment that the places came from.
 }
-
-// The reasons against a swap, by the depth of the frame that each is about.
-type Objections = Map<Size, List<Reason>>
 
 // Replaces the function of the same name, in its active frames as well as in later calls. It has
 // to take as many parameters as before, since its callers stay as they are.
 pub fn Machine.swap(edit self, function: Function) fails InvalidCode | Refusal {
   // A refusal changes nothing.
   claim if fails { identical(self, old self) }
+
+  // It's refused just if some frame is in the way, and then it lists each one with all its reasons.
+  // Otherwise each frame goes to the place that the rules give it.
+  // - Of the plan's partners, only what `is_alignment` says is proved.
+  claim if (old self).plan(function) returns planned {
+    (old self).has_matching_places(planned)
+      and if (old self).is_clear(planned) {
+        succeeds and every depth, frame in old @frames {
+          planned.place_of(frame)?.next == @frames.get(depth)?.next
+        }
+      } else {
+        fails Refusal(refusal)
+          and refusal.function == function.name
+          and (old self).lists_blocked(planned, refusal.frames, old @frames.size)
+      }
+  } else {
+    fails InvalidCode
+  }
+
+  // An edit that only adds statements, and adds, grows or reorders variables, is accepted if it
+  // fits.
+  claim if (old @symbols).link(function) returns routine {
+    if (old self).is_extended_by(routine) { succeeds }
+  }
+
+  // It never takes the machine past its limit.
+  claim @word_count() <= max((old self).word_count(), @max_words)
 
   // The function has its new code, and the others keep theirs.
   claim if succeeds { @has_installed(old self, function) }
@@ -48,50 +74,57 @@ pub fn Machine.swap(edit self, function: Function) fails InvalidCode | Refusal {
   }
 
   plan = @plan(function)
-  spec (before, planned) = (self, plan)
+  spec (before, original_plan) = (self, plan)
+  proof @extension_is_clear(plan)
+  frames = @blocked_frames(plan)
+  if not frames.is_empty() { fail Refusal { function: function.name, frames } }
+  proof @clear_plan_suits(plan)
   @carry_out(plan)
-  proof @keeps_variables(before, planned)
+  proof @keeps_variables(before, original_plan)
 }
 
-fn Machine.plan(self, function: Function) -> Plan {
-  claim if succeeds { @suits(result) and @has_places_in(result) }
-  claim if succeeds { @symbols.functions.get(function.name)?.index == result.index }
+fn Machine.plan(self, function: Function) -> Plan fails InvalidCode {
   claim if succeeds {
-    @symbols.has_linked(function, result.routine) and @can_use(result)
+    @is_planned(result) and @has_matching_places(result) and @can_use(result)
   }
 
-  proof @frames_are_apart()
+  claim if succeeds { @symbols.functions.get(function.name)?.index == result.index }
+  claim if succeeds { identical(result.routine, @symbols.link(function)) }
+
+  claim if @symbols.index_of_replaced(function) succeeds and @symbols.link(function) succeeds {
+    never fails
+  }
+
   index = @symbols.index_of_replaced(function)
   routine = @symbols.link(function)
   before = @routines[index]
+  depths = depths_of(index, @frames)
+  relocation = Relocation(before.layout, routine.layout, depths.map(depth => @frames[depth].base))
+  var places = Map<Size, Place>(), misfits = Map<Size, Reason>()
+  var partners: ProofOnly<List<Size?>> = proof_only([])
+  if not depths.is_empty() {
+    alignment = Alignment(before, routine)
+    partners = proof_only(alignment.partners)
+    (places, misfits) = @find_places(alignment, depths)
+  }
+
+  Plan { index, routine, depths, places, misfits, relocation, partners }
+}
+
+fn depths_of(routine: Size, frames: [Frame]) -> List<Size> {
+  claim lists_frames_of(result, routine, frames) and counts_frames_of(result, routine, frames)
+
   var depths = List<Size>()
-  for depth, frame in @frames {
-    if frame.routine == index { depths.push(depth) }
-  }
-
-  var objections = Objections()
-  places = if depths.is_empty() {
-    Map<Size, Place>()
-  } else {
-    @find_places(Alignment(before, routine), depths, edit objections)
-  }
-
-  @check_room(routine.layout.size - before.layout.size, depths, edit objections)
-  shrunk = shrunk_variables(before.layout, routine.layout)
-  if not shrunk.is_empty() and not depths.is_empty() {
-    for depth in depths {
-      objections.get_or_insert(depth, []).extend(shrunk.map(name => Reason.variable_shrinks(name)))
+  for depth, frame in frames {
+    invariant depths.size == count_frames(routine, frames[..depth])
+    invariant every i, each in depths {
+      each < depth and count_frames(routine, frames[..each + 1]) == i + 1
     }
 
-    // That's every frame that a pointer could put in the way, too.
-    fail @refusal(function.name, objections)
+    if frame.routine == routine { depths.push(depth) }
   }
 
-  relocation = Relocation(before.layout, routine.layout, depths.map(depth => @frames[depth].base))
-  plan = Plan { index, routine, depths, places, relocation }
-  for depth, reasons in @lost_targets(plan) { objections.get_or_insert(depth, []).extend(reasons) }
-  if not objections.is_empty() { fail @refusal(function.name, objections) }
-  plan
+  depths
 }
 
 // In a deep recursion most frames share a few return addresses, so each is only looked up once.
@@ -99,50 +132,85 @@ fn Machine.find_places(
   self,
   alignment: Alignment,
   depths: [Size],
-  edit objections: Objections,
-) -> Map<Size, Place> {
-  claim are_safe(result, alignment.before.routine, alignment.after.routine)
+) -> (Map<Size, Place>, Map<Size, Reason>) {
+  spec before = alignment.before.routine
+  spec after = alignment.after.routine
+  claim are_matching(result.0, result.1, before, after, alignment.partners)
+  claim every depth in depths {
+    result.0.has(@frames[depth].next) or result.1.has(@frames[depth].next)
+  }
 
-  var places = Map<Size, Place>()
+  var places = Map<Size, Place>(), misfits = Map<Size, Reason>()
   for depth in depths {
-    invariant are_safe(places, alignment.before.routine, alignment.after.routine)
+    invariant are_matching(places, misfits, before, after, alignment.partners)
 
     address = @frames[depth].next
-    if places.has(address) { continue }
+    if places.has(address) or misfits.has(address) { continue }
     places[address] = alignment.place(address) catch reason {
-      objections.get_or_insert(depth, []).push(reason)
+      misfits[address] = reason
       continue
     }
   }
 
-  places
+  (places, misfits)
 }
 
-fn Machine.check_room(self, growth: Int, depths: [Size], edit objections: Objections) {
-  if growth <= 0 { return }
-  var spare = @max_words - @memory.size - @frames.size
-  for depth in depths {
-    if spare >= growth {
-      spare -= growth
-    } else {
-      objections.get_or_insert(depth, []).push(:exceeds_max_words)
+fn Machine.blocked_frames(self, plan: Plan) -> List<BlockedFrame> {
+  proved require @is_planned(plan) and @has_matching_places(plan)
+  claim @lists_blocked(plan, result, @frames.size)
+
+  before = @routines[plan.index]
+  growth = plan.routine.layout.size - before.layout.size
+  room = if growth > 0 {
+    (@max_words - @memory.size - @frames.size).floor_div(growth)
+  } else {
+    plan.depths.size
+  }
+
+  shrunk = shrunk_variables(before.layout, plan.routine.layout)
+
+  // If a variable shrinks, that's every frame that a pointer could put in the way, too.
+  lost = if shrunk.is_empty() { @lost_targets(plan) } else { Map<Size, List<Reason>>() }
+  var blocked = List<BlockedFrame>()
+  for older, depth in plan.depths {
+    invariant @lists_blocked(plan, blocked, plan.depths.get(older) else @frames.size)
+
+    next = @frames[depth].next
+    reasons = list_reasons(plan.misfits.get(next), older >= room, shrunk, lost.get(depth) else [])
+    prove (older >= room) == @lacks_room(plan, depth)
+    prove @are_reasons(plan, depth, reasons)
+    prove reasons.is_empty() != @is_in_the_way(plan, depth)
+    if not reasons.is_empty() {
+      blocked.push(BlockedFrame { depth, line: before.line_at(next), reasons })
     }
   }
+
+  blocked
 }
 
-fn Machine.refusal(self, function: Str, take objections: Objections) -> Refusal {
-  var frames = List<BlockedFrame>()
-  for depth, reasons in take objections {
-    frame = @frames[depth]
-    frames.push(BlockedFrame { depth, line: @routines[frame.routine].line_at(frame.next), reasons })
+fn list_reasons(misfit: Reason?, lacks_room: Bool, shrunk: [Text], lost: [Reason]) -> List<Reason> {
+  claim every reason in result {
+    reason == misfit
+      or (lacks_room and reason == :exceeds_max_words)
+      or (reason is :variable_shrinks(name) and shrunk.has(name))
+      or lost.has(reason)
   }
 
-  frames.sort_by_int(frame => frame.depth)
-  Refusal { function, frames }
+  claim if misfit is some(reason) { result.has(reason) }
+  claim if lacks_room { result.has(:exceeds_max_words) }
+  claim if shrunk.first() is some(name) { result.has(:variable_shrinks(name)) }
+  claim if lost.first() is some(reason) { result.has(reason) }
+
+  var reasons = List<Reason>()
+  if misfit is some(reason) { reasons.push(reason) }
+  if lacks_room { reasons.push(:exceeds_max_words) }
+  reasons.append(shrunk.map(name => Reason.variable_shrinks(name)))
+  reasons.extend(lost)
+  reasons
 }
 
 fn Machine.carry_out(edit self, take plan: Plan) {
-  proved require @suits(plan) and @has_places_in(plan) and @can_use(plan)
+  proved require @suits(plan) and @has_safe_places(plan) and @can_use(plan)
   claim @has_carried_out(old self, old plan)
 
   proof @frames_are_apart()

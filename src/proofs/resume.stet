@@ -30,7 +30,24 @@ spec fn marks_moves<T: Exact + Equal>(
     }
 }
 
-proof fn matching_place_is_safe(before: Routine, after: Routine, partners: [Size?], address: Size) {
+pub proof fn additions_leave_a_place(
+  before: Routine,
+  after: Routine,
+  partners: [Size?],
+  address: Size,
+) {
+  require address < before.code.size,
+    is_alignment(partners, before, after),
+    only_adds_statements(before, after)
+  claim matching_place(before, after, partners, address) returns place and not place.restarts
+}
+
+pub proof fn matching_place_is_safe(
+  before: Routine,
+  after: Routine,
+  partners: [Size?],
+  address: Size,
+) {
   require before.can_pause_at(address),
     is_pairing(partners, statements_of(before), statements_of(after))
   claim if matching_place(before, after, partners, address) returns place {

@@ -24,18 +24,31 @@ spec fn count_below(depths: [Size], depth: Int) -> Int {
   if last < depth { depths.size } else { count_below(depths[..depths.size - 1], depth) }
 }
 
-// Whether the plan's relocation is for just the frames that it swaps, and keeps their variables.
+spec fn counts_frames_of(depths: [Size], routine: Int, frames: [Frame]) -> Bool {
+  opaque
+
+  depths.size == count_frames(routine, frames) and every i, depth in depths {
+    depth < frames.size and count_frames(routine, frames[..depth + 1]) == i + 1
+  }
+}
+
 spec fn Machine.suits(self, plan: Plan) -> Bool {
+  @is_planned(plan) and (plan.depths.is_empty() or not @shrinks_any(plan))
+}
+
+// Whether the plan's relocation is for just the frames that it swaps, and keeps their variables.
+spec fn Machine.is_planned(self, plan: Plan) -> Bool {
   relocation = plan.relocation
   plan.index < @routines.size
     and lists_frames_of(plan.depths, plan.index, @frames)
+    and counts_frames_of(plan.depths, plan.index, @frames)
     and relocation.old_size == @routines[plan.index].layout.size
     and relocation.new_size == plan.routine.layout.size
     and relocation.bases.size == plan.depths.size
     and (every i, depth in plan.depths { relocation.bases[i] == @frames[depth].base })
     and (plan.depths.is_empty() or every variable in @routines[plan.index].layout.variables {
       if plan.routine.layout.find(variable.name) is some(successor) {
-        successor.size >= variable.size and relocation.keeps(variable, successor)
+        successor.size < variable.size or relocation.keeps(variable, successor)
       } else {
         relocation.drops(variable)
       }
@@ -60,18 +73,50 @@ spec fn Machine.can_use(self, plan: Plan) -> Bool {
     and @symbols.knows_calls_in(plan.routine.code)
 }
 
-spec fn Machine.has_places_in(self, plan: Plan) -> Bool {
-  @routines.get(plan.index) is some(replaced) and are_safe(plan.places, replaced, plan.routine)
+spec fn Machine.has_safe_places(self, plan: Plan) -> Bool {
+  before = @routines.get(plan.index) else return false
+  every frame in @frames {
+    if frame.routine == plan.index {
+      plan.places.get(frame.next) is some(place)
+        and is_safe_place(before, frame.next, plan.routine, place)
+    }
+  }
 }
 
-spec fn are_safe(places: Map<Size, Place>, before: Routine, after: Routine) -> Bool {
-  every address, place in places {
-    if before.can_pause_at(address) { is_safe_place(before, address, after, place) }
+proof fn Machine.clear_plan_suits(self, plan: Plan) {
+  require @is_planned(plan), @has_matching_places(plan), @is_clear(plan)
+  claim @suits(plan) and @has_safe_places(plan)
+  claim @word_count() + plan.relocation.shift(plan.depths.size) <= max(@word_count(), @max_words)
+
+  if plan.depths.last() is some(newest) { prove not @is_in_the_way(plan, newest) }
+  prove every depth, frame in @frames {
+    if frame.routine == plan.index {
+      plan.places.get(frame.next) is some(place)
+        and is_safe_place(@routines[plan.index], frame.next, plan.routine, place)
+    }
+  } by {
+    prove @is_sound(depth) and not @is_in_the_way(plan, depth)
+    matching_place_is_safe(@routines[plan.index], plan.routine, plan.partners, frame.next)
+  }
+}
+
+proof fn Machine.extension_is_clear(self, plan: Plan) {
+  require @is_planned(plan), @has_matching_places(plan)
+  require @symbols.functions.get(plan.routine.name)?.index == plan.index
+  claim if @is_extended_by(plan.routine) { @is_clear(plan) } by {
+    prove every depth, frame in @frames { not @is_in_the_way(plan, depth) } by {
+      if frame.routine == plan.index {
+        prove @is_sound(depth)
+        additions_leave_a_place(@routines[plan.index], plan.routine, plan.partners, frame.next)
+        prove count_frames(plan.index, @frames[..depth + 1]) <= count_frames(plan.index, @frames)
+        prove not @lacks_room(plan, depth)
+      }
+    }
   }
 }
 
 proof fn Machine.places_suit_frames(self, plan: Plan) {
-  require @has_places_in(plan)
+  require @has_safe_places(plan)
   claim every depth, frame in @frames {
     if frame.routine == plan.index and plan.places.get(frame.next) is some(place) {
       suits_frame(@routines[plan.index], frame.next, plan.routine, place)

@@ -41,6 +41,8 @@ pub spec fn matching_place(
   require address < before.code.size,
     is_pairing(partners, statements_of(before), statements_of(after))
 
+  claim if fails reason { reason is :no_matching_statement | :past_the_change }
+
   statement = statement_with(before, address)
   index = partners[statement] else {
     replacement_of(before, after, partners, statement) else fail Reason.no_matching_statement
@@ -111,6 +113,12 @@ pub spec fn is_alignment(partners: [Size?], before: Routine, after: Routine) -> 
         if news.has(statement) { partners[index] is not none }
       }
     }
+}
+
+// Whether the old statements are all there in their order, and each new one is unlike all of them.
+pub spec fn only_adds_statements(before: Routine, after: Routine) -> Bool {
+  (olds, news) = (statements_of(before), statements_of(after))
+  keeps_order(olds, news) and every statement in olds { news.has(statement) }
 }
 
 spec fn has_effect(op: Op) -> Bool {

@@ -1,0 +1,121 @@
+// README.md's rules for which frames are in the way, for claims to use. None of this is compiled.
+
+part of machine
+
+spec fn Machine.is_clear(self, plan: Plan) -> Bool {
+  every depth in 0..@frames.size { not @is_in_the_way(plan, depth) }
+}
+
+spec fn Machine.is_in_the_way(self, plan: Plan, depth: Int) -> Bool {
+  frame = @frames.get(depth) else return false
+  frame.routine == plan.index
+    and (plan.misfits.has(frame.next)
+      or @lacks_room(plan, depth)
+      or @shrinks_any(plan)
+      or @loses_a_target(plan, depth))
+}
+
+// Whether the plan has the place that the rules give each of its frames, or else their reason.
+spec fn Machine.has_matching_places(self, plan: Plan) -> Bool {
+  before = @routines.get(plan.index) else return false
+  every frame in @frames {
+    if frame.routine == plan.index {
+      are_matching(plan.places, plan.misfits, before, plan.routine, plan.partners)
+        and (plan.places.has(frame.next) or plan.misfits.has(frame.next))
+    }
+  }
+}
+
+spec fn are_matching(
+  places: Map<Size, Place>,
+  misfits: Map<Size, Reason>,
+  before: Routine,
+  after: Routine,
+  partners: [Size?],
+) -> Bool {
+  is_alignment(partners, before, after)
+    and (every address, place in places {
+      address < before.code.size
+        and matching_place(before, after, partners, address) returns expected
+        and expected == place
+    })
+    and every address, reason in misfits {
+      address < before.code.size
+        and matching_place(before, after, partners, address) fails expected
+        and expected == reason
+    }
+}
+
+// Whether the machine would be over its limit once this frame and the older ones had grown.
+spec fn Machine.lacks_room(self, plan: Plan, depth: Int) -> Bool {
+  before = @routines.get(plan.index) else return false
+  growth = plan.routine.layout.size - before.layout.size
+  0 <= depth < @frames.size
+    and growth > 0
+    and @word_count() + growth * count_frames(plan.index, @frames[..depth + 1]) > @max_words
+}
+
+spec fn Machine.word_count(self) -> Int { @memory.size + @frames.size }
+
+spec fn count_frames(routine: Int, frames: [Frame]) -> Int {
+  frames.count(frame => frame.routine == routine)
+}
+
+spec fn Machine.shrinks_any(self, plan: Plan) -> Bool {
+  before = @routines.get(plan.index) else return false
+  any variable in before.layout.variables {
+    shrinks(variable.name, before.layout, plan.routine.layout)
+  }
+}
+
+// Whether these are just the frames below `end` that are in the way, oldest first.
+spec fn Machine.lists_blocked(self, plan: Plan, listed: [BlockedFrame], end: Int) -> Bool {
+  (every j, blocked in listed {
+    blocked.depth < end
+      and @is_in_the_way(plan, blocked.depth)
+      and @are_reasons(plan, blocked.depth, blocked.reasons)
+      and every i in 0..j { listed[i].depth < blocked.depth }
+  })
+    and every depth in 0..end {
+      if @is_in_the_way(plan, depth) {
+        any blocked in listed { blocked.depth == depth }
+      }
+    }
+}
+
+// Whether each of these reasons is true of the frame, and no kind of reason that's true is left
+// out. This says nothing of which variable and holder a `loses_target` names.
+spec fn Machine.are_reasons(self, plan: Plan, depth: Int, reasons: [Reason]) -> Bool {
+  opaque
+
+  frame = @frames.get(depth) else return false
+  before = @routines.get(plan.index) else return false
+  (every reason in reasons {
+    match reason {
+      :no_matching_statement | :past_the_change => plan.misfits.get(frame.next) == reason
+      :exceeds_max_words => @lacks_room(plan, depth)
+      :variable_shrinks(name) => shrinks(name, before.layout, plan.routine.layout)
+      :loses_target(_, _) => @loses_a_target(plan, depth)
+    }
+  })
+    and (if plan.misfits.get(frame.next) is some(misfit) { reasons.has(misfit) })
+    and (if @lacks_room(plan, depth) { reasons.has(:exceeds_max_words) })
+    and if @shrinks_any(plan) {
+      any reason in reasons { reason is :variable_shrinks(_) }
+    } else if @loses_a_target(plan, depth) {
+      any reason in reasons { reason is :loses_target(_, _) }
+    }
+}
+
+// Whether this routine has all the statements and variables of the one that it replaces, and fits.
+spec fn Machine.is_extended_by(self, routine: Routine) -> Bool {
+  signature = @symbols.functions.get(routine.name) else return false
+  before = @routines.get(signature.index) else return false
+  growth = routine.layout.size - before.layout.size
+  routine.parameter_count == before.parameter_count
+    and only_adds_statements(before, routine)
+    and (every variable in before.layout.variables {
+      routine.layout.find(variable.name) is some(kept) and kept.size >= variable.size
+    })
+    and @word_count() + growth * count_frames(signature.index, @frames) <= @max_words
+}
