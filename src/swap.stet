@@ -49,7 +49,8 @@ pub fn Machine.swap(edit self, function: Function) fails InvalidCode | Refusal {
   // The function has its new code, and the others keep theirs.
   claim if succeeds { @has_installed(old self, function) }
 
-  // Every frame goes on from a place that matches where it was.
+  // Every frame goes on from a place that matches where it was, with the operands that it needs
+  // there.
   claim if succeeds {
     @frames.size == old @frames.size
       and every depth in 0..@frames.size { @has_resumed(old self, function, depth) }
@@ -73,6 +74,15 @@ pub fn Machine.swap(edit self, function: Function) fails InvalidCode | Refusal {
     }
   }
 
+  // A pointer keeps its target if it's in a global, or in a variable that may still be read.
+  claim if succeeds {
+    every holder: Location {
+      every target: Location {
+        if (old self).points(holder, target) and @is_needed(holder) { @points(holder, target) }
+      }
+    }
+  }
+
   plan = @plan(function)
   spec (before, original_plan) = (self, plan)
   proof @extension_is_clear(plan)
@@ -81,6 +91,8 @@ pub fn Machine.swap(edit self, function: Function) fails InvalidCode | Refusal {
   proof @clear_plan_suits(plan)
   @carry_out(plan)
   proof @keeps_variables(before, original_plan)
+  proof @keeps_needed_targets(before, original_plan)
+  proof @resumes_frames(before, original_plan, function)
 }
 
 fn Machine.plan(self, function: Function) -> Plan fails InvalidCode {

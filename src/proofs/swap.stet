@@ -209,3 +209,105 @@ proof fn Machine.keeps_variables(self, before: Machine, plan: Plan) {
   before.frames_are_apart()
   prove every at: Location { @follows(before, plan, at) } by { @follows_plan(before, plan, at) }
 }
+
+// What's known of a swap that has succeeded.
+spec fn Machine.has_swapped(self, before: Machine, plan: Plan) -> Bool {
+  before.suits(plan)
+    and before.is_clear(plan)
+    and before.has_safe_places(plan)
+    and @has_carried_out(before, plan)
+}
+
+// A variable is gone just if the plan removes its words.
+proof fn Machine.is_gone_if_removed(self, before: Machine, plan: Plan, at: Location, address: Int) {
+  require @has_swapped(before, plan), before.address_of(at) == address
+  claim (@variable_at(at) is none) == before.is_removed(plan, address)
+  claim if at.frame is some(depth) {
+    before.is_in_frame(depth, address) and before.owner(depth, address) == before.variable_at(at)
+  } else {
+    address < before.symbols.globals.size
+  }
+
+  before.frames_are_in_order()
+  if at.frame is some(depth) {
+    prove before.is_sound(depth)
+    prove before.is_in_frame(depth, address)
+      and before.owner(depth, address) == before.variable_at(at)
+    prove before.is_removed(plan, address) == before.is_removed_from(plan, depth, address)
+  }
+}
+
+proof fn Machine.keeps_target(self, before: Machine, plan: Plan, holder: Int, target: Location) {
+  require @has_swapped(before, plan), before.points_from(holder, target)
+  require before.is_read_directly(plan, holder), not before.is_removed(plan, holder)
+  claim @variable_at(target) is not none
+
+  before.chain_starts(plan, holder)
+  if before.address_of(target) is some(address) {
+    @is_gone_if_removed(before, plan, target, address)
+    prove every depth in 0..before.frames.size {
+      not before.is_removed_from(plan, depth, address)
+    } by {
+      prove not before.is_in_the_way(plan, depth)
+      prove not before.points_at_removed(plan, holder, depth)
+    }
+  }
+}
+
+proof fn Machine.keeps_needed_targets(self, before: Machine, plan: Plan) {
+  require @has_swapped(before, plan)
+  claim every holder: Location {
+    every target: Location {
+      if before.points(holder, target) and @is_needed(holder) { @variable_at(target) is not none }
+    }
+  } by {
+    if before.address_of(holder) is some(from) {
+      @is_gone_if_removed(before, plan, holder, from)
+      if holder.frame is some(depth) { prove before.frame_reads(plan, depth, from) }
+      @keeps_target(before, plan, from, target)
+    }
+  }
+}
+
+proof fn Machine.keeps_operand(self, before: Machine, plan: Plan, depth: Int, from: Int) {
+  require @has_swapped(before, plan),
+    before.is_in_frame(depth, from),
+    from >= before.end_of_variables(depth)
+  require plan.place_of(before.frames[depth])?.restarts == false
+  claim @has_same_value(before, from, from + plan.shift_at(depth + 1))
+
+  before.frames_are_in_order()
+  before.frames_are_apart()
+  plan.relocation.slides(count_below(plan.depths, depth + 1), from)
+  before.removes_word(plan, from)
+  prove from < before.carried_size(plan)
+  prove before.frame_reads(plan, depth, from)
+  prove every target: Location {
+    if before.points_from(from, target) { @points_from(from + plan.shift_at(depth + 1), target) }
+  } by {
+    @keeps_target(before, plan, from, target)
+    @follows_plan(before, plan, target)
+  }
+}
+
+proof fn Machine.resumes_frames(self, before: Machine, plan: Plan, function: Function) {
+  require @has_swapped(before, plan),
+    before.symbols.functions.get(function.name)?.index == plan.index
+  claim every depth in 0..@frames.size { @has_resumed(before, function, depth) } by {
+    before.places_suit_frames(plan)
+    before.frames_grow(plan)
+    prove before.is_sound(depth) and @is_sound(depth)
+    if plan.place_of(before.frames[depth])?.restarts == false {
+      start = before.end_of_variables(depth)
+      prove @operand_count(depth) == before.operand_count(depth)
+      prove @end_of_variables(depth) == start + plan.shift_at(depth + 1)
+      prove every i in 0..@operand_count(depth) {
+        @has_same_value(before, start + i, @end_of_variables(depth) + i)
+      } by {
+        @keeps_operand(before, plan, depth, start + i)
+      }
+
+      prove @has_kept_operands(before, depth)
+    }
+  }
+}

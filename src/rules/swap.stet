@@ -17,23 +17,54 @@ spec fn Machine.has_installed(self, before: Machine, function: Function) -> Bool
     }
 }
 
-// Whether this frame is at a safe place in the new code, or if it's another function's, where it
-// was.
+// Whether this frame is at a safe place in the new code, or where it was if it's another
+// function's. It has its operands too, unless it starts its statement again.
 spec fn Machine.has_resumed(self, before: Machine, function: Function, depth: Int) -> Bool {
   old_frame = before.frames.get(depth) else return false
   frame = @frames.get(depth) else return false
   old_routine = before.routines.get(old_frame.routine) else return false
   routine = @routines.get(frame.routine) else return false
   if frame.routine != old_frame.routine { return false }
+  keeps_operands = @has_kept_operands(before, depth)
   if @symbols.functions.get(function.name)?.index != frame.routine {
-    return frame.next == old_frame.next
+    return frame.next == old_frame.next and keeps_operands
   }
 
-  is_safe_place(old_routine, old_frame.next, routine, Place { next: frame.next })
-    or is_safe_place(old_routine, old_frame.next, routine, Place {
-      next: frame.next,
-      restarts: true,
-    })
+  (onward, again) = (Place { next: frame.next }, Place { next: frame.next, restarts: true })
+  (is_safe_place(old_routine, old_frame.next, routine, onward) and keeps_operands)
+    or (is_safe_place(old_routine, old_frame.next, routine, again) and @operand_count(depth) == 0)
+}
+
+spec fn Machine.has_kept_operands(self, before: Machine, depth: Int) -> Bool {
+  opaque
+
+  @operand_count(depth) == before.operand_count(depth) and every i in 0..@operand_count(depth) {
+    @has_same_value(before, before.end_of_variables(depth) + i, @end_of_variables(depth) + i)
+  }
+}
+
+spec fn Machine.operand_count(self, depth: Int) -> Int {
+  @start_of(depth + 1) - @end_of_variables(depth)
+}
+
+// Whether the word at `to` has the number or the target that the one at `from` used to.
+spec fn Machine.has_same_value(self, before: Machine, from: Int, to: Int) -> Bool {
+  opaque
+
+  old_cell = before.memory.get(from) else return false
+  if old_cell.word is :number(_) { return @memory.get(to)?.word == old_cell.word }
+  every target: Location {
+    if before.points_from(from, target) { @points_from(to, target) }
+  }
+}
+
+// Whether this is a global, or a variable that its frame may go on to read.
+spec fn Machine.is_needed(self, at: Location) -> Bool {
+  variable = @variable_at(at) else return false
+  depth = at.frame else return true
+  frame = @frames.get(depth) else return false
+  @routines.get(frame.routine) is some(routine)
+    and is_read_later(routine.code, frame.next, variable)
 }
 
 // Where a word of a variable is, if there is such a word.
@@ -82,11 +113,9 @@ spec fn Machine.has_kept_pointer(
 }
 
 spec fn Machine.points(self, holder: Location, target: Location) -> Bool {
-  @address_of(holder) is some(from)
-    and @address_of(target) is some(to)
-    and @memory.get(from) is some(cell)
-    and @memory.get(to) is some(locked)
-    and cell.word is :pointer(address, key)
-    and address == to
-    and key == locked.lock
+  @address_of(holder) is some(from) and @points_from(from, target)
+}
+
+spec fn Machine.points_from(self, holder: Int, target: Location) -> Bool {
+  @address_of(target) is some(to) and @target_of(holder) == to
 }
