@@ -5,7 +5,7 @@ part proofs/relocate
 
 import ./code { WordCount }
 import ./layout { Layout, Placed }
-import ./memory { Cell, Word }
+import ./memory { Cell, Word, unlocked }
 
 // A variable that both layouts have. It may have grown, and then `new_size` is the larger.
 type Kept { from: Size, to: Size, size: WordCount, new_size: WordCount } where size <= new_size
@@ -62,6 +62,8 @@ pub fn Relocation.new(before: Layout, after: Layout, take bases: List<Size>) -> 
   claim every variable in before.variables {
     if after.find(variable.name) is none { result.drops(variable) }
   }
+
+  claim result.is_between(before, after)
 
   var kept = List<Kept>()
   for at, variable in before.variables {
@@ -157,12 +159,42 @@ pub spec fn Relocation.has_delivered(self, before: [Cell], after: [Cell]) -> Boo
   }
 }
 
+pub spec fn Relocation.has_padded(self, before: [Cell], after: [Cell]) -> Bool {
+  opaque
+
+  every index, base in @bases { @is_padded(before, base, after, base + @shift(index)) }
+}
+
+spec fn Relocation.is_padded(
+  self,
+  before: [Cell],
+  base: Int,
+  after: [Cell],
+  new_base: Int,
+) -> Bool {
+  every address in new_base..new_base + @new_size {
+    after.get(address) is some(cell) and @may_fill(address - new_base, cell, before, base)
+  }
+}
+
+// A word that a frame gains is 0. It has no lock, or else that of the array that it extends.
+spec fn Relocation.may_fill(self, slot: Int, cell: Cell, before: [Cell], base: Int) -> Bool {
+  opaque
+
+  is_kept = any kept in @kept { kept.to <= slot < kept.to + kept.size }
+  extends_array = any kept in @kept {
+    kept.to <= slot < kept.to + kept.new_size and before.get(base + kept.from)?.lock == cell.lock
+  }
+
+  is_kept or (cell.word == :number(0) and (cell.lock == unlocked or extends_array))
+}
+
 // Moves the frames, and adjusts the pointers. One whose variable is removed is left to dangle.
 pub fn Relocation.apply(self, edit memory: List<Cell>) {
   require @bases.is_empty() or @bases[@bases.size - 1] + @old_size <= memory.size
 
   claim memory.size == (old memory).size + @shift(@bases.size)
-  claim @has_delivered(old memory, memory)
+  claim @has_delivered(old memory, memory) and @has_padded(old memory, memory)
 
   if @changes_nothing() { return }
   @adjust_pointers(edit memory)
@@ -207,6 +239,8 @@ fn Relocation.move_frames(self, edit memory: List<Cell>) {
   claim every a in 0..@start(0, (old memory).size) { memory[a] == (old memory)[a] }
   claim every index in 0..@bases.size { @has_moved(index, old memory, memory) }
 
+  claim @has_padded(old memory, memory)
+
   spec original = memory
   old_end = memory.size
   proof @all_in_order(old_end)
@@ -217,6 +251,9 @@ fn Relocation.move_frames(self, edit memory: List<Cell>) {
     for index in reverse 0..@bases.size {
       invariant every a in 0..@start(index, old_end) { memory[a] == original[a] }
       invariant every done in index..@bases.size { @has_moved(done, original, memory) }
+      invariant every done in index..@bases.size {
+        @is_padded(original, @bases[done], memory, @bases[done] + @shift(done))
+      }
 
       @move_frame(index, old_end, edit memory, edit saved)
     }
@@ -226,6 +263,9 @@ fn Relocation.move_frames(self, edit memory: List<Cell>) {
 
       // This mirrors the loop above: the frames that are done stay done.
       invariant every done in 0..index { @has_moved(done, original, memory) }
+      invariant every done in 0..index {
+        @is_padded(original, @bases[done], memory, @bases[done] + @shift(done))
+      }
 
       @move_frame(index, old_end, edit memory, edit saved)
     }
@@ -261,6 +301,8 @@ fn Relocation.move_frame(
     @bases[index] + @shift(index) <= a < end + @shift(index + 1) or memory[a] == (old memory)[a]
   }
 
+  claim @is_padded(old memory, @bases[index], memory, @bases[index] + @shift(index))
+
   base = @bases[index]
   new_base = @new_base(index)
   rest = base + @old_size
@@ -271,6 +313,7 @@ fn Relocation.move_frame(
   }
 
   @rebuild(saved, edit memory[new_base..new_rest])
+  prove every a in new_base..new_rest { @may_fill(a - new_base, memory[a], saved, 0) }
 }
 
 fn Relocation.rebuild(self, old_frame: [Cell], edit frame: [Cell]) {
@@ -279,8 +322,12 @@ fn Relocation.rebuild(self, old_frame: [Cell], edit frame: [Cell]) {
     every i in 0..kept.size { frame[kept.to + i] == old_frame[kept.from + i] }
   }
 
+  claim @is_padded(old_frame, 0, frame, 0)
+
   frame.fill(Cell {})
   for kept in @kept {
+    invariant @is_padded(old_frame, 0, frame, 0)
+
     for i in 0..kept.size { frame[kept.to + i] = old_frame[kept.from + i] }
 
     // A pointer into an array can reach the words that the array gains.

@@ -74,6 +74,11 @@ pub fn Machine.swap(edit self, function: Function) fails InvalidCode | Refusal {
     }
   }
 
+  // A new variable is 0, and so are the words that an array gains.
+  claim if succeeds {
+    every at: Location { @is_zero_if_new(old self, at) }
+  }
+
   // A pointer keeps its target if it's in a global, or in a variable that may still be read.
   claim if succeeds {
     every holder: Location {
@@ -91,6 +96,7 @@ pub fn Machine.swap(edit self, function: Function) fails InvalidCode | Refusal {
   proof @clear_plan_suits(plan)
   @carry_out(plan)
   proof @keeps_variables(before, original_plan)
+  proof @clears_new_words(before, original_plan)
   proof @keeps_needed_targets(before, original_plan)
   proof @resumes_frames(before, original_plan, function)
 }

@@ -119,3 +119,38 @@ proof fn Relocation.arrives(self, address: Int, before: [Cell], after: [Cell]) {
     }
   }
 }
+
+// Whether all that it keeps is variables that these layouts share.
+pub spec fn Relocation.is_between(self, before: Layout, after: Layout) -> Bool {
+  opaque
+
+  every kept in @kept {
+    any variable in before.variables {
+      after.find(variable.name) is some(successor)
+        and (kept.from, kept.size) == (variable.slot, variable.size)
+        and (kept.to, kept.new_size) == (successor.slot, successor.size)
+    }
+  }
+}
+
+// A word of a new variable is 0, and so is one that an array has gained.
+pub proof fn Relocation.clears_new_word(
+  self,
+  index: Int,
+  old_layout: Layout,
+  new_layout: Layout,
+  variable: Placed,
+  offset: Int,
+  before: [Cell],
+  after: [Cell],
+) {
+  require 0 <= index < @bases.size, @has_padded(before, after)
+  require @is_between(old_layout, new_layout), @new_size == new_layout.size
+  require new_layout.variables.has(variable),
+    (old_layout.find(variable.name)?.size else 0) <= offset < variable.size
+  claim after.get(@bases[index] + @shift(index) + variable.slot + offset)?.word == Word.number(0)
+
+  slot = variable.slot + offset
+  prove @may_fill(slot, after[@bases[index] + @shift(index) + slot], before, @bases[index])
+  prove every kept in @kept { slot < kept.to or kept.to + kept.size <= slot }
+}

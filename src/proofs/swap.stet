@@ -44,6 +44,7 @@ spec fn Machine.is_planned(self, plan: Plan) -> Bool {
     and counts_frames_of(plan.depths, plan.index, @frames)
     and relocation.old_size == @routines[plan.index].layout.size
     and relocation.new_size == plan.routine.layout.size
+    and relocation.is_between(@routines[plan.index].layout, plan.routine.layout)
     and relocation.bases.size == plan.depths.size
     and (every i, depth in plan.depths { relocation.bases[i] == @frames[depth].base })
     and (plan.depths.is_empty() or every variable in @routines[plan.index].layout.variables {
@@ -164,6 +165,7 @@ spec fn Machine.has_carried_out(self, before: Machine, plan: Plan) -> Bool {
     and (every depth, frame in before.frames { plan.has_moved(depth, frame, @frames[depth]) })
     and @memory.size == carried.size + plan.relocation.shift(plan.depths.size)
     and plan.relocation.has_delivered(carried, @memory)
+    and plan.relocation.has_padded(carried, @memory)
 }
 
 // Whether a word of a kept variable is now where the relocation sent it.
@@ -308,6 +310,27 @@ proof fn Machine.resumes_frames(self, before: Machine, plan: Plan, function: Fun
       }
 
       prove @has_kept_operands(before, depth)
+    }
+  }
+}
+
+proof fn Machine.clears_new_words(self, before: Machine, plan: Plan) {
+  require @has_swapped(before, plan)
+  claim every at: Location { @is_zero_if_new(before, at) } by {
+    if at.frame is some(depth)
+        and @variable_at(at) is some(variable)
+        and at.index < variable.size
+        and before.address_of(at) is none {
+      prove before.frames[depth].routine == plan.index
+      plan.relocation.clears_new_word(
+        count_below(plan.depths, depth),
+        before.routines[plan.index].layout,
+        plan.routine.layout,
+        variable,
+        at.index,
+        before.memory[..before.carried_size(plan)],
+        @memory,
+      )
     }
   }
 }

@@ -98,6 +98,12 @@ spec fn Machine.has_kept(self, before: Machine, at: Location) -> Bool {
   }
 }
 
+spec fn Machine.is_zero_if_new(self, before: Machine, at: Location) -> Bool {
+  if before.address_of(at) is none and @address_of(at) is some(address) {
+    @memory.get(address)?.word == Word.number(0)
+  }
+}
+
 // If one word pointed at another, and both of their variables are still there, then it still does.
 spec fn Machine.has_kept_pointer(
   self,
