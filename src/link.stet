@@ -137,6 +137,8 @@ pub fn Symbols.link(self, function: Function) -> Routine {
     @has_linked(function, result) and @knows_calls_in(result.code)
   }
 
+  claim if succeeds { @knows_addresses_in(result.code, result.layout) }
+
   name = function.name
   variables = function.parameters.map(parameter => Variable { name: parameter }) + function.locals
   layout = lay_out(variables) catch flaw { fail InvalidCode { flaw, function: name } }
@@ -145,7 +147,7 @@ pub fn Symbols.link(self, function: Function) -> Routine {
   var code = List<Op>()
   for index, statement in function.statements {
     invariant code.size == if index == 0 { 0 } else { statements[index - 1].end }
-    invariant is_balanced(code) and @knows_calls_in(code)
+    invariant is_balanced(code) and @knows_calls_in(code) and @knows_addresses_in(code, layout)
     invariant every i in 0..index {
       statements[i].start < statements[i].end and operands_at(code, statements[i].start) == 0
     }
@@ -240,7 +242,9 @@ fn Symbols.link_statement(
   }
 
   claim if succeeds {
-    @knows_calls_in(result) and @translates(statement, result, locals, statements)
+    @knows_calls_in(result)
+      and @knows_addresses_in(result, locals)
+      and @translates(statement, result, locals, statements)
   }
 
   ops = statement.code.map(instruction => @resolve(instruction, locals, statements))

@@ -2,15 +2,13 @@
 
 part inspect, swap, live_pointers
 part rules/live_pointers, rules/refusal, rules/swap
-part proofs/live_pointers, proofs/machine, proofs/swap
+part proofs/live_pointers, proofs/locks, proofs/machine, proofs/swap
 
 import ./code { Function, Operator, Program, WordCount }
 import ./layout { Layout, Placed }
 import ./link { InvalidCode, Routine, Symbols, operands_at }
 import ./liveness { is_read_later, may_read }
-import ./memory {
-  Cell, Frame, Word, load, pop, push, push_address, replace_operands, store, unlocked,
-}
+import ./memory { Cell, Frame, Word, load, lock, pop, push, replace_operands, store, unlocked }
 import ./refusal { BlockedFrame, Holder, Reason, Refusal }
 import ./relocate { Relocation, shrinks, shrunk_variables }
 import ./resume {
@@ -31,6 +29,14 @@ pub type Machine {
   // its routine's code, and has its variables and just the operands that the code expects there.
   claim @start_of(0) == @symbols.globals.size
   claim every depth in 0..@frames.size { @is_sound(depth) }
+
+  // A lock is only ever on one variable, so a pointer that dangles can never open another.
+  claim @last_key >= unlocked
+  claim every cell in @memory {
+    unlocked <= cell.lock <= @last_key and cell.word.is_sound(@memory, @last_key)
+  }
+  claim locks_fit(@memory, @frames, @routines, @symbols.globals)
+  claim every routine in @routines { @symbols.knows_addresses_in(routine.code, routine.layout) }
 
   // Every call is of a routine that exists, and passes as many arguments as that takes.
   claim @symbols.describes(@routines)
@@ -82,6 +88,8 @@ inline fn Machine.step(edit self) -> Int? {
   depth = @frames.size - 1
   frame = @frames[depth]
   prove @is_sound(depth)
+  proof @newest_frame_owns_its_locks()
+  spec var before = self
   proof @routines[frame.routine].goes_on_from(frame.next)
   var next = frame.next + 1, printed: Int? = none
   match @routines[frame.routine].code[frame.next] {
@@ -93,10 +101,18 @@ inline fn Machine.step(edit self) -> Int? {
     }
     :load(slot) => load(edit @memory, frame.base + slot)
     :store(slot) => store(edit @memory, frame.base + slot)
-    :address(slot, size) => push_address(edit @memory, frame.base + slot, size, edit @last_key)
+    :address(slot, size) => {
+      pointer = @pointer_to(frame.base + slot, size)
+      spec before = self
+      push(edit @memory, pointer)
+    }
     :load_global(address) => load(edit @memory, address)
     :store_global(address) => store(edit @memory, address)
-    :address_global(address, size) => push_address(edit @memory, address, size, edit @last_key)
+    :address_global(address, size) => {
+      pointer = @pointer_to(address, size)
+      spec before = self
+      push(edit @memory, pointer)
+    }
     :offset => {
       pointer = @offset(@operand(1), as_number(@operand(0)))
       replace_operands(edit @memory, 2, pointer)
@@ -126,6 +142,7 @@ inline fn Machine.step(edit self) -> Int? {
       @frames.pop()
       @memory.truncate(frame.base)
       if depth > 0 { push(edit @memory, word) }
+      proof before.locks_still_fit(@memory, @frames)
       return none
     }
     :print => {
@@ -135,11 +152,27 @@ inline fn Machine.step(edit self) -> Int? {
   }
 
   @frames[depth].next = next
+  proof before.locks_still_fit(@memory, @frames)
   printed
 }
 
 // Returns the operand that has this many others above it.
 fn Machine.operand(self, above: Size) -> Word { @memory[@memory.size - 1 - above].word }
+
+// Returns a pointer to the variable at this address, which is given a lock if it has none.
+fn Machine.pointer_to(edit self, address: Size, size: u32) -> Word {
+  proved require is_variable(address, size, @frames, @routines, @symbols.globals)
+  claim identical(@frames, old @frames) and @memory.size == old @memory.size
+  claim result.is_sound(@memory, @last_key)
+
+  proof @variable_owns_its_locks(address, size)
+  if @memory[address].lock == unlocked {
+    @last_key += 1
+    lock(edit @memory[address..address + size], @last_key)
+  }
+
+  :pointer(u32(address), @memory[address].lock)
+}
 
 fn Machine.follow(self, word: Word) -> Size {
   if word is :number(_) { fail Fault.not_a_pointer }

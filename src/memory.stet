@@ -23,6 +23,16 @@ pub fn Word.target(self, memory: [Cell]) -> Size? {
   if (try memory.get(address)).lock == key { address } else { none }
 }
 
+// A pointer's key has been given out. If it still opens any word, it opens the one that it points
+// at.
+pub spec fn Word.is_sound(self, memory: [Cell], last_key: Int) -> Bool {
+  if self is :pointer(address, key) {
+    unlocked < key <= last_key and every cell in memory {
+      if cell.lock == key { memory.get(address)?.lock == key }
+    }
+  }
+}
+
 pub fn push(edit memory: List<Cell>, word: Word) { memory.push(Cell { word }) }
 
 pub fn pop(edit memory: List<Cell>) -> Word {
@@ -41,13 +51,8 @@ pub fn store(edit memory: List<Cell>, address: Size) {
   memory[address].word = word
 }
 
-pub fn push_address(edit memory: List<Cell>, address: Size, size: u32, edit last_key: Int) {
-  claim memory.size == (old memory).size + 1
+pub fn lock(edit variable: [Cell], key: Int) {
+  claim every index, cell in old variable { variable[index] == Cell { ..cell, lock: key } }
 
-  if memory[address].lock == unlocked {
-    last_key += 1
-    for edit cell in memory[address..address + size] { cell.lock = last_key }
-  }
-
-  push(edit memory, :pointer(u32(address), memory[address].lock))
+  for edit cell in variable { cell.lock = key }
 }

@@ -231,6 +231,7 @@ fn Machine.carry_out(edit self, take plan: Plan) {
   proved require @suits(plan) and @has_safe_places(plan) and @can_use(plan)
   claim @has_carried_out(old self, old plan)
 
+  spec before = self
   proof @frames_are_apart()
   proof @places_suit_frames(plan)
   proof @frames_grow(plan)
@@ -245,6 +246,8 @@ fn Machine.carry_out(edit self, take plan: Plan) {
   plan.update_frames(edit @frames)
   plan.relocation.apply(edit @memory)
   @routines[plan.index] = plan.routine
+  proof before.swap_keeps_locks(old plan, @memory, @frames, @routines)
+  proof before.swap_keeps_keys(old plan, @memory, @frames, @routines)
 }
 
 // Adjusts the return addresses, and moves each base by the growth of the frames below it.

@@ -86,3 +86,16 @@ pub proof fn Routine.goes_on_from(self, address: Int) {
     @can_pause_at(target) and operands_at(@code, target) == count
   }
 }
+
+// Whether each address that this code takes is that of a whole variable.
+pub spec fn Symbols.knows_addresses_in(self, code: [Op], locals: Layout) -> Bool {
+  every op in code {
+    match op {
+      :address(slot, size) => any variable in locals.variables { is_at(variable, slot, size) }
+      :address_global(slot, size) => any variable in @globals.variables {
+        is_at(variable, slot, size)
+      }
+      else => true
+    }
+  }
+}

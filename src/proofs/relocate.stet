@@ -10,7 +10,7 @@ spec fn Relocation.start(self, index: Int, end: Int) -> Int {
   if 0 <= index < @bases.size { @bases[index] } else { end }
 }
 
-spec fn Relocation.fits_in(self, end: Int) -> Bool {
+pub spec fn Relocation.fits_in(self, end: Int) -> Bool {
   every base in @bases { base + @old_size <= end }
 }
 
@@ -153,4 +153,120 @@ pub proof fn Relocation.clears_new_word(
   slot = variable.slot + offset
   prove @may_fill(slot, after[@bases[index] + @shift(index) + slot], before, @bases[index])
   prove every kept in @kept { slot < kept.to or kept.to + kept.size <= slot }
+}
+
+// Whether one word gives its lock to another, by moving there or by being the start of its array.
+pub spec fn Relocation.passes_lock(self, from: Int, to: Int) -> Bool {
+  opaque
+
+  @destination(from) == to or any index, base in @bases {
+    any kept in @kept {
+      from == base + kept.from and 0 <= to - base - @shift(index) - kept.to < kept.new_size
+    }
+  }
+}
+
+pub proof fn Relocation.passes_lock_by_sliding(self, frames_below: Int, from: Int, to: Int) {
+  require 0 <= frames_below <= @bases.size
+  require frames_below == 0 or @bases[frames_below - 1] + @old_size <= from
+  require frames_below == @bases.size or from < @bases[frames_below]
+  claim @destination(from) is not none
+  claim if @passes_lock(from, to) { to == from + @shift(frames_below) }
+
+  @slides(frames_below, from)
+}
+
+pub proof fn Relocation.passes_lock_to_successor(
+  self,
+  index: Int,
+  before: Layout,
+  after: Layout,
+  variable: Placed,
+  from: Int,
+  to: Int,
+) {
+  require 0 <= index < @bases.size, @is_between(before, after), @old_size == before.size
+  require before.variables.has(variable), variable.has(from - @bases[index])
+  claim if @passes_lock(from, to) {
+    after.find(variable.name) is some(successor)
+      and successor.has(to - @bases[index] - @shift(index))
+  }
+
+  prove @bases.partition_point(base => base <= from) == index + 1
+  prove every kept in @kept {
+    if kept.from <= from - @bases[index] < kept.from + kept.size {
+      after.find(variable.name) is some(successor)
+        and successor.slot == kept.to
+        and successor.size == kept.new_size
+    }
+  }
+}
+
+// How many of the first `count` frames start at or below this address once they've moved.
+spec fn Relocation.moved_below(self, address: Int, count: Int) -> Int {
+  require 0 <= count <= @bases.size
+  claim 0 <= result <= count
+  claim result == 0 or @bases[result - 1] + @shift(result - 1) <= address
+  claim result == count or address < @bases[result] + @shift(result)
+
+  if count == 0 or @bases[count - 1] + @shift(count - 1) <= address {
+    count
+  } else {
+    @moved_below(address, count - 1)
+  }
+}
+
+// The old address of a word, or for one that an array gains, of that array. It's -1 in a new
+// variable.
+pub spec fn Relocation.origin(self, address: Int) -> Int {
+  opaque
+
+  below = @moved_below(address, @bases.size)
+  if below == 0 { return address }
+  slot = address - @bases[below - 1] - @shift(below - 1)
+  if slot >= @new_size { return address - @shift(below) }
+  kept = @kept.first_where(each => each.to <= slot < each.to + each.new_size) else return -1
+  @bases[below - 1] + kept.from + if slot < kept.to + kept.size { slot - kept.to } else { 0 }
+}
+
+// Every lock and every pointer that's in memory after a relocation came from before it.
+pub proof fn Relocation.has_origin(self, address: Int, before: [Cell], after: [Cell]) {
+  require @fits_in(before.size), after.size == before.size + @shift(@bases.size)
+  require 0 <= address < after.size, @has_delivered(before, after), @has_padded(before, after)
+
+  spec from = @origin(address)
+  claim if after[address].lock != unlocked {
+    0 <= from < before.size
+      and before[from].lock == after[address].lock
+      and @passes_lock(from, address)
+  }
+
+  claim if after[address].word is :pointer(_, _) {
+    0 <= from < before.size and @destination(from) == address
+  }
+
+  below = @moved_below(address, @bases.size)
+  if below == 0 or address - @bases[below - 1] - @shift(below - 1) >= @new_size {
+    prove from == address - @shift(below)
+    @slides(below, from)
+    prove 0 <= from < before.size and before[from].lock == after[address].lock
+  } else {
+    slot = address - @bases[below - 1] - @shift(below - 1)
+    prove @may_fill(slot, after[address], before, @bases[below - 1])
+    if @kept.first_where(each => each.to <= slot < each.to + each.new_size) is some(kept) {
+      prove every each in @kept {
+        if each.to <= slot < each.to + each.new_size { each == kept }
+      }
+
+      if slot < kept.to + kept.size {
+        prove from == @bases[below - 1] + kept.from + slot - kept.to
+        prove @bases.partition_point(base => base <= from) == below
+        prove @destination(from) == address
+        prove 0 <= from < before.size and before[from].lock == after[address].lock
+      } else {
+        prove from == @bases[below - 1] + kept.from
+        prove @passes_lock(from, address)
+      }
+    }
+  }
 }

@@ -72,6 +72,7 @@ spec fn Machine.can_use(self, plan: Plan) -> Bool {
     and replaced.name == plan.routine.name
     and replaced.parameter_count == plan.routine.parameter_count
     and @symbols.knows_calls_in(plan.routine.code)
+    and @symbols.knows_addresses_in(plan.routine.code, plan.routine.layout)
 }
 
 spec fn Machine.has_safe_places(self, plan: Plan) -> Bool {
@@ -154,18 +155,26 @@ spec fn Machine.carried_size(self, plan: Plan) -> Int {
 }
 
 spec fn Machine.has_carried_out(self, before: Machine, plan: Plan) -> Bool {
-  carried = before.memory[..before.carried_size(plan)]
   identical(@symbols, before.symbols)
     and (@max_words, @last_key, @answer) == (before.max_words, before.last_key, before.answer)
-    and @routines.size == before.routines.size
-    and (every index, routine in @routines {
-      identical(routine, if index == plan.index { plan.routine } else { before.routines[index] })
+    and before.has_successors(plan, @frames, @routines)
+    and before.is_relocated_to(plan, @memory)
+}
+
+spec fn Machine.has_successors(self, plan: Plan, frames: [Frame], routines: [Routine]) -> Bool {
+  routines.size == @routines.size
+    and (every index, routine in routines {
+      identical(routine, if index == plan.index { plan.routine } else { @routines[index] })
     })
-    and @frames.size == before.frames.size
-    and (every depth, frame in before.frames { plan.has_moved(depth, frame, @frames[depth]) })
-    and @memory.size == carried.size + plan.relocation.shift(plan.depths.size)
-    and plan.relocation.has_delivered(carried, @memory)
-    and plan.relocation.has_padded(carried, @memory)
+    and frames.size == @frames.size
+    and every depth, frame in @frames { plan.has_moved(depth, frame, frames[depth]) }
+}
+
+spec fn Machine.is_relocated_to(self, plan: Plan, memory: [Cell]) -> Bool {
+  carried = @memory[..@carried_size(plan)]
+  memory.size == carried.size + plan.relocation.shift(plan.depths.size)
+    and plan.relocation.has_delivered(carried, memory)
+    and plan.relocation.has_padded(carried, memory)
 }
 
 // Whether a word of a kept variable is now where the relocation sent it.
