@@ -88,6 +88,11 @@ pub fn Machine.swap(edit self, function: Function) fails InvalidCode | Refusal {
     }
   }
 
+  // No pointer ever comes to point at something else.
+  claim if succeeds {
+    every holder: Location { @dangles_if_orphaned(old self, holder) }
+  }
+
   plan = @plan(function)
   spec (before, original_plan) = (self, plan)
   proof @extension_is_clear(plan)
@@ -97,6 +102,7 @@ pub fn Machine.swap(edit self, function: Function) fails InvalidCode | Refusal {
   @carry_out(plan)
   proof @keeps_variables(before, original_plan)
   proof @clears_new_words(before, original_plan)
+  proof @leaves_orphans_dangling(before, original_plan)
   proof @keeps_needed_targets(before, original_plan)
   proof @resumes_frames(before, original_plan, function)
 }

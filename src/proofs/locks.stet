@@ -241,3 +241,26 @@ proof fn Machine.swap_keeps_keys(
     }
   }
 }
+
+// So the claims about pointers, which name targets by their variables, leave no pointer out.
+proof fn Machine.target_has_location(self, holder: Int) {
+  claim if @target_of(holder) is not none {
+    any target: Location { @points_from(holder, target) }
+  }
+
+  if @target_of(holder) is some(address) {
+    prove share_a_variable(address, address, @frames, @routines, @symbols.globals)
+    if @symbols.globals.owner(address) is some(global) {
+      prove @points_from(holder, Location {
+        frame: none,
+        variable: global.name,
+        index: address - global.slot,
+      })
+    } else if @frames.find_where(frame => are_together_in(frame, @routines, address, address))
+          is some(depth)
+        and @owner(depth, address) is some(local) {
+      index = address - @frames[depth].base - local.slot
+      prove @points_from(holder, Location { frame: depth, variable: local.name, index })
+    }
+  }
+}

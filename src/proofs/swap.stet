@@ -292,6 +292,8 @@ proof fn Machine.keeps_operand(self, before: Machine, plan: Plan, depth: Int, fr
   plan.relocation.slides(count_below(plan.depths, depth + 1), from)
   before.removes_word(plan, from)
   prove from < before.carried_size(plan)
+  @gains_no_target(before, plan, from, from + plan.shift_at(depth + 1))
+  before.target_has_location(from)
   prove before.frame_reads(plan, depth, from)
   prove every target: Location {
     if before.points_from(from, target) { @points_from(from + plan.shift_at(depth + 1), target) }
@@ -340,6 +342,44 @@ proof fn Machine.clears_new_words(self, before: Machine, plan: Plan) {
         before.memory[..before.carried_size(plan)],
         @memory,
       )
+    }
+  }
+}
+
+proof fn Machine.gains_no_target(self, before: Machine, plan: Plan, from: Int, to: Int) {
+  require @has_swapped(before, plan),
+    0 <= from < before.carried_size(plan),
+    plan.relocation.destination(from) == to
+  claim if before.memory[from].word is :pointer(_, _) {
+    @memory.get(to)?.word is some(:pointer(_, _))
+  }
+
+  claim if @target_of(to) is not none {
+    before.target_of(from) is some(target) and not before.is_removed(plan, target)
+  }
+
+  if @target_of(to) is some(opened) {
+    before.key_had_target(plan, from, opened, @memory, @frames, @routines)
+    if before.target_of(from) is some(target) { before.removes_word(plan, target) }
+  }
+}
+
+proof fn Machine.leaves_orphans_dangling(self, before: Machine, plan: Plan) {
+  require @has_swapped(before, plan)
+  claim every holder: Location { @dangles_if_orphaned(before, holder) } by {
+    if before.address_of(holder) is some(from) and @address_of(holder) is some(to) {
+      before.frames_are_apart()
+      @follows_plan(before, plan, holder)
+      @gains_no_target(before, plan, from, to)
+      if before.target_of(from) is some(address) {
+        prove every target: Location {
+          if before.address_of(target) == address and @variable_at(target) is none {
+            @target_of(to) is none
+          }
+        } by {
+          @is_gone_if_removed(before, plan, target, address)
+        }
+      }
     }
   }
 }

@@ -47,15 +47,18 @@ spec fn Machine.operand_count(self, depth: Int) -> Int {
   @start_of(depth + 1) - @end_of_variables(depth)
 }
 
-// Whether the word at `to` has the number or the target that the one at `from` used to.
+// Whether the word at `to` has the number or the target that the one at `from` had, or dangles as
+// it did.
 spec fn Machine.has_same_value(self, before: Machine, from: Int, to: Int) -> Bool {
   opaque
 
   old_cell = before.memory.get(from) else return false
   if old_cell.word is :number(_) { return @memory.get(to)?.word == old_cell.word }
-  every target: Location {
-    if before.points_from(from, target) { @points_from(to, target) }
-  }
+  (@memory.get(to)?.word is some(:pointer(_, _)))
+    and (@target_of(to) is none) == (before.target_of(from) is none)
+    and every target: Location {
+      if before.points_from(from, target) { @points_from(to, target) }
+    }
 }
 
 // Whether this is a global, or a variable that its frame may go on to read.
@@ -115,6 +118,21 @@ spec fn Machine.has_kept_pointer(
       and @variable_at(holder) is not none
       and @variable_at(target) is not none {
     @points(holder, target)
+  }
+}
+
+// If a kept word had a pointer that dangled, or whose variable is now gone, then it dangles.
+spec fn Machine.dangles_if_orphaned(self, before: Machine, holder: Location) -> Bool {
+  opaque
+
+  from = before.address_of(holder) else return true
+  to = @address_of(holder) else return true
+  is_orphaned = before.target_of(from) is none or any target: Location {
+    before.points_from(from, target) and @variable_at(target) is none
+  }
+
+  if before.memory.get(from)?.word is some(:pointer(_, _)) and is_orphaned {
+    @memory.get(to)?.word is some(:pointer(_, _)) and @target_of(to) is none
   }
 }
 
