@@ -90,8 +90,6 @@ fn shared_indexes(items: [Int], others: [Int]) -> List<Size> {
   known = Set.of(others)
   var indexes = List<Size>()
   for index, item in items {
-    invariant indexes == indexes_in_both(items[..index], others)
-
     if known.has(item) { indexes.push(index) }
   }
 
@@ -122,8 +120,6 @@ fn search(before: [Int], after: [Int], stride: Size) -> List<Size?> {
     }
 
     for i in reverse 1..block.size {
-      invariant upper.is_valid(before, after)
-
       upper.undo_detour(block[i], block[i - 1], before, after)
       lower.undo_detour(block[i], block[i - 1], before, after)
     }
@@ -199,8 +195,6 @@ fn Path.undo_detour(edit self, current: Frontier, cheaper: Frontier, before: [In
   (dx, dy) = if @favorite == :removal { (1, 0) } else { (0, 1) }
   last = before.size - after.size
   while (@x > 0 or @y > 0) and not cheaper.reaches(@x, @y) {
-    invariant if (old self).is_valid(before, after) { @is_valid(before, after) }
-
     is_detour = if @favorite == :removal { @x - @y > last } else { @x - @y < last }
     source = if is_detour { cheaper } else { current }
     if source.reaches(@x - dx, @y - dy) {

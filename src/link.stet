@@ -147,11 +147,9 @@ pub fn Symbols.link(self, function: Function) -> Routine {
   var code = List<Op>()
   for index, statement in function.statements {
     invariant code.size == if index == 0 { 0 } else { statements[index - 1].end }
-    invariant is_balanced(code) and @knows_calls_in(code) and @knows_addresses_in(code, layout)
-    invariant every i in 0..index {
-      statements[i].start < statements[i].end and operands_at(code, statements[i].start) == 0
-    }
 
+    // Each statement leaves no operands, which is why they can be checked one at a time.
+    invariant is_balanced(code)
     invariant every i in 0..index {
       @translates(
         function.statements[i],
@@ -159,10 +157,6 @@ pub fn Symbols.link(self, function: Function) -> Routine {
         layout,
         statements,
       )
-    }
-
-    invariant every op in code {
-      if op is :jump(target) | :jump_unless(target) { starts_at(statements, target) }
     }
 
     ops = @link_statement(statement, layout, statements) catch flaw {
@@ -216,8 +210,6 @@ fn spans_of(statements: [Statement]) -> List<Span> {
 
   var spans = List<Span>(), start = 0
   for statement in statements {
-    invariant divides(spans, start)
-
     spans.push(Span { start, end: start + statement.code.size, line: statement.line })
     start += statement.code.size
   }
@@ -281,10 +273,7 @@ fn check_operands(code: [Op]) {
 
   if code.is_empty() { fail Flaw.empty_statement }
   var count = 0
-  for address, op in code {
-    invariant count >= 0 and count == operands_at(code, address)
-    invariant every done in 0..address { has_its_operands(code, done) }
-
+  for op in code {
     (popped, pushed) = op.operand_use()
     if count < popped { fail Flaw.missing_operand }
     count += pushed - popped

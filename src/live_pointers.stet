@@ -23,7 +23,6 @@ fn Machine.lost_targets(self, plan: Plan) -> Map<Size, List<Reason>> {
   if not @memory.any(cell => @lost_target(cell.word, plan) is not none) { return lost }
   holders = @live_pointers(plan)
   for done, holder in holders {
-    invariant every _, reasons in lost { are_lost_targets(reasons) }
     invariant every blocked, _ in lost { @loses_a_target(plan, blocked) }
     invariant every i in 0..done {
       every blocked in 0..@frames.size {
@@ -85,9 +84,7 @@ fn Machine.group_pointers(self, plan: Plan, edit behind_lock: Map<Int, List<Size
   var direct = List<Size>(), cache = ReadCache()
   proof @removes_just_those(plan)
   for holder, cell in @memory {
-    invariant every each in direct { each < @memory.size and @is_live(plan, each) }
     invariant @has_grouped(plan, holder, direct, behind_lock)
-    invariant @agrees_with(cache, plan)
 
     if cell.word.target(@memory) is none or plan.relocation.removes(holder) { continue }
     if @may_read_directly(holder, plan, edit cache) {

@@ -41,7 +41,6 @@ pub fn may_read(code: [Op], from: Size, variable: Placed) -> Bool {
     }
   }
 
-  proof paths_stay_in(seen, code, from, variable)
   false
 }
 

@@ -142,7 +142,6 @@ inline fn Machine.step(edit self) -> Int? {
       @frames.pop()
       @memory.truncate(frame.base)
       if depth > 0 { push(edit @memory, word) }
-      proof before.locks_still_fit(@memory, @frames)
       return none
     }
     :print => {

@@ -326,8 +326,6 @@ fn Relocation.rebuild(self, old_frame: [Cell], edit frame: [Cell]) {
 
   frame.fill(Cell {})
   for kept in @kept {
-    invariant @is_padded(old_frame, 0, frame, 0)
-
     for i in 0..kept.size { frame[kept.to + i] = old_frame[kept.from + i] }
 
     // A pointer into an array can reach the words that the array gains.

@@ -140,11 +140,6 @@ fn depths_of(routine: Size, frames: [Frame]) -> List<Size> {
 
   var depths = List<Size>()
   for depth, frame in frames {
-    invariant depths.size == count_frames(routine, frames[..depth])
-    invariant every i, each in depths {
-      each < depth and count_frames(routine, frames[..each + 1]) == i + 1
-    }
-
     if frame.routine == routine { depths.push(depth) }
   }
 

@@ -41,7 +41,6 @@ proof fn joins_balanced(first: [Op], second: [Op]) {
   claim every a in 0..=first.size { operands_at(first + second, a) == operands_at(first, a) }
   claim is_balanced(first + second)
 
-  prove every a in 0..=first.size { operands_at(first + second, a) == operands_at(first, a) }
   prove every a in first.size..=first.size + second.size {
     operands_at(first + second, a) == operands_at(second, a - first.size)
   }

@@ -20,23 +20,3 @@ proof fn path_goes_on(code: [Op], from: Int, address: Int, variable: Placed) {
     }
   }
 }
-
-proof fn paths_stay_in(seen: [Bool], code: [Op], from: Int, variable: Placed) {
-  require seen.size == code.size, seen.get(from) == true
-  require every done in 0..code.size {
-    every next: Int {
-      if seen[done] and leads_to(code, done, next, variable) { seen.get(next) == true }
-    }
-  }
-
-  require code.size <= 1 << 56
-  claim every to in 0..code.size {
-    if survives(code, from, to, variable) { seen[to] }
-  } by {
-    prove every path: Path {
-      if is_path(path, code, from, to, variable) { seen[to] }
-    } by {
-      prove every i in 0..path.addresses.size { seen.get(path.addresses[i]) == true }
-    }
-  }
-}

@@ -104,7 +104,6 @@ proof fn Machine.locks_still_fit(self, memory: [Cell], frames: [Frame]) {
 
   claim locks_fit(memory, frames, @routines, @symbols.globals)
 
-  @frames_are_in_order()
   prove every a, cell in memory {
     every b, other in memory {
       if cell.lock != unlocked and cell.lock == other.lock {
@@ -183,7 +182,6 @@ proof fn Machine.swap_keeps_locks(
     relocation.has_origin(new_a, carried, memory)
     relocation.has_origin(new_b, carried, memory)
     (a, b) = (relocation.origin(new_a), relocation.origin(new_b))
-    prove @memory[a].lock == @memory[b].lock
     @stay_together(plan, a, b, new_a, new_b, frames, routines)
   }
 }
@@ -211,7 +209,6 @@ proof fn Machine.key_had_target(
   if @memory[holder].word is :pointer(target, key) and memory[opened].lock == key {
     plan.relocation.has_origin(opened, @memory[..@carried_size(plan)], memory)
     origin = plan.relocation.origin(opened)
-    prove @memory[origin].lock == key and @memory.get(target)?.lock == key
     @stay_together(plan, origin, target, opened, opened, frames, routines)
   }
 }
@@ -232,7 +229,6 @@ proof fn Machine.swap_keeps_keys(
     plan.relocation.has_origin(address, carried, memory)
     if cell.word is :pointer(target, key) {
       holder = plan.relocation.origin(address)
-      prove plan.relocation.is_adjusted(@memory[holder].word, cell.word, carried)
       prove every opened, other in memory {
         if other.lock == key { memory.get(target)?.lock == key }
       } by {

@@ -106,18 +106,6 @@ proof fn Relocation.arrives(self, address: Int, before: [Cell], after: [Cell]) {
   require every a in 0..@start(0, before.size) { after.get(a) == before.get(a) }
   require every index in 0..@bases.size { @has_moved(index, before, after) }
   claim @has_arrived(address, before, after)
-
-  index = @bases.partition_point(base => base <= address) - 1
-  if index >= 0 {
-    prove @has_moved(index, before, after)
-    slot = address - @bases[index]
-    if @kept.get(@kept.partition_point(kept => kept.from <= slot) - 1) is some(kept)
-        and slot < kept.from + kept.size {
-      i = slot - kept.from
-      prove after.get(@bases[index] + @shift(index) + kept.to + i)
-        == before.get(@bases[index] + kept.from + i)
-    }
-  }
 }
 
 // Whether all that it keeps is variables that these layouts share.
@@ -152,7 +140,6 @@ pub proof fn Relocation.clears_new_word(
 
   slot = variable.slot + offset
   prove @may_fill(slot, after[@bases[index] + @shift(index) + slot], before, @bases[index])
-  prove every kept in @kept { slot < kept.to or kept.to + kept.size <= slot }
 }
 
 // Whether one word gives its lock to another, by moving there or by being the start of its array.
@@ -172,8 +159,6 @@ pub proof fn Relocation.passes_lock_by_sliding(self, frames_below: Int, from: In
   require frames_below == @bases.size or from < @bases[frames_below]
   claim @destination(from) is not none
   claim if @passes_lock(from, to) { to == from + @shift(frames_below) }
-
-  @slides(frames_below, from)
 }
 
 pub proof fn Relocation.passes_lock_to_successor(
@@ -190,15 +175,6 @@ pub proof fn Relocation.passes_lock_to_successor(
   claim if @passes_lock(from, to) {
     after.find(variable.name) is some(successor)
       and successor.has(to - @bases[index] - @shift(index))
-  }
-
-  prove @bases.partition_point(base => base <= from) == index + 1
-  prove every kept in @kept {
-    if kept.from <= from - @bases[index] < kept.from + kept.size {
-      after.find(variable.name) is some(successor)
-        and successor.slot == kept.to
-        and successor.size == kept.new_size
-    }
   }
 }
 
@@ -246,11 +222,7 @@ pub proof fn Relocation.has_origin(self, address: Int, before: [Cell], after: [C
   }
 
   below = @moved_below(address, @bases.size)
-  if below == 0 or address - @bases[below - 1] - @shift(below - 1) >= @new_size {
-    prove from == address - @shift(below)
-    @slides(below, from)
-    prove 0 <= from < before.size and before[from].lock == after[address].lock
-  } else {
+  if below > 0 and address < @bases[below - 1] + @shift(below - 1) + @new_size {
     slot = address - @bases[below - 1] - @shift(below - 1)
     prove @may_fill(slot, after[address], before, @bases[below - 1])
     if @kept.first_where(each => each.to <= slot < each.to + each.new_size) is some(kept) {
@@ -258,15 +230,7 @@ pub proof fn Relocation.has_origin(self, address: Int, before: [Cell], after: [C
         if each.to <= slot < each.to + each.new_size { each == kept }
       }
 
-      if slot < kept.to + kept.size {
-        prove from == @bases[below - 1] + kept.from + slot - kept.to
-        prove @bases.partition_point(base => base <= from) == below
-        prove @destination(from) == address
-        prove 0 <= from < before.size and before[from].lock == after[address].lock
-      } else {
-        prove from == @bases[below - 1] + kept.from
-        prove @passes_lock(from, address)
-      }
+      if slot < kept.to + kept.size { prove @destination(from) == address }
     }
   }
 }

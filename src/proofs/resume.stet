@@ -86,6 +86,5 @@ proof fn same_shapes_leave_same_operands(a: Routine, from: Int, b: Routine, to: 
   if count > 0 {
     same_shapes_leave_same_operands(a, from, b, to, count - 1)
     prove shapes_of(a)[from + count - 1] == shapes_of(b)[to + count - 1]
-    prove a.code[from + count - 1].operand_use() == b.code[to + count - 1].operand_use()
   }
 }

@@ -108,7 +108,6 @@ proof fn Machine.extension_is_clear(self, plan: Plan) {
   claim if @is_extended_by(plan.routine) { @is_clear(plan) } by {
     prove every depth, frame in @frames { not @is_in_the_way(plan, depth) } by {
       if frame.routine == plan.index {
-        prove @is_sound(depth)
         additions_leave_a_place(@routines[plan.index], plan.routine, plan.partners, frame.next)
         prove count_frames(plan.index, @frames[..depth + 1]) <= count_frames(plan.index, @frames)
         prove not @lacks_room(plan, depth)
@@ -256,12 +255,7 @@ proof fn Machine.keeps_target(self, before: Machine, plan: Plan, holder: Int, ta
   before.chain_starts(plan, holder)
   if before.address_of(target) is some(address) {
     @is_gone_if_removed(before, plan, target, address)
-    prove every depth in 0..before.frames.size {
-      not before.is_removed_from(plan, depth, address)
-    } by {
-      prove not before.is_in_the_way(plan, depth)
-      prove not before.points_at_removed(plan, holder, depth)
-    }
+    prove every depth in 0..before.frames.size { not before.is_removed_from(plan, depth, address) }
   }
 }
 
@@ -274,7 +268,6 @@ proof fn Machine.keeps_needed_targets(self, before: Machine, plan: Plan) {
   } by {
     if before.address_of(holder) is some(from) {
       @is_gone_if_removed(before, plan, holder, from)
-      if holder.frame is some(depth) { prove before.frame_reads(plan, depth, from) }
       @keeps_target(before, plan, from, target)
     }
   }
@@ -291,10 +284,8 @@ proof fn Machine.keeps_operand(self, before: Machine, plan: Plan, depth: Int, fr
   before.frames_are_apart()
   plan.relocation.slides(count_below(plan.depths, depth + 1), from)
   before.removes_word(plan, from)
-  prove from < before.carried_size(plan)
   @gains_no_target(before, plan, from, from + plan.shift_at(depth + 1))
   before.target_has_location(from)
-  prove before.frame_reads(plan, depth, from)
   prove every target: Location {
     if before.points_from(from, target) { @points_from(from + plan.shift_at(depth + 1), target) }
   } by {
@@ -312,15 +303,11 @@ proof fn Machine.resumes_frames(self, before: Machine, plan: Plan, function: Fun
     prove before.is_sound(depth) and @is_sound(depth)
     if plan.place_of(before.frames[depth])?.restarts == false {
       start = before.end_of_variables(depth)
-      prove @operand_count(depth) == before.operand_count(depth)
-      prove @end_of_variables(depth) == start + plan.shift_at(depth + 1)
       prove every i in 0..@operand_count(depth) {
         @has_same_value(before, start + i, @end_of_variables(depth) + i)
       } by {
         @keeps_operand(before, plan, depth, start + i)
       }
-
-      prove @has_kept_operands(before, depth)
     }
   }
 }
