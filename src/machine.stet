@@ -137,11 +137,7 @@ inline fn Machine.step(edit self) -> Int? {
       @frames.push(Frame { routine, next: 0, base })
     }
     :ret => {
-      word = @operand(0)
-      if depth == 0 { @answer = as_number(word) }
-      @frames.pop()
-      @memory.truncate(frame.base)
-      if depth > 0 { push(edit @memory, word) }
+      @return_from(frame)
       return none
     }
     :print => {
@@ -153,6 +149,17 @@ inline fn Machine.step(edit self) -> Int? {
   @frames[depth].next = next
   proof before.locks_still_fit(@memory, @frames)
   printed
+}
+
+fn Machine.return_from(edit self, frame: Frame) {
+  proved require @frames.last() == frame
+
+  proof @newest_frame_owns_its_locks()
+  word = @operand(0)
+  if @frames.size == 1 { @answer = as_number(word) }
+  @frames.pop()
+  @memory.truncate(frame.base)
+  if @frames.size > 0 { push(edit @memory, word) }
 }
 
 // Returns the operand that has this many others above it.

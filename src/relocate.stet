@@ -117,7 +117,7 @@ pub fn Relocation.removes(self, address: Size) -> Bool {
   address - base < @old_size and @kept_at(address - base) is none
 }
 
-fn Relocation.kept_at(self, slot: Int) -> Kept? {
+inline fn Relocation.kept_at(self, slot: Int) -> Kept? {
   kept = try @kept.get(@kept.partition_point(kept => kept.from <= slot) - 1)
   if slot < kept.from + kept.size { kept } else { none }
 }

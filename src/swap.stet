@@ -190,6 +190,19 @@ fn Machine.blocked_frames(self, plan: Plan) -> List<BlockedFrame> {
 
   // If a variable shrinks, that's every frame that a pointer could put in the way, too.
   lost = if shrunk.is_empty() { @lost_targets(plan) } else { Map<Size, List<Reason>>() }
+
+  // Most swaps are accepted, and needn't visit each frame to find that out.
+  if plan.misfits.is_empty()
+      and room >= plan.depths.size
+      and shrunk.is_empty()
+      and lost.is_empty() {
+    prove every older, depth in plan.depths { not @lacks_room(plan, depth) } by {
+      prove count_frames(plan.index, @frames[..depth + 1]) == older + 1
+    }
+
+    return []
+  }
+
   var blocked = List<BlockedFrame>()
   for older, depth in plan.depths {
     invariant @lists_blocked(plan, blocked, plan.depths.get(older) else @frames.size)
