@@ -1,4 +1,6 @@
-import hotswap { InvalidCode, Machine, Value, WordCount, assemble, assemble_function }
+import hotswap {
+  Function, InvalidCode, Machine, Program, Statement, Value, WordCount, assemble, assemble_function,
+}
 import ./helpers { refusal_of, run_on, start }
 
 // It adds where it should multiply.
@@ -172,4 +174,16 @@ test "no reordering sends a frame to another statement" {
   for _ in 0..steps { _ = machine.run(1) }
   _ = refusal_of(edit machine, printing(order))
   expect machine.run() == :printed(steps / 2 + 1)
+}
+
+fn idling(count: Size) -> Function {
+  idle = List.filled(count, Statement { line: 1, code: [:push(0), :drop] })
+  Function { name: "main", statements: idle + [Statement { line: 2, code: [:push(7), :ret] }] }
+}
+
+// An alignment that was quadratic in these would run out of time.
+test "100,000 equal statements are cut down to one" {
+  var machine = Machine(Program { functions: [idling(100_000)] })
+  machine.swap(idling(1))
+  expect machine.run(4) == :finished(7)
 }
