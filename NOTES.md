@@ -15,7 +15,7 @@
 5. Reordering variables, or adding variables and code that aren't used, never changes what my program does.
 
 ## Other rules
-- A refusal lists its frames oldest first. For a lost target it lists the frame that has the variable, with one reason for each live pointer.
+- For a lost target, a refusal lists the frame that has the variable, with one reason for each live pointer.
 - The pointers in a frame that has no place aren't counted as live, unless a live pointer leads to them. Pointers aren't looked at at all if a variable shrinks. So mending one refusal can reveal another.
 - Parameters are matched by name like any variable, but later calls still pass them by position.
 - A local hides a global of its name, so adding one changes each statement that uses the name.

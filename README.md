@@ -77,21 +77,41 @@ A move isn't a replacement. A statement has moved if both versions have a copy o
 It's also refused if the larger frames wouldn't fit in the machine's memory (`exceeds_max_words`).
 
 ## What's proved
-These hold for every call of `swap` that doesn't panic. Each swap tests at run time that no two frames overlap, which the proofs rely on.
-- A swap that fails leaves the machine exactly as it was.
-- After a swap that succeeds, every word of every kept variable is still there, in every frame and among the globals, and one that held a number holds the same number.
-- A pointer in a kept variable, to a word of a kept variable, still points at that word.
+These hold for every machine and every call that returns or fails. The claims are on `Machine` in src/machine.stet and `Machine.swap` in src/swap.stet, and src/rules/ defines the swap's terms.
 
-The rest is only tested: where frames resume, which edits are accepted or refused, which pointers are live, that operands are carried across and dangling pointers stay dangling, and the assembler, the checks on code and the running of it. The tests run random programs and edits beside a plain machine that has no addresses (tests/model.tests and tests/model_swap.tests), and check that harmless edits change nothing. Indexes and arithmetic are checked at run time.
+**Making, running and swapping a machine keep it in order.** Its frames never overlap, and each is at an instruction of its function, with just the operands that the code expects there.
+
+**A swap that fails** leaves the machine exactly as it was.
+
+**Valid code is refused just when a frame is in the way** by the rules above: it has no place, one of its variables shrinks, it has no room to grow, or a live pointer would lose a target in it. The refusal lists just those frames, oldest first, and each of their reasons is true. An edit that fits is always accepted if it only adds, grows or reorders variables, and adds statements that are unlike the old ones.
+
+**After a swap that succeeds:**
+- The function has the new instructions and variables, and every other function is unchanged.
+- Each of its frames is at the place that the rules give. Other functions' frames keep their return addresses.
+- A frame has run just the instructions that lead up to its place in its statement, and has the same operands. Or else it starts a statement with none, and had had no effect in its old one.
+- If a frame's statement has no twin and is still in the new code, the frame isn't sent to a different one. Nor is it sent to a different statement that the old code had too, unless that now has a twin.
+- Every word of every kept variable is still there, in every frame and among the globals, and one that held a number holds the same number. Every new word is 0.
+- A pointer keeps its target if that's kept, as it always is for a live pointer. Any other pointer dangles, so none comes to point at something else.
+- The swap hasn't grown the machine past `max_words`.
+
+**Where the proofs stop.** The rules for places start from the statements' partners. It's proved that partners have the same code and are in order. It's also proved that if the versions are the same, apart from statements whose code only one of them has, then all the others have partners. For other edits, that the partners are just those of every shortest edit is only tested.
+
+These are only tested too:
+- which code is valid, and the assembler
+- what each instruction computes, and so that a harmless edit can't be noticed as the program goes on
+- what `frame` and `globals` show, the lines in a refusal, and which variables and holders it names for lost targets
+- that no call panics or runs forever. Indexes and arithmetic are checked at run time.
+
+The tests run random programs beside a plain machine that has no addresses (tests/model.tests and tests/model_swap.tests). Their edits change statements, locals and parameters in any function, `main` included, and half of the machines are close to `max_words`.
 
 ## Speed
-These are from bench/main.stet, on one core. The machine runs about 300 million instructions a second.
+These are from bench/main.stet, on one core. The machine runs 200 to 300 million instructions a second.
 
 | Swap | Time |
 |-|-|
-| 1,000,000 active frames, with the same variables | 40 ms |
+| 1,000,000 active frames, with the same variables | 30 ms |
 | 1,000,000 active frames that all move, each with a pointer | 200 ms |
-| 100,000 statements, with ten or all of them rewritten | 20 ms |
+| 100,000 statements, with ten or all of them rewritten | 30 ms |
 | 100,000 equal statements, cut down to one or to half | 10 ms |
 | 100,000 statements, with 10,000 of them shuffled | 900 ms |
 | 100,000 statements, where 10,000 copies of one become copies of another | 900 ms |

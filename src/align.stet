@@ -24,7 +24,8 @@ pub fn certain_pairs(before: [Int], after: [Int], stride: Size = default_stride)
   require stride > 0
   claim is_pairing(result, before, after)
 
-  // That the pairs are just the certain ones is otherwise only tested.
+  // If the items that both sequences have come in the same order and numbers, all are paired.
+  // Otherwise it's only tested that the pairs are just the certain ones.
   claim if keeps_order(before, after) {
     every x, item in before {
       if after.has(item) { result[x] is not none }

@@ -19,9 +19,11 @@ pub fn Machine.swap(edit self, function: Function) fails InvalidCode | Refusal {
   // A refusal changes nothing.
   claim if fails { identical(self, old self) }
 
-  // It's refused just if some frame is in the way, and then it lists each one with all its reasons.
+  // It's refused just if some frame is in the way, and then it lists each one, with true reasons.
   // Otherwise each frame goes to the place that the rules give it.
   // - Of the plan's partners, only what `is_alignment` says is proved.
+  // - A plan is made for any code that links and suits its callers. Which code links is only
+  //   tested.
   claim if (old self).plan(function) returns planned {
     (old self).has_matching_places(planned)
       and if (old self).is_clear(planned) {
@@ -37,8 +39,8 @@ pub fn Machine.swap(edit self, function: Function) fails InvalidCode | Refusal {
     fails InvalidCode
   }
 
-  // An edit that only adds statements, and adds, grows or reorders variables, is accepted if it
-  // fits.
+  // An edit is accepted if it fits, and only adds, grows or reorders variables, and adds statements
+  // that are unlike the old ones.
   claim if (old @symbols).link(function) returns routine {
     if (old self).is_extended_by(routine) { succeeds }
   }
@@ -180,6 +182,8 @@ fn Machine.blocked_frames(self, plan: Plan) -> List<BlockedFrame> {
 
   before = @routines[plan.index]
   growth = plan.routine.layout.size - before.layout.size
+
+  // How many of the frames can grow, oldest first.
   room = if growth > 0 {
     (@max_words - @memory.size - @frames.size).floor_div(growth)
   } else {
