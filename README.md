@@ -89,7 +89,7 @@ These hold for every machine and every call that returns or fails. The claims ar
 - The function has the new instructions and variables, and every other function is unchanged.
 - Each of its frames is at the place that the rules give. Other functions' frames keep their return addresses.
 - A frame has run just the instructions that lead up to its place in its statement, and has the same operands. Or else it starts a statement with none, and had had no effect in its old one.
-- If a frame's statement has no twin and is still in the new code, the frame isn't sent to a different one. Nor is it sent to a different statement that the old code had too, unless that now has a twin.
+- A statement that both versions have exactly once is never taken for a different one, wherever it has moved.
 - Every word of every kept variable is still there, in every frame and among the globals, and one that held a number holds the same number. Every new word is 0.
 - A pointer keeps its target if that's kept, as it always is for a live pointer. Any other pointer dangles, so none comes to point at something else.
 - The swap hasn't grown the machine past `max_words`.
@@ -102,7 +102,7 @@ These are only tested too:
 - what `frame` and `globals` show, the lines in a refusal, and which variables and holders it names for lost targets
 - that no call panics or runs forever. Indexes and arithmetic are checked at run time.
 
-The tests run random programs beside a plain machine that has no addresses (tests/model.tests and tests/model_swap.tests). Their edits change statements, locals and parameters in any function, `main` included, and half of the machines are close to `max_words`.
+The tests run random programs beside a plain machine that has no addresses (tests/model.tests and tests/model_swap.tests). Their edits change statements, locals and parameters in any function, `main` included, and half of the machines only have room for a few frames.
 
 ## Speed
 These are from bench/main.stet, on one core. The machine runs 200 to 300 million instructions a second.
