@@ -93,7 +93,7 @@ proof fn Machine.removes_word(self, plan: Plan, address: Int) {
     if @is_removed_from(plan, depth, address) { plan.relocation.destination(address) is none }
   } by {
     if @owner(depth, address) is some(variable) {
-      plan.relocation.drops_variable(count_below(plan.depths, depth), variable, address)
+      @relocates_if_declared(plan, depth, variable, address)
     }
   }
 
@@ -101,11 +101,34 @@ proof fn Machine.removes_word(self, plan: Plan, address: Int) {
     index = plan.relocation.bases.partition_point(base => base <= address) - 1
     depth = plan.depths[index]
     prove @is_in_frame(depth, address)
-    if @owner(depth, address) is some(variable)
-        and plan.routine.layout.find(variable.name) is some(successor) {
-      plan.relocation.moves_variable(index, variable, successor, address)
+    if @owner(depth, address) is some(variable) {
+      @relocates_if_declared(plan, depth, variable, address)
     }
 
     prove @is_removed_from(plan, depth, address)
+  }
+}
+
+proof fn Machine.relocates_if_declared(
+  self,
+  plan: Plan,
+  depth: Int,
+  variable: Placed,
+  address: Int,
+) {
+  require @suits(plan),
+    @frames.get(depth)?.routine == plan.index,
+    @owner(depth, address) == variable
+  claim (plan.relocation.destination(address) is none)
+    == (plan.routine.layout.find(variable.name) is none)
+
+  index = count_below(plan.depths, depth)
+  prove plan.depths.get(index) == depth
+  if plan.routine.layout.find(variable.name) is some(successor) {
+    // Without this step, the proof takes a long search.
+    prove not shrinks(variable.name, @routines[plan.index].layout, plan.routine.layout)
+    plan.relocation.moves_variable(index, variable, successor, address)
+  } else {
+    plan.relocation.drops_variable(index, variable, address)
   }
 }

@@ -145,9 +145,7 @@ proof fn Machine.stay_together(
       (before, after) = (@routines[plan.index].layout, plan.routine.layout)
       relocation.passes_lock_to_successor(below, before, after, variable, a, new_a)
       relocation.passes_lock_to_successor(below, before, after, variable, b, new_b)
-      if after.find(variable.name) is some(successor) {
-        relocation.moves_variable(below, variable, successor, b)
-      }
+      @relocates_if_declared(plan, depth, variable, b)
     }
 
     prove if relocation.passes_lock(b, new_b) {
