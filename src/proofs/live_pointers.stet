@@ -88,7 +88,6 @@ proof fn Machine.removes_word(self, plan: Plan, address: Int) {
   require @suits(plan), 0 <= address < @memory.size
   claim (plan.relocation.destination(address) is none) == @is_removed(plan, address)
 
-  @frames_are_apart()
   prove every depth in 0..@frames.size {
     if @is_removed_from(plan, depth, address) { plan.relocation.destination(address) is none }
   } by {
@@ -100,12 +99,9 @@ proof fn Machine.removes_word(self, plan: Plan, address: Int) {
   if plan.relocation.destination(address) is none {
     index = plan.relocation.bases.partition_point(base => base <= address) - 1
     depth = plan.depths[index]
-    prove @is_in_frame(depth, address)
     if @owner(depth, address) is some(variable) {
       @relocates_if_declared(plan, depth, variable, address)
     }
-
-    prove @is_removed_from(plan, depth, address)
   }
 }
 
