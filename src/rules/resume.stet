@@ -21,8 +21,47 @@ pub spec fn is_safe_place(before: Routine, address: Size, after: Routine, place:
 
     // A statement that's plainly still there, wherever it has moved, is never taken for another.
     is_kept = is_plainly_kept(olds, statement, news) or is_plainly_kept(news, index, olds)
-    fits and if is_kept { news[index] == olds[statement] }
+    fits and if news[index] != olds[statement] {
+      not is_kept and is_reached_alike(before, statement, after, index)
+    }
   }
+}
+
+// Whether the frame would have come to the new statement too, however it came to the old one. So a
+// rewrite never puts it in a branch that it didn't take.
+spec fn is_reached_alike(before: Routine, statement: Int, after: Routine, index: Int) -> Bool {
+  (olds, news) = (statements_of(before), statements_of(after))
+  olds.get(statement - 1) == news.get(index - 1)
+    and has_way_in(before, statement)
+    and every source, shapes in olds {
+      every offset in 0..shapes.size {
+        if source != statement and jumps_between(before, source, offset, statement) {
+          any other in 0..news.size {
+            news[other] == shapes and jumps_between(after, other, offset, index)
+          }
+        }
+      }
+    }
+}
+
+// Whether a call starts at this statement, or some other statement runs on or jumps into it.
+spec fn has_way_in(routine: Routine, statement: Int) -> Bool {
+  span = routine.statements.get(statement) else return false
+  routine.code.get(span.start - 1) is not some(:ret | :jump(_))
+    or any address in 0..routine.code.size {
+      not (span.start <= address < span.end) and is_jump(routine.code, address, span.start)
+    }
+}
+
+// Whether the instruction at this offset in one statement is a jump to the other.
+spec fn jumps_between(routine: Routine, source: Int, offset: Int, target: Int) -> Bool {
+  routine.statements.get(source) is some(from)
+    and routine.statements.get(target) is some(to)
+    and is_jump(routine.code, from.start + offset, to.start)
+}
+
+spec fn is_jump(code: [Op], from: Int, to: Int) -> Bool {
+  code.get(from) is some(:jump(target) | :jump_unless(target)) and target == to
 }
 
 // Whether this statement is like no other in its own version, and the other version has it too.
