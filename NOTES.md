@@ -1,7 +1,7 @@
 # Notes
 
 ## Open questions about the spec
-- **Does a rewritten statement give a frame a "matching place"?** We say yes, unless the rewrite changes a part of it in which the frame has already had an effect. Otherwise the line with the bug could never be fixed while paused on it. A deleted or moved statement gives no place, and nor does one that moves in where the frame's was.
+- **Does a rewritten statement give a frame a "matching place"?** We say yes, if every way into the old statement now leads to the new one, unless the frame has had an effect in it and the rewrite changes any of what the frame has run there. Otherwise the line with the bug could never be fixed while paused on it. A deleted or moved statement gives no place, and nor does one that moves in where the frame's was.
 - **May other statements move past a frame?** We say yes, since its own statement is still a matching place. So it may run a moved statement a second time, or never.
 - **What if a kept variable gets smaller?** It can't retain its value, so every active frame of the function refuses the edit. Renaming it drops the old value on purpose.
 - **What does a new variable hold in an active frame?** Zero, as in a new call, even if a new statement above the resume point would have set it. A renamed variable counts as new. The spec gives no refusal for this, so there's none, though the frame may go on to read that zero.

@@ -67,8 +67,10 @@ In text, `global a, row[8]` lines come first. `fn name(a, b)` starts a function,
 
 **Statements** are compared by their code, ignoring line numbers and jump targets. Two are partners only if every shortest edit pairs them, so the alignment never guesses between equal statements. Then, for each frame:
 - If its statement has a partner, it goes on from the same instruction there.
-- If its statement is the first of a run that was replaced, it goes to the first statement of the replacement. It goes on from the same instruction if all that it has done in the statement is unchanged. If that differs, the statement starts again, unless it has already stored, written, called or printed (`past_the_change`). When the old statement was a jump's target, jumps have to enter the replacement at its start, and only there.
+- If its statement is the first of a run that was replaced, it goes to the first statement of the replacement. It goes on from the same instruction if all that it has done in the statement is unchanged. If that differs, the statement starts again, unless it has already stored, written, called or printed (`past_the_change`).
 - Otherwise it has no place (`no_matching_statement`).
+
+A replacement has to be in the frame's own branch. Each other statement that jumped to the old one must have a partner that jumps to the replacement, so a statement and a jump to it take two swaps to rewrite. When the old statement was a jump's target, jumps have to enter the replacement at its start, and only there. A statement that nothing leads to has no replacement.
 
 A move isn't a replacement. A statement has moved if both versions have a copy of it that has no partner. If the frame's statement and the one in its place differ, and either has moved, the frame has no place. Moving other statements around a frame is accepted, and it runs whatever now follows it, even a statement that it has run before.
 
@@ -90,6 +92,7 @@ These hold for every machine and every call that returns or fails. The claims ar
 - Each of its frames is at the place that the rules give. Other functions' frames keep their return addresses.
 - A frame has run just the instructions that lead up to its place in its statement, and has the same operands. Or else it starts a statement with none, and had had no effect in its old one.
 - A statement that both versions have exactly once is never taken for a different one, wherever it has moved.
+- A frame only goes to a statement with different code if that follows the same code as the old one did, and is jumped to by the same code as jumped to the old one from elsewhere.
 - Every word of every kept variable is still there, in every frame and among the globals, and one that held a number holds the same number. Every new word is 0.
 - A pointer keeps its target if that's kept, as it always is for a live pointer. Any other pointer dangles, so none comes to point at something else.
 - The swap hasn't grown the machine past `max_words`.

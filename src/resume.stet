@@ -3,6 +3,7 @@
 part rules/resume, proofs/resume
 
 import ./align { certain_pairs, indexes_in_both, is_pairing, keeps_order }
+import ./jumps { is_jump, jumps_by_target, lists_jumps }
 import ./link { Op, Routine, operands_at }
 import ./refusal { Reason }
 
@@ -30,10 +31,10 @@ pub type Alignment {
 pub type Version {
   pub readonly routine: read Routine,
   shapes: List<Shape>,
-  jump_targets: Set<Size>,
+  jumps: Map<Size, List<Size>>,  // By their targets.
 }
   claim @shapes == shapes_of(@routine)
-  claim every address: Size { @jump_targets.has(address) == jumps_to(@routine, address) }
+  claim lists_jumps(@jumps, @routine.code, @routine.code.size)
 
 // An instruction without the details that an edit elsewhere would change: a local is known by its
 // name and not its slot, and a jump has no target.
@@ -92,7 +93,29 @@ fn Alignment.rewrite_of(self, statement: Size) -> Size? {
   // A frame that may have come by a jump needs jumps to enter the new run at its start alone.
   // Otherwise it could be sent from inside a loop to a new statement that sets the loop up.
   if @before.is_jumped_to(statement) and not @after.is_entered_at(start, end) { return none }
+
+  // A frame doesn't know how it came to its statement, so every way that it could have come has to
+  // lead to the new one. If there's no such way, nothing shows that they're in the same branch.
+  if not @before.is_reached(statement) or not @all_jumps_follow(statement, start) { return none }
   start
+}
+
+fn Alignment.all_jumps_follow(self, statement: Size, replacement: Size) -> Bool {
+  claim result == keeps_jumps(@before.routine, @after.routine, @partners, statement, replacement)
+
+  @before.jumps_from_others(statement).all(address => @now_jumps_to(address, replacement))
+}
+
+// Whether the old instruction at this address is kept, as a jump to this new statement.
+fn Alignment.now_jumps_to(self, address: Size, statement: Size) -> Bool {
+  require address < @before.routine.code.size
+  claim result == is_kept_as_jump(@before.routine, @after.routine, @partners, address, statement)
+
+  (before, after) = (@before.routine, @after.routine)
+  source = before.statement_at(address)
+  partner = @partners[source] else return false
+  op = after.code[after.statements[partner].start + (address - before.statements[source].start)]
+  op is :jump(target) | :jump_unless(target) and target == after.statements[statement].start
 }
 
 fn Alignment.end_of_replacement(self, statement: Size) -> Size {
@@ -178,12 +201,7 @@ fn Version.new(routine: Routine) -> Version {
     else => Shape { op }
   })
 
-  var jump_targets = Set<Size>()
-  for op in routine.code {
-    if op is :jump(target) | :jump_unless(target) { jump_targets.add(target) }
-  }
-
-  Version { routine, shapes, jump_targets }
+  Version { routine, shapes, jumps: jumps_by_target(routine.code) }
 }
 
 fn Version.statement(self, index: Size) -> [Shape] {
@@ -200,7 +218,28 @@ fn Version.statements(self) -> List<[Shape]> {
 }
 
 fn Version.is_jumped_to(self, statement: Size) -> Bool {
-  @jump_targets.has(@routine.statements[statement].start)
+  claim result == jumps_to(@routine, @routine.statements[statement].start)
+
+  @jumps.has(@routine.statements[statement].start)
+}
+
+fn Version.is_reached(self, statement: Size) -> Bool {
+  claim result == has_way_in(@routine, statement)
+
+  previous = @routine.code.get(@routine.statements[statement].start - 1)
+  previous is not some(:ret | :jump(_)) or not @jumps_from_others(statement).is_empty()
+}
+
+// Returns the addresses of the other statements' jumps to this one.
+fn Version.jumps_from_others(self, statement: Size) -> List<Size> {
+  claim every address in result { jumps_into(@routine, address, statement) }
+  claim every address in 0..@routine.code.size {
+    if jumps_into(@routine, address, statement) { result.has(address) }
+  }
+
+  span = @routine.statements[statement]
+  jumps = @jumps.get(span.start) else return []
+  jumps.filter(address => not (span.start <= address < span.end))
 }
 
 fn Version.is_entered_at(self, start: Size, end: Size) -> Bool {

@@ -83,3 +83,16 @@ test "a frame at the top of a loop isn't sent to new code above the loop" {
   expect moved("l: A/B/jump l", 0, 0, "C/l: D/B/jump l") == "no_matching_statement"
   expect moved("l: A/B/jump l", 0, 0, "C/l: B/jump l") == "no_matching_statement"
 }
+
+test "a jump to a rewritten statement has to be kept, and go to its replacement" {
+  expect moved("l: A/B/jump l", 0, 0, "m: load g; jump_unless m/l: B/jump l")
+    == "no_matching_statement"
+  expect moved("l: A/B/C; jump l", 0, 0, "l: D/B/D; jump l") == "no_matching_statement"
+
+  // The statement's own jumps are rewritten along with it.
+  expect moved("l: A; jump l", 0, 0, "l: B; jump l") == "0+0"
+}
+
+test "a statement that an earlier edit has cut off has no replacement" {
+  expect moved("jump l/A/l: B", 1, 0, "jump l/l: C") == "no_matching_statement"
+}

@@ -1,6 +1,6 @@
 // What a swap should do to the plain machine, worked out from README.md's rules by brute force.
 
-import hotswap { BlockedFrame, Function, Holder, Reason }
+import hotswap { BlockedFrame, Function, Holder, Reason, Statement }
 import ./model { Call, Item, Model, variables_of }
 
 // Returns the frames that are in the way. If there are none, it makes the swap.
@@ -81,6 +81,10 @@ fn resumed(call: Call, before: Function, after: Function) -> Call fails Reason {
       fail Reason.no_matching_statement
     }
 
+    if not comes_the_same_way(call.statement, start, partners, before, after) {
+      fail Reason.no_matching_statement
+    }
+
     moved_away = any index, new in news { new == olds[call.statement] and not partners.has(index) }
     moved_here = any index, partner in partners { partner is none and olds[index] == news[start] }
     if news[start] != olds[call.statement] and (moved_away or moved_here) {
@@ -100,6 +104,27 @@ fn resumed(call: Call, before: Function, after: Function) -> Call fails Reason {
   Call { ..call, statement, done: 0, operands: [] }
 }
 
+// Whether there's a way into the old statement, and all the jumps to it now go to the new one.
+fn comes_the_same_way(
+  from: Int,
+  to: Int,
+  partners: [Int?],
+  before: Function,
+  after: Function,
+) -> Bool {
+  var ways = Int(from == 0 or before.statements[from - 1].code.last() is not some(:ret | :jump(_)))
+  for index, statement in before.statements {
+    for nth, target in targets_in(statement) {
+      if index == from or target != from { continue }
+      partner = partners[index] else return false
+      if targets_in(after.statements[partner])[nth] != to { return false }
+      ways += 1
+    }
+  }
+
+  ways > 0
+}
+
 // Writes out each statement's instructions, without jump targets, and with locals marked.
 fn spellings(function: Function) -> List<List<Text>> {
   locals = variables_of(function).map(variable => variable.name)
@@ -111,10 +136,12 @@ fn spellings(function: Function) -> List<List<Text>> {
   }))
 }
 
-fn jump_targets(function: Function) -> List<Int> {
-  function.statements.flat_map(statement => statement.code.filter_map(instruction => {
+fn jump_targets(function: Function) -> List<Int> { function.statements.flat_map(targets_in) }
+
+fn targets_in(statement: Statement) -> List<Int> {
+  statement.code.filter_map(instruction => {
     if instruction is :jump(target) | :jump_unless(target) { some(Int(target)) } else { none }
-  }))
+  })
 }
 
 // Two statements are partners if forbidding their pair shortens the longest common subsequence.

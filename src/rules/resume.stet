@@ -21,9 +21,10 @@ pub spec fn is_safe_place(before: Routine, address: Size, after: Routine, place:
 
     // A statement that's plainly still there, wherever it has moved, is never taken for another.
     is_kept = is_plainly_kept(olds, statement, news) or is_plainly_kept(news, index, olds)
-    fits and if news[index] != olds[statement] {
-      not is_kept and is_reached_alike(before, statement, after, index)
-    }
+    fits
+      and if news[index] != olds[statement] {
+        not is_kept and is_reached_alike(before, statement, after, index)
+      }
   }
 }
 
@@ -46,11 +47,18 @@ spec fn is_reached_alike(before: Routine, statement: Int, after: Routine, index:
 
 // Whether a call starts at this statement, or some other statement runs on or jumps into it.
 spec fn has_way_in(routine: Routine, statement: Int) -> Bool {
+  opaque
+
   span = routine.statements.get(statement) else return false
   routine.code.get(span.start - 1) is not some(:ret | :jump(_))
-    or any address in 0..routine.code.size {
-      not (span.start <= address < span.end) and is_jump(routine.code, address, span.start)
-    }
+    or any address in 0..routine.code.size { jumps_into(routine, address, statement) }
+}
+
+// Whether the instruction at this address is a jump to this statement from another.
+spec fn jumps_into(routine: Routine, address: Int, statement: Int) -> Bool {
+  routine.statements.get(statement) is some(span)
+    and not (span.start <= address < span.end)
+    and is_jump(routine.code, address, span.start)
 }
 
 // Whether the instruction at this offset in one statement is a jump to the other.
@@ -58,10 +66,6 @@ spec fn jumps_between(routine: Routine, source: Int, offset: Int, target: Int) -
   routine.statements.get(source) is some(from)
     and routine.statements.get(target) is some(to)
     and is_jump(routine.code, from.start + offset, to.start)
-}
-
-spec fn is_jump(code: [Op], from: Int, to: Int) -> Bool {
-  code.get(from) is some(:jump(target) | :jump_unless(target)) and target == to
 }
 
 // Whether this statement is like no other in its own version, and the other version has it too.
@@ -115,7 +119,42 @@ spec fn replacement_of(
 
   is_jumped_to = jumps_to(before, before.statements[statement].start)
   if is_jumped_to and not jumps_enter_at(after, start, end) { return none }
+  if not has_way_in(before, statement) { return none }
+  if not keeps_jumps(before, after, partners, statement, start) { return none }
   start
+}
+
+// Whether each jump from another statement to the old one is kept, and goes to the new one.
+spec fn keeps_jumps(
+  before: Routine,
+  after: Routine,
+  partners: [Size?],
+  statement: Int,
+  index: Int,
+) -> Bool {
+  opaque
+
+  every address in 0..before.code.size {
+    if jumps_into(before, address, statement) {
+      is_kept_as_jump(before, after, partners, address, index)
+    }
+  }
+}
+
+spec fn is_kept_as_jump(
+  before: Routine,
+  after: Routine,
+  partners: [Size?],
+  address: Int,
+  index: Int,
+) -> Bool {
+  opaque
+
+  require 0 <= address < before.code.size
+
+  source = statement_with(before, address)
+  partners.get(source) is some(some(other))
+    and jumps_between(after, other, address - before.statements[source].start, index)
 }
 
 spec fn next_partner(partners: [Size?], statement: Int) -> Size? {
