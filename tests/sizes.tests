@@ -17,3 +17,35 @@ test "a variable is removed from frames that wait at 1,000 different calls" {
   expect machine.run() == :printed(0)
   machine.swap(assemble_function("fn f(n)\n{pointers}{body}"))
 }
+
+type Flow = straight | looping | backward
+
+// About 200,000 instructions that use no variable but n, and end by running on to what follows.
+fn filler(flow: Flow) -> Text {
+  work = "push 0; drop; ".repeat(50)
+  match flow {
+    :straight => lines(2000, _ => "{work}load n; drop")
+    :looping => lines(2000, i => "w{i}: {work}load n; jump_unless w{i / 2}")
+    :backward => "jump w2000\nw0: jump end\n{lines(2000, i => "w{i + 1}: {work}jump w{i}")}end:\n"
+  }
+}
+
+// Each frame waits at a call of its own, with a dead pointer to x, and this many live ones that
+// aren't read until the function's end. The edit removes x.
+fn remove_x(frame_count: Size, pointer_count: Size, flow: Flow) {
+  rest = lines(pointer_count, i => "var p{i}\naddress n; store p{i}")
+    + lines(
+      frame_count - 1,
+      i => "load n; push {i}; equal; jump_unless s{i}; push {i + 1}; call f; drop\ns{i}:",
+    )
+    + "push 0; print\n{filler(flow)}{lines(pointer_count, i => "load p{i}; drop")}push 0; ret"
+  var machine =
+    start("fn f(n)\nvar dead, x\naddress x; store dead\n{rest}\nfn main()\npush 0; call f; ret")
+  expect machine.run() == :printed(0) and machine.frame_count() == frame_count + 1
+  machine.swap(assemble_function("fn f(n)\nvar dead\n{rest}"))
+}
+
+test "live pointers are found quickly, however they're spread over frames and variables" {
+  (frame_count, pointer_count) = each((5000, 6), (200, 150), (3, 10_000))
+  remove_x(frame_count, pointer_count, each(Flow.all))
+}
