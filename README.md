@@ -114,9 +114,12 @@ These are from bench/main.stet, on one core. The machine runs 200 to 300 million
 |-|-|
 | 1,000,000 active frames, with the same variables | 30 ms |
 | 1,000,000 active frames that all move, each with a pointer | 200 ms |
+| 2,000 frames at different calls, each with 200 dead pointers to a removed variable | 50 ms |
 | 100,000 statements, with ten or all of them rewritten | 30 ms |
 | 100,000 equal statements, cut down to one or to half | 10 ms |
 | 100,000 statements, with 10,000 of them shuffled | 900 ms |
 | 100,000 statements, where 10,000 copies of one become copies of another | 900 ms |
 
 Aligning leaves out any statement whose code only one version has. Of the rest, an edit removes some and inserts others, and a move does both. At worst, the time is the function's length times the smaller of those two counts. So an edit that only removes or only inserts takes linear time. One that does a lot of both is quadratic, even if it reorders nothing.
+
+Live pointers are only looked for if some pointer's target is removed. That searches a function once for each 64 of its variables, however many frames it has.

@@ -54,6 +54,25 @@ fn time_deep_stack() {
   if machine.run() != :finished(depth * (depth + 1) / 2) { panic("the chain was damaged") }
 }
 
+// Each frame waits at a call of its own, and has dead pointers to the variable that's removed.
+fn time_many_calls(call_count: Size, pointer_count: Size) {
+  var setup = "var x\n", body = ""
+  for i in 0..pointer_count {
+    setup.add("address x; store p{i}\n")
+    body.add("var p{i}\n")
+  }
+
+  for i in 0..call_count {
+    body.add("load n; push {i}; equal; jump_unless s{i}; push {i + 1}; call f; drop\ns{i}: ")
+  }
+
+  body.add("push 0; print\npush 0; ret")
+  var machine = Machine(assemble("fn f(n)\n{setup}{body}\nfn main()\npush 0; call f; ret"))
+  _ = machine.run()
+  label = "{call_count.with_commas()} calls, {pointer_count.with_commas()} pointers in each frame"
+  timed_swap(label, edit machine, assemble_function("fn f(n)\n{body}"))
+}
+
 fn long_main(numbers: [Int]) -> Text {
   "fn main()\n{numbers.map(number => "push {number}; print\n").join("")}push 0; ret"
 }
@@ -85,5 +104,6 @@ fn time_long_function(size: Size) {
 fn main() {
   time_loop()
   time_deep_stack()
+  time_many_calls(2000, 200)
   time_long_function(100_000)
 }

@@ -47,6 +47,12 @@ pub fn Layout.find(self, name: Str) -> read Placed? {
   @variables[try @indexes.get(name)]
 }
 
+pub fn Layout.index_of(self, name: Str) -> Size? {
+  claim if result is some(index) { index < @variables.size and @find(name) == @variables[index] }
+
+  @indexes.get(name)
+}
+
 // The variable that has this slot among its words.
 pub spec fn Layout.owner(self, slot: Int) -> Placed? {
   opaque

@@ -5,8 +5,11 @@
 
 part of machine
 
-// What `may_read` answered, by a routine's index, an address in it and a variable's index.
-type ReadCache = Map<(Size, Size, Size), Bool>
+// What `find_later_reads` answered, for just the addresses that frames go on from.
+type ReadCache {
+  addresses: List<Set<Size>>,                   // By a routine's index.
+  masks: Map<(Size, Size, Size), u64> = Map(),  // By that, an address and a group's number.
+}
 
 // For each frame that would lose a variable that a live pointer points at, returns a reason for
 // each such pointer.
@@ -81,7 +84,7 @@ fn Machine.group_pointers(self, plan: Plan, edit behind_lock: Map<Int, List<Size
   claim every holder in result { holder < @memory.size and @is_live(plan, holder) }
   claim @has_grouped(plan, @memory.size, result, behind_lock)
 
-  var direct = List<Size>(), cache = ReadCache()
+  var direct = List<Size>(), cache = ReadCache { addresses: @resume_addresses(plan) }
   proof @removes_just_those(plan)
   for holder, cell in @memory {
     invariant @has_grouped(plan, holder, direct, behind_lock)
@@ -98,6 +101,16 @@ fn Machine.group_pointers(self, plan: Plan, edit behind_lock: Map<Int, List<Size
   direct
 }
 
+// For each routine, returns the addresses that its frames go on from after the swap.
+fn Machine.resume_addresses(self, plan: Plan) -> List<Set<Size>> {
+  var addresses = List.filled(@routines.size, Set<Size>())
+  for frame in @frames {
+    if plan.next_place(frame) is some(place) { addresses[frame.routine].add(place.next) }
+  }
+
+  addresses
+}
+
 // Whether the program could read this word after the swap, without going through a pointer. A frame
 // that has no place in the new code has no future to judge by, so it reads nothing.
 fn Machine.may_read_directly(self, address: Size, plan: Plan, edit cache: ReadCache) -> Bool {
@@ -108,22 +121,46 @@ fn Machine.may_read_directly(self, address: Size, plan: Plan, edit cache: ReadCa
   depth = @depth_at(address) else return true
   prove @is_read_directly(plan, address) == @frame_reads(plan, depth, address)
   frame = @frames[depth]
-  is_swapped = frame.routine == plan.index
-  place = if is_swapped {
-    plan.places.get(frame.next) else return false
-  } else {
-    Place { next: frame.next }
-  }
-
+  place = plan.next_place(frame) else return false
   if @is_operand(depth, address) { return not place.restarts }
 
-  routine = @routines[frame.routine]
-  index = routine.layout.index_at(address - frame.base)
-  cache.get_or_insert_by((frame.routine, place.next, index), () => {
-    future = if is_swapped { plan.routine } else { routine }
-    variable = future.layout.find(routine.layout.variables[index].name) else panic("it's kept")
-    may_read(future.code, place.next, variable)
-  })
+  name = @routines[frame.routine].layout.name_at(address - frame.base)
+  @may_read(plan, frame.routine, place.next, name, edit cache)
+}
+
+// Whether a frame that goes on from this address after the swap may read this variable of its own.
+fn Machine.may_read(
+  self,
+  plan: Plan,
+  routine: Size,
+  next: Size,
+  name: Str,
+  edit cache: ReadCache,
+) -> Bool {
+  require routine < @routines.size
+  proved require @agrees_with(cache, plan)
+  claim result == @reads_later(plan, routine, next, name)
+  claim @agrees_with(cache, plan)
+
+  future = if routine == plan.index { plan.routine } else { @routines[routine] }
+  index = future.layout.index_of(name) else panic("it's kept")
+  (group, bit) = (index / group_size, index % group_size)
+  if not cache.masks.has((routine, next, group)) {
+    masks = find_later_reads(future.code, group_of(future.layout.variables, group))
+    for address in cache.addresses[routine] {
+      invariant @agrees_with(cache, plan)
+
+      cache.masks[(routine, address, group)] = masks[address]
+    }
+  }
+
+  mask = cache.masks.get((routine, next, group)) else panic("a frame goes on from there")
+  prove group_of(future.layout.variables, group)[bit] == future.layout.variables[index]
+  is_set(mask, bit)
+}
+
+fn Plan.next_place(self, frame: Frame) -> Place? {
+  if frame.routine == @index { @places.get(frame.next) } else { Place { next: frame.next } }
 }
 
 fn Machine.holder(self, address: Size) -> Holder {

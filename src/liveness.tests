@@ -7,7 +7,7 @@ fn is_live(body: Str) -> Bool {
   program = assemble("fn f(q)\njump here\n{lines}\npush 0; ret")
   routine = Symbols.new(program).link(program.functions[0])
   :jump(here) = routine.code[0] else panic("it starts with a jump")
-  may_read(routine.code, here, routine.layout.variables[1])
+  is_set(find_later_reads(routine.code, routine.layout.variables)[here], 1)
 }
 
 test is_live {
@@ -26,6 +26,8 @@ test is_live {
 
 // This would run out of time if the code after each jump's target were read again.
 test "a long function that's full of branches is read once" {
-  code = List.filled_by(300_000, address => Op.jump_unless(address + 1)) + [Op.ret]
-  expect not may_read(code, 0, Placed { name: "p", slot: 0, size: 1 })
+  branches = List.filled_by(300_000, address => Op.jump_unless(address + 1))
+  group = [Placed { name: "p", slot: 0, size: 1 }]
+  expect find_later_reads(branches + [Op.ret], group)[0] == 0
+  expect find_later_reads(branches + [Op.load(0), Op.ret], group)[0] == 1
 }

@@ -7,7 +7,9 @@ part proofs/live_pointers, proofs/locks, proofs/machine, proofs/swap
 import ./code { Function, Operator, Program, WordCount }
 import ./layout { Layout, Placed }
 import ./link { InvalidCode, Routine, Symbols, operands_at }
-import ./liveness { is_read_later, may_read }
+import ./liveness {
+  find_later_reads, group_of, group_size, is_read_later, is_set, marks_later_reads,
+}
 import ./memory { Cell, Frame, Word, load, lock, pop, push, replace_operands, store, unlocked }
 import ./refusal { BlockedFrame, Holder, Reason, Refusal }
 import ./relocate { Relocation, shrinks, shrunk_variables }

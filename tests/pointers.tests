@@ -124,3 +124,14 @@ test "an edit that's far too large for a deep stack is refused, even if it remov
   arrays = List.filled_by(2000, i => "var huge{i}[4294967295]\n").join("")
   expect refusal_of(edit machine, "fn down(p)\nvar kept\n{arrays}{body}").contains("max_words")
 }
+
+test "among many variables, just the one that's read again is live" {
+  live = each(0, 61, 62, 63, 64, 127, 129)
+  names = List.filled_by(130, i => "p{i}")
+  setup = names.map(name => "address x; store {name}/").join("")
+  call = "push 0; call inner; drop"
+  var machine = paused("var x, {names.reversed().join(", ")}/{setup}{call}/push 0; ret", idle)
+  edited = outer_source("var {names.join(", ")}/{call}/load p{live}; read; ret")
+  expect refusal_of(edit machine, edited).cut_text("but ").1
+    == "p{live} in frame 1 still points at it"
+}

@@ -7,9 +7,10 @@ spec fn are_lost_targets(reasons: [Reason]) -> Bool {
 }
 
 spec fn Machine.agrees_with(self, cache: ReadCache, plan: Plan) -> Bool {
-  every (routine, next, index), answer in cache {
-    @routines.get(routine)?.layout.variables.get(index) is some(variable)
-      and answer == @reads_later(plan, routine, next, variable.name)
+  every (routine, next, group), mask in cache.masks {
+    @future_of(plan, routine) is some(future)
+      and group * group_size <= future.layout.variables.size
+      and marks_later_reads(mask, future.code, next, group_of(future.layout.variables, group))
   }
 }
 

@@ -74,9 +74,13 @@ spec fn Plan.place_of(self, frame: Frame) -> Place? {
 }
 
 spec fn Machine.reads_later(self, plan: Plan, routine: Int, next: Int, name: Str) -> Bool {
-  current = @routines.get(routine) else return false
-  future = if routine == plan.index { plan.routine } else { current }
+  future = @future_of(plan, routine) else return false
   future.layout.find(name) is some(variable) and is_read_later(future.code, next, variable)
+}
+
+spec fn Machine.future_of(self, plan: Plan, routine: Int) -> Routine? {
+  current = try @routines.get(routine)
+  if routine == plan.index { plan.routine } else { current }
 }
 
 spec fn Machine.target_of(self, holder: Int) -> Int? {
