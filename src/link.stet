@@ -192,6 +192,7 @@ fn lay_out(variables: [Variable]) -> Layout {
   }
 
   claim if succeeds { result.size >= variables.size }
+  claim never panics
 
   var layout = Layout.empty()
   for variable in variables {
