@@ -66,6 +66,7 @@ pub type Flaw =
   | leftover_operand
   | runs_off_the_end
   | exceeds_max_words(Size)
+  | too_many_words
 
 // There's no function for a flaw in the program as a whole, and no line for one in no statement.
 pub data InvalidCode { flaw: Flaw, function: Text? = none, line: Int? = none }
@@ -90,6 +91,7 @@ fn describe(flaw: Flaw) -> Text {
     :leftover_operand => "the statement leaves an operand on the stack"
     :runs_off_the_end => "it has to end with ret or jump"
     :exceeds_max_words(limit) => "the globals and main don't fit in max_words, which is {limit}"
+    :too_many_words => "the variables have more words than can be counted"
   }
 }
 
@@ -196,6 +198,7 @@ fn lay_out(variables: [Variable]) -> Layout {
 
   var layout = Layout.empty()
   for variable in variables {
+    if layout.size + variable.size > Size.largest() { fail Flaw.too_many_words }
     if not layout.add(variable) { fail Flaw.duplicate_name(variable.name) }
   }
 
