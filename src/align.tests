@@ -1,3 +1,5 @@
+import random
+
 // Draws each letter of `before` as the index of its partner, or a dash.
 fn drawn(before: Str, after: Str) -> Text {
   pairs = certain_pairs(before.bytes.map(c => Int(c)), after.bytes.map(c => Int(c)))
@@ -76,4 +78,39 @@ test "a long run of equal items is cut down or built up quickly" {
   short = [1] + List.filled(each(1, 50_000), 0) + [2]
   expect certain_pairs(long, short).filter_map(pair => pair) == [0, short.size - 1]
   expect certain_pairs(short, long).filter_map(pair => pair) == [0, long.size - 1]
+}
+
+// The length of the longest common subsequence of `before[..x]` and `after[..y]`, at [x][y].
+fn common_lengths(before: [Int], after: [Int]) -> List<List<Int>> {
+  var lengths = List.filled(before.size + 1, List.filled(after.size + 1, 0))
+  for x, a in before {
+    for y, b in after {
+      skipping = max(lengths[x][y + 1], lengths[x + 1][y])
+      lengths[x + 1][y + 1] = max(skipping, lengths[x][y] + Int(a == b))
+    }
+  }
+
+  lengths
+}
+
+test "sequences that need several strides are paired as a full table says" {
+  var rng = random.new(u64(each(0..5)))
+  kinds = each(2, 20, 500)
+  before = List.filled_by(500 + rng.below(300), _ => rng.below(kinds))
+  after = List.filled_by(500 + rng.below(300), _ => rng.below(kinds))
+  heads = common_lengths(before, after)
+  tails = common_lengths(before.reversed(), after.reversed())
+  longest = heads[before.size][after.size]
+  for x, pair in certain_pairs(before, after) {
+    rest = tails[before.size - x - 1]
+    var choices = List<Size?>()
+    for y in 0..=after.size {
+      if heads[x][y] + rest[after.size - y] == longest { choices.push_unique(none) }
+      if after.get(y) == before[x] and heads[x][y] + 1 + rest[after.size - y - 1] == longest {
+        choices.push(y)
+      }
+    }
+
+    expect pair == if choices.size == 1 { choices[0] } else { none }
+  }
 }

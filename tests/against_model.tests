@@ -4,7 +4,7 @@ import ./drafts { Draft, program_of, random_drafts }
 import ./model { Model }
 import ./model_swap
 
-fn expect_same(machine: Machine, model: Model) {
+pub fn expect_same(machine: Machine, model: Model) {
   expect machine.globals() == model.view(model.globals)
   expect machine.frame_count() == model.calls.size
   for depth in 0..model.calls.size { expect machine.frame(depth) == model.frame(depth) }
@@ -28,7 +28,7 @@ test "the machine runs as the model does" (seed: u64) {
 }
 
 // The order of one frame's reasons isn't promised.
-fn listed(frames: [BlockedFrame]) -> List<(Size, Int, List<Text>)> {
+pub fn listed(frames: [BlockedFrame]) -> List<(Size, Int, List<Text>)> {
   frames.map(frame => (frame.depth, frame.line, frame.reasons.map(reason => "{reason}").sorted()))
 }
 
