@@ -7,7 +7,7 @@ fn is_live(body: Str) -> Bool {
   program = assemble("fn f(q)\njump here\n{lines}\npush 0; ret")
   routine = Symbols.new(program).link(program.functions[0])
   :jump(here) = routine.code[0] else panic("it starts with a jump")
-  is_set(find_later_reads(routine.code, routine.layout.variables)[here], 1)
+  is_set(find_later_reads(routine.code, group_of(routine.layout.variables, 0))[here], 1)
 }
 
 test is_live {
