@@ -65,7 +65,7 @@ In text, `global a, row[8]` lines come first. `fn name(a, b)` starts a function,
 ## What a swap does
 **Variables** are matched by name. A kept one retains its value wherever it moves, and an array that grows gains zeros. One that shrinks refuses the edit (`variable_shrinks`). Careful: a new variable is 0 in the active frames, and a renamed variable is a new one. New statements that a frame has already passed aren't run for it.
 
-**Statements** are compared by their code, ignoring line numbers and jump targets. Two are partners only if every shortest edit pairs them, so the alignment never guesses between equal statements. Then, for each frame:
+**Statements** are compared by their code, ignoring line numbers and jump targets. Two are partners only if every shortest edit pairs them. Careful: equal statements that change places look as if they'd stayed, so exchanging two branches that start alike can put a frame in the other one. Then, for each frame:
 - If its statement has a partner, it goes on from the same instruction there.
 - If its statement is the first of a run that was replaced, it goes to the first statement of the replacement. It goes on from the same instruction if all that it has done in the statement is unchanged. If that differs, the statement starts again, unless it has already stored, written, called or printed (`past_the_change`).
 - Otherwise it has no place (`no_matching_statement`).
@@ -85,7 +85,7 @@ These hold for every machine and every call that returns or fails. The claims ar
 
 **A swap that fails** leaves the machine exactly as it was.
 
-**Valid code is refused just when a frame is in the way** by the rules above: it has no place, one of its variables shrinks, it has no room to grow, or a live pointer would lose a target in it. The refusal lists just those frames, oldest first, and each of their reasons is true. An edit that fits is always accepted if it only adds, grows or reorders variables, and adds statements that are unlike the old ones.
+**Valid code is refused just when a frame is in the way** by the rules above: it has no place, one of its variables shrinks, it has no room to grow, or a live pointer would lose a target in it. The refusal lists just those frames, oldest first, and each of their reasons is true. An edit that fits is always accepted if it only adds, grows or reorders variables, and adds statements that are unlike the old ones, unless a new variable hides a global that the function uses. Room is judged with the operands that the machine has before the swap.
 
 **After a swap that succeeds:**
 - The function has the new instructions and variables, and every other function is unchanged.
@@ -102,10 +102,12 @@ These hold for every machine and every call that returns or fails. The claims ar
 These are only tested too:
 - which code is valid, and the assembler
 - what each instruction computes, and so that a harmless edit can't be noticed as the program goes on
+- that a pointer can be moved to every word of its variable, including those that an array gains
+- that a frame whose branch is deleted doesn't go on at an equal statement in the next branch
 - what `frame` and `globals` show, the lines in a refusal, and which variables and holders it names for lost targets
 - that no call panics or runs forever. Indexes and arithmetic are checked at run time.
 
-The tests run random programs beside a plain machine that has no addresses (tests/model.tests and tests/model_swap.tests). Their edits change statements, locals and parameters in any function, `main` included, and half of the machines only have room for a few frames.
+The tests run random programs beside a plain machine that has no addresses (tests/model.tests and tests/model_swap.tests). Their edits change statements, locals and parameters in any function, `main` included, and half of the machines only have room for a few frames. tests/any_code.tests does the same with instructions in any order, and slow/main.stet has one test that's too large to run with the others.
 
 ## Speed
 These are from bench/main.stet, on one core. The machine runs 200 to 300 million instructions a second.
@@ -120,6 +122,6 @@ These are from bench/main.stet, on one core. The machine runs 200 to 300 million
 | 100,000 statements, with 10,000 of them shuffled | 900 ms |
 | 100,000 statements, where 10,000 copies of one become copies of another | 900 ms |
 
-Aligning leaves out any statement whose code only one version has. Of the rest, an edit removes some and inserts others, and a move does both. At worst, the time is the function's length times the smaller of those two counts. So an edit that only removes or only inserts takes linear time. One that does a lot of both is quadratic, even if it reorders nothing.
+Aligning leaves out any statement whose code only one version has. Of the rest, an edit removes some and inserts others, and a move does both. At worst, the time is the function's length times the smaller of those two counts. So an edit that only removes or only inserts takes linear time. One that does a lot of both is quadratic, even if it reorders nothing: reversing 100,000 statements takes a minute and 900 MB. Each different place that frames are at also costs as many steps as they've run of its statement.
 
 Live pointers are only looked for if some pointer's target is removed. That searches a function once for each 64 of its variables, however many frames it has.

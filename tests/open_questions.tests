@@ -1,0 +1,80 @@
+// What happens today in the cases that NOTES.md puts to the owner.
+
+import hotswap { Machine, assemble }
+import ./helpers { refusal_of, run_on, start }
+
+// Runs to the first stop, and swaps. Returns the later stops, or else the refusal's last reason. A
+// / separates two lines.
+fn outcome(program: Str, function: Str, max_words: Size = 1000) -> Text {
+  var machine = Machine(assemble(program.replace("/", "\n")), max_words)
+  _ = machine.run()
+  refusal = refusal_of(edit machine, function.replace("/", "\n"))
+  refusal.cut_last(':').1?.trim() else run_on(edit machine).map(stop => "{stop}").join(", ")
+}
+
+test "when two branches that start alike change places, a frame goes on in the other one" {
+  choice = "fn main()/push 0; jump_unless one/jump two"
+  work = "push 7; print/push 8; print"
+  (one, two) = ("one: {work}/push 1; ret", "two: {work}/push 2; ret")
+  expect outcome("{choice}/{one}/{two}", "{choice}/{two}/{one}") == "printed(8), finished(2)"
+}
+
+test "when a frame's statement gains a copy, the frame is taken to be in the first" {
+  twin = "push 1; print; push 0; drop"
+  expect outcome(
+    "fn main()/{twin}/push 0; ret",
+    "fn main()/{twin}/push 9; print/{twin}/push 0; ret",
+  ) == "printed(9), printed(1), finished(0)"
+}
+
+test "a renamed parameter loses its argument" {
+  main = "fn main()/push 7; call f; ret"
+  expect outcome("fn f(n)/push 0; print/load n; ret/{main}", "fn f(m)/push 0; print/load m; ret")
+    == "finished(0)"
+}
+
+test "an operand can't be fixed once its statement has made a call" {
+  main = "fn main()/call f; push 0; divide; ret"
+  expect outcome("fn f()/push 8; ret/{main}", main.replace("push 0", "push 2"))
+    == "it has already run a part of this statement that the edit changes"
+}
+
+test "loading an array's first word keeps all of its pointers live" {
+  setup = "address row; push 1; offset; address x; write"
+  rest = "push 0; print/load row; ret"
+  expect outcome("fn main()/var x, row[2]/{setup}/{rest}", "fn main()/var row[2]/{rest}")
+    == "x is removed, but row[1] in frame 0 still points at it"
+}
+
+test "operands that a swap would drop still count toward max_words" {
+  expect outcome("fn main()/push 1; push 0; divide; ret", "fn main()/var a/load a; ret", 3)
+    == "the larger frame doesn't fit in the machine's max_words"
+}
+
+test "an unused variable can make a later call overflow the stack" {
+  main = "fn main()/push 0; print/call f; ret"
+  expect outcome("fn f()/push 1; ret/{main}", "fn f()/var unused[10]/push 1; ret", 10)
+    == "fault(stack_overflow)"
+}
+
+test "giving one frame a place can show that another is in the way" {
+  (guard, pause) = ("load p; jump_unless deeper", "push 0; print")
+  var machine = start("""
+    fn f(p)
+      var x
+      {guard}
+      {pause}
+      load p; read; ret
+      deeper: address x; store p
+      load p; call f; ret
+    fn main()
+      push 0; call f; ret
+    """)
+
+  expect machine.run() == :printed(0)
+  edited = "fn f(p)\n{guard}\n{pause}\nload p; read; ret\ndeeper: load p; call f; ret"
+  expect refusal_of(edit machine, edited.replace("load p; read; ret", ""))
+    == "can't swap f:\n  frame 2, line 5: no new statement matches the one that it's in"
+  expect refusal_of(edit machine, edited)
+    == "can't swap f:\n  frame 1, line 7: x is removed, but p in frame 2 still points at it"
+}
