@@ -24,6 +24,7 @@ pub fn find_later_reads(code: [Op], group: [Placed]) -> List<u64> {
   jumps = jumps_by_target(code)
   var search = Search(code, group)
   while search.pop() is some(next) {
+    // Every mark is true, every read is marked, and only a pending mark has further to go.
     invariant search.is_sound(code, group) and search.marks_reads(code, code.size, group)
     invariant every address in 0..code.size {
       search.is_pending(address) or search.has_passed_back(address, code, group)
@@ -50,13 +51,6 @@ fn Search.new(code: [Op], group: [Placed]) -> Search {
 
   var search = Search { masks: List.filled(code.size, 0), pending: Heap() }
   for address, op in code {
-    invariant search.is_sound(code, group) and search.marks_reads(code, address, group)
-    invariant every each in 0..code.size {
-      every k in 0..group.size {
-        if search.marks(each, k) { search.is_pending(each) }
-      }
-    }
-
     if op is :load(slot) | :address(slot, _) and bit_of(slot, group) is some(bit) {
       proof read_counts(code, address, group[bit])
       search.add(address, only(bit))

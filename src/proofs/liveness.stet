@@ -62,7 +62,6 @@ proof fn read_counts(code: [Op], address: Int, variable: Placed) {
   claim is_read_later(code, address, variable)
 
   prove is_path(Path { addresses: [address] }, code, address, address, variable)
-  prove survives(code, address, address, variable)
 }
 
 proof fn reads_count_earlier(code: [Op], address: Int, next: Int, group: [Placed]) {
