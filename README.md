@@ -103,7 +103,7 @@ These are only tested too:
 - which code is valid, and the assembler
 - what each instruction computes, and so that a harmless edit can't be noticed as the program goes on
 - that a pointer can be moved to every word of its variable, including those that an array gains
-- that a frame whose branch is deleted doesn't go on at an equal statement in the next branch
+- that just deleting a frame's branch doesn't send it to an equal statement in the next one
 - what `frame` and `globals` show, the lines in a refusal, and which variables and holders it names for lost targets
 - that no call panics or runs forever. Indexes and arithmetic are checked at run time.
 
