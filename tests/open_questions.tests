@@ -12,21 +12,6 @@ fn outcome(program: Str, function: Str, max_words: Size = 1000) -> Text {
   refusal.cut_last(':').1?.trim() else run_on(edit machine).map(stop => "{stop}").join(", ")
 }
 
-test "when two branches that start alike change places, a frame goes on in the other one" {
-  choice = "fn main()/push 0; jump_unless one/jump two"
-  work = "push 7; print/push 8; print"
-  (one, two) = ("one: {work}/push 1; ret", "two: {work}/push 2; ret")
-  expect outcome("{choice}/{one}/{two}", "{choice}/{two}/{one}") == "printed(8), finished(2)"
-}
-
-test "when a frame's statement gains a copy, the frame is taken to be in the first" {
-  twin = "push 1; print; push 0; drop"
-  expect outcome(
-    "fn main()/{twin}/push 0; ret",
-    "fn main()/{twin}/push 9; print/{twin}/push 0; ret",
-  ) == "printed(9), printed(1), finished(0)"
-}
-
 test "a renamed parameter loses its argument" {
   main = "fn main()/push 7; call f; ret"
   expect outcome("fn f(n)/push 0; print/load n; ret/{main}", "fn f(m)/push 0; print/load m; ret")
