@@ -73,21 +73,36 @@ fn paused_in(choice: Int, source: Str) -> Machine {
   machine
 }
 
+fn expect_own_branch(before: [Branch], after: [Branch], opening: Str) {
+  for choice in 0..before.size {
+    var machine = paused_in(choice, switch(before, opening))
+    _ = refusal_of(edit machine, switch(after, opening))
+    expect machine.run() == :finished(choice)
+  }
+}
+
 test "whatever happens to the branches, a frame stays in its own or is in the way" (seed: u64) {
   var rng = random.new(seed)
   branches = List.filled_by(2 + rng.below(3), id => Branch { id })
   var after = edited(branches, edit rng)
 
-  // Equal statements that change places look as if they'd stayed, so those aren't reordered.
+  // A move can't be seen if all that tells two branches apart is rewritten, so those that start
+  // alike are only reordered in the next test.
   start_alike = rng.below(2) == 0
   opening = if start_alike { "call pause; drop\n" } else { "call pause; drop; " }
   if not start_alike { rng.shuffle(edit after) }
+  expect_own_branch(branches, after, opening)
+}
 
-  for choice in 0..branches.size {
-    var machine = paused_in(choice, switch(branches, opening))
-    _ = refusal_of(edit machine, switch(after, opening))
-    expect machine.run() == :finished(choice)
-  }
+test "however branches that start alike are reordered, a frame stays in its own or is in the way" (
+  seed: u64,
+) {
+  var rng = random.new(seed)
+  branches = List.filled_by(2 + rng.below(3), id => Branch { id })
+  var after = edited(branches, edit rng).map(branch => Branch { ..branch, has_new_body: false })
+  rng.shuffle(edit after)
+  opening = "call pause; drop\n" + "push 0; drop\n".repeat(rng.below(3))
+  expect_own_branch(branches, after, opening)
 }
 
 test "the first statement of any one branch can be fixed while a frame is in it" {

@@ -1,5 +1,7 @@
 // Frames in statements whose code appears more than once.
 
+import hotswap { Function, Machine, Program, Refusal, Statement }
+import random
 import ./helpers { refusal_of, run_on, start }
 
 const choice = "fn main()\npush 0; jump_unless one\njump two\n"
@@ -54,4 +56,31 @@ test "a statement that faulted can be fixed, though it has a twin" {
   expect refusal_of(edit machine, "{above}\npush 8; load b; divide; print\npush 0; ret")
     == "accepted"
   expect run_on(edit machine) == [:printed(2), :finished(0)]
+}
+
+// A swap ignores lines, so they can tell a test which statement is which.
+fn idle(number: Int, line: Int) -> Statement { Statement { line, code: [:push(number), :drop] } }
+
+fn main_of(statements: [Statement]) -> Function {
+  last = Statement { line: -1, code: [:push(0), :ret] }
+  Function { name: "main", statements: statements + [last] }
+}
+
+test "whichever copies are added or deleted, a frame stays in its own or is in the way" (
+  seed: u64,
+) {
+  var rng = random.new(seed)
+  fewer = List.filled_by(1 + rng.below(6), line => idle(rng.below(3), line))
+  var more = copy fewer
+  for _ in 0..=rng.below(4) {
+    more.insert(rng.below(more.size + 1), idle(rng.below(4), more.size))
+  }
+
+  (before, after) = if rng.below(2) == 0 { (fewer, more) } else { (more, fewer) }
+  for steps in 0..2 * before.size {
+    var machine = Machine(Program { functions: [main_of(before)] })
+    expect machine.run(steps) == :out_of_steps
+    machine.swap(main_of(after)) catch Refusal(_) {}
+    expect machine.frame(0)?.line == before[steps / 2].line
+  }
 }

@@ -11,6 +11,10 @@ pub spec fn is_safe_place(before: Routine, address: Size, after: Routine, place:
   if address >= before.code.size or not after.can_pause_at(place.next) { return false }
   (olds, news) = (statements_of(before), statements_of(after))
   statement = statement_with(before, address)
+
+  // Once an edit has plainly reordered the code, equal statements may have changed places too.
+  if is_reordered(olds, news) and has_twin(olds[statement], olds, news) { return false }
+
   done = done_at(before, address)
   any index, span in after.statements {
     fits = if place.restarts {
@@ -73,6 +77,30 @@ spec fn is_plainly_kept(own: [[Shape]], index: Int, other: [[Shape]]) -> Bool {
   own.get(index) is some(statement)
     and other.has(statement)
     and every i in 0..own.size { i == index or own[i] != statement }
+}
+
+// Whether two statements that both versions have exactly once are now in the other order.
+spec fn is_reordered(olds: [[Shape]], news: [[Shape]]) -> Bool {
+  opaque
+
+  any second in 0..olds.size {
+    any first in 0..second {
+      not has_twin(olds[first], olds, news)
+        and not has_twin(olds[second], olds, news)
+        and comes_before(olds[second], olds[first], news)
+    }
+  }
+}
+
+// Whether either version has this statement more than once.
+spec fn has_twin<T: Exact + Equal>(statement: T, olds: [T], news: [T]) -> Bool {
+  comes_before(statement, statement, olds) or comes_before(statement, statement, news)
+}
+
+spec fn comes_before<T: Exact + Equal>(first: T, second: T, statements: [T]) -> Bool {
+  any j in 0..statements.size {
+    statements[j] == second and any i in 0..j { statements[i] == first }
+  }
 }
 
 pub spec fn matching_place(
