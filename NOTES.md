@@ -3,7 +3,6 @@
 ## Open questions about the spec
 - **Does a rewritten statement give a frame a "matching place"?** We say yes, if every way into the old statement now leads to the new one, unless the frame has had an effect in it and the rewrite changes any of what the frame has run there. Otherwise the line with the bug could never be fixed while paused on it. A deleted or moved statement gives no place, and nor does one that moves in where the frame's was.
 - **May other statements move past a frame?** We say yes, since its own statement is still a matching place. So it may run a moved statement a second time, or never.
-- **Is a statement's code enough to identify it?** We say yes, since a statement has nothing else that lasts through an edit. So if two branches start with the same few statements and change places, a frame in those goes on in the other branch. And if its statement gains a copy, it's taken to be in the first. The alternatives are to refuse whenever a frame's statement has a twin, or to have the compiler give each statement an id.
 - **May part of a statement start again?** We say no. So a fault in `call f; push 0; divide` can't be fixed by changing the 0, though going back to just after the call would often be safe.
 - **What if a kept variable gets smaller?** It can't retain its value, so every active frame of the function refuses the edit. Renaming it drops the old value on purpose.
 - **What does a new variable hold in an active frame?** Zero, as in a new call, even if a new statement above the resume point would have set it. A renamed variable counts as new, so a renamed parameter loses its argument, which matching by position would keep. The spec gives no refusal for this, so there's none, though the frame may go on to read that zero.
@@ -17,6 +16,7 @@
 3. Every frame carries on from the place that matches where it was, or else the edit is refused.
 4. A refused edit changes nothing, and tells me every frame that's in the way.
 5. Reordering variables, or adding variables and code that aren't used, never changes what my program does, as long as it still fits in `max_words`.
+6. When my edit moves a statement, no frame carries on from a statement that has a twin.
 
 ## Other rules
 - For a lost target, a refusal lists the frame that has the variable, with one reason for each live pointer.

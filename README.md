@@ -65,14 +65,17 @@ In text, `global a, row[8]` lines come first. `fn name(a, b)` starts a function,
 ## What a swap does
 **Variables** are matched by name. A kept one retains its value wherever it moves, and an array that grows gains zeros. One that shrinks refuses the edit (`variable_shrinks`). Careful: a new variable is 0 in the active frames, and a renamed variable is a new one. New statements that a frame has already passed aren't run for it.
 
-**Statements** are compared by their code, ignoring line numbers and jump targets. Two are partners only if every shortest edit pairs them. Careful: equal statements that change places look as if they'd stayed, so exchanging two branches that start alike can put a frame in the other one. Then, for each frame:
+**Statements** are compared by their code, ignoring line numbers and jump targets. Two are partners only if every shortest edit pairs them. A statement has moved if both versions have a copy of it that has no partner, and it has a twin if either version has its code more than once. For each frame, the first of these applies:
+- If its statement has a twin, and any statement of the function has moved, it has no place (`no_matching_statement`).
 - If its statement has a partner, it goes on from the same instruction there.
 - If its statement is the first of a run that was replaced, it goes to the first statement of the replacement. It goes on from the same instruction if all that it has done in the statement is unchanged. If that differs, the statement starts again, unless it has already stored, written, called or printed (`past_the_change`).
 - Otherwise it has no place (`no_matching_statement`).
 
 A replacement has to be in the frame's own branch. Each other statement that jumped to the old one must have a partner that jumps to the replacement, so a statement and a jump to it take two swaps to rewrite. When the old statement was a jump's target, jumps have to enter the replacement at its start, and only there. A statement that nothing leads to has no replacement.
 
-A move isn't a replacement. A statement has moved if both versions have a copy of it that has no partner. If the frame's statement and the one in its place differ, and either has moved, the frame has no place. Moving other statements around a frame is accepted, and it runs whatever now follows it, even a statement that it has run before.
+A move isn't a replacement. If the frame's statement and the one in its place differ, and either has moved, the frame has no place. Other statements may move around a frame whose own has no twin, and it runs whatever now follows it, even a statement that it has run before. Even making a run of equal statements longer or shorter counts as a move, since none of them has a partner.
+
+Careful: when nothing is seen to move, a branch can still be taken for another that starts alike. That happens when they change places and all that tells them apart is rewritten, or when a new one stands where a deleted one was.
 
 **Pointers** follow their targets. If the edit removes a variable that a live pointer points at, it's refused (`loses_target`), and a dead pointer is left to dangle. A pointer is live if it's in a global or an operand, in a variable that its frame may load or take the address of before overwriting it, or in a variable that a live pointer points into. All of that is judged by the new code.
 
@@ -92,6 +95,7 @@ These hold for every machine and every call that returns or fails. The claims ar
 - Each of its frames is at the place that the rules give. Other functions' frames keep their return addresses.
 - A frame has run just the instructions that lead up to its place in its statement, and has the same operands. Or else it starts a statement with none, and had had no effect in its old one.
 - A statement that both versions have exactly once is never taken for a different one, wherever it has moved.
+- If any statement has moved, no frame of the function was in a statement that has a twin. Two statements that both versions have exactly once can't change order without that counting as a move.
 - A frame only goes to a statement with different code if that follows the same code as the old one did, and is jumped to by the same code as jumped to the old one from elsewhere.
 - Every word of every kept variable is still there, in every frame and among the globals, and one that held a number holds the same number. Every new word is 0.
 - A pointer keeps its target if that's kept, as it always is for a live pointer. Any other pointer dangles, so none comes to point at something else.
@@ -104,6 +108,7 @@ These are only tested too:
 - what each instruction computes, and so that a harmless edit can't be noticed as the program goes on
 - that a pointer can be moved to every word of its variable, including those that an array gains
 - that just deleting a frame's branch doesn't send it to an equal statement in the next one
+- that just adding or just deleting statements never sends a frame to another copy of its own
 - what `frame` and `globals` show, the lines in a refusal, and which variables and holders it names for lost targets
 - that no call panics or runs forever. Indexes and arithmetic are checked at run time.
 

@@ -18,11 +18,18 @@ pub type Alignment {
   // Whether each old statement is the same as a new one that has no partner.
   moves_away: List<Bool>,
   moves_in: List<Bool>,  // Whether each new one is the same as an old one that has none.
+  doubts: List<Bool>,    // Whether each old one could have changed places with a twin.
 }
   claim is_alignment(@partners, @before.routine, @after.routine)
   claim marks_moves(
     @moves_away,
     @moves_in,
+    @partners,
+    statements_of(@before.routine),
+    statements_of(@after.routine),
+  )
+  claim marks_doubts(
+    @doubts,
     @partners,
     statements_of(@before.routine),
     statements_of(@after.routine),
@@ -48,9 +55,10 @@ pub fn Alignment.new(old_routine: Routine, new_routine: Routine) -> Alignment {
   (old_ids, new_ids) = number_alike(before.statements(), after.statements())
   partners = certain_pairs(old_ids, new_ids)
   (moves_away, moves_in) = find_moves(partners, old_ids, new_ids)
+  doubts = find_doubts(partners, moves_away, old_ids, new_ids)
   proof ids_stand_in(old_ids, new_ids, statements_of(old_routine), statements_of(new_routine))
   proof ids_stand_in(new_ids, old_ids, statements_of(new_routine), statements_of(old_routine))
-  Alignment { before, after, partners, moves_away, moves_in }
+  Alignment { before, after, partners, moves_away, moves_in, doubts }
 }
 
 // Returns the place that matches this address in the old code.
@@ -62,6 +70,8 @@ pub fn Alignment.place(self, address: Size) -> Place fails Reason {
   claim if fails reason { expected fails reason }
 
   statement = @before.routine.statement_at(address)
+  if @doubts[statement] { fail Reason.no_matching_statement }
+
   done = @before.shapes[@before.routine.statements[statement].start..address]
   partner = @partners[statement] else {
     @rewrite_of(statement) else fail Reason.no_matching_statement
@@ -131,7 +141,7 @@ fn Alignment.end_of_replacement(self, statement: Size) -> Size {
 
 // Numbers the statements of both versions, so that those of the same shape get the same id.
 fn number_alike(olds: [[Shape]], news: [[Shape]]) -> (List<Int>, List<Int>) {
-  claim are_ids(result.0, result.1, olds, news)
+  claim are_ids(result.0, result.1, olds, news) and are_ids(result.0, result.0, olds, olds)
 
   all = olds + news
   var firsts = Map<[Shape], Int>(), ids = List<Int>()
@@ -177,6 +187,40 @@ fn find_moves(partners: [Size?], old_ids: [Int], new_ids: [Int]) -> (List<Bool>,
   }
 
   (old_ids.map(id => added[id]), new_ids.map(id => removed[id]))
+}
+
+// Twins that change places look as if they'd stayed, so any move at all puts each one in doubt.
+fn find_doubts(
+  partners: [Size?],
+  moves_away: [Bool],
+  old_ids: [Int],
+  new_ids: [Int],
+) -> List<Bool> {
+  require partners.size == old_ids.size
+  proved require every index, id in old_ids {
+    moves_away.get(index) == is_added(id, partners, new_ids)
+  }
+
+  claim marks_doubts(result, partners, old_ids, new_ids)
+
+  has_move = any statement, partner in partners { partner is none and moves_away[statement] }
+  if not has_move { return List.filled(old_ids.size, false) }
+  (old_repeats, new_repeats) = (repeated(old_ids), repeated(new_ids))
+  old_ids.map(id => old_repeats.has(id) or new_repeats.has(id))
+}
+
+fn repeated(ids: [Int]) -> Set<Int> {
+  claim every id: Int { result.has(id) == comes_before(id, id, ids) }
+
+  var seen = Set<Int>(), repeats = Set<Int>()
+  for index, id in ids {
+    invariant every each: Int { seen.has(each) == ids[..index].has(each) }
+    invariant every each: Int { repeats.has(each) == comes_before(each, each, ids[..index]) }
+
+    if not seen.add(id) { repeats.add(id) }
+  }
+
+  repeats
 }
 
 // Whether dropping an instruction's operands undoes all that the program could see of it.

@@ -73,9 +73,22 @@ test "nor is a rewrite taken for a move, just because a statement has a twin tha
   expect moved("A/B/D/C", 2, 0, "A/B/A/C") == "2+0"
 }
 
-test "the first of several equal statements keeps its place when their number changes" {
-  expect moved("A/B/B/C", 1, 1, "A/B/C") == "1+1"
-  expect moved("A/B/C", 1, 1, "A/B/B/C") == "1+1"
+test "when a run of equal statements changes in length, they count as moved" {
+  expect moved("A/B/B/C", 1, 1, "A/B/C") == "no_matching_statement"
+  expect moved("A/B/C", 1, 1, "A/B/B/C") == "no_matching_statement"
+}
+
+test "a move anywhere leaves no place in a statement that either version has twice" {
+  (before, after) = each(("A/B/A", "A/B/A"), ("A/B/A", "A/B"), ("A/B", "A/B/A"))
+  expect moved("{before}/C/D", 0, 1, "{after}/D/C") == "no_matching_statement"
+  expect moved("{before}/C/D", 1, 1, "{after}/D/C") == "1+1"
+  expect moved("{before}/C/D", 0, 1, "{after}/C/D") == "0+1"
+}
+
+test "it's the frame's old statement that mustn't have a twin, and not its replacement" {
+  expect moved("A/B/A/jump l/l: C/D", 2, 0, "A/B/load g; drop/jump l/l: D/C")
+    == "no_matching_statement"
+  expect moved("A/B/load g; drop/jump l/l: C/D", 2, 0, "A/B/A/jump l/l: D/C") == "2+0"
 }
 
 test "a frame at the top of a loop isn't sent to new code above the loop" {

@@ -1,6 +1,9 @@
-import hotswap { Machine, Variable }
+import hotswap { BlockedFrame, Function, Machine, Refusal, Variable }
 import random { Rng }
 import ./drafts { Draft, program_of, random_drafts }
+import ./model_swap { spellings }
+
+const padding = "push 99; print\n"
 
 // Lays the frame out in another way, with unused variables, and adds code that's never reached.
 fn disguised(draft: Draft, edit rng: Rng) -> Draft {
@@ -9,21 +12,59 @@ fn disguised(draft: Draft, edit rng: Rng) -> Draft {
 
   rng.shuffle(edit locals)
 
-  padding = "push 99; print\n".repeat(rng.below(3))
-  Draft { ..draft, locals, lines: ["jump start\n{padding}start:"] + draft.lines }
+  skipped = padding.repeat(rng.below(3))
+  Draft { ..draft, locals, lines: ["jump start\n{skipped}start:"] + draft.lines }
 }
 
-test "an edit that doesn't change what a function does is accepted, and can't be noticed" (
+// Going between one line of padding and two counts as a move, which leaves no place in a twin.
+fn in_the_way(machine: Machine, before: Draft, after: Draft) -> List<BlockedFrame> {
+  if (before.lines[0].count(padding), after.lines[0].count(padding)) is not (1, 2) | (2, 1) {
+    return []
+  }
+
+  var blocked = List<BlockedFrame>()
+  lines = lines_with_twins(before.function())
+  for depth in 0..machine.frame_count() {
+    frame = machine.frame(depth) else panic("it's active")
+    if frame.function == before.name and lines.has(frame.line) {
+      blocked.push(BlockedFrame { depth, line: frame.line, reasons: [:no_matching_statement] })
+    }
+  }
+
+  blocked
+}
+
+fn lines_with_twins(function: Function) -> List<Int> {
+  var lines = List<Int>()
+  statements = spellings(function)
+  for index, statement in statements {
+    if statements.count(other => other == statement) > 1 {
+      lines.push(function.statements[index].line)
+    }
+  }
+
+  lines
+}
+
+test "a harmless edit can't be noticed, and is accepted unless it puts a frame's twin in doubt" (
   seed: u64,
 ) {
   var rng = random.new(seed)
   drafts = random_drafts(edit rng)
-  var untouched = Machine(program_of(drafts.map(draft => disguised(draft, edit rng))))
+  var installed = drafts.map(draft => disguised(draft, edit rng))
+  var untouched = Machine(program_of(installed))
   var swapped = copy untouched
   for _ in 0..40 {
     steps = rng.below(12)
     expect swapped.run(steps) == untouched.run(steps)
-    swapped.swap(disguised(drafts[rng.below(3)], edit rng).function())
+
+    which = rng.below(3)
+    edited = disguised(drafts[which], edit rng)
+    in_doubt = in_the_way(swapped, installed[which], edited)
+    var blocked = List<BlockedFrame>()
+    swapped.swap(edited.function()) catch Refusal(refusal) { blocked = refusal.frames }
+    expect blocked == in_doubt
+    if blocked.is_empty() { installed[which] = edited }
 
     expect swapped.globals() == untouched.globals()
     expect swapped.frame_count() == untouched.frame_count()

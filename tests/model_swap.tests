@@ -67,6 +67,15 @@ fn rebuild(edit model: Model, depth: Size, function: Function) -> List<Text> {
 fn resumed(call: Call, before: Function, after: Function) -> Call fails Reason {
   (olds, news) = (spellings(before), spellings(after))
   partners = List.filled_by(olds.size, index => partner_of(index, olds, news))
+  moves_something = any index, new in news {
+    not partners.has(index)
+      and any other, partner in partners { partner is none and olds[other] == new }
+  }
+
+  own = olds[call.statement]
+  has_twin = olds.count(other => other == own) > 1 or news.count(other => other == own) > 1
+  if moves_something and has_twin { fail Reason.no_matching_statement }
+
   statement = partners[call.statement] else {
     start = if call.statement == 0 {
       0
@@ -126,7 +135,7 @@ fn comes_the_same_way(
 }
 
 // Writes out each statement's instructions, without jump targets, and with locals marked.
-fn spellings(function: Function) -> List<List<Text>> {
+pub fn spellings(function: Function) -> List<List<Text>> {
   locals = variables_of(function).map(variable => variable.name)
   function.statements.map(statement => statement.code.map(instruction => match instruction {
     :jump(_) => "jump"

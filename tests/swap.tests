@@ -1,5 +1,6 @@
 import hotswap {
-  Function, InvalidCode, Machine, Program, Statement, Value, WordCount, assemble, assemble_function,
+  BlockedFrame, Function, InvalidCode, Machine, Program, Refusal, Statement, Value, WordCount,
+  assemble, assemble_function,
 }
 import ./helpers { refusal_of, run_on, start }
 
@@ -184,6 +185,12 @@ fn idling(count: Size) -> Function {
 // An alignment that was quadratic in these would run out of time.
 test "100,000 equal statements are cut down to one" {
   var machine = Machine(Program { functions: [idling(100_000)] })
+  expect machine.swap(idling(1)) fails Refusal {
+    frames: [BlockedFrame { depth: 0, line: 1, reasons: [:no_matching_statement] }],
+    ..,
+  }
+
+  expect machine.run(200_000) == :out_of_steps
   machine.swap(idling(1))
-  expect machine.run(4) == :finished(7)
+  expect machine.run(2) == :finished(7)
 }

@@ -84,3 +84,16 @@ test "whichever copies are added or deleted, a frame stays in its own or is in t
     expect machine.frame(0)?.line == before[steps / 2].line
   }
 }
+
+// This is the limit that README.md gives.
+test "when nothing is seen to move, a branch can be taken for another that starts alike" {
+  var machine = start("{choice}{one}{two}")
+  expect machine.run() == :printed(7)
+  exchanged = "{choice}{two.replace("push 2", "push 3")}{one.replace("push 1", "push 4")}"
+  replaced = "{choice}{one}{two}"
+    .replace("one", "three")
+    .replace("push 0", "push 9")
+    .replace("push 1", "push 3")
+  expect refusal_of(edit machine, each(exchanged, replaced)) == "accepted"
+  expect run_on(edit machine) == [:printed(8), :finished(3)]
+}

@@ -30,6 +30,17 @@ spec fn marks_moves<T: Exact + Equal>(
     }
 }
 
+spec fn marks_doubts<T: Exact + Equal>(
+  doubts: [Bool],
+  partners: [Size?],
+  olds: [T],
+  news: [T],
+) -> Bool {
+  every index, statement in olds {
+    doubts.get(index) == (moves_any(partners, olds, news) and has_twin(statement, olds, news))
+  }
+}
+
 pub proof fn additions_leave_a_place(
   before: Routine,
   after: Routine,

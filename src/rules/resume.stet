@@ -114,14 +114,19 @@ pub spec fn matching_place(
 
   claim if fails reason { reason is :no_matching_statement | :past_the_change }
 
+  (olds, news) = (statements_of(before), statements_of(after))
   statement = statement_with(before, address)
+  if moves_any(partners, olds, news) and has_twin(olds[statement], olds, news) {
+    fail Reason.no_matching_statement
+  }
+
   index = partners[statement] else {
     replacement_of(before, after, partners, statement) else fail Reason.no_matching_statement
   }
 
   start = after.statements[index].start
   done = done_at(before, address)
-  if done.is_prefix_of(statements_of(after)[index]) { return Place { next: start + done.size } }
+  if done.is_prefix_of(news[index]) { return Place { next: start + done.size } }
   if done.any(shape => has_effect(shape.op)) { fail Reason.past_the_change }
   Place { next: start, restarts: true }
 }
@@ -196,6 +201,13 @@ spec fn jumps_enter_at(routine: Routine, start: Int, end: Int) -> Bool {
   every index in start..end {
     routine.statements.get(index) is some(span)
       and jumps_to(routine, span.start) == (index == start)
+  }
+}
+
+// Whether both versions have a copy of some statement that has no partner.
+spec fn moves_any<T: Exact + Equal>(partners: [Size?], olds: [T], news: [T]) -> Bool {
+  any index, partner in partners {
+    partner is none and olds.get(index) is some(statement) and is_added(statement, partners, news)
   }
 }
 
