@@ -73,7 +73,7 @@ In text, `global a, row[8]` lines come first. `fn name(a, b)` starts a function,
 
 A replacement has to be in the frame's own branch. Each other statement that jumped to the old one must have a partner that jumps to the replacement, so a statement and a jump to it take two swaps to rewrite. When the old statement was a jump's target, jumps have to enter the replacement at its start, and only there. A statement that nothing leads to has no replacement.
 
-A move isn't a replacement. If the frame's statement and the one in its place differ, and either has moved, the frame has no place. Other statements may move around a frame whose own has no twin, and it runs whatever now follows it, even a statement that it has run before. Even making a run of equal statements longer or shorter counts as a move, since none of them has a partner.
+A move isn't a replacement. If the frame's statement has no partner, and either it or the one in its place has moved, the frame has no place. Other statements may move around a frame whose own has no twin, and it runs whatever now follows it, even a statement that it has run before. Even making a run of equal statements longer or shorter counts as a move, since none of them has a partner.
 
 Careful: when nothing is seen to move, a branch can still be taken for another that starts alike. That happens when they change places and all that tells them apart is rewritten, or when a new one stands where a deleted one was.
 

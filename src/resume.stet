@@ -97,8 +97,7 @@ fn Alignment.rewrite_of(self, statement: Size) -> Size? {
   if start >= end { return none }
 
   // If either statement has moved, then one isn't a rewrite of the other.
-  has_moved = @moves_away[statement] or @moves_in[start]
-  if has_moved and @before.statement(statement) != @after.statement(start) { return none }
+  if @moves_away[statement] or @moves_in[start] { return none }
 
   // A frame that may have come by a jump needs jumps to enter the new run at its start alone.
   // Otherwise it could be sent from inside a loop to a new statement that sets the loop up.
@@ -248,17 +247,10 @@ fn Version.new(routine: Routine) -> Version {
   Version { routine, shapes, jumps: jumps_by_target(routine.code) }
 }
 
-fn Version.statement(self, index: Size) -> [Shape] {
-  claim result == statements_of(@routine)[index]
-
-  span = @routine.statements[index]
-  @shapes[span.start..span.end]
-}
-
 fn Version.statements(self) -> List<[Shape]> {
   claim result == statements_of(@routine)
 
-  List.filled_by(@routine.statements.size, index => @statement(index))
+  @routine.statements.map(span => @shapes[span.start..span.end])
 }
 
 fn Version.is_jumped_to(self, statement: Size) -> Bool {

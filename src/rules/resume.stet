@@ -148,7 +148,7 @@ spec fn replacement_of(
   if start >= end { return none }
 
   has_moved = is_added(olds[statement], partners, news) or is_removed(news[start], partners, olds)
-  if has_moved and olds[statement] != news[start] { return none }
+  if has_moved { return none }
 
   is_jumped_to = jumps_to(before, before.statements[statement].start)
   if is_jumped_to and not jumps_enter_at(after, start, end) { return none }
