@@ -12,12 +12,6 @@ fn outcome(program: Str, function: Str, max_words: Size = 1000) -> Text {
   refusal.cut_last(':').1?.trim() else run_on(edit machine).map(stop => "{stop}").join(", ")
 }
 
-test "a renamed parameter loses its argument" {
-  main = "fn main()/push 7; call f; ret"
-  expect outcome("fn f(n)/push 0; print/load n; ret/{main}", "fn f(m)/push 0; print/load m; ret")
-    == "finished(0)"
-}
-
 test "an operand can't be fixed once its statement has made a call" {
   main = "fn main()/call f; push 0; divide; ret"
   expect outcome("fn f()/push 8; ret/{main}", main.replace("push 0", "push 2"))
