@@ -81,6 +81,13 @@ pub fn Machine.swap(edit self, function: Function) fails InvalidCode | Refusal {
     every at: Location { @is_zero_if_new(old self, at) }
   }
 
+  // No frame can read a parameter that it didn't have, before it has stored to it.
+  claim if succeeds {
+    every at: Location {
+      if @is_parameter_of(function, at) and @is_needed(at) { (old self).variable_at(at) is not none }
+    }
+  }
+
   // A pointer keeps its target if it's in a global, or in a variable that may still be read.
   claim if succeeds {
     every holder: Location {

@@ -1,5 +1,7 @@
 // Swaps that bring new parameters, for which no caller of an active frame passed an argument.
 
+import random { Rng }
+import ./drafts { pick }
 import ./helpers { refusal_of, run_on, start }
 
 const echo = "fn f(n)\npush 0; print\nload n; ret\nfn main()\npush 7; call f; ret"
@@ -56,4 +58,37 @@ test "a statement that starts again needs each of its arguments, in the paramete
   expect machine.run() == :fault(:division_by_zero)
   expect refusal_of(edit machine, "fn f(x, y)\nload y; load x; add; ret")
     == "can't swap f:{missing(1, 2, "x")}{missing(1, 2, "y")}"
+}
+
+// Code that loads, stores and points at the parameters A and B, and jumps about.
+fn random_body(edit rng: Rng) -> Text {
+  var body = ""
+  for index in 0..6 {
+    name = pick(["A", "B"], edit rng)
+    body.add(
+      "s{index}: push {index}; drop; " + match rng.below(6) {
+        0 => "load {name}; print\n"
+        1 => "address {name}; read; print\n"
+        2 => "push 5; store {name}\n"
+        3 => "push 1; load flag; subtract; store flag; load flag; jump_unless s{rng.below(7)}\n"
+        4 => "push 3; push 4; call f; drop\n"
+        else => "push 9; print\n"
+      }
+    )
+  }
+
+  "fn f(A, B)\n{body}s6: push 0; ret"
+}
+
+test "renaming parameters is refused, or else can't be noticed" (seed: u64) {
+  var rng = random.new(seed)
+  body = random_body(edit rng)
+  renamed = body.replace("A", "x").replace("B", pick(["B", "y"], edit rng))
+  var machine = start("global flag\n{body}\nfn main()\npush 1; push 2; call f; ret")
+  for _ in 0..20 {
+    _ = machine.run(1 + rng.below(3))
+    var untouched = copy machine, swapped = copy machine
+    _ = refusal_of(edit swapped, renamed)
+    for _ in 0..10 { expect swapped.run(50) == untouched.run(50) }
+  }
 }

@@ -70,6 +70,13 @@ spec fn Machine.is_needed(self, at: Location) -> Bool {
     and is_read_later(routine.code, frame.next, variable)
 }
 
+spec fn Machine.is_parameter_of(self, function: Function, at: Location) -> Bool {
+  at.frame is some(depth)
+    and @frames.get(depth) is some(frame)
+    and @symbols.functions.get(function.name)?.index == frame.routine
+    and function.parameters.has(at.variable)
+}
+
 // Where a word of a variable is, if there is such a word.
 spec fn Machine.address_of(self, at: Location) -> Int? {
   variable = try @variable_at(at)
