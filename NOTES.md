@@ -5,7 +5,7 @@
 - **May other statements move past a frame?** We say yes, since its own statement is still a matching place. So it may run a moved statement a second time, or never.
 - **May part of a statement start again?** We say no. So a fault in `call f; push 0; divide` can't be fixed by changing the 0, though going back to just after the call would often be safe.
 - **What if a kept variable gets smaller?** It can't retain its value, so every active frame of the function refuses the edit. Renaming it drops the old value on purpose.
-- **What does a new variable hold in an active frame?** Zero, as in a new call, even if a new statement above the resume point would have set it. A renamed variable counts as new, so a renamed parameter loses its argument, which matching by position would keep. The spec gives no refusal for this, so there's none, though the frame may go on to read that zero.
+- **What does a new variable hold in an active frame?** Zero, as in a new call, even if a new statement above the resume point would have set it. A renamed local counts as new.
 - **When is a pointer "live"?** When the program could still read it after the edit. Globals always count as readable, and so does all of an array that's loaded, though `load` only reads its first word.
 - **Is the list of frames in a refusal final?** Only for that edit. The pointers in a frame that has no place aren't counted as live, unless a live pointer leads to them. Pointers aren't looked at at all if a variable shrinks. So mending one refusal can reveal another. Counting them all would list frames that may not be in the way.
 - **How large can an edit be?** There's no limit, so reordering a huge function can take a minute. The alternative is to give up and refuse past a limit.
@@ -17,6 +17,7 @@
 4. A refused edit changes nothing, and tells me every frame that's in the way.
 5. Reordering variables, or adding variables and code that aren't used, never changes what my program does, as long as it still fits in `max_words`.
 6. When my edit moves a statement, no frame carries on from a statement that has a twin.
+7. When a swap brings a new parameter, no active frame can read it in that code before storing to it.
 
 ## Other rules
 - For a lost target, a refusal lists the frame that has the variable, with one reason for each live pointer.

@@ -65,6 +65,8 @@ In text, `global a, row[8]` lines come first. `fn name(a, b)` starts a function,
 ## What a swap does
 **Variables** are matched by name. A kept one retains its value wherever it moves, and an array that grows gains zeros. One that shrinks refuses the edit (`variable_shrinks`). Careful: a new variable is 0 in the active frames, and a renamed variable is a new one. New statements that a frame has already passed aren't run for it.
 
+**A parameter is new** if the old version has no parameter or local of its name, so no active frame's caller passed it. A frame is in the way if it may load or take the address of one before overwriting it, judged by the new code from the frame's new place. It gets a `missing_argument` for each, in the parameters' order, unless it has no place. If no frame may read a new parameter, it's 0, and a later swap keeps it like any variable.
+
 **Statements** are compared by their code, ignoring line numbers and jump targets. Two are partners only if every shortest edit pairs them. A statement has moved if both versions have a copy of it that has no partner, and it has a twin if either version has its code more than once. For each frame, the first of these applies:
 - If its statement has a twin, and any statement of the function has moved, it has no place (`no_matching_statement`).
 - If its statement has a partner, it goes on from the same instruction there.
@@ -88,7 +90,7 @@ These hold for every machine and every call that returns or fails. The claims ar
 
 **A swap that fails** leaves the machine exactly as it was.
 
-**Valid code is refused just when a frame is in the way** by the rules above: it has no place, one of its variables shrinks, it has no room to grow, or a live pointer would lose a target in it. The refusal lists just those frames, oldest first, and each of their reasons is true. An edit that fits is always accepted if it only adds, grows or reorders variables, and adds statements that are unlike the old ones, unless a new variable hides a global that the function uses. Room is judged with the operands that the machine has before the swap.
+**Valid code is refused just when a frame is in the way** by the rules above: it has no place, one of its variables shrinks, it has no room to grow, it may read a new parameter, or a live pointer would lose a target in it. The refusal lists just those frames, oldest first, and each of their reasons is true. None of their missing arguments is left out. An edit that fits is always accepted if it only adds, grows or reorders variables, and adds statements that are unlike the old ones, unless a new variable hides a global that the function uses, or is a parameter that a frame may read. Room is judged with the operands that the machine has before the swap.
 
 **After a swap that succeeds:**
 - The function has the new instructions and variables, and every other function is unchanged.
@@ -98,6 +100,7 @@ These hold for every machine and every call that returns or fails. The claims ar
 - If any statement has moved, no frame of the function was in a statement that has a twin. Two statements that both versions have exactly once can't change order without that counting as a move.
 - A frame only goes to a statement with different code if that follows the same code as the old one did, and is jumped to by the same code as jumped to the old one from elsewhere.
 - Every word of every kept variable is still there, in every frame and among the globals, and one that held a number holds the same number. Every new word is 0.
+- No path from a frame's new place loads a new parameter, or takes its address, before storing to it.
 - A pointer keeps its target if that's kept, as it always is for a live pointer. Any other pointer dangles, so none comes to point at something else.
 - The swap hasn't grown the machine past `max_words`.
 
@@ -109,7 +112,7 @@ These are only tested too:
 - that a pointer can be moved to every word of its variable, including those that an array gains
 - that just deleting a frame's branch doesn't send it to an equal statement in the next one
 - that just adding or just deleting statements never sends a frame to another copy of its own
-- what `frame` and `globals` show, the lines in a refusal, and which variables and holders it names for lost targets
+- what `frame` and `globals` show, the lines in a refusal, that it lists missing arguments once each and in order, and which variables and holders it names for lost targets
 - that no call panics or runs forever. Indexes and arithmetic are checked at run time.
 
 The tests run random programs beside a plain machine that has no addresses (tests/model.tests and tests/model_swap.tests). Their edits change statements, locals and parameters in any function, `main` included, and half of the machines only have room for a few frames. tests/any_code.tests does the same with instructions in any order, and slow/main.stet has one test that's too large to run with the others.
@@ -121,6 +124,7 @@ These are from bench/main.stet, on one core. The machine runs 200 to 300 million
 |-|-|
 | 1,000,000 active frames, with the same variables | 30 ms |
 | 1,000,000 active frames that all move, each with a pointer | 200 ms |
+| 1,000,000 active frames, each refused for a missing argument | 200 ms |
 | 2,000 frames at different calls, each with 200 dead pointers to a removed variable | 50 ms |
 | 100,000 statements, with ten or all of them rewritten | 30 ms |
 | 100,000 equal statements, cut down to one or to half | 10 ms |
@@ -129,4 +133,4 @@ These are from bench/main.stet, on one core. The machine runs 200 to 300 million
 
 Aligning leaves out any statement whose code only one version has. Of the rest, an edit removes some and inserts others, and a move does both. At worst, the time is the function's length times the smaller of those two counts. So an edit that only removes or only inserts takes linear time. One that does a lot of both is quadratic, even if it reorders nothing: reversing 100,000 statements takes a minute and 900 MB. Each different place that frames are at also costs as many steps as they've run of its statement.
 
-Live pointers are only looked for if some pointer's target is removed. That searches a function once for each 64 of its variables, however many frames it has.
+Live pointers are only looked for if some pointer's target is removed, and missing arguments only if a parameter is new. Each searches a function once for each 64 of its variables, however many frames it has.

@@ -47,6 +47,7 @@ fn time_deep_stack() {
     ("larger frames", chain.replace("mine, spare", "spare[4], mine")),
     ("smaller frames", chain.replace("mine, spare", "mine")),
     ("a lost target", chain.replace("mine", "renamed")),
+    ("a missing argument", chain.replace("below", "renamed")),
   ] {
     timed_swap("{depth.with_commas()} frames, {label}", edit machine, assemble_function(source))
   }

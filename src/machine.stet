@@ -1,6 +1,6 @@
 // The simulated machine. It's paused whenever `run` isn't running.
 
-part inspect, swap, live_pointers
+part inspect, swap, arguments, live_pointers
 part rules/live_pointers, rules/refusal, rules/swap
 part proofs/live_pointers, proofs/locks, proofs/machine, proofs/swap
 

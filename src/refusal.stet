@@ -19,6 +19,8 @@ pub type Reason =
   | loses_target(variable: Text, holder: Holder)
   // Once the older frames have grown, there's no room for this one to.
   | exceeds_max_words
+  // The edit brings this new parameter, and the frame may read it before it stores to it.
+  | missing_argument(Text)
 
 // Where a pointer is kept.
 pub type Holder = variable(Location) | operand(frame: Size)
@@ -44,6 +46,7 @@ Reason is Shown {
       :variable_shrinks(name) => "{name} would be too small to keep its value"
       :loses_target(name, holder) => "{name} is removed, but {holder} still points at it"
       :exceeds_max_words => "the larger frame doesn't fit in the machine's max_words"
+      :missing_argument(name) => "{name} is a new parameter, and it has no argument in this frame"
     }
   }
 }

@@ -40,9 +40,12 @@ pub fn Machine.swap(edit self, function: Function) fails InvalidCode | Refusal {
   }
 
   // An edit is accepted if it fits, and only adds, grows or reorders variables, and adds statements
-  // that are unlike the old ones.
+  // that are unlike the old ones. The one exception is a new parameter that a frame may read.
   claim if (old @symbols).link(function) returns routine {
-    if (old self).is_extended_by(routine) { succeeds }
+    if (old self).is_extended_by(routine) {
+      succeeds
+        or ((old self).plan(function) returns planned and not (old self).has_all_arguments(planned))
+    }
   }
 
   // It never takes the machine past its limit.
@@ -84,7 +87,9 @@ pub fn Machine.swap(edit self, function: Function) fails InvalidCode | Refusal {
   // No frame can read a parameter that it didn't have, before it has stored to it.
   claim if succeeds {
     every at: Location {
-      if @is_parameter_of(function, at) and @is_needed(at) { (old self).variable_at(at) is not none }
+      if @is_parameter_of(function, at) and @is_needed(at) {
+        (old self).variable_at(at) is not none
+      }
     }
   }
 
@@ -198,6 +203,7 @@ fn Machine.blocked_frames(self, plan: Plan) -> List<BlockedFrame> {
   }
 
   shrunk = shrunk_variables(before.layout, plan.routine.layout)
+  missing = @missing_arguments(plan)
 
   // If a variable shrinks, that's every frame that a pointer could put in the way, too.
   lost = if shrunk.is_empty() { @lost_targets(plan) } else { Map<Size, List<Reason>>() }
@@ -206,6 +212,7 @@ fn Machine.blocked_frames(self, plan: Plan) -> List<BlockedFrame> {
   if plan.misfits.is_empty()
       and room >= plan.depths.size
       and shrunk.is_empty()
+      and missing.is_empty()
       and lost.is_empty() {
     prove every older, depth in plan.depths { not @lacks_room(plan, depth) } by {
       prove count_frames(plan.index, @frames[..depth + 1]) == older + 1
@@ -219,7 +226,13 @@ fn Machine.blocked_frames(self, plan: Plan) -> List<BlockedFrame> {
     invariant @lists_blocked(plan, blocked, plan.depths.get(older) else @frames.size)
 
     next = @frames[depth].next
-    reasons = list_reasons(plan.misfits.get(next), older >= room, shrunk, lost.get(depth) else [])
+    reasons = list_reasons(
+      plan.misfits.get(next),
+      older >= room,
+      shrunk,
+      missing.get(next) else [],
+      lost.get(depth) else [],
+    )
     prove (older >= room) == @lacks_room(plan, depth)
     prove @are_reasons(plan, depth, reasons)
     prove reasons.is_empty() != @is_in_the_way(plan, depth)
@@ -231,23 +244,32 @@ fn Machine.blocked_frames(self, plan: Plan) -> List<BlockedFrame> {
   blocked
 }
 
-fn list_reasons(misfit: Reason?, lacks_room: Bool, shrunk: [Text], lost: [Reason]) -> List<Reason> {
+fn list_reasons(
+  misfit: Reason?,
+  lacks_room: Bool,
+  shrunk: [Text],
+  missing: [Text],
+  lost: [Reason],
+) -> List<Reason> {
   claim every reason in result {
     reason == misfit
       or (lacks_room and reason == :exceeds_max_words)
       or (reason is :variable_shrinks(name) and shrunk.has(name))
+      or (reason is :missing_argument(parameter) and missing.has(parameter))
       or lost.has(reason)
   }
 
   claim if misfit is some(reason) { result.has(reason) }
   claim if lacks_room { result.has(:exceeds_max_words) }
   claim if shrunk.first() is some(name) { result.has(:variable_shrinks(name)) }
+  claim every name in missing { result.has(:missing_argument(name)) }
   claim if lost.first() is some(reason) { result.has(reason) }
 
   var reasons = List<Reason>()
   if misfit is some(reason) { reasons.push(reason) }
   if lacks_room { reasons.push(:exceeds_max_words) }
   reasons.append(shrunk.map(name => Reason.variable_shrinks(name)))
+  reasons.append(missing.map(name => Reason.missing_argument(name)))
   reasons.extend(lost)
   reasons
 }

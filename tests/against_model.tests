@@ -27,9 +27,16 @@ test "the machine runs as the model does" (seed: u64) {
   }
 }
 
-// The order of one frame's reasons isn't promised.
-pub fn listed(frames: [BlockedFrame]) -> List<(Size, Int, List<Text>)> {
-  frames.map(frame => (frame.depth, frame.line, frame.reasons.map(reason => "{reason}").sorted()))
+// The order of one frame's reasons is only promised among its missing arguments.
+pub fn listed(frames: [BlockedFrame]) -> List<BlockedFrame> {
+  frames.map(frame => BlockedFrame {
+    ..frame,
+    reasons: frame.reasons.sorted_by(reason => if reason is :missing_argument(_) {
+      ""
+    } else {
+      "{reason}"
+    }),
+  })
 }
 
 // Runs and edits a random program on both machines, and notes which cases came up.
@@ -97,6 +104,11 @@ fn ending(blocked: [BlockedFrame], active_frames: Int) -> Text {
     :no_matching_statement => "no match"
     :past_the_change => "past"
     :variable_shrinks(_) => "shrinks"
+    :missing_argument(_) => if blocked.size < active_frames {
+      "some lack an argument"
+    } else {
+      "all lack an argument"
+    }
     :loses_target(_, :operand(_)) => "operand"
     :loses_target(_, :variable(holder)) => if holder.frame is none { "global" } else { "local" }
     :exceeds_max_words => if blocked.size < active_frames { "room for some" } else { "no room" }
@@ -129,6 +141,8 @@ test "those edits end in every way that the model knows" {
     "main: no room",
     "reordered parameter",
     "renamed parameter",
+    "some lack an argument",
+    "all lack an argument",
     "local to parameter",
     "stack overflow",
     "no room",

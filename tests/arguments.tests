@@ -60,6 +60,49 @@ test "a statement that starts again needs each of its arguments, in the paramete
     == "can't swap f:{missing(1, 2, "x")}{missing(1, 2, "y")}"
 }
 
+test "taking a new parameter's address counts as reading it, even to write there" {
+  var machine = start(echo)
+  expect machine.run() == :printed(0)
+  expect refusal_of(edit machine, "fn f(m)\npush 0; print\naddress m; push 3; write\npush 0; ret")
+    == "can't swap f:{missing(1, 3, "m")}"
+}
+
+test "a parameter isn't new if it was a local, but is if it was a global" {
+  body = "push 0; print\nload k; ret"
+  main = "fn main()\npush 7; call f; ret"
+  var local = start("fn f(n)\nvar k\npush 4; store k\n{body}\n{main}")
+  var global = start("global k\nfn f(n)\npush 4; store k\n{body}\n{main}")
+  expect local.run() == :printed(0) and global.run() == :printed(0)
+  expect refusal_of(edit global, "fn f(k)\n{body}") == "can't swap f:{missing(1, 5, "k")}"
+  expect refusal_of(edit local, "fn f(k)\n{body}") == "accepted"
+  expect local.run() == :finished(4)
+}
+
+test "a new parameter that isn't read is 0, and a later swap keeps it like any variable" {
+  var machine = start(echo)
+  expect machine.run() == :printed(0)
+  expect refusal_of(edit machine, "fn f(m)\npush 0; print\npush 1; ret") == "accepted"
+  expect refusal_of(edit machine, "fn f(m)\npush 0; print\nload m; ret") == "accepted"
+  expect machine.run() == :finished(0)
+}
+
+test "an edit that only adds can still be refused for a new parameter" {
+  var machine = start(echo)
+  expect machine.run(2) == :out_of_steps
+  expect refusal_of(edit machine, "fn f(m)\nvar n\npush 0; print\nload m; print\nload n; ret")
+    == "can't swap f:{missing(1, 2, "m")}"
+}
+
+test "a missing argument is listed with a frame's other reasons, unless it has no place" {
+  var machine = start(echo.replace("(n)", "(n)\nvar row[2]"))
+  expect machine.run(2) == :out_of_steps
+  shrinks = "\n  frame 1, line 3: row would be too small to keep its value"
+  expect refusal_of(edit machine, "fn f(m)\nvar row\npush 0; print\nload m; ret")
+    == "can't swap f:{shrinks}{missing(1, 3, "m")}"
+  expect refusal_of(edit machine, "fn f(m)\nvar n\nload n; ret\nload m; ret")
+    == "can't swap f:\n  frame 1, line 3: no new statement matches the one that it's in"
+}
+
 // Code that loads, stores and points at the parameters A and B, and jumps about.
 fn random_body(edit rng: Rng) -> Text {
   var body = ""

@@ -18,6 +18,10 @@ pub fn swap(edit model: Model, function: Function) -> List<BlockedFrame> {
       call
     }
 
+    if not placeless.has(depth) {
+      reasons[depth].append(missing_arguments(after.calls[depth], function))
+    }
+
     words += growth
     if growth > 0 and words > model.max_words { reasons[depth].push(:exceeds_max_words) }
     reasons[depth].append(rebuild(edit after, depth, function).map(name => :variable_shrinks(name)))
@@ -39,6 +43,20 @@ pub fn swap(edit model: Model, function: Function) -> List<BlockedFrame> {
 
   if blocked.is_empty() { model = after }
   blocked
+}
+
+// The call is at its new place, and still has its old variables.
+fn missing_arguments(call: Call, function: Function) -> List<Reason> {
+  var reasons = List<Reason>()
+  for name in function.parameters {
+    var seen = Set<Int>()
+    if not call.variables.has(name)
+        and is_read(function, call.statement, call.done, name, false, edit seen) {
+      reasons.push(:missing_argument(name))
+    }
+  }
+
+  reasons
 }
 
 fn frame_size(function: Function) -> Int { variables_of(function).sum(variable => variable.size) }

@@ -1,6 +1,6 @@
 // Swaps that would run out of time if their work grew much faster than the machine and the code.
 
-import hotswap { assemble_function }
+import hotswap { BlockedFrame, Reason, Refusal, assemble_function }
 import ./helpers { start }
 
 fn lines(count: Size, line: fn(Int) -> Text) -> Text {
@@ -48,4 +48,27 @@ fn remove_x(frame_count: Size, pointer_count: Size, flow: Flow) {
 test "live pointers are found quickly, however they're spread over frames and variables" {
   (frame_count, pointer_count) = each((5000, 6), (200, 150), (3, 10_000))
   remove_x(frame_count, pointer_count, each(Flow.all))
+}
+
+test "missing arguments are found quickly, however they're spread over frames and parameters" {
+  (frame_count, count) = each((2000, 6), (100, 150), (3, 5000))
+  passing = "push 0; ".repeat(count)
+  source = "fn f({List.filled_by(count, i => "old{i}, ").join("")}n)\n"
+    + lines(
+      frame_count - 1,
+      i => "load n; push {i}; equal; jump_unless s{i}; {passing}push {i + 1}; call f; drop\ns{i}:",
+    )
+    + "push 0; print\n{filler(each(Flow.all))}"
+    + lines(count, i => if i % 3 == 0 { "load old{i}; drop" } else { "push 0; store old{i}" })
+    + "push 0; ret"
+  var machine = start("{source}\nfn main()\n{passing}push 0; call f; ret")
+  expect machine.run() == :printed(0)
+
+  var blocked = List<BlockedFrame>()
+  machine.swap(assemble_function(source.replace("old", "new"))) catch Refusal(refusal) {
+    blocked = refusal.frames
+  }
+
+  reasons = List.filled_by(count.ceil_div(3), i => Reason.missing_argument("new{3 * i}"))
+  expect blocked.size == frame_count and blocked.all(frame => frame.reasons == reasons)
 }

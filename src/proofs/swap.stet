@@ -105,7 +105,7 @@ proof fn Machine.clear_plan_suits(self, plan: Plan) {
 proof fn Machine.extension_is_clear(self, plan: Plan) {
   require @is_planned(plan), @has_matching_places(plan)
   require @symbols.functions.get(plan.routine.name)?.index == plan.index
-  claim if @is_extended_by(plan.routine) { @is_clear(plan) } by {
+  claim if @is_extended_by(plan.routine) and @has_all_arguments(plan) { @is_clear(plan) } by {
     prove every depth, frame in @frames { not @is_in_the_way(plan, depth) } by {
       if frame.routine == plan.index {
         additions_leave_a_place(@routines[plan.index], plan.routine, plan.partners, frame.next)

@@ -12,6 +12,7 @@ spec fn Machine.is_in_the_way(self, plan: Plan, depth: Int) -> Bool {
     and (plan.misfits.has(frame.next)
       or @lacks_room(plan, depth)
       or @shrinks_any(plan)
+      or @lacks_an_argument(plan, frame.next)
       or @loses_a_target(plan, depth))
 }
 
@@ -68,6 +69,29 @@ spec fn Machine.shrinks_any(self, plan: Plan) -> Bool {
   }
 }
 
+spec fn Machine.has_all_arguments(self, plan: Plan) -> Bool {
+  every frame in @frames {
+    if frame.routine == plan.index { not @lacks_an_argument(plan, frame.next) }
+  }
+}
+
+spec fn Machine.lacks_an_argument(self, plan: Plan, address: Size) -> Bool {
+  any name: Text { @lacks_argument(plan, address, name) }
+}
+
+// Whether this is a new parameter that a frame at this old address may read, from its new place.
+spec fn Machine.lacks_argument(self, plan: Plan, address: Size, name: Str) -> Bool {
+  before = @routines.get(plan.index) else return false
+  place = plan.places.get(address) else return false
+  is_new_parameter(name, before, plan.routine) and @reads_later(plan, plan.index, place.next, name)
+}
+
+spec fn is_new_parameter(name: Str, before: Routine, after: Routine) -> Bool {
+  before.layout.find(name) is none and any index, variable in after.layout.variables {
+    index < after.parameter_count and variable.name == name
+  }
+}
+
 // Whether these are just the frames below `end` that are in the way, oldest first.
 spec fn Machine.lists_blocked(self, plan: Plan, listed: [BlockedFrame], end: Int) -> Bool {
   (every j, blocked in listed {
@@ -83,8 +107,9 @@ spec fn Machine.lists_blocked(self, plan: Plan, listed: [BlockedFrame], end: Int
     }
 }
 
-// Whether each of these reasons is true of the frame, and no kind of reason that's true is left
-// out. This says nothing of which variable and holder a `loses_target` names.
+// Whether each of these reasons is true of the frame, and no missing argument or other kind of
+// reason that's true is left out. This says nothing of which variable and holder a `loses_target`
+// names.
 spec fn Machine.are_reasons(self, plan: Plan, depth: Int, reasons: [Reason]) -> Bool {
   opaque
 
@@ -95,11 +120,15 @@ spec fn Machine.are_reasons(self, plan: Plan, depth: Int, reasons: [Reason]) -> 
       :no_matching_statement | :past_the_change => plan.misfits.get(frame.next) == reason
       :exceeds_max_words => @lacks_room(plan, depth)
       :variable_shrinks(name) => shrinks(name, before.layout, plan.routine.layout)
+      :missing_argument(name) => @lacks_argument(plan, frame.next, name)
       :loses_target(_, _) => @loses_a_target(plan, depth)
     }
   })
     and (if plan.misfits.get(frame.next) is some(misfit) { reasons.has(misfit) })
     and (if @lacks_room(plan, depth) { reasons.has(:exceeds_max_words) })
+    and (every name: Text {
+      if @lacks_argument(plan, frame.next, name) { reasons.has(:missing_argument(name)) }
+    })
     and if @shrinks_any(plan) {
       any reason in reasons { reason is :variable_shrinks(_) }
     } else if @loses_a_target(plan, depth) {
