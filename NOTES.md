@@ -1,14 +1,7 @@
 # Notes
 
 ## Open questions about the spec
-- **Does a rewritten statement give a frame a "matching place"?** We say yes, if every way into the old statement now leads to the new one, unless the frame has had an effect in it and the rewrite changes any of what the frame has run there. Otherwise the line with the bug could never be fixed while paused on it. A deleted or moved statement gives no place, and nor does one that moves in where the frame's was.
-- **May other statements move past a frame?** We say yes, since its own statement is still a matching place. So it may run a moved statement a second time, or never.
-- **May part of a statement start again?** We say no. So a fault in `call f; push 0; divide` can't be fixed by changing the 0, though going back to just after the call would often be safe.
-- **What if a kept variable gets smaller?** It can't retain its value, so every active frame of the function refuses the edit. Renaming it drops the old value on purpose.
-- **What does a new variable hold in an active frame?** Zero, as in a new call, even if a new statement above the resume point would have set it. A renamed local counts as new.
-- **When is a pointer "live"?** When the program could still read it after the edit. Globals always count as readable, and so does all of an array that's loaded, though `load` only reads its first word.
-- **Is the list of frames in a refusal final?** Only for that edit. The pointers in a frame that has no place aren't counted as live, unless a live pointer leads to them. Pointers aren't looked at at all if a variable shrinks. So mending one refusal can reveal another. Counting them all would list frames that may not be in the way.
-- **How large can an edit be?** There's no limit, so reordering a huge function can take a minute. The alternative is to give up and refuse past a limit.
+- **May a frame's statement be rewritten into one that has a twin, in an edit that also moves something?** We say yes, if the old statement has no twin, since nothing was to change for such a frame. So rule 6 is about the statement that a frame was in, and not its replacement.
 
 ## Rules that must always hold
 1. Every variable that my edit keeps has the same value afterward, in every active frame.
@@ -20,6 +13,12 @@
 7. When a swap brings a new parameter, no active frame can read it in that code before storing to it.
 
 ## Other rules
+- Part of a statement never starts again, so a fault in `call f; push 0; divide` can't be fixed by changing the 0.
+- A frame may never run a statement that moves from below it to above it.
+- If a kept variable shrinks, every active frame of the function is in the way. Renaming it drops the old value on purpose.
+- All of an array's pointers are live if the array may be loaded, though `load` only reads its first word.
+- Mending one refusal can reveal another. The pointers in a frame that has no place aren't live unless a live pointer leads to them, and no pointers are looked at if a variable shrinks.
+- An edit's size has no limit.
 - For a lost target, a refusal lists the frame that has the variable, with one reason for each live pointer.
 - Parameters are matched by name like any variable, but later calls still pass them by position.
 - A local hides a global of its name, so adding one changes each statement that uses the name.

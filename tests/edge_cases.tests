@@ -1,4 +1,4 @@
-// What happens today in the cases that NOTES.md puts to the owner.
+// The rules in NOTES.md whose results might surprise a user.
 
 import hotswap { Machine, assemble }
 import ./helpers { refusal_of, run_on, start }
