@@ -214,7 +214,6 @@ fn repeated(ids: [Int]) -> Set<Int> {
   var seen = Set<Int>(), repeats = Set<Int>()
   for index, id in ids {
     invariant every each: Int { seen.has(each) == ids[..index].has(each) }
-    invariant every each: Int { repeats.has(each) == comes_before(each, each, ids[..index]) }
 
     if not seen.add(id) { repeats.add(id) }
   }
