@@ -14,7 +14,7 @@
 
 ## Other rules
 - Part of a statement never starts again, so a fault in `call f; push 0; divide` can't be fixed by changing the 0.
-- A frame may never run a statement that moves from below it to above it.
+- A frame can miss a statement that moves from below it to above it.
 - If a kept variable shrinks, every active frame of the function is in the way. Renaming it drops the old value on purpose.
 - All of an array's pointers are live if the array may be loaded, though `load` only reads its first word.
 - Mending one refusal can reveal another. The pointers in a frame that has no place aren't live unless a live pointer leads to them, and no pointers are looked at if a variable shrinks.

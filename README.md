@@ -77,7 +77,7 @@ A replacement has to be in the frame's own branch. Each other statement that jum
 
 A move isn't a replacement. If the frame's statement has no partner, and either it or the one in its place has moved, the frame has no place. Other statements may move around a frame whose own has no twin, and it runs whatever now follows it, even a statement that it has run before. Even making a run of equal statements longer or shorter counts as a move, since none of them has a partner.
 
-Careful: when nothing is seen to move, a branch can still be taken for another that starts alike. That happens when they change places and all that tells them apart is rewritten, or when a new one stands where a deleted one was.
+Careful: when nothing is seen to move, a branch can still be taken for another that starts alike, as when they change places and all that tells them apart is rewritten, or a new one stands where a deleted one was.
 
 **Pointers** follow their targets. If the edit removes a variable that a live pointer points at, it's refused (`loses_target`), and a dead pointer is left to dangle. A pointer is live if it's in a global or an operand, in a variable that its frame may load or take the address of before overwriting it, or in a variable that a live pointer points into. All of that is judged by the new code.
 
@@ -97,7 +97,7 @@ These hold for every machine and every call that returns or fails. The claims ar
 - Each of its frames is at the place that the rules give. Other functions' frames keep their return addresses.
 - A frame has run just the instructions that lead up to its place in its statement, and has the same operands. Or else it starts a statement with none, and had had no effect in its old one.
 - A statement that both versions have exactly once is never taken for a different one, wherever it has moved.
-- If any statement has moved, no frame of the function was in a statement that has a twin. Two statements that both versions have exactly once can't change order without that counting as a move.
+- If any statement has moved, no frame of the function was in a statement that has a twin. Whatever the partners are, that holds if two statements that both versions have exactly once have changed order.
 - A frame only goes to a statement with different code if that follows the same code as the old one did, and is jumped to by the same code as jumped to the old one from elsewhere.
 - Every word of every kept variable is still there, in every frame and among the globals, and one that held a number holds the same number. Every new word is 0.
 - No path from a frame's new place loads a new parameter, or takes its address, before storing to it.
