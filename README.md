@@ -65,7 +65,7 @@ In text, `global a, row[8]` lines come first. `fn name(a, b)` starts a function,
 ## What a swap does
 **Variables** are matched by name. A kept one retains its value wherever it moves, and an array that grows gains zeros. One that shrinks refuses the edit (`variable_shrinks`). Careful: a new variable is 0 in the active frames, and a renamed variable is a new one. New statements that a frame has already passed aren't run for it.
 
-**A parameter is new** if the old version has no parameter or local of its name, so no active frame's caller passed it. A frame is in the way if it may load or take the address of one before overwriting it, judged by the new code from the frame's new place. It gets a `missing_argument` for each, in the parameters' order, unless it has no place. If no frame may read a new parameter, it's 0, and a later swap keeps it like any variable.
+**A parameter is new** if the old version has no parameter or local of its name, so no active frame's caller passed it. It shows as 0, but has no argument in a frame until that frame stores to it, or it stops being a parameter. In that swap or any later change, a frame is in the way if it may load or take the address of such a parameter before overwriting it, judged by the new code from the frame's new place. It gets a `missing_argument` for each, in the parameters' order, unless it has no place.
 
 **Statements** are compared by their code, ignoring line numbers and jump targets. Two are partners only if every shortest edit pairs them. A statement has moved if both versions have a copy of it that has no partner, and it has a twin if either version has its code more than once. For each frame, the first of these applies:
 - If its statement has a twin, and any statement of the function has moved, it has no place (`no_matching_statement`).

@@ -1,34 +1,33 @@
-// Finds the frames that may read a new parameter, for which their callers passed no argument.
+// Finds the frames that may read a parameter for which they have no argument.
 
 part of machine
 
-// Returns the new parameters that frames may read, in order, by their addresses in the old code.
-fn Machine.missing_arguments(self, plan: Plan) -> Map<Size, List<Text>> {
-  proved require plan.index < @routines.size
+// Returns the parameters that frames may read, in order, by their addresses in the old code. It
+// leaves out those that every frame has an argument for, which is usually all of them.
+fn Machine.parameters_to_check(self, plan: Plan) -> Map<Size, List<Text>> {
+  proved require @is_planned(plan)
   claim every address, names in result {
-    not names.is_empty() and every name in names { @lacks_argument(plan, address, name) }
+    not names.is_empty() and every name in names { @is_to_check(plan, address, name) }
   }
 
   claim every address, _ in plan.places {
     every name: Text {
-      if @lacks_argument(plan, address, name) {
+      if @is_to_check(plan, address, name) {
         result.get(address) is some(names) and names.has(name)
       }
     }
   }
 
-  var missing = Map<Size, List<Text>>()
-  parameters = new_parameters(@routines[plan.index], plan.routine)
-  if parameters.is_empty() or plan.places.is_empty() { return missing }
+  var to_check = Map<Size, List<Text>>()
+  parameters = @unpassed_parameters(plan)
+  if parameters.is_empty() or plan.places.is_empty() { return to_check }
 
   var cache = ReadCache { addresses: @resume_addresses(plan) }
   for address, place in plan.places {
     invariant @agrees_with(cache, plan)
     invariant every done, _ in plan.places {
       _rest.has(done) or every name: Text {
-        if @lacks_argument(plan, done, name) {
-          missing.get(done) is some(found) and found.has(name)
-        }
+        if @is_to_check(plan, done, name) { to_check.get(done) is some(found) and found.has(name) }
       }
     }
 
@@ -36,23 +35,50 @@ fn Machine.missing_arguments(self, plan: Plan) -> Map<Size, List<Text>> {
     for index, name in parameters {
       invariant @agrees_with(cache, plan)
       invariant every each: Text {
-        names.has(each) == (parameters[..index].has(each) and @lacks_argument(plan, address, each))
+        names.has(each) == (parameters[..index].has(each) and @is_to_check(plan, address, each))
       }
 
       if @may_read(plan, plan.index, place.next, name, edit cache) { names.push(name) }
     }
 
-    if not names.is_empty() { missing[address] = names }
+    if not names.is_empty() { to_check[address] = names }
   }
 
-  missing
+  to_check
 }
 
-fn new_parameters(before: Routine, after: Routine) -> List<Text> {
-  claim every name: Text { result.has(name) == is_new_parameter(name, before, after) }
+// Returns the new code's parameters that some frame has no argument for, in order.
+fn Machine.unpassed_parameters(self, plan: Plan) -> List<Text> {
+  proved require @is_planned(plan)
+  claim every name: Text { result.has(name) == @is_unpassed(plan, name) }
 
-  parameters = after.layout.variables[..after.parameter_count]
-  parameters.filter_map(parameter => {
-    if before.layout.find(parameter.name) is none { parameter.name } else { none }
+  parameters_of(plan.routine).filter(name => {
+    variable = @routines[plan.index].layout.find(name) else return not plan.depths.is_empty()
+    @has_gained_a_parameter
+      and plan.relocation.bases.any(base => @memory[base + variable.slot].word is :no_argument)
+  })
+}
+
+fn Machine.gains_a_parameter(self, plan: Plan) -> Bool {
+  before = @routines[plan.index].layout
+  not plan.depths.is_empty() and parameters_of(plan.routine).any(name => before.find(name) is none)
+}
+
+fn parameters_of(routine: Routine) -> List<Text> {
+  claim every name: Text { result.has(name) == is_parameter(name, routine) }
+
+  routine.layout.variables[..routine.parameter_count].map(parameter => parameter.name)
+}
+
+// Returns those of these parameters that this frame has no argument for.
+fn Machine.missing_among(self, depth: Size, parameters: [Text]) -> List<Text> {
+  claim every name: Text {
+    result.has(name) == (parameters.has(name) and @has_no_argument(depth, name))
+  }
+
+  frame = @frames[depth]
+  parameters.filter(name => {
+    variable = @routines[frame.routine].layout.find(name) else return true
+    @memory[frame.base + variable.slot].word is :no_argument
   })
 }

@@ -54,6 +54,7 @@ fn Machine.values(self, start: Size, end: Size) -> List<Value> {
     :number(number) => Value.number(number)
     :pointer(_, _) if cell.word.target(@memory) is some(address) => :pointer(@locate(address))
     :pointer(_, _) => :dangling
+    :no_argument => :number(0)
   })
 }
 

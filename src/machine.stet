@@ -25,7 +25,8 @@ pub type Machine {
   frames: List<Frame>,  // The oldest is first.
   max_words: WordCount,
   last_key: Int = unlocked,
-  answer: Int = 0,  // What main returned, once there are no frames.
+  answer: Int = 0,                       // What main returned, once there are no frames.
+  has_gained_a_parameter: Bool = false,  // Whether a swap has ever brought one to an active frame.
 }
   // Memory is the globals and then the frames, with no gap or overlap. Each frame is at a place in
   // its routine's code, and has its variables and just the operands that the code expects there.
@@ -39,6 +40,9 @@ pub type Machine {
   }
   claim locks_fit(@memory, @frames, @routines, @symbols.globals)
   claim every routine in @routines { @symbols.knows_addresses_in(routine.code, routine.layout) }
+
+  // Until a frame has gained a parameter, a swap needn't search memory for missing arguments.
+  claim every cell in @memory { @has_gained_a_parameter or cell.word is not :no_argument }
 
   // Every call is of a routine that exists, and passes as many arguments as that takes.
   claim @symbols.describes(@routines)

@@ -6,7 +6,12 @@
 // whatever has that address next.
 
 // The cases say which words are pointers, so a swap never mistakes a number for one.
-pub type Word = number(Int) | pointer(address: u32, key: Int)
+pub type Word =
+  | number(Int)
+  | pointer(address: u32, key: Int)
+  // What's in a parameter that a swap brought. It's never read, and a store replaces it like any
+  // word, so running needs no test for it.
+  | no_argument
 
 pub const unlocked = 0
 

@@ -19,7 +19,8 @@ pub type Reason =
   | loses_target(variable: Text, holder: Holder)
   // Once the older frames have grown, there's no room for this one to.
   | exceeds_max_words
-  // The edit brings this new parameter, and the frame may read it before it stores to it.
+  // This edit or an earlier one brought this parameter, and the frame may read it before it has
+  // stored to it.
   | missing_argument(Text)
 
 // Where a pointer is kept.

@@ -14,7 +14,8 @@ pub type Relocation {
   pub readonly bases: List<Size>,  // Where the frames start before they're moved, in order.
   pub readonly old_size: Size,
   pub readonly new_size: Size,
-  kept: List<Kept>,  // In the order of the old layout.
+  pub readonly parameter_count: Size,  // These are the first words of both layouts.
+  kept: List<Kept>,                    // In the order of the old layout.
 }
   claim every j in 0..@bases.size {
     every i in 0..j { @bases[i] + @old_size <= @bases[j] }
@@ -48,11 +49,17 @@ pub spec fn shrinks(name: Str, before: Layout, after: Layout) -> Bool {
 }
 
 // A variable is kept if the new layout has its name, and room for all of it.
-pub fn Relocation.new(before: Layout, after: Layout, take bases: List<Size>) -> Relocation {
+pub fn Relocation.new(
+  before: Layout,
+  after: Layout,
+  take bases: List<Size>,
+  parameter_count: Size = 0,
+) -> Relocation {
   require every i in 1..bases.size { bases[i - 1] + before.size <= bases[i] }
   claim result.bases == old bases
     and result.old_size == before.size
     and result.new_size == after.size
+    and result.parameter_count == parameter_count
   claim every variable in before.variables {
     if after.find(variable.name) is some(successor) and successor.size >= variable.size {
       result.keeps(variable, successor)
@@ -87,7 +94,7 @@ pub fn Relocation.new(before: Layout, after: Layout, take bases: List<Size>) -> 
     })
   }
 
-  Relocation { bases, old_size: before.size, new_size: after.size, kept }
+  Relocation { bases, old_size: before.size, new_size: after.size, parameter_count, kept }
 }
 
 pub fn Relocation.removes_a_variable(self) -> Bool {
@@ -117,6 +124,14 @@ pub fn Relocation.removes(self, address: Size) -> Bool {
   address - base < @old_size and @kept_at(address - base) is none
 }
 
+// Whether the word at this address is kept, in a variable that isn't a parameter.
+fn Relocation.keeps_as_local(self, address: Size) -> Bool {
+  claim result == @goes_to_local(address)
+
+  base = @bases.get(@bases.partition_point(base => base <= address) - 1) else return false
+  @kept_at(address - base) is some(kept) and kept.to >= @parameter_count
+}
+
 inline fn Relocation.kept_at(self, slot: Int) -> Kept? {
   kept = try @kept.get(@kept.partition_point(kept => kept.from <= slot) - 1)
   if slot < kept.from + kept.size { kept } else { none }
@@ -135,14 +150,17 @@ pub fn Relocation.new_address(self, address: Size) -> Size? {
   @new_base(index) + kept.to + (slot - kept.from)
 }
 
-// A pointer to a word that's kept has that word's new address and the same key. Nothing else
-// changes.
-pub spec fn Relocation.is_adjusted(self, before: Word, after: Word, memory: [Cell]) -> Bool {
+// A pointer to a word that's kept has that word's new address and the same key, and a local needs
+// no argument. Nothing else changes.
+pub spec fn Relocation.is_adjusted(self, address: Int, after: Word, memory: [Cell]) -> Bool {
+  before = memory.get(address)?.word else return false
   if before is :pointer(target, key)
       and target < memory.size
       and memory[target].lock == key
       and @destination(target) is some(moved) {
     after is :pointer(new_target, new_key) and new_target == moved and new_key == key
+  } else if before is :no_argument and @goes_to_local(address) {
+    after == :number(0)
   } else {
     after == before
   }
@@ -154,7 +172,7 @@ pub spec fn Relocation.has_delivered(self, before: [Cell], after: [Cell]) -> Boo
     if @destination(address) is some(moved) {
       0 <= moved < after.size
         and after[moved].lock == cell.lock
-        and @is_adjusted(cell.word, after[moved].word, before)
+        and @is_adjusted(address, after[moved].word, before)
     }
   }
 }
@@ -177,7 +195,7 @@ spec fn Relocation.is_padded(
   }
 }
 
-// A word that a frame gains is 0. It has no lock, or else that of the array that it extends.
+// A word that a frame gains is blank. It has no lock, or else that of the array that it extends.
 spec fn Relocation.may_fill(self, slot: Int, cell: Cell, before: [Cell], base: Int) -> Bool {
   opaque
 
@@ -186,7 +204,11 @@ spec fn Relocation.may_fill(self, slot: Int, cell: Cell, before: [Cell], base: I
     kept.to <= slot < kept.to + kept.new_size and before.get(base + kept.from)?.lock == cell.lock
   }
 
-  is_kept or (cell.word == :number(0) and (cell.lock == unlocked or extends_array))
+  is_kept or (cell.word == @blank_at(slot) and (cell.lock == unlocked or extends_array))
+}
+
+pub spec fn Relocation.blank_at(self, slot: Int) -> Word {
+  if slot < @parameter_count { :no_argument } else { :number(0) }
 }
 
 // Moves the frames, and adjusts the pointers. One whose variable is removed is left to dangle.
@@ -197,7 +219,7 @@ pub fn Relocation.apply(self, edit memory: List<Cell>) {
   claim @has_delivered(old memory, memory) and @has_padded(old memory, memory)
 
   if @changes_nothing() { return }
-  @adjust_pointers(edit memory)
+  @adjust_words(edit memory)
   spec adjusted = memory
   @move_frames(edit memory)
   prove every address in 0..adjusted.size { @has_arrived(address, adjusted, memory) } by {
@@ -218,12 +240,16 @@ fn Relocation.new_base(self, index: Size) -> Size {
 }
 
 // This has to come before the move, while each pointer still opens its target's lock.
-fn Relocation.adjust_pointers(self, edit memory: [Cell]) {
+fn Relocation.adjust_words(self, edit memory: [Cell]) {
   claim every address, cell in old memory {
-    memory[address].lock == cell.lock and @is_adjusted(cell.word, memory[address].word, old memory)
+    memory[address].lock == cell.lock and @is_adjusted(address, memory[address].word, old memory)
   }
 
   for holder in 0..memory.size {
+    if memory[holder].word is :no_argument and @keeps_as_local(holder) {
+      memory[holder].word = :number(0)
+    }
+
     target = memory[holder].word.target(memory) else continue
     moved = @new_address(target) else continue
     if moved != target {
@@ -324,7 +350,8 @@ fn Relocation.rebuild(self, old_frame: [Cell], edit frame: [Cell]) {
 
   claim @is_padded(old_frame, 0, frame, 0)
 
-  frame.fill(Cell {})
+  frame[..@parameter_count].fill(Cell { word: :no_argument })
+  frame[@parameter_count..].fill(Cell {})
   for kept in @kept {
     for i in 0..kept.size { frame[kept.to + i] = old_frame[kept.from + i] }
 

@@ -40,7 +40,7 @@ pub fn Machine.swap(edit self, function: Function) fails InvalidCode | Refusal {
   }
 
   // An edit is accepted if it fits, and only adds, grows or reorders variables, and adds statements
-  // that are unlike the old ones. The one exception is a new parameter that a frame may read.
+  // that are unlike the old ones. The one exception is a frame that may read a missing argument.
   claim if (old @symbols).link(function) returns routine {
     if (old self).is_extended_by(routine) {
       succeeds
@@ -79,16 +79,17 @@ pub fn Machine.swap(edit self, function: Function) fails InvalidCode | Refusal {
     }
   }
 
-  // A new variable is 0, and so are the words that an array gains.
+  // A new parameter has no argument. A new local is 0, and so are the words that an array gains.
   claim if succeeds {
-    every at: Location { @is_zero_if_new(old self, at) }
+    every at: Location { @is_blank_if_new(old self, at) }
   }
 
-  // No frame can read a parameter that it didn't have, before it has stored to it.
+  // No frame can read a parameter that it didn't have, or had no argument for, before it has
+  // stored to it.
   claim if succeeds {
     every at: Location {
       if @is_parameter_of(function, at) and @is_needed(at) {
-        (old self).variable_at(at) is not none
+        (old self).variable_at(at) is not none and (old self).word_at(at) != Word.no_argument
       }
     }
   }
@@ -137,7 +138,8 @@ fn Machine.plan(self, function: Function) -> Plan fails InvalidCode {
   routine = @symbols.link(function)
   before = @routines[index]
   depths = depths_of(index, @frames)
-  relocation = Relocation(before.layout, routine.layout, depths.map(depth => @frames[depth].base))
+  bases = depths.map(depth => @frames[depth].base)
+  relocation = Relocation(before.layout, routine.layout, bases, routine.parameter_count)
   var places = Map<Size, Place>(), misfits = Map<Size, Reason>()
   var partners: ProofOnly<List<Size?>> = proof_only([])
   if not depths.is_empty() {
@@ -203,7 +205,7 @@ fn Machine.blocked_frames(self, plan: Plan) -> List<BlockedFrame> {
   }
 
   shrunk = shrunk_variables(before.layout, plan.routine.layout)
-  missing = @missing_arguments(plan)
+  to_check = @parameters_to_check(plan)
 
   // If a variable shrinks, that's every frame that a pointer could put in the way, too.
   lost = if shrunk.is_empty() { @lost_targets(plan) } else { Map<Size, List<Reason>>() }
@@ -212,7 +214,7 @@ fn Machine.blocked_frames(self, plan: Plan) -> List<BlockedFrame> {
   if plan.misfits.is_empty()
       and room >= plan.depths.size
       and shrunk.is_empty()
-      and missing.is_empty()
+      and to_check.is_empty()
       and lost.is_empty() {
     prove every older, depth in plan.depths { not @lacks_room(plan, depth) } by {
       prove count_frames(plan.index, @frames[..depth + 1]) == older + 1
@@ -230,7 +232,7 @@ fn Machine.blocked_frames(self, plan: Plan) -> List<BlockedFrame> {
       plan.misfits.get(next),
       older >= room,
       shrunk,
-      missing.get(next) else [],
+      @missing_among(depth, to_check.get(next) else []),
       lost.get(depth) else [],
     )
     prove (older >= room) == @lacks_room(plan, depth)
@@ -282,6 +284,8 @@ fn Machine.carry_out(edit self, take plan: Plan) {
   proof @frames_are_apart()
   proof @places_suit_frames(plan)
   proof @frames_grow(plan)
+
+  if @gains_a_parameter(plan) { @has_gained_a_parameter = true }
 
   // Only the newest frame can restart its statement, because each of the others has made a call.
   if @frames.last() is some(newest)

@@ -1,5 +1,6 @@
 // Swaps that bring new parameters, for which no caller of an active frame passed an argument.
 
+import hotswap { Value }
 import random { Rng }
 import ./drafts { pick }
 import ./helpers { refusal_of, run_on, start }
@@ -78,12 +79,62 @@ test "a parameter isn't new if it was a local, but is if it was a global" {
   expect local.run() == :finished(4)
 }
 
-test "a new parameter that isn't read is 0, and a later swap keeps it like any variable" {
+test "a new parameter that isn't read shows as 0, and no later swap can have the frame read it" {
   var machine = start(echo)
   expect machine.run() == :printed(0)
   expect refusal_of(edit machine, "fn f(m)\npush 0; print\npush 1; ret") == "accepted"
-  expect refusal_of(edit machine, "fn f(m)\npush 0; print\nload m; ret") == "accepted"
-  expect machine.run() == :finished(0)
+  expect machine.frame(1)?.variables == Map.of_pairs([("m", [Value.number(0)])])
+  expect refusal_of(edit machine, "fn f(m)\npush 0; print\nload m; ret")
+    == "can't swap f:{missing(1, 3, "m")}"
+  expect machine.run() == :finished(1)
+}
+
+test "a parameter still has no argument once it has moved" {
+  body = "push 0; print\npush 1; ret"
+  var machine = start("fn f(a, b)\n{body}\nfn main()\npush 7; push 8; call f; ret")
+  expect machine.run() == :printed(0)
+  expect refusal_of(edit machine, "fn f(a, m)\n{body}") == "accepted"
+  expect refusal_of(edit machine, "fn f(m, a)\nvar k\n{body}") == "accepted"
+  expect refusal_of(edit machine, "fn f(m, a)\npush 0; print\nload a; load m; add; ret")
+    == "can't swap f:{missing(1, 4, "m")}"
+}
+
+test "a frame may read a new parameter once it has stored to it, though another frame hasn't" {
+  countdown = """
+    fn f(m)
+      var n
+      load n; jump_unless base
+      push 0; call f; drop
+      base: push 0; print
+      push 3; store m
+      push 1; print
+      push 0; ret
+    """
+
+  original = countdown.replace("f(m)", "f(n)").replace("var n", "").replace("store m", "store n")
+  var machine = start("{original}\nfn main()\npush 1; call f; ret")
+  expect machine.run() == :printed(0)
+  expect refusal_of(edit machine, countdown) == "accepted"
+  expect machine.run() == :printed(1)
+
+  reading = countdown.replace("store m", "drop").replace("push 0; ret", "load m; ret")
+  expect refusal_of(edit machine, reading) == "can't swap f:{missing(1, 4, "m")}"
+  expect machine.run() == :printed(0) and machine.run() == :printed(1)
+  expect refusal_of(edit machine, reading) == "accepted"
+  expect machine.run() == :finished(3)
+}
+
+test "a parameter that becomes a local is a plain 0, even if it's a parameter again later" {
+  var machine = start(echo)
+  expect machine.run() == :printed(0)
+  expect refusal_of(edit machine, "fn f(m)\npush 0; print\npush 1; ret") == "accepted"
+  body = "push 0; print\nload m; push 5; add; ret"
+  expect refusal_of(edit machine, "fn f(k)\nvar m\n{body}") == "accepted"
+  if each(false, true) {
+    expect refusal_of(edit machine, "fn f(m)\n{body}") == "accepted"
+  }
+
+  expect machine.run() == :finished(5)
 }
 
 test "an edit that only adds can still be refused for a new parameter" {

@@ -14,6 +14,7 @@ pub data Call {
   done: Int = 0,
   variables: Map<Text, Int>,
   operands: List<Item> = [],
+  unpassed: List<Text> = [],  // The parameters that it has no argument for.
 }
 
 pub data Model {
@@ -102,7 +103,10 @@ fn Model.execute(edit self, instruction: Instruction) {
       @push(:number(calculate(operator, @pop(), right)))
     }
     :load(name) => @push(@items(@id_of(name))[0])
-    :store(name) => @set(@id_of(name), 0, @pop())
+    :store(name) => {
+      @set(@id_of(name), 0, @pop())
+      @calls[top].unpassed.retain(parameter => parameter != name)
+    }
     :address(name) => @push(:pointer(@id_of(name), 0))
     :offset => {
       count = number_in(@pop())

@@ -48,15 +48,18 @@ pub fn swap(edit model: Model, function: Function) -> List<BlockedFrame> {
 // The call is at its new place, and still has its old variables.
 fn missing_arguments(call: Call, function: Function) -> List<Reason> {
   var reasons = List<Reason>()
-  for name in function.parameters {
+  for name in unpassed(call, function) {
     var seen = Set<Int>()
-    if not call.variables.has(name)
-        and is_read(function, call.statement, call.done, name, false, edit seen) {
+    if is_read(function, call.statement, call.done, name, false, edit seen) {
       reasons.push(:missing_argument(name))
     }
   }
 
   reasons
+}
+
+fn unpassed(call: Call, function: Function) -> List<Text> {
+  function.parameters.filter(name => not call.variables.has(name) or call.unpassed.has(name))
 }
 
 fn frame_size(function: Function) -> Int { variables_of(function).sum(variable => variable.size) }
@@ -78,6 +81,7 @@ fn rebuild(edit model: Model, depth: Size, function: Function) -> List<Text> {
     if not variables.has(variable.name) { variables[variable.name] = model.create(variable.size) }
   }
 
+  model.calls[depth].unpassed = unpassed(model.calls[depth], function)
   model.calls[depth].variables = variables
   shrunk
 }

@@ -58,6 +58,16 @@ pub spec fn Relocation.destination(self, address: Int) -> Int? {
   address + @shift(frames_below - 1) + kept.to - kept.from
 }
 
+pub spec fn Relocation.goes_to_local(self, address: Int) -> Bool {
+  opaque
+
+  any base in @bases {
+    any kept in @kept {
+      kept.from <= address - base < kept.from + kept.size and kept.to >= @parameter_count
+    }
+  }
+}
+
 pub spec fn Relocation.keeps(self, variable: Placed, successor: Placed) -> Bool {
   any kept in @kept {
     kept.from == variable.slot and kept.to == successor.slot and kept.size == variable.size
@@ -76,6 +86,7 @@ pub proof fn Relocation.moves_variable(
   require 0 <= address - @bases[index] - variable.slot < variable.size
   claim @destination(address) is some(moved)
     and moved == address + @shift(index) + successor.slot - variable.slot
+  claim @goes_to_local(address) == (successor.slot >= @parameter_count)
 }
 
 pub spec fn Relocation.drops(self, variable: Placed) -> Bool {
@@ -95,6 +106,7 @@ pub proof fn Relocation.slides(self, frames_below: Int, address: Int) {
   require frames_below == 0 or @bases[frames_below - 1] + @old_size <= address
   require frames_below == @bases.size or address < @bases[frames_below]
   claim @destination(address) is some(moved) and moved == address + @shift(frames_below)
+  claim not @goes_to_local(address)
 }
 
 spec fn Relocation.has_arrived(self, address: Int, before: [Cell], after: [Cell]) -> Bool {
@@ -121,7 +133,7 @@ pub spec fn Relocation.is_between(self, before: Layout, after: Layout) -> Bool {
   }
 }
 
-// A word of a new variable is 0, and so is one that an array has gained.
+// A word of a new variable is blank, and so is one that an array has gained.
 pub proof fn Relocation.clears_new_word(
   self,
   index: Int,
@@ -136,7 +148,8 @@ pub proof fn Relocation.clears_new_word(
   require @is_between(old_layout, new_layout), @new_size == new_layout.size
   require new_layout.variables.has(variable),
     (old_layout.find(variable.name)?.size else 0) <= offset < variable.size
-  claim after.get(@bases[index] + @shift(index) + variable.slot + offset)?.word == Word.number(0)
+  claim after.get(@bases[index] + @shift(index) + variable.slot + offset)?.word
+    == @blank_at(variable.slot + offset)
 
   slot = variable.slot + offset
   prove @may_fill(slot, after[@bases[index] + @shift(index) + slot], before, @bases[index])

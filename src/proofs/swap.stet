@@ -44,6 +44,7 @@ spec fn Machine.is_planned(self, plan: Plan) -> Bool {
     and counts_frames_of(plan.depths, plan.index, @frames)
     and relocation.old_size == @routines[plan.index].layout.size
     and relocation.new_size == plan.routine.layout.size
+    and relocation.parameter_count == plan.routine.parameter_count
     and relocation.is_between(@routines[plan.index].layout, plan.routine.layout)
     and relocation.bases.size == plan.depths.size
     and (every i, depth in plan.depths { relocation.bases[i] == @frames[depth].base })
@@ -83,6 +84,16 @@ spec fn Machine.has_safe_places(self, plan: Plan) -> Bool {
         and is_safe_place(before, frame.next, plan.routine, place)
     }
   }
+}
+
+spec fn Machine.is_unpassed(self, plan: Plan, name: Str) -> Bool {
+  is_parameter(name, plan.routine) and any depth in plan.depths { @has_no_argument(depth, name) }
+}
+
+// Whether some frame has no argument for this parameter, and one at this old address may read it.
+spec fn Machine.is_to_check(self, plan: Plan, address: Size, name: Str) -> Bool {
+  place = plan.places.get(address) else return false
+  @is_unpassed(plan, name) and @reads_later(plan, plan.index, place.next, name)
 }
 
 proof fn Machine.clear_plan_suits(self, plan: Plan) {
@@ -314,7 +325,7 @@ proof fn Machine.resumes_frames(self, before: Machine, plan: Plan, function: Fun
 
 proof fn Machine.clears_new_words(self, before: Machine, plan: Plan) {
   require @has_swapped(before, plan)
-  claim every at: Location { @is_zero_if_new(before, at) } by {
+  claim every at: Location { @is_blank_if_new(before, at) } by {
     if at.frame is some(depth)
         and @variable_at(at) is some(variable)
         and at.index < variable.size

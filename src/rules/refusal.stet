@@ -12,7 +12,7 @@ spec fn Machine.is_in_the_way(self, plan: Plan, depth: Int) -> Bool {
     and (plan.misfits.has(frame.next)
       or @lacks_room(plan, depth)
       or @shrinks_any(plan)
-      or @lacks_an_argument(plan, frame.next)
+      or @lacks_an_argument(plan, depth)
       or @loses_a_target(plan, depth))
 }
 
@@ -70,26 +70,37 @@ spec fn Machine.shrinks_any(self, plan: Plan) -> Bool {
 }
 
 spec fn Machine.has_all_arguments(self, plan: Plan) -> Bool {
-  every frame in @frames {
-    if frame.routine == plan.index { not @lacks_an_argument(plan, frame.next) }
+  every depth, frame in @frames {
+    if frame.routine == plan.index { not @lacks_an_argument(plan, depth) }
   }
 }
 
-spec fn Machine.lacks_an_argument(self, plan: Plan, address: Size) -> Bool {
-  any name: Text { @lacks_argument(plan, address, name) }
+spec fn Machine.lacks_an_argument(self, plan: Plan, depth: Int) -> Bool {
+  any name: Text { @lacks_argument(plan, depth, name) }
 }
 
-// Whether this is a new parameter that a frame at this old address may read, from its new place.
-spec fn Machine.lacks_argument(self, plan: Plan, address: Size, name: Str) -> Bool {
-  before = @routines.get(plan.index) else return false
-  place = plan.places.get(address) else return false
-  is_new_parameter(name, before, plan.routine) and @reads_later(plan, plan.index, place.next, name)
+// Whether this is a parameter that the frame has no argument for, and may read from its new place.
+spec fn Machine.lacks_argument(self, plan: Plan, depth: Int, name: Str) -> Bool {
+  frame = @frames.get(depth) else return false
+  place = plan.place_of(frame) else return false
+  future = @future_of(plan, frame.routine) else return false
+  is_parameter(name, future)
+    and @has_no_argument(depth, name)
+    and @reads_later(plan, frame.routine, place.next, name)
 }
 
-spec fn is_new_parameter(name: Str, before: Routine, after: Routine) -> Bool {
-  before.layout.find(name) is none and any index, variable in after.layout.variables {
-    index < after.parameter_count and variable.name == name
+spec fn is_parameter(name: Str, routine: Routine) -> Bool {
+  any index, variable in routine.layout.variables {
+    index < routine.parameter_count and variable.name == name
   }
+}
+
+// Whether the frame has no variable of this name, or hasn't stored to it since a swap brought it.
+spec fn Machine.has_no_argument(self, depth: Int, name: Str) -> Bool {
+  frame = @frames.get(depth) else return false
+  routine = @routines.get(frame.routine) else return false
+  variable = routine.layout.find(name) else return true
+  @memory.get(frame.base + variable.slot)?.word == Word.no_argument
 }
 
 // Whether these are just the frames below `end` that are in the way, oldest first.
@@ -120,14 +131,14 @@ spec fn Machine.are_reasons(self, plan: Plan, depth: Int, reasons: [Reason]) -> 
       :no_matching_statement | :past_the_change => plan.misfits.get(frame.next) == reason
       :exceeds_max_words => @lacks_room(plan, depth)
       :variable_shrinks(name) => shrinks(name, before.layout, plan.routine.layout)
-      :missing_argument(name) => @lacks_argument(plan, frame.next, name)
+      :missing_argument(name) => @lacks_argument(plan, depth, name)
       :loses_target(_, _) => @loses_a_target(plan, depth)
     }
   })
     and (if plan.misfits.get(frame.next) is some(misfit) { reasons.has(misfit) })
     and (if @lacks_room(plan, depth) { reasons.has(:exceeds_max_words) })
     and (every name: Text {
-      if @lacks_argument(plan, frame.next, name) { reasons.has(:missing_argument(name)) }
+      if @lacks_argument(plan, depth, name) { reasons.has(:missing_argument(name)) }
     })
     and if @shrinks_any(plan) {
       any reason in reasons { reason is :variable_shrinks(_) }

@@ -53,7 +53,7 @@ spec fn Machine.has_same_value(self, before: Machine, from: Int, to: Int) -> Boo
   opaque
 
   old_cell = before.memory.get(from) else return false
-  if old_cell.word is :number(_) { return @memory.get(to)?.word == old_cell.word }
+  if old_cell.word is not :pointer(_, _) { return @memory.get(to)?.word == old_cell.word }
   (@memory.get(to)?.word is some(:pointer(_, _)))
     and (@target_of(to) is none) == (before.target_of(from) is none)
     and every target: Location {
@@ -84,6 +84,20 @@ spec fn Machine.address_of(self, at: Location) -> Int? {
   if at.index < variable.size { base + variable.slot + at.index } else { none }
 }
 
+spec fn Machine.word_at(self, at: Location) -> Word? { @memory.get(try @address_of(at))?.word }
+
+spec fn Machine.is_parameter_at(self, at: Location) -> Bool {
+  at.frame is some(depth)
+    and @frames.get(depth) is some(frame)
+    and @routines.get(frame.routine) is some(routine)
+    and is_parameter(at.variable, routine)
+}
+
+// What's in a word that has never been given a value. Either of these is shown as 0.
+spec fn Machine.blank_at(self, at: Location) -> Word {
+  if @is_parameter_at(at) { :no_argument } else { :number(0) }
+}
+
 spec fn Machine.variable_at(self, at: Location) -> Placed? {
   depth = at.frame else return @symbols.globals.find(at.variable)
   (try @routines.get((try @frames.get(depth)).routine)).layout.find(at.variable)
@@ -98,19 +112,21 @@ spec fn Machine.is_kept_by(self, function: Function, at: Location) -> Bool {
     or function.locals.any(local => local.name == at.variable)
 }
 
-// If this word's variable is still there, then so is the word, and a number in it is the same.
+// If this word's variable is still there, then so is the word, and a number in it is the same. One
+// that had no argument still has none, unless it has stopped being a parameter.
 spec fn Machine.has_kept(self, before: Machine, at: Location) -> Bool {
   if before.address_of(at) is some(from) and @variable_at(at) is not none {
     @address_of(at) is some(to)
       and before.memory.get(from) is some(old_cell)
       and @memory.get(to) is some(cell)
-      and if old_cell.word is :number(_) { cell.word == old_cell.word }
+      and (if old_cell.word is :number(_) { cell.word == old_cell.word })
+      and if old_cell.word is :no_argument { cell.word == @blank_at(at) }
   }
 }
 
-spec fn Machine.is_zero_if_new(self, before: Machine, at: Location) -> Bool {
+spec fn Machine.is_blank_if_new(self, before: Machine, at: Location) -> Bool {
   if before.address_of(at) is none and @address_of(at) is some(address) {
-    @memory.get(address)?.word == Word.number(0)
+    @memory.get(address)?.word == @blank_at(at)
   }
 }
 
