@@ -1,5 +1,5 @@
 // Swaps a corrected function into a paused simulated program, and carries its active frames across
-// or explains why it can't.
+// or explains why it can't. A frame can also be rewound to a line of its function.
 
 pub module
 
@@ -28,8 +28,9 @@ pub type FrameView = machine.FrameView
 pub type Value = machine.Value
 pub type Location = machine.Location
 
-// Why a swap is refused.
+// Why a swap or a rewind is refused.
 pub type Refusal = refusal.Refusal
+pub type Change = refusal.Change
 pub type BlockedFrame = refusal.BlockedFrame
 pub type Reason = refusal.Reason
 pub type Holder = refusal.Holder
@@ -38,6 +39,9 @@ pub type Holder = refusal.Holder
 pub type SyntaxError = assembler.SyntaxError
 pub type InvalidCode = link.InvalidCode
 pub type Flaw = link.Flaw
+
+// What can be wrong with a request to rewind.
+pub type InvalidRewind = machine.InvalidRewind
 
 // Reads a whole program from text that has one statement on each line.
 pub fn assemble(source: Str) -> Program fails SyntaxError { assembler.assemble(source) }

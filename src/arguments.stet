@@ -2,6 +2,24 @@
 
 part of machine
 
+// Returns the parameters that this frame may read but has no argument for, in order. It's either
+// rewound or a frame of the swapped function.
+fn Machine.missing_arguments(
+  self,
+  plan: Plan,
+  depth: Size,
+  to_check: Map<Size, List<Text>>,
+) -> List<Text> {
+  frame = @frames[depth]
+  if plan.rewind is some(rewind) and rewind.depth == depth {
+    unpassed = @missing_among(depth, parameters_of(plan.routine))
+    var cache = ReadCache { addresses: @resume_addresses(plan) }
+    return @read_among(plan, frame.routine, rewind.next, unpassed, edit cache)
+  }
+
+  @missing_among(depth, to_check.get(frame.next) else [])
+}
+
 // Returns the parameters that frames may read, in order, by their addresses in the old code. It
 // leaves out those that every frame has an argument for, which is usually all of them.
 fn Machine.parameters_to_check(self, plan: Plan) -> Map<Size, List<Text>> {
@@ -31,20 +49,39 @@ fn Machine.parameters_to_check(self, plan: Plan) -> Map<Size, List<Text>> {
       }
     }
 
-    var names = List<Text>()
-    for index, name in parameters {
-      invariant @agrees_with(cache, plan)
-      invariant every each: Text {
-        names.has(each) == (parameters[..index].has(each) and @is_to_check(plan, address, each))
-      }
-
-      if @may_read(plan, plan.index, place.next, name, edit cache) { names.push(name) }
-    }
-
+    names = @read_among(plan, plan.index, place.next, parameters, edit cache)
     if not names.is_empty() { to_check[address] = names }
   }
 
   to_check
+}
+
+// Returns those of these parameters that a frame may read, if it goes on from this new address.
+fn Machine.read_among(
+  self,
+  plan: Plan,
+  routine: Size,
+  next: Size,
+  parameters: [Text],
+  edit cache: ReadCache,
+) -> List<Text> {
+  proved require @agrees_with(cache, plan)
+  claim @agrees_with(cache, plan)
+  claim every name: Text {
+    result.has(name) == (parameters.has(name) and @reads_later(plan, routine, next, name))
+  }
+
+  var names = List<Text>()
+  for index, name in parameters {
+    invariant @agrees_with(cache, plan)
+    invariant every each: Text {
+      names.has(each) == (parameters[..index].has(each) and @reads_later(plan, routine, next, each))
+    }
+
+    if @may_read(plan, routine, next, name, edit cache) { names.push(name) }
+  }
+
+  names
 }
 
 // Returns the new code's parameters that some frame has no argument for, in order.

@@ -5,7 +5,8 @@ part of machine
 // One word of a variable. A frame is named by its depth, where main's is 0. A global has no frame.
 pub data Location { frame: Size?, variable: Text, index: Size = 0 }
 
-// A pointer dangles once its variable's call has returned, or a swap has removed the variable.
+// A pointer dangles once its variable's frame has returned or been dropped, or a swap has removed
+// the variable.
 pub type Value = number(Int) | pointer(Location) | dangling
 
 // The line is that of the statement that the frame is in, or is about to start.

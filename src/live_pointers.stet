@@ -1,4 +1,4 @@
-// Finds the live pointers that would lose their targets in a swap.
+// Finds the live pointers that would lose their targets in a swap or a rewind.
 //
 // A pointer is live if the program could read it afterward. Those in globals and operands are, and
 // so is one in a variable that its frame may go on to read, or that a live pointer points into.
@@ -20,10 +20,12 @@ fn Machine.lost_targets(self, plan: Plan) -> Map<Size, List<Reason>> {
 
   var lost = Map<Size, List<Reason>>()
   proof @removes_just_those(plan)
-  if plan.depths.is_empty() or not plan.relocation.removes_a_variable() { return lost }
+  removes_variables = not plan.depths.is_empty() and plan.relocation.removes_a_variable()
+  if not removes_variables and plan.frame_count == @frames.size { return lost }
 
   // It's much cheaper to find that no pointer loses its target than to find which are live.
-  if not @memory.any(cell => @lost_target(cell.word, plan) is not none) { return lost }
+  staying = @memory[..@start_of_dropped(plan)]
+  if not staying.any(cell => @lost_target(cell.word, plan) is not none) { return lost }
   holders = @live_pointers(plan)
   for done, holder in holders {
     invariant every blocked, _ in lost { @loses_a_target(plan, blocked) }
@@ -44,7 +46,16 @@ fn Machine.lost_targets(self, plan: Plan) -> Map<Size, List<Reason>> {
 
 fn Machine.lost_target(self, word: Word, plan: Plan) -> Size? {
   target = try word.target(@memory)
-  if plan.relocation.removes(target) { target } else { none }
+  if @removes(plan, target) { target } else { none }
+}
+
+// Whether this word is in a frame that's dropped, or in a variable that the edit removes.
+fn Machine.removes(self, plan: Plan, address: Size) -> Bool {
+  address >= @start_of_dropped(plan) or plan.relocation.removes(address)
+}
+
+fn Machine.start_of_dropped(self, plan: Plan) -> Size {
+  @frames.get(plan.frame_count)?.base else @memory.size
 }
 
 // Returns the addresses of the words that hold live pointers, in order.
@@ -86,10 +97,10 @@ fn Machine.group_pointers(self, plan: Plan, edit behind_lock: Map<Int, List<Size
 
   var direct = List<Size>(), cache = ReadCache { addresses: @resume_addresses(plan) }
   proof @removes_just_those(plan)
-  for holder, cell in @memory {
+  for holder, cell in @memory[..@start_of_dropped(plan)] {
     invariant @has_grouped(plan, holder, direct, behind_lock)
 
-    if cell.word.target(@memory) is none or plan.relocation.removes(holder) { continue }
+    if cell.word.target(@memory) is none or @removes(plan, holder) { continue }
     if @may_read_directly(holder, plan, edit cache) {
       proof @chain_starts(plan, holder)
       direct.push(holder)
@@ -104,8 +115,8 @@ fn Machine.group_pointers(self, plan: Plan, edit behind_lock: Map<Int, List<Size
 // For each routine, returns the addresses that its frames go on from after the swap.
 fn Machine.resume_addresses(self, plan: Plan) -> List<Set<Size>> {
   var addresses = List.filled(@routines.size, Set<Size>())
-  for frame in @frames {
-    if plan.next_place(frame) is some(place) { addresses[frame.routine].add(place.next) }
+  for depth, frame in @frames {
+    if plan.next_place(depth, frame) is some(place) { addresses[frame.routine].add(place.next) }
   }
 
   addresses
@@ -121,7 +132,7 @@ fn Machine.may_read_directly(self, address: Size, plan: Plan, edit cache: ReadCa
   depth = @depth_at(address) else return true
   prove @is_read_directly(plan, address) == @frame_reads(plan, depth, address)
   frame = @frames[depth]
-  place = plan.next_place(frame) else return false
+  place = plan.next_place(depth, frame) else return false
   if @is_operand(depth, address) { return not place.restarts }
 
   name = @routines[frame.routine].layout.name_at(address - frame.base)
@@ -159,7 +170,11 @@ fn Machine.may_read(
   is_set(mask, bit)
 }
 
-fn Plan.next_place(self, frame: Frame) -> Place? {
+fn Plan.next_place(self, depth: Size, frame: Frame) -> Place? {
+  if @rewind is some(rewind) and depth >= rewind.depth {
+    return if depth == rewind.depth { Place { next: rewind.next, restarts: true } } else { none }
+  }
+
   if frame.routine == @index { @places.get(frame.next) } else { Place { next: frame.next } }
 }
 

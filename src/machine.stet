@@ -1,6 +1,6 @@
 // The simulated machine. It's paused whenever `run` isn't running.
 
-part inspect, swap, arguments, live_pointers
+part inspect, swap, rewind, arguments, live_pointers
 part rules/live_pointers, rules/refusal, rules/swap
 part proofs/live_pointers, proofs/locks, proofs/machine, proofs/swap
 
@@ -11,7 +11,7 @@ import ./liveness {
   find_later_reads, group_of, group_size, is_read_later, is_set, marks_later_reads,
 }
 import ./memory { Cell, Frame, Word, load, lock, pop, push, replace_operands, store, unlocked }
-import ./refusal { BlockedFrame, Holder, Reason, Refusal }
+import ./refusal { BlockedFrame, Change, Holder, Reason, Refusal }
 import ./relocate { Relocation, shrinks, shrunk_variables }
 import ./resume {
   Alignment, Place, additions_leave_a_place, is_alignment, is_safe_place, matching_place,

@@ -1,11 +1,16 @@
-// Why a swap was refused.
+// Why a swap or a rewind was refused.
 
 import ./machine { Location }
 
-// Every frame that's in the way, oldest first. They're all frames of the function being swapped.
-pub data Refusal { function: Text, frames: List<BlockedFrame> }
+// Every frame that's in the way, oldest first. The function is the one being swapped, or for a
+// rewind alone, the rewound frame's.
+pub data Refusal { function: Text, frames: List<BlockedFrame>, change: Change = :swap }
 
-// The depth is the one that `Machine.frame` takes, and the line is in the old code.
+// A swap that has a rewind counts as a swap.
+pub type Change = swap | rewind
+
+// The depth is the one that `Machine.frame` takes, and the line is where it's paused, in the old
+// code.
 pub data BlockedFrame { depth: Size, line: Int, reasons: List<Reason> }
 
 pub type Reason =
@@ -15,7 +20,7 @@ pub type Reason =
   | past_the_change
   // The edit keeps this variable, but makes it too small to retain its value.
   | variable_shrinks(Text)
-  // The edit removes this variable of the frame's, and a live pointer points at it.
+  // A live pointer points at this variable, which the edit removes or whose frame is dropped.
   | loses_target(variable: Text, holder: Holder)
   // Once the older frames have grown, there's no room for this one to.
   | exceeds_max_words
@@ -28,7 +33,7 @@ pub type Holder = variable(Location) | operand(frame: Size)
 
 Refusal is Shown {
   fn text(self) -> Text {
-    var text = "can't swap {@function}:"
+    var text = "can't {@change} {@function}:"
     for frame in @frames {
       for reason in frame.reasons {
         text.add("\n  frame {frame.depth}, line {frame.line}: {reason}")

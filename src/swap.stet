@@ -6,8 +6,10 @@ part of machine
 type Plan {
   index: Size,  // Which routine is replaced.
   routine: Routine,
-  depths: List<Size>,          // Which frames are that routine's, in order.
-  places: Map<Size, Place>,    // Where those go on, by their addresses in the old code.
+  rewind: Rewind?,
+  frame_count: Size,           // How many frames stay.
+  depths: List<Size>,          // Which of those are that routine's, in order.
+  places: Map<Size, Place>,    // Where they go on unless rewound, by their old addresses.
   misfits: Map<Size, Reason>,  // Why they can't, for the other addresses that they're at.
   relocation: Relocation,
   partners: ProofOnly<List<Size?>>,  // The alignment that the places came from.
@@ -28,7 +30,7 @@ pub fn Machine.swap(edit self, function: Function) fails InvalidCode | Refusal {
     (old self).has_matching_places(planned)
       and if (old self).is_clear(planned) {
         succeeds and every depth, frame in old @frames {
-          planned.place_of(frame)?.next == @frames.get(depth)?.next
+          planned.place_of(depth, frame)?.next == @frames.get(depth)?.next
         }
       } else {
         fails Refusal(refusal)
@@ -111,15 +113,20 @@ pub fn Machine.swap(edit self, function: Function) fails InvalidCode | Refusal {
   plan = @plan(function)
   spec (before, original_plan) = (self, plan)
   proof @extension_is_clear(plan)
-  frames = @blocked_frames(plan)
-  if not frames.is_empty() { fail Refusal { function: function.name, frames } }
-  proof @clear_plan_suits(plan)
-  @carry_out(plan)
+  @attempt(plan, :swap)
   proof @keeps_variables(before, original_plan)
   proof @clears_new_words(before, original_plan)
   proof @leaves_orphans_dangling(before, original_plan)
   proof @keeps_needed_targets(before, original_plan)
   proof @resumes_frames(before, original_plan, function)
+}
+
+// Carries out the plan, unless some frame is in the way.
+fn Machine.attempt(edit self, take plan: Plan, change: Change) fails Refusal {
+  frames = @blocked_frames(plan)
+  if not frames.is_empty() { fail Refusal { function: plan.routine.name, frames, change } }
+  proof @clear_plan_suits(plan)
+  @carry_out(plan)
 }
 
 fn Machine.plan(self, function: Function) -> Plan fails InvalidCode {
@@ -135,20 +142,28 @@ fn Machine.plan(self, function: Function) -> Plan fails InvalidCode {
   }
 
   index = @symbols.index_of_replaced(function)
-  routine = @symbols.link(function)
+  @plan_change(index, @symbols.link(function), none)
+}
+
+fn Machine.plan_change(self, index: Size, take routine: Routine, rewind: Rewind?) -> Plan {
   before = @routines[index]
-  depths = depths_of(index, @frames)
+  frame_count = if rewind is some(chosen) { chosen.depth + 1 } else { @frames.size }
+  depths = depths_of(index, @frames[..frame_count])
   bases = depths.map(depth => @frames[depth].base)
   relocation = Relocation(before.layout, routine.layout, bases, routine.parameter_count)
   var places = Map<Size, Place>(), misfits = Map<Size, Reason>()
   var partners: ProofOnly<List<Size?>> = proof_only([])
-  if not depths.is_empty() {
+
+  // A rewound frame has its place already.
+  is_rewound = rewind is some(chosen) and depths.last() == chosen.depth
+  to_place = depths[..depths.size - Int(is_rewound)]
+  if not to_place.is_empty() {
     alignment = Alignment(before, routine)
     partners = proof_only(alignment.partners)
-    (places, misfits) = @find_places(alignment, depths)
+    (places, misfits) = @find_places(alignment, to_place)
   }
 
-  Plan { index, routine, depths, places, misfits, relocation, partners }
+  Plan { index, routine, rewind, frame_count, depths, places, misfits, relocation, partners }
 }
 
 fn depths_of(routine: Size, frames: [Frame]) -> List<Size> {
@@ -199,7 +214,7 @@ fn Machine.blocked_frames(self, plan: Plan) -> List<BlockedFrame> {
 
   // How many of the frames can grow, oldest first.
   room = if growth > 0 {
-    (@max_words - @memory.size - @frames.size).floor_div(growth)
+    (@max_words - @size_after_rewind(plan) - plan.frame_count).floor_div(growth)
   } else {
     plan.depths.size
   }
@@ -211,7 +226,8 @@ fn Machine.blocked_frames(self, plan: Plan) -> List<BlockedFrame> {
   lost = if shrunk.is_empty() { @lost_targets(plan) } else { Map<Size, List<Reason>>() }
 
   // Most swaps are accepted, and needn't visit each frame to find that out.
-  if plan.misfits.is_empty()
+  if plan.rewind is none
+      and plan.misfits.is_empty()
       and room >= plan.depths.size
       and shrunk.is_empty()
       and to_check.is_empty()
@@ -225,25 +241,31 @@ fn Machine.blocked_frames(self, plan: Plan) -> List<BlockedFrame> {
 
   var blocked = List<BlockedFrame>()
   for older, depth in plan.depths {
-    invariant @lists_blocked(plan, blocked, plan.depths.get(older) else @frames.size)
+    invariant @lists_blocked(plan, blocked, plan.depths.get(older) else plan.frame_count)
 
-    next = @frames[depth].next
     reasons = list_reasons(
-      plan.misfits.get(next),
+      if plan.rewinds(depth) { none } else { plan.misfits.get(@frames[depth].next) },
       older >= room,
       shrunk,
-      @missing_among(depth, to_check.get(next) else []),
+      @missing_arguments(plan, depth, to_check),
       lost.get(depth) else [],
     )
     prove (older >= room) == @lacks_room(plan, depth)
     prove @are_reasons(plan, depth, reasons)
     prove reasons.is_empty() != @is_in_the_way(plan, depth)
-    if not reasons.is_empty() {
-      blocked.push(BlockedFrame { depth, line: before.line_at(next), reasons })
-    }
+    if not reasons.is_empty() { blocked.push(@blocked_frame(depth, reasons)) }
+  }
+
+  for depth in plan.frame_count..@frames.size {
+    if lost.get(depth) is some(reasons) { blocked.push(@blocked_frame(depth, reasons)) }
   }
 
   blocked
+}
+
+fn Machine.blocked_frame(self, depth: Size, take reasons: List<Reason>) -> BlockedFrame {
+  frame = @frames[depth]
+  BlockedFrame { depth, line: @routines[frame.routine].line_at(frame.next), reasons }
 }
 
 fn list_reasons(
@@ -287,11 +309,11 @@ fn Machine.carry_out(edit self, take plan: Plan) {
 
   if @gains_a_parameter(plan) { @has_gained_a_parameter = true }
 
-  // Only the newest frame can restart its statement, because each of the others has made a call.
-  if @frames.last() is some(newest)
-      and newest.routine == plan.index
-      and plan.place(newest).restarts {
-    @memory.truncate(newest.base + plan.relocation.old_size)
+  // Only the newest frame that stays can start a statement, because the others wait for calls. The
+  // dropped frames' words go with its operands.
+  @frames.truncate(plan.frame_count)
+  if @frames.last() is some(newest) and plan.place(@frames.size - 1, newest).restarts {
+    @memory.truncate(newest.base + @routines[newest.routine].layout.size)
   }
 
   plan.update_frames(edit @frames)
@@ -313,13 +335,11 @@ fn Plan.update_frames(self, edit frames: [Frame]) {
 
     edit frame = frames[depth]
     frame.base += swapped * growth
-    if frame.routine == @index {
-      frame.next = @place(frame).next
-      swapped += 1
-    }
+    frame.next = @place(depth, frame).next
+    if frame.routine == @index { swapped += 1 }
   }
 }
 
-fn Plan.place(self, frame: Frame) -> Place {
-  @places.get(frame.next) else panic("a plan has a place for every frame")
+fn Plan.place(self, depth: Size, frame: Frame) -> Place {
+  @next_place(depth, frame) else panic("a plan has a place for every frame that stays")
 }

@@ -288,7 +288,7 @@ proof fn Machine.keeps_operand(self, before: Machine, plan: Plan, depth: Int, fr
   require @has_swapped(before, plan),
     before.is_in_frame(depth, from),
     from >= before.end_of_variables(depth)
-  require plan.place_of(before.frames[depth])?.restarts == false
+  require plan.place_of(depth, before.frames[depth])?.restarts == false
   claim @has_same_value(before, from, from + plan.shift_at(depth + 1))
 
   before.frames_are_in_order()
@@ -312,7 +312,7 @@ proof fn Machine.resumes_frames(self, before: Machine, plan: Plan, function: Fun
     before.places_suit_frames(plan)
     before.frames_grow(plan)
     prove before.is_sound(depth) and @is_sound(depth)
-    if plan.place_of(before.frames[depth])?.restarts == false {
+    if plan.place_of(depth, before.frames[depth])?.restarts == false {
       start = before.end_of_variables(depth)
       prove every i in 0..@operand_count(depth) {
         @has_same_value(before, start + i, @end_of_variables(depth) + i)

@@ -13,10 +13,13 @@ spec fn Machine.points_at_removed(self, plan: Plan, holder: Int, depth: Int) -> 
   @target_of(holder) is some(target) and @is_removed_from(plan, depth, target)
 }
 
-// Whether this word is in one of this frame's variables that the new code doesn't declare.
 spec fn Machine.is_removed_from(self, plan: Plan, depth: Int, address: Int) -> Bool {
-  @is_in_frame(depth, address)
-    and @frames.get(depth)?.routine == plan.index
+  @is_in_frame(depth, address) and (plan.drops(depth) or @is_undeclared(plan, depth, address))
+}
+
+// Whether this word is in one of this frame's variables that the new code doesn't declare.
+spec fn Machine.is_undeclared(self, plan: Plan, depth: Int, address: Int) -> Bool {
+  @frames.get(depth)?.routine == plan.index
     and @owner(depth, address) is some(variable)
     and plan.routine.layout.find(variable.name) is none
 }
@@ -64,12 +67,19 @@ spec fn Machine.is_read_directly(self, plan: Plan, address: Int) -> Bool {
 
 spec fn Machine.frame_reads(self, plan: Plan, depth: Int, address: Int) -> Bool {
   frame = @frames.get(depth) else return false
-  place = plan.place_of(frame) else return false
+  place = plan.place_of(depth, frame) else return false
   variable = @owner(depth, address) else return not place.restarts  // It's an operand.
   @reads_later(plan, frame.routine, place.next, variable.name)
 }
 
-spec fn Plan.place_of(self, frame: Frame) -> Place? {
+spec fn Plan.drops(self, depth: Int) -> Bool { @rewind is some(rewind) and depth > rewind.depth }
+
+spec fn Plan.place_of(self, depth: Int, frame: Frame) -> Place? {
+  if @drops(depth) { return none }
+  if @rewind is some(rewind) and rewind.depth == depth {
+    return Place { next: rewind.next, restarts: true }
+  }
+
   if frame.routine == @index { @places.get(frame.next) } else { Place { next: frame.next } }
 }
 

@@ -8,19 +8,35 @@ spec fn Machine.is_clear(self, plan: Plan) -> Bool {
 
 spec fn Machine.is_in_the_way(self, plan: Plan, depth: Int) -> Bool {
   frame = @frames.get(depth) else return false
-  frame.routine == plan.index
-    and (plan.misfits.has(frame.next)
-      or @lacks_room(plan, depth)
-      or @shrinks_any(plan)
-      or @lacks_an_argument(plan, depth)
-      or @loses_a_target(plan, depth))
+  plan.misfit_of(depth, frame) is not none
+    or (plan.swaps(depth, frame) and (@lacks_room(plan, depth) or @shrinks_any(plan)))
+    or @lacks_an_argument(plan, depth)
+    or @loses_a_target(plan, depth)
+}
+
+// Whether this frame stays, and is given the plan's code.
+spec fn Plan.swaps(self, depth: Int, frame: Frame) -> Bool {
+  frame.routine == @index and not @drops(depth)
+}
+
+spec fn Plan.is_rewound(self, depth: Int) -> Bool {
+  @rewind is some(rewind) and rewind.depth == depth
+}
+
+// Whether this frame needs a place in the new code that matches its old one.
+spec fn Plan.aligns(self, depth: Int, frame: Frame) -> Bool {
+  @swaps(depth, frame) and not @is_rewound(depth)
+}
+
+spec fn Plan.misfit_of(self, depth: Int, frame: Frame) -> Reason? {
+  if @aligns(depth, frame) { @misfits.get(frame.next) } else { none }
 }
 
 // Whether the plan has the place that the rules give each of its frames, or else their reason.
 spec fn Machine.has_matching_places(self, plan: Plan) -> Bool {
   before = @routines.get(plan.index) else return false
-  every frame in @frames {
-    if frame.routine == plan.index {
+  every depth, frame in @frames {
+    if plan.aligns(depth, frame) {
       are_matching(plan.places, plan.misfits, before, plan.routine, plan.partners)
         and (plan.places.has(frame.next) or plan.misfits.has(frame.next))
     }
@@ -53,10 +69,17 @@ spec fn Machine.lacks_room(self, plan: Plan, depth: Int) -> Bool {
   growth = plan.routine.layout.size - before.layout.size
   0 <= depth < @frames.size
     and growth > 0
-    and @word_count() + growth * count_frames(plan.index, @frames[..depth + 1]) > @max_words
+    and @staying_word_count(plan) + growth * count_frames(plan.index, @frames[..depth + 1])
+      > @max_words
 }
 
 spec fn Machine.word_count(self) -> Int { @memory.size + @frames.size }
+
+// This leaves out the dropped frames, and the rewound frame's operands.
+spec fn Machine.staying_word_count(self, plan: Plan) -> Int {
+  rewind = plan.rewind else return @word_count()
+  @end_of_variables(rewind.depth) + rewind.depth + 1
+}
 
 spec fn count_frames(routine: Int, frames: [Frame]) -> Int {
   frames.count(frame => frame.routine == routine)
@@ -82,9 +105,10 @@ spec fn Machine.lacks_an_argument(self, plan: Plan, depth: Int) -> Bool {
 // Whether this is a parameter that the frame has no argument for, and may read from its new place.
 spec fn Machine.lacks_argument(self, plan: Plan, depth: Int, name: Str) -> Bool {
   frame = @frames.get(depth) else return false
-  place = plan.place_of(frame) else return false
+  place = plan.place_of(depth, frame) else return false
   future = @future_of(plan, frame.routine) else return false
-  is_parameter(name, future)
+  (plan.swaps(depth, frame) or plan.is_rewound(depth))
+    and is_parameter(name, future)
     and @has_no_argument(depth, name)
     and @reads_later(plan, frame.routine, place.next, name)
 }
@@ -126,21 +150,22 @@ spec fn Machine.are_reasons(self, plan: Plan, depth: Int, reasons: [Reason]) -> 
 
   frame = @frames.get(depth) else return false
   before = @routines.get(plan.index) else return false
+  is_swapped = plan.swaps(depth, frame)
   (every reason in reasons {
     match reason {
-      :no_matching_statement | :past_the_change => plan.misfits.get(frame.next) == reason
-      :exceeds_max_words => @lacks_room(plan, depth)
-      :variable_shrinks(name) => shrinks(name, before.layout, plan.routine.layout)
+      :no_matching_statement | :past_the_change => plan.misfit_of(depth, frame) == reason
+      :exceeds_max_words => is_swapped and @lacks_room(plan, depth)
+      :variable_shrinks(name) => is_swapped and shrinks(name, before.layout, plan.routine.layout)
       :missing_argument(name) => @lacks_argument(plan, depth, name)
       :loses_target(_, _) => @loses_a_target(plan, depth)
     }
   })
-    and (if plan.misfits.get(frame.next) is some(misfit) { reasons.has(misfit) })
-    and (if @lacks_room(plan, depth) { reasons.has(:exceeds_max_words) })
+    and (if plan.misfit_of(depth, frame) is some(misfit) { reasons.has(misfit) })
+    and (if is_swapped and @lacks_room(plan, depth) { reasons.has(:exceeds_max_words) })
     and (every name: Text {
       if @lacks_argument(plan, depth, name) { reasons.has(:missing_argument(name)) }
     })
-    and if @shrinks_any(plan) {
+    and if is_swapped and @shrinks_any(plan) {
       any reason in reasons { reason is :variable_shrinks(_) }
     } else if @loses_a_target(plan, depth) {
       any reason in reasons { reason is :loses_target(_, _) }

@@ -1,0 +1,49 @@
+// Sends a frame to a line that the user chooses, and drops the newer ones.
+
+part of machine
+
+// A rewind that names something that isn't there.
+pub type InvalidRewind = no_such_frame(depth: Int) | no_such_line(function: Text, line: Int)
+
+InvalidRewind is Shown {
+  fn text(self) -> Text {
+    match self {
+      :no_such_frame(depth) => "there's no frame {depth}"
+      :no_such_line(function, line) => "no statement of {function} has line {line}"
+    }
+  }
+}
+
+// The frame at this depth goes to this address, in the code that it will have.
+type Rewind { depth: Size, next: Size }
+
+// Sends the frame at this depth to the start of the first statement that has this line, without its
+// operands, and drops every newer frame. Nothing is undone or run.
+pub fn Machine.rewind(edit self, depth: Int, line: Int) fails InvalidRewind | Refusal {
+  @attempt(@plan_rewind(depth, line), :rewind)
+}
+
+// A rewind alone swaps the frame's function for itself, which leaves each older frame as it is.
+fn Machine.plan_rewind(self, depth: Int, line: Int) -> Plan fails InvalidRewind {
+  index = @routine_at(depth)
+  routine = @routines[index]
+  @plan_change(index, routine, Rewind { depth, next: start_of_line(routine, line) })
+}
+
+fn Machine.routine_at(self, depth: Int) -> Size fails InvalidRewind {
+  @frames.get(depth)?.routine else fail :no_such_frame(depth)
+}
+
+fn start_of_line(routine: Routine, line: Int) -> Size fails InvalidRewind {
+  statement = routine.statements.first_where(span => span.line == line)
+  statement?.start else fail :no_such_line(routine.name, line)
+}
+
+fn Plan.rewinds(self, depth: Size) -> Bool { @rewind?.depth == depth }
+
+// Returns the size of memory without the dropped frames and the rewound frame's operands.
+fn Machine.size_after_rewind(self, plan: Plan) -> Size {
+  rewind = plan.rewind else return @memory.size
+  frame = @frames[rewind.depth]
+  frame.base + @routines[frame.routine].layout.size
+}
