@@ -12,7 +12,8 @@ fn Machine.missing_arguments(
 ) -> List<Text> {
   frame = @frames[depth]
   if plan.rewind is some(rewind) and rewind.depth == depth {
-    unpassed = @missing_among(depth, parameters_of(plan.routine))
+    future = if frame.routine == plan.index { plan.routine } else { @routines[frame.routine] }
+    unpassed = @missing_among(depth, parameters_of(future))
     var cache = ReadCache { addresses: @resume_addresses(plan) }
     return @read_among(plan, frame.routine, rewind.next, unpassed, edit cache)
   }

@@ -14,7 +14,7 @@ type ReadCache {
 // For each frame that would lose a variable that a live pointer points at, returns a reason for
 // each such pointer.
 fn Machine.lost_targets(self, plan: Plan) -> Map<Size, List<Reason>> {
-  proved require @suits(plan)
+  proved require @is_planned(plan)
   claim every depth: Size { result.has(depth) == @loses_a_target(plan, depth) }
   claim every _, reasons in result { are_lost_targets(reasons) }
 
@@ -51,7 +51,10 @@ fn Machine.lost_target(self, word: Word, plan: Plan) -> Size? {
 
 // Whether this word is in a frame that's dropped, or in a variable that the edit removes.
 fn Machine.removes(self, plan: Plan, address: Size) -> Bool {
-  address >= @start_of_dropped(plan) or plan.relocation.removes(address)
+  if address >= @start_of_dropped(plan) { return true }
+
+  // A relocation also leaves out a variable that shrinks.
+  plan.relocation.removes(address) and plan.routine.layout.find(@locate(address).variable) is none
 }
 
 fn Machine.start_of_dropped(self, plan: Plan) -> Size {
@@ -60,7 +63,7 @@ fn Machine.start_of_dropped(self, plan: Plan) -> Size {
 
 // Returns the addresses of the words that hold live pointers, in order.
 fn Machine.live_pointers(self, plan: Plan) -> List<Size> {
-  proved require @suits(plan)
+  proved require @is_planned(plan)
   claim every holder in result { holder < @memory.size and @is_live(plan, holder) }
   claim every holder in 0..@memory.size {
     if @is_live(plan, holder) { result.has(holder) }
@@ -91,7 +94,7 @@ fn Machine.live_pointers(self, plan: Plan) -> List<Size> {
 
 // Returns the pointers that can be read directly, and files the others by the lock that's on them.
 fn Machine.group_pointers(self, plan: Plan, edit behind_lock: Map<Int, List<Size>>) -> List<Size> {
-  proved require @suits(plan) and behind_lock.is_empty()
+  proved require @is_planned(plan) and behind_lock.is_empty()
   claim every holder in result { holder < @memory.size and @is_live(plan, holder) }
   claim @has_grouped(plan, @memory.size, result, behind_lock)
 

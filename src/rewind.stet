@@ -23,11 +23,27 @@ pub fn Machine.rewind(edit self, depth: Int, line: Int) fails InvalidRewind | Re
   @attempt(@plan_rewind(depth, line), :rewind)
 }
 
+// Swaps a function and rewinds a frame, as one change that's judged by what it would leave. The
+// frame can be any function's, and the line is in the code that it will have afterward.
+pub fn Machine.swap_and_rewind(edit self, function: Function, depth: Int, line: Int)
+    fails InvalidCode | InvalidRewind | Refusal {
+  @attempt(@plan_both(function, depth, line), :swap)
+}
+
 // A rewind alone swaps the frame's function for itself, which leaves each older frame as it is.
 fn Machine.plan_rewind(self, depth: Int, line: Int) -> Plan fails InvalidRewind {
   index = @routine_at(depth)
   routine = @routines[index]
   @plan_change(index, routine, Rewind { depth, next: start_of_line(routine, line) })
+}
+
+fn Machine.plan_both(self, function: Function, depth: Int, line: Int) -> Plan
+    fails InvalidCode | InvalidRewind {
+  index = @symbols.index_of_replaced(function)
+  routine = @symbols.link(function)
+  rewound = @routine_at(depth)
+  next = start_of_line(if rewound == index { routine } else { @routines[rewound] }, line)
+  @plan_change(index, routine, Rewind { depth, next })
 }
 
 fn Machine.routine_at(self, depth: Int) -> Size fails InvalidRewind {

@@ -222,8 +222,9 @@ fn Machine.blocked_frames(self, plan: Plan) -> List<BlockedFrame> {
   shrunk = shrunk_variables(before.layout, plan.routine.layout)
   to_check = @parameters_to_check(plan)
 
-  // If a variable shrinks, that's every frame that a pointer could put in the way, too.
-  lost = if shrunk.is_empty() { @lost_targets(plan) } else { Map<Size, List<Reason>>() }
+  // If a variable shrinks, pointers can put no other frames in the way but those that are dropped.
+  checks_pointers = shrunk.is_empty() or plan.frame_count < @frames.size
+  lost = if checks_pointers { @lost_targets(plan) } else { Map<Size, List<Reason>>() }
 
   // Most swaps are accepted, and needn't visit each frame to find that out.
   if plan.rewind is none
@@ -248,12 +249,19 @@ fn Machine.blocked_frames(self, plan: Plan) -> List<BlockedFrame> {
       older >= room,
       shrunk,
       @missing_arguments(plan, depth, to_check),
-      lost.get(depth) else [],
+      if shrunk.is_empty() { lost.get(depth) else [] } else { [] },
     )
     prove (older >= room) == @lacks_room(plan, depth)
     prove @are_reasons(plan, depth, reasons)
     prove reasons.is_empty() != @is_in_the_way(plan, depth)
     if not reasons.is_empty() { blocked.push(@blocked_frame(depth, reasons)) }
+  }
+
+  // The rewound frame may be another function's, and then it keeps all of its variables.
+  if plan.rewind is some(rewind) and @frames[rewind.depth].routine != plan.index {
+    missing = @missing_arguments(plan, rewind.depth, to_check)
+    reasons = list_reasons(none, false, [], missing, [])
+    if not reasons.is_empty() { blocked.push(@blocked_frame(rewind.depth, reasons)) }
   }
 
   for depth in plan.frame_count..@frames.size {
