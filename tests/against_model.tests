@@ -11,7 +11,7 @@ pub fn expect_same(machine: Machine, model: Model) {
 }
 
 // Half of the machines only have room for a few frames.
-fn random_limit(edit rng: Rng) -> WordCount {
+pub fn random_limit(edit rng: Rng) -> WordCount {
   if rng.below(2) == 0 { 12 + rng.below(30) } else { 1 << 22 }
 }
 

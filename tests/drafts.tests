@@ -103,7 +103,7 @@ pub fn Draft.change(edit self, edit rng: Rng) {
 }
 
 // Reorders the parameters, renames one, or has one change places with this local.
-fn Draft.change_parameters(edit self, local: Size, edit rng: Rng) {
+pub fn Draft.change_parameters(edit self, local: Size, edit rng: Rng) {
   at = rng.below(@parameters.size)
   match rng.below(3) {
     0 => @parameters.reverse()

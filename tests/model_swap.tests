@@ -1,36 +1,49 @@
-// What a swap should do to the plain machine, worked out from README.md's rules by brute force.
+// What a swap or a rewind should do to the plain machine, worked out from README.md's rules by
+// brute force.
 
 import hotswap { BlockedFrame, Function, Holder, Reason, Statement }
 import ./model { Call, Item, Model, variables_of }
 
-// Returns the frames that are in the way. If there are none, it makes the swap.
+pub data Rewind { depth: Int, line: Int }
+
 pub fn swap(edit model: Model, function: Function) -> List<BlockedFrame> {
-  old_function = model.function(function.name)
+  change(edit model, function, none)
+}
+
+// Returns the frames that are in the way. If there are none, it makes the change.
+pub fn change(edit model: Model, edited: Function?, rewind: Rewind?) -> List<BlockedFrame> {
   var after = copy model, reasons = List.filled(model.calls.size, List<Reason>())
-  var placeless = Set<Int>(), words = model.word_count()
-  growth = frame_size(function) - frame_size(old_function)
-  after.functions[function.name] = function
-  for depth, call in model.calls {
-    if call.function != function.name { continue }
-    after.calls[depth] = resumed(call, old_function, function) catch reason {
-      reasons[depth].push(reason)
-      placeless.add(depth)
-      call
+  if edited is some(function) { after.functions[function.name] = function }
+  if rewind is some(chosen) { go_back(edit after, chosen) }
+
+  var placeless = Set<Int>(), words = after.word_count()
+  for depth, call in copy after.calls {
+    (old_function, function) = (model.function(call.function), copy after.function(call.function))
+    is_swapped = edited?.name == call.function
+    if is_swapped and rewind?.depth != depth {
+      after.calls[depth] = resumed(call, old_function, function) catch reason {
+        reasons[depth].push(reason)
+        placeless.add(depth)
+        call
+      }
     }
 
     if not placeless.has(depth) {
       reasons[depth].append(missing_arguments(after.calls[depth], function))
     }
 
+    if not is_swapped { continue }
+    growth = frame_size(function) - frame_size(old_function)
     words += growth
     if growth > 0 and words > model.max_words { reasons[depth].push(:exceeds_max_words) }
     reasons[depth].append(rebuild(edit after, depth, function).map(name => :variable_shrinks(name)))
   }
 
-  if not reasons.any(list => list.any(reason => reason is :variable_shrinks(_))) {
-    for (holder, item) in live_items(after, placeless) {
-      if item is :pointer(id, _) and not after.storage.has(id) and model.locate(id, 0) is some(at) {
-        reasons[at.frame else panic("it's a local")].push(:loses_target(at.variable, holder))
+  for (holder, item) in live_items(after, placeless) {
+    if item is :pointer(id, _) and not after.storage.has(id) and model.locate(id, 0) is some(at) {
+      edit list = reasons[at.frame else panic("it's a local")]
+      if not list.any(reason => reason is :variable_shrinks(_)) {
+        list.push(:loses_target(at.variable, holder))
       }
     }
   }
@@ -43,6 +56,17 @@ pub fn swap(edit model: Model, function: Function) -> List<BlockedFrame> {
 
   if blocked.is_empty() { model = after }
   blocked
+}
+
+fn go_back(edit model: Model, rewind: Rewind) {
+  for dropped in model.calls.split_off(rewind.depth + 1) {
+    for _, id in dropped.variables { _ = model.storage.swap_remove(id) }
+  }
+
+  call = model.calls[rewind.depth]
+  statements = model.function(call.function).statements
+  statement = statements.find_where(each => each.line == rewind.line) else panic("it has that line")
+  model.calls[rewind.depth] = Call { ..call, statement, done: 0, operands: [] }
 }
 
 // The call is at its new place, and still has its old variables.
