@@ -1,4 +1,4 @@
-// Times the machine, and swaps on deep stacks and in long functions.
+// Times the machine, and swaps and rewinds on deep stacks and in long functions.
 
 import hotswap { Function, Machine, Refusal, assemble, assemble_function }
 import random
@@ -38,10 +38,15 @@ fn time_loop() {
   Console.print("200,000,000 instructions: {stop}, in {Clock.monotonic() - start}")
 }
 
-fn time_deep_stack() {
+fn deep_stack() -> Machine {
   main = "fn main()\nvar zero\npush {depth}; address zero; call chain; ret"
   var machine = Machine(assemble("{chain}\n{main}"), max_words: 1 << 24)
   _ = machine.run()
+  machine
+}
+
+fn time_deep_stack() {
+  var machine = deep_stack()
   for (label, source) in [
     ("new code only", chain.replace("add; ret", "add; push 0; add; ret")),
     ("larger frames", chain.replace("mine, spare", "spare[4], mine")),
@@ -53,6 +58,19 @@ fn time_deep_stack() {
   }
 
   if machine.run() != :finished(depth * (depth + 1) / 2) { panic("the chain was damaged") }
+}
+
+fn time_rewinds() {
+  larger = assemble_function(chain.replace("mine, spare", "spare[4], mine"))
+  for dropped in [depth, 1] {
+    var alone = deep_stack(), swapped = deep_stack()
+    label = "{depth.with_commas()} frames, {dropped.with_commas()} dropped"
+    start = Clock.monotonic()
+    alone.rewind(depth + 1 - dropped, 3)
+    middle = Clock.monotonic()
+    swapped.swap_and_rewind(larger, depth + 1 - dropped, 3)
+    Console.print("{label}: {middle - start}, or {Clock.monotonic() - middle} with larger frames")
+  }
 }
 
 // Each frame waits at a call of its own, and has dead pointers to the variable that's removed.
@@ -105,6 +123,7 @@ fn time_long_function(size: Size) {
 fn main() {
   time_loop()
   time_deep_stack()
+  time_rewinds()
   time_many_calls(2000, 200)
   time_long_function(100_000)
 }
