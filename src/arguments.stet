@@ -10,6 +10,10 @@ fn Machine.missing_arguments(
   depth: Size,
   to_check: Map<Size, List<Text>>,
 ) -> List<Text> {
+  proved require @is_planned(plan) and @are_to_check(plan, to_check)
+  proved require plan.depths.has(depth) or plan.is_rewound(depth)
+  claim every name: Text { result.has(name) == @lacks_argument(plan, depth, name) }
+
   frame = @frames[depth]
   if plan.rewind is some(rewind) and rewind.depth == depth {
     future = if frame.routine == plan.index { plan.routine } else { @routines[frame.routine] }
@@ -25,17 +29,7 @@ fn Machine.missing_arguments(
 // leaves out those that every frame has an argument for, which is usually all of them.
 fn Machine.parameters_to_check(self, plan: Plan) -> Map<Size, List<Text>> {
   proved require @is_planned(plan)
-  claim every address, names in result {
-    not names.is_empty() and every name in names { @is_to_check(plan, address, name) }
-  }
-
-  claim every address, _ in plan.places {
-    every name: Text {
-      if @is_to_check(plan, address, name) {
-        result.get(address) is some(names) and names.has(name)
-      }
-    }
-  }
+  claim @are_to_check(plan, result)
 
   var to_check = Map<Size, List<Text>>()
   parameters = @unpassed_parameters(plan)
@@ -44,6 +38,10 @@ fn Machine.parameters_to_check(self, plan: Plan) -> Map<Size, List<Text>> {
   var cache = ReadCache { addresses: @resume_addresses(plan) }
   for address, place in plan.places {
     invariant @agrees_with(cache, plan)
+    invariant every done, found in to_check {
+      not found.is_empty() and every name in found { @is_to_check(plan, done, name) }
+    }
+
     invariant every done, _ in plan.places {
       _rest.has(done) or every name: Text {
         if @is_to_check(plan, done, name) { to_check.get(done) is some(found) and found.has(name) }
@@ -90,14 +88,23 @@ fn Machine.unpassed_parameters(self, plan: Plan) -> List<Text> {
   proved require @is_planned(plan)
   claim every name: Text { result.has(name) == @is_unpassed(plan, name) }
 
-  parameters_of(plan.routine).filter(name => {
-    variable = @routines[plan.index].layout.find(name) else return not plan.depths.is_empty()
-    @has_gained_a_parameter
-      and plan.relocation.bases.any(base => @memory[base + variable.slot].word is :no_argument)
+  parameters_of(plan.routine).filter(name => @some_frame_lacks(plan, name))
+}
+
+fn Machine.some_frame_lacks(self, plan: Plan, name: Str) -> Bool {
+  claim if @is_planned(plan) {
+    result == any depth in plan.depths { @has_no_argument(depth, name) }
+  }
+
+  variable = @routines[plan.index].layout.find(name) else return not plan.depths.is_empty()
+  @has_gained_a_parameter and plan.depths.any(depth => {
+    @memory[@frames[depth].base + variable.slot].word is :no_argument
   })
 }
 
 fn Machine.gains_a_parameter(self, plan: Plan) -> Bool {
+  claim result == @brings_a_parameter(plan)
+
   before = @routines[plan.index].layout
   not plan.depths.is_empty() and parameters_of(plan.routine).any(name => before.find(name) is none)
 }

@@ -72,6 +72,10 @@ fn Machine.depth_at(self, address: Size) -> Size? {
 
 // Names the word at this address, which has to be in a variable.
 fn Machine.locate(self, address: Size) -> Location {
+  claim every depth in 0..@frames.size {
+    if @is_in_frame(depth, address) { @owner(depth, address)?.name == result.variable }
+  }
+
   depth = @depth_at(address) else return location_in(@symbols.globals, none, address)
   frame = @frames[depth]
   location_in(@routines[frame.routine].layout, depth, address - frame.base)

@@ -37,7 +37,7 @@ pub type Routine {
   pub readonly code: List<Op>,
   pub readonly statements: List<Span>,
 }
-  claim @parameter_count <= @layout.size
+  claim @parameter_count <= @layout.size and starts_with_words(@layout, @parameter_count)
   claim divides(@statements, @code.size)
   claim @code.last() is some(:ret | :jump(_))
   claim every span in @statements {
@@ -173,6 +173,7 @@ pub fn Symbols.link(self, function: Function) -> Routine {
     fail InvalidCode { flaw: :runs_off_the_end, function: name }
   }
 
+  proof words_come_first(layout, function.parameters.size)
   Routine { name, parameter_count: function.parameters.size, layout, code, statements }
 }
 

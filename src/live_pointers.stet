@@ -45,13 +45,20 @@ fn Machine.lost_targets(self, plan: Plan) -> Map<Size, List<Reason>> {
 }
 
 fn Machine.lost_target(self, word: Word, plan: Plan) -> Size? {
+  proved require @is_planned(plan)
+
   target = try word.target(@memory)
   if @removes(plan, target) { target } else { none }
 }
 
 // Whether this word is in a frame that's dropped, or in a variable that the edit removes.
 fn Machine.removes(self, plan: Plan, address: Size) -> Bool {
+  proved require @is_planned(plan) and address < @memory.size
+  claim result == @is_removed(plan, address)
+
+  proof @removes_just_those(plan)
   if address >= @start_of_dropped(plan) { return true }
+  proof @removes_word(plan, address)
 
   // A relocation also leaves out a variable that shrinks.
   plan.relocation.removes(address) and plan.routine.layout.find(@locate(address).variable) is none

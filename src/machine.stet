@@ -6,7 +6,7 @@ part proofs/live_pointers, proofs/locks, proofs/machine, proofs/swap
 
 import ./code { Function, Operator, Program, WordCount }
 import ./layout { Layout, Placed }
-import ./link { InvalidCode, Routine, Symbols, operands_at }
+import ./link { InvalidCode, Routine, Symbols, operands_at, starts_at }
 import ./liveness {
   find_later_reads, group_of, group_size, is_read_later, is_set, marks_later_reads,
 }

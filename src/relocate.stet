@@ -124,12 +124,12 @@ pub fn Relocation.removes(self, address: Size) -> Bool {
   address - base < @old_size and @kept_at(address - base) is none
 }
 
-// Whether the word at this address is kept, in a variable that isn't a parameter.
-fn Relocation.keeps_as_local(self, address: Size) -> Bool {
+// Whether the word at this address is a parameter that the new layout has as a local.
+fn Relocation.makes_local(self, address: Size) -> Bool {
   claim result == @goes_to_local(address)
 
   base = @bases.get(@bases.partition_point(base => base <= address) - 1) else return false
-  @kept_at(address - base) is some(kept) and kept.to >= @parameter_count
+  @kept_at(address - base) is some(kept) and kept.from < @parameter_count <= kept.to
 }
 
 inline fn Relocation.kept_at(self, slot: Int) -> Kept? {
@@ -150,8 +150,8 @@ pub fn Relocation.new_address(self, address: Size) -> Size? {
   @new_base(index) + kept.to + (slot - kept.from)
 }
 
-// A pointer to a word that's kept has that word's new address and the same key, and a local needs
-// no argument. Nothing else changes.
+// A pointer to a word that's kept has that word's new address and the same key, and a parameter
+// that had no argument is 0 once it's a local. Nothing else changes.
 pub spec fn Relocation.is_adjusted(self, address: Int, after: Word, memory: [Cell]) -> Bool {
   before = memory.get(address)?.word else return false
   if before is :pointer(target, key)
@@ -246,7 +246,7 @@ fn Relocation.adjust_words(self, edit memory: [Cell]) {
   }
 
   for holder in 0..memory.size {
-    if memory[holder].word is :no_argument and @keeps_as_local(holder) {
+    if memory[holder].word is :no_argument and @makes_local(holder) {
       memory[holder].word = :number(0)
     }
 

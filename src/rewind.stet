@@ -55,6 +55,51 @@ fn start_of_line(routine: Routine, line: Int) -> Size fails InvalidRewind {
   statement?.start else fail :no_such_line(routine.name, line)
 }
 
+// A rewound frame of another function keeps all of its variables, so it can only lack an argument.
+fn Machine.add_rewound_frame(
+  self,
+  plan: Plan,
+  to_check: Map<Size, List<Text>>,
+  edit blocked: List<BlockedFrame>,
+) {
+  proved require @is_planned(plan) and @are_to_check(plan, to_check)
+  proved require @lists_blocked(plan, blocked, @end_of_swapped(plan))
+  claim @lists_blocked(plan, blocked, plan.frame_count)
+
+  depth = plan.rewind?.depth else return
+  if @frames[depth].routine == plan.index { return }
+  reasons = list_reasons(none, false, [], @missing_arguments(plan, depth, to_check), [])
+  proof @others_are_clear(plan)
+  prove @are_reasons(plan, depth, reasons)
+  proof @reasons_decide(plan, depth, reasons)
+  if not reasons.is_empty() { blocked.push(@blocked_frame(depth, reasons)) }
+}
+
+fn Machine.add_dropped_frames(
+  self,
+  plan: Plan,
+  lost: Map<Size, List<Reason>>,
+  edit blocked: List<BlockedFrame>,
+) {
+  proved require @is_planned(plan) and @lists_blocked(plan, blocked, plan.frame_count)
+  proved require every depth in plan.frame_count..@frames.size {
+    lost.has(depth) == @loses_a_target(plan, depth)
+  }
+
+  proved require every _, reasons in lost { are_lost_targets(reasons) }
+  claim @lists_blocked(plan, blocked, @frames.size)
+
+  for depth in plan.frame_count..@frames.size {
+    invariant @lists_blocked(plan, blocked, depth)
+
+    prove lost.has(depth) == @is_in_the_way(plan, depth)
+    reasons = lost.get(depth) else continue
+    prove reasons[0] is :loses_target(_, _)
+    prove @are_reasons(plan, depth, reasons)
+    blocked.push(@blocked_frame(depth, reasons))
+  }
+}
+
 fn Plan.rewinds(self, depth: Size) -> Bool { @rewind?.depth == depth }
 
 // Returns the size of memory without the dropped frames and the rewound frame's operands.

@@ -123,6 +123,17 @@ pub fn Machine.swap(edit self, function: Function) fails InvalidCode | Refusal {
 
 // Carries out the plan, unless some frame is in the way.
 fn Machine.attempt(edit self, take plan: Plan, change: Change) fails Refusal {
+  proved require @can_attempt(plan)
+  claim if (old self).is_clear(old plan) {
+    succeeds and @has_swapped(old self, old plan)
+  } else {
+    identical(self, old self)
+      and fails Refusal(refusal)
+      and (old self).is_refusal_of(old plan, change, refusal)
+  }
+
+  claim @word_count() <= max((old self).word_count(), @max_words)
+
   frames = @blocked_frames(plan)
   if not frames.is_empty() { fail Refusal { function: plan.routine.name, frames, change } }
   proof @clear_plan_suits(plan)
@@ -130,10 +141,7 @@ fn Machine.attempt(edit self, take plan: Plan, change: Change) fails Refusal {
 }
 
 fn Machine.plan(self, function: Function) -> Plan fails InvalidCode {
-  claim if succeeds {
-    @is_planned(result) and @has_matching_places(result) and @can_use(result)
-  }
-
+  claim if succeeds { @can_attempt(result) and result.rewind is none }
   claim if succeeds { @symbols.functions.get(function.name)?.index == result.index }
   claim if succeeds { identical(result.routine, @symbols.link(function)) }
 
@@ -146,6 +154,10 @@ fn Machine.plan(self, function: Function) -> Plan fails InvalidCode {
 }
 
 fn Machine.plan_change(self, index: Size, take routine: Routine, rewind: Rewind?) -> Plan {
+  proved require @can_rewind(index, routine, rewind)
+  claim @is_planned(result) and @has_matching_places(result)
+  claim result.index == index and identical(result.routine, old routine) and result.rewind == rewind
+
   before = @routines[index]
   frame_count = if rewind is some(chosen) { chosen.depth + 1 } else { @frames.size }
   depths = depths_of(index, @frames[..frame_count])
@@ -209,17 +221,10 @@ fn Machine.blocked_frames(self, plan: Plan) -> List<BlockedFrame> {
   proved require @is_planned(plan) and @has_matching_places(plan)
   claim @lists_blocked(plan, result, @frames.size)
 
-  before = @routines[plan.index]
-  growth = plan.routine.layout.size - before.layout.size
-
-  // How many of the frames can grow, oldest first.
-  room = if growth > 0 {
-    (@max_words - @size_after_rewind(plan) - plan.frame_count).floor_div(growth)
-  } else {
-    plan.depths.size
-  }
-
-  shrunk = shrunk_variables(before.layout, plan.routine.layout)
+  proof @others_are_clear(plan)
+  room = @room_to_grow(plan)
+  shrunk = shrunk_variables(@routines[plan.index].layout, plan.routine.layout)
+  prove shrunk.is_empty() != @shrinks_any(plan)
   to_check = @parameters_to_check(plan)
 
   // If a variable shrinks, pointers can put no other frames in the way but those that are dropped.
@@ -233,16 +238,14 @@ fn Machine.blocked_frames(self, plan: Plan) -> List<BlockedFrame> {
       and shrunk.is_empty()
       and to_check.is_empty()
       and lost.is_empty() {
-    prove every older, depth in plan.depths { not @lacks_room(plan, depth) } by {
-      prove count_frames(plan.index, @frames[..depth + 1]) == older + 1
-    }
-
+    prove every depth in plan.depths { not @lacks_an_argument(plan, depth) }
+    prove every depth in plan.depths { not @is_in_the_way(plan, depth) }
     return []
   }
 
   var blocked = List<BlockedFrame>()
   for older, depth in plan.depths {
-    invariant @lists_blocked(plan, blocked, plan.depths.get(older) else plan.frame_count)
+    invariant @lists_blocked(plan, blocked, plan.depths.get(older) else @end_of_swapped(plan))
 
     reasons = list_reasons(
       if plan.rewinds(depth) { none } else { plan.misfits.get(@frames[depth].next) },
@@ -253,22 +256,25 @@ fn Machine.blocked_frames(self, plan: Plan) -> List<BlockedFrame> {
     )
     prove (older >= room) == @lacks_room(plan, depth)
     prove @are_reasons(plan, depth, reasons)
-    prove reasons.is_empty() != @is_in_the_way(plan, depth)
+    proof @reasons_decide(plan, depth, reasons)
     if not reasons.is_empty() { blocked.push(@blocked_frame(depth, reasons)) }
   }
 
-  // The rewound frame may be another function's, and then it keeps all of its variables.
-  if plan.rewind is some(rewind) and @frames[rewind.depth].routine != plan.index {
-    missing = @missing_arguments(plan, rewind.depth, to_check)
-    reasons = list_reasons(none, false, [], missing, [])
-    if not reasons.is_empty() { blocked.push(@blocked_frame(rewind.depth, reasons)) }
-  }
-
-  for depth in plan.frame_count..@frames.size {
-    if lost.get(depth) is some(reasons) { blocked.push(@blocked_frame(depth, reasons)) }
-  }
-
+  @add_rewound_frame(plan, to_check, edit blocked)
+  @add_dropped_frames(plan, lost, edit blocked)
   blocked
+}
+
+// Returns how many of the swapped frames can grow, oldest first.
+fn Machine.room_to_grow(self, plan: Plan) -> Int {
+  proved require @is_planned(plan)
+  claim every older, depth in plan.depths { (older >= result) == @lacks_room(plan, depth) } by {
+    prove count_frames(plan.index, @frames[..depth + 1]) == older + 1
+  }
+
+  growth = plan.routine.layout.size - @routines[plan.index].layout.size
+  if growth <= 0 { return plan.depths.size }
+  (@max_words - @size_after_rewind(plan) - plan.frame_count).floor_div(growth)
 }
 
 fn Machine.blocked_frame(self, depth: Size, take reasons: List<Reason>) -> BlockedFrame {
@@ -329,6 +335,7 @@ fn Machine.carry_out(edit self, take plan: Plan) {
   @routines[plan.index] = plan.routine
   proof before.swap_keeps_locks(old plan, @memory, @frames, @routines)
   proof before.swap_keeps_keys(old plan, @memory, @frames, @routines)
+  proof before.swap_keeps_arguments(old plan, @memory)
 }
 
 // Adjusts the return addresses, and moves each base by the growth of the frames below it.

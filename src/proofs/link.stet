@@ -15,6 +15,27 @@ pub spec fn starts_at(statements: [Span], address: Int) -> Bool {
   any span in statements { span.start == address }
 }
 
+// Whether each of the first `count` slots is a whole variable.
+spec fn starts_with_words(layout: Layout, count: Int) -> Bool {
+  opaque
+
+  every index, variable in layout.variables {
+    if index < count {
+      variable.slot == index and variable.size == 1
+    } else {
+      variable.slot >= count
+    }
+  }
+}
+
+proof fn words_come_first(layout: Layout, count: Int) {
+  require 0 <= count <= layout.variables.size
+  require every index in 0..count { layout.variables[index].size == 1 }
+  claim starts_with_words(layout, count)
+
+  prove every index in 0..count { layout.variables[index].slot == index }
+}
+
 // How many operands the instructions before this address leave, if they're run in order. Jumps
 // only go from one address that has none to another, so a frame has this many however it got here.
 pub spec fn operands_at(code: [Op], address: Int) -> Int {

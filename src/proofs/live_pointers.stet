@@ -75,20 +75,17 @@ proof fn Machine.chains_stay_in(self, live: [Size], plan: Plan) {
   }
 }
 
-// The words that the relocation leaves out are those of the variables that the edit removes.
-proof fn Machine.removes_just_those(self, plan: Plan) {
-  require @suits(plan)
-  claim every address in 0..@memory.size {
-    (plan.relocation.destination(address) is none) == @is_removed(plan, address)
-  } by {
-    @removes_word(plan, address)
-  }
-}
-
+// In the frames that stay, the relocation leaves out the variables that are removed or shrink.
 proof fn Machine.removes_word(self, plan: Plan, address: Int) {
-  require @suits(plan), 0 <= address < @memory.size
-  claim (plan.relocation.destination(address) is none) == @is_removed(plan, address)
+  require @is_planned(plan), 0 <= address < @start_of(plan.frame_count)
+  claim if @is_removed(plan, address) { plan.relocation.destination(address) is none }
+  claim if plan.relocation.destination(address) is none {
+    (any depth in plan.depths {
+      @is_in_frame(depth, address) and @owner(depth, address) is not none
+    }) and (@shrinks_any(plan) or @is_removed(plan, address))
+  }
 
+  @frames_are_in_order()
   prove every depth in 0..@frames.size {
     if @is_removed_from(plan, depth, address) { plan.relocation.destination(address) is none }
   } by {
@@ -100,6 +97,7 @@ proof fn Machine.removes_word(self, plan: Plan, address: Int) {
   if plan.relocation.destination(address) is none {
     index = plan.relocation.bases.partition_point(base => base <= address) - 1
     depth = plan.depths[index]
+    prove @is_sound(depth) and @is_in_frame(depth, address)
     if @owner(depth, address) is some(variable) {
       @relocates_if_declared(plan, depth, variable, address)
     }
@@ -113,19 +111,50 @@ proof fn Machine.relocates_if_declared(
   variable: Placed,
   address: Int,
 ) {
-  require @suits(plan),
+  require @is_planned(plan),
+    depth < plan.frame_count,
     @frames.get(depth)?.routine == plan.index,
     @owner(depth, address) == variable
   claim (plan.relocation.destination(address) is none)
-    == (plan.routine.layout.find(variable.name) is none)
+      == (plan.routine.layout.find(variable.name) is none)
+    or shrinks(variable.name, @routines[plan.index].layout, plan.routine.layout)
 
   index = count_below(plan.depths, depth)
   prove plan.depths.get(index) == depth
   if plan.routine.layout.find(variable.name) is some(successor) {
-    // Without this step, the proof takes a long search.
-    prove not shrinks(variable.name, @routines[plan.index].layout, plan.routine.layout)
-    plan.relocation.moves_variable(index, variable, successor, address)
+    if successor.size >= variable.size {
+      plan.relocation.moves_variable(index, variable, successor, address)
+    }
   } else {
     plan.relocation.drops_variable(index, variable, address)
+  }
+}
+
+proof fn Machine.removes_just_those(self, plan: Plan) {
+  require @is_planned(plan)
+  claim every address in 0..@memory.size {
+    if address >= @start_of(plan.frame_count) {
+      @is_removed(plan, address)
+    } else if @is_removed(plan, address) {
+      plan.relocation.destination(address) is none
+    }
+  } by {
+    if address >= @start_of(plan.frame_count) {
+      @drops_word(plan, plan.frame_count, address)
+    } else {
+      @removes_word(plan, address)
+    }
+  }
+}
+
+proof fn Machine.drops_word(self, plan: Plan, depth: Int, address: Int) {
+  require plan.drops(depth), @start_of(depth) <= address < @memory.size
+  claim @is_removed(plan, address)
+  decreases @frames.size - depth
+
+  if address >= @start_of(depth + 1) {
+    @drops_word(plan, depth + 1, address)
+  } else {
+    prove @is_removed_from(plan, depth, address)
   }
 }

@@ -128,8 +128,9 @@ proof fn Machine.stay_together(
 ) {
   require @suits(plan), @has_successors(plan, frames, routines)
   require share_a_variable(a, b, @frames, @routines, @symbols.globals),
-    plan.relocation.passes_lock(a, new_a)
-  claim plan.relocation.destination(b) is not none
+    plan.relocation.passes_lock(a, new_a),
+    a < @carried_size(plan)
+  claim b < @carried_size(plan) and plan.relocation.destination(b) is not none
   claim if plan.relocation.passes_lock(b, new_b) {
     share_a_variable(new_a, new_b, frames, routines, @symbols.globals)
   }
@@ -137,6 +138,7 @@ proof fn Machine.stay_together(
   @frames_are_apart()
   relocation = plan.relocation
   if @frames.find_where(frame => are_together_in(frame, @routines, a, b)) is some(depth) {
+    prove depth < plan.frame_count
     below = count_below(plan.depths, depth)
     if @frames[depth].routine != plan.index {
       relocation.passes_lock_by_sliding(below, a, new_a)

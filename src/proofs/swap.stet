@@ -33,15 +33,20 @@ spec fn counts_frames_of(depths: [Size], routine: Int, frames: [Frame]) -> Bool 
 }
 
 spec fn Machine.suits(self, plan: Plan) -> Bool {
-  @is_planned(plan) and (plan.depths.is_empty() or not @shrinks_any(plan))
+  @is_planned(plan)
+    and @routines[plan.index].parameter_count == plan.routine.parameter_count
+    and (plan.depths.is_empty() or not @shrinks_any(plan))
 }
 
 // Whether the plan's relocation is for just the frames that it swaps, and keeps their variables.
 spec fn Machine.is_planned(self, plan: Plan) -> Bool {
   relocation = plan.relocation
   plan.index < @routines.size
-    and lists_frames_of(plan.depths, plan.index, @frames)
-    and counts_frames_of(plan.depths, plan.index, @frames)
+    and @can_rewind(plan.index, plan.routine, plan.rewind)
+    and plan.frame_count
+      == (if plan.rewind is some(rewind) { rewind.depth + 1 } else { @frames.size })
+    and lists_frames_of(plan.depths, plan.index, @frames[..plan.frame_count])
+    and counts_frames_of(plan.depths, plan.index, @frames[..plan.frame_count])
     and relocation.old_size == @routines[plan.index].layout.size
     and relocation.new_size == plan.routine.layout.size
     and relocation.parameter_count == plan.routine.parameter_count
@@ -57,14 +62,27 @@ spec fn Machine.is_planned(self, plan: Plan) -> Bool {
     })
 }
 
+// Whether any rewind is of an active frame, to the start of a statement in the code that it will
+// have.
+spec fn Machine.can_rewind(self, index: Int, routine: Routine, rewind: Rewind?) -> Bool {
+  chosen = rewind else return true
+  frame = @frames.get(chosen.depth) else return false
+  current = @routines.get(frame.routine) else return false
+  if frame.routine == index {
+    starts_at(routine.statements, chosen.next)
+  } else {
+    starts_at(current.statements, chosen.next)
+  }
+}
+
+spec fn Machine.can_attempt(self, plan: Plan) -> Bool {
+  @is_planned(plan) and @has_matching_places(plan) and @can_use(plan)
+}
+
 spec fn Plan.has_moved(self, depth: Int, before: Frame, after: Frame) -> Bool {
   after.routine == before.routine
     and after.base == before.base + @shift_at(depth)
-    and if before.routine == @index {
-      @places.get(before.next)?.next == after.next
-    } else {
-      after.next == before.next
-    }
+    and @place_of(depth, before)?.next == after.next
 }
 
 // Whether the new routine suits its callers, and the routines that it calls.
@@ -78,8 +96,8 @@ spec fn Machine.can_use(self, plan: Plan) -> Bool {
 
 spec fn Machine.has_safe_places(self, plan: Plan) -> Bool {
   before = @routines.get(plan.index) else return false
-  every frame in @frames {
-    if frame.routine == plan.index {
+  every depth, frame in @frames {
+    if plan.aligns(depth, frame) {
       plan.places.get(frame.next) is some(place)
         and is_safe_place(before, frame.next, plan.routine, place)
     }
@@ -96,14 +114,93 @@ spec fn Machine.is_to_check(self, plan: Plan, address: Size, name: Str) -> Bool 
   @is_unpassed(plan, name) and @reads_later(plan, plan.index, place.next, name)
 }
 
+spec fn Machine.are_to_check(self, plan: Plan, to_check: Map<Size, List<Text>>) -> Bool {
+  (every address, names in to_check {
+    not names.is_empty() and every name in names { @is_to_check(plan, address, name) }
+  })
+    and every address, _ in plan.places {
+      every name: Text {
+        if @is_to_check(plan, address, name) {
+          to_check.get(address) is some(names) and names.has(name)
+        }
+      }
+    }
+}
+
+spec fn Machine.brings_a_parameter(self, plan: Plan) -> Bool {
+  before = @routines.get(plan.index) else return false
+  not plan.depths.is_empty() and any name: Text {
+    is_parameter(name, plan.routine) and before.layout.find(name) is none
+  }
+}
+
+proof fn parameters_come_first(routine: Routine, name: Str) {
+  claim if routine.layout.find(name) is some(variable) {
+    is_parameter(name, routine) == (variable.slot < routine.parameter_count)
+      and if is_parameter(name, routine) { variable.size == 1 }
+  }
+}
+
+proof fn Machine.swap_keeps_arguments(self, plan: Plan, memory: [Cell]) {
+  require @suits(plan), @is_relocated_to(plan, memory)
+  claim if not @has_gained_a_parameter and not @brings_a_parameter(plan) {
+    every cell in memory { cell.word is not :no_argument }
+  } by {
+    @frames_are_apart()
+    prove every slot in 0..plan.routine.parameter_count {
+      plan.depths.is_empty() or plan.relocation.fills(slot)
+    } by {
+      if plan.routine.layout.owner(slot) is some(parameter) {
+        parameters_come_first(plan.routine, parameter.name)
+        prove is_parameter(parameter.name, plan.routine)
+        if not plan.depths.is_empty()
+            and @routines[plan.index].layout.find(parameter.name) is some(variable) {
+          prove not shrinks(variable.name, @routines[plan.index].layout, plan.routine.layout)
+          prove plan.relocation.keeps(variable, parameter)
+        }
+      }
+    }
+
+    prove every address, cell in memory { cell.word is not :no_argument } by {
+      plan.relocation.has_origin(address, @memory[..@carried_size(plan)], memory)
+    }
+  }
+}
+
+// The count of the frames that stay, without the rewound one if it's another function's.
+spec fn Machine.end_of_swapped(self, plan: Plan) -> Int {
+  is_other = plan.rewind is some(rewind) and @frames.get(rewind.depth)?.routine != plan.index
+  plan.frame_count - Int(is_other)
+}
+
+proof fn Machine.reasons_decide(self, plan: Plan, depth: Int, reasons: [Reason]) {
+  require @are_reasons(plan, depth, reasons)
+  claim reasons.is_empty() != @is_in_the_way(plan, depth)
+
+  if reasons.first() is some(reason) {
+    prove @is_in_the_way(plan, depth) by { cases reason }
+  }
+}
+
+proof fn Machine.others_are_clear(self, plan: Plan) {
+  claim every depth, frame in @frames {
+    if frame.routine != plan.index and not plan.drops(depth) {
+      not @loses_a_target(plan, depth)
+        and (plan.is_rewound(depth) or not @is_in_the_way(plan, depth))
+    }
+  }
+}
+
 proof fn Machine.clear_plan_suits(self, plan: Plan) {
-  require @is_planned(plan), @has_matching_places(plan), @is_clear(plan)
+  require @can_attempt(plan), @is_clear(plan)
   claim @suits(plan) and @has_safe_places(plan)
-  claim @word_count() + plan.relocation.shift(plan.depths.size) <= max(@word_count(), @max_words)
+  claim @staying_word_count(plan) + plan.relocation.shift(plan.depths.size)
+    <= max(@word_count(), @max_words)
 
   if plan.depths.last() is some(newest) { prove not @is_in_the_way(plan, newest) }
+  @frames_are_apart()
   prove every depth, frame in @frames {
-    if frame.routine == plan.index {
+    if plan.aligns(depth, frame) {
       plan.places.get(frame.next) is some(place)
         and is_safe_place(@routines[plan.index], frame.next, plan.routine, place)
     }
@@ -114,7 +211,7 @@ proof fn Machine.clear_plan_suits(self, plan: Plan) {
 }
 
 proof fn Machine.extension_is_clear(self, plan: Plan) {
-  require @is_planned(plan), @has_matching_places(plan)
+  require @is_planned(plan), @has_matching_places(plan), plan.rewind is none
   require @symbols.functions.get(plan.routine.name)?.index == plan.index
   claim if @is_extended_by(plan.routine) and @has_all_arguments(plan) { @is_clear(plan) } by {
     prove every depth, frame in @frames { not @is_in_the_way(plan, depth) } by {
@@ -130,12 +227,12 @@ proof fn Machine.extension_is_clear(self, plan: Plan) {
 proof fn Machine.places_suit_frames(self, plan: Plan) {
   require @has_safe_places(plan)
   claim every depth, frame in @frames {
-    if frame.routine == plan.index and plan.places.get(frame.next) is some(place) {
+    if plan.aligns(depth, frame) and plan.places.get(frame.next) is some(place) {
       suits_frame(@routines[plan.index], frame.next, plan.routine, place)
     }
   } by {
     prove @is_sound(depth)
-    if frame.routine == plan.index and plan.places.get(frame.next) is some(found) {
+    if plan.aligns(depth, frame) and plan.places.get(frame.next) is some(found) {
       safe_place_suits_frame(@routines[plan.index], frame.next, plan.routine, found)
     }
   }
@@ -147,21 +244,23 @@ spec fn Plan.shift_at(self, depth: Int) -> Int { @relocation.shift(count_below(@
 proof fn Machine.frames_grow(self, plan: Plan) {
   require @suits(plan)
   claim plan.shift_at(0) == 0
-    and plan.shift_at(@frames.size) == plan.relocation.shift(plan.depths.size)
+    and plan.shift_at(plan.frame_count) == plan.relocation.shift(plan.depths.size)
   claim every depth, frame in @frames {
-    growth = if frame.routine == plan.index { plan.relocation.shift(1) } else { 0 }
+    growth = if plan.swaps(depth, frame) { plan.relocation.shift(1) } else { 0 }
     plan.shift_at(depth + 1) == plan.shift_at(depth) + growth
   } by {
     prove count_below(plan.depths, depth + 1)
-      == count_below(plan.depths, depth) + Int(frame.routine == plan.index)
+      == count_below(plan.depths, depth) + Int(plan.swaps(depth, frame))
   }
 }
 
-// The size of memory, without the operands of a statement that starts again.
+// The size of memory, without any dropped frames or the operands of a frame that starts a
+// statement.
 spec fn Machine.carried_size(self, plan: Plan) -> Int {
-  newest = @frames.last() else return @memory.size
-  restarts = newest.routine == plan.index and plan.places.get(newest.next)?.restarts == true
-  if restarts { min(newest.base + plan.relocation.old_size, @memory.size) } else { @memory.size }
+  depth = plan.frame_count - 1
+  newest = @frames.get(depth) else return @memory.size
+  restarts = plan.place_of(depth, newest)?.restarts == true
+  if restarts { min(@end_of_variables(depth), @memory.size) } else { @memory.size }
 }
 
 spec fn Machine.has_carried_out(self, before: Machine, plan: Plan) -> Bool {
@@ -176,8 +275,9 @@ spec fn Machine.has_successors(self, plan: Plan, frames: [Frame], routines: [Rou
     and (every index, routine in routines {
       identical(routine, if index == plan.index { plan.routine } else { @routines[index] })
     })
-    and frames.size == @frames.size
-    and every depth, frame in @frames { plan.has_moved(depth, frame, frames[depth]) }
+    and frames.size == plan.frame_count
+    and frames.size <= @frames.size
+    and every depth in 0..frames.size { plan.has_moved(depth, @frames[depth], frames[depth]) }
 }
 
 spec fn Machine.is_relocated_to(self, plan: Plan, memory: [Cell]) -> Bool {
@@ -192,13 +292,9 @@ spec fn Machine.follows(self, before: Machine, plan: Plan, at: Location) -> Bool
   if before.address_of(at) is some(from) and @variable_at(at) is not none {
     @address_of(at) is some(to)
       and plan.relocation.destination(from) == to
-      and 0
-        <= from
-        < if before.frames.is_empty() {
-          before.symbols.globals.size
-        } else {
-          before.end_of_variables(before.frames.size - 1)
-        }
+      and plan.relocation.goes_to_local(from)
+        == (before.is_parameter_at(at) and not @is_parameter_at(at))
+      and 0 <= from < before.carried_size(plan)
   }
 }
 
@@ -213,6 +309,8 @@ proof fn Machine.follows_plan(self, before: Machine, plan: Plan, at: Location) {
       below = count_below(plan.depths, depth)
       if before.frames[depth].routine == plan.index {
         plan.relocation.moves_variable(below, variable, successor, from)
+        parameters_come_first(before.routines[plan.index], at.variable)
+        parameters_come_first(plan.routine, at.variable)
       } else {
         plan.relocation.slides(below, from)
       }
@@ -308,7 +406,9 @@ proof fn Machine.keeps_operand(self, before: Machine, plan: Plan, depth: Int, fr
 proof fn Machine.resumes_frames(self, before: Machine, plan: Plan, function: Function) {
   require @has_swapped(before, plan),
     before.symbols.functions.get(function.name)?.index == plan.index
-  claim every depth in 0..@frames.size { @has_resumed(before, function, depth) } by {
+  claim every depth in 0..@frames.size {
+    if not plan.is_rewound(depth) { @has_resumed(before, function, depth) }
+  } by {
     before.places_suit_frames(plan)
     before.frames_grow(plan)
     prove before.is_sound(depth) and @is_sound(depth)

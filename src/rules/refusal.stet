@@ -7,6 +7,8 @@ spec fn Machine.is_clear(self, plan: Plan) -> Bool {
 }
 
 spec fn Machine.is_in_the_way(self, plan: Plan, depth: Int) -> Bool {
+  opaque
+
   frame = @frames.get(depth) else return false
   plan.misfit_of(depth, frame) is not none
     or (plan.swaps(depth, frame) and (@lacks_room(plan, depth) or @shrinks_any(plan)))
@@ -125,6 +127,12 @@ spec fn Machine.has_no_argument(self, depth: Int, name: Str) -> Bool {
   routine = @routines.get(frame.routine) else return false
   variable = routine.layout.find(name) else return true
   @memory.get(frame.base + variable.slot)?.word == Word.no_argument
+}
+
+spec fn Machine.is_refusal_of(self, plan: Plan, change: Change, refusal: Refusal) -> Bool {
+  refusal.change == change
+    and refusal.function == plan.routine.name
+    and @lists_blocked(plan, refusal.frames, @frames.size)
 }
 
 // Whether these are just the frames below `end` that are in the way, oldest first.

@@ -120,7 +120,9 @@ spec fn Machine.has_kept(self, before: Machine, at: Location) -> Bool {
       and before.memory.get(from) is some(old_cell)
       and @memory.get(to) is some(cell)
       and (if old_cell.word is :number(_) { cell.word == old_cell.word })
-      and if old_cell.word is :no_argument { cell.word == @blank_at(at) }
+      and if old_cell.word is :no_argument {
+        cell.word == if before.is_parameter_at(at) { @blank_at(at) } else { old_cell.word }
+      }
   }
 }
 
