@@ -1,8 +1,8 @@
 // The simulated machine. It's paused whenever `run` isn't running.
 
 part inspect, swap, rewind, arguments, live_pointers
-part rules/live_pointers, rules/refusal, rules/swap
-part proofs/live_pointers, proofs/locks, proofs/machine, proofs/swap
+part rules/live_pointers, rules/refusal, rules/rewind, rules/swap
+part proofs/live_pointers, proofs/locks, proofs/machine, proofs/rewind, proofs/swap
 
 import ./code { Function, Operator, Program, WordCount }
 import ./layout { Layout, Placed }
@@ -15,7 +15,8 @@ import ./refusal { BlockedFrame, Change, Holder, Reason, Refusal }
 import ./relocate { Relocation, shrinks, shrunk_variables }
 import ./resume {
   Alignment, Place, additions_leave_a_place, is_alignment, is_safe_place, matching_place,
-  matching_place_is_safe, only_adds_statements, safe_place_suits_frame, suits_frame,
+  matching_place_is_safe, only_adds_statements, safe_place_suits_frame, same_code_keeps_places,
+  suits_frame,
 }
 
 pub type Machine {
@@ -77,8 +78,17 @@ pub fn Machine.new(program: Program, max_words: WordCount = 1 << 22) -> Machine 
 
 // Runs until the program prints, finishes or faults, or has run this many instructions.
 pub fn Machine.run(edit self, max_steps: Int = Int.max_value()) -> Stop {
+  // A pointer that dangles never points at anything again, wherever it's copied to.
+  claim every word: Word {
+    if word.is_sound(old @memory, old @last_key) and word.target(old @memory) is none {
+      word.target(@memory) is none
+    }
+  }
+
   var steps_left = max_steps
   while @frames.size > 0 {
+    invariant @reuses_no_key(old self)
+
     if steps_left <= 0 { return :out_of_steps }
     steps_left -= 1
     printed = @step() catch fault { return :fault(fault) }
@@ -91,6 +101,8 @@ pub fn Machine.run(edit self, max_steps: Int = Int.max_value()) -> Stop {
 // Runs one instruction, and returns the number that it printed, if any. Each makes all of its
 // tests before it changes anything.
 inline fn Machine.step(edit self) -> Int? {
+  claim @reuses_no_key(old self)
+
   depth = @frames.size - 1
   frame = @frames[depth]
   prove @is_sound(depth)
@@ -175,7 +187,7 @@ fn Machine.operand(self, above: Size) -> Word { @memory[@memory.size - 1 - above
 fn Machine.pointer_to(edit self, address: Size, size: u32) -> Word {
   proved require is_variable(address, size, @frames, @routines, @symbols.globals)
   claim identical(@frames, old @frames) and @memory.size == old @memory.size
-  claim result.is_sound(@memory, @last_key)
+  claim result.is_sound(@memory, @last_key) and @reuses_no_key(old self)
 
   proof @variable_owns_its_locks(address, size)
   if @memory[address].lock == unlocked {

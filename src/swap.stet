@@ -1,5 +1,5 @@
 // Swaps a function. A plan is made first, by code that can only read the machine, and it's only
-// carried out if no frame is in the way.
+// carried out if no frame is in the way. A rewind uses the same plans.
 
 part of machine
 
@@ -35,6 +35,7 @@ pub fn Machine.swap(edit self, function: Function) fails InvalidCode | Refusal {
       } else {
         fails Refusal(refusal)
           and refusal.function == function.name
+          and refusal.change == :swap
           and (old self).lists_blocked(planned, refusal.frames, old @frames.size)
       }
   } else {

@@ -15,6 +15,15 @@ spec fn locks_fit(memory: [Cell], frames: [Frame], routines: [Routine], globals:
   }
 }
 
+// Whether each lock is new, or else is on the same word as before.
+spec fn Machine.reuses_no_key(self, before: Machine) -> Bool {
+  @last_key >= before.last_key and every address, cell in @memory {
+    cell.lock == unlocked
+      or cell.lock > before.last_key
+      or before.memory.get(address)?.lock == cell.lock
+  }
+}
+
 spec fn share_a_variable(
   a: Int,
   b: Int,

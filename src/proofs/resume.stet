@@ -53,6 +53,21 @@ pub proof fn additions_leave_a_place(
   claim matching_place(before, after, partners, address) returns place and not place.restarts
 }
 
+pub proof fn same_code_keeps_places(routine: Routine, partners: [Size?], address: Size) {
+  require address < routine.code.size, is_alignment(partners, routine, routine)
+  claim matching_place(routine, routine, partners, address) returns place
+    and place == Place { next: address }
+
+  count = partners.size
+  prove every i in 0..count { partners[i] is some(partner) and partner >= i }
+  prove every i in 1..=count {
+    partners[count - i] is some(partner) and partner <= count - i
+  }
+
+  statement = statement_with(routine, address)
+  prove partners[count - (count - statement)] == statement
+}
+
 pub proof fn matching_place_is_safe(
   before: Routine,
   after: Routine,

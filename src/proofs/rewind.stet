@@ -1,0 +1,52 @@
+// Lemmas for the proofs about rewinds.
+
+part of machine
+
+proof fn Machine.keeps_values_and_pointers(self, before: Machine, plan: Plan) {
+  require @has_swapped(before, plan)
+  claim @has_kept_values(before) and @has_safe_pointers(before)
+
+  @keeps_variables(before, plan)
+  @clears_new_words(before, plan)
+  @leaves_orphans_dangling(before, plan)
+  @keeps_needed_targets(before, plan)
+}
+
+proof fn Machine.leaves_arguments(self, before: Machine, plan: Plan) {
+  require @has_swapped(before, plan)
+  claim every depth, frame in @frames {
+    if frame.routine == plan.index or plan.is_rewound(depth) { @has_its_arguments(before, depth) }
+  } by {
+    prove not before.is_in_the_way(plan, depth)
+    prove every at: Location { not before.lacks_argument(plan, depth, at.variable) }
+  }
+}
+
+proof fn Machine.rewinds_frame(self, before: Machine, plan: Plan, depth: Int, line: Int) {
+  require @has_swapped(before, plan), before.is_plan_to_rewind(plan, depth, line)
+  claim @has_rewound(before, depth, line)
+
+  prove @is_sound(depth)
+}
+
+proof fn Machine.older_frames_stay(self, before: Machine, plan: Plan) {
+  require @has_swapped(before, plan), before.has_matching_places(plan)
+  require identical(plan.routine, before.routines[plan.index])
+  claim every depth in 0..@frames.size - 1 { @has_stayed(before, depth) } by {
+    frame = before.frames[depth]
+    before.frames_grow(plan)
+    prove before.is_sound(depth) and @is_sound(depth)
+    if frame.routine == plan.index {
+      same_code_keeps_places(plan.routine, plan.partners, frame.next)
+    }
+
+    prove plan.place_of(depth, frame) == Place { next: frame.next }
+    prove plan.shift_at(depth) == 0 and plan.shift_at(depth + 1) == 0
+    start = before.end_of_variables(depth)
+    prove every i in 0..@operand_count(depth) {
+      @has_same_value(before, start + i, @end_of_variables(depth) + i)
+    } by {
+      @keeps_operand(before, plan, depth, start + i)
+    }
+  }
+}
