@@ -72,3 +72,26 @@ test "missing arguments are found quickly, however they're spread over frames an
   reasons = List.filled_by(count.ceil_div(3), i => Reason.missing_argument("new{3 * i}"))
   expect blocked.size == frame_count and blocked.all(frame => frame.reasons == reasons)
 }
+
+test "100,000 frames are refused or dropped, with a pointer into each" {
+  var machine = start("""
+    fn f(n, out)
+      var x
+      load out; load n; offset; address x; write
+      load n; jump_unless base
+      load n; push 1; subtract; load out; call f; ret
+      base: push 0; print
+      push 0; ret
+    fn main()
+      var row[100000]
+      push 99999; address row; call f; drop
+      push 5; ret
+    """)
+
+  expect machine.run() == :printed(0)
+  var blocked = List<BlockedFrame>()
+  machine.rewind(0, 10) catch Refusal(refusal) { blocked = refusal.frames }
+  expect blocked.map(frame => Int(frame.depth)) == List.filled_by(100_000, i => i + 1)
+  machine.rewind(0, 11)
+  expect machine.run() == :finished(5)
+}
