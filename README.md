@@ -1,5 +1,5 @@
 # hotswap
-Edit and continue for a small simulated machine. Give it a paused machine and new code for one function. It aligns the old and new statements, rebuilds each of that function's active frames, and adjusts the return addresses and the pointers into the stack. If it can't, it leaves the machine as it was, and lists the frames that are in the way.
+Edit and continue for a small simulated machine. Give it a paused machine and new code for one function. It aligns the old and new statements, rebuilds each of that function's active frames, and adjusts the return addresses and the pointers into the stack. If it can't, it leaves the machine as it was, and lists the frames that are in the way. It can also rewind a frame to a line that you choose.
 
 Add it with `stet add PATH_TO_THIS_FOLDER me/hotswap`.
 
@@ -27,6 +27,26 @@ fn main() {
 }
 ```
 
+If the frame is already past your fix, give a rewind with the swap. This mends the same fault with a new statement above it:
+
+```stet
+fn main() {
+  var machine = Machine(assemble(buggy))
+  Console.print("{machine.run()}")  // fault(division_by_zero)
+
+  fixed = assemble_function("""
+    fn main()
+      var total, count
+      push 12; store total
+      push 3; store count
+      load total; load count; divide; ret
+    """)
+
+  machine.swap_and_rewind(fixed, depth: 0, line: 4)
+  Console.print("{machine.run()}")  // finished(4)
+}
+```
+
 demo/main.stet fixes a recursion that's full of pointers, and shows a refusal. Build it with `stet build demo/main.stet -o tmp/demo`.
 
 | Call | What it does |
@@ -35,6 +55,8 @@ demo/main.stet fixes a recursion that's full of pointers, and shows a refusal. B
 | `Machine(program, max_words)` | Checks the program, and pauses at the start of `main`, or fails with `InvalidCode`. `max_words` limits memory, and is 2^22 if left out. |
 | `run(max_steps)` | Runs until `:printed(n)`, `:finished(n)`, `:fault(why)` or `:out_of_steps`. There's no limit on steps if you give none. A fault leaves the machine paused just before it. |
 | `swap(function)` | Replaces the function of that name, in place. It fails with `Refusal` if frames are in the way, or with `InvalidCode` if the code is faulty or takes another number of parameters. |
+| `rewind(depth, line)` | Sends that frame to that line, and drops the newer ones. It fails with `Refusal` if frames are in the way, or with `InvalidRewind`, which is `no_such_frame` or `no_such_line`. |
+| `swap_and_rewind(function, depth, line)` | Does both as one change, or neither. It reports `InvalidCode` first, and then `InvalidRewind` or `Refusal`. |
 | `frame_count()`, `frame(depth)`, `globals()` | Show lines, variables and operands. Main's frame is at depth 0. |
 
 A Machine is a plain value, so `copy machine` is a snapshot, and `==` compares two.
@@ -83,54 +105,72 @@ Careful: when nothing is seen to move, a branch can still be taken for another t
 
 It's also refused if the larger frames wouldn't fit in the machine's memory (`exceeds_max_words`).
 
+## What a rewind does
+The frame goes to the start of the first statement that has the line, whether that's earlier or later, and loses its operands. Every newer frame is dropped. Nothing is undone or run, so to make a call afresh, rewind its caller. With a swap, the frame can be any function's, and the line is in the code that it will have afterward.
+
+Which frames are in the way is judged by the machine as it would be afterward, so a swap with a rewind may succeed where neither would alone.
+- The rewound frame has the place that you chose, even if it was in a twin, so it never gets `no_matching_statement` or `past_the_change`. The other reasons apply from that place, including `missing_argument` for a parameter that an earlier swap brought.
+- Older frames follow the rules for a swap.
+- A dropped frame is in the way only if a live pointer points at one of its variables (`loses_target`). Nothing in a dropped frame or a lost operand is live. A dead pointer is left to dangle. Careful: one that already dangles is never in the way, so a later rewind can lead to code that follows it, and faults.
+- Room is counted without the dropped frames and the rewound frame's operands.
+
+A refusal gives each frame the line where it's paused. For a rewind alone, its `change` is `:rewind`, and it begins "can't rewind f:", where f is the rewound frame's function.
+
 ## What's proved
-These hold for every machine and every call that returns or fails. The claims are on `Machine` in src/machine.stet and `Machine.swap` in src/swap.stet, and src/rules/ defines the swap's terms.
+These hold for every machine and every call that returns or fails. The claims are on `Machine` in src/machine.stet and its methods in src/swap.stet and src/rewind.stet, and src/rules/ defines their terms.
 
-**Making, running and swapping a machine keep it in order.** Its frames never overlap, and each is at an instruction of its function, with just the operands that the code expects there.
+**Making, running, swapping and rewinding a machine keep it in order.** Its frames never overlap, and each is at an instruction of its function, with just the operands that the code expects there. Running never gives a target to a pointer that dangles.
 
-**A swap that fails** leaves the machine exactly as it was.
+**A swap or a rewind that fails** leaves the machine exactly as it was.
 
-**Valid code is refused just when a frame is in the way** by the rules above: it has no place, one of its variables shrinks, it has no room to grow, it may read a new parameter, or a live pointer would lose a target in it. The refusal lists just those frames, oldest first, and each of their reasons is true. None of their missing arguments is left out. An edit that fits is always accepted if it only adds, grows or reorders variables, and adds statements that are unlike the old ones, unless a new variable hides a global that the function uses, or is a parameter that a frame may read. Room is judged with the operands that the machine has before the swap.
+**A valid request is refused just when a frame is in the way** by the rules above: it has no place, one of its variables shrinks, it has no room to grow, it may read a parameter that has no argument, or a live pointer would lose a target in it. The refusal lists just those frames, oldest first, and each of their reasons is true. None of their missing arguments is left out. An edit that fits is always accepted if it only adds, grows or reorders variables, and adds statements that are unlike the old ones, unless a new variable hides a global that the function uses, or a frame may read a parameter that has no argument. Room is judged with the operands that the machine has before the swap, less what a rewind drops. A rewind fails with `InvalidRewind` just when any new code is valid, and the frame or the line isn't there.
 
-**After a swap that succeeds:**
+**After a swap that succeeds,** with no rewind:
 - The function has the new instructions and variables, and every other function is unchanged.
 - Each of its frames is at the place that the rules give. Other functions' frames keep their return addresses.
 - A frame has run just the instructions that lead up to its place in its statement, and has the same operands. Or else it starts a statement with none, and had had no effect in its old one.
 - A statement that both versions have exactly once is never taken for a different one, wherever it has moved.
 - If any statement has moved, no frame of the function was in a statement that has a twin. Whatever the partners are, that holds if two statements that both versions have exactly once have changed order.
 - A frame only goes to a statement with different code if that follows the same code as the old one did, and is jumped to by the same code as jumped to the old one from elsewhere.
-- Every word of every kept variable is still there, in every frame and among the globals, and one that held a number holds the same number. Every new word is 0.
-- No path from a frame's new place loads a new parameter, or takes its address, before storing to it.
+- Every word of every kept variable is still there, in every frame and among the globals, and one that held a number holds the same number. A new parameter has no argument, and one that had none still has none while it's a parameter. Every other new word is 0.
+- In the function's frames, no path from the new place loads a parameter that has no argument, or takes its address, before storing to it.
 - A pointer keeps its target if that's kept, as it always is for a live pointer. Any other pointer dangles, so none comes to point at something else.
 - The swap hasn't grown the machine past `max_words`.
+
+**After a rewind that succeeds,** alone or with a swap:
+- The chosen frame is the newest, and is at the start of the first statement that has the line, with no operands. No path from there reads a parameter that has no argument before storing to it.
+- What's said above of variables and pointers holds for the globals and the frames that stay. So no live pointer has lost its target, and each pointer into a dropped frame dangles, as it does after any later run, swap or rewind.
+- With a swap, the rest of that list holds too, for the code and the older frames. Without one, the code is unchanged, and the older frames are where they were, with their operands.
 
 **Where the proofs stop.** The rules for places start from the statements' partners. It's proved that partners have the same code and are in order. It's also proved that if the versions are the same, apart from statements whose code only one of them has, then all the others have partners. For other edits, that the partners are just those of every shortest edit is only tested.
 
 These are only tested too:
 - which code is valid, and the assembler
-- what each instruction computes, and so that a harmless edit can't be noticed as the program goes on
+- what each instruction computes, and so that a harmless edit can't be noticed as the program goes on, and that a parameter gets an argument just when its frame stores to it
 - that a pointer can be moved to every word of its variable, including those that an array gains
 - that just deleting a frame's branch doesn't send it to an equal statement in the next one
 - that just adding or just deleting statements never sends a frame to another copy of its own
-- what `frame` and `globals` show, the lines in a refusal, that it lists missing arguments once each and in order, and which variables and holders it names for lost targets
+- what `frame` and `globals` show, the lines and wording of a refusal, that it lists missing arguments once each and in order, and which variables and holders it names for lost targets
 - that no call panics or runs forever. Indexes and arithmetic are checked at run time.
 
-The tests run random programs beside a plain machine that has no addresses (tests/model.tests and tests/model_swap.tests). Their edits change statements, locals and parameters in any function, `main` included, and half of the machines only have room for a few frames. tests/any_code.tests does the same with instructions in any order, and slow/main.stet has one test that's too large to run with the others.
+The tests run random programs beside a plain machine that has no addresses (tests/model.tests and tests/model_swap.tests). Their edits change statements, locals and parameters in any function, `main` included, with and without rewinds, and half of the machines only have room for a few frames. tests/any_code.tests does the same with instructions in any order, and slow/main.stet has one test that's too large to run with the others.
 
 ## Speed
-These are from bench/main.stet, on one core. The machine runs 200 to 300 million instructions a second.
+These are from bench/main.stet, on one core. The machine runs about 450 million instructions a second.
 
-| Swap | Time |
+| Change | Time |
 |-|-|
-| 1,000,000 active frames, with the same variables | 30 ms |
-| 1,000,000 active frames that all move, each with a pointer | 200 ms |
-| 1,000,000 active frames, each refused for a missing argument | 200 ms |
+| 1,000,000 active frames, with the same variables | 10 ms |
+| 1,000,000 active frames that all move, each with a pointer | 110 ms |
+| 1,000,000 active frames, each refused for a missing argument | 120 ms |
+| A rewind that drops 1,000,000 frames, alone or with a swap | 2 ms |
+| A rewind alone that drops one frame, and keeps 1,000,000 | 60 ms |
 | 2,000 frames at different calls, each with 200 dead pointers to a removed variable | 50 ms |
-| 100,000 statements, with ten or all of them rewritten | 30 ms |
-| 100,000 equal statements, cut down to one or to half | 10 ms |
-| 100,000 statements, with 10,000 of them shuffled | 900 ms |
-| 100,000 statements, where 10,000 copies of one become copies of another | 900 ms |
+| 100,000 statements, with ten or all of them rewritten | 15 ms |
+| 100,000 equal statements, cut down to one or to half | 4 ms |
+| 100,000 statements, with 10,000 of them shuffled | 300 ms |
+| 100,000 statements, where 10,000 copies of one become copies of another | 300 ms |
 
 Aligning leaves out any statement whose code only one version has. Of the rest, an edit removes some and inserts others, and a move does both. At worst, the time is the function's length times the smaller of those two counts. So an edit that only removes or only inserts takes linear time. One that does a lot of both is quadratic, even if it reorders nothing: reversing 100,000 statements takes a minute and 900 MB. Each different place that frames are at also costs as many steps as they've run of its statement.
 
-Live pointers are only looked for if some pointer's target is removed, and missing arguments only if a parameter is new. Each searches a function once for each 64 of its variables, however many frames it has.
+Live pointers are only looked for if some pointer's target is removed or dropped, and reads of a parameter only if some frame has no argument for it. Each searches a function once for each 64 of its variables, however many frames it has.
