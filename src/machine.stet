@@ -87,8 +87,6 @@ pub fn Machine.run(edit self, max_steps: Int = Int.max_value()) -> Stop {
 
   var steps_left = max_steps
   while @frames.size > 0 {
-    invariant @reuses_no_key(old self)
-
     if steps_left <= 0 { return :out_of_steps }
     steps_left -= 1
     printed = @step() catch fault { return :fault(fault) }

@@ -195,8 +195,6 @@ fn Machine.add_rewound_frame(
   depth = plan.rewind?.depth else return
   if @frames[depth].routine == plan.index { return }
   reasons = list_reasons(none, false, [], @missing_arguments(plan, depth, to_check), [])
-  proof @others_are_clear(plan)
-  prove @are_reasons(plan, depth, reasons)
   proof @reasons_decide(plan, depth, reasons)
   if not reasons.is_empty() { blocked.push(@blocked_frame(depth, reasons)) }
 }

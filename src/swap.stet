@@ -120,6 +120,9 @@ pub fn Machine.swap(edit self, function: Function) fails InvalidCode | Refusal {
   proof @leaves_orphans_dangling(before, original_plan)
   proof @keeps_needed_targets(before, original_plan)
   proof @resumes_frames(before, original_plan, function)
+
+  // Without this step, the proof takes a long search.
+  proof @leaves_arguments(before, original_plan)
 }
 
 // Carries out the plan, unless some frame is in the way.

@@ -32,8 +32,6 @@ proof fn words_come_first(layout: Layout, count: Int) {
   require 0 <= count <= layout.variables.size
   require every index in 0..count { layout.variables[index].size == 1 }
   claim starts_with_words(layout, count)
-
-  prove every index in 0..count { layout.variables[index].slot == index }
 }
 
 // How many operands the instructions before this address leave, if they're run in order. Jumps

@@ -97,7 +97,6 @@ proof fn Machine.removes_word(self, plan: Plan, address: Int) {
   if plan.relocation.destination(address) is none {
     index = plan.relocation.bases.partition_point(base => base <= address) - 1
     depth = plan.depths[index]
-    prove @is_sound(depth) and @is_in_frame(depth, address)
     if @owner(depth, address) is some(variable) {
       @relocates_if_declared(plan, depth, variable, address)
     }
@@ -152,9 +151,5 @@ proof fn Machine.drops_word(self, plan: Plan, depth: Int, address: Int) {
   claim @is_removed(plan, address)
   decreases @frames.size - depth
 
-  if address >= @start_of(depth + 1) {
-    @drops_word(plan, depth + 1, address)
-  } else {
-    prove @is_removed_from(plan, depth, address)
-  }
+  if address >= @start_of(depth + 1) { @drops_word(plan, depth + 1, address) }
 }

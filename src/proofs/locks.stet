@@ -214,7 +214,6 @@ proof fn Machine.key_had_target(
   }
 
   @frames_are_apart()
-  if @frames.size > 0 { @newest_frame_owns_its_locks() }
   if @memory[holder].word is :pointer(target, key) and memory[opened].lock == key {
     plan.relocation.has_origin(opened, @memory[..@carried_size(plan)], memory)
     origin = plan.relocation.origin(opened)

@@ -63,9 +63,6 @@ pub proof fn same_code_keeps_places(routine: Routine, partners: [Size?], address
   prove every i in 1..=count {
     partners[count - i] is some(partner) and partner <= count - i
   }
-
-  statement = statement_with(routine, address)
-  prove partners[count - (count - statement)] == statement
 }
 
 pub proof fn matching_place_is_safe(

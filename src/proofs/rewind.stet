@@ -25,8 +25,6 @@ proof fn Machine.leaves_arguments(self, before: Machine, plan: Plan) {
 proof fn Machine.rewinds_frame(self, before: Machine, plan: Plan, depth: Int, line: Int) {
   require @has_swapped(before, plan), before.is_plan_to_rewind(plan, depth, line)
   claim @has_rewound(before, depth, line)
-
-  prove @is_sound(depth)
 }
 
 proof fn Machine.older_frames_stay(self, before: Machine, plan: Plan) {
@@ -41,7 +39,6 @@ proof fn Machine.older_frames_stay(self, before: Machine, plan: Plan) {
     }
 
     prove plan.place_of(depth, frame) == Place { next: frame.next }
-    prove plan.shift_at(depth) == 0 and plan.shift_at(depth + 1) == 0
     start = before.end_of_variables(depth)
     prove every i in 0..@operand_count(depth) {
       @has_same_value(before, start + i, @end_of_variables(depth) + i)

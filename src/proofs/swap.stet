@@ -155,7 +155,6 @@ proof fn Machine.swap_keeps_arguments(self, plan: Plan, memory: [Cell]) {
         prove is_parameter(parameter.name, plan.routine)
         if not plan.depths.is_empty()
             and @routines[plan.index].layout.find(parameter.name) is some(variable) {
-          prove not shrinks(variable.name, @routines[plan.index].layout, plan.routine.layout)
           prove plan.relocation.keeps(variable, parameter)
         }
       }
@@ -218,7 +217,6 @@ proof fn Machine.extension_is_clear(self, plan: Plan) {
       if frame.routine == plan.index {
         additions_leave_a_place(@routines[plan.index], plan.routine, plan.partners, frame.next)
         prove count_frames(plan.index, @frames[..depth + 1]) <= count_frames(plan.index, @frames)
-        prove not @lacks_room(plan, depth)
       }
     }
   }
@@ -231,7 +229,6 @@ proof fn Machine.places_suit_frames(self, plan: Plan) {
       suits_frame(@routines[plan.index], frame.next, plan.routine, place)
     }
   } by {
-    prove @is_sound(depth)
     if plan.aligns(depth, frame) and plan.places.get(frame.next) is some(found) {
       safe_place_suits_frame(@routines[plan.index], frame.next, plan.routine, found)
     }
@@ -349,7 +346,6 @@ proof fn Machine.is_gone_if_removed(self, before: Machine, plan: Plan, at: Locat
 
   before.frames_are_in_order()
   if at.frame is some(depth) {
-    prove before.is_sound(depth)
     prove before.is_in_frame(depth, address)
       and before.owner(depth, address) == before.variable_at(at)
     prove before.is_removed(plan, address) == before.is_removed_from(plan, depth, address)
