@@ -1,10 +1,10 @@
 # Notes
 
 ## Open questions about the spec
-- **Does a refusal list a dropped frame that a live pointer points into, when the edit also shrinks a variable?** A swap looks at no pointers if a variable shrinks, but rule 4 asks for every frame that's in the way. So we list it, and judge the variable that shrinks as if it kept all of its words.
+- **What should a shrink say when a live pointer points at a word that it loses, and that word is 0?** Rule 2 means that it's refused, but `variable_shrinks` is just for words that aren't 0. So the frame gets `loses_target`, with today's wording, which says "a is removed" though only some of its words are.
 
 ## Rules that must always hold
-1. Every variable that my edit keeps has the same value afterward, in every frame that stays.
+1. Every variable that my edit keeps has the same value afterward, in every frame that stays. Gaining or losing zeros at its end counts as keeping its value.
 2. Every pointer that my program can still use points at the same thing afterward, or else the edit is refused. No pointer ever comes to point at something else.
 3. Every frame that I don't rewind or drop carries on from the place that matches where it was, or else the edit is refused.
 4. A refused edit changes nothing, and tells me every frame that's in the way.
@@ -14,14 +14,18 @@
 8. After a rewind, the frame that I chose is the newest, and runs my line next. Every global, and every kept variable in a frame that stays, has the value that it had, except that a dead pointer may dangle.
 9. No live pointer loses its target to a rewind, and no pointer into a dropped frame ever points at anything again.
 10. A swap with a rewind happens whole or not at all. Any failure leaves the machine unchanged, and a refusal lists just the frames that are in the way.
+11. A shrink only ever throws away zeros, and the numbers in the words that stay are unchanged.
+12. Every word that a shrink gives up is free for later calls.
 
 ## Other rules
 - Part of a statement never starts again, so a fault in `call f; push 0; divide` can't be fixed by changing the 0, unless a rewind makes the call again.
 - A frame's statement that has no twin may be rewritten into one that has, even in an edit that also moves something. Rule 6 is about the statement that a frame was in, and not its replacement.
 - A frame can miss a statement that moves from below it to above it.
-- If a kept variable shrinks, every frame of the function that stays is in the way. Renaming it drops the old value on purpose.
+- A frame that stays gets `variable_shrinks` for each variable that would lose a word that isn't the number 0, even a pointer that dangles or a word that it won't read again. Renaming the variable drops the old value on purpose.
+- A dead pointer at a word that a shrink loses dangles for good, even if the array grows again. It's still `equal` to just the pointers that it was equal to.
+- In finding which pointers are live, a variable that shrinks is judged as if it kept all of its words. So a frame is listed if a live pointer in one of those words would lose a target in it. Whether a `store` overwrites the variable goes by its new size.
 - All of an array's pointers are live if the array may be loaded, though `load` only reads its first word.
-- Mending one refusal can reveal another. The pointers in a frame that has no place aren't live unless a live pointer leads to them, and a frame whose variable shrinks is given no `loses_target`.
+- Mending one refusal can reveal another. The pointers in a frame that has no place aren't live unless a live pointer leads to them, and a frame that gets `variable_shrinks` is given no `loses_target`.
 - An edit's size has no limit.
 - For a lost target, a refusal lists the frame that has the variable, with one reason for each live pointer.
 - Parameters are matched by name like any variable, but later calls still pass them by position.
