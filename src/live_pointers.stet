@@ -20,8 +20,8 @@ fn Machine.lost_targets(self, plan: Plan) -> Map<Size, List<Reason>> {
 
   var lost = Map<Size, List<Reason>>()
   proof @removes_just_those(plan)
-  removes_variables = not plan.depths.is_empty() and plan.relocation.removes_a_variable()
-  if not removes_variables and plan.frame_count == @frames.size { return lost }
+  removes_words = not plan.depths.is_empty() and plan.relocation.removes_a_word()
+  if not removes_words and plan.frame_count == @frames.size { return lost }
 
   // It's much cheaper to find that no pointer loses its target than to find which are live.
   staying = @memory[..@start_of_dropped(plan)]
@@ -60,7 +60,7 @@ fn Machine.removes(self, plan: Plan, address: Size) -> Bool {
   if address >= @start_of_dropped(plan) { return true }
   proof @removes_word(plan, address)
 
-  // A relocation also leaves out a variable that shrinks.
+  // A relocation also leaves out the last words of a variable that shrinks.
   plan.relocation.removes(address) and plan.routine.layout.find(@locate(address).variable) is none
 }
 

@@ -7,7 +7,7 @@ import ./code { WordCount }
 import ./layout { Layout, Placed }
 import ./memory { Cell, Word, unlocked }
 
-// A variable that both layouts have. It may have grown, and then `new_size` is the larger.
+// A variable that both layouts have. `size` counts the words that it keeps, which are its first.
 type Kept { from: Size, to: Size, size: WordCount, new_size: WordCount } where size <= new_size
 
 pub type Relocation {
@@ -15,7 +15,9 @@ pub type Relocation {
   pub readonly old_size: Size,
   pub readonly new_size: Size,
   pub readonly parameter_count: Size,  // These are the first words of both layouts.
-  kept: List<Kept>,                    // In the order of the old layout.
+  // No lock has this, and it's given to pointers that lose their targets.
+  pub readonly spare_key: Int,
+  kept: List<Kept>,  // In the order of the old layout.
 }
   claim every j in 0..@bases.size {
     every i in 0..j { @bases[i] + @old_size <= @bases[j] }
@@ -48,11 +50,13 @@ pub spec fn shrinks(name: Str, before: Layout, after: Layout) -> Bool {
     and successor.size < variable.size
 }
 
-// A variable is kept if the new layout has its name, and room for all of it.
+// A variable is kept if the new layout has its name. If it's smaller there, it loses its last
+// words.
 pub fn Relocation.new(
   before: Layout,
   after: Layout,
   take bases: List<Size>,
+  spare_key: Int,
   parameter_count: Size = 0,
 ) -> Relocation {
   require every i in 1..bases.size { bases[i - 1] + before.size <= bases[i] }
@@ -60,10 +64,9 @@ pub fn Relocation.new(
     and result.old_size == before.size
     and result.new_size == after.size
     and result.parameter_count == parameter_count
+    and result.spare_key == spare_key
   claim every variable in before.variables {
-    if after.find(variable.name) is some(successor) and successor.size >= variable.size {
-      result.keeps(variable, successor)
-    }
+    if after.find(variable.name) is some(successor) { result.keeps(variable, successor) }
   }
 
   claim every variable in before.variables {
@@ -77,27 +80,33 @@ pub fn Relocation.new(
     invariant every each in kept {
       any i in 0..at {
         before.variables[i].slot == each.from
-          and before.variables[i].size == each.size
           and after.find(before.variables[i].name) is some(new)
+          and min(before.variables[i].size, new.size) == each.size
           and new.slot == each.to
           and new.size == each.new_size
       }
     }
 
     successor = after.find(variable.name) else continue
-    if successor.size < variable.size { continue }
     kept.push(Kept {
       from: variable.slot,
       to: successor.slot,
-      size: variable.size,
+      size: min(variable.size, successor.size),
       new_size: successor.size,
     })
   }
 
-  Relocation { bases, old_size: before.size, new_size: after.size, parameter_count, kept }
+  Relocation {
+    bases,
+    old_size: before.size,
+    new_size: after.size,
+    parameter_count,
+    spare_key,
+    kept,
+  }
 }
 
-pub fn Relocation.removes_a_variable(self) -> Bool {
+pub fn Relocation.removes_a_word(self) -> Bool {
   claim if not result {
     every address: Size { @destination(address) is not none }
   }
@@ -137,7 +146,7 @@ inline fn Relocation.kept_at(self, slot: Int) -> Kept? {
   if slot < kept.from + kept.size { kept } else { none }
 }
 
-// Returns where the word at this address goes, or none if its variable is removed.
+// Returns where the word at this address goes, or none if it's removed.
 pub fn Relocation.new_address(self, address: Size) -> Size? {
   claim result == @destination(address)
 
@@ -150,15 +159,17 @@ pub fn Relocation.new_address(self, address: Size) -> Size? {
   @new_base(index) + kept.to + (slot - kept.from)
 }
 
-// A pointer to a word that's kept has that word's new address and the same key, and a parameter
-// that had no argument is 0 once it's a local. Nothing else changes.
+// A pointer to a word that's kept has that word's new address and the same key, and one to a word
+// that's removed has the spare key. A parameter that had no argument is 0 once it's a local.
+// Nothing else changes.
 pub spec fn Relocation.is_adjusted(self, address: Int, after: Word, memory: [Cell]) -> Bool {
   before = memory.get(address)?.word else return false
-  if before is :pointer(target, key)
-      and target < memory.size
-      and memory[target].lock == key
-      and @destination(target) is some(moved) {
-    after is :pointer(new_target, new_key) and new_target == moved and new_key == key
+  if before is :pointer(target, key) and target < memory.size and memory[target].lock == key {
+    if @destination(target) is some(moved) {
+      after is :pointer(new_target, new_key) and new_target == moved and new_key == key
+    } else {
+      after == :pointer(target, @spare_key)
+    }
   } else if before is :no_argument and @goes_to_local(address) {
     after == :number(0)
   } else {
@@ -211,27 +222,29 @@ pub spec fn Relocation.blank_at(self, slot: Int) -> Word {
   if slot < @parameter_count { :no_argument } else { :number(0) }
 }
 
-// Moves the frames, and adjusts the pointers. One whose variable is removed is left to dangle.
-pub fn Relocation.apply(self, edit memory: List<Cell>) {
+// Moves the frames, and adjusts the pointers. Returns whether any was given the spare key.
+pub fn Relocation.apply(self, edit memory: List<Cell>) -> Bool {
   require @bases.is_empty() or @bases[@bases.size - 1] + @old_size <= memory.size
 
   claim memory.size == (old memory).size + @shift(@bases.size)
   claim @has_delivered(old memory, memory) and @has_padded(old memory, memory)
 
-  if @changes_nothing() { return }
-  @adjust_words(edit memory)
+  if @changes_nothing() { return false }
+  uses_spare_key = @adjust_words(edit memory)
   spec adjusted = memory
   @move_frames(edit memory)
   prove every address in 0..adjusted.size { @has_arrived(address, adjusted, memory) } by {
     @arrives(address, adjusted, memory)
   }
+
+  uses_spare_key
 }
 
 // Most fixes leave the variables alone, and then there's no need to look at memory at all.
 fn Relocation.changes_nothing(self) -> Bool {
   @bases.is_empty()
     or (@old_size == @new_size
-      and not @removes_a_variable()
+      and not @removes_a_word()
       and @kept.all(kept => kept.from == kept.to))
 }
 
@@ -240,22 +253,31 @@ fn Relocation.new_base(self, index: Size) -> Size {
 }
 
 // This has to come before the move, while each pointer still opens its target's lock.
-fn Relocation.adjust_words(self, edit memory: [Cell]) {
+fn Relocation.adjust_words(self, edit memory: [Cell]) -> Bool {
   claim every address, cell in old memory {
     memory[address].lock == cell.lock and @is_adjusted(address, memory[address].word, old memory)
   }
 
+  var uses_spare_key = false
   for holder in 0..memory.size {
     if memory[holder].word is :no_argument and @makes_local(holder) {
       memory[holder].word = :number(0)
     }
 
     target = memory[holder].word.target(memory) else continue
-    moved = @new_address(target) else continue
+    moved = @new_address(target) else {
+      // The rest of its array may keep the lock, and come to cover this address.
+      memory[holder].word = :pointer(u32(target), @spare_key)
+      uses_spare_key = true
+      continue
+    }
+
     if moved != target {
       memory[holder].word = :pointer(u32(moved), memory[target].lock)
     }
   }
+
+  uses_spare_key
 }
 
 // The order of the moves keeps each from overwriting a word that hasn't moved yet.

@@ -166,7 +166,8 @@ fn Machine.plan_change(self, index: Size, take routine: Routine, rewind: Rewind?
   frame_count = if rewind is some(chosen) { chosen.depth + 1 } else { @frames.size }
   depths = depths_of(index, @frames[..frame_count])
   bases = depths.map(depth => @frames[depth].base)
-  relocation = Relocation(before.layout, routine.layout, bases, routine.parameter_count)
+  relocation =
+    Relocation(before.layout, routine.layout, bases, @last_key + 1, routine.parameter_count)
   var places = Map<Size, Place>(), misfits = Map<Size, Reason>()
   var partners: ProofOnly<List<Size?>> = proof_only([])
 
@@ -335,7 +336,8 @@ fn Machine.carry_out(edit self, take plan: Plan) {
   }
 
   plan.update_frames(edit @frames)
-  plan.relocation.apply(edit @memory)
+  uses_spare_key = plan.relocation.apply(edit @memory)
+  if uses_spare_key { @last_key = plan.relocation.spare_key }
   @routines[plan.index] = plan.routine
   proof before.swap_keeps_locks(old plan, @memory, @frames, @routines)
   proof before.swap_keeps_keys(old plan, @memory, @frames, @routines)
