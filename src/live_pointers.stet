@@ -11,7 +11,7 @@ type ReadCache {
   masks: Map<(Size, Size, Size), u64> = Map(),  // By that, an address and a group's number.
 }
 
-// For each frame that would lose a variable that a live pointer points at, returns a reason for
+// For each frame that would lose a word that a live pointer points at, returns a reason for
 // each such pointer.
 fn Machine.lost_targets(self, plan: Plan) -> Map<Size, List<Reason>> {
   proved require @is_planned(plan)
@@ -31,13 +31,13 @@ fn Machine.lost_targets(self, plan: Plan) -> Map<Size, List<Reason>> {
     invariant every blocked, _ in lost { @loses_a_target(plan, blocked) }
     invariant every i in 0..done {
       every blocked in 0..@frames.size {
-        if @points_at_removed(plan, holders[i], blocked) { lost.has(blocked) }
+        if @points_at_lost(plan, holders[i], blocked) { lost.has(blocked) }
       }
     }
 
     target = @lost_target(@memory[holder].word, plan) else continue
     depth = @depth_at(target) else panic("no global is ever removed")
-    prove @points_at_removed(plan, holder, depth)
+    prove @points_at_lost(plan, holder, depth)
     lost.get_or_insert(depth, []).push(:loses_target(@locate(target).variable, @holder(holder)))
   }
 
@@ -48,10 +48,11 @@ fn Machine.lost_target(self, word: Word, plan: Plan) -> Size? {
   proved require @is_planned(plan)
 
   target = try word.target(@memory)
-  if @removes(plan, target) { target } else { none }
+  if target >= @start_of_dropped(plan) or plan.relocation.removes(target) { target } else { none }
 }
 
-// Whether this word is in a frame that's dropped, or in a variable that the edit removes.
+// Whether this word is in a frame that's dropped, or in a variable that the edit removes. Pointers
+// in a variable that only shrinks are judged as if it kept all of its words.
 fn Machine.removes(self, plan: Plan, address: Size) -> Bool {
   proved require @is_planned(plan) and address < @memory.size
   claim result == @is_removed(plan, address)

@@ -1,6 +1,6 @@
 // The simulated machine. It's paused whenever `run` isn't running.
 
-part inspect, swap, rewind, arguments, live_pointers
+part inspect, swap, rewind, arguments, live_pointers, shrink
 part rules/live_pointers, rules/refusal, rules/rewind, rules/swap
 part proofs/live_pointers, proofs/locks, proofs/machine, proofs/rewind, proofs/swap
 
@@ -12,7 +12,7 @@ import ./liveness {
 }
 import ./memory { Cell, Frame, Word, load, lock, pop, push, replace_operands, store, unlocked }
 import ./refusal { BlockedFrame, Change, Holder, Reason, Refusal }
-import ./relocate { Relocation, shrinks, shrunk_variables }
+import ./relocate { Relocation }
 import ./resume {
   Alignment, Place, additions_leave_a_place, is_alignment, is_safe_place, matching_place,
   matching_place_is_safe, only_adds_statements, safe_place_suits_frame, same_code_keeps_places,

@@ -18,9 +18,10 @@ pub type Reason =
   | no_matching_statement
   // The frame is partway through a statement, and the edit changes what it has already done there.
   | past_the_change
-  // The edit keeps this variable, but makes it too small to retain its value.
+  // The edit keeps this variable, but takes a word from its end that isn't 0 in this frame.
   | variable_shrinks(Text)
-  // A live pointer points at this variable, which the edit removes or whose frame is dropped.
+  // A live pointer points at this variable, which the edit removes or whose frame is dropped, or at
+  // a word that it loses by shrinking.
   | loses_target(variable: Text, holder: Holder)
   // Once the older frames have grown, there's no room for this one to.
   | exceeds_max_words

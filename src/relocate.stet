@@ -33,23 +33,6 @@ spec fn are_apart(a: Kept, b: Kept) -> Bool {
   a.from + a.size <= b.from and (a.to + a.new_size <= b.to or b.to + b.new_size <= a.to)
 }
 
-// Returns the variables that are too small in the new layout to retain their values.
-pub fn shrunk_variables(before: Layout, after: Layout) -> List<Text> {
-  claim every name in result { shrinks(name, before, after) }
-  claim result.is_empty()
-    == every variable in before.variables { not shrinks(variable.name, before, after) }
-
-  before.variables.filter_map(variable => {
-    if (try after.find(variable.name)).size < variable.size { variable.name } else { none }
-  })
-}
-
-pub spec fn shrinks(name: Str, before: Layout, after: Layout) -> Bool {
-  before.find(name) is some(variable)
-    and after.find(name) is some(successor)
-    and successor.size < variable.size
-}
-
 // A variable is kept if the new layout has its name. If it's smaller there, it loses its last
 // words.
 pub fn Relocation.new(

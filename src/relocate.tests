@@ -67,5 +67,3 @@ test "a pointer to a lost word dangles, even if the rest of its array moves to t
   expect memory
     == [Cell { word: :pointer(3, 7) }, Cell { word: :pointer(3, 8) }, Cell {}, Cell { lock: 7 }]
 }
-
-expect shrunk_variables(layout_of("aabbccd"), layout_of("abbbcc")) == ["a"]

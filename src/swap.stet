@@ -71,7 +71,8 @@ pub fn Machine.swap(edit self, function: Function) fails InvalidCode | Refusal {
     }
   }
 
-  // The variables that stay have all their words, with the same numbers and the same targets.
+  // The variables that stay only lose zeros. Their other words have the same numbers and the same
+  // targets.
   claim if succeeds {
     every at: Location { @has_kept(old self, at) }
   }
@@ -228,21 +229,17 @@ fn Machine.blocked_frames(self, plan: Plan) -> List<BlockedFrame> {
 
   proof @others_are_clear(plan)
   room = @room_to_grow(plan)
-  shrunk = shrunk_variables(@routines[plan.index].layout, plan.routine.layout)
-  prove shrunk.is_empty() != @shrinks_any(plan)
+  tails = lost_tails(@routines[plan.index].layout, plan.routine.layout)
   to_check = @parameters_to_check(plan)
-
-  // If a variable shrinks, pointers can put no other frames in the way but those that are dropped.
-  checks_pointers = shrunk.is_empty() or plan.frame_count < @frames.size
-  lost = if checks_pointers { @lost_targets(plan) } else { Map<Size, List<Reason>>() }
+  lost = @lost_targets(plan)
 
   // Most swaps are accepted, and needn't visit each frame to find that out.
   if plan.rewind is none
       and plan.misfits.is_empty()
       and room >= plan.depths.size
-      and shrunk.is_empty()
       and to_check.is_empty()
-      and lost.is_empty() {
+      and lost.is_empty()
+      and not @some_frame_loses_a_value(plan, tails) {
     prove every depth in plan.depths { not @lacks_an_argument(plan, depth) }
     prove every depth in plan.depths { not @is_in_the_way(plan, depth) }
     return []
@@ -252,6 +249,7 @@ fn Machine.blocked_frames(self, plan: Plan) -> List<BlockedFrame> {
   for older, depth in plan.depths {
     invariant @lists_blocked(plan, blocked, plan.depths.get(older) else @end_of_swapped(plan))
 
+    shrunk = @lost_values(depth, tails)
     reasons = list_reasons(
       if plan.rewinds(depth) { none } else { plan.misfits.get(@frames[depth].next) },
       older >= room,
@@ -304,7 +302,7 @@ fn list_reasons(
 
   claim if misfit is some(reason) { result.has(reason) }
   claim if lacks_room { result.has(:exceeds_max_words) }
-  claim if shrunk.first() is some(name) { result.has(:variable_shrinks(name)) }
+  claim every name in shrunk { result.has(:variable_shrinks(name)) }
   claim every name in missing { result.has(:missing_argument(name)) }
   claim if lost.first() is some(reason) { result.has(reason) }
 

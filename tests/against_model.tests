@@ -12,7 +12,7 @@ pub fn expect_same(machine: Machine, model: Model) {
 
 // Half of the machines only have room for a few frames.
 pub fn random_limit(edit rng: Rng) -> WordCount {
-  if rng.below(2) == 0 { 12 + rng.below(30) } else { 1 << 22 }
+  if rng.below(2) == 0 { 15 + rng.below(30) } else { 1 << 22 }
 }
 
 test "the machine runs as the model does" (seed: u64) {
@@ -27,14 +27,15 @@ test "the machine runs as the model does" (seed: u64) {
   }
 }
 
-// The order of one frame's reasons is only promised among its missing arguments.
+// The order of one frame's reasons is only promised among its missing arguments, and among its
+// variables that shrink.
 pub fn listed(frames: [BlockedFrame]) -> List<BlockedFrame> {
   frames.map(frame => BlockedFrame {
     ..frame,
-    reasons: frame.reasons.sorted_by(reason => if reason is :missing_argument(_) {
-      ""
-    } else {
-      "{reason}"
+    reasons: frame.reasons.sorted_by(reason => match reason {
+      :missing_argument(_) => "missing"
+      :variable_shrinks(_) => "shrinks"
+      else => "{reason}"
     }),
   })
 }
@@ -73,6 +74,7 @@ fn compare_swaps(seed: u64, edit seen: Set<Text>) {
     expect_same(machine, model)
     active_frames = model.calls.count(call => call.function == draft.name)
     seen.add("{if draft.name == "main" { "main: " } else { "" }}{ending(blocked, active_frames)}")
+    if active_frames > 0 { seen.extend(shrinking_cases(drafts[which], draft, blocked)) }
     if blocked.is_empty() {
       if active_frames > 0 { seen.extend(accepted_cases(drafts[which], draft, model)) }
       drafts[which] = draft
@@ -96,6 +98,21 @@ fn accepted_cases(before: Draft, after: Draft, model: Model) -> List<Text> {
   has_grown = after.locals.sum(local => local.size) > before.locals.sum(local => local.size)
   if has_grown and model.word_count() == model.max_words { cases.push("exact fit") }
   cases
+}
+
+fn shrinking_cases(before: Draft, after: Draft, blocked: [BlockedFrame]) -> List<Text> {
+  shrunk = before.locals.filter(local => {
+    after.parameters.has(local.name) and local.size > 1
+      or after.locals.any(new => new.name == local.name and new.size < local.size)
+  })
+
+  if shrunk.is_empty() { return [] }
+  if blocked.is_empty() { return ["loses zeros"] }
+  points_at_lost_word = blocked.any(frame => frame.reasons.any(reason => {
+    reason is :loses_target(name, _) and shrunk.any(local => local.name == name)
+  }))
+
+  if points_at_lost_word { ["points at a lost word"] } else { [] }
 }
 
 fn ending(blocked: [BlockedFrame], active_frames: Int) -> Text {
@@ -148,6 +165,8 @@ test "those edits end in every way that the model knows" {
     "no room",
     "room for some",
     "exact fit",
+    "loses zeros",
+    "points at a lost word",
   ]
 
   expect cases.filter(case => not seen.has(case)) == []

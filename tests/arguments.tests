@@ -145,13 +145,14 @@ test "an edit that only adds can still be refused for a new parameter" {
 }
 
 test "a missing argument is listed with a frame's other reasons, unless it has no place" {
-  var machine = start(echo.replace("(n)", "(n)\nvar row[2]"))
-  expect machine.run(2) == :out_of_steps
-  shrinks = "\n  frame 1, line 3: row would be too small to keep its value"
+  var machine =
+    start(echo.replace("(n)", "(n)\nvar row[2]\naddress row; push 1; offset; push 9; write"))
+  expect machine.run(7) == :out_of_steps
+  shrinks = "\n  frame 1, line 4: row would be too small to keep its value"
   expect refusal_of(edit machine, "fn f(m)\nvar row\npush 0; print\nload m; ret")
-    == "can't swap f:{shrinks}{missing(1, 3, "m")}"
+    == "can't swap f:{shrinks}{missing(1, 4, "m")}"
   expect refusal_of(edit machine, "fn f(m)\nvar n\nload n; ret\nload m; ret")
-    == "can't swap f:\n  frame 1, line 3: no new statement matches the one that it's in"
+    == "can't swap f:\n  frame 1, line 4: no new statement matches the one that it's in"
 }
 
 // Code that loads, stores and points at the parameters A and B, and jumps about.

@@ -37,11 +37,16 @@ pub fn random_drafts(edit rng: Rng) -> List<Draft> {
 }
 
 fn random_draft(name: Str, edit rng: Rng) -> Draft {
-  locals = ["x", "y", "q"].map(local => Variable { name: local, size: 1 + rng.below(2) })
+  var locals = ["x", "y", "q"].map(local => Variable { name: local, size: 1 + rng.below(2) })
   var lines: List<Text> = ["first:", "second:", recursion(edit rng)]
   for _ in 0..2 + rng.below(6) { lines.push(random_statement(edit rng)) }
   rng.shuffle(edit lines)
   lines.insert(0, "address x; store q")
+  if rng.below(2) == 0 {
+    locals.push(Variable { name: "row", size: 3 })
+    for _ in 0..=rng.below(2) { lines.insert(1, use_of_row(edit rng)) }
+  }
+
   lines.push("last:")
   Draft { name, parameters: ["n", "p"], locals, lines }
 }
@@ -66,6 +71,13 @@ pub fn random_statement(edit rng: Rng) -> Text {
   }
 }
 
+// Writes to one of an array's later words, or keeps a pointer to it, which may stop it shrinking.
+fn use_of_row(edit rng: Rng) -> Text {
+  word = "address row; push {1 + rng.below(2)}; offset"
+  if rng.below(2) == 0 { return "{word}; store {pick(["p", "q", "link"], edit rng)}" }
+  "{word}; {pick(["push 0", "load n", "load p", "load q"], edit rng)}; write"
+}
+
 fn recursion(edit rng: Rng) -> Text {
   pointer = pick(["load p", "load q", "address x", "address y", "address q"], edit rng)
   call = "load n; push 1; subtract; {pointer}; call {pick(["f", "f", "g"], edit rng)}"
@@ -84,7 +96,7 @@ pub fn Draft.change(edit self, edit rng: Rng) {
   is_label = @lines[at].ends_with(":")
   local = rng.below(@locals.size)
   name = copy @locals[local].name
-  match rng.below(13) {
+  match rng.below(14) {
     0 => @lines.insert(at, random_statement(edit rng))
     1 if not is_label => @lines[at] = random_statement(edit rng)
     2 if not is_label => _ = @lines.remove(at)
@@ -98,6 +110,7 @@ pub fn Draft.change(edit self, edit rng: Rng) {
     }
     8 => @locals[local].name = @rename_uses(name)
     9 | 10 | 11 if not @parameters.is_empty() => @change_parameters(local, edit rng)
+    12 => for edit each in @locals { each.size = 1 + rng.below(each.size) }
     else => rng.shuffle(edit @locals)
   }
 }

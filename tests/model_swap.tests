@@ -40,7 +40,9 @@ pub fn change(edit model: Model, edited: Function?, rewind: Rewind?) -> List<Blo
   }
 
   for (holder, item) in live_items(after, placeless) {
-    if item is :pointer(id, _) and not after.storage.has(id) and model.locate(id, 0) is some(at) {
+    if item is :pointer(id, index)
+        and model.locate(id, 0) is some(at)
+        and not has_word(after, id, index) {
       edit list = reasons[at.frame else panic("it's a local")]
       if not list.any(reason => reason is :variable_shrinks(_)) {
         list.push(:loses_target(at.variable, holder))
@@ -54,8 +56,43 @@ pub fn change(edit model: Model, edited: Function?, rewind: Rewind?) -> List<Blo
     blocked.push(BlockedFrame { depth, line: model.frame(depth).line, reasons: list })
   }
 
-  if blocked.is_empty() { model = after }
+  if blocked.is_empty() {
+    model = after
+    for id in model.storage.keys() { cut(edit model, id) }
+  }
+
   blocked
+}
+
+// The size that the code gives this variable. Until it's cut, it may have more words than that.
+fn declared_size(model: Model, id: Int) -> Int {
+  at = model.locate(id, 0) else panic("it exists")
+  depth = at.frame else return model.items(id).size
+  variables = variables_of(model.function(model.calls[depth].function))
+  variables.first_where(variable => variable.name == at.variable)?.size else panic("it's declared")
+}
+
+fn has_word(model: Model, id: Int, index: Int) -> Bool {
+  model.storage.has(id) and index < declared_size(model, id)
+}
+
+// The words that a variable loses become those of one that's gone.
+fn cut(edit model: Model, id: Int) {
+  size = declared_size(model, id)
+  if size == model.items(id).size { return }
+  model.items(id).truncate(size)
+  model.last_id += 1
+  gone = model.last_id
+  for holder in model.storage.keys() { redirect(edit model.items(holder), id, size, gone) }
+  for edit call in model.calls { redirect(edit call.operands, id, size, gone) }
+}
+
+fn redirect(edit items: List<Item>, id: Int, size: Int, gone: Int) {
+  for edit item in items {
+    if item is :pointer(target, index) and target == id and index >= size {
+      item = :pointer(gone, index)
+    }
+  }
 }
 
 fn go_back(edit model: Model, rewind: Rewind) {
@@ -88,25 +125,25 @@ fn unpassed(call: Call, function: Function) -> List<Text> {
 
 fn frame_size(function: Function) -> Int { variables_of(function).sum(variable => variable.size) }
 
-// Gives a call the new function's variables, and returns the names of those that shrink.
+// Gives a call the new function's variables, and returns the names of those that would lose more
+// than zeros. They keep all of their words for now.
 fn rebuild(edit model: Model, depth: Size, function: Function) -> List<Text> {
   var variables = Map<Text, Int>(), shrunk = List<Text>()
   for name, id in copy model.calls[depth].variables {
     if variables_of(function).first_where(variable => variable.name == name) is some(kept) {
-      if kept.size < model.items(id).size { shrunk.push(name) }
       model.items(id).grow_to(kept.size, :number(0))
+      if model.items(id)[kept.size..].any(item => item != :number(0)) { shrunk.push(name) }
       variables[name] = id
     } else {
       _ = model.storage.swap_remove(id)
     }
   }
 
-  for variable in variables_of(function) {
-    if not variables.has(variable.name) { variables[variable.name] = model.create(variable.size) }
-  }
-
   model.calls[depth].unpassed = unpassed(model.calls[depth], function)
-  model.calls[depth].variables = variables
+  model.calls[depth].variables = Map.of(variables_of(function), variable => {
+    (variable.name, variables.get(variable.name) else model.create(variable.size))
+  })
+
   shrunk
 }
 
@@ -230,7 +267,7 @@ fn live_items(model: Model, placeless: Set<Int>) -> List<(Holder, Item)> {
     for name, id in call.variables {
       var seen = Set<Int>()
       function = model.function(call.function)
-      is_array = model.items(id).size > 1
+      is_array = declared_size(model, id) > 1
       if is_read(function, call.statement, call.done, name, is_array, edit seen) { ids.push(id) }
     }
   }

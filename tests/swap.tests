@@ -79,8 +79,10 @@ test "a refusal lists the frames that have no place, and only those" {
   expect run_on(edit machine) == [:finished(7)]
 }
 
-test "a kept variable can't shrink, but a renamed one can" {
-  var machine = deep_in_factorial()
+test "a kept variable can't lose a word that's in use, but a renamed one can" {
+  noting = factorial.replace("[2]", "[2]\naddress notes; push 1; offset; push 9; write")
+  var machine = start("{noting}\nfn main()\npush 3; call factorial; ret")
+  expect machine.run() == :printed(0)
   refusal = refusal_of(edit machine, factorial.replace("notes[2]", "notes"))
   expect refusal.count("notes would be too small to keep its value") == 4
   machine.swap(assemble_function(factorial.replace("notes[2]", "note")))

@@ -5,7 +5,7 @@ import ./helpers { refusal_of, run_on }
 import ./rewind { average, counted, kept_in_global, lines, paused, rewinding, value_of }
 
 // Returns "accepted", or else explains the failure, and checks that it changed nothing.
-fn swapping(edit machine: Machine, source: Str, depth: Int, line: Int) -> Text {
+pub fn swapping(edit machine: Machine, source: Str, depth: Int, line: Int) -> Text {
   before = machine
   function = assemble_function(lines(source))
   machine.swap_and_rewind(function, depth, line) catch error {
@@ -151,7 +151,6 @@ test "a variable may shrink if all of its frames are dropped, but their pointers
   expect free.run() == :finished(4)
 }
 
-// This is the open question in NOTES.md.
 test "a dropped frame is listed even if the pointer into it is in a variable that shrinks" {
   f = "fn f(out) / var x / load out; address x; write / push 0; print / push 0; ret"
   main = "fn main() / var row[2] / address row; push 1; offset; call f; drop / load row; ret"

@@ -82,7 +82,7 @@ proof fn Machine.removes_word(self, plan: Plan, address: Int) {
   claim if plan.relocation.destination(address) is none {
     (any depth in plan.depths {
       @is_in_frame(depth, address) and @owner(depth, address) is not none
-    }) and (@shrinks_any(plan) or @is_removed(plan, address))
+    }) and any depth in 0..@frames.size { @is_lost_from(plan, depth, address) }
   }
 
   @frames_are_in_order()
@@ -114,9 +114,7 @@ proof fn Machine.relocates_if_declared(
     depth < plan.frame_count,
     @frames.get(depth)?.routine == plan.index,
     @owner(depth, address) == variable
-  claim (plan.relocation.destination(address) is none)
-      == (plan.routine.layout.find(variable.name) is none)
-    or shrinks(variable.name, @routines[plan.index].layout, plan.routine.layout)
+  claim (plan.relocation.destination(address) is none) == @is_lost_from(plan, depth, address)
 
   index = count_below(plan.depths, depth)
   prove plan.depths.get(index) == depth

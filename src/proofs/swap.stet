@@ -35,7 +35,7 @@ spec fn counts_frames_of(depths: [Size], routine: Int, frames: [Frame]) -> Bool 
 spec fn Machine.suits(self, plan: Plan) -> Bool {
   @is_planned(plan)
     and @routines[plan.index].parameter_count == plan.routine.parameter_count
-    and (plan.depths.is_empty() or not @shrinks_any(plan))
+    and every depth in plan.depths { not @loses_a_value(plan, depth) }
 }
 
 // Whether the plan's relocation is for just the frames that it swaps, and keeps their variables.
@@ -55,7 +55,7 @@ spec fn Machine.is_planned(self, plan: Plan) -> Bool {
     and (every i, depth in plan.depths { relocation.bases[i] == @frames[depth].base })
     and (plan.depths.is_empty() or every variable in @routines[plan.index].layout.variables {
       if plan.routine.layout.find(variable.name) is some(successor) {
-        successor.size < variable.size or relocation.keeps(variable, successor)
+        relocation.keeps(variable, successor)
       } else {
         relocation.drops(variable)
       }

@@ -5,12 +5,26 @@ part of machine
 
 spec fn Machine.loses_a_target(self, plan: Plan, depth: Int) -> Bool {
   any holder in 0..@memory.size {
-    @is_live(plan, holder) and @points_at_removed(plan, holder, depth)
+    @is_live(plan, holder) and @points_at_lost(plan, holder, depth)
   }
 }
 
-spec fn Machine.points_at_removed(self, plan: Plan, holder: Int, depth: Int) -> Bool {
-  @target_of(holder) is some(target) and @is_removed_from(plan, depth, target)
+spec fn Machine.points_at_lost(self, plan: Plan, holder: Int, depth: Int) -> Bool {
+  @target_of(holder) is some(target) and @is_lost_from(plan, depth, target)
+}
+
+spec fn Machine.is_lost_from(self, plan: Plan, depth: Int, address: Int) -> Bool {
+  @is_removed_from(plan, depth, address) or @is_cut_from(plan, depth, address)
+}
+
+// Whether this word is in one of this frame's variables, and past the end that the new code gives
+// it.
+spec fn Machine.is_cut_from(self, plan: Plan, depth: Int, address: Int) -> Bool {
+  @is_in_frame(depth, address)
+    and @frames.get(depth)?.routine == plan.index
+    and @owner(depth, address) is some(variable)
+    and plan.routine.layout.find(variable.name) is some(successor)
+    and address - @start_of(depth) - variable.slot >= successor.size
 }
 
 spec fn Machine.is_removed_from(self, plan: Plan, depth: Int, address: Int) -> Bool {
@@ -41,7 +55,7 @@ spec fn Machine.is_chain(self, plan: Plan, chain: Chain, last: Int) -> Bool {
   }
 }
 
-// Whether this word outlasts the swap, and has a pointer that doesn't dangle.
+// Whether this word's variable outlasts the swap, and it has a pointer that doesn't dangle.
 spec fn Machine.carries_pointer(self, plan: Plan, holder: Int) -> Bool {
   @target_of(holder) is not none and not @is_removed(plan, holder)
 }

@@ -11,7 +11,8 @@ spec fn Machine.is_in_the_way(self, plan: Plan, depth: Int) -> Bool {
 
   frame = @frames.get(depth) else return false
   plan.misfit_of(depth, frame) is not none
-    or (plan.swaps(depth, frame) and (@lacks_room(plan, depth) or @shrinks_any(plan)))
+    or (plan.swaps(depth, frame) and @lacks_room(plan, depth))
+    or @loses_a_value(plan, depth)
     or @lacks_an_argument(plan, depth)
     or @loses_a_target(plan, depth)
 }
@@ -87,10 +88,19 @@ spec fn count_frames(routine: Int, frames: [Frame]) -> Int {
   frames.count(frame => frame.routine == routine)
 }
 
-spec fn Machine.shrinks_any(self, plan: Plan) -> Bool {
+spec fn Machine.loses_a_value(self, plan: Plan, depth: Int) -> Bool {
+  any name: Text { @loses_value(plan, depth, name) }
+}
+
+// Whether this variable would lose a word that holds anything but the number 0 in this frame.
+spec fn Machine.loses_value(self, plan: Plan, depth: Int, name: Str) -> Bool {
+  frame = @frames.get(depth) else return false
   before = @routines.get(plan.index) else return false
-  any variable in before.layout.variables {
-    shrinks(variable.name, before.layout, plan.routine.layout)
+  variable = before.layout.find(name) else return false
+  successor = plan.routine.layout.find(name) else return false
+  start = frame.base + variable.slot
+  plan.swaps(depth, frame) and any address in start + successor.size..start + variable.size {
+    @memory.get(address)?.word != Word.number(0)
   }
 }
 
@@ -150,20 +160,19 @@ spec fn Machine.lists_blocked(self, plan: Plan, listed: [BlockedFrame], end: Int
     }
 }
 
-// Whether each of these reasons is true of the frame, and no missing argument or other kind of
-// reason that's true is left out. This says nothing of which variable and holder a `loses_target`
-// names.
+// Whether each of these reasons is true of the frame, and no missing argument, lost value or other
+// kind of reason that's true is left out. This says nothing of which variable and holder a
+// `loses_target` names.
 spec fn Machine.are_reasons(self, plan: Plan, depth: Int, reasons: [Reason]) -> Bool {
   opaque
 
   frame = @frames.get(depth) else return false
-  before = @routines.get(plan.index) else return false
   is_swapped = plan.swaps(depth, frame)
   (every reason in reasons {
     match reason {
       :no_matching_statement | :past_the_change => plan.misfit_of(depth, frame) == reason
       :exceeds_max_words => is_swapped and @lacks_room(plan, depth)
-      :variable_shrinks(name) => is_swapped and shrinks(name, before.layout, plan.routine.layout)
+      :variable_shrinks(name) => @loses_value(plan, depth, name)
       :missing_argument(name) => @lacks_argument(plan, depth, name)
       :loses_target(_, _) => @loses_a_target(plan, depth)
     }
@@ -173,9 +182,10 @@ spec fn Machine.are_reasons(self, plan: Plan, depth: Int, reasons: [Reason]) -> 
     and (every name: Text {
       if @lacks_argument(plan, depth, name) { reasons.has(:missing_argument(name)) }
     })
-    and if is_swapped and @shrinks_any(plan) {
-      any reason in reasons { reason is :variable_shrinks(_) }
-    } else if @loses_a_target(plan, depth) {
+    and (every name: Text {
+      if @loses_value(plan, depth, name) { reasons.has(:variable_shrinks(name)) }
+    })
+    and if @loses_a_target(plan, depth) and not @loses_a_value(plan, depth) {
       any reason in reasons { reason is :loses_target(_, _) }
     }
 }

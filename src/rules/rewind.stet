@@ -43,8 +43,8 @@ spec fn stays(at: Location, depth: Int) -> Bool {
   if at.frame is some(own) { own <= depth }
 }
 
-// Whether the variables that are still there have all their words, with the same numbers and the
-// same targets, and the new words are blank.
+// Whether the variables that are still there have only lost zeros, their other words have the same
+// numbers and the same targets, and the new words are blank.
 spec fn Machine.has_kept_values(self, before: Machine) -> Bool {
   (every at: Location { @has_kept(before, at) and @is_blank_if_new(before, at) })
     and every holder: Location {

@@ -5,7 +5,8 @@ part of machine
 // Whether this function's routine has its new code, and nothing else about the program has changed.
 spec fn Machine.has_installed(self, before: Machine, function: Function) -> Bool {
   identical(@symbols, before.symbols)
-    and (@max_words, @last_key, @answer) == (before.max_words, before.last_key, before.answer)
+    and (@max_words, @answer) == (before.max_words, before.answer)
+    and @last_key >= before.last_key
     and @routines.size == before.routines.size
     and @symbols.functions.get(function.name) is some(signature)
     and every index, routine in @routines {
@@ -112,12 +113,13 @@ spec fn Machine.is_kept_by(self, function: Function, at: Location) -> Bool {
     or function.locals.any(local => local.name == at.variable)
 }
 
-// If this word's variable is still there, then so is the word, and a number in it is the same. One
-// that had no argument still has none, unless it has stopped being a parameter.
+// If this word's variable is still there, then so is the word, unless it was 0 and is past the new
+// end. A number in it is the same. One that had no argument still has none, unless it has stopped
+// being a parameter.
 spec fn Machine.has_kept(self, before: Machine, at: Location) -> Bool {
   if before.address_of(at) is some(from) and @variable_at(at) is not none {
-    @address_of(at) is some(to)
-      and before.memory.get(from) is some(old_cell)
+    to = @address_of(at) else return before.word_at(at) == Word.number(0)
+    before.memory.get(from) is some(old_cell)
       and @memory.get(to) is some(cell)
       and (if old_cell.word is :number(_) { cell.word == old_cell.word })
       and if old_cell.word is :no_argument {
@@ -132,7 +134,8 @@ spec fn Machine.is_blank_if_new(self, before: Machine, at: Location) -> Bool {
   }
 }
 
-// If one word pointed at another, and both of their variables are still there, then it still does.
+// If one word pointed at another, and its variable and the other word are still there, then it
+// still does.
 spec fn Machine.has_kept_pointer(
   self,
   before: Machine,
@@ -141,19 +144,19 @@ spec fn Machine.has_kept_pointer(
 ) -> Bool {
   if before.points(holder, target)
       and @variable_at(holder) is not none
-      and @variable_at(target) is not none {
+      and @address_of(target) is not none {
     @points(holder, target)
   }
 }
 
-// If a kept word had a pointer that dangled, or whose variable is now gone, then it dangles.
+// If a kept word had a pointer that dangled, or whose target is now gone, then it dangles.
 spec fn Machine.dangles_if_orphaned(self, before: Machine, holder: Location) -> Bool {
   opaque
 
   from = before.address_of(holder) else return true
   to = @address_of(holder) else return true
   is_orphaned = before.target_of(from) is none or any target: Location {
-    before.points_from(from, target) and @variable_at(target) is none
+    before.points_from(from, target) and @address_of(target) is none
   }
 
   if before.memory.get(from)?.word is some(:pointer(_, _)) and is_orphaned {
