@@ -38,9 +38,9 @@ fn time_loop() {
   Console.print("200,000,000 instructions: {stop}, in {Clock.monotonic() - start}")
 }
 
-fn deep_stack() -> Machine {
+fn deep_stack(source: Str = chain) -> Machine {
   main = "fn main()\nvar zero\npush {depth}; address zero; call chain; ret"
-  var machine = Machine(assemble("{chain}\n{main}"), max_words: 1 << 24)
+  var machine = Machine(assemble("{source}\n{main}"), max_words: 1 << 24)
   _ = machine.run()
   machine
 }
@@ -58,6 +58,19 @@ fn time_deep_stack() {
   }
 
   if machine.run() != :finished(depth * (depth + 1) / 2) { panic("the chain was damaged") }
+}
+
+// In the second program, each frame has a dead pointer to a word that's lost.
+fn time_shrinking() {
+  for (note, setup) in [("", ""), (", dead pointers", "address spare; push 3; offset; store p\n")] {
+    source = chain.replace("spare\n", "spare[4], p\n{setup}")
+    for (label, size) in [("an array grows", 7), ("an array shrinks", 1)] {
+      var machine = deep_stack(source)
+      function = assemble_function(source.replace("[4]", "[{size}]"))
+      timed_swap("{depth.with_commas()} frames, {label}{note}", edit machine, function)
+      if machine.run() != :finished(depth * (depth + 1) / 2) { panic("the chain was damaged") }
+    }
+  }
 }
 
 fn time_rewinds() {
@@ -123,6 +136,7 @@ fn time_long_function(size: Size) {
 fn main() {
   time_loop()
   time_deep_stack()
+  time_shrinking()
   time_rewinds()
   time_many_calls(2000, 200)
   time_long_function(100_000)

@@ -95,3 +95,25 @@ test "100,000 frames are refused or dropped, with a pointer into each" {
   machine.rewind(0, 11)
   expect machine.run() == :finished(5)
 }
+
+test "an array shrinks in 100,000 frames, once their pointers to its last word are dead" {
+  f = """
+    fn f(n)
+      var row[4], p
+      load n; store row
+      address row; push 3; offset; store p
+      load n; jump_unless base
+      load n; push 1; subtract; call f; load row; add; load p; read; add; ret
+      base: push 0; print
+      load p; read; ret
+    """
+
+  var machine = start("{f}\nfn main()\npush 99999; call f; ret")
+  expect machine.run() == :printed(0)
+  smaller = f.replace("[4]", "[2]")
+  var blocked = List<BlockedFrame>()
+  machine.swap(assemble_function(smaller)) catch Refusal(refusal) { blocked = refusal.frames }
+  expect blocked.map(frame => Int(frame.depth)) == List.filled_by(100_000, i => i + 1)
+  machine.swap(assemble_function(smaller.replace("load p; read", "push 0")))
+  expect machine.run() == :finished(99_999 * 100_000 / 2)
+}
