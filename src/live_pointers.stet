@@ -46,7 +46,14 @@ fn Machine.lost_targets(self, plan: Plan) -> Map<Size, List<Reason>> {
 
 fn Machine.lost_target(self, word: Word, plan: Plan) -> Size? {
   proved require @is_planned(plan)
+  claim result
+    == if word.target(@memory) is some(address) and @is_lost(plan, address) {
+      some(address)
+    } else {
+      none
+    }
 
+  proof @removes_just_those(plan)
   target = try word.target(@memory)
   if target >= @start_of_dropped(plan) or plan.relocation.removes(target) { target } else { none }
 }

@@ -211,6 +211,7 @@ pub fn Relocation.apply(self, edit memory: List<Cell>) -> Bool {
 
   claim memory.size == (old memory).size + @shift(@bases.size)
   claim @has_delivered(old memory, memory) and @has_padded(old memory, memory)
+  claim result == @orphans_a_pointer(old memory)
 
   if @changes_nothing() { return false }
   uses_spare_key = @adjust_words(edit memory)
@@ -241,8 +242,14 @@ fn Relocation.adjust_words(self, edit memory: [Cell]) -> Bool {
     memory[address].lock == cell.lock and @is_adjusted(address, memory[address].word, old memory)
   }
 
+  claim result == @orphans_a_pointer(old memory)
+
   var uses_spare_key = false
   for holder in 0..memory.size {
+    invariant uses_spare_key == any done in 0..holder {
+      (old memory)[done].word.target(old memory) is some(lost) and @destination(lost) is none
+    }
+
     if memory[holder].word is :no_argument and @makes_local(holder) {
       memory[holder].word = :number(0)
     }

@@ -57,6 +57,7 @@ pub fn Machine.rewind(edit self, depth: Int, line: Int) fails InvalidRewind | Re
 
   plan = @plan_rewind(depth, line)
   spec (before, original_plan) = (self, plan)
+  proof @same_code_uses_no_key(plan)
   @attempt(plan, :rewind)
   proof @rewinds_frame(before, original_plan, depth, line)
   proof @older_frames_stay(before, original_plan)
@@ -92,6 +93,7 @@ pub fn Machine.swap_and_rewind(edit self, function: Function, depth: Int, line: 
 
   // The rest is what `swap` claims, of the frames that stay.
   claim @word_count() <= max((old self).word_count(), @max_words)
+  claim if succeeds { @has_freed_words(old self, function) }
   claim if succeeds {
     every older in 0..depth { @has_resumed(old self, function, older) }
   }
@@ -116,6 +118,7 @@ pub fn Machine.swap_and_rewind(edit self, function: Function, depth: Int, line: 
   @attempt(plan, :swap)
   proof @rewinds_frame(before, original_plan, depth, line)
   proof @resumes_frames(before, original_plan, function)
+  proof @frees_words(before, original_plan, function)
   proof @keeps_values_and_pointers(before, original_plan)
   proof @leaves_arguments(before, original_plan)
 }

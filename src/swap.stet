@@ -54,6 +54,9 @@ pub fn Machine.swap(edit self, function: Function) fails InvalidCode | Refusal {
   // It never takes the machine past its limit.
   claim @word_count() <= max((old self).word_count(), @max_words)
 
+  // Every word that a frame gives up is free for later calls.
+  claim if succeeds { @has_freed_words(old self, function) }
+
   // The function has its new code, and the others keep theirs.
   claim if succeeds { @has_installed(old self, function) }
 
@@ -121,6 +124,7 @@ pub fn Machine.swap(edit self, function: Function) fails InvalidCode | Refusal {
   proof @leaves_orphans_dangling(before, original_plan)
   proof @keeps_needed_targets(before, original_plan)
   proof @resumes_frames(before, original_plan, function)
+  proof @frees_words(before, original_plan, function)
 
   // Without this step, the proof takes a long search.
   proof @leaves_arguments(before, original_plan)
@@ -249,7 +253,8 @@ fn Machine.blocked_frames(self, plan: Plan) -> List<BlockedFrame> {
   for older, depth in plan.depths {
     invariant @lists_blocked(plan, blocked, plan.depths.get(older) else @end_of_swapped(plan))
 
-    shrunk = @lost_values(depth, tails)
+    shrunk = @lost_values(plan, depth, tails)
+    prove shrunk.is_empty() != @loses_a_value(plan, depth)
     reasons = list_reasons(
       if plan.rewinds(depth) { none } else { plan.misfits.get(@frames[depth].next) },
       older >= room,
@@ -338,7 +343,7 @@ fn Machine.carry_out(edit self, take plan: Plan) {
   if uses_spare_key { @last_key = plan.relocation.spare_key }
   @routines[plan.index] = plan.routine
   proof before.swap_keeps_locks(old plan, @memory, @frames, @routines)
-  proof before.swap_keeps_keys(old plan, @memory, @frames, @routines)
+  proof before.swap_keeps_keys(old plan, @memory, @frames, @routines, @last_key)
   proof before.swap_keeps_arguments(old plan, @memory)
 }
 

@@ -75,19 +75,23 @@ proof fn Machine.chains_stay_in(self, live: [Size], plan: Plan) {
   }
 }
 
-// In the frames that stay, the relocation leaves out the variables that are removed or shrink.
+spec fn Machine.is_lost(self, plan: Plan, address: Int) -> Bool {
+  any depth in 0..@frames.size { @is_lost_from(plan, depth, address) }
+}
+
+// In the frames that stay, the relocation leaves out just the words that are lost.
 proof fn Machine.removes_word(self, plan: Plan, address: Int) {
   require @is_planned(plan), 0 <= address < @start_of(plan.frame_count)
-  claim if @is_removed(plan, address) { plan.relocation.destination(address) is none }
+  claim @is_lost(plan, address) == (plan.relocation.destination(address) is none)
   claim if plan.relocation.destination(address) is none {
-    (any depth in plan.depths {
+    any depth in plan.depths {
       @is_in_frame(depth, address) and @owner(depth, address) is not none
-    }) and any depth in 0..@frames.size { @is_lost_from(plan, depth, address) }
+    }
   }
 
   @frames_are_in_order()
   prove every depth in 0..@frames.size {
-    if @is_removed_from(plan, depth, address) { plan.relocation.destination(address) is none }
+    if @is_lost_from(plan, depth, address) { plan.relocation.destination(address) is none }
   } by {
     if @owner(depth, address) is some(variable) {
       @relocates_if_declared(plan, depth, variable, address)
@@ -119,9 +123,7 @@ proof fn Machine.relocates_if_declared(
   index = count_below(plan.depths, depth)
   prove plan.depths.get(index) == depth
   if plan.routine.layout.find(variable.name) is some(successor) {
-    if successor.size >= variable.size {
-      plan.relocation.moves_variable(index, variable, successor, address)
-    }
+    plan.relocation.moves_variable(index, variable, successor, address)
   } else {
     plan.relocation.drops_variable(index, variable, address)
   }
@@ -132,8 +134,8 @@ proof fn Machine.removes_just_those(self, plan: Plan) {
   claim every address in 0..@memory.size {
     if address >= @start_of(plan.frame_count) {
       @is_removed(plan, address)
-    } else if @is_removed(plan, address) {
-      plan.relocation.destination(address) is none
+    } else {
+      @is_lost(plan, address) == (plan.relocation.destination(address) is none)
     }
   } by {
     if address >= @start_of(plan.frame_count) {

@@ -124,7 +124,7 @@ proof fn Machine.locks_still_fit(self, memory: [Cell], frames: [Frame]) {
   }
 }
 
-// Words of one variable stay in one variable, or else are all removed.
+// The words of one variable that aren't lost stay in one variable.
 proof fn Machine.stay_together(
   self,
   plan: Plan,
@@ -139,7 +139,7 @@ proof fn Machine.stay_together(
   require share_a_variable(a, b, @frames, @routines, @symbols.globals),
     plan.relocation.passes_lock(a, new_a),
     a < @carried_size(plan)
-  claim b < @carried_size(plan) and plan.relocation.destination(b) is not none
+  claim b < @carried_size(plan)
   claim if plan.relocation.passes_lock(b, new_b) {
     share_a_variable(new_a, new_b, frames, routines, @symbols.globals)
   }
@@ -156,7 +156,6 @@ proof fn Machine.stay_together(
       (before, after) = (@routines[plan.index].layout, plan.routine.layout)
       relocation.passes_lock_to_successor(below, before, after, variable, a, new_a)
       relocation.passes_lock_to_successor(below, before, after, variable, b, new_b)
-      @relocates_if_declared(plan, depth, variable, b)
     }
 
     prove if relocation.passes_lock(b, new_b) {
@@ -195,7 +194,8 @@ proof fn Machine.swap_keeps_locks(
   }
 }
 
-// If a pointer's key opens anything after a swap, then it didn't dangle, and its target was kept.
+// If a pointer's old key opens anything after a swap, then it didn't dangle, or point at what's
+// dropped.
 proof fn Machine.key_had_target(
   self,
   plan: Plan,
@@ -208,14 +208,14 @@ proof fn Machine.key_had_target(
   require @suits(plan), @has_successors(plan, frames, routines), @is_relocated_to(plan, memory)
   require 0 <= holder < @memory.size, 0 <= opened < memory.size
   claim if @memory[holder].word is :pointer(target, key) and memory[opened].lock == key {
-    target < @carried_size(plan)
-      and @memory[target].lock == key
-      and plan.relocation.destination(target) is not none
+    target < @carried_size(plan) and @memory[target].lock == key
   }
 
+  claim memory[opened].lock <= @last_key
+
   @frames_are_apart()
+  plan.relocation.has_origin(opened, @memory[..@carried_size(plan)], memory)
   if @memory[holder].word is :pointer(target, key) and memory[opened].lock == key {
-    plan.relocation.has_origin(opened, @memory[..@carried_size(plan)], memory)
     origin = plan.relocation.origin(opened)
     @stay_together(plan, origin, target, opened, opened, frames, routines)
   }
@@ -227,10 +227,12 @@ proof fn Machine.swap_keeps_keys(
   memory: [Cell],
   frames: [Frame],
   routines: [Routine],
+  last_key: Int,
 ) {
   require @suits(plan), @has_successors(plan, frames, routines), @is_relocated_to(plan, memory)
+  require last_key == @last_key + Int(@uses_spare_key(plan))
   claim every address, cell in memory {
-    unlocked <= cell.lock <= @last_key and cell.word.is_sound(memory, @last_key)
+    unlocked <= cell.lock <= last_key and cell.word.is_sound(memory, last_key)
   } by {
     @frames_are_apart()
     carried = @memory[..@carried_size(plan)]

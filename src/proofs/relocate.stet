@@ -71,11 +71,25 @@ pub spec fn Relocation.goes_to_local(self, address: Int) -> Bool {
 
 pub spec fn Relocation.keeps(self, variable: Placed, successor: Placed) -> Bool {
   any kept in @kept {
-    kept.from == variable.slot and kept.to == successor.slot and kept.size == variable.size
+    kept.from == variable.slot
+      and kept.to == successor.slot
+      and kept.size == min(variable.size, successor.size)
+  }
+    and variable.slot + variable.size <= @old_size
+    and every kept in @kept {
+      kept.from <= variable.slot or variable.slot + variable.size <= kept.from
+    }
+}
+
+// Whether some pointer's target is removed.
+pub spec fn Relocation.orphans_a_pointer(self, memory: [Cell]) -> Bool {
+  any cell in memory {
+    cell.word.target(memory) is some(target) and @destination(target) is none
   }
 }
 
-// A word of a kept variable goes to the same word of its successor, in the same frame.
+// A word of a kept variable goes to the same word of its successor, in the same frame, if that
+// has such a word.
 pub proof fn Relocation.moves_variable(
   self,
   index: Int,
@@ -85,9 +99,13 @@ pub proof fn Relocation.moves_variable(
 ) {
   require 0 <= index < @bases.size, @keeps(variable, successor)
   require 0 <= address - @bases[index] - variable.slot < variable.size
-  claim @destination(address) is some(moved)
-    and moved == address + @shift(index) + successor.slot - variable.slot
-  claim @goes_to_local(address) == (variable.slot < @parameter_count <= successor.slot)
+  claim if address - @bases[index] - variable.slot < successor.size {
+    @destination(address) is some(moved)
+      and moved == address + @shift(index) + successor.slot - variable.slot
+      and @goes_to_local(address) == (variable.slot < @parameter_count <= successor.slot)
+  } else {
+    @destination(address) is none
+  }
 }
 
 pub spec fn Relocation.drops(self, variable: Placed) -> Bool {
@@ -128,7 +146,7 @@ pub spec fn Relocation.is_between(self, before: Layout, after: Layout) -> Bool {
   every kept in @kept {
     any variable in before.variables {
       after.find(variable.name) is some(successor)
-        and (kept.from, kept.size) == (variable.slot, variable.size)
+        and (kept.from, kept.size) == (variable.slot, min(variable.size, successor.size))
         and (kept.to, kept.new_size) == (successor.slot, successor.size)
     }
   }

@@ -27,6 +27,18 @@ proof fn Machine.rewinds_frame(self, before: Machine, plan: Plan, depth: Int, li
   claim @has_rewound(before, depth, line)
 }
 
+proof fn Machine.same_code_uses_no_key(self, plan: Plan) {
+  require @is_planned(plan), identical(plan.routine, @routines[plan.index])
+  claim not @uses_spare_key(plan)
+
+  @frames_are_apart()
+  @removes_just_those(plan)
+  prove every address in 0..@start_of(plan.frame_count) { not @is_lost(plan, address) } by {
+    @frames_are_in_order()
+    prove every depth in 0..@frames.size { not @is_lost_from(plan, depth, address) }
+  }
+}
+
 proof fn Machine.older_frames_stay(self, before: Machine, plan: Plan) {
   require @has_swapped(before, plan), before.has_matching_places(plan)
   require identical(plan.routine, before.routines[plan.index])

@@ -50,6 +50,7 @@ spec fn Machine.is_planned(self, plan: Plan) -> Bool {
     and relocation.old_size == @routines[plan.index].layout.size
     and relocation.new_size == plan.routine.layout.size
     and relocation.parameter_count == plan.routine.parameter_count
+    and relocation.spare_key == @last_key + 1
     and relocation.is_between(@routines[plan.index].layout, plan.routine.layout)
     and relocation.bases.size == plan.depths.size
     and (every i, depth in plan.depths { relocation.bases[i] == @frames[depth].base })
@@ -100,6 +101,43 @@ spec fn Machine.has_safe_places(self, plan: Plan) -> Bool {
     if plan.aligns(depth, frame) {
       plan.places.get(frame.next) is some(place)
         and is_safe_place(before, frame.next, plan.routine, place)
+    }
+  }
+}
+
+spec fn are_tails(tails: [Placed], before: Layout, after: Layout) -> Bool {
+  (every tail in tails { tail_of(tail.name, before, after) == tail })
+    and every variable in before.variables {
+      if tail_of(variable.name, before, after) is some(tail) { tails.has(tail) }
+    }
+}
+
+spec fn tail_of(name: Str, before: Layout, after: Layout) -> Placed? {
+  variable = try before.find(name)
+  kept = (try after.find(name)).size
+  if kept >= variable.size { return none }
+  Placed { name: variable.name, slot: variable.slot + kept, size: variable.size - kept }
+}
+
+spec fn Machine.has_tails(self, plan: Plan, tails: [Placed]) -> Bool {
+  @is_planned(plan) and are_tails(tails, @routines[plan.index].layout, plan.routine.layout)
+}
+
+spec fn Machine.is_in_use(self, depth: Int, tail: Placed) -> Bool {
+  opaque
+
+  start = @start_of(depth) + tail.slot
+  any address in start..start + tail.size { @memory.get(address)?.word != Word.number(0) }
+}
+
+proof fn Machine.tails_decide(self, plan: Plan, depth: Int, tails: [Placed]) {
+  require @has_tails(plan, tails), any each in plan.depths { each == depth }
+  claim every name: Text {
+    @loses_value(plan, depth, name)
+      == any tail in tails { tail.name == name and @is_in_use(depth, tail) }
+  } by {
+    if tail_of(name, @routines[plan.index].layout, plan.routine.layout) is some(own) {
+      prove tails.has(own) and @loses_value(plan, depth, name) == @is_in_use(depth, own)
     }
   }
 }
@@ -262,9 +300,14 @@ spec fn Machine.carried_size(self, plan: Plan) -> Int {
 
 spec fn Machine.has_carried_out(self, before: Machine, plan: Plan) -> Bool {
   identical(@symbols, before.symbols)
-    and (@max_words, @last_key, @answer) == (before.max_words, before.last_key, before.answer)
+    and (@max_words, @answer) == (before.max_words, before.answer)
+    and @last_key == before.last_key + Int(before.uses_spare_key(plan))
     and before.has_successors(plan, @frames, @routines)
     and before.is_relocated_to(plan, @memory)
+}
+
+spec fn Machine.uses_spare_key(self, plan: Plan) -> Bool {
+  plan.relocation.orphans_a_pointer(@memory[..@carried_size(plan)])
 }
 
 spec fn Machine.has_successors(self, plan: Plan, frames: [Frame], routines: [Routine]) -> Bool {
@@ -284,11 +327,11 @@ spec fn Machine.is_relocated_to(self, plan: Plan, memory: [Cell]) -> Bool {
     and plan.relocation.has_padded(carried, memory)
 }
 
-// Whether a word of a kept variable is now where the relocation sent it.
+// Whether a word of a kept variable is now where the relocation sent it, or was a 0 that's lost.
 spec fn Machine.follows(self, before: Machine, plan: Plan, at: Location) -> Bool {
   if before.address_of(at) is some(from) and @variable_at(at) is not none {
-    @address_of(at) is some(to)
-      and plan.relocation.destination(from) == to
+    to = @address_of(at) else return before.word_at(at) == Word.number(0)
+    plan.relocation.destination(from) == to
       and plan.relocation.goes_to_local(from)
         == (before.is_parameter_at(at) and not @is_parameter_at(at))
       and 0 <= from < before.carried_size(plan)
@@ -305,6 +348,7 @@ proof fn Machine.follows_plan(self, before: Machine, plan: Plan, at: Location) {
     if at.frame is some(depth) {
       below = count_below(plan.depths, depth)
       if before.frames[depth].routine == plan.index {
+        prove not before.loses_value(plan, depth, at.variable)
         plan.relocation.moves_variable(below, variable, successor, from)
         parameters_come_first(before.routines[plan.index], at.variable)
         parameters_come_first(plan.routine, at.variable)
@@ -334,10 +378,11 @@ spec fn Machine.has_swapped(self, before: Machine, plan: Plan) -> Bool {
     and @has_carried_out(before, plan)
 }
 
-// A variable is gone just if the plan removes its words.
+// A variable is gone just if the plan removes its words, and a word just if it's lost.
 proof fn Machine.is_gone_if_removed(self, before: Machine, plan: Plan, at: Location, address: Int) {
   require @has_swapped(before, plan), before.address_of(at) == address
   claim (@variable_at(at) is none) == before.is_removed(plan, address)
+  claim (@address_of(at) is none) == before.is_lost(plan, address)
   claim if at.frame is some(depth) {
     before.is_in_frame(depth, address) and before.owner(depth, address) == before.variable_at(at)
   } else {
@@ -349,18 +394,19 @@ proof fn Machine.is_gone_if_removed(self, before: Machine, plan: Plan, at: Locat
     prove before.is_in_frame(depth, address)
       and before.owner(depth, address) == before.variable_at(at)
     prove before.is_removed(plan, address) == before.is_removed_from(plan, depth, address)
+    prove before.is_lost(plan, address) == before.is_lost_from(plan, depth, address)
   }
 }
 
 proof fn Machine.keeps_target(self, before: Machine, plan: Plan, holder: Int, target: Location) {
   require @has_swapped(before, plan), before.points_from(holder, target)
   require before.is_read_directly(plan, holder), not before.is_removed(plan, holder)
-  claim @variable_at(target) is not none
+  claim @address_of(target) is not none
 
   before.chain_starts(plan, holder)
   if before.address_of(target) is some(address) {
     @is_gone_if_removed(before, plan, target, address)
-    prove every depth in 0..before.frames.size { not before.is_removed_from(plan, depth, address) }
+    prove every depth in 0..before.frames.size { not before.is_lost_from(plan, depth, address) }
   }
 }
 
@@ -368,7 +414,7 @@ proof fn Machine.keeps_needed_targets(self, before: Machine, plan: Plan) {
   require @has_swapped(before, plan)
   claim every holder: Location {
     every target: Location {
-      if before.points(holder, target) and @is_needed(holder) { @variable_at(target) is not none }
+      if before.points(holder, target) and @is_needed(holder) { @address_of(target) is not none }
     }
   } by {
     if before.address_of(holder) is some(from) {
@@ -419,6 +465,14 @@ proof fn Machine.resumes_frames(self, before: Machine, plan: Plan, function: Fun
   }
 }
 
+proof fn Machine.frees_words(self, before: Machine, plan: Plan, function: Function) {
+  require @has_swapped(before, plan),
+    before.symbols.functions.get(function.name)?.index == plan.index
+  claim @has_freed_words(before, function)
+
+  before.frames_grow(plan)
+}
+
 proof fn Machine.clears_new_words(self, before: Machine, plan: Plan) {
   require @has_swapped(before, plan)
   claim every at: Location { @is_blank_if_new(before, at) } by {
@@ -449,7 +503,7 @@ proof fn Machine.gains_no_target(self, before: Machine, plan: Plan, from: Int, t
   }
 
   claim if @target_of(to) is not none {
-    before.target_of(from) is some(target) and not before.is_removed(plan, target)
+    before.target_of(from) is some(target) and not before.is_lost(plan, target)
   }
 
   if @target_of(to) is some(opened) {
@@ -467,7 +521,7 @@ proof fn Machine.leaves_orphans_dangling(self, before: Machine, plan: Plan) {
       @gains_no_target(before, plan, from, to)
       if before.target_of(from) is some(address) {
         prove every target: Location {
-          if before.address_of(target) == address and @variable_at(target) is none {
+          if before.address_of(target) == address and @address_of(target) is none {
             @target_of(to) is none
           }
         } by {

@@ -18,6 +18,21 @@ spec fn Machine.has_installed(self, before: Machine, function: Function) -> Bool
     }
 }
 
+// Whether the words that count toward `max_words` have changed by just as many as each of this
+// function's frames has gained or given up, apart from dropped frames and the newest one's
+// operands.
+spec fn Machine.has_freed_words(self, before: Machine, function: Function) -> Bool {
+  index = @symbols.functions.get(function.name)?.index else return false
+  old_size = before.routines.get(index)?.layout.size else return false
+  new_size = @routines.get(index)?.layout.size else return false
+  newest = @frames.size - 1
+  if 0 <= newest < before.frames.size {
+    growth = (new_size - old_size) * count_frames(index, before.frames[..@frames.size])
+    @word_count()
+      == before.end_of_variables(newest) + growth + @operand_count(newest) + @frames.size
+  }
+}
+
 // Whether this frame is at a safe place in the new code, or where it was if it's another
 // function's. It has its operands too, unless it starts its statement again.
 spec fn Machine.has_resumed(self, before: Machine, function: Function, depth: Int) -> Bool {
