@@ -37,7 +37,6 @@ fn Machine.lost_targets(self, plan: Plan) -> Map<Size, List<Reason>> {
 
     target = @lost_target(@memory[holder].word, plan) else continue
     depth = @depth_at(target) else panic("no global is ever removed")
-    prove @points_at_lost(plan, holder, depth)
     lost.get_or_insert(depth, []).push(:loses_target(@locate(target).variable, @holder(holder)))
   }
 

@@ -246,10 +246,6 @@ fn Relocation.adjust_words(self, edit memory: [Cell]) -> Bool {
 
   var uses_spare_key = false
   for holder in 0..memory.size {
-    invariant uses_spare_key == any done in 0..holder {
-      (old memory)[done].word.target(old memory) is some(lost) and @destination(lost) is none
-    }
-
     if memory[holder].word is :no_argument and @makes_local(holder) {
       memory[holder].word = :number(0)
     }

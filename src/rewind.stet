@@ -59,6 +59,8 @@ pub fn Machine.rewind(edit self, depth: Int, line: Int) fails InvalidRewind | Re
   spec (before, original_plan) = (self, plan)
   proof @same_code_uses_no_key(plan)
   @attempt(plan, :rewind)
+
+  // This is why the chosen frame is the newest, and is at its line.
   proof @rewinds_frame(before, original_plan, depth, line)
   proof @older_frames_stay(before, original_plan)
   proof @keeps_values_and_pointers(before, original_plan)

@@ -213,10 +213,6 @@ spec fn Machine.end_of_swapped(self, plan: Plan) -> Int {
 proof fn Machine.reasons_decide(self, plan: Plan, depth: Int, reasons: [Reason]) {
   require @are_reasons(plan, depth, reasons)
   claim reasons.is_empty() != @is_in_the_way(plan, depth)
-
-  if reasons.first() is some(reason) {
-    prove @is_in_the_way(plan, depth) by { cases reason }
-  }
 }
 
 proof fn Machine.others_are_clear(self, plan: Plan) {
@@ -242,7 +238,6 @@ proof fn Machine.clear_plan_suits(self, plan: Plan) {
         and is_safe_place(@routines[plan.index], frame.next, plan.routine, place)
     }
   } by {
-    prove @is_sound(depth) and not @is_in_the_way(plan, depth)
     matching_place_is_safe(@routines[plan.index], plan.routine, plan.partners, frame.next)
   }
 }
