@@ -85,7 +85,9 @@ In text, `global a, row[8]` lines come first. `fn name(a, b)` starts a function,
 | `print` | a number, and pauses | |
 
 ## What a swap does
-**Variables** are matched by name. A kept one retains its value wherever it moves, and an array that grows gains zeros. One that shrinks refuses the edit (`variable_shrinks`). Careful: a new variable is 0 in the active frames, and a renamed variable is a new one. New statements that a frame has already passed aren't run for it.
+**Variables** are matched by name. A kept one retains its value wherever it moves, and an array that grows gains zeros. Careful: a new variable is 0 in the active frames, and a renamed variable is a new one. New statements that a frame has already passed aren't run for it.
+
+**An array that shrinks** loses its last words, which are free at once for later calls, and an `offset` past its new end faults. One that becomes a parameter shrinks to one word. A frame is in the way if a word that it would lose holds anything but the number 0, even if it won't read that word again. It gets a `variable_shrinks` for each such variable, in the old code's order.
 
 **A parameter is new** if the old version has no parameter or local of its name, so no active frame's caller passed it. It shows as 0, but has no argument in a frame until that frame stores to it, or it stops being a parameter. In that swap or any later change, a frame is in the way if it may load or take the address of such a parameter before overwriting it, judged by the new code from the frame's new place. It gets a `missing_argument` for each, in the parameters' order, unless it has no place.
 
@@ -101,9 +103,9 @@ A move isn't a replacement. If the frame's statement has no partner, and either 
 
 Careful: when nothing is seen to move, a branch can still be taken for another that starts alike, as when they change places and all that tells them apart is rewritten, or a new one stands where a deleted one was.
 
-**Pointers** follow their targets. If the edit removes a variable that a live pointer points at, it's refused (`loses_target`), and a dead pointer is left to dangle. A pointer is live if it's in a global or an operand, in a variable that its frame may load or take the address of before overwriting it, or in a variable that a live pointer points into. All of that is judged by the new code.
+**Pointers** follow their targets. If a live pointer points at a variable that the edit removes, or at a word that an array loses, the edit is refused (`loses_target`). A dead pointer is left to dangle, even if the array grows again. A pointer is live if it's in a global or an operand, in a variable that its frame may load or take the address of before overwriting it, or in a variable that a live pointer points into. All of that is judged by the new code.
 
-It's also refused if the larger frames wouldn't fit in the machine's memory (`exceeds_max_words`).
+It's also refused if the larger frames wouldn't fit in the machine's memory (`exceeds_max_words`). That goes by a frame's whole size, so one variable can grow by what another gives up.
 
 ## What a rewind does
 The frame goes to the start of the first statement that has the line, whether that's earlier or later, and loses its operands. Every newer frame is dropped. Nothing is undone or run, so to make a call afresh, rewind its caller. With a swap, the frame can be any function's, and the line is in the code that it will have afterward.
@@ -123,7 +125,7 @@ These hold for every machine and every call that returns or fails. The claims ar
 
 **A swap or a rewind that fails** leaves the machine exactly as it was.
 
-**A valid request is refused just when a frame is in the way** by the rules above: it has no place, one of its variables shrinks, it has no room to grow, it may read a parameter that has no argument, or a live pointer would lose a target in it. The refusal lists just those frames, oldest first, and each of their reasons is true. None of their missing arguments is left out. An edit that fits is always accepted if it only adds, grows or reorders variables, and adds statements that are unlike the old ones, unless a new variable hides a global that the function uses, or a frame may read a parameter that has no argument. Room is judged with the operands that the machine has before the swap, less what a rewind drops. A rewind fails with `InvalidRewind` just when any new code is valid, and the frame or the line isn't there.
+**A valid request is refused just when a frame is in the way** by the rules above: it has no place, one of its variables would lose a word that isn't 0, it has no room to grow, it may read a parameter that has no argument, or a live pointer would lose a target in it. The refusal lists just those frames, oldest first, and each of their reasons is true. None of their missing arguments is left out, nor any variable that would lose a word that isn't 0. An edit that fits is always accepted if it only adds, grows or reorders variables, and adds statements that are unlike the old ones, unless a new variable hides a global that the function uses, or a frame may read a parameter that has no argument. Room is judged with the operands that the machine has before the swap, less what a rewind drops. A rewind fails with `InvalidRewind` just when any new code is valid, and the frame or the line isn't there.
 
 **After a swap that succeeds,** with no rewind:
 - The function has the new instructions and variables, and every other function is unchanged.
@@ -132,10 +134,10 @@ These hold for every machine and every call that returns or fails. The claims ar
 - A statement that both versions have exactly once is never taken for a different one, wherever it has moved.
 - If any statement has moved, no frame of the function was in a statement that has a twin. Whatever the partners are, that holds if two statements that both versions have exactly once have changed order.
 - A frame only goes to a statement with different code if that follows the same code as the old one did, and is jumped to by the same code as jumped to the old one from elsewhere.
-- Every word of every kept variable is still there, in every frame and among the globals, and one that held a number holds the same number. A new parameter has no argument, and one that had none still has none while it's a parameter. Every other new word is 0.
+- Every word of every kept variable is still there, in every frame and among the globals, unless it held the number 0 and is past the variable's new end. One that stays and held a number holds the same number. A new parameter has no argument, and one that had none still has none while it's a parameter. Every other new word is 0.
 - In the function's frames, no path from the new place loads a parameter that has no argument, or takes its address, before storing to it.
 - A pointer keeps its target if that's kept, as it always is for a live pointer. Any other pointer dangles, so none comes to point at something else.
-- The swap hasn't grown the machine past `max_words`.
+- The swap hasn't grown the machine past `max_words`, and every word that a frame gives up has stopped counting toward it.
 
 **After a rewind that succeeds,** alone or with a swap:
 - The chosen frame is the newest, and is at the start of the first statement that has the line, with no operands. No path from there reads a parameter that has no argument before storing to it.
@@ -147,10 +149,11 @@ These hold for every machine and every call that returns or fails. The claims ar
 These are only tested too:
 - which code is valid, and the assembler
 - what each instruction computes, and so that a harmless edit can't be noticed as the program goes on, and that a parameter gets an argument just when its frame stores to it
-- that a pointer can be moved to every word of its variable, including those that an array gains
+- that a pointer can be moved to every word of its variable, including those that an array gains, and not past the end of one that has shrunk
+- that a call succeeds whenever it fits in `max_words`, and so can use the words that a shrink gives up
 - that just deleting a frame's branch doesn't send it to an equal statement in the next one
 - that just adding or just deleting statements never sends a frame to another copy of its own
-- what `frame` and `globals` show, the lines and wording of a refusal, that it lists missing arguments once each and in order, and which variables and holders it names for lost targets
+- what `frame` and `globals` show, the lines and wording of a refusal, that it lists missing arguments and variables that shrink once each and in order, and which variables and holders it names for lost targets
 - that no call panics or runs forever. Indexes and arithmetic are checked at run time.
 
 The tests run random programs beside a plain machine that has no addresses (tests/model.tests and tests/model_swap.tests). Their edits change statements, locals and parameters in any function, `main` included, with and without rewinds, and half of the machines only have room for a few frames. tests/any_code.tests does the same with instructions in any order, and slow/main.stet has one test that's too large to run with the others.
@@ -173,4 +176,6 @@ These are from bench/main.stet, on one core. The machine runs about 450 million 
 
 Aligning leaves out any statement whose code only one version has. Of the rest, an edit removes some and inserts others, and a move does both. At worst, the time is the function's length times the smaller of those two counts. So an edit that only removes or only inserts takes linear time. One that does a lot of both is quadratic, even if it reorders nothing: reversing 100,000 statements takes a minute and 900 MB. Each different place that frames are at also costs as many steps as they've run of its statement.
 
-Live pointers are only looked for if some pointer's target is removed or dropped, and reads of a parameter only if some frame has no argument for it. Each searches a function once for each 64 of its variables, however many frames it has.
+Shrinking an array in 1,000,000 frames takes about 1.3 times as long as growing it, or nearly 3 times if each frame has a dead pointer to a lost word.
+
+Live pointers are only looked for if some pointer's target is removed, lost in a shrink or dropped, and reads of a parameter only if some frame has no argument for it. Each searches a function once for each 64 of its variables, however many frames it has.
