@@ -125,16 +125,28 @@ These hold for every machine and every call that returns or fails. The claims ar
 
 **A swap or a rewind that fails** leaves the machine exactly as it was.
 
-**A valid request is refused just when a frame is in the way** by the rules above: it has no place, one of its variables would lose a word that isn't 0, it has no room to grow, it may read a parameter that has no argument, or a live pointer would lose a target in it. The refusal lists just those frames, oldest first, and each of their reasons is true. None of their missing arguments is left out, nor any variable that would lose a word that isn't 0. An edit that fits is always accepted if it only adds, grows or reorders variables, and adds statements that are unlike the old ones, unless a new variable hides a global that the function uses, or a frame may read a parameter that has no argument. Room is judged with the operands that the machine has before the swap, less what a rewind drops. A rewind fails with `InvalidRewind` just when any new code is valid, and the frame or the line isn't there.
+**A valid request is refused just when a frame is in the way** by the rules above. That's when the frame:
+- has no place
+- would lose a word that isn't 0 from a variable that shrinks
+- has no room to grow, counting the operands from before the swap, except those that a rewind drops
+- may read a parameter that has no argument
+- would lose a word that a live pointer points at
+
+**A refusal lists just those frames,** oldest first, and each reason is true of its frame. It names every missing argument, and every variable that would shrink past a word that isn't 0.
+
+**A swap with no rewind is accepted if it fits and only adds.** It may add, grow or reorder variables, and add statements that are unlike the old ones. It can still be refused if a new variable hides a global that the function uses, or a frame may read a parameter that has no argument.
+
+**A rewind to a frame or a line that isn't there fails.** For a rewind alone, the failure is `InvalidRewind`.
 
 **After a swap that succeeds,** with no rewind:
 - The function has the new instructions and variables, and every other function is unchanged.
 - Each of its frames is at the place that the rules give. Other functions' frames keep their return addresses.
-- A frame has run just the instructions that lead up to its place in its statement, and has the same operands. Or else it starts a statement with none, and had had no effect in its old one.
+- A frame goes on partway through a statement only if it has run just the instructions before that point, and it keeps its operands. It starts a statement again only if it hadn't yet stored, written, called or printed in its old one.
 - A statement that both versions have exactly once is never taken for a different one, wherever it has moved.
-- If any statement has moved, no frame of the function was in a statement that has a twin. Whatever the partners are, that holds if two statements that both versions have exactly once have changed order.
-- A frame only goes to a statement with different code if that follows the same code as the old one did, and is jumped to by the same code as jumped to the old one from elsewhere.
-- Every word of every kept variable is still there, in every frame and among the globals, unless it held the number 0 and is past the variable's new end. One that stays and held a number holds the same number. A new parameter has no argument, and one that had none still has none while it's a parameter. Every other new word is 0.
+- If any statement has moved, no frame of the function was in a statement that has a twin. An edit always counts as a move if it changes the order of two statements that have no twins.
+- If a frame goes to a statement with different code, the statement above it is unchanged, and each other statement that jumped to the old one has a copy that jumps to the new one.
+- Every global, and every kept variable in every frame, keeps its numbers. A shrink only throws away zeros.
+- A new parameter has no argument, and one that had none still has none while it's a parameter. Every other new word is 0.
 - In the function's frames, no path from the new place loads a parameter that has no argument, or takes its address, before storing to it.
 - A pointer keeps its target if that's kept, as it always is for a live pointer. Any other pointer dangles, so none comes to point at something else.
 - The swap hasn't grown the machine past `max_words`, and every word that a frame gives up has stopped counting toward it.
@@ -144,10 +156,10 @@ These hold for every machine and every call that returns or fails. The claims ar
 - What's said above of variables and pointers holds for the globals and the frames that stay. So no live pointer has lost its target, and each pointer into a dropped frame dangles, as it does after any later run, swap or rewind.
 - With a swap, the rest of that list holds too, for the code and the older frames. Without one, the code is unchanged, and the older frames are where they were, with their operands.
 
-**Where the proofs stop.** The rules for places start from the statements' partners. It's proved that partners have the same code and are in order. It's also proved that if the versions are the same, apart from statements whose code only one of them has, then all the others have partners. For other edits, that the partners are just those of every shortest edit is only tested.
+**Where the proofs stop.** A frame's place, and so whether it's in the way, depends on which statements are partners. It's proved that partners have the same code and are in order. If an edit only adds or deletes statements that the other version has no copy of, it's also proved that all the rest have partners. For other edits, finding the right partners is only tested.
 
 These are only tested too:
-- which code is valid, and the assembler
+- which code is valid, whether a bad request to `swap_and_rewind` gives `InvalidCode` or `InvalidRewind`, and the assembler
 - what each instruction computes, and so that a harmless edit can't be noticed as the program goes on, and that a parameter gets an argument just when its frame stores to it
 - that a pointer can be moved to every word of its variable, including those that an array gains, and not past the end of one that has shrunk
 - that a call succeeds whenever it fits in `max_words`, and so can use the words that a shrink gives up
