@@ -28,3 +28,24 @@ README.md or NOTES.md names each of these, and each was seen. The first four giv
 6. **Undoing a shrink doesn't mend a dead pointer.** With `p` at `a[3]`, shrink `a[4]` to `a[2]`, and then swap in code that has `a[4]` and follows `p`. Both swaps are accepted, and running gives `fault(dangling_pointer)`.
 7. **Shrinking can take twice as long as growing,** where the ticket asks for about as long. That's with a dead pointer to a lost word in each of 1,000,000 frames of `b[4]` (263 ms against 129). In the five other cases, it took from 0.7 to 1.3 times as long.
 8. **Moving a large block is quadratic.** Exchanging the halves of 100,000 statements takes 19 s.
+
+## 2027-01-08, a second look at the same code
+No new bug was found. The review above checked the code against README.md's rules, so this one mostly checked whether those rules give the right answer.
+
+**What was tried,** from a separate project that imports the package:
+- Edits that keep a function's meaning, so that the rest of its output is known: splitting, joining and padding statements, inverting branches, rotating and unrolling loops, moving blocks out of line, adding dead copies, and reordering or resizing variables. The 15,000 random programs were built as records, with lines that were repeated, negative or huge. Some of the edits changed nothing, and some machines had finished.
+  - None of 864,000 swaps with one such edit changed the output.
+  - 38 of 576,000 swaps with two did. In those that were traced, the frame followed README.md's rules to the wrong statement, as in 9 and 10 below.
+  - Every refusal left the machine `==` to its snapshot.
+- Records that the assembler can't make, such as empty names and statements, and a jump far past the end. Also the errors for bad code and bad rewinds, alone and together.
+- 100,000 functions, globals or parameters, a statement of 2,000,000 instructions, an array of 20,000,000 words, 4,000,000 frames with no variables, and edits to 100,000 statements that are nearly all twins. No call took over 4 s. A million swaps on one machine took 3.6 s in all.
+- demo/, bench/ and slow/, and `stet prove deps` in the importing project, which passes.
+
+### More for the owner to decide
+Each follows from a rule in README.md or NOTES.md, and each was seen. All but the last give a wrong result with no warning. README.md's warning about branches that start alike doesn't prepare a user for 9 or 10, whose old code has no branches to confuse.
+
+9. **A frame goes into a new copy of its statement, and misses the fix.** Pause `fn main() / var n / push 5; store n / push 0; print / push 0; ret` at `printed(0)`. Fix the result and add a guard, by replacing the last line with `load n; push 0; less; jump_unless ok / push 0; ret / ok: load n; ret`. The swap is accepted and gives `finished(0)`, where a fresh run gives `finished(5)`. The frame is put inside the guard, though `n` isn't negative. It can even be put in a copy that no path reaches.
+10. **Any bare `jump` can be taken for any other,** since targets are ignored. A frame is paused at one whenever a loop or a branch ends with `print`. Pause `fn main() / var i / top: load i; push 1; add; store i / load i; print / jump top` at `printed(1)`. End the loop by replacing the last line with `load i; push 3; equal; jump_unless top / jump done / done: load i; ret`. The swap is accepted, and the frame leaves the loop with `finished(1)`. A fresh run goes on to print 2 and 3, and gives `finished(3)`.
+11. **Fixing the order of parameters doesn't reach an active frame,** even if it's rewound to its first line. With `fn sub(b, a) / load a; load b; subtract; ret / fn main() / push 10; push 3; call sub; ret`, run 3 steps, so that `sub` has just been called. Swapping in `sub(a, b)` gives `finished(-7)`, with or without a rewind of frame 1 to line 2. It takes a rewind of the caller to give `finished(7)`.
+12. **A local that comes to hide a global reads 0,** even if the frame is about to use it. Pause `global total / fn main() / push 12; store total / push 0; print / push 1; print / load total; ret` at `printed(0)`, and add `var total`. It gives `finished(0)`, though either version gives 12 if left alone. So does removing a local that hid a global. This is like 3, but nothing is renamed.
+13. **Two rewinds get round a refusal.** The program is `fn f(out) / var x / load out; address x; write / push 0; print / push 0; ret / fn main() / var p / address p; call f; drop / load p; read; ret / push 0; ret`. At `printed(0)`, rewinding frame 0 to line 9 is refused for `loses_target`. Rewinding it to line 10 and then to line 9 is accepted, and running gives `fault(dangling_pointer)`.
