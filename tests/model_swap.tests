@@ -159,6 +159,10 @@ fn resumed(call: Call, before: Function, after: Function) -> Call fails Reason {
   has_twin = olds.count(other => other == own) > 1 or news.count(other => other == own) > 1
   if moves_something and has_twin { fail Reason.no_matching_statement }
 
+  if first_new_above(call, partners, before, after) is some(first) {
+    return Call { ..call, statement: first }
+  }
+
   statement = partners[call.statement] else {
     start = if call.statement == 0 {
       0
@@ -194,6 +198,26 @@ fn resumed(call: Call, before: Function, after: Function) -> Call fails Reason {
   }
 
   Call { ..call, statement, done: 0, operands: [] }
+}
+
+// The first of the new statements just above a call's own, if every way there now leads to it.
+fn first_new_above(call: Call, partners: [Int?], before: Function, after: Function) -> Int? {
+  (olds, news, own) = (spellings(before), spellings(after), call.statement)
+  first = if own == 0 { 0 } else { (try partners[own - 1]) + 1 }
+  added = news[first..try partners[own]]
+  has_moved = any index, partner in partners { partner is none and added.has(olds[index]) }
+  if call.done > 0 or added.is_empty() or has_moved { return none }
+
+  var ways = Int(own == 0 or not olds[own - 1].any(word => word == "ret" or word == "jump"))
+  for index, statement in before.statements {
+    for nth, target in targets_in(statement) {
+      if target != own { continue }
+      if targets_in(after.statements[try partners[index]])[nth] != first { return none }
+      ways += 1
+    }
+  }
+
+  if ways > 0 { first } else { none }
 }
 
 // Whether there's a way into the old statement, and all the jumps to it now go to the new one.

@@ -1,6 +1,7 @@
 // Swaps that put new statements just above a frame. In the code here, a / separates two lines.
 
-import hotswap { Value }
+import hotswap { Machine, Stop, Value }
+import random { Rng }
 import ./helpers { run_on, start }
 import ./rewind { lines, paused }
 import ./shrink { editing }
@@ -60,4 +61,53 @@ test "a frame that has begun its statement has passed a new one above it" {
   expect machine.frame(0)?.line == 5
   expect machine.frame(0)?.operands == [Value.number(12), Value.number(0)]
   expect machine.run() == :fault(:division_by_zero)
+}
+
+// How a statement ends once it has printed its own index, and how many instructions that takes.
+type Ending { code: Text, steps: Int }
+
+fn random_ending(count: Size, edit rng: Rng) -> Ending {
+  match rng.below(4) {
+    0 => Ending { code: "; jump s{rng.below(count)}", steps: 1 }
+    1 => Ending { code: "; push {rng.below(2)}; jump_unless s{rng.below(count)}", steps: 2 }
+    else => Ending { code: "", steps: 0 }
+  }
+}
+
+// Each statement gets this many new ones above it, which take its label and print negative numbers.
+fn numbered(endings: [Ending], additions: [Int]) -> Text {
+  var source = "fn main()"
+  for index, ending in endings {
+    added = List.filled_by(additions[index], i => "push {-1 - 10 * index - i}; print /").join("")
+    source.add("/ s{index}: {added} push {index}; print{ending.code}")
+  }
+
+  source
+}
+
+// Runs this many of the old statements, and any new ones among them.
+fn run_statements(edit machine: Machine, count: Int, endings: [Ending]) {
+  var left = count
+  while left > 0 {
+    if machine.run() is :printed(index) and index >= 0 {
+      expect machine.run(endings[index].steps) == :out_of_steps
+      left -= 1
+    }
+  }
+}
+
+test "between two statements, a frame goes on just as a fresh run of the new code would" (
+  seed: u64,
+) {
+  var rng = random.new(seed)
+  count = 1 + rng.below(6)
+  var endings = List.filled_by(count - 1, _ => random_ending(count, edit rng))
+  endings.push(Ending { code: "; jump s{rng.below(count)}", steps: 1 })
+  edited = numbered(endings, List.filled_by(count, _ => rng.below(3)))
+  var swapped = start(lines(numbered(endings, List.filled(count, 0)))), fresh = start(lines(edited))
+  done = rng.below(10)
+  run_statements(edit swapped, done, endings)
+  run_statements(edit fresh, done, endings)
+  expect editing(edit swapped, edited) == "accepted"
+  for _ in 0..10 { expect swapped.run() == fresh.run() }
 }

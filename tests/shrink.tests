@@ -5,7 +5,9 @@ import ./helpers { refusal_of }
 import ./rewind { lines, paused }
 import ./swap_and_rewind { swapping }
 
-pub fn editing(edit machine: Machine, source: Str) -> Text { refusal_of(edit machine, lines(source)) }
+pub fn editing(edit machine: Machine, source: Str) -> Text {
+  refusal_of(edit machine, lines(source))
+}
 
 fn shows(machine: Machine, depth: Int, name: Str, numbers: [Int]) -> Bool {
   machine.frame(depth)?.variables.get(name) == numbers.map(number => Value.number(number))

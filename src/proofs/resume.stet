@@ -78,6 +78,18 @@ pub proof fn matching_place_is_safe(
   }
 }
 
+pub proof fn matching_place_skips_nothing(
+  before: Routine,
+  after: Routine,
+  partners: [Size?],
+  address: Size,
+) {
+  require address < before.code.size, is_alignment(partners, before, after)
+  claim if matching_place(before, after, partners, address) returns place {
+    skips_nothing(before, address, after, place.next)
+  }
+}
+
 // Whether a place needs just the operands that the frame has, and follows a call if the old one
 // did.
 pub spec fn suits_frame(before: Routine, address: Size, after: Routine, place: Place) -> Bool {

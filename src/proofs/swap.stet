@@ -101,6 +101,7 @@ spec fn Machine.has_safe_places(self, plan: Plan) -> Bool {
     if plan.aligns(depth, frame) {
       plan.places.get(frame.next) is some(place)
         and is_safe_place(before, frame.next, plan.routine, place)
+        and skips_nothing(before, frame.next, plan.routine, place.next)
     }
   }
 }
@@ -236,9 +237,11 @@ proof fn Machine.clear_plan_suits(self, plan: Plan) {
     if plan.aligns(depth, frame) {
       plan.places.get(frame.next) is some(place)
         and is_safe_place(@routines[plan.index], frame.next, plan.routine, place)
+        and skips_nothing(@routines[plan.index], frame.next, plan.routine, place.next)
     }
   } by {
     matching_place_is_safe(@routines[plan.index], plan.routine, plan.partners, frame.next)
+    matching_place_skips_nothing(@routines[plan.index], plan.routine, plan.partners, frame.next)
   }
 }
 

@@ -32,6 +32,32 @@ pub spec fn is_safe_place(before: Routine, address: Size, after: Routine, place:
   }
 }
 
+// A frame that can only just have come from the statement above, or from the function's start, is
+// still right after that. So it skips nothing that an edit puts in between.
+pub spec fn skips_nothing(before: Routine, address: Size, after: Routine, next: Size) -> Bool {
+  opaque
+
+  (olds, news) = (statements_of(before), statements_of(after))
+  every statement, span in before.statements {
+    are_kept = news.has(olds[statement]) and (statement == 0 or news.has(olds[statement - 1]))
+    if span.start == address
+        and is_run_into(before, statement)
+        and not jumps_to(before, address)
+        and are_kept
+        and keeps_order(olds, news) {
+      any index, new_span in after.statements {
+        new_span.start == next and news.get(index - 1) == olds.get(statement - 1)
+      }
+    }
+  }
+}
+
+// Whether a call starts at this statement, or the one above can run to its end and go on.
+spec fn is_run_into(routine: Routine, statement: Int) -> Bool {
+  above = routine.statements.get(statement - 1) else return true
+  every address in above.start..above.end { routine.code[address] is not :ret | :jump(_) }
+}
+
 // Whether the frame would have come to the new statement too, however it came to the old one. So a
 // rewrite never puts it in a branch that it didn't take.
 spec fn is_reached_alike(before: Routine, statement: Int, after: Routine, index: Int) -> Bool {

@@ -46,6 +46,7 @@ spec fn Machine.has_resumed(self, before: Machine, function: Function, depth: In
     return frame.next == old_frame.next and keeps_operands
   }
 
+  if not skips_nothing(old_routine, old_frame.next, routine, frame.next) { return false }
   (onward, again) = (Place { next: frame.next }, Place { next: frame.next, restarts: true })
   (is_safe_place(old_routine, old_frame.next, routine, onward) and keeps_operands)
     or (is_safe_place(old_routine, old_frame.next, routine, again) and @operand_count(depth) == 0)
