@@ -16,8 +16,10 @@
 10. A swap with a rewind happens whole or not at all. Any failure leaves the machine unchanged, and a refusal lists just the frames that are in the way.
 11. A shrink only ever throws away zeros, and the numbers in the words that stay are unchanged.
 12. Every word that a shrink gives up is free for later calls.
+13. When every way to my frame's next statement now leads through new statements, as README.md defines that, the frame runs them.
 
 ## Other rules
+- For a frame to run new statements above its own, each jump to its own has to go to the first of them, even if one statement has two. A statement that has a `ret` or a `jump` anywhere in it doesn't lead to the one below.
 - Part of a statement never starts again, so a fault in `call f; push 0; divide` can't be fixed by changing the 0, unless a rewind makes the call again.
 - A frame's statement that has no twin may be rewritten into one that has, even in an edit that also moves something. Rule 6 is about the statement that a frame was in, and not its replacement.
 - A frame can miss a statement that moves from below it to above it.

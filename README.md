@@ -93,9 +93,17 @@ In text, `global a, row[8]` lines come first. `fn name(a, b)` starts a function,
 
 **Statements** are compared by their code, ignoring line numbers and jump targets. Two are partners only if every shortest edit pairs them. A statement has moved if both versions have a copy of it that has no partner, and it has a twin if either version has its code more than once. For each frame, the first of these applies:
 - If its statement has a twin, and any statement of the function has moved, it has no place (`no_matching_statement`).
+- If it's at the start of a statement that has a partner, and every way there now leads through new statements just above that partner, it goes to the first of them.
 - If its statement has a partner, it goes on from the same instruction there.
 - If its statement is the first of a run that was replaced, it goes to the first statement of the replacement. It goes on from the same instruction if all that it has done in the statement is unchanged. If that differs, the statement starts again, unless it has already stored, written, called or printed (`past_the_change`).
 - Otherwise it has no place (`no_matching_statement`).
+
+Every way leads through new statements if all of these hold:
+- The statement above the frame's own has a partner too, or its own is the function's first. The new statements are those in between, and none of them has moved.
+- Each statement that jumped to its own, itself included, has a partner that jumps to the first new one.
+- Something led to its statement: a jump, the statement above, or the function's start.
+
+Careful: any other frame counts the new statements above it as passed, even a guard that would have kept it out, and any bare `jump` can be taken for another, since targets are ignored. Rewind such a frame if it should run them.
 
 A replacement has to be in the frame's own branch. Each other statement that jumped to the old one must have a partner that jumps to the replacement, so a statement and a jump to it take two swaps to rewrite. When the old statement was a jump's target, jumps have to enter the replacement at its start, and only there. A statement that nothing leads to has no replacement.
 
@@ -142,7 +150,8 @@ These hold for every machine and every call that returns or fails. The claims ar
 - The function has the new instructions and variables, and every other function is unchanged.
 - Each of its frames is at the place that the rules give. Other functions' frames keep their return addresses.
 - A frame goes on partway through a statement only if it has run just the instructions before that point, and it keeps its operands. It starts a statement again only if it hadn't yet stored, written, called or printed in its old one.
-- A statement that both versions have exactly once is never taken for a different one, wherever it has moved.
+- A statement that both versions have exactly once is never taken for a different one, wherever it has moved, except that a frame at its start may go to new statements just above it.
+- A frame that has just run the statement above its own, or just been called, skips nothing that's put in between, if nothing jumped to its own. That's for an edit that keeps both, and otherwise only adds or deletes statements that the other version has no copy of.
 - If any statement has moved, no frame of the function was in a statement that has a twin. An edit always counts as a move if it changes the order of two statements that have no twins.
 - If a frame goes to a statement with different code, the statement above it is unchanged, and each other statement that jumped to the old one has a copy that jumps to the new one.
 - Every global, and every kept variable in every frame, keeps its numbers. A shrink only throws away zeros.
@@ -164,7 +173,7 @@ These are only tested too:
 - that a pointer can be moved to every word of its variable, including those that an array gains, and not past the end of one that has shrunk
 - that a call succeeds whenever it fits in `max_words`, and so can use the words that a shrink gives up
 - that just deleting a frame's branch doesn't send it to an equal statement in the next one
-- that just adding or just deleting statements never sends a frame to another copy of its own
+- that just adding or just deleting statements never takes another copy of a frame's statement for its own
 - what `frame` and `globals` show, the lines and wording of a refusal, that it lists missing arguments and variables that shrink once each and in order, and which variables and holders it names for lost targets
 - that no call panics or runs forever. Indexes and arithmetic are checked at run time.
 

@@ -73,6 +73,10 @@ pub fn Alignment.place(self, address: Size) -> Place fails Reason {
   if @doubts[statement] { fail Reason.no_matching_statement }
 
   done = @before.shapes[@before.routine.statements[statement].start..address]
+  if done.is_empty() and @first_new_above(statement) is some(first) {
+    return Place { next: @after.routine.statements[first].start }
+  }
+
   partner = @partners[statement] else {
     @rewrite_of(statement) else fail Reason.no_matching_statement
   }
@@ -86,13 +90,33 @@ pub fn Alignment.place(self, address: Size) -> Place fails Reason {
   Place { next: span.start, restarts: true }
 }
 
+// Returns the first of any new statements just above this one's partner, if every way that led to
+// this one now leads there.
+fn Alignment.first_new_above(self, statement: Size) -> Size? {
+  require statement < @partners.size
+  claim result == first_addition_above(@before.routine, @after.routine, @partners, statement)
+
+  (start, end) = (try @start_of_run(statement), try @partners[statement])
+  if start >= end or @moves_in[start..end].has(true) { return none }
+
+  // The statement is kept, so its jumps to itself count like any others.
+  jumps = @before.jumps.get(@before.routine.statements[statement].start) else []
+  if jumps.is_empty() and not @before.runs_into(statement) { return none }
+  if jumps.all(address => @now_jumps_to(address, start)) { start } else { none }
+}
+
+// Returns the new statement that follows the partner of the one above this one.
+fn Alignment.start_of_run(self, statement: Size) -> Size? {
+  if statement == 0 { 0 } else { (try @partners[statement - 1]) + 1 }
+}
+
 // A statement with no partner is in a run of old ones that a run of new ones replaces. Only the
 // starts of the two runs are known to match.
 fn Alignment.rewrite_of(self, statement: Size) -> Size? {
   require statement < @partners.size
   claim result == replacement_of(@before.routine, @after.routine, @partners, statement)
 
-  start = if statement == 0 { 0 } else { (try @partners[statement - 1]) + 1 }
+  start = try @start_of_run(statement)
   end = @end_of_replacement(statement)
   if start >= end { return none }
 
@@ -263,6 +287,13 @@ fn Version.is_reached(self, statement: Size) -> Bool {
 
   previous = @routine.code.get(@routine.statements[statement].start - 1)
   previous is not some(:ret | :jump(_)) or not @jumps_from_others(statement).is_empty()
+}
+
+fn Version.runs_into(self, statement: Size) -> Bool {
+  claim result == is_run_into(@routine, statement)
+
+  above = @routine.statements.get(statement - 1) else return true
+  @routine.code[above.start..above.end].all(op => op is not :ret | :jump(_))
 }
 
 // Returns the addresses of the other statements' jumps to this one.

@@ -33,6 +33,38 @@ test "an unchanged statement is found, wherever its variables and jump targets h
   expect moved("l: A/call f; jump_unless l", 1, 1, "B/C/call f; jump_unless l/l: D") == "2+1"
 }
 
+test "new statements are run if the frame is between two kept ones, and none of them has moved" {
+  expect moved("A/B", 1, 0, "A/C/D/B") == "1+0"
+  expect moved("A/B", 0, 0, "C/A/B") == "0+0"
+  expect moved("A/B", 1, 1, "A/C/B") == "2+1"
+  expect moved("A/B", 1, 0, "D/C/B") == "2+0"
+  expect moved("A/B/C/D", 1, 0, "A/load g; drop/D/B/C") == "3+0"
+
+  // A copy of a statement that stays hasn't moved.
+  expect moved("A/B/C/D", 1, 0, "A/D/B/C/D") == "1+0"
+}
+
+test "new statements are run only if every jump to the frame's own now goes to the first" {
+  expect moved("A/l: B/jump l", 1, 0, "A/l: C/D/B/jump l") == "1+0"
+  expect moved("A/l: B/jump l", 1, 0, "A/C/l: D/B/jump l") == "3+0"
+  expect moved("A/l: B/jump l", 1, 0, "A/l: C/B/D; jump l") == "2+0"
+  expect moved("A/l: B; jump l", 1, 0, "A/l: C/B; jump l") == "1+0"
+  expect moved("A/l: B; jump l", 1, 0, "A/C/l: B; jump l") == "2+0"
+
+  twice = "load g; jump_unless l; jump"
+  expect moved("l: A/{twice} l", 0, 0, "l: B/m: A/{twice} m") == "1+0"
+}
+
+test "new statements are run only if something led to the frame's own" {
+  above = each("push 1; ret", "push 1; ret; A")
+  expect moved("{above}/B", 1, 0, "{above}/C/B") == "2+0"
+  expect moved("{above}/l: B; jump l", 1, 0, "{above}/l: C/B; jump l") == "1+0"
+}
+
+test "a twin that's in doubt has no place, even below new statements" {
+  expect moved("A/B/C/D/B", 1, 0, "A/load g; drop/B/D/C/B") == "no_matching_statement"
+}
+
 test "a rewritten statement is entered where the frame was, if that part of it is the same" {
   expect moved("A/B/C", 1, 0, "A/D/D/C") == "1+0"
   expect moved("A/B", 0, 0, "C/D") == "0+0"

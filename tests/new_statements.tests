@@ -1,10 +1,11 @@
 // Swaps that put new statements just above a frame. In the code here, a / separates two lines.
 
-import hotswap { Machine, Stop, Value }
+import hotswap { Machine, Value }
 import random { Rng }
 import ./helpers { run_on, start }
 import ./rewind { lines, paused }
 import ./shrink { editing }
+import ./swap_and_rewind { swapping }
 
 test "a frame at the end of a loop runs a new test for leaving it" {
   body = "fn main() / var i / top: load i; push 1; add; store i / load i; print"
@@ -33,7 +34,8 @@ test "a frame at a label runs a new statement that takes the label" {
   var machine = paused(odd_numbers, :printed(1))
   expect editing(edit machine, odd_numbers.replace("next:", "next: push 9; print /")) == "accepted"
   expect machine.frame(0)?.line == 6
-  expect run_on(edit machine) == [:printed(9), :printed(9), :printed(3), :printed(9), :finished(4)]
+  for number in [9, 9, 3, 9, 9] { expect machine.run() == :printed(number) }
+  expect machine.run() == :finished(4)
 }
 
 test "a frame at a label has passed a new statement above the label" {
@@ -61,6 +63,28 @@ test "a frame that has begun its statement has passed a new one above it" {
   expect machine.frame(0)?.line == 5
   expect machine.frame(0)?.operands == [Value.number(12), Value.number(0)]
   expect machine.run() == :fault(:division_by_zero)
+}
+
+test "a rewind goes to its own line, and not to the new statements above it" {
+  var machine = start(lines(divides))
+  expect swapping(edit machine, divides.replace("push 12", "push 3; store count / push 12"), 0, 4)
+    == "accepted"
+  expect machine.run() == :fault(:division_by_zero)
+}
+
+test "a pointer is live if a new statement above the frame reads it" {
+  var machine =
+    paused("fn main() / var x, p / address x; store p / push 0; print / push 0; ret", :printed(0))
+  expect editing(edit machine, "fn main() / var p / push 0; print / load p; print / push 0; ret")
+    == "can't swap main:\n  frame 0, line 5: x is removed, but p in frame 0 still points at it"
+}
+
+test "a new statement above the frame can store to a new parameter" {
+  f = "fn f(n) / push 0; print / push 1; print / load n; ret"
+  var machine = paused("{f} / fn main() / push 7; call f; ret", :printed(0))
+  edited = "fn f(m) / push 0; print / push 3; store m / push 1; print / load m; ret"
+  expect editing(edit machine, edited) == "accepted"
+  expect run_on(edit machine) == [:printed(1), :finished(3)]
 }
 
 // How a statement ends once it has printed its own index, and how many instructions that takes.

@@ -81,7 +81,13 @@ test "whichever copies are added or deleted, a frame stays in its own or is in t
     var machine = Machine(Program { functions: [main_of(before)] })
     expect machine.run(steps) == :out_of_steps
     machine.swap(main_of(after)) catch Refusal(_) {}
-    expect machine.frame(0)?.line == before[steps / 2].line
+    own = before[steps / 2]
+    if machine.frame(0)?.line != own.line {
+      // It hasn't begun its statement, and is at the first of those that were added just above.
+      end = after.find(own) else panic("it's kept")
+      first = (after[..end].find_last_where(statement => before.has(statement)) else -1) + 1
+      expect steps % 2 == 0 and machine.frame(0)?.line == after[first].line
+    }
   }
 }
 

@@ -23,13 +23,30 @@ pub spec fn is_safe_place(before: Routine, address: Size, after: Routine, place:
       place.next == span.start + done.size and done.is_prefix_of(news[index])
     }
 
-    // A statement that's plainly still there, wherever it has moved, is never taken for another.
+    // A statement that's plainly still there, wherever it has moved, is never taken for another,
+    // except that a frame that hasn't begun it may first run new statements above it.
     is_kept = is_plainly_kept(olds, statement, news) or is_plainly_kept(news, index, olds)
     fits
       and if news[index] != olds[statement] {
-        not is_kept and is_reached_alike(before, statement, after, index)
+        is_reached_alike(before, statement, after, index)
+          and ((not is_kept and has_way_in(before, statement))
+            or (done.is_empty() and is_put_above(before, statement, after, index)))
       }
   }
+}
+
+// Whether something led to the old statement, and a copy of it is below the new one, with nothing
+// from there on that's plainly from elsewhere.
+spec fn is_put_above(before: Routine, statement: Int, after: Routine, index: Int) -> Bool {
+  opaque
+
+  (olds, news) = (statements_of(before), statements_of(after))
+  span = before.statements.get(statement) else return false
+  (is_run_into(before, statement) or jumps_to(before, span.start))
+    and any below in index + 1..news.size {
+      news.get(below) == olds[statement]
+        and every between in index..below { not is_plainly_kept(news, between, olds) }
+    }
 }
 
 // A frame that can only just have come from the statement above, or from the function's start, is
@@ -62,17 +79,15 @@ spec fn is_run_into(routine: Routine, statement: Int) -> Bool {
 // rewrite never puts it in a branch that it didn't take.
 spec fn is_reached_alike(before: Routine, statement: Int, after: Routine, index: Int) -> Bool {
   (olds, news) = (statements_of(before), statements_of(after))
-  olds.get(statement - 1) == news.get(index - 1)
-    and has_way_in(before, statement)
-    and every source, shapes in olds {
-      every offset in 0..shapes.size {
-        if source != statement and jumps_between(before, source, offset, statement) {
-          any other in 0..news.size {
-            news[other] == shapes and jumps_between(after, other, offset, index)
-          }
+  olds.get(statement - 1) == news.get(index - 1) and every source, shapes in olds {
+    every offset in 0..shapes.size {
+      if source != statement and jumps_between(before, source, offset, statement) {
+        any other in 0..news.size {
+          news[other] == shapes and jumps_between(after, other, offset, index)
         }
       }
     }
+  }
 }
 
 // Whether a call starts at this statement, or some other statement runs on or jumps into it.
@@ -146,15 +161,47 @@ pub spec fn matching_place(
     fail Reason.no_matching_statement
   }
 
+  done = done_at(before, address)
+  if done.is_empty() and first_addition_above(before, after, partners, statement) is some(first) {
+    return Place { next: after.statements[first].start }
+  }
+
   index = partners[statement] else {
     replacement_of(before, after, partners, statement) else fail Reason.no_matching_statement
   }
 
   start = after.statements[index].start
-  done = done_at(before, address)
   if done.is_prefix_of(news[index]) { return Place { next: start + done.size } }
   if done.any(shape => has_effect(shape.op)) { fail Reason.past_the_change }
   Place { next: start, restarts: true }
+}
+
+// The first of the new statements that a frame at the start of this one has to run before it.
+spec fn first_addition_above(
+  before: Routine,
+  after: Routine,
+  partners: [Size?],
+  statement: Int,
+) -> Size? {
+  require 0 <= statement < partners.size,
+    is_pairing(partners, statements_of(before), statements_of(after))
+  claim if result is some(index) { index < after.statements.size }
+
+  (olds, news) = (statements_of(before), statements_of(after))
+  first = if statement == 0 { 0 } else { (try partners[statement - 1]) + 1 }
+  partner = try partners[statement]
+  has_moved = any index in first..partner { is_removed(news[index], partners, olds) }
+  if first >= partner or has_moved { return none }
+
+  start = before.statements[statement].start
+  if not is_run_into(before, statement) and not jumps_to(before, start) { return none }
+  jumps_follow = every address in 0..before.code.size {
+    if is_jump(before.code, address, start) {
+      is_kept_as_jump(before, after, partners, address, first)
+    }
+  }
+
+  if jumps_follow { first } else { none }
 }
 
 // The new statement that stands for an old one that has no partner, if any does.
