@@ -1,12 +1,12 @@
 // The simulated machine. It's paused whenever `run` isn't running.
 
 part inspect, swap, rewind, arguments, live_pointers, shrink
-part rules/live_pointers, rules/refusal, rules/rewind, rules/swap
+part rules/live_pointers, rules/refusal, rules/rewind, rules/scope, rules/swap
 part proofs/live_pointers, proofs/locks, proofs/machine, proofs/rewind, proofs/swap
 
 import ./code { Function, Operator, Program, WordCount }
 import ./layout { Layout, Placed }
-import ./link { InvalidCode, Routine, Symbols, operands_at, starts_at }
+import ./link { InvalidCode, Op, Routine, Symbols, operands_at, starts_at }
 import ./liveness {
   find_later_reads, group_of, group_size, is_read_later, is_set, marks_later_reads,
 }

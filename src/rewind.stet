@@ -95,7 +95,7 @@ pub fn Machine.swap_and_rewind(edit self, function: Function, depth: Int, line: 
 
   // The rest is what `swap` claims, of the frames that stay.
   claim @word_count() <= max((old self).word_count(), @max_words)
-  claim if succeeds { @has_freed_words(old self, function) }
+  claim if succeeds { @has_freed_words(old self, function) and @has_safe_names(old self, function) }
   claim if succeeds {
     every older in 0..depth { @has_resumed(old self, function, older) }
   }
@@ -121,6 +121,7 @@ pub fn Machine.swap_and_rewind(edit self, function: Function, depth: Int, line: 
   proof @rewinds_frame(before, original_plan, depth, line)
   proof @resumes_frames(before, original_plan, function)
   proof @frees_words(before, original_plan, function)
+  proof @leaves_safe_names(before, original_plan, function)
   proof @keeps_values_and_pointers(before, original_plan)
   proof @leaves_arguments(before, original_plan)
 }

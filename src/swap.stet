@@ -101,6 +101,9 @@ pub fn Machine.swap(edit self, function: Function) fails InvalidCode | Refusal {
     }
   }
 
+  // Nor can it read a name that has changed scope, except from the function's first instruction.
+  claim if succeeds { @has_safe_names(old self, function) }
+
   // A pointer keeps its target if it's in a global, or in a variable that may still be read.
   claim if succeeds {
     every holder: Location {
@@ -125,6 +128,7 @@ pub fn Machine.swap(edit self, function: Function) fails InvalidCode | Refusal {
   proof @keeps_needed_targets(before, original_plan)
   proof @resumes_frames(before, original_plan, function)
   proof @frees_words(before, original_plan, function)
+  proof @leaves_safe_names(before, original_plan, function)
 
   // Without this step, the proof takes a long search.
   proof @leaves_arguments(before, original_plan)

@@ -1,7 +1,10 @@
 // Swaps after which a name stands for another variable. In the code here, a / separates two lines.
 
-import ./helpers { run_on }
-import ./rewind { paused }
+import hotswap { assemble_function }
+import random { Rng }
+import ./drafts { pick }
+import ./helpers { run_on, start }
+import ./rewind { lines, paused }
 import ./shrink { editing }
 import ./swap_and_rewind { swapping }
 
@@ -48,4 +51,54 @@ test "a frame that goes on from the first instruction may read the name" {
   expect editing(edit machine, hiding) == "can't swap main:{rescoped(0, 4, "sum")}"
   expect swapping(edit machine, hiding, 0, 3) == "accepted"
   expect run_on(edit machine) == [:printed(0), :finished(4)]
+}
+
+// Loops over statements that print a name, or store something other than 0 to it, after a first
+// statement that stores to every name.
+fn never_prints_zero(names: [Str], edit rng: Rng) -> Text {
+  var body = names.map(name => "push 7; store {name}").join("; ")
+  count = 2 + rng.below(6)
+  for index in 0..count {
+    name = pick(names, edit rng)
+    body.add(
+      "/ s{index}: push {index}; drop / " + match rng.below(4) {
+        0 => "push {index + 1}; store {name}"
+        1 => "load {name}; print"
+        2 => "address {name}; read; print"
+        else => "push {rng.below(2)}; jump_unless s{rng.below(count)}"
+      }
+    )
+  }
+
+  "{body} / push 1; print / jump s0"
+}
+
+fn with_some_hidden(names: [Str], body: Str, edit rng: Rng) -> Text {
+  var source = "fn main() /"
+  for name in names {
+    if rng.below(2) == 0 { source.add("var {name}[{1 + rng.below(2)}] /") }
+  }
+
+  source + body
+}
+
+test "whichever names change scope, a frame never reads one that it hasn't stored to" (seed: u64) {
+  var rng = random.new(seed)
+  names = ["a", "b", "c"]
+  body = never_prints_zero(names, edit rng)
+  var original = start(lines("global a, b[2], c / {with_some_hidden(names, body, edit rng)}"))
+  _ = original.run(2 * names.size)
+  for _ in 0..20 {
+    _ = original.run(rng.below(4))
+    var machine = copy original
+    edited = with_some_hidden(names, body, edit rng)
+    statements = assemble_function(lines(edited)).statements
+    _ = if rng.below(2) == 0 {
+      editing(edit machine, edited)
+    } else {
+      swapping(edit machine, edited, 0, statements[rng.below(statements.size)].line)
+    }
+
+    for _ in 0..10 { expect machine.run(30) is :printed(1..=9) | :out_of_steps }
+  }
 }

@@ -471,6 +471,12 @@ proof fn Machine.frees_words(self, before: Machine, plan: Plan, function: Functi
   before.frames_grow(plan)
 }
 
+proof fn Machine.leaves_safe_names(self, before: Machine, plan: Plan, function: Function) {
+  require @has_swapped(before, plan),
+    before.symbols.functions.get(function.name)?.index == plan.index
+  claim @has_safe_names(before, function)
+}
+
 proof fn Machine.clears_new_words(self, before: Machine, plan: Plan) {
   require @has_swapped(before, plan)
   claim every at: Location { @is_blank_if_new(before, at) } by {

@@ -1,0 +1,55 @@
+// README.md's rules for names that change scope, for claims to use. None of this is compiled.
+
+part of machine
+
+// Whether no frame of this function may read a name that has changed scope before it stores to it,
+// unless it goes on from the first instruction.
+spec fn Machine.has_safe_names(self, before: Machine, function: Function) -> Bool {
+  index = @symbols.functions.get(function.name)?.index else return false
+  old_routine = before.routines.get(index) else return false
+  routine = @routines.get(index) else return false
+  every frame in @frames {
+    every name: Text {
+      if frame.routine == index
+          and frame.next > 0
+          and is_rescoped(name, old_routine, routine, @symbols.globals) {
+        not is_name_read_later(name, routine, frame.next, @symbols.globals)
+      }
+    }
+  }
+}
+
+// Whether both versions' instructions use this name, and it's a global in just one of them.
+spec fn is_rescoped(name: Str, before: Routine, after: Routine, globals: Layout) -> Bool {
+  globals.find(name) is not none
+    and (before.layout.find(name) is none) != (after.layout.find(name) is none)
+    and is_name_used(name, before, globals)
+    and is_name_used(name, after, globals)
+}
+
+spec fn is_name_used(name: Str, routine: Routine, globals: Layout) -> Bool {
+  if routine.layout.find(name) is some(local) { return is_slot_used(local.slot, routine.code) }
+  globals.find(name) is some(global) and is_slot_used(global.slot, on_globals(routine.code))
+}
+
+spec fn is_slot_used(slot: Int, code: [Op]) -> Bool {
+  any op in code { op is :load(used) | :store(used) | :address(used, _) and used == slot }
+}
+
+// Whether some path from here loads this name, or takes its address, before overwriting it.
+spec fn is_name_read_later(name: Str, routine: Routine, from: Int, globals: Layout) -> Bool {
+  if routine.layout.find(name) is some(local) { return is_read_later(routine.code, from, local) }
+  globals.find(name) is some(global) and is_read_later(on_globals(routine.code), from, global)
+}
+
+// Code with the same paths, which does to its locals just what this code does to the globals.
+spec fn on_globals(code: [Op]) -> [Op] {
+  code.map(op => match op {
+    :load_global(slot) => Op.load(slot)
+    :store_global(slot) => :store(slot)
+    :address_global(slot, size) => :address(slot, size)
+    :load(_) | :address(_, _) => :push(0)
+    :store(_) => :drop
+    else => op
+  })
+}
