@@ -17,6 +17,7 @@
 11. A shrink only ever throws away zeros, and the numbers in the words that stay are unchanged.
 12. Every word that a shrink gives up is free for later calls.
 13. When every way to my frame's next statement now leads through new statements, as README.md defines that, the frame runs them.
+14. When my edit changes a name's scope, no frame of that function can read it before storing to it, except from the first instruction.
 
 ## Other rules
 - For a frame to run new statements above its own, each jump to its own has to go to the first of them, even if one statement has two. A statement that has a `ret` or a `jump` anywhere in it doesn't lead to the one below.
@@ -32,5 +33,6 @@
 - For a lost target, a refusal lists the frame that has the variable, with one reason for each live pointer.
 - Parameters are matched by name like any variable, but later calls still pass them by position.
 - A local hides a global of its name, so adding one changes each statement that uses the name.
+- For a name that changes scope, a `store` doesn't overwrite an array, which goes by the size of the variable that has the name in the new code. What other functions do to a global of that name isn't counted.
 - `max_words` counts the variables, the operands and one word for each frame. It's tested at each call, and by a swap that makes frames larger, which still counts the operands of a statement that starts again without a rewind.
 - `divide` rounds toward zero, and `main` has to return a number.

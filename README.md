@@ -91,6 +91,8 @@ In text, `global a, row[8]` lines come first. `fn name(a, b)` starts a function,
 
 **A parameter is new** if the old version has no parameter or local of its name, so no active frame's caller passed it. It shows as 0, but has no argument in a frame until that frame stores to it, or it stops being a parameter. In that swap or any later change, a frame is in the way if it may load or take the address of such a parameter before overwriting it, judged by the new code from the frame's new place. It gets a `missing_argument` for each, in the parameters' order, unless it has no place.
 
+**A name changes scope** if both versions' instructions use it, and it's a global in just one of them, as when a new local hides a global. A frame of the function is in the way if it may load or take the address of that name before overwriting it, judged by the new code from the frame's new place. It gets a `changes_scope` for each such name, in the globals' order, unless it has no place or would go on from the function's very first instruction. A new parameter just gets `missing_argument`. Careful: only the swap that changes the scope is judged, so a later swap or rewind can lead to code that reads the name.
+
 **Statements** are compared by their code, ignoring line numbers and jump targets. Two are partners only if every shortest edit pairs them. A statement has moved if both versions have a copy of it that has no partner, and it has a twin if either version has its code more than once. For each frame, the first of these applies:
 - If its statement has a twin, and any statement of the function has moved, it has no place (`no_matching_statement`).
 - If it's at the start of a statement that has a partner, and every way there now leads through new statements just above that partner, it goes to the first of them.
@@ -138,9 +140,10 @@ These hold for every machine and every call that returns or fails. The claims ar
 - would lose a word that isn't 0 from a variable that shrinks
 - has no room to grow, counting the operands from before the swap, except those that a rewind drops
 - may read a parameter that has no argument
+- may read a name that changes scope
 - would lose a word that a live pointer points at
 
-**A refusal lists just those frames,** oldest first, and each reason is true of its frame. It names every missing argument, and every variable that would shrink past a word that isn't 0.
+**A refusal lists just those frames,** oldest first, and each reason is true of its frame. It names every missing argument, every name that changes scope and may be read, and every variable that would shrink past a word that isn't 0.
 
 **A swap with no rewind is accepted if it fits and only adds.** It may add, grow or reorder variables, and add statements that are unlike the old ones. It can still be refused if a new variable hides a global that the function uses, or a frame may read a parameter that has no argument.
 
@@ -157,6 +160,7 @@ These hold for every machine and every call that returns or fails. The claims ar
 - Every global, and every kept variable in every frame, keeps its numbers. A shrink only throws away zeros.
 - A new parameter has no argument, and one that had none still has none while it's a parameter. Every other new word is 0.
 - In the function's frames, no path from the new place loads a parameter that has no argument, or takes its address, before storing to it.
+- Nor does any path do that to a name that has changed scope, unless the new place is the function's first instruction.
 - A pointer keeps its target if that's kept, as it always is for a live pointer. Any other pointer dangles, so none comes to point at something else.
 - The swap hasn't grown the machine past `max_words`, and every word that a frame gives up has stopped counting toward it.
 
@@ -174,7 +178,7 @@ These are only tested too:
 - that a call succeeds whenever it fits in `max_words`, and so can use the words that a shrink gives up
 - that just deleting a frame's branch doesn't send it to an equal statement in the next one
 - that just adding or just deleting statements never takes another copy of a frame's statement for its own
-- what `frame` and `globals` show, the lines and wording of a refusal, that it lists missing arguments and variables that shrink once each and in order, and which variables and holders it names for lost targets
+- what `frame` and `globals` show, the lines and wording of a refusal, that it lists missing arguments, names that change scope and variables that shrink once each and in order, and which variables and holders it names for lost targets
 - that no call panics or runs forever. Indexes and arithmetic are checked at run time.
 
 The tests run random programs beside a plain machine that has no addresses (tests/model.tests and tests/model_swap.tests). Their edits change statements, locals and parameters in any function, `main` included, with and without rewinds, and half of the machines only have room for a few frames. tests/any_code.tests does the same with instructions in any order, and slow/main.stet has one test that's too large to run with the others.
@@ -199,4 +203,4 @@ Aligning leaves out any statement whose code only one version has. Of the rest, 
 
 Shrinking an array in 1,000,000 frames takes about 1.3 times as long as growing it, or nearly 3 times if each frame has a dead pointer to a lost word.
 
-Live pointers are only looked for if some pointer's target is removed, lost in a shrink or dropped, and reads of a parameter only if some frame has no argument for it. Each searches a function once for each 64 of its variables, however many frames it has.
+Live pointers are only looked for if some pointer's target is removed, lost in a shrink or dropped, reads of a parameter only if some frame has no argument for it, and reads of another name only if it changes scope. Each searches a function once for each 64 of its variables, however many frames it has.

@@ -55,26 +55,26 @@ fn Machine.parameters_to_check(self, plan: Plan) -> Map<Size, List<Text>> {
   to_check
 }
 
-// Returns those of these parameters that a frame may read, if it goes on from this new address.
+// Returns those of these names that a frame may read, if it goes on from this new address.
 fn Machine.read_among(
   self,
   plan: Plan,
   routine: Size,
   next: Size,
-  parameters: [Text],
+  candidates: [Text],
   edit cache: ReadCache,
 ) -> List<Text> {
   proved require @agrees_with(cache, plan)
   claim @agrees_with(cache, plan)
   claim every name: Text {
-    result.has(name) == (parameters.has(name) and @reads_later(plan, routine, next, name))
+    result.has(name) == (candidates.has(name) and @reads_later(plan, routine, next, name))
   }
 
   var names = List<Text>()
-  for index, name in parameters {
+  for index, name in candidates {
     invariant @agrees_with(cache, plan)
     invariant every each: Text {
-      names.has(each) == (parameters[..index].has(each) and @reads_later(plan, routine, next, each))
+      names.has(each) == (candidates[..index].has(each) and @reads_later(plan, routine, next, each))
     }
 
     if @may_read(plan, routine, next, name, edit cache) { names.push(name) }

@@ -7,8 +7,9 @@ part of machine
 
 // What `find_later_reads` answered, for just the addresses that frames go on from.
 type ReadCache {
-  addresses: List<Set<Size>>,                   // By a routine's index.
-  masks: Map<(Size, Size, Size), u64> = Map(),  // By that, an address and a group's number.
+  addresses: List<Set<Size>>,  // By a routine's index.
+  // By that, an address, whether the group is of globals, and its number.
+  masks: Map<(Size, Size, Bool, Size), u64> = Map(),
 }
 
 // For each frame that would lose a word that a live pointer points at, returns a reason for
@@ -156,7 +157,8 @@ fn Machine.may_read_directly(self, address: Size, plan: Plan, edit cache: ReadCa
   @may_read(plan, frame.routine, place.next, name, edit cache)
 }
 
-// Whether a frame that goes on from this address after the swap may read this variable of its own.
+// Whether a frame that goes on from this address after the swap may read the variable that then
+// has this name, which is its own or else a global.
 fn Machine.may_read(
   self,
   plan: Plan,
@@ -171,19 +173,27 @@ fn Machine.may_read(
   claim @agrees_with(cache, plan)
 
   future = if routine == plan.index { plan.routine } else { @routines[routine] }
-  index = future.layout.index_of(name) else panic("it's kept")
+  own = future.layout.index_of(name)
+  is_global = own is none
+  index = own else @symbols.globals.index_of(name) else panic("the new code has that name")
   (group, bit) = (index / group_size, index % group_size)
-  if not cache.masks.has((routine, next, group)) {
-    masks = find_later_reads(future.code, group_of(future.layout.variables, group))
+  if not cache.masks.has((routine, next, is_global, group)) {
+    masks = if is_global {
+      find_later_reads(globals_as_locals(future.code), group_of(@symbols.globals.variables, group))
+    } else {
+      find_later_reads(future.code, group_of(future.layout.variables, group))
+    }
+
     for address in cache.addresses[routine] {
       invariant @agrees_with(cache, plan)
 
-      cache.masks[(routine, address, group)] = masks[address]
+      cache.masks[(routine, address, is_global, group)] = masks[address]
     }
   }
 
-  mask = cache.masks.get((routine, next, group)) else panic("a frame goes on from there")
-  prove group_of(future.layout.variables, group)[bit] == future.layout.variables[index]
+  mask = cache.masks.get((routine, next, is_global, group)) else panic("a frame goes on from there")
+  spec variables = if is_global { @symbols.globals.variables } else { future.layout.variables }
+  prove group_of(variables, group)[bit] == variables[index]
   is_set(mask, bit)
 }
 

@@ -28,6 +28,9 @@ pub type Reason =
   // This edit or an earlier one brought this parameter, and the frame may read it before it has
   // stored to it.
   | missing_argument(Text)
+  // This name was a global's and is now a local's, or the reverse, and the frame may read it before
+  // it has stored to it.
+  | changes_scope(Text)
 
 // Where a pointer is kept.
 pub type Holder = variable(Location) | operand(frame: Size)
@@ -54,6 +57,8 @@ Reason is Shown {
       :loses_target(name, holder) => "{name} is removed, but {holder} still points at it"
       :exceeds_max_words => "the larger frame doesn't fit in the machine's max_words"
       :missing_argument(name) => "{name} is a new parameter, and it has no argument in this frame"
+      :changes_scope(name) =>
+        "{name} now names another variable, and this frame may read it before storing to it"
     }
   }
 }

@@ -95,7 +95,10 @@ pub fn Machine.swap_and_rewind(edit self, function: Function, depth: Int, line: 
 
   // The rest is what `swap` claims, of the frames that stay.
   claim @word_count() <= max((old self).word_count(), @max_words)
-  claim if succeeds { @has_freed_words(old self, function) and @has_safe_names(old self, function) }
+  claim if succeeds {
+    @has_freed_words(old self, function) and @has_safe_names(old self, function)
+  }
+
   claim if succeeds {
     every older in 0..depth { @has_resumed(old self, function, older) }
   }
@@ -200,7 +203,7 @@ fn Machine.add_rewound_frame(
 
   depth = plan.rewind?.depth else return
   if @frames[depth].routine == plan.index { return }
-  reasons = list_reasons(none, false, [], @missing_arguments(plan, depth, to_check), [])
+  reasons = list_reasons(none, false, [], @missing_arguments(plan, depth, to_check), [], [])
   proof @reasons_decide(plan, depth, reasons)
   if not reasons.is_empty() { blocked.push(@blocked_frame(depth, reasons)) }
 }

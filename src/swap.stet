@@ -239,6 +239,7 @@ fn Machine.blocked_frames(self, plan: Plan) -> List<BlockedFrame> {
   room = @room_to_grow(plan)
   tails = lost_tails(@routines[plan.index].layout, plan.routine.layout)
   to_check = @parameters_to_check(plan)
+  rescoped = @rescoped_reads(plan)
   lost = @lost_targets(plan)
 
   // Most swaps are accepted, and needn't visit each frame to find that out.
@@ -246,6 +247,7 @@ fn Machine.blocked_frames(self, plan: Plan) -> List<BlockedFrame> {
       and plan.misfits.is_empty()
       and room >= plan.depths.size
       and to_check.is_empty()
+      and rescoped.is_empty()
       and lost.is_empty()
       and not @some_frame_loses_a_value(plan, tails) {
     prove every depth in plan.depths { not @lacks_an_argument(plan, depth) }
@@ -264,6 +266,7 @@ fn Machine.blocked_frames(self, plan: Plan) -> List<BlockedFrame> {
       older >= room,
       shrunk,
       @missing_arguments(plan, depth, to_check),
+      @rescoped_in(plan, depth, rescoped),
       if shrunk.is_empty() { lost.get(depth) else [] } else { [] },
     )
     prove (older >= room) == @lacks_room(plan, depth)
@@ -299,6 +302,7 @@ fn list_reasons(
   lacks_room: Bool,
   shrunk: [Text],
   missing: [Text],
+  rescoped: [Text],
   lost: [Reason],
 ) -> List<Reason> {
   claim every reason in result {
@@ -306,6 +310,7 @@ fn list_reasons(
       or (lacks_room and reason == :exceeds_max_words)
       or (reason is :variable_shrinks(name) and shrunk.has(name))
       or (reason is :missing_argument(parameter) and missing.has(parameter))
+      or (reason is :changes_scope(other) and rescoped.has(other))
       or lost.has(reason)
   }
 
@@ -313,6 +318,7 @@ fn list_reasons(
   claim if lacks_room { result.has(:exceeds_max_words) }
   claim every name in shrunk { result.has(:variable_shrinks(name)) }
   claim every name in missing { result.has(:missing_argument(name)) }
+  claim every name in rescoped { result.has(:changes_scope(name)) }
   claim if lost.first() is some(reason) { result.has(reason) }
 
   var reasons = List<Reason>()
@@ -320,6 +326,7 @@ fn list_reasons(
   if lacks_room { reasons.push(:exceeds_max_words) }
   reasons.append(shrunk.map(name => Reason.variable_shrinks(name)))
   reasons.append(missing.map(name => Reason.missing_argument(name)))
+  reasons.append(rescoped.map(name => Reason.changes_scope(name)))
   reasons.extend(lost)
   reasons
 }

@@ -27,13 +27,14 @@ test "the machine runs as the model does" (seed: u64) {
   }
 }
 
-// The order of one frame's reasons is only promised among its missing arguments, and among its
-// variables that shrink.
+// The order of one frame's reasons is only promised among its missing arguments, among its names
+// that change scope, and among its variables that shrink.
 pub fn listed(frames: [BlockedFrame]) -> List<BlockedFrame> {
   frames.map(frame => BlockedFrame {
     ..frame,
     reasons: frame.reasons.sorted_by(reason => match reason {
       :missing_argument(_) => "missing"
+      :changes_scope(_) => "scope"
       :variable_shrinks(_) => "shrinks"
       else => "{reason}"
     }),
@@ -126,6 +127,7 @@ fn ending(blocked: [BlockedFrame], active_frames: Int) -> Text {
     } else {
       "all lack an argument"
     }
+    :changes_scope(_) => "scope"
     :loses_target(_, :operand(_)) => "operand"
     :loses_target(_, :variable(holder)) => if holder.frame is none { "global" } else { "local" }
     :exceeds_max_words => if blocked.size < active_frames { "room for some" } else { "no room" }
@@ -146,12 +148,14 @@ test "those edits end in every way that the model knows" {
     "no match",
     "past",
     "shrinks",
+    "scope",
     "operand",
     "global",
     "local",
     "main: accepted with 1",
     "main: no match",
     "main: past",
+    "main: scope",
     "main: shrinks",
     "main: global",
     "main: local",

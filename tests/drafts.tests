@@ -96,7 +96,7 @@ pub fn Draft.change(edit self, edit rng: Rng) {
   is_label = @lines[at].ends_with(":")
   local = rng.below(@locals.size)
   name = copy @locals[local].name
-  match rng.below(14) {
+  match rng.below(15) {
     0 => @lines.insert(at, random_statement(edit rng))
     1 if not is_label => @lines[at] = random_statement(edit rng)
     2 if not is_label => _ = @lines.remove(at)
@@ -111,6 +111,7 @@ pub fn Draft.change(edit self, edit rng: Rng) {
     8 => @locals[local].name = @rename_uses(name)
     9 | 10 | 11 if not @parameters.is_empty() => @change_parameters(local, edit rng)
     12 => for edit each in @locals { each.size = 1 + rng.below(each.size) }
+    13 => @locals.retain(each => each.name != "link" and each.name != "count" or each.name == name)
     else => rng.shuffle(edit @locals)
   }
 }

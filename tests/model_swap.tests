@@ -30,6 +30,7 @@ pub fn change(edit model: Model, edited: Function?, rewind: Rewind?) -> List<Blo
 
     if not placeless.has(depth) {
       reasons[depth].append(missing_arguments(after.calls[depth], function))
+      reasons[depth].append(scope_changes(model, after.calls[depth], old_function, function))
     }
 
     if not is_swapped { continue }
@@ -117,6 +118,32 @@ fn missing_arguments(call: Call, function: Function) -> List<Reason> {
   }
 
   reasons
+}
+
+// The call is at its new place.
+fn scope_changes(model: Model, call: Call, before: Function, after: Function) -> List<Reason> {
+  var reasons = List<Reason>()
+  if (call.statement, call.done) == (0, 0) { return reasons }
+  for name, id in model.globals {
+    old_local = variables_of(before).first_where(variable => variable.name == name)
+    local = variables_of(after).first_where(variable => variable.name == name)
+    if (old_local is none) == (local is none) or after.parameters.has(name) { continue }
+    if not mentions(before, name) or not mentions(after, name) { continue }
+
+    var seen = Set<Int>()
+    is_array = (local?.size else model.items(id).size) > 1
+    if is_read(after, call.statement, call.done, name, is_array, edit seen) {
+      reasons.push(:changes_scope(name))
+    }
+  }
+
+  reasons
+}
+
+fn mentions(function: Function, name: Str) -> Bool {
+  function.statements.any(statement => statement.code.any(instruction => {
+    instruction is :load(used) | :store(used) | :address(used) and used == name
+  }))
 }
 
 fn unpassed(call: Call, function: Function) -> List<Text> {

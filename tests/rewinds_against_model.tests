@@ -106,6 +106,7 @@ fn endings(before: Machine, edited: Function?, depth: Int, blocked: [BlockedFram
         :no_matching_statement | :past_the_change => "has no place"
         :variable_shrinks(_) => "shrinks"
         :missing_argument(_) => "lacks an argument"
+        :changes_scope(_) => "changes scope"
         :exceeds_max_words => "has no room"
         :loses_target(_, _) => "loses a target"
       }
@@ -135,7 +136,11 @@ test "those rewinds end in every way that the model knows" {
     }
   }
 
-  for reason in ["has no place", "shrinks", "lacks an argument", "has no room", "loses a target"] {
+  reasons = [
+    "has no place", "shrinks", "lacks an argument", "changes scope", "has no room",
+    "loses a target",
+  ]
+  for reason in reasons {
     cases.append(["own: older {reason}", "other: older {reason}"])
     if reason != "has no place" { cases.push("own: rewound {reason}") }
   }

@@ -53,6 +53,62 @@ test "a frame that goes on from the first instruction may read the name" {
   expect run_on(edit machine) == [:printed(0), :finished(4)]
 }
 
+const waits = "push 0; print / push 1; print"
+
+// Returns the lines of the refusal, if any, for a frame at the second of those two statements.
+fn outcome(globals: Str, before: Str, after: Str) -> Text {
+  var machine = paused("global {globals} / {before} / fn main() / push 5; call f; ret", :printed(0))
+  editing(edit machine, after).trim_prefix("can't swap f:")
+}
+
+test "each name is given once, in the globals' order, besides the frame's other reasons" {
+  body = "{waits} / load c; load a; add; load b; add; load a; add; load m; add; ret"
+  expect outcome("a, b, c", "fn f(n) / var m, b / {body}", "fn f(k) / var c, m, a / {body}")
+    == ["a", "b", "c"].map(name => rescoped(1, 5, name)).join("")
+
+  expect outcome(
+    "x",
+    "fn f(n) / var x, p / address x; store p / {waits} / load p; load x; equal; ret",
+    "fn f(n) / var p / address x; store p / {waits} / load p; load x; equal; ret",
+  ) == "{rescoped(1, 6, "x")}\n  frame 1, line 6: x is removed, but p in frame 1 still points at it"
+}
+
+test "a parameter that hides a global just lacks an argument, and one that goes changes scope" {
+  (hiding, plain) = ("fn f(g) / {waits} / load g; ret", "fn f(n) / {waits} / load g; ret")
+  expect outcome("g", plain, hiding)
+    == "\n  frame 1, line 4: g is a new parameter, and it has no argument in this frame"
+  expect outcome("g", hiding, plain) == rescoped(1, 4, "g")
+}
+
+test "a name only changes scope if both versions use it" {
+  (unused, used) = ("{waits} / push 0; ret", "{waits} / load g; ret")
+  expect outcome("g", "fn f(n) / {unused}", "fn f(n) / var g / {used}") == "accepted"
+  expect outcome("g", "fn f(n) / var g / {unused}", "fn f(n) / {used}") == "accepted"
+  expect outcome("g", "fn f(n) / push 2; store g / {unused}", "fn f(n) / var g / {used}")
+    == rescoped(1, 5, "g")
+}
+
+test "a store overwrites the variable that has the name in the new code, unless it's an array" {
+  body = "{waits} / push 2; store g / load g; ret"
+  expect outcome("g[2]", "fn f(n) / {body}", "fn f(n) / var g / {body}") == "accepted"
+  expect outcome("g", "fn f(n) / var g[2] / {body}", "fn f(n) / {body}") == "accepted"
+  expect outcome("g", "fn f(n) / {body}", "fn f(n) / var g[2] / {body}") == rescoped(1, 4, "g")
+  expect outcome("g[2]", "fn f(n) / var g / {body}", "fn f(n) / {body}") == rescoped(1, 5, "g")
+}
+
+test "a frame that has no place is only told so" {
+  expect outcome("g", "fn f(n) / {waits} / load g; ret", "fn f(n) / var g / load g; ret")
+    == "\n  frame 1, line 4: no new statement matches the one that it's in"
+}
+
+test "only the swap that changes the scope is judged" {
+  body = "push 3; store g / load g; print / {waits} / push 0; ret"
+  var machine = paused("global g / fn main() / {body}", :printed(3))
+  expect editing(edit machine, "fn main() / var g / {body}") == "accepted"
+  expect swapping(edit machine, "fn main() / var g / {body}", 0, 4) == "accepted"
+  expect machine.run() == :printed(0)
+}
+
 // Loops over statements that print a name, or store something other than 0 to it, after a first
 // statement that stores to every name.
 fn never_prints_zero(names: [Str], edit rng: Rng) -> Text {

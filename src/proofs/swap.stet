@@ -166,6 +166,17 @@ spec fn Machine.are_to_check(self, plan: Plan, to_check: Map<Size, List<Text>>) 
     }
 }
 
+spec fn Machine.are_rescoped_reads(self, plan: Plan, reads: Map<Size, List<Text>>) -> Bool {
+  every depth in plan.depths {
+    if @frames.get(depth) is some(frame) and plan.place_of(depth, frame) is some(place) {
+      every name: Text {
+        @is_rescoped_read(plan, place.next, name)
+          == (reads.get(place.next) is some(names) and names.has(name))
+      }
+    }
+  }
+}
+
 spec fn Machine.brings_a_parameter(self, plan: Plan) -> Bool {
   before = @routines.get(plan.index) else return false
   not plan.depths.is_empty() and any name: Text {

@@ -99,7 +99,7 @@ spec fn Plan.place_of(self, depth: Int, frame: Frame) -> Place? {
 
 spec fn Machine.reads_later(self, plan: Plan, routine: Int, next: Int, name: Str) -> Bool {
   future = @future_of(plan, routine) else return false
-  future.layout.find(name) is some(variable) and is_read_later(future.code, next, variable)
+  is_name_read_later(name, future, next, @symbols.globals)
 }
 
 spec fn Machine.future_of(self, plan: Plan, routine: Int) -> Routine? {

@@ -14,6 +14,7 @@ spec fn Machine.is_in_the_way(self, plan: Plan, depth: Int) -> Bool {
     or (plan.swaps(depth, frame) and @lacks_room(plan, depth))
     or @loses_a_value(plan, depth)
     or @lacks_an_argument(plan, depth)
+    or @misreads_a_name(plan, depth)
     or @loses_a_target(plan, depth)
 }
 
@@ -160,9 +161,9 @@ spec fn Machine.lists_blocked(self, plan: Plan, listed: [BlockedFrame], end: Int
     }
 }
 
-// Whether each of these reasons is true of the frame, and no missing argument, lost value or other
-// kind of reason that's true is left out. This says nothing of which variable and holder a
-// `loses_target` names.
+// Whether each of these reasons is true of the frame, and no missing argument, change of scope,
+// lost value or other kind of reason that's true is left out. This says nothing of which variable
+// and holder a `loses_target` names.
 spec fn Machine.are_reasons(self, plan: Plan, depth: Int, reasons: [Reason]) -> Bool {
   opaque
 
@@ -174,6 +175,7 @@ spec fn Machine.are_reasons(self, plan: Plan, depth: Int, reasons: [Reason]) -> 
       :exceeds_max_words => is_swapped and @lacks_room(plan, depth)
       :variable_shrinks(name) => @loses_value(plan, depth, name)
       :missing_argument(name) => @lacks_argument(plan, depth, name)
+      :changes_scope(name) => @misreads(plan, depth, name)
       :loses_target(_, _) => @loses_a_target(plan, depth)
     }
   })
@@ -181,6 +183,9 @@ spec fn Machine.are_reasons(self, plan: Plan, depth: Int, reasons: [Reason]) -> 
     and (if is_swapped and @lacks_room(plan, depth) { reasons.has(:exceeds_max_words) })
     and (every name: Text {
       if @lacks_argument(plan, depth, name) { reasons.has(:missing_argument(name)) }
+    })
+    and (every name: Text {
+      if @misreads(plan, depth, name) { reasons.has(:changes_scope(name)) }
     })
     and (every name: Text {
       if @loses_value(plan, depth, name) { reasons.has(:variable_shrinks(name)) }

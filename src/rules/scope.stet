@@ -19,6 +19,25 @@ spec fn Machine.has_safe_names(self, before: Machine, function: Function) -> Boo
   }
 }
 
+spec fn Machine.misreads_a_name(self, plan: Plan, depth: Int) -> Bool {
+  any name: Text { @misreads(plan, depth, name) }
+}
+
+// Whether this name changes scope, and this frame may read it from its new place.
+spec fn Machine.misreads(self, plan: Plan, depth: Int, name: Str) -> Bool {
+  frame = @frames.get(depth) else return false
+  place = plan.place_of(depth, frame) else return false
+  plan.swaps(depth, frame) and @is_rescoped_read(plan, place.next, name)
+}
+
+spec fn Machine.is_rescoped_read(self, plan: Plan, next: Int, name: Str) -> Bool {
+  before = @routines.get(plan.index) else return false
+  next > 0
+    and is_rescoped(name, before, plan.routine, @symbols.globals)
+    and not is_parameter(name, plan.routine)
+    and @reads_later(plan, plan.index, next, name)
+}
+
 // Whether both versions' instructions use this name, and it's a global in just one of them.
 spec fn is_rescoped(name: Str, before: Routine, after: Routine, globals: Layout) -> Bool {
   globals.find(name) is not none
@@ -33,7 +52,9 @@ spec fn is_name_used(name: Str, routine: Routine, globals: Layout) -> Bool {
 }
 
 spec fn is_slot_used(slot: Int, code: [Op]) -> Bool {
-  any op in code { op is :load(used) | :store(used) | :address(used, _) and used == slot }
+  any op in code {
+    op is :load(used) | :store(used) | :address(used, _) and used == slot
+  }
 }
 
 // Whether some path from here loads this name, or takes its address, before overwriting it.
