@@ -124,9 +124,21 @@ const pointed_at = """
 test "a live pointer keeps its word, or else the shrink is refused" {
   var machine = paused(pointed_at, :printed(0))
   expect editing(edit machine, pointed_at.replace("[4]", "[2]"))
-    == "can't swap main:\n  frame 0, line 5: a is removed, but p in frame 0 still points at it"
+    == "can't swap main:\n  frame 0, line 5: a[2] is removed, but p in frame 0 still points at it"
   expect editing(edit machine, pointed_at.replace("a[4], p", "p, a[3]")) == "accepted"
   expect machine.run() == :finished(5)
+}
+
+test "a refusal names the word that a shrink loses, or else the variable that's removed" {
+  (setup, rest) =
+    ("address a; push 2; offset; store p", "push 0; print / load p; push 7; write / push 0; ret")
+  var machine = paused("fn main() / var a[4], p / {setup} / {rest}", :printed(0))
+  expect editing(edit machine, "fn main() / var {each("a[2]", "a")}, p / {setup} / {rest}")
+    == "can't swap main:\n  frame 0, line 5: a[2] is removed, but p in frame 0 still points at it"
+  expect editing(edit machine, "fn main() / var p / {rest}")
+    == "can't swap main:\n  frame 0, line 5: a is removed, but p in frame 0 still points at it"
+  expect editing(edit machine, "fn main() / var a[3], p / {setup} / {rest}") == "accepted"
+  expect machine.run() == :finished(0)
 }
 
 test "an operand that points at a lost word is in the way, unless a rewind drops it" {
@@ -134,7 +146,7 @@ test "an operand that points at a lost word is in the way, unless a rewind drops
   var machine = paused(main, :printed(0))
   expect editing(edit machine, main.replace("[2]", "")) == """
     can't swap main:
-      frame 0, line 3: a is removed, but an operand in frame 0 still points at it
+      frame 0, line 3: a[1] is removed, but an operand in frame 0 still points at it
     """
 
   expect swapping(edit machine, main.replace("[2]", ""), 0, 4) == "accepted"
