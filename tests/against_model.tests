@@ -1,7 +1,7 @@
-import hotswap { BlockedFrame, InvalidCode, Machine, Refusal, WordCount }
+import hotswap { BlockedFrame, Function, InvalidCode, Location, Machine, Refusal, Value, WordCount }
 import random { Rng }
 import ./drafts { Draft, program_of, random_drafts }
-import ./model { Model }
+import ./model { Model, variables_of }
 import ./model_swap
 
 pub fn expect_same(machine: Machine, model: Model) {
@@ -41,6 +41,66 @@ pub fn listed(frames: [BlockedFrame]) -> List<BlockedFrame> {
   })
 }
 
+// Reads each "… is removed, but … still points at it" as a user would, and checks it against what
+// the machine shows, the edit and the count of frames that would stay.
+pub fn expect_true_losses(
+  machine: Machine,
+  blocked: [BlockedFrame],
+  edited: Function?,
+  staying: Int,
+) {
+  for frame in blocked {
+    for reason in frame.reasons {
+      text = "{reason}"
+      (lost, some(rest)) = text.cut_text(" is removed, but ") else continue
+      (name, brackets) = lost.cut('[')
+      index = brackets?.trim_suffix("]").to_int()
+      expect held_by(machine, rest.trim_suffix(" still points at it")).any(value => {
+        value is :pointer(at)
+          and (at.frame, at.variable) == (frame.depth, name)
+          and (index is none or index == at.index)
+      })
+
+      if frame.depth >= staying {
+        expect index is none
+        continue
+      }
+
+      function = edited else panic("a frame that stays loses nothing without an edit")
+      expect machine.frame(frame.depth)?.function == function.name
+      kept = variables_of(function).first_where(variable => variable.name == name)
+      expect if index is some(word) {
+        kept is some(variable) and variable.size <= word
+      } else {
+        kept is none
+      }
+    }
+  }
+}
+
+// Returns the values in the place that a refusal describes like this.
+fn held_by(machine: Machine, holder: Str) -> List<Value> {
+  var found = values_named(holder, none, machine.globals())
+  for depth in 0..machine.frame_count() {
+    frame = machine.frame(depth) else panic("it's active")
+    if holder == "an operand in frame {depth}" { return frame.operands }
+    if holder.ends_with(" {depth}") { found.append(values_named(holder, depth, frame.variables)) }
+  }
+
+  found
+}
+
+fn values_named(holder: Str, frame: Size?, variables: Map<Text, List<Value>>) -> List<Value> {
+  var found = List<Value>()
+  for variable, values in variables {
+    for index, value in values {
+      if "{Location { frame, variable, index }}" == holder { found.push(value) }
+    }
+  }
+
+  found
+}
+
 // Runs and edits a random program on both machines, and notes which cases came up.
 fn compare_swaps(seed: u64, edit seen: Set<Text>) {
   var rng = random.new(seed), drafts = random_drafts(edit rng)
@@ -71,6 +131,7 @@ fn compare_swaps(seed: u64, edit seen: Set<Text>) {
       }
     }
 
+    expect_true_losses(machine, blocked, function, machine.frame_count())
     expect listed(blocked) == listed(model_swap.swap(edit model, function))
     expect_same(machine, model)
     active_frames = model.calls.count(call => call.function == draft.name)

@@ -1,6 +1,6 @@
 import hotswap { BlockedFrame, Function, InvalidCode, InvalidRewind, Machine, Refusal }
 import random { Rng }
-import ./against_model { expect_same, listed, random_limit }
+import ./against_model { expect_same, expect_true_losses, listed, random_limit }
 import ./drafts { program_of, random_drafts }
 import ./model { Model }
 import ./model_swap { Rewind }
@@ -75,6 +75,8 @@ fn compare_changes(seed: u64, edit seen: Set<Text>) {
       }
     }
 
+    staying = if rewind is some(chosen) { chosen.depth + 1 } else { before.frame_count() }
+    expect_true_losses(before, blocked, edited, staying)
     expect listed(blocked) == listed(model_swap.change(edit model, edited, rewind))
     expect_same(machine, model)
     if blocked.is_empty() { drafts[which] = draft }
