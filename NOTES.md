@@ -1,13 +1,13 @@
 # Notes
 
 ## Open questions about the spec
-- **What should a shrink say when a live pointer points at a word that it loses, and that word is 0?** Rule 2 means that it's refused, but `variable_shrinks` is just for words that aren't 0. So the frame gets `loses_target`, with today's wording, which says "a is removed" though only some of its words are.
+None.
 
 ## Rules that must always hold
 1. Every variable that my edit keeps has the same value afterward, in every frame that stays. Gaining or losing zeros at its end counts as keeping its value.
 2. Every pointer that my program can still use points at the same thing afterward, or else the edit is refused. No pointer ever comes to point at something else.
 3. Every frame that I don't rewind or drop carries on from the place that matches where it was, or else the edit is refused.
-4. A refused edit changes nothing, and tells me every frame that's in the way.
+4. A refused edit changes nothing, lists just the frames that are in the way, and says only what's true.
 5. Reordering variables, or adding variables and code that aren't used, never changes what my program does, as long as it still fits in `max_words`.
 6. When my edit moves a statement, no frame carries on from a statement that has a twin, unless I rewind it.
 7. When a swap brings a new parameter, no active frame can read it before storing to it, whatever swaps and rewinds follow, for as long as it's a parameter.

@@ -113,7 +113,7 @@ A move isn't a replacement. If the frame's statement has no partner, and either 
 
 Careful: when nothing is seen to move, a branch can still be taken for another that starts alike, as when they change places and all that tells them apart is rewritten, or a new one stands where a deleted one was.
 
-**Pointers** follow their targets. If a live pointer points at a variable that the edit removes, or at a word that an array loses, the edit is refused (`loses_target`). A dead pointer is left to dangle, even if the array grows again. A pointer is live if it's in a global or an operand, in a variable that its frame may load or take the address of before overwriting it, or in a variable that a live pointer points into. All of that is judged by the new code.
+**Pointers** follow their targets. If a live pointer points at a variable that the edit removes, or at a word that an array loses, the edit is refused (`loses_target`). For a lost word, that reason has its index, as in "a[2] is removed". A dead pointer is left to dangle, even if the array grows again. A pointer is live if it's in a global or an operand, in a variable that its frame may load or take the address of before overwriting it, or in a variable that a live pointer points into. All of that is judged by the new code.
 
 It's also refused if the larger frames wouldn't fit in the machine's memory (`exceeds_max_words`). That goes by a frame's whole size, so one variable can grow by what another gives up.
 
@@ -178,7 +178,7 @@ These are only tested too:
 - that a call succeeds whenever it fits in `max_words`, and so can use the words that a shrink gives up
 - that just deleting a frame's branch doesn't send it to an equal statement in the next one
 - that just adding or just deleting statements never takes another copy of a frame's statement for its own
-- what `frame` and `globals` show, the lines and wording of a refusal, that it lists missing arguments, names that change scope and variables that shrink once each and in order, and which variables and holders it names for lost targets
+- what `frame` and `globals` show, the lines and wording of a refusal, that it lists missing arguments, names that change scope and variables that shrink once each and in order, and which variables, words and holders it names for lost targets
 - that no call panics or runs forever. Indexes and arithmetic are checked at run time.
 
 The tests run random programs beside a plain machine that has no addresses (tests/model.tests and tests/model_swap.tests). Their edits change statements, locals and parameters in any function, `main` included, with and without rewinds, and half of the machines only have room for a few frames. tests/any_code.tests does the same with instructions in any order, and slow/main.stet has one test that's too large to run with the others.

@@ -38,7 +38,9 @@ fn Machine.lost_targets(self, plan: Plan) -> Map<Size, List<Reason>> {
 
     target = @lost_target(@memory[holder].word, plan) else continue
     depth = @depth_at(target) else panic("no global is ever removed")
-    lost.get_or_insert(depth, []).push(:loses_target(@locate(target).variable, @holder(holder)))
+    at = @locate(target)
+    index = if @removes(plan, target) { none } else { some(at.index) }
+    lost.get_or_insert(depth, []).push(:loses_target(at.variable, @holder(holder), index))
   }
 
   lost

@@ -20,9 +20,9 @@ pub type Reason =
   | past_the_change
   // The edit keeps this variable, but takes a word from its end that isn't 0 in this frame.
   | variable_shrinks(Text)
-  // A live pointer points at this variable, which the edit removes or whose frame is dropped, or at
-  // a word that it loses by shrinking.
-  | loses_target(variable: Text, holder: Holder)
+  // A live pointer points at this variable, which the edit removes or whose frame is dropped. If
+  // there's an index, the variable is kept, and the pointer is at that word, which a shrink loses.
+  | loses_target(variable: Text, holder: Holder, index: Size?)
   // Once the older frames have grown, there's no room for this one to.
   | exceeds_max_words
   // This edit or an earlier one brought this parameter, and the frame may read it before it has
@@ -54,7 +54,10 @@ Reason is Shown {
       :no_matching_statement => "no new statement matches the one that it's in"
       :past_the_change => "it has already run a part of this statement that the edit changes"
       :variable_shrinks(name) => "{name} would be too small to keep its value"
-      :loses_target(name, holder) => "{name} is removed, but {holder} still points at it"
+      :loses_target(name, holder, index) => {
+        lost = if index is some(word) { "{name}[{word}]" } else { name }
+        "{lost} is removed, but {holder} still points at it"
+      }
       :exceeds_max_words => "the larger frame doesn't fit in the machine's max_words"
       :missing_argument(name) => "{name} is a new parameter, and it has no argument in this frame"
       :changes_scope(name) =>

@@ -227,7 +227,7 @@ fn Machine.add_dropped_frames(
 
     prove lost.has(depth) == @is_in_the_way(plan, depth)
     reasons = lost.get(depth) else continue
-    prove reasons[0] is :loses_target(_, _)
+    prove reasons[0] is :loses_target(_, _, _)
     prove @are_reasons(plan, depth, reasons)
     blocked.push(@blocked_frame(depth, reasons))
   }

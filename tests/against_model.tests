@@ -171,7 +171,7 @@ fn shrinking_cases(before: Draft, after: Draft, blocked: [BlockedFrame]) -> List
   if shrunk.is_empty() { return [] }
   if blocked.is_empty() { return ["loses zeros"] }
   points_at_lost_word = blocked.any(frame => frame.reasons.any(reason => {
-    reason is :loses_target(name, _) and shrunk.any(local => local.name == name)
+    reason is :loses_target(name, _, _) and shrunk.any(local => local.name == name)
   }))
 
   if points_at_lost_word { ["points at a lost word"] } else { [] }
@@ -189,8 +189,8 @@ fn ending(blocked: [BlockedFrame], active_frames: Int) -> Text {
       "all lack an argument"
     }
     :changes_scope(_) => "scope"
-    :loses_target(_, :operand(_)) => "operand"
-    :loses_target(_, :variable(holder)) => if holder.frame is none { "global" } else { "local" }
+    :loses_target(_, :operand(_), _) => "operand"
+    :loses_target(_, :variable(holder), _) => if holder.frame is none { "global" } else { "local" }
     :exceeds_max_words => if blocked.size < active_frames { "room for some" } else { "no room" }
   }
 }

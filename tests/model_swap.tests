@@ -46,7 +46,8 @@ pub fn change(edit model: Model, edited: Function?, rewind: Rewind?) -> List<Blo
         and not has_word(after, id, index) {
       edit list = reasons[at.frame else panic("it's a local")]
       if not list.any(reason => reason is :variable_shrinks(_)) {
-        list.push(:loses_target(at.variable, holder))
+        word = if after.storage.has(id) { Size.of(index) } else { none }
+        list.push(:loses_target(at.variable, holder, word))
       }
     }
   }

@@ -110,7 +110,7 @@ fn endings(before: Machine, edited: Function?, depth: Int, blocked: [BlockedFram
         :missing_argument(_) => "lacks an argument"
         :changes_scope(_) => "changes scope"
         :exceeds_max_words => "has no room"
-        :loses_target(_, _) => "loses a target"
+        :loses_target(_, _, _) => "loses a target"
       }
     )
   })

@@ -3,7 +3,7 @@
 part of machine
 
 spec fn are_lost_targets(reasons: [Reason]) -> Bool {
-  not reasons.is_empty() and every reason in reasons { reason is :loses_target(_, _) }
+  not reasons.is_empty() and every reason in reasons { reason is :loses_target(_, _, _) }
 }
 
 spec fn Machine.agrees_with(self, cache: ReadCache, plan: Plan) -> Bool {

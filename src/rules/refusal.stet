@@ -162,8 +162,8 @@ spec fn Machine.lists_blocked(self, plan: Plan, listed: [BlockedFrame], end: Int
 }
 
 // Whether each of these reasons is true of the frame, and no missing argument, change of scope,
-// lost value or other kind of reason that's true is left out. This says nothing of which variable
-// and holder a `loses_target` names.
+// lost value or other kind of reason that's true is left out. This says nothing of which variable,
+// word and holder a `loses_target` names.
 spec fn Machine.are_reasons(self, plan: Plan, depth: Int, reasons: [Reason]) -> Bool {
   opaque
 
@@ -176,7 +176,7 @@ spec fn Machine.are_reasons(self, plan: Plan, depth: Int, reasons: [Reason]) -> 
       :variable_shrinks(name) => @loses_value(plan, depth, name)
       :missing_argument(name) => @lacks_argument(plan, depth, name)
       :changes_scope(name) => @misreads(plan, depth, name)
-      :loses_target(_, _) => @loses_a_target(plan, depth)
+      :loses_target(_, _, _) => @loses_a_target(plan, depth)
     }
   })
     and (if plan.misfit_of(depth, frame) is some(misfit) { reasons.has(misfit) })
@@ -191,7 +191,7 @@ spec fn Machine.are_reasons(self, plan: Plan, depth: Int, reasons: [Reason]) -> 
       if @loses_value(plan, depth, name) { reasons.has(:variable_shrinks(name)) }
     })
     and if @loses_a_target(plan, depth) and not @loses_a_value(plan, depth) {
-      any reason in reasons { reason is :loses_target(_, _) }
+      any reason in reasons { reason is :loses_target(_, _, _) }
     }
 }
 
