@@ -179,9 +179,10 @@ These are only tested too:
 - that just deleting a frame's branch doesn't send it to an equal statement in the next one
 - that just adding or just deleting statements never takes another copy of a frame's statement for its own
 - what `frame` and `globals` show, the lines and wording of a refusal, that it lists missing arguments, names that change scope and variables that shrink once each and in order, and which variables, words and holders it names for lost targets
+- how often a search visits an instruction
 - that no call panics or runs forever. Indexes and arithmetic are checked at run time.
 
-The tests run random programs beside a plain machine that has no addresses (tests/model.tests and tests/model_swap.tests). Their edits change statements, locals and parameters in any function, `main` included, with and without rewinds, and half of the machines only have room for a few frames. tests/any_code.tests does the same with instructions in any order, and slow/main.stet has one test that's too large to run with the others.
+The tests run random programs beside a plain machine that has no addresses (tests/model.tests and tests/model_swap.tests). Their edits change statements, locals and parameters in any function, `main` included, with and without rewinds, and half of the machines only have room for a few frames. tests/any_code.tests does the same with instructions in any order, test/backward_jumps.stet times a swap, and slow/main.stet has one test that's too large to run with the others.
 
 ## Speed
 These are from bench/main.stet, on one core. The machine runs about 450 million instructions a second.
@@ -203,4 +204,4 @@ Aligning leaves out any statement whose code only one version has. Of the rest, 
 
 Shrinking an array in 1,000,000 frames takes about 1.3 times as long as growing it, or nearly 3 times if each frame has a dead pointer to a lost word.
 
-Live pointers are only looked for if some pointer's target is removed, lost in a shrink or dropped, reads of a parameter only if some frame has no argument for it, and reads of another name only if it changes scope. Each searches a function once for each 64 of its variables, however many frames it has.
+Live pointers are only looked for if some pointer's target is removed, lost in a shrink or dropped, reads of a parameter only if some frame has no argument for it, and reads of another name only if it changes scope. Each searches a function once for each 64 of its variables, or of the globals for a name that has become one, however many frames it has. However the jumps are laid out, a search visits each instruction at most twice if no loop stores to one of its 64 variables. If one does, the worst is a visit for each variable. With 10,000 live pointers and 100,000 statements that each jump back, a swap takes under 2 s. Jumps to random places make it five to eight times as slow.

@@ -7,7 +7,8 @@ part of machine
 
 // What `find_later_reads` answered, for just the addresses that frames go on from.
 type ReadCache {
-  addresses: List<Set<Size>>,  // By a routine's index.
+  addresses: List<Set<Size>>,      // By a routine's index.
+  flows: Map<Size, Flow> = Map(),  // By that too.
   // By that, an address, whether the group is of globals, and its number.
   masks: Map<(Size, Size, Bool, Size), u64> = Map(),
 }
@@ -180,10 +181,15 @@ fn Machine.may_read(
   index = own else @symbols.globals.index_of(name) else panic("the new code has that name")
   (group, bit) = (index / group_size, index % group_size)
   if not cache.masks.has((routine, next, is_global, group)) {
+    flow = cache.flows.get_or_insert_by(routine, () => Flow(future.code))
     masks = if is_global {
-      find_later_reads(globals_as_locals(future.code), group_of(@symbols.globals.variables, group))
+      find_later_reads(
+        globals_as_locals(future.code),
+        flow,
+        group_of(@symbols.globals.variables, group),
+      )
     } else {
-      find_later_reads(future.code, group_of(future.layout.variables, group))
+      find_later_reads(future.code, flow, group_of(future.layout.variables, group))
     }
 
     for address in cache.addresses[routine] {

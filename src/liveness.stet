@@ -2,9 +2,10 @@
 
 part proofs/liveness
 
-import ./jumps { is_jump, jumps_by_target, lists_jumps }
+import ./jumps { is_jump }
 import ./layout { Placed }
 import ./link { Op }
+import ./worklist { Flow, Worklist }
 
 // Variables are searched for in groups, with one bit of a mask for each.
 pub const group_size = 64
@@ -16,13 +17,12 @@ pub fn group_of(variables: [Placed], number: Size) -> [Placed] {
 // For each address, returns the mask of the variables that some path from there loads or takes the
 // address of before it replaces their values. Reading through a pointer that already exists isn't
 // counted here.
-pub fn find_later_reads(code: [Op], group: [Placed]) -> List<u64> {
-  proved require is_group(group)
+pub fn find_later_reads(code: [Op], flow: Flow, group: [Placed]) -> List<u64> {
+  proved require is_group(group) and flow.is_of(code)
   claim result.size == code.size
   claim every address, mask in result { marks_later_reads(mask, code, address, group) }
 
-  jumps = jumps_by_target(code)
-  var search = Search(code, group)
+  var search = Search(code, flow, group)
   while search.pop() is some(next) {
     // Every mark is true, every read is marked, and only a pending mark has further to go.
     invariant search.is_sound(code, group) and search.marks_reads(code, code.size, group)
@@ -30,7 +30,7 @@ pub fn find_later_reads(code: [Op], group: [Placed]) -> List<u64> {
       search.is_pending(address) or search.has_passed_back(address, code, group)
     }
 
-    search.pass_back(next, jumps.get(next) else [], code, group)
+    search.pass_back(next, flow.jumps[next], code, group)
   }
 
   proof search.is_exact(code, group)
@@ -38,9 +38,9 @@ pub fn find_later_reads(code: [Op], group: [Placed]) -> List<u64> {
 }
 
 // Works back from each read. An address is pending if its mask has grown since it was passed back.
-type Search { masks: List<u64>, pending: Heap<Size> }
+type Search { masks: List<u64>, pending: Worklist }
 
-fn Search.new(code: [Op], group: [Placed]) -> Search {
+fn Search.new(code: [Op], flow: Flow, group: [Placed]) -> Search {
   proved require is_group(group)
   claim result.is_sound(code, group) and result.marks_reads(code, code.size, group)
   claim every address in 0..code.size {
@@ -49,7 +49,7 @@ fn Search.new(code: [Op], group: [Placed]) -> Search {
     }
   }
 
-  var search = Search { masks: List.filled(code.size, 0), pending: Heap() }
+  var search = Search { masks: List.filled(code.size, 0), pending: Worklist(flow, group_size) }
   for address, op in code {
     if op is :load(slot) | :address(slot, _) and bit_of(slot, group) is some(bit) {
       proof read_counts(code, address, group[bit])
@@ -101,7 +101,7 @@ fn Search.add(edit self, address: Size, mask: u64) {
   grown = either(@masks[address], mask)
   if grown == @masks[address] { return }
   @masks[address] = grown
-  @pending.push(address, is_later)
+  @pending.add(address, grown.count_ones())
 }
 
 fn Search.pop(edit self) -> Size? {
@@ -113,11 +113,8 @@ fn Search.pop(edit self) -> Size? {
       }
   }
 
-  @pending.pop(is_later)
+  @pending.pop()
 }
-
-// Most code runs forward, so going from the end lets a mask gather its bits before it's passed on.
-fn is_later(a: Size, b: Size) -> Bool { a > b }
 
 // Leaves out the variables whose values don't go on from this instruction to the one after it.
 fn survivors(mask: u64, op: Op, group: [Placed]) -> u64 {

@@ -2,13 +2,17 @@ import random { Rng }
 import ./assembler { assemble }
 import ./link { Symbols }
 
+fn later_reads(code: [Op], group: [Placed]) -> List<u64> {
+  find_later_reads(code, Flow(code), group)
+}
+
 // Whether p is live at the label "here". A / separates two statements.
 fn is_live(body: Str) -> Bool {
   lines = body.replace("/", "\n")
   program = assemble("fn f(q)\njump here\n{lines}\npush 0; ret")
   routine = Symbols.new(program).link(program.functions[0])
   :jump(here) = routine.code[0] else panic("it starts with a jump")
-  is_set(find_later_reads(routine.code, group_of(routine.layout.variables, 0))[here], 1)
+  is_set(later_reads(routine.code, group_of(routine.layout.variables, 0))[here], 1)
 }
 
 test is_live {
@@ -29,18 +33,18 @@ test is_live {
 test "a long function that's full of branches is read once" {
   branches = List.filled_by(300_000, address => Op.jump_unless(address + 1))
   group = [Placed { name: "p", slot: 0, size: 1 }]
-  expect find_later_reads(branches + [Op.ret], group)[0] == 0
-  expect find_later_reads(branches + [Op.load(0), Op.ret], group)[0] == 1
+  expect later_reads(branches + [Op.ret], group)[0] == 0
+  expect later_reads(branches + [Op.load(0), Op.ret], group)[0] == 1
 }
 
 // Returns the most times that the search passes back any one address's mask.
 fn most_visits(code: [Op]) -> Int {
   group = List.filled_by(group_size, slot => Placed { name: "", slot, size: 1 })
-  jumps = jumps_by_target(code)
-  var search = Search(code, group), visits = List.filled(code.size, 0)
+  flow = Flow(code)
+  var search = Search(code, flow, group), visits = List.filled(code.size, 0)
   while search.pop() is some(next) {
     visits[next] += 1
-    search.pass_back(next, jumps.get(next) else [], code, group)
+    search.pass_back(next, flow.jumps[next], code, group)
   }
 
   visits.max() else panic("there's some code")

@@ -13,6 +13,7 @@ import ./liveness {
 import ./memory { Cell, Frame, Word, load, lock, pop, push, replace_operands, store, unlocked }
 import ./refusal { BlockedFrame, Change, Holder, Reason, Refusal }
 import ./relocate { Relocation }
+import ./worklist { Flow }
 import ./resume {
   Alignment, Place, additions_leave_a_place, is_alignment, is_safe_place, matching_place,
   matching_place_is_safe, matching_place_skips_nothing, only_adds_statements,

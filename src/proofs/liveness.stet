@@ -17,7 +17,7 @@ spec fn Search.marks(self, address: Int, bit: Int) -> Bool {
 spec fn Search.is_pending(self, address: Int) -> Bool {
   opaque
 
-  any each in @pending.items() { each == address }
+  @pending.has(address)
 }
 
 // Whether no mark is lost, and each address that has gained one is pending, as are those that were.
