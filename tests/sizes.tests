@@ -117,3 +117,28 @@ test "an array shrinks in 100,000 frames, once their pointers to its last word a
   machine.swap(assemble_function(smaller.replace("load p; read", "push 0")))
   expect machine.run() == :finished(99_999 * 100_000 / 2)
 }
+
+test "names that change scope are found quickly, however they're spread over frames" {
+  (frame_count, count) = each((2000, 6), (100, 150), (3, 5000))
+  body = lines(
+    frame_count - 1,
+    i => "load n; push {i}; equal; jump_unless s{i}; push {i + 1}; call f; drop\ns{i}:",
+  )
+    + "push 0; print\n{filler(:looping)}"
+    + lines(count, i => if i % 3 == 0 { "load g{i}; drop" } else { "push 0; store g{i}" })
+    + "push 0; ret"
+
+  // The even names become globals, and the odd ones become locals.
+  (evens, odds) = (lines(count / 2, i => "var g{2 * i}"), lines(count / 2, i => "var g{2 * i + 1}"))
+  globals = lines(count, i => "global g{i}")
+  var machine = start("{globals}fn f(n)\n{evens}{body}\nfn main()\npush 0; call f; ret")
+  expect machine.run() == :printed(0)
+
+  var blocked = List<BlockedFrame>()
+  machine.swap(assemble_function("fn f(n)\n{odds}{body}")) catch Refusal(refusal) {
+    blocked = refusal.frames
+  }
+
+  reasons = List.filled_by(count.ceil_div(3), i => Reason.changes_scope("g{3 * i}"))
+  expect blocked.size == frame_count and blocked.all(frame => frame.reasons == reasons)
+}
