@@ -140,6 +140,7 @@ pub fn Symbols.link(self, function: Function) -> Routine {
   }
 
   claim if succeeds { @knows_addresses_in(result.code, result.layout) }
+  claim if succeeds { @uses_no_hidden_global(result.code, result.layout) }
 
   name = function.name
   variables = function.parameters.map(parameter => Variable { name: parameter }) + function.locals
@@ -243,6 +244,8 @@ fn Symbols.link_statement(
       and @knows_addresses_in(result, locals)
       and @translates(statement, result, locals, statements)
   }
+
+  claim if succeeds { @uses_no_hidden_global(result, locals) }
 
   ops = statement.code.map(instruction => @resolve(instruction, locals, statements))
   check_operands(ops)

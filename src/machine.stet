@@ -15,8 +15,8 @@ import ./refusal { BlockedFrame, Change, Holder, Reason, Refusal }
 import ./relocate { Relocation }
 import ./worklist { Flow }
 import ./resume {
-  Alignment, Place, additions_leave_a_place, is_alignment, is_safe_place, matching_place,
-  matching_place_is_safe, matching_place_skips_nothing, only_adds_statements,
+  Alignment, Place, additions_keep_globals, additions_leave_a_place, is_alignment, is_safe_place,
+  matching_place, matching_place_is_safe, matching_place_skips_nothing, only_adds_statements,
   safe_place_suits_frame, same_code_keeps_places, skips_nothing, suits_frame,
 }
 

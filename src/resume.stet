@@ -98,11 +98,16 @@ fn Alignment.first_new_above(self, statement: Size) -> Size? {
 
   (start, end) = (try @start_of_run(statement), try @partners[statement])
   if start >= end or @moves_in[start..end].has(true) { return none }
+  if not @before.is_jumped_to(statement) and not @before.runs_into(statement) { return none }
+  if @redirects_all_jumps(statement, start) { start } else { none }
+}
 
-  // The statement is kept, so its jumps to itself count like any others.
-  jumps = @before.jumps.get(@before.routine.statements[statement].start) else []
-  if jumps.is_empty() and not @before.runs_into(statement) { return none }
-  if jumps.all(address => @now_jumps_to(address, start)) { start } else { none }
+// This statement is kept, so its jumps to itself count like any others.
+fn Alignment.redirects_all_jumps(self, statement: Size, index: Size) -> Bool {
+  spec target = @before.routine.statements[statement].start
+  claim result == redirects_jumps(@before.routine, @after.routine, @partners, target, index)
+
+  @before.all_jumps_to(statement).all(address => @now_jumps_to(address, index))
 }
 
 // Returns the new statement that follows the partner of the one above this one.
@@ -296,6 +301,16 @@ fn Version.runs_into(self, statement: Size) -> Bool {
   @routine.code[above.start..above.end].all(op => op is not :ret | :jump(_))
 }
 
+fn Version.all_jumps_to(self, statement: Size) -> List<Size> {
+  spec start = @routine.statements[statement].start
+  claim every address in result { is_jump(@routine.code, address, start) }
+  claim every address in 0..@routine.code.size {
+    if is_jump(@routine.code, address, start) { result.has(address) }
+  }
+
+  @jumps.get(@routine.statements[statement].start) else []
+}
+
 // Returns the addresses of the other statements' jumps to this one.
 fn Version.jumps_from_others(self, statement: Size) -> List<Size> {
   claim every address in result { jumps_into(@routine, address, statement) }
@@ -304,8 +319,7 @@ fn Version.jumps_from_others(self, statement: Size) -> List<Size> {
   }
 
   span = @routine.statements[statement]
-  jumps = @jumps.get(span.start) else return []
-  jumps.filter(address => not (span.start <= address < span.end))
+  @all_jumps_to(statement).filter(address => not (span.start <= address < span.end))
 }
 
 fn Version.is_entered_at(self, start: Size, end: Size) -> Bool {

@@ -15,6 +15,8 @@ pub type Flow {
   order: List<Size>,                     // The addresses, region by region.
   regions: List<Size>,                   // The region at each position in that order.
 }
+  claim @regions.size == @order.size
+  claim every address in 0..@jumps.size { @order.has(address) }
 
 pub fn Flow.new(code: [Op]) -> Flow {
   claim result.is_of(code)
@@ -34,7 +36,7 @@ pub fn Flow.new(code: [Op]) -> Flow {
 
 pub spec fn Flow.is_of(self, code: [Op]) -> Bool {
   @jumps.size == code.size and every to, sources in @jumps {
-    @order.has(to) and every from: Size { sources.has(from) == is_jump(code, from, to) }
+    every from: Size { sources.has(from) == is_jump(code, from, to) }
   }
 }
 
@@ -45,10 +47,16 @@ fn postorder(code: [Op]) -> List<Size> {
 
   var is_seen = List.filled(code.size, false), path = List<Size>(), left = List<Size>()
   for start in 0..code.size {
+    invariant path.is_empty() and every each in 0..start { is_seen[each] }
+    invariant every each in 0..code.size { not is_seen[each] or left.has(each) }
+
     if is_seen[start] { continue }
     is_seen[start] = true
     path.push(start)
     while path.last() is some(address) {
+      invariant every each in 0..=start { is_seen[each] }
+      invariant every each in 0..code.size { not is_seen[each] or left.has(each) or path.has(each) }
+
       if unseen_successor(code[address], address, is_seen) is some(next) {
         is_seen[next] = true
         path.push(next)
@@ -101,8 +109,19 @@ pub type Worklist {
   revisits: List<List<Size>>,  // The addresses that were added behind it, by their weights.
   weight_bound: Size = 0,      // Each revisit has a smaller weight than this.
 }
+  // No address can wait forever. It's either ahead of the sweep, or among the revisits.
+  claim @is_waiting.size == @is_swept.size and @weight_bound <= @revisits.size
+  claim every address, is_swept in @is_swept {
+    if not is_swept {
+      any ahead in @position..@flow.order.size { @flow.order[ahead] == address }
+    } else if @is_waiting[address] {
+      any weight in 0..@weight_bound { @revisits[weight].has(address) }
+    }
+  }
 
 pub fn Worklist.new(flow: Flow, max_weight: Size) -> Worklist {
+  claim every address: Int { not result.has(address) }
+
   Worklist {
     flow,
     is_waiting: List.filled(flow.jumps.size, false),
@@ -113,6 +132,8 @@ pub fn Worklist.new(flow: Flow, max_weight: Size) -> Worklist {
 
 // The weight is how many variables the address has to pass on.
 pub fn Worklist.add(edit self, address: Size, weight: Size) {
+  claim every each: Int { @has(each) == ((old self).has(each) or each == address) }
+
   @is_waiting[address] = true
   if not @is_swept[address] { return }
   @revisits[weight].push(address)
@@ -120,7 +141,13 @@ pub fn Worklist.add(edit self, address: Size, weight: Size) {
 }
 
 pub fn Worklist.pop(edit self) -> Size? {
+  claim every address: Int {
+    if (old self).has(address) { result is some(next) and (next == address or @has(address)) }
+  }
+
   loop {
+    invariant every each: Int { @has(each) == (old self).has(each) }
+
     address = if @weight_bound > 0 and @flow.is_between_regions(@position) {
       @revisits[@weight_bound - 1].pop() else {
         @weight_bound -= 1

@@ -117,3 +117,11 @@ pub spec fn Symbols.knows_addresses_in(self, code: [Op], locals: Layout) -> Bool
     }
   }
 }
+
+pub spec fn Symbols.uses_no_hidden_global(self, code: [Op], locals: Layout) -> Bool {
+  every op in code {
+    if op is :load_global(slot) | :store_global(slot) | :address_global(slot, _) {
+      any global in @globals.variables { global.slot == slot and locals.find(global.name) is none }
+    }
+  }
+}

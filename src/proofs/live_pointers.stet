@@ -7,14 +7,17 @@ spec fn are_lost_targets(reasons: [Reason]) -> Bool {
 }
 
 spec fn Machine.agrees_with(self, cache: ReadCache, plan: Plan) -> Bool {
-  every (routine, next, is_global, group), mask in cache.masks {
-    @future_of(plan, routine) is some(future)
-      and if is_global {
-        marks_group(mask, on_globals(future.code), next, @symbols.globals, group)
-      } else {
-        marks_group(mask, future.code, next, future.layout, group)
-      }
-  }
+  (every routine, flow in cache.flows {
+    @future_of(plan, routine) is some(future) and flow.is_of(future.code)
+  })
+    and every (routine, next, is_global, group), mask in cache.masks {
+      @future_of(plan, routine) is some(future)
+        and if is_global {
+          marks_group(mask, on_globals(future.code), next, @symbols.globals, group)
+        } else {
+          marks_group(mask, future.code, next, future.layout, group)
+        }
+    }
 }
 
 spec fn marks_group(mask: u64, code: [Op], next: Int, layout: Layout, group: Size) -> Bool {

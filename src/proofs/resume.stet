@@ -53,6 +53,20 @@ pub proof fn additions_leave_a_place(
   claim matching_place(before, after, partners, address) returns place and not place.restarts
 }
 
+pub proof fn additions_keep_globals(before: Routine, after: Routine, address: Int) {
+  require only_adds_statements(before, after), 0 <= address < before.code.size
+  claim if before.code[address] is :load_global(_) | :store_global(_) | :address_global(_, _) {
+    after.code.has(before.code[address])
+  }
+
+  (olds, news) = (statements_of(before), statements_of(after))
+  statement = statement_with(before, address)
+  offset = address - before.statements[statement].start
+  if news.find(olds[statement]) is some(index) {
+    prove shapes_of(after)[after.statements[index].start + offset] == shapes_of(before)[address]
+  }
+}
+
 pub proof fn same_code_keeps_places(routine: Routine, partners: [Size?], address: Size) {
   require address < routine.code.size, is_alignment(partners, routine, routine)
   claim matching_place(routine, routine, partners, address) returns place
@@ -76,6 +90,52 @@ pub proof fn matching_place_is_safe(
   claim if matching_place(before, after, partners, address) returns place {
     is_safe_place(before, address, after, place)
   }
+
+  reordering_is_a_move(partners, statements_of(before), statements_of(after))
+  statement = statement_with(before, address)
+  if first_addition_above(before, after, partners, statement) is some(first) {
+    addition_is_above(before, after, partners, statement, first)
+  }
+
+  if partners[statement] is none
+      and replacement_of(before, after, partners, statement) is some(index) {
+    replacement_is_alike(before, after, partners, statement, index)
+  }
+}
+
+proof fn reordering_is_a_move(partners: [Size?], olds: [[Shape]], news: [[Shape]]) {
+  require is_pairing(partners, olds, news)
+  claim if is_reordered(olds, news) { moves_any(partners, olds, news) }
+}
+
+proof fn replacement_is_alike(
+  before: Routine,
+  after: Routine,
+  partners: [Size?],
+  statement: Int,
+  index: Size,
+) {
+  spec (olds, news) = (statements_of(before), statements_of(after))
+
+  require 0 <= statement < partners.size, is_pairing(partners, olds, news)
+  require partners[statement] is none, replacement_of(before, after, partners, statement) == index
+
+  claim not is_plainly_kept(olds, statement, news) and not is_plainly_kept(news, index, olds)
+  claim has_way_in(before, statement) and is_reached_alike(before, statement, after, index)
+}
+
+proof fn addition_is_above(
+  before: Routine,
+  after: Routine,
+  partners: [Size?],
+  statement: Int,
+  first: Size,
+) {
+  require 0 <= statement < partners.size,
+    is_pairing(partners, statements_of(before), statements_of(after))
+  require first_addition_above(before, after, partners, statement) == first
+  claim is_put_above(before, statement, after, first)
+  claim is_reached_alike(before, statement, after, first)
 }
 
 pub proof fn matching_place_skips_nothing(

@@ -259,13 +259,28 @@ proof fn Machine.clear_plan_suits(self, plan: Plan) {
 proof fn Machine.extension_is_clear(self, plan: Plan) {
   require @is_planned(plan), @has_matching_places(plan), plan.rewind is none
   require @symbols.functions.get(plan.routine.name)?.index == plan.index
+  require @symbols.uses_no_hidden_global(plan.routine.code, plan.routine.layout)
   claim if @is_extended_by(plan.routine) and @has_all_arguments(plan) { @is_clear(plan) } by {
+    additions_keep_scopes(@routines[plan.index], plan.routine, @symbols)
     prove every depth, frame in @frames { not @is_in_the_way(plan, depth) } by {
       if frame.routine == plan.index {
         additions_leave_a_place(@routines[plan.index], plan.routine, plan.partners, frame.next)
         prove count_frames(plan.index, @frames[..depth + 1]) <= count_frames(plan.index, @frames)
       }
     }
+  }
+}
+
+proof fn additions_keep_scopes(before: Routine, after: Routine, symbols: Symbols) {
+  require only_adds_statements(before, after),
+    symbols.uses_no_hidden_global(after.code, after.layout)
+  require every variable in before.layout.variables { after.layout.find(variable.name) is not none }
+  claim every name: Text { not is_rescoped(name, before, after, symbols.globals) }
+
+  prove every op in before.code {
+    if op is :load_global(_) | :store_global(_) | :address_global(_, _) { after.code.has(op) }
+  } by {
+    if before.code.find(op) is some(address) { additions_keep_globals(before, after, address) }
   }
 }
 

@@ -195,13 +195,24 @@ spec fn first_addition_above(
 
   start = before.statements[statement].start
   if not is_run_into(before, statement) and not jumps_to(before, start) { return none }
-  jumps_follow = every address in 0..before.code.size {
-    if is_jump(before.code, address, start) {
-      is_kept_as_jump(before, after, partners, address, first)
+  if redirects_jumps(before, after, partners, start, first) { first } else { none }
+}
+
+// Whether each jump to this old address is kept, and goes to the new statement.
+spec fn redirects_jumps(
+  before: Routine,
+  after: Routine,
+  partners: [Size?],
+  target: Int,
+  index: Int,
+) -> Bool {
+  opaque
+
+  every address in 0..before.code.size {
+    if is_jump(before.code, address, target) {
+      is_kept_as_jump(before, after, partners, address, index)
     }
   }
-
-  if jumps_follow { first } else { none }
 }
 
 // The new statement that stands for an old one that has no partner, if any does.
