@@ -143,7 +143,7 @@ These hold for every machine and every call that returns or fails. The claims ar
 - may read a name that changes scope
 - would lose a word that a live pointer points at
 
-**A refusal lists just those frames,** oldest first, and each reason is true of its frame. It names every missing argument, every name that changes scope and may be read, and every variable that would shrink past a word that isn't 0.
+**A refusal lists just those frames,** oldest first, and each reason is true of its frame. It names every missing argument, every name that changes scope and may be read, and every variable that would shrink past a word that isn't 0. A `loses_target` names a variable that a live pointer points into. It has no index just if that variable is removed or dropped, and otherwise has the index of a lost word that's pointed at.
 
 **A swap with no rewind is accepted if it fits and only adds.** It may add, grow or reorder variables, and add statements that are unlike the old ones. It can still be refused if a new variable hides a global that the function uses, or a frame may read a parameter that has no argument.
 
@@ -178,7 +178,7 @@ These are only tested too:
 - that a call succeeds whenever it fits in `max_words`, and so can use the words that a shrink gives up
 - that just deleting a frame's branch doesn't send it to an equal statement in the next one
 - that just adding or just deleting statements never takes another copy of a frame's statement for its own
-- what `frame` and `globals` show, the lines and wording of a refusal, that it lists missing arguments, names that change scope and variables that shrink once each and in order, and which variables, words and holders it names for lost targets
+- what `frame` and `globals` show, the lines and wording of a refusal, that it lists missing arguments, names that change scope and variables that shrink once each and in order, and which holders it names for lost targets
 - how often a search visits an instruction
 - that no call panics or runs forever. Indexes and arithmetic are checked at run time.
 

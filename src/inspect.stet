@@ -73,7 +73,11 @@ fn Machine.depth_at(self, address: Size) -> Size? {
 // Names the word at this address, which has to be in a variable.
 fn Machine.locate(self, address: Size) -> Location {
   claim every depth in 0..@frames.size {
-    if @is_in_frame(depth, address) { @owner(depth, address)?.name == result.variable }
+    if @is_in_frame(depth, address) {
+      @owner(depth, address) is some(owner)
+        and owner.name == result.variable
+        and address == @start_of(depth) + owner.slot + result.index
+    }
   }
 
   depth = @depth_at(address) else return location_in(@symbols.globals, none, address)

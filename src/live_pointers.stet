@@ -18,7 +18,7 @@ type ReadCache {
 fn Machine.lost_targets(self, plan: Plan) -> Map<Size, List<Reason>> {
   proved require @is_planned(plan)
   claim every depth: Size { result.has(depth) == @loses_a_target(plan, depth) }
-  claim every _, reasons in result { are_lost_targets(reasons) }
+  claim every depth, reasons in result { @are_lost_targets(plan, depth, reasons) }
 
   var lost = Map<Size, List<Reason>>()
   proof @removes_just_those(plan)
@@ -31,6 +31,7 @@ fn Machine.lost_targets(self, plan: Plan) -> Map<Size, List<Reason>> {
   holders = @live_pointers(plan)
   for done, holder in holders {
     invariant every blocked, _ in lost { @loses_a_target(plan, blocked) }
+    invariant every blocked, reasons in lost { @are_lost_targets(plan, blocked, reasons) }
     invariant every i in 0..done {
       every blocked in 0..@frames.size {
         if @points_at_lost(plan, holders[i], blocked) { lost.has(blocked) }
@@ -41,6 +42,7 @@ fn Machine.lost_targets(self, plan: Plan) -> Map<Size, List<Reason>> {
     depth = @depth_at(target) else panic("no global is ever removed")
     at = @locate(target)
     index = if @removes(plan, target) { none } else { some(at.index) }
+    prove @is_loss(plan, depth, at.variable, index)
     lost.get_or_insert(depth, []).push(:loses_target(at.variable, @holder(holder), index))
   }
 

@@ -219,7 +219,7 @@ fn Machine.add_dropped_frames(
     lost.has(depth) == @loses_a_target(plan, depth)
   }
 
-  proved require every _, reasons in lost { are_lost_targets(reasons) }
+  proved require every depth, reasons in lost { @are_lost_targets(plan, depth, reasons) }
   claim @lists_blocked(plan, blocked, @frames.size)
 
   for depth in plan.frame_count..@frames.size {

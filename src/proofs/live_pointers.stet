@@ -2,8 +2,10 @@
 
 part of machine
 
-spec fn are_lost_targets(reasons: [Reason]) -> Bool {
-  not reasons.is_empty() and every reason in reasons { reason is :loses_target(_, _, _) }
+spec fn Machine.are_lost_targets(self, plan: Plan, depth: Int, reasons: [Reason]) -> Bool {
+  not reasons.is_empty() and every reason in reasons {
+    reason is :loses_target(name, _, index) and @is_loss(plan, depth, name, index)
+  }
 }
 
 spec fn Machine.agrees_with(self, cache: ReadCache, plan: Plan) -> Bool {

@@ -9,6 +9,22 @@ spec fn Machine.loses_a_target(self, plan: Plan, depth: Int) -> Bool {
   }
 }
 
+// Whether a live pointer points into this variable, and either there's no index and the variable
+// goes, or it stays and the pointer is at that word, which it loses.
+spec fn Machine.is_loss(self, plan: Plan, depth: Int, name: Str, index: Size?) -> Bool {
+  opaque
+
+  any holder in 0..@memory.size {
+    @is_live(plan, holder)
+      and @target_of(holder) is some(target)
+      and @is_lost_from(plan, depth, target)
+      and @owner(depth, target) is some(variable)
+      and variable.name == name
+      and (index is none) == @is_removed_from(plan, depth, target)
+      and if index is some(word) { target == @start_of(depth) + variable.slot + word }
+  }
+}
+
 spec fn Machine.points_at_lost(self, plan: Plan, holder: Int, depth: Int) -> Bool {
   @target_of(holder) is some(target) and @is_lost_from(plan, depth, target)
 }

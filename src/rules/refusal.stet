@@ -162,8 +162,8 @@ spec fn Machine.lists_blocked(self, plan: Plan, listed: [BlockedFrame], end: Int
 }
 
 // Whether each of these reasons is true of the frame, and no missing argument, change of scope,
-// lost value or other kind of reason that's true is left out. This says nothing of which variable,
-// word and holder a `loses_target` names.
+// lost value or other kind of reason that's true is left out. This says nothing of which holder a
+// `loses_target` names.
 spec fn Machine.are_reasons(self, plan: Plan, depth: Int, reasons: [Reason]) -> Bool {
   opaque
 
@@ -176,7 +176,8 @@ spec fn Machine.are_reasons(self, plan: Plan, depth: Int, reasons: [Reason]) -> 
       :variable_shrinks(name) => @loses_value(plan, depth, name)
       :missing_argument(name) => @lacks_argument(plan, depth, name)
       :changes_scope(name) => @misreads(plan, depth, name)
-      :loses_target(_, _, _) => @loses_a_target(plan, depth)
+      :loses_target(name, _, index) =>
+        @loses_a_target(plan, depth) and @is_loss(plan, depth, name, index)
     }
   })
     and (if plan.misfit_of(depth, frame) is some(misfit) { reasons.has(misfit) })
