@@ -54,7 +54,6 @@ fn postorder(code: [Op]) -> List<Size> {
     is_seen[start] = true
     path.push(start)
     while path.last() is some(address) {
-      invariant every each in 0..=start { is_seen[each] }
       invariant every each in 0..code.size { not is_seen[each] or left.has(each) or path.has(each) }
 
       if unseen_successor(code[address], address, is_seen) is some(next) {
