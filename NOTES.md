@@ -17,7 +17,7 @@ None.
 11. A shrink only ever throws away zeros, and the numbers in the words that stay are unchanged.
 12. Every word that a shrink gives up is free for later calls.
 13. When every way to my frame's next statement now leads through new statements, as README.md defines that, the frame runs them.
-14. When my edit changes a name's scope, no frame of that function can read it before storing to it, except from the first instruction.
+14. When my edit changes a name's scope, no frame of that function can read it before storing to it, except from the first instruction. Only that swap is judged.
 
 ## Other rules
 - For a frame to run new statements above its own, each jump to its own has to go to the first of them, even if one statement has two. A statement that has a `ret` or a `jump` anywhere in it doesn't lead to the one below.

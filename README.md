@@ -105,7 +105,7 @@ Every way leads through new statements if all of these hold:
 - Each statement that jumped to its own, itself included, has a partner that jumps to the first new one.
 - Something led to its statement: a jump, the statement above, or the function's start.
 
-Careful: any other frame counts the new statements above it as passed, even a guard that would have kept it out, and any bare `jump` can be taken for another, since targets are ignored. Rewind such a frame if it should run them.
+Careful: any other frame that follows its statement counts the new ones above it as passed, even a guard that would have kept it out, and any bare `jump` can be taken for another, since targets are ignored. Rewind such a frame if it should run them.
 
 A replacement has to be in the frame's own branch. Each other statement that jumped to the old one must have a partner that jumps to the replacement, so a statement and a jump to it take two swaps to rewrite. When the old statement was a jump's target, jumps have to enter the replacement at its start, and only there. A statement that nothing leads to has no replacement.
 
@@ -140,10 +140,10 @@ These hold for every machine and every call that returns or fails. The claims ar
 - would lose a word that isn't 0 from a variable that shrinks
 - has no room to grow, counting the operands from before the swap, except those that a rewind drops
 - may read a parameter that has no argument
-- may read a name that changes scope
+- may read a name that changes scope, from anywhere but the first instruction
 - would lose a word that a live pointer points at
 
-**A refusal lists just those frames,** oldest first, and each reason is true of its frame. It names every missing argument, every name that changes scope and may be read, and every variable that would shrink past a word that isn't 0. A `loses_target` names a variable that a live pointer points into. It has no index just if that variable is removed or dropped, and otherwise has the index of a lost word that's pointed at.
+**A refusal lists just those frames,** oldest first, and each reason is true of its frame. It names every missing argument, every change of scope that's in the way, and every variable that would shrink past a word that isn't 0. A `loses_target` names a variable that a live pointer points into. It has no index just if that variable is removed or dropped, and otherwise has the index of a lost word that's pointed at.
 
 **A swap with no rewind is accepted if it fits and only adds.** It may add, grow or reorder variables, and add statements that are unlike the old ones. It can still be refused if a new variable hides a global that the function uses, or a frame may read a parameter that has no argument.
 
@@ -154,7 +154,7 @@ These hold for every machine and every call that returns or fails. The claims ar
 - Each of its frames is at the place that the rules give. Other functions' frames keep their return addresses.
 - A frame goes on partway through a statement only if it has run just the instructions before that point, and it keeps its operands. It starts a statement again only if it hadn't yet stored, written, called or printed in its old one.
 - A statement that both versions have exactly once is never taken for a different one, wherever it has moved, except that a frame at its start may go to new statements just above it.
-- A frame that has just run the statement above its own, or just been called, skips nothing that's put in between, if nothing jumped to its own. That's for an edit that keeps both, and otherwise only adds or deletes statements that the other version has no copy of.
+- A frame skips nothing that's put just above its statement, if it hasn't begun that statement, nothing jumped there, and the statement above or the function's start led there. That's for an edit that keeps both statements, and only adds or deletes ones that the other version has no copy of.
 - If any statement has moved, no frame of the function was in a statement that has a twin. An edit always counts as a move if it changes the order of two statements that have no twins.
 - If a frame goes to a statement with different code, the statement above it is unchanged, and each other statement that jumped to the old one has a copy that jumps to the new one.
 - Every global, and every kept variable in every frame, keeps its numbers. A shrink only throws away zeros.
@@ -191,7 +191,7 @@ These are from bench/main.stet, on one core. The machine runs about 450 million 
 |-|-|
 | 1,000,000 active frames, with the same variables | 10 ms |
 | 1,000,000 active frames that all move, each with a pointer | 110 ms |
-| 1,000,000 active frames, each refused for a missing argument | 120 ms |
+| 1,000,000 active frames, each refused for a missing argument or a change of scope | 120 ms |
 | A rewind that drops 1,000,000 frames, alone or with a swap | 2 ms |
 | A rewind alone that drops one frame, and keeps 1,000,000 | 60 ms |
 | 2,000 frames at different calls, each with 200 dead pointers to a removed variable | 50 ms |

@@ -1,4 +1,5 @@
 # Reviews
+These record what was found at the time. The slow swap and gaps 5 and 12 have since been mended. So have the inputs given for 4, 9 and 10, and README.md says what's left of those three.
 
 ## 2027-01-08, after shrinks were added
 No wrong answer, lost data or panic was found. One swap is far slower than README.md says. Below, a `/` separates lines.

@@ -60,6 +60,14 @@ fn time_deep_stack() {
   if machine.run() != :finished(depth * (depth + 1) / 2) { panic("the chain was damaged") }
 }
 
+// Every frame has a local that hides a global, and may read it.
+fn time_scope_change() {
+  source = chain.replace("load below; read", "load below; read; load spare; add")
+  var machine = deep_stack("global spare\n{source}")
+  function = assemble_function(source.replace("mine, spare", "mine"))
+  timed_swap("{depth.with_commas()} frames, a change of scope", edit machine, function)
+}
+
 // In the second program, each frame has a dead pointer to a word that's lost.
 fn time_shrinking() {
   for (note, setup) in [("", ""), (", dead pointers", "address spare; push 3; offset; store p\n")] {
@@ -136,6 +144,7 @@ fn time_long_function(size: Size) {
 fn main() {
   time_loop()
   time_deep_stack()
+  time_scope_change()
   time_shrinking()
   time_rewinds()
   time_many_calls(2000, 200)
