@@ -4,23 +4,20 @@
 None.
 
 ## Rules that must always hold
-1. Every variable that my edit keeps has the same value afterward, in every frame that stays. Gaining or losing zeros at its end counts as keeping its value.
-2. Every pointer that my program can still use points at the same thing afterward, or else the edit is refused. No pointer ever comes to point at something else.
-3. Every frame that I don't rewind or drop carries on from the place that matches where it was, or else the edit is refused.
-4. A refused edit changes nothing, lists just the frames that are in the way, and says only what's true.
+1. After a swap or a rewind, every global has the value that it had, and so does every variable that my edit keeps, in every frame that stays. A dead pointer may come to dangle, and gaining or losing zeros at its end counts as keeping a variable's value. So a shrink only ever throws away zeros.
+2. Every pointer that my program can still use points at the same thing after a swap or a rewind, or else the change is refused. No pointer ever comes to point at something else, and one into a dropped frame never points at anything again.
+3. Every frame that I don't rewind or drop carries on from the place that matches where it was, or else the edit is refused. When every way to its next statement now leads through new statements, as README.md defines that, the frame runs them.
+4. A swap, a rewind or the two together happen whole or not at all. Any failure leaves the machine unchanged, and a refusal lists just the frames that are in the way, and says only what's true.
 5. Reordering variables, or adding variables and code that aren't used, never changes what my program does, as long as it still fits in `max_words`.
 6. When my edit moves a statement, no frame carries on from a statement that has a twin, unless I rewind it.
 7. When a swap brings a new parameter, no active frame can read it before storing to it, whatever swaps and rewinds follow, for as long as it's a parameter.
-8. After a rewind, the frame that I chose is the newest, and runs my line next. Every global, and every kept variable in a frame that stays, has the value that it had, except that a dead pointer may dangle.
-9. No live pointer loses its target to a rewind, and no pointer into a dropped frame ever points at anything again.
-10. A swap with a rewind happens whole or not at all. Any failure leaves the machine unchanged, and a refusal lists just the frames that are in the way.
-11. A shrink only ever throws away zeros, and the numbers in the words that stay are unchanged.
-12. Every word that a shrink gives up is free for later calls.
-13. When every way to my frame's next statement now leads through new statements, as README.md defines that, the frame runs them.
-14. When my edit changes a name's scope, no frame of that function can read it before storing to it, except from the first instruction. Only that swap is judged.
+8. When my edit changes a name's scope, no frame of that function can read it before storing to it, except from the first instruction. Only that swap is judged.
+9. After a rewind, the frame that I chose is the newest, and runs my line next.
+10. Every word that a shrink gives up is free for later calls.
 
 ## Other rules
-- For a frame to run new statements above its own, each jump to its own has to go to the first of them, even if one statement has two. A statement that has a `ret` or a `jump` anywhere in it doesn't lead to the one below.
+- For a frame to run new statements above its own, each jump to its own has to go to the first of them, even if one statement has two.
+- Two rules ask whether a statement leads to the one below, and they differ. For a frame to run new statements, it doesn't if it has a `ret` or a `jump` anywhere. For a statement to have a replacement, it only doesn't if it ends with one.
 - Part of a statement never starts again, so a fault in `call f; push 0; divide` can't be fixed by changing the 0, unless a rewind makes the call again.
 - A frame's statement that has no twin may be rewritten into one that has, even in an edit that also moves something. Rule 6 is about the statement that a frame was in, and not its replacement.
 - A frame can miss a statement that moves from below it to above it.
