@@ -1,11 +1,10 @@
 // Code that a compiler could build from records, with its instructions in any order. The drafts
 // never have a jump or a ret in the middle of a statement's work, nor code that's badly formed.
 
-import hotswap {
-  BlockedFrame, Function, Instruction, InvalidCode, Machine, Program, Refusal, Statement, Variable,
-}
+import hotswap { Function, Instruction, InvalidCode, Machine, Program, Statement, Variable }
 import random { Rng }
 import ./against_model { expect_same, listed }
+import ./helpers { try_change }
 import ./model { Model }
 import ./model_swap
 
@@ -88,14 +87,14 @@ test "any code is rejected just if it has a flaw, and else runs and swaps as in 
   program = Program { globals: [Variable { name: "g" }], functions: [function, main] }
   var machine = Machine(program, 80), model = Model(program, 80)
   for _ in 0..30 {
-    var is_valid = true, blocked = List<BlockedFrame>()
+    var is_valid = true
     edited = random_function(function.statements, edit is_valid, edit rng)
     if not is_valid {
       expect machine.swap(edited) fails InvalidCode { .. }
       continue
     }
 
-    machine.swap(edited) catch Refusal(refusal) { blocked = refusal.frames }
+    blocked = try_change(edit machine, edited)
     expect listed(blocked) == listed(model_swap.swap(edit model, edited))
     if blocked.is_empty() { function = edited }
 

@@ -3,7 +3,7 @@
 import hotswap { Value }
 import random { Rng }
 import ./drafts { pick }
-import ./helpers { refusal_of, run_on, start }
+import ./helpers { run_on, start, try_swap }
 
 const echo = "fn f(n)\npush 0; print\nload n; ret\nfn main()\npush 7; call f; ret"
 
@@ -14,7 +14,7 @@ fn missing(depth: Size, line: Int, name: Str) -> Text {
 test "a parameter can't be renamed while a frame may still read it" {
   var machine = start(echo)
   expect machine.run() == :printed(0)
-  expect refusal_of(edit machine, "fn f(m)\npush 0; print\nload m; ret") == """
+  expect try_swap(edit machine, "fn f(m)\npush 0; print\nload m; ret") == """
     can't swap f:
       frame 1, line 3: m is a new parameter, and it has no argument in this frame
     """
@@ -30,7 +30,7 @@ test "a new parameter is accepted if the frame stores to it first, or is past re
 
   var machine = start(echo)
   expect machine.run() == :printed(0)
-  expect refusal_of(edit machine, source) == "accepted"
+  expect try_swap(edit machine, source) == "accepted"
   expect run_on(edit machine) == [:finished(answer)]
 }
 
@@ -48,7 +48,7 @@ test "only the frames that may read a new parameter are in the way" {
 
   var machine = start("{countdown}\nfn main()\npush 2; call f; ret")
   expect machine.run() == :printed(0)
-  expect refusal_of(edit machine, countdown.replace("(n)", "(m)").replace("load n", "load m"))
+  expect try_swap(edit machine, countdown.replace("(n)", "(m)").replace("load n", "load m"))
     == "can't swap f:{missing(1, 5, "m")}{missing(2, 5, "m")}"
   expect run_on(edit machine) == [:finished(2)]
 }
@@ -57,14 +57,14 @@ test "a statement that starts again needs each of its arguments, in the paramete
   var machine =
     start("fn f(a, b)\nload b; load a; divide; ret\nfn main()\npush 0; push 6; call f; ret")
   expect machine.run() == :fault(:division_by_zero)
-  expect refusal_of(edit machine, "fn f(x, y)\nload y; load x; add; ret")
+  expect try_swap(edit machine, "fn f(x, y)\nload y; load x; add; ret")
     == "can't swap f:{missing(1, 2, "x")}{missing(1, 2, "y")}"
 }
 
 test "taking a new parameter's address counts as reading it, even to write there" {
   var machine = start(echo)
   expect machine.run() == :printed(0)
-  expect refusal_of(edit machine, "fn f(m)\npush 0; print\naddress m; push 3; write\npush 0; ret")
+  expect try_swap(edit machine, "fn f(m)\npush 0; print\naddress m; push 3; write\npush 0; ret")
     == "can't swap f:{missing(1, 3, "m")}"
 }
 
@@ -74,17 +74,17 @@ test "a parameter isn't new if it was a local, but is if it was a global" {
   var local = start("fn f(n)\nvar k\npush 4; store k\n{body}\n{main}")
   var global = start("global k\nfn f(n)\npush 4; store k\n{body}\n{main}")
   expect local.run() == :printed(0) and global.run() == :printed(0)
-  expect refusal_of(edit global, "fn f(k)\n{body}") == "can't swap f:{missing(1, 5, "k")}"
-  expect refusal_of(edit local, "fn f(k)\n{body}") == "accepted"
+  expect try_swap(edit global, "fn f(k)\n{body}") == "can't swap f:{missing(1, 5, "k")}"
+  expect try_swap(edit local, "fn f(k)\n{body}") == "accepted"
   expect local.run() == :finished(4)
 }
 
 test "a new parameter that isn't read shows as 0, and no later swap can have the frame read it" {
   var machine = start(echo)
   expect machine.run() == :printed(0)
-  expect refusal_of(edit machine, "fn f(m)\npush 0; print\npush 1; ret") == "accepted"
+  expect try_swap(edit machine, "fn f(m)\npush 0; print\npush 1; ret") == "accepted"
   expect machine.frame(1)?.variables == Map.of_pairs([("m", [Value.number(0)])])
-  expect refusal_of(edit machine, "fn f(m)\npush 0; print\nload m; ret")
+  expect try_swap(edit machine, "fn f(m)\npush 0; print\nload m; ret")
     == "can't swap f:{missing(1, 3, "m")}"
   expect machine.run() == :finished(1)
 }
@@ -93,9 +93,9 @@ test "a parameter still has no argument once it has moved" {
   body = "push 0; print\npush 1; ret"
   var machine = start("fn f(a, b)\n{body}\nfn main()\npush 7; push 8; call f; ret")
   expect machine.run() == :printed(0)
-  expect refusal_of(edit machine, "fn f(a, m)\n{body}") == "accepted"
-  expect refusal_of(edit machine, "fn f(m, a)\nvar k\n{body}") == "accepted"
-  expect refusal_of(edit machine, "fn f(m, a)\npush 0; print\nload a; load m; add; ret")
+  expect try_swap(edit machine, "fn f(a, m)\n{body}") == "accepted"
+  expect try_swap(edit machine, "fn f(m, a)\nvar k\n{body}") == "accepted"
+  expect try_swap(edit machine, "fn f(m, a)\npush 0; print\nload a; load m; add; ret")
     == "can't swap f:{missing(1, 4, "m")}"
 }
 
@@ -114,24 +114,24 @@ test "a frame may read a new parameter once it has stored to it, though another 
   original = countdown.replace("f(m)", "f(n)").replace("var n", "").replace("store m", "store n")
   var machine = start("{original}\nfn main()\npush 1; call f; ret")
   expect machine.run() == :printed(0)
-  expect refusal_of(edit machine, countdown) == "accepted"
+  expect try_swap(edit machine, countdown) == "accepted"
   expect machine.run() == :printed(1)
 
   reading = countdown.replace("store m", "drop").replace("push 0; ret", "load m; ret")
-  expect refusal_of(edit machine, reading) == "can't swap f:{missing(1, 4, "m")}"
+  expect try_swap(edit machine, reading) == "can't swap f:{missing(1, 4, "m")}"
   expect machine.run() == :printed(0) and machine.run() == :printed(1)
-  expect refusal_of(edit machine, reading) == "accepted"
+  expect try_swap(edit machine, reading) == "accepted"
   expect machine.run() == :finished(3)
 }
 
 test "a parameter that becomes a local is a plain 0, even if it's a parameter again later" {
   var machine = start(echo)
   expect machine.run() == :printed(0)
-  expect refusal_of(edit machine, "fn f(m)\npush 0; print\npush 1; ret") == "accepted"
+  expect try_swap(edit machine, "fn f(m)\npush 0; print\npush 1; ret") == "accepted"
   body = "push 0; print\nload m; push 5; add; ret"
-  expect refusal_of(edit machine, "fn f(k)\nvar m\n{body}") == "accepted"
+  expect try_swap(edit machine, "fn f(k)\nvar m\n{body}") == "accepted"
   if each(false, true) {
-    expect refusal_of(edit machine, "fn f(m)\n{body}") == "accepted"
+    expect try_swap(edit machine, "fn f(m)\n{body}") == "accepted"
   }
 
   expect machine.run() == :finished(5)
@@ -140,7 +140,7 @@ test "a parameter that becomes a local is a plain 0, even if it's a parameter ag
 test "an edit that only adds can still be refused for a new parameter" {
   var machine = start(echo)
   expect machine.run(2) == :out_of_steps
-  expect refusal_of(edit machine, "fn f(m)\nvar n\npush 0; print\nload m; print\nload n; ret")
+  expect try_swap(edit machine, "fn f(m)\nvar n\npush 0; print\nload m; print\nload n; ret")
     == "can't swap f:{missing(1, 2, "m")}"
 }
 
@@ -149,9 +149,9 @@ test "a missing argument is listed with a frame's other reasons, unless it has n
     start(echo.replace("(n)", "(n)\nvar row[2]\naddress row; push 1; offset; push 9; write"))
   expect machine.run(7) == :out_of_steps
   shrinks = "\n  frame 1, line 4: row would be too small to keep its value"
-  expect refusal_of(edit machine, "fn f(m)\nvar row\npush 0; print\nload m; ret")
+  expect try_swap(edit machine, "fn f(m)\nvar row\npush 0; print\nload m; ret")
     == "can't swap f:{shrinks}{missing(1, 4, "m")}"
-  expect refusal_of(edit machine, "fn f(m)\nvar n\nload n; ret\nload m; ret")
+  expect try_swap(edit machine, "fn f(m)\nvar n\nload n; ret\nload m; ret")
     == "can't swap f:\n  frame 1, line 4: no new statement matches the one that it's in"
 }
 
@@ -183,7 +183,7 @@ test "renaming parameters is refused, or else can't be noticed" (seed: u64) {
   for _ in 0..20 {
     _ = machine.run(1 + rng.below(3))
     var untouched = copy machine, swapped = copy machine
-    _ = refusal_of(edit swapped, renamed)
+    _ = try_swap(edit swapped, renamed)
     for _ in 0..10 { expect swapped.run(50) == untouched.run(50) }
   }
 }

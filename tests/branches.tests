@@ -1,6 +1,6 @@
 import hotswap { Machine }
 import random { Rng }
-import ./helpers { refusal_of, run_on, start }
+import ./helpers { paused, run_on, start, try_swap }
 
 test "a frame in a deleted branch isn't sent into the next branch" {
   var machine = start("""
@@ -19,7 +19,7 @@ test "a frame in a deleted branch isn't sent into the next branch" {
 
   expect machine.run() == :printed(0)
   erase = each("call work; drop", "call work; print")
-  expect refusal_of(edit machine, "fn main()\njump erase\nerase: {erase}\npush 2; ret") == """
+  expect try_swap(edit machine, "fn main()\njump erase\nerase: {erase}\npush 2; ret") == """
     can't swap main:
       frame 0, line 8: no new statement matches the one that it's in
     """
@@ -58,7 +58,7 @@ fn edited(branches: [Branch], edit rng: Rng) -> List<Branch> {
 
 // Pauses in the call that the chosen branch opens with.
 fn paused_in(choice: Int, source: Str) -> Machine {
-  var machine = start("""
+  program = """
     global choice
     {source}
     fn pause()
@@ -67,16 +67,15 @@ fn paused_in(choice: Int, source: Str) -> Machine {
     fn main()
       push {choice}; store choice
       call switch; ret
-    """)
+    """
 
-  expect machine.run() == :printed(0)
-  machine
+  paused(program, :printed(0))
 }
 
 fn expect_own_branch(before: [Branch], after: [Branch], opening: Str) {
   for choice in 0..before.size {
     var machine = paused_in(choice, switch(before, opening))
-    _ = refusal_of(edit machine, switch(after, opening))
+    _ = try_swap(edit machine, switch(after, opening))
     expect machine.run() == :finished(choice)
   }
 }
@@ -110,6 +109,6 @@ test "the first statement of any one branch can be fixed while a frame is in it"
   choice = each(0..3)
   var machine = paused_in(choice, switch(branches, "call pause; drop; "))
   branches[choice].has_new_body = true
-  expect refusal_of(edit machine, switch(branches, "call pause; drop; ")) == "accepted"
+  expect try_swap(edit machine, switch(branches, "call pause; drop; ")) == "accepted"
   expect machine.run() == :finished(choice)
 }

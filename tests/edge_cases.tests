@@ -1,38 +1,36 @@
 // The rules in NOTES.md whose results might surprise a user.
 
-import hotswap { Machine, assemble }
-import ./helpers { refusal_of, run_on, start }
+import ./helpers { run_on, start, try_swap }
 
-// Runs to the first stop, and swaps. Returns the later stops, or else the refusal's last reason. A
-// / separates two lines.
-fn outcome(program: Str, function: Str, max_words: Size = 1000) -> Text {
-  var machine = Machine(assemble(program.replace("/", "\n")), max_words)
+// Runs to the first stop, and swaps. Returns the later stops, or else the refusal's last reason.
+fn after_swap(program: Str, function: Str, max_words: Size = 1000) -> Text {
+  var machine = start(program, max_words)
   _ = machine.run()
-  refusal = refusal_of(edit machine, function.replace("/", "\n"))
+  refusal = try_swap(edit machine, function)
   refusal.cut_last(':').1?.trim() else run_on(edit machine).map(stop => "{stop}").join(", ")
 }
 
 test "an operand can't be fixed once its statement has made a call" {
   main = "fn main()/call f; push 0; divide; ret"
-  expect outcome("fn f()/push 8; ret/{main}", main.replace("push 0", "push 2"))
+  expect after_swap("fn f()/push 8; ret/{main}", main.replace("push 0", "push 2"))
     == "it has already run a part of this statement that the edit changes"
 }
 
 test "loading an array's first word keeps all of its pointers live" {
   setup = "address row; push 1; offset; address x; write"
   rest = "push 0; print/load row; ret"
-  expect outcome("fn main()/var x, row[2]/{setup}/{rest}", "fn main()/var row[2]/{rest}")
+  expect after_swap("fn main()/var x, row[2]/{setup}/{rest}", "fn main()/var row[2]/{rest}")
     == "x is removed, but row[1] in frame 0 still points at it"
 }
 
 test "operands that a swap would drop still count toward max_words" {
-  expect outcome("fn main()/push 1; push 0; divide; ret", "fn main()/var a/load a; ret", 3)
+  expect after_swap("fn main()/push 1; push 0; divide; ret", "fn main()/var a/load a; ret", 3)
     == "the larger frame doesn't fit in the machine's max_words"
 }
 
 test "an unused variable can make a later call overflow the stack" {
   main = "fn main()/push 0; print/call f; ret"
-  expect outcome("fn f()/push 1; ret/{main}", "fn f()/var unused[10]/push 1; ret", 10)
+  expect after_swap("fn f()/push 1; ret/{main}", "fn f()/var unused[10]/push 1; ret", 10)
     == "fault(stack_overflow)"
 }
 
@@ -52,8 +50,8 @@ test "giving one frame a place can show that another is in the way" {
 
   expect machine.run() == :printed(0)
   edited = "fn f(p)\n{guard}\n{pause}\nload p; read; ret\ndeeper: load p; call f; ret"
-  expect refusal_of(edit machine, edited.replace("load p; read; ret", ""))
+  expect try_swap(edit machine, edited.replace("load p; read; ret", ""))
     == "can't swap f:\n  frame 2, line 5: no new statement matches the one that it's in"
-  expect refusal_of(edit machine, edited)
+  expect try_swap(edit machine, edited)
     == "can't swap f:\n  frame 1, line 7: x is removed, but p in frame 2 still points at it"
 }

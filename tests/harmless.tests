@@ -1,6 +1,7 @@
-import hotswap { BlockedFrame, Function, Machine, Refusal, Variable }
+import hotswap { BlockedFrame, Function, Machine, Variable }
 import random { Rng }
 import ./drafts { Draft, program_of, random_drafts }
+import ./helpers { try_change }
 import ./model_swap { spellings }
 
 const padding = "push 99; print\n"
@@ -61,8 +62,7 @@ test "a harmless edit can't be noticed, and is accepted unless it puts a frame's
     which = rng.below(3)
     edited = disguised(drafts[which], edit rng)
     in_doubt = in_the_way(swapped, installed[which], edited)
-    var blocked = List<BlockedFrame>()
-    swapped.swap(edited.function()) catch Refusal(refusal) { blocked = refusal.frames }
+    blocked = try_change(edit swapped, edited.function())
     expect blocked == in_doubt
     if blocked.is_empty() { installed[which] = edited }
 

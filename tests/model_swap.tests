@@ -2,9 +2,8 @@
 // brute force.
 
 import hotswap { BlockedFrame, Function, Holder, Reason, Statement }
+import ./helpers { Rewind }
 import ./model { Call, Item, Model, variables_of }
-
-pub data Rewind { depth: Int, line: Int }
 
 pub fn swap(edit model: Model, function: Function) -> List<BlockedFrame> {
   change(edit model, function, none)

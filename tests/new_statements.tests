@@ -1,17 +1,15 @@
-// Swaps that put new statements just above a frame. In the code here, a / separates two lines.
+// Swaps that put new statements just above a frame.
 
 import hotswap { Machine, Value }
 import random { Rng }
-import ./helpers { run_on, start }
-import ./rewind { lines, paused }
-import ./shrink { editing }
-import ./swap_and_rewind { swapping }
+import ./helpers { paused, run_on, start, try_swap, try_swap_and_rewind }
+import ./programs { average }
 
 test "a frame at the end of a loop runs a new test for leaving it" {
   body = "fn main() / var i / top: load i; push 1; add; store i / load i; print"
   var machine = paused("{body} / jump top", :printed(1))
   ending = "load i; push 3; equal; jump_unless top / jump done / done: load i; ret"
-  expect editing(edit machine, "{body} / {ending}") == "accepted"
+  expect try_swap(edit machine, "{body} / {ending}") == "accepted"
   expect machine.frame(0)?.line == 5
   expect run_on(edit machine) == [:printed(2), :printed(3), :finished(3)]
 }
@@ -20,7 +18,7 @@ test "a frame runs a new guard's test, though the guard has a copy of its statem
   body = "fn main() / var n / push 5; store n / push 0; print"
   var machine = paused("{body} / push 0; ret", :printed(0))
   ending = "load n; push 0; less; jump_unless ok / push 0; ret / ok: load n; ret"
-  expect editing(edit machine, "{body} / {ending}") == "accepted"
+  expect try_swap(edit machine, "{body} / {ending}") == "accepted"
   expect run_on(edit machine) == [:finished(5)]
 }
 
@@ -32,7 +30,7 @@ const odd_numbers = """
 
 test "a frame at a label runs a new statement that takes the label" {
   var machine = paused(odd_numbers, :printed(1))
-  expect editing(edit machine, odd_numbers.replace("next:", "next: push 9; print /")) == "accepted"
+  expect try_swap(edit machine, odd_numbers.replace("next:", "next: push 9; print /")) == "accepted"
   expect machine.frame(0)?.line == 6
   for number in [9, 9, 3, 9, 9] { expect machine.run() == :printed(number) }
   expect machine.run() == :finished(4)
@@ -40,25 +38,21 @@ test "a frame at a label runs a new statement that takes the label" {
 
 test "a frame at a label has passed a new statement above the label" {
   var machine = paused(odd_numbers, :printed(1))
-  expect editing(edit machine, odd_numbers.replace("next:", "push 9; print / next:")) == "accepted"
+  expect try_swap(edit machine, odd_numbers.replace("next:", "push 9; print / next:")) == "accepted"
   expect machine.frame(0)?.line == 7
   expect run_on(edit machine) == [:printed(3), :printed(9), :finished(4)]
 }
 
-const divides = """
-  fn main() / var total, count / push 12; store total / load total; load count; divide; ret
-  """
-
 test "a machine that hasn't run yet runs a new first statement" {
-  var machine = start(lines(divides))
-  expect editing(edit machine, divides.replace("push 12", "push 3; store count / push 12"))
+  var machine = start(average)
+  expect try_swap(edit machine, average.replace("push 12", "push 3; store count / push 12"))
     == "accepted"
   expect machine.run() == :finished(4)
 }
 
 test "a frame that has begun its statement has passed a new one above it" {
-  var machine = paused(divides, :fault(:division_by_zero))
-  expect editing(edit machine, divides.replace("load total", "push 3; store count / load total"))
+  var machine = paused(average, :fault(:division_by_zero))
+  expect try_swap(edit machine, average.replace("load total", "push 3; store count / load total"))
     == "accepted"
   expect machine.frame(0)?.line == 5
   expect machine.frame(0)?.operands == [Value.number(12), Value.number(0)]
@@ -66,16 +60,20 @@ test "a frame that has begun its statement has passed a new one above it" {
 }
 
 test "a rewind goes to its own line, and not to the new statements above it" {
-  var machine = start(lines(divides))
-  expect swapping(edit machine, divides.replace("push 12", "push 3; store count / push 12"), 0, 4)
-    == "accepted"
+  var machine = start(average)
+  expect try_swap_and_rewind(
+    edit machine,
+    average.replace("push 12", "push 3; store count / push 12"),
+    0,
+    4,
+  ) == "accepted"
   expect machine.run() == :fault(:division_by_zero)
 }
 
 test "a pointer is live if a new statement above the frame reads it" {
   var machine =
     paused("fn main() / var x, p / address x; store p / push 0; print / push 0; ret", :printed(0))
-  expect editing(edit machine, "fn main() / var p / push 0; print / load p; print / push 0; ret")
+  expect try_swap(edit machine, "fn main() / var p / push 0; print / load p; print / push 0; ret")
     == "can't swap main:\n  frame 0, line 5: x is removed, but p in frame 0 still points at it"
 }
 
@@ -83,7 +81,7 @@ test "a new statement above the frame can store to a new parameter" {
   f = "fn f(n) / push 0; print / push 1; print / load n; ret"
   var machine = paused("{f} / fn main() / push 7; call f; ret", :printed(0))
   edited = "fn f(m) / push 0; print / push 3; store m / push 1; print / load m; ret"
-  expect editing(edit machine, edited) == "accepted"
+  expect try_swap(edit machine, edited) == "accepted"
   expect run_on(edit machine) == [:printed(1), :finished(3)]
 }
 
@@ -128,10 +126,10 @@ test "between two statements, a frame goes on just as a fresh run of the new cod
   var endings = List.filled_by(count - 1, _ => random_ending(count, edit rng))
   endings.push(Ending { code: "; jump s{rng.below(count)}", steps: 1 })
   edited = numbered(endings, List.filled_by(count, _ => rng.below(3)))
-  var swapped = start(lines(numbered(endings, List.filled(count, 0)))), fresh = start(lines(edited))
+  var swapped = start(numbered(endings, List.filled(count, 0))), fresh = start(edited)
   done = rng.below(10)
   run_statements(edit swapped, done, endings)
   run_statements(edit fresh, done, endings)
-  expect editing(edit swapped, edited) == "accepted"
+  expect try_swap(edit swapped, edited) == "accepted"
   for _ in 0..10 { expect swapped.run() == fresh.run() }
 }

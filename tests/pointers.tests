@@ -1,15 +1,13 @@
 import hotswap { Machine, Stop, Value, assemble_function }
-import ./helpers { refusal_of, run_on, start }
+import ./helpers { function_of, paused, run_on, start, try_swap }
 
-// Pauses in `inner`, which main calls through `outer`. A / separates two statements.
-fn paused(outer: Str, inner: Str) -> Machine {
+// Pauses in `inner`, which main calls through `outer`.
+fn paused_in_inner(outer: Str, inner: Str) -> Machine {
   source = "global g/fn outer(a)/{outer}/fn inner(b)/{inner}/fn main()/push 0; call outer; ret"
-  var machine = start(source.replace("/", "\n"))
-  expect machine.run() == :printed(0)
-  machine
+  paused(source, :printed(0))
 }
 
-fn outer_source(body: Str) -> Text { "fn outer(a)/{body}".replace("/", "\n") }
+fn outer_source(body: Str) -> Text { "fn outer(a)/{body}" }
 
 test "pointers follow their targets, wherever they're kept" {
   body = """
@@ -21,7 +19,7 @@ test "pointers follow their targets, wherever they're kept" {
     address row; push 1; offset; read; ret
     """
 
-  var machine = paused(
+  var machine = paused_in_inner(
     "var x, row[2]/{body}",
     """
       var own, alias
@@ -34,15 +32,16 @@ test "pointers follow their targets, wherever they're kept" {
       """,
   )
 
-  machine.swap(assemble_function(outer_source("var new[5], row[3], x/{body}")))
+  machine.swap(function_of(outer_source("var new[5], row[3], x/{body}")))
   expect run_on(edit machine) == [:printed(6), :printed(6), :finished(4)]
 }
 
 test "a pointer into an array that was too short can go on into its new words" {
   body = "address row; call inner; ret"
-  var machine = paused("var row[2]/{body}", "push 0; print/load b; push 2; offset; read; ret")
+  var machine =
+    paused_in_inner("var row[2]/{body}", "push 0; print/load b; push 2; offset; read; ret")
   expect machine.run() == :fault(:out_of_bounds)
-  machine.swap(assemble_function(outer_source("var row[3]/{body}")))
+  machine.swap(function_of(outer_source("var row[3]/{body}")))
   expect machine.run() == :finished(0)
 }
 
@@ -50,8 +49,8 @@ test "a pointer into an array that was too short can go on into its new words" {
 // ending.
 fn removing_x(setup: Str, inner: Str, rest: Str = "push 0; ret") -> Text {
   call = "load a; call inner; drop"
-  var machine = paused("var x, p, q/{setup}/{call}/push 0; ret", inner)
-  refusal = refusal_of(edit machine, outer_source("var p, q/{call}/{rest}"))
+  var machine = paused_in_inner("var x, p, q/{setup}/{call}/push 0; ret", inner)
+  refusal = try_swap(edit machine, outer_source("var p, q/{call}/{rest}"))
   refusal.cut_text("x is removed, but ").1 else refusal
 }
 
@@ -81,15 +80,15 @@ test "a pointer that can't be read again doesn't" {
 test "nor does an operand of a statement that starts again" {
   var machine = start("fn main()\nvar x\naddress x; push 1; offset; read; ret")
   expect machine.run() == :fault(:out_of_bounds)
-  machine.swap(assemble_function("fn main()\nvar y\nload y; ret"))
+  machine.swap(function_of("fn main()\nvar y\nload y; ret"))
   expect machine.run() == :finished(0)
 }
 
 test "a dead pointer dangles, even if a later edit reads it and brings back the name" {
   call = "push 0; call inner; drop"
-  var machine = paused("var x/address x; store a/{call}/push 0; ret", idle)
-  machine.swap(assemble_function(outer_source("{call}/push 0; ret")))
-  machine.swap(assemble_function(outer_source("var x/{call}/address x; drop/load a; read; ret")))
+  var machine = paused_in_inner("var x/address x; store a/{call}/push 0; ret", idle)
+  machine.swap(function_of(outer_source("{call}/push 0; ret")))
+  machine.swap(function_of(outer_source("var x/{call}/address x; drop/load a; read; ret")))
   expect machine.run() == :fault(:dangling_pointer)
   expect machine.frame(1)?.variables.get("a") == [Value.dangling]
 }
@@ -111,7 +110,7 @@ test "a pointer left by a call that has returned isn't in the way of the next ca
     """)
 
   expect machine.run() == :printed(0)
-  machine.swap(assemble_function("fn f(pause)\npush 0; print\npush 1; ret"))
+  machine.swap(function_of("fn f(pause)\npush 0; print\npush 1; ret"))
   expect machine.run() == :finished(1)
 }
 
@@ -122,7 +121,7 @@ test "an edit that's far too large for a deep stack is refused, even if it remov
 
   // The new addresses wouldn't fit in a Size.
   arrays = List.filled_by(2000, i => "var huge{i}[4294967295]\n").join("")
-  expect refusal_of(edit machine, "fn down(p)\nvar kept\n{arrays}{body}").contains("max_words")
+  expect try_swap(edit machine, "fn down(p)\nvar kept\n{arrays}{body}").contains("max_words")
 }
 
 test "among many variables, just the one that's read again is live" {
@@ -130,8 +129,9 @@ test "among many variables, just the one that's read again is live" {
   names = List.filled_by(130, i => "p{i}")
   setup = names.map(name => "address x; store {name}/").join("")
   call = "push 0; call inner; drop"
-  var machine = paused("var x, {names.reversed().join(", ")}/{setup}{call}/push 0; ret", idle)
+  var machine =
+    paused_in_inner("var x, {names.reversed().join(", ")}/{setup}{call}/push 0; ret", idle)
   edited = outer_source("var {names.join(", ")}/{call}/load p{live}; read; ret")
-  expect refusal_of(edit machine, edited).cut_text("but ").1
+  expect try_swap(edit machine, edited).cut_text("but ").1
     == "p{live} in frame 1 still points at it"
 }

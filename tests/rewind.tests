@@ -1,50 +1,17 @@
-// Rewinds alone. In the code here, a / separates two lines.
+// Rewinds alone.
 
-import hotswap { Function, InvalidRewind, Machine, Program, Refusal, Statement, Stop, Value }
-import ./helpers { refusal_of, run_on, start }
-
-pub fn lines(source: Str) -> Text { source.replace("/", "\n") }
-
-// Returns a machine that has run to its first stop, which has to be this one.
-pub fn paused(source: Str, stop: Stop) -> Machine {
-  var machine = start(lines(source))
-  expect machine.run() == stop
-  machine
-}
-
-// Returns "accepted", or else explains the failure, and checks that it changed nothing.
-pub fn rewinding(edit machine: Machine, depth: Int, line: Int) -> Text {
-  before = machine
-  machine.rewind(depth, line) catch error {
-    expect machine == before
-    return "{error}"
-  }
-
-  "accepted"
-}
-
-pub fn value_of(machine: Machine, depth: Int, name: Str) -> Value? {
-  (try (try machine.frame(depth)).variables.get(name)).first()
-}
-
-pub const average = """
-  fn main() / var total, count / push 12; store total / load total; load count; divide; ret
-  """
+import hotswap { Function, InvalidRewind, Machine, Program, Refusal, Statement, Value }
+import ./helpers { error_of, paused, run_on, try_rewind, try_swap, value_of }
+import ./programs { average, counted, kept_in_global }
 
 test "a rewind says whether it's the frame or the line that isn't there" {
   var machine = paused(average, :fault(:division_by_zero))
   depth = each(1, -1, Int.min_value(), Int.max_value())
   expect machine.rewind(depth, 5) fails InvalidRewind.no_such_frame(depth)
   expect machine.rewind(0, 5) fails InvalidRewind.no_such_line("main", 5)
-  expect rewinding(edit machine, depth, 4) == "there's no frame {depth}"
-  expect rewinding(edit machine, 0, 2) == "no statement of main has line 2"
+  expect error_of(() => try_rewind(edit machine, depth, 4)) == "there's no frame {depth}"
+  expect error_of(() => try_rewind(edit machine, 0, 2)) == "no statement of main has line 2"
 }
-
-pub const counted = """
-  global calls / fn f(n) / var k / load calls; push 1; add; store calls
-  load k; load n; add; store k / load k; push 0; divide; ret
-  fn main() / push 100; push 8; call f; add; print / load calls; ret
-  """
 
 test "a rewind drops the newer frames and the operands, and undoes nothing" {
   var machine = paused(counted, :fault(:division_by_zero))
@@ -76,15 +43,10 @@ test "older frames at the same address as the rewound one stay there" {
   expect machine.run() == :finished(107)
 }
 
-pub const kept_in_global = """
-  global keep / fn f() / var x / address x; store keep / push 0; print / load keep; read; ret
-  fn main() / call f; ret
-  """
-
 test "a frame can't be dropped while a global points into it" {
   var machine = paused(kept_in_global, :printed(0))
   expect machine.rewind(0, 8) fails Refusal { change: :rewind, .. }
-  expect rewinding(edit machine, 0, 8) == """
+  expect try_rewind(edit machine, 0, 8) == """
     can't rewind main:
       frame 1, line 6: x is removed, but the global keep still points at it
     """
@@ -99,7 +61,7 @@ const handed_out = """
 
 test "whether a pointer into a dropped frame is live depends on the line" {
   var machine = paused(handed_out, :printed(0))
-  expect rewinding(edit machine, 0, 9) == """
+  expect try_rewind(edit machine, 0, 9) == """
     can't rewind main:
       frame 1, line 5: x is removed, but p in frame 0 still points at it
     """
@@ -131,7 +93,7 @@ test "no pointer in a dropped frame is live, even if a live one leads to it" {
     """
 
   var machine = paused(source, :printed(0))
-  expect rewinding(edit machine, 0, 12) == """
+  expect try_rewind(edit machine, 0, 12) == """
     can't rewind main:
       frame 1, line 9: x is removed, but the global keep still points at it
     """
@@ -140,8 +102,8 @@ test "no pointer in a dropped frame is live, even if a live one leads to it" {
 test "a rewind can't lead back to a parameter that has no argument" {
   source = "fn f(n) / load n; print / push 0; ret"
   var machine = paused("{source} / fn main() / push 7; call f; ret", :printed(7))
-  expect refusal_of(edit machine, lines("fn f(m) / load m; print / push 0; ret")) == "accepted"
-  expect rewinding(edit machine, 1, 2) == """
+  expect try_swap(edit machine, "fn f(m) / load m; print / push 0; ret") == "accepted"
+  expect try_rewind(edit machine, 1, 2) == """
     can't rewind f:
       frame 1, line 3: m is a new parameter, and it has no argument in this frame
     """

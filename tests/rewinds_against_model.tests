@@ -1,9 +1,10 @@
-import hotswap { BlockedFrame, Function, InvalidCode, InvalidRewind, Machine, Refusal }
+import hotswap { BlockedFrame, Function, InvalidCode, Machine }
 import random { Rng }
 import ./against_model { expect_same, expect_true_losses, listed, random_limit }
 import ./drafts { program_of, random_drafts }
+import ./helpers { Rewind, try_change }
 import ./model { Model }
-import ./model_swap { Rewind }
+import ./model_swap
 
 fn random_rewind(model: Model, edited: Function?, edit rng: Rng) -> Rewind {
   // Half of them drop at most one frame, so that the stack gets deep.
@@ -15,15 +16,6 @@ fn random_rewind(model: Model, edited: Function?, edit rng: Rng) -> Rewind {
   // A third go to the very start, so that the program doesn't soon finish.
   statement = if rng.below(3) == 0 { 0 } else { rng.below(function.statements.size) }
   Rewind { depth, line: function.statements[statement].line }
-}
-
-fn change(edit machine: Machine, edited: Function?, rewind: Rewind?) {
-  match (edited, rewind) {
-    (some(function), some(to)) => machine.swap_and_rewind(function, to.depth, to.line)
-    (some(function), none) => machine.swap(function)
-    (none, some(to)) => machine.rewind(to.depth, to.line)
-    (none, none) => {}
-  }
 }
 
 // Runs, edits and rewinds a random program on both machines, and notes which cases came up.
@@ -62,17 +54,9 @@ fn compare_changes(seed: u64, edit seen: Set<Text>) {
     if edited is none or rng.below(2) == 0 { rewind = random_rewind(model, edited, edit rng) }
 
     before = machine
-    var blocked = List<BlockedFrame>()
-    change(edit machine, edited, rewind) catch error {
-      expect machine == before
-      match error {
-        InvalidCode(invalid) => {
-          expect invalid.flaw is :unknown_variable(_) | :duplicate_name(_)
-          continue
-        }
-        InvalidRewind(invalid) => fail invalid
-        Refusal(refusal) => blocked = refusal.frames
-      }
+    blocked = try_change(edit machine, edited, rewind) catch InvalidCode(invalid) {
+      expect invalid.flaw is :unknown_variable(_) | :duplicate_name(_)
+      continue
     }
 
     staying = if rewind is some(chosen) { chosen.depth + 1 } else { before.frame_count() }

@@ -1,12 +1,8 @@
-// Swaps after which a name stands for another variable. In the code here, a / separates two lines.
+// Swaps after which a name stands for another variable.
 
-import hotswap { assemble_function }
 import random { Rng }
 import ./drafts { pick }
-import ./helpers { run_on, start }
-import ./rewind { lines, paused }
-import ./shrink { editing }
-import ./swap_and_rewind { swapping }
+import ./helpers { function_of, paused, run_on, start, try_swap, try_swap_and_rewind }
 
 fn rescoped(depth: Int, line: Int, name: Str) -> Text {
   "\n  frame {depth}, line {line}: {name} now names another variable, "
@@ -18,15 +14,16 @@ const keeps_total = "push 12; store total / push 0; print / push 1; print / load
 test "a local can't come to hide a global that the frame may read, until it's rewound to a store" {
   var machine = paused("global total / fn main() / {keeps_total}", :printed(0))
   hiding = "fn main() / var total / {keeps_total}"
-  expect editing(edit machine, hiding) == "can't swap main:{rescoped(0, 5, "total")}"
-  expect swapping(edit machine, hiding, 0, 5) == "can't swap main:{rescoped(0, 5, "total")}"
-  expect swapping(edit machine, hiding, 0, 3) == "accepted"
+  expect try_swap(edit machine, hiding) == "can't swap main:{rescoped(0, 5, "total")}"
+  expect try_swap_and_rewind(edit machine, hiding, 0, 5)
+    == "can't swap main:{rescoped(0, 5, "total")}"
+  expect try_swap_and_rewind(edit machine, hiding, 0, 3) == "accepted"
   expect run_on(edit machine) == [:printed(0), :printed(1), :finished(12)]
 }
 
 test "a local that hides a global can't be removed while the frame may read it" {
   var machine = paused("global total / fn main() / var total / {keeps_total}", :printed(0))
-  expect editing(edit machine, "fn main() / {keeps_total}")
+  expect try_swap(edit machine, "fn main() / {keeps_total}")
     == "can't swap main:{rescoped(0, 6, "total")}"
   expect run_on(edit machine) == [:printed(1), :finished(12)]
 }
@@ -39,8 +36,8 @@ test "only the frames that may read the name are in the way" {
 
   var machine = paused("global t / fn f(n) / {body} / fn main() / push 2; call f; ret", :printed(0))
   hiding = "fn f(n) / var t / {body}"
-  expect editing(edit machine, hiding) == "can't swap f:{rescoped(1, 5, "t")}{rescoped(2, 5, "t")}"
-  expect swapping(edit machine, hiding, 1, 3) == "accepted"
+  expect try_swap(edit machine, hiding) == "can't swap f:{rescoped(1, 5, "t")}{rescoped(2, 5, "t")}"
+  expect try_swap_and_rewind(edit machine, hiding, 1, 3) == "accepted"
   expect run_on(edit machine) == [:printed(0), :finished(2)]
 }
 
@@ -48,25 +45,25 @@ test "a frame that goes on from the first instruction may read the name" {
   body = "push 0; print / load sum; push 4; add; ret"
   var machine = paused("global sum / fn main() / {body}", :printed(0))
   hiding = "fn main() / var sum / {body}"
-  expect editing(edit machine, hiding) == "can't swap main:{rescoped(0, 4, "sum")}"
-  expect swapping(edit machine, hiding, 0, 3) == "accepted"
+  expect try_swap(edit machine, hiding) == "can't swap main:{rescoped(0, 4, "sum")}"
+  expect try_swap_and_rewind(edit machine, hiding, 0, 3) == "accepted"
   expect run_on(edit machine) == [:printed(0), :finished(4)]
 }
 
 const waits = "push 0; print / push 1; print"
 
 // Returns the lines of the refusal, if any, for a frame at the second of those two statements.
-fn outcome(globals: Str, before: Str, after: Str) -> Text {
+fn verdict_on_f(globals: Str, before: Str, after: Str) -> Text {
   var machine = paused("global {globals} / {before} / fn main() / push 5; call f; ret", :printed(0))
-  editing(edit machine, after).trim_prefix("can't swap f:")
+  try_swap(edit machine, after).trim_prefix("can't swap f:")
 }
 
 test "each name is given once, in the globals' order, besides the frame's other reasons" {
   body = "{waits} / load c; load a; add; load b; add; load a; add; load m; add; ret"
-  expect outcome("a, b, c", "fn f(n) / var m, b / {body}", "fn f(k) / var c, m, a / {body}")
+  expect verdict_on_f("a, b, c", "fn f(n) / var m, b / {body}", "fn f(k) / var c, m, a / {body}")
     == ["a", "b", "c"].map(name => rescoped(1, 5, name)).join("")
 
-  expect outcome(
+  expect verdict_on_f(
     "x",
     "fn f(n) / var x, p / address x; store p / {waits} / load p; load x; equal; ret",
     "fn f(n) / var p / address x; store p / {waits} / load p; load x; equal; ret",
@@ -75,37 +72,37 @@ test "each name is given once, in the globals' order, besides the frame's other 
 
 test "a parameter that hides a global just lacks an argument, and one that goes changes scope" {
   (hiding, plain) = ("fn f(g) / {waits} / load g; ret", "fn f(n) / {waits} / load g; ret")
-  expect outcome("g", plain, hiding)
+  expect verdict_on_f("g", plain, hiding)
     == "\n  frame 1, line 4: g is a new parameter, and it has no argument in this frame"
-  expect outcome("g", hiding, plain) == rescoped(1, 4, "g")
+  expect verdict_on_f("g", hiding, plain) == rescoped(1, 4, "g")
 }
 
 test "a name only changes scope if both versions use it" {
   (unused, used) = ("{waits} / push 0; ret", "{waits} / load g; ret")
-  expect outcome("g", "fn f(n) / {unused}", "fn f(n) / var g / {used}") == "accepted"
-  expect outcome("g", "fn f(n) / var g / {unused}", "fn f(n) / {used}") == "accepted"
-  expect outcome("g", "fn f(n) / push 2; store g / {unused}", "fn f(n) / var g / {used}")
+  expect verdict_on_f("g", "fn f(n) / {unused}", "fn f(n) / var g / {used}") == "accepted"
+  expect verdict_on_f("g", "fn f(n) / var g / {unused}", "fn f(n) / {used}") == "accepted"
+  expect verdict_on_f("g", "fn f(n) / push 2; store g / {unused}", "fn f(n) / var g / {used}")
     == rescoped(1, 5, "g")
 }
 
 test "a store overwrites the variable that has the name in the new code, unless it's an array" {
   body = "{waits} / push 2; store g / load g; ret"
-  expect outcome("g[2]", "fn f(n) / {body}", "fn f(n) / var g / {body}") == "accepted"
-  expect outcome("g", "fn f(n) / var g[2] / {body}", "fn f(n) / {body}") == "accepted"
-  expect outcome("g", "fn f(n) / {body}", "fn f(n) / var g[2] / {body}") == rescoped(1, 4, "g")
-  expect outcome("g[2]", "fn f(n) / var g / {body}", "fn f(n) / {body}") == rescoped(1, 5, "g")
+  expect verdict_on_f("g[2]", "fn f(n) / {body}", "fn f(n) / var g / {body}") == "accepted"
+  expect verdict_on_f("g", "fn f(n) / var g[2] / {body}", "fn f(n) / {body}") == "accepted"
+  expect verdict_on_f("g", "fn f(n) / {body}", "fn f(n) / var g[2] / {body}") == rescoped(1, 4, "g")
+  expect verdict_on_f("g[2]", "fn f(n) / var g / {body}", "fn f(n) / {body}") == rescoped(1, 5, "g")
 }
 
 test "a frame that has no place is only told so" {
-  expect outcome("g", "fn f(n) / {waits} / load g; ret", "fn f(n) / var g / load g; ret")
+  expect verdict_on_f("g", "fn f(n) / {waits} / load g; ret", "fn f(n) / var g / load g; ret")
     == "\n  frame 1, line 4: no new statement matches the one that it's in"
 }
 
 test "only the swap that changes the scope is judged" {
   body = "push 3; store g / load g; print / {waits} / push 0; ret"
   var machine = paused("global g / fn main() / {body}", :printed(3))
-  expect editing(edit machine, "fn main() / var g / {body}") == "accepted"
-  expect swapping(edit machine, "fn main() / var g / {body}", 0, 4) == "accepted"
+  expect try_swap(edit machine, "fn main() / var g / {body}") == "accepted"
+  expect try_swap_and_rewind(edit machine, "fn main() / var g / {body}", 0, 4) == "accepted"
   expect machine.run() == :printed(0)
 }
 
@@ -142,17 +139,17 @@ test "whichever names change scope, a frame never reads one that it hasn't store
   var rng = random.new(seed)
   names = ["a", "b", "c"]
   body = never_prints_zero(names, edit rng)
-  var original = start(lines("global a, b[2], c / {with_some_hidden(names, body, edit rng)}"))
+  var original = start("global a, b[2], c / {with_some_hidden(names, body, edit rng)}")
   _ = original.run(2 * names.size)
   for _ in 0..20 {
     _ = original.run(rng.below(4))
     var machine = copy original
     edited = with_some_hidden(names, body, edit rng)
-    statements = assemble_function(lines(edited)).statements
+    statements = function_of(edited).statements
     _ = if rng.below(2) == 0 {
-      editing(edit machine, edited)
+      try_swap(edit machine, edited)
     } else {
-      swapping(edit machine, edited, 0, statements[rng.below(statements.size)].line)
+      try_swap_and_rewind(edit machine, edited, 0, statements[rng.below(statements.size)].line)
     }
 
     for _ in 0..10 { expect machine.run(30) is :printed(1..=9) | :out_of_steps }

@@ -1,13 +1,7 @@
-// Swaps that make a variable smaller. In the code here, a / separates two lines.
+// Swaps that make a variable smaller.
 
-import hotswap { Machine, Value, assemble }
-import ./helpers { refusal_of }
-import ./rewind { lines, paused }
-import ./swap_and_rewind { swapping }
-
-pub fn editing(edit machine: Machine, source: Str) -> Text {
-  refusal_of(edit machine, lines(source))
-}
+import hotswap { Machine, Value }
+import ./helpers { paused, try_swap, try_swap_and_rewind }
 
 fn shows(machine: Machine, depth: Int, name: Str, numbers: [Int]) -> Bool {
   machine.frame(depth)?.variables.get(name) == numbers.map(number => Value.number(number))
@@ -23,9 +17,9 @@ test "a recursion that ran out of memory goes on once its array is smaller" {
     load n; push 1; subtract; call f; load buf; add; ret / base: push 0; ret
     """
 
-  var machine = Machine(assemble(lines("{f} / fn main() / push 4; call f; ret")), max_words: 32)
-  expect machine.run() == :fault(:stack_overflow) and machine.frame_count() == 4
-  expect editing(edit machine, f.replace("[8]", "[2]")) == "accepted"
+  var machine = paused("{f} / fn main() / push 4; call f; ret", :fault(:stack_overflow), 32)
+  expect machine.frame_count() == 4
+  expect try_swap(edit machine, f.replace("[8]", "[2]")) == "accepted"
   for depth in 1..=3 { expect shows(machine, depth, "buf", [5 - depth, 0]) }
   expect machine.run() == :finished(10)
 }
@@ -44,17 +38,17 @@ fn deep_in_diagonal() -> Machine {
 test "just the frames that would lose something other than zeros are in the way" {
   var machine = deep_in_diagonal()
   expect machine.frame_count() == 5
-  expect editing(edit machine, diagonal.replace("[4]", "[2]"))
+  expect try_swap(edit machine, diagonal.replace("[4]", "[2]"))
     == "can't swap f:{too_small(3, 5, "a")}{too_small(4, 7, "a")}"
-  expect editing(edit machine, diagonal.replace("[4]", "[3]"))
+  expect try_swap(edit machine, diagonal.replace("[4]", "[3]"))
     == "can't swap f:{too_small(4, 7, "a")}"
 }
 
 test "a rewound frame's words count, and a dropped frame's don't" {
   var machine = deep_in_diagonal()
   smaller = diagonal.replace("[4]", "[2]")
-  expect swapping(edit machine, smaller, 3, 7) == "can't swap f:{too_small(3, 5, "a")}"
-  expect swapping(edit machine, smaller, 2, 7) == "accepted"
+  expect try_swap_and_rewind(edit machine, smaller, 3, 7) == "can't swap f:{too_small(3, 5, "a")}"
+  expect try_swap_and_rewind(edit machine, smaller, 2, 7) == "accepted"
   expect shows(machine, 1, "a", [7, 0]) and shows(machine, 2, "a", [0, 7])
   expect machine.run() == :finished(1)
 }
@@ -68,11 +62,11 @@ test "each variable is judged by what it holds now, and listed in the old code's
 
   var machine = paused(main, :printed(1))
   both = main.replace("a[2], b[2]", "b, a")
-  expect editing(edit machine, both)
+  expect try_swap(edit machine, both)
     == "can't swap main:{too_small(0, 6, "a")}{too_small(0, 6, "b")}"
   expect machine.run() == :printed(2)
-  expect editing(edit machine, both) == "can't swap main:{too_small(0, 8, "b")}"
-  expect editing(edit machine, main.replace("a[2]", "a")) == "accepted"
+  expect try_swap(edit machine, both) == "can't swap main:{too_small(0, 8, "b")}"
+  expect try_swap(edit machine, main.replace("a[2]", "a")) == "accepted"
   expect shows(machine, 0, "a", [0]) and shows(machine, 0, "b", [0, -5])
 }
 
@@ -83,27 +77,26 @@ test "an offset past the new end faults, and an array that grows again gains zer
     """
 
   var machine = paused(main, :printed(0))
-  expect editing(edit machine, main.replace("[3]", "[2]")) == "accepted"
+  expect try_swap(edit machine, main.replace("[3]", "[2]")) == "accepted"
   expect machine.run() == :fault(:out_of_bounds)
-  expect editing(edit machine, main) == "accepted"
+  expect try_swap(edit machine, main) == "accepted"
   expect shows(machine, 0, "a", [4, 0, 0])
   expect machine.run() == :finished(13)
 }
 
 test "one variable can grow by what another gives up" {
   main = "fn main() / var a[4], b / push 6; store a / push 0; print / load a; ret"
-  var machine = Machine(assemble(lines(main)), max_words: 6)
-  expect machine.run() == :printed(0)
-  expect editing(edit machine, main.replace("a[4], b", "a[2], b[4]"))
+  var machine = paused(main, :printed(0), max_words: 6)
+  expect try_swap(edit machine, main.replace("a[4], b", "a[2], b[4]"))
     == "can't swap main:\n  frame 0, line 5: the larger frame doesn't fit in the machine's max_words"
-  expect editing(edit machine, main.replace("a[4], b", "a[2], b[3]")) == "accepted"
+  expect try_swap(edit machine, main.replace("a[4], b", "a[2], b[3]")) == "accepted"
   expect machine.run() == :finished(6)
 }
 
 test "an array that becomes a parameter shrinks to one word" {
   body = "push 8; store a / push 0; print / load a; ret"
   var machine = paused("fn f(n) / var a[3] / {body} / fn main() / push 1; call f; ret", :printed(0))
-  expect editing(edit machine, "fn f(a) / {body}") == "accepted"
+  expect try_swap(edit machine, "fn f(a) / {body}") == "accepted"
   expect shows(machine, 1, "a", [8])
   expect machine.run() == :finished(8)
 }
@@ -113,7 +106,7 @@ test "a pointer isn't 0, even if it dangles" {
   main =
     "fn main() / var a[2] / address a; push 1; offset; {call}; write / push 0; print / push 0; ret"
   var machine = paused("{main} / fn gone() / var x / address x; ret", :printed(0))
-  expect editing(edit machine, main.replace("[2]", "")) == "can't swap main:{too_small(0, 5, "a")}"
+  expect try_swap(edit machine, main.replace("[2]", "")) == "can't swap main:{too_small(0, 5, "a")}"
 }
 
 const pointed_at = """
@@ -123,9 +116,9 @@ const pointed_at = """
 
 test "a live pointer keeps its word, or else the shrink is refused" {
   var machine = paused(pointed_at, :printed(0))
-  expect editing(edit machine, pointed_at.replace("[4]", "[2]"))
+  expect try_swap(edit machine, pointed_at.replace("[4]", "[2]"))
     == "can't swap main:\n  frame 0, line 5: a[2] is removed, but p in frame 0 still points at it"
-  expect editing(edit machine, pointed_at.replace("a[4], p", "p, a[3]")) == "accepted"
+  expect try_swap(edit machine, pointed_at.replace("a[4], p", "p, a[3]")) == "accepted"
   expect machine.run() == :finished(5)
 }
 
@@ -133,23 +126,23 @@ test "a refusal names the word that a shrink loses, or else the variable that's 
   (setup, rest) =
     ("address a; push 2; offset; store p", "push 0; print / load p; push 7; write / push 0; ret")
   var machine = paused("fn main() / var a[4], p / {setup} / {rest}", :printed(0))
-  expect editing(edit machine, "fn main() / var {each("a[2]", "a")}, p / {setup} / {rest}")
+  expect try_swap(edit machine, "fn main() / var {each("a[2]", "a")}, p / {setup} / {rest}")
     == "can't swap main:\n  frame 0, line 5: a[2] is removed, but p in frame 0 still points at it"
-  expect editing(edit machine, "fn main() / var p / {rest}")
+  expect try_swap(edit machine, "fn main() / var p / {rest}")
     == "can't swap main:\n  frame 0, line 5: a is removed, but p in frame 0 still points at it"
-  expect editing(edit machine, "fn main() / var a[3], p / {setup} / {rest}") == "accepted"
+  expect try_swap(edit machine, "fn main() / var a[3], p / {setup} / {rest}") == "accepted"
   expect machine.run() == :finished(0)
 }
 
 test "an operand that points at a lost word is in the way, unless a rewind drops it" {
   main = "fn main() / var a[2] / address a; push 1; offset; push 0; print; read; ret / push 3; ret"
   var machine = paused(main, :printed(0))
-  expect editing(edit machine, main.replace("[2]", "")) == """
+  expect try_swap(edit machine, main.replace("[2]", "")) == """
     can't swap main:
       frame 0, line 3: a[1] is removed, but an operand in frame 0 still points at it
     """
 
-  expect swapping(edit machine, main.replace("[2]", ""), 0, 4) == "accepted"
+  expect try_swap_and_rewind(edit machine, main.replace("[2]", ""), 0, 4) == "accepted"
   expect machine.run() == :finished(3)
 }
 
@@ -157,9 +150,9 @@ test "a dead pointer to a lost word dangles for good, wherever the array goes" {
   var machine = paused(pointed_at, :printed(0))
   declared = each("a[2], p", "p, a[2]", "x[2], a[2], p")
   dead = pointed_at.replace("load p", "address a").replace("a[4], p", declared)
-  expect editing(edit machine, dead) == "accepted"
+  expect try_swap(edit machine, dead) == "accepted"
   expect machine.frame(0)?.variables.get("p") == [Value.dangling]
-  expect editing(edit machine, pointed_at) == "accepted"
+  expect try_swap(edit machine, pointed_at) == "accepted"
   expect machine.run() == :fault(:dangling_pointer)
 }
 
@@ -170,9 +163,9 @@ test "pointers to lost words are equal just if they were before" {
     """
 
   var machine = paused(main, :printed(0))
-  expect editing(edit machine, main.replace("[3]", "")) == "accepted"
+  expect try_swap(edit machine, main.replace("[3]", "")) == "accepted"
   (other, answer) = each(("load q", 1), ("load r", 0), ("address a; push 1; offset", 0))
-  expect editing(edit machine, main.replace("push 0; ret", "load p; {other}; equal; ret"))
+  expect try_swap(edit machine, main.replace("push 0; ret", "load p; {other}; equal; ret"))
     == "accepted"
   expect machine.run() == :finished(answer)
 }
@@ -180,16 +173,16 @@ test "pointers to lost words are equal just if they were before" {
 test "a pointer in an array that shrinks to one word is dead if a store overwrites it" {
   body = "push 0; print / push 2; store a / load a; ret"
   var machine = paused("fn main() / var a[2], x / address x; store a / {body}", :printed(0))
-  expect editing(edit machine, "fn main() / var a[2] / {body}")
+  expect try_swap(edit machine, "fn main() / var a[2] / {body}")
     == "can't swap main:\n  frame 0, line 5: x is removed, but a in frame 0 still points at it"
-  expect editing(edit machine, "fn main() / var a / {body}") == "accepted"
+  expect try_swap(edit machine, "fn main() / var a / {body}") == "accepted"
   expect machine.run() == :finished(2)
 }
 
 test "growing an array and shrinking it again leaves the machine as it was" {
   var machine = paused(pointed_at, :printed(0))
   before = machine
-  expect editing(edit machine, pointed_at.replace("[4]", "[9]")) == "accepted"
-  expect editing(edit machine, pointed_at) == "accepted"
+  expect try_swap(edit machine, pointed_at.replace("[4]", "[9]")) == "accepted"
+  expect try_swap(edit machine, pointed_at) == "accepted"
   expect machine == before
 }

@@ -3,15 +3,17 @@
 import hotswap { BlockedFrame, Reason, Refusal, assemble_function }
 import ./helpers { start }
 
-fn lines(count: Size, line: fn(Int) -> Text) -> Text {
+fn numbered_lines(count: Size, line: fn(Int) -> Text) -> Text {
   List.filled_by(count, i => "{line(i)}\n").join("")
 }
 
 test "a variable is removed from frames that wait at 1,000 different calls" {
-  pointers = lines(200, i => "var p{i}")
-  setup = "var x\n" + lines(200, i => "address x; store p{i}")
-  calls =
-    lines(1000, i => "load n; push {i}; equal; jump_unless s{i}; push {i + 1}; call f; drop\ns{i}:")
+  pointers = numbered_lines(200, i => "var p{i}")
+  setup = "var x\n" + numbered_lines(200, i => "address x; store p{i}")
+  calls = numbered_lines(
+    1000,
+    i => "load n; push {i}; equal; jump_unless s{i}; push {i + 1}; call f; drop\ns{i}:",
+  )
   body = "{calls}{"push 0; print\n".repeat(100_000)}push 0; ret"
   var machine = start("fn f(n)\n{pointers}{setup}{body}\nfn main()\npush 0; call f; ret")
   expect machine.run() == :printed(0)
@@ -24,21 +26,22 @@ type Flow = straight | looping | backward
 fn filler(flow: Flow) -> Text {
   work = "push 0; drop; ".repeat(50)
   match flow {
-    :straight => lines(2000, _ => "{work}load n; drop")
-    :looping => lines(2000, i => "w{i}: {work}load n; jump_unless w{i / 2}")
-    :backward => "jump w2000\nw0: jump end\n{lines(2000, i => "w{i + 1}: {work}jump w{i}")}end:\n"
+    :straight => numbered_lines(2000, _ => "{work}load n; drop")
+    :looping => numbered_lines(2000, i => "w{i}: {work}load n; jump_unless w{i / 2}")
+    :backward =>
+      "jump w2000\nw0: jump end\n{numbered_lines(2000, i => "w{i + 1}: {work}jump w{i}")}end:\n"
   }
 }
 
 // Each frame waits at a call of its own, with a dead pointer to x, and this many live ones that
 // aren't read until the function's end. The edit removes x.
 fn remove_x(frame_count: Size, pointer_count: Size, flow: Flow) {
-  rest = lines(pointer_count, i => "var p{i}\naddress n; store p{i}")
-    + lines(
+  rest = numbered_lines(pointer_count, i => "var p{i}\naddress n; store p{i}")
+    + numbered_lines(
       frame_count - 1,
       i => "load n; push {i}; equal; jump_unless s{i}; push {i + 1}; call f; drop\ns{i}:",
     )
-    + "push 0; print\n{filler(flow)}{lines(pointer_count, i => "load p{i}; drop")}push 0; ret"
+    + "push 0; print\n{filler(flow)}{numbered_lines(pointer_count, i => "load p{i}; drop")}push 0; ret"
   var machine =
     start("fn f(n)\nvar dead, x\naddress x; store dead\n{rest}\nfn main()\npush 0; call f; ret")
   expect machine.run() == :printed(0) and machine.frame_count() == frame_count + 1
@@ -54,12 +57,16 @@ test "missing arguments are found quickly, however they're spread over frames an
   (frame_count, count) = each((2000, 6), (100, 150), (3, 5000))
   passing = "push 0; ".repeat(count)
   source = "fn f({List.filled_by(count, i => "old{i}, ").join("")}n)\n"
-    + lines(
+    + numbered_lines(
       frame_count - 1,
       i => "load n; push {i}; equal; jump_unless s{i}; {passing}push {i + 1}; call f; drop\ns{i}:",
     )
     + "push 0; print\n{filler(each(Flow.all))}"
-    + lines(count, i => if i % 3 == 0 { "load old{i}; drop" } else { "push 0; store old{i}" })
+    + numbered_lines(count, i => if i % 3 == 0 {
+      "load old{i}; drop"
+    } else {
+      "push 0; store old{i}"
+    })
     + "push 0; ret"
   var machine = start("{source}\nfn main()\n{passing}push 0; call f; ret")
   expect machine.run() == :printed(0)
@@ -120,17 +127,20 @@ test "an array shrinks in 100,000 frames, once their pointers to its last word a
 
 test "names that change scope are found quickly, however they're spread over frames" {
   (frame_count, count) = each((2000, 6), (100, 150), (3, 5000))
-  body = lines(
+  body = numbered_lines(
     frame_count - 1,
     i => "load n; push {i}; equal; jump_unless s{i}; push {i + 1}; call f; drop\ns{i}:",
   )
     + "push 0; print\n{filler(:looping)}"
-    + lines(count, i => if i % 3 == 0 { "load g{i}; drop" } else { "push 0; store g{i}" })
+    + numbered_lines(count, i => if i % 3 == 0 { "load g{i}; drop" } else { "push 0; store g{i}" })
     + "push 0; ret"
 
   // The even names become globals, and the odd ones become locals.
-  (evens, odds) = (lines(count / 2, i => "var g{2 * i}"), lines(count / 2, i => "var g{2 * i + 1}"))
-  globals = lines(count, i => "global g{i}")
+  (evens, odds) = (
+    numbered_lines(count / 2, i => "var g{2 * i}"),
+    numbered_lines(count / 2, i => "var g{2 * i + 1}"),
+  )
+  globals = numbered_lines(count, i => "global g{i}")
   var machine = start("{globals}fn f(n)\n{evens}{body}\nfn main()\npush 0; call f; ret")
   expect machine.run() == :printed(0)
 

@@ -1,8 +1,8 @@
 import hotswap {
   BlockedFrame, Function, InvalidCode, Machine, Program, Refusal, Statement, Value, WordCount,
-  assemble, assemble_function,
+  assemble_function,
 }
-import ./helpers { refusal_of, run_on, start }
+import ./helpers { paused, run_on, start, try_swap }
 
 // It adds where it should multiply.
 const factorial = """
@@ -16,9 +16,7 @@ const factorial = """
 
 // Pauses in the fourth frame of factorial, where n is 0.
 fn deep_in_factorial(max_words: WordCount = 1000) -> Machine {
-  var machine = Machine(assemble("{factorial}\nfn main()\npush 3; call factorial; ret"), max_words)
-  expect machine.run() == :printed(0)
-  machine
+  paused("{factorial}\nfn main()\npush 3; call factorial; ret", :printed(0), max_words)
 }
 
 test "a fix reaches every frame of a recursion" {
@@ -64,14 +62,14 @@ test "a function with no active frames can change in any way, even after the pro
 
 test "a refusal lists the frames that have no place, and only those" {
   var machine = deep_in_factorial()
-  expect refusal_of(edit machine, factorial.replace("push 1; subtract", "push 2; subtract")) == """
+  expect try_swap(edit machine, factorial.replace("push 1; subtract", "push 2; subtract")) == """
     can't swap factorial:
       frame 1, line 4: it has already run a part of this statement that the edit changes
       frame 2, line 4: it has already run a part of this statement that the edit changes
       frame 3, line 4: it has already run a part of this statement that the edit changes
     """
 
-  expect refusal_of(edit machine, factorial.replace("push 0; print\n", "push 7; ret\n#")) == """
+  expect try_swap(edit machine, factorial.replace("push 0; print\n", "push 7; ret\n#")) == """
     can't swap factorial:
       frame 4, line 6: no new statement matches the one that it's in
     """
@@ -83,7 +81,7 @@ test "a kept variable can't lose a word that's in use, but a renamed one can" {
   noting = factorial.replace("[2]", "[2]\naddress notes; push 1; offset; push 9; write")
   var machine = start("{noting}\nfn main()\npush 3; call factorial; ret")
   expect machine.run() == :printed(0)
-  refusal = refusal_of(edit machine, factorial.replace("notes[2]", "notes"))
+  refusal = try_swap(edit machine, factorial.replace("notes[2]", "notes"))
   expect refusal.count("notes would be too small to keep its value") == 4
   machine.swap(assemble_function(factorial.replace("notes[2]", "note")))
 }
@@ -93,12 +91,12 @@ test "frames can grow up to max_words, and no further" {
   larger = factorial.replace("notes[2]", "notes[4]")
   var machine = deep_in_factorial(28), cramped = deep_in_factorial(27)
   machine.swap(assemble_function(larger))
-  expect refusal_of(edit cramped, larger) == """
+  expect try_swap(edit cramped, larger) == """
     can't swap factorial:
       frame 4, line 6: the larger frame doesn't fit in the machine's max_words
     """
 
-  expect refusal_of(edit machine, factorial.replace("[2]", "[4294967295]")).count("max_words") == 4
+  expect try_swap(edit machine, factorial.replace("[2]", "[4294967295]")).count("max_words") == 4
 }
 
 test "new code has to be valid, and to suit the function's callers" {
@@ -153,7 +151,7 @@ fn printing(numbers: [Int]) -> Text {
 test "a frame whose statement is exchanged with another has no place" {
   var machine = start(printing([1, 2, 3, 4]))
   for number in 1..=3 { expect machine.run() == :printed(number) }
-  expect refusal_of(edit machine, printing([4, 2, 3, 1])) == """
+  expect try_swap(edit machine, printing([4, 2, 3, 1])) == """
     can't swap main:
       frame 0, line 5: no new statement matches the one that it's in
     """
@@ -175,7 +173,7 @@ test "no reordering sends a frame to another statement" {
   var machine = start(printing([1, 2, 3, 4]))
   steps = each(0..8)
   for _ in 0..steps { _ = machine.run(1) }
-  _ = refusal_of(edit machine, printing(order))
+  _ = try_swap(edit machine, printing(order))
   expect machine.run() == :printed(steps / 2 + 1)
 }
 

@@ -2,7 +2,7 @@
 
 import hotswap { Function, Machine, Program, Refusal, Statement }
 import random
-import ./helpers { refusal_of, run_on, start }
+import ./helpers { run_on, start, try_swap }
 
 const choice = "fn main()\npush 0; jump_unless one\njump two\n"
 const one = "one: push 7; print\npush 8; print\npush 1; ret\n"
@@ -15,20 +15,20 @@ fn no_place_at(line: Int) -> Text {
 test "a frame has no place when its branch is exchanged with one that starts alike" {
   var machine = start("{choice}{one}{two}")
   expect machine.run() == :printed(7)
-  expect refusal_of(edit machine, "{choice}{two}{one}") == no_place_at(5)
+  expect try_swap(edit machine, "{choice}{two}{one}") == no_place_at(5)
   expect run_on(edit machine) == [:printed(8), :finished(1)]
 }
 
 test "those branches can be exchanged while the frame's statement has no twin" {
   var machine = start("{choice}{one}{two}")
-  expect refusal_of(edit machine, "{choice}{two}{one}") == "accepted"
+  expect try_swap(edit machine, "{choice}{two}{one}") == "accepted"
   expect run_on(edit machine) == [:printed(7), :printed(8), :finished(1)]
 }
 
 test "a frame whose statement has a twin keeps its place if nothing moves" {
   var machine = start("{choice}{one}{two}")
   expect machine.run() == :printed(7)
-  expect refusal_of(edit machine, "{choice}{one.replace("push 1", "push 5")}{two}") == "accepted"
+  expect try_swap(edit machine, "{choice}{one.replace("push 1", "push 5")}{two}") == "accepted"
   expect run_on(edit machine) == [:printed(8), :finished(5)]
 }
 
@@ -36,7 +36,7 @@ test "a frame has no place when it could be in either of two copies of its state
   twin = "push 1; print; push 0; drop"
   var machine = start("fn main()\n{twin}\npush 0; ret")
   expect machine.run() == :printed(1)
-  expect refusal_of(edit machine, "fn main()\n{twin}\npush 9; print\n{twin}\npush 0; ret")
+  expect try_swap(edit machine, "fn main()\n{twin}\npush 9; print\n{twin}\npush 0; ret")
     == no_place_at(2)
   expect run_on(edit machine) == [:finished(0)]
 }
@@ -53,8 +53,7 @@ test "a statement that faulted can be fixed, though it has a twin" {
 
   var machine = start("{above}\npush 8; load a; divide; print\npush 0; ret")
   expect run_on(edit machine) == [:printed(4), :fault(:division_by_zero)]
-  expect refusal_of(edit machine, "{above}\npush 8; load b; divide; print\npush 0; ret")
-    == "accepted"
+  expect try_swap(edit machine, "{above}\npush 8; load b; divide; print\npush 0; ret") == "accepted"
   expect run_on(edit machine) == [:printed(2), :finished(0)]
 }
 
@@ -100,6 +99,6 @@ test "when nothing is seen to move, a branch can be taken for another that start
     .replace("one", "three")
     .replace("push 0", "push 9")
     .replace("push 1", "push 3")
-  expect refusal_of(edit machine, each(exchanged, replaced)) == "accepted"
+  expect try_swap(edit machine, each(exchanged, replaced)) == "accepted"
   expect run_on(edit machine) == [:printed(8), :finished(3)]
 }
