@@ -1,19 +1,8 @@
-import hotswap { BlockedFrame, Function, InvalidCode, Location, Machine, Refusal, Value, WordCount }
-import random { Rng }
+import hotswap { BlockedFrame, Machine }
+import random
+import ./comparison { Round, compare_changes, expect_same, random_limit }
 import ./drafts { Draft, program_of, random_drafts }
-import ./model { Model, variables_of }
-import ./model_swap
-
-pub fn expect_same(machine: Machine, model: Model) {
-  expect machine.globals() == model.view(model.globals)
-  expect machine.frame_count() == model.calls.size
-  for depth in 0..model.calls.size { expect machine.frame(depth) == model.frame(depth) }
-}
-
-// Half of the machines only have room for a few frames.
-pub fn random_limit(edit rng: Rng) -> WordCount {
-  if rng.below(2) == 0 { 15 + rng.below(30) } else { 1 << 22 }
-}
+import ./model { Model }
 
 test "the machine runs as the model does" (seed: u64) {
   var rng = random.new(seed)
@@ -27,121 +16,29 @@ test "the machine runs as the model does" (seed: u64) {
   }
 }
 
-// The order of one frame's reasons is only promised among its missing arguments, among its names
-// that change scope, and among its variables that shrink.
-pub fn listed(frames: [BlockedFrame]) -> List<BlockedFrame> {
-  frames.map(frame => BlockedFrame {
-    ..frame,
-    reasons: frame.reasons.sorted_by(reason => match reason {
-      :missing_argument(_) => "missing"
-      :changes_scope(_) => "scope"
-      :variable_shrinks(_) => "shrinks"
-      else => "{reason}"
-    }),
-  })
+// Runs and edits a random program on both machines, and returns the cases that came up.
+fn compare_swaps(seed: u64) -> Set<Text> {
+  var seen = Set<Text>()
+  compare_changes(
+    seed,
+    rounds: 40,
+    has_rewinds: false,
+    observe: round => seen.extend(cases_in(round)),
+  )
+  seen
 }
 
-// Reads each "… is removed, but … still points at it" as a user would, and checks it against what
-// the machine shows, the edit and the count of frames that would stay.
-pub fn expect_true_losses(
-  machine: Machine,
-  blocked: [BlockedFrame],
-  edited: Function?,
-  staying: Int,
-) {
-  for frame in blocked {
-    for reason in frame.reasons {
-      text = "{reason}"
-      (lost, some(rest)) = text.cut_text(" is removed, but ") else continue
-      (name, brackets) = lost.cut('[')
-      index = brackets?.trim_suffix("]").to_int()
-      expect held_by(machine, rest.trim_suffix(" still points at it")).any(value => {
-        value is :pointer(at)
-          and (at.frame, at.variable) == (frame.depth, name)
-          and (index is none or index == at.index)
-      })
-
-      if frame.depth >= staying {
-        expect index is none
-        continue
-      }
-
-      function = edited else panic("a frame that stays loses nothing without an edit")
-      expect machine.frame(frame.depth)?.function == function.name
-      kept = variables_of(function).first_where(variable => variable.name == name)
-      expect if index is some(word) {
-        kept is some(variable) and variable.size <= word
-      } else {
-        kept is none
-      }
-    }
-  }
-}
-
-// Returns the values in the place that a refusal describes like this.
-fn held_by(machine: Machine, holder: Str) -> List<Value> {
-  var found = values_named(holder, none, machine.globals())
-  for depth in 0..machine.frame_count() {
-    frame = machine.frame(depth) else panic("it's active")
-    if holder == "an operand in frame {depth}" { return frame.operands }
-    if holder.ends_with(" {depth}") { found.append(values_named(holder, depth, frame.variables)) }
-  }
-
-  found
-}
-
-fn values_named(holder: Str, frame: Size?, variables: Map<Text, List<Value>>) -> List<Value> {
-  var found = List<Value>()
-  for variable, values in variables {
-    for index, value in values {
-      if "{Location { frame, variable, index }}" == holder { found.push(value) }
-    }
-  }
-
-  found
-}
-
-// Runs and edits a random program on both machines, and notes which cases came up.
-fn compare_swaps(seed: u64, edit seen: Set<Text>) {
-  var rng = random.new(seed), drafts = random_drafts(edit rng)
-  program = program_of(drafts)
-  max_words = random_limit(edit rng)
-  var machine = Machine(program, max_words), model = Model(program, max_words)
-  for _ in 0..40 {
-    steps = rng.below(40)
-    stop = machine.run(steps)
-    expect stop == model.run(steps)
-    if stop == :fault(:stack_overflow) { seen.add("stack overflow") }
-    if machine.frame_count() == 0 { return }
-
-    which = rng.below(drafts.size)
-    var draft = drafts[which]
-    for _ in 0..=rng.below(3) { draft.change(edit rng) }
-    function = draft.function()
-    before = machine
-    var blocked = List<BlockedFrame>()
-    machine.swap(function) catch error {
-      expect machine == before
-      match error {
-        InvalidCode(invalid) => {
-          expect invalid.flaw is :unknown_variable(_) | :duplicate_name(_)
-          continue
-        }
-        Refusal(refusal) => blocked = refusal.frames
-      }
-    }
-
-    expect_true_losses(machine, blocked, function, machine.frame_count())
-    expect listed(blocked) == listed(model_swap.swap(edit model, function))
-    expect_same(machine, model)
-    active_frames = model.calls.count(call => call.function == draft.name)
-    seen.add("{if draft.name == "main" { "main: " } else { "" }}{ending(blocked, active_frames)}")
-    if active_frames > 0 { seen.extend(shrinking_cases(drafts[which], draft, blocked)) }
-    if blocked.is_empty() {
-      if active_frames > 0 { seen.extend(accepted_cases(drafts[which], draft, model)) }
-      drafts[which] = draft
-    }
-  }
+fn cases_in(round: Round) -> List<Text> {
+  (before, after, blocked) = (round.old_draft, round.new_draft, round.blocked)
+  active_frames = round.after.calls.count(call => call.function == after.name)
+  var cases: List<Text> = [
+    "{if after.name == "main" { "main: " } else { "" }}{ending(blocked, active_frames)}",
+  ]
+  if round.stop == :fault(:stack_overflow) { cases.push("stack overflow") }
+  if active_frames == 0 { return cases }
+  cases.append(shrinking_cases(before, after, blocked))
+  if blocked.is_empty() { cases.append(accepted_cases(before, after, round.after)) }
+  cases
 }
 
 fn accepted_cases(before: Draft, after: Draft, model: Model) -> List<Text> {
@@ -195,15 +92,12 @@ fn ending(blocked: [BlockedFrame], active_frames: Int) -> Text {
   }
 }
 
-test "random edits are made or refused as the model says" (seed: u64) {
-  var seen = Set<Text>()
-  compare_swaps(seed, edit seen)
-}
+test "random edits are made or refused as the model says" (seed: u64) { _ = compare_swaps(seed) }
 
 test "those edits end in every way that the model knows" {
   set_time_limit(120s)
   var seen = Set<Text>()
-  for seed in 0..200 { compare_swaps(u64(seed), edit seen) }
+  for seed in 0..200 { seen.add_all(compare_swaps(u64(seed))) }
   cases = [
     "accepted with 3",
     "no match",

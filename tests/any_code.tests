@@ -3,7 +3,7 @@
 
 import hotswap { Function, Instruction, InvalidCode, Machine, Program, Statement, Variable }
 import random { Rng }
-import ./against_model { expect_same, listed }
+import ./comparison { expect_same, listed }
 import ./helpers { try_change }
 import ./model { Model }
 import ./model_swap
