@@ -1,23 +1,35 @@
 // Swaps that would run out of time if their work grew much faster than the machine and the code.
 
-import hotswap { BlockedFrame, Reason, Refusal, assemble_function }
-import ./helpers { start }
+import hotswap { Reason }
+import ./helpers { Rewind, function_of, paused, start, try_change }
 
 fn numbered_lines(count: Size, line: fn(Int) -> Text) -> Text {
   List.filled_by(count, i => "{line(i)}\n").join("")
 }
 
+// Statements that take f(0) this many calls deeper, with each frame waiting at a call of its own.
+// `passing` pushes any arguments that come before n.
+fn ladder_of_calls(count: Size, passing: Str = "") -> Text {
+  numbered_lines(count, i => {
+    "load n; push {i}; equal; jump_unless s{i}; {passing}push {i + 1}; call f; drop\ns{i}:"
+  })
+}
+
+// Statements that load every third of these names, and store to the others.
+fn read_every_third(count: Size, prefix: Str) -> Text {
+  numbered_lines(count, i => {
+    if i % 3 == 0 { "load {prefix}{i}; drop" } else { "push 0; store {prefix}{i}" }
+  })
+}
+
 test "a variable is removed from frames that wait at 1,000 different calls" {
   pointers = numbered_lines(200, i => "var p{i}")
   setup = "var x\n" + numbered_lines(200, i => "address x; store p{i}")
-  calls = numbered_lines(
-    1000,
-    i => "load n; push {i}; equal; jump_unless s{i}; push {i + 1}; call f; drop\ns{i}:",
-  )
+  calls = ladder_of_calls(1000)
   body = "{calls}{"push 0; print\n".repeat(100_000)}push 0; ret"
-  var machine = start("fn f(n)\n{pointers}{setup}{body}\nfn main()\npush 0; call f; ret")
-  expect machine.run() == :printed(0)
-  machine.swap(assemble_function("fn f(n)\n{pointers}{body}"))
+  var machine =
+    paused("fn f(n)\n{pointers}{setup}{body}\nfn main()\npush 0; call f; ret", :printed(0))
+  machine.swap(function_of("fn f(n)\n{pointers}{body}"))
 }
 
 type Flow = straight | looping | backward
@@ -37,15 +49,14 @@ fn filler(flow: Flow) -> Text {
 // aren't read until the function's end. The edit removes x.
 fn remove_x(frame_count: Size, pointer_count: Size, flow: Flow) {
   rest = numbered_lines(pointer_count, i => "var p{i}\naddress n; store p{i}")
-    + numbered_lines(
-      frame_count - 1,
-      i => "load n; push {i}; equal; jump_unless s{i}; push {i + 1}; call f; drop\ns{i}:",
-    )
-    + "push 0; print\n{filler(flow)}{numbered_lines(pointer_count, i => "load p{i}; drop")}push 0; ret"
+    + ladder_of_calls(frame_count - 1)
+    + "push 0; print\n{filler(flow)}"
+    + numbered_lines(pointer_count, i => "load p{i}; drop")
+    + "push 0; ret"
   var machine =
     start("fn f(n)\nvar dead, x\naddress x; store dead\n{rest}\nfn main()\npush 0; call f; ret")
   expect machine.run() == :printed(0) and machine.frame_count() == frame_count + 1
-  machine.swap(assemble_function("fn f(n)\nvar dead\n{rest}"))
+  machine.swap(function_of("fn f(n)\nvar dead\n{rest}"))
 }
 
 test "live pointers are found quickly, however they're spread over frames and variables" {
@@ -57,25 +68,12 @@ test "missing arguments are found quickly, however they're spread over frames an
   (frame_count, count) = each((2000, 6), (100, 150), (3, 5000))
   passing = "push 0; ".repeat(count)
   source = "fn f({List.filled_by(count, i => "old{i}, ").join("")}n)\n"
-    + numbered_lines(
-      frame_count - 1,
-      i => "load n; push {i}; equal; jump_unless s{i}; {passing}push {i + 1}; call f; drop\ns{i}:",
-    )
+    + ladder_of_calls(frame_count - 1, passing)
     + "push 0; print\n{filler(each(Flow.all))}"
-    + numbered_lines(count, i => if i % 3 == 0 {
-      "load old{i}; drop"
-    } else {
-      "push 0; store old{i}"
-    })
+    + read_every_third(count, "old")
     + "push 0; ret"
-  var machine = start("{source}\nfn main()\n{passing}push 0; call f; ret")
-  expect machine.run() == :printed(0)
-
-  var blocked = List<BlockedFrame>()
-  machine.swap(assemble_function(source.replace("old", "new"))) catch Refusal(refusal) {
-    blocked = refusal.frames
-  }
-
+  var machine = paused("{source}\nfn main()\n{passing}push 0; call f; ret", :printed(0))
+  blocked = try_change(edit machine, function_of(source.replace("old", "new")))
   reasons = List.filled_by(count.ceil_div(3), i => Reason.missing_argument("new{3 * i}"))
   expect blocked.size == frame_count and blocked.all(frame => frame.reasons == reasons)
 }
@@ -96,8 +94,7 @@ test "100,000 frames are refused or dropped, with a pointer into each" {
     """)
 
   expect machine.run() == :printed(0)
-  var blocked = List<BlockedFrame>()
-  machine.rewind(0, 10) catch Refusal(refusal) { blocked = refusal.frames }
+  blocked = try_change(edit machine, none, Rewind { depth: 0, line: 10 })
   expect blocked.map(frame => Int(frame.depth)) == List.filled_by(100_000, i => i + 1)
   machine.rewind(0, 11)
   expect machine.run() == :finished(5)
@@ -115,24 +112,19 @@ test "an array shrinks in 100,000 frames, once their pointers to its last word a
       load p; read; ret
     """
 
-  var machine = start("{f}\nfn main()\npush 99999; call f; ret")
-  expect machine.run() == :printed(0)
+  var machine = paused("{f}\nfn main()\npush 99999; call f; ret", :printed(0))
   smaller = f.replace("[4]", "[2]")
-  var blocked = List<BlockedFrame>()
-  machine.swap(assemble_function(smaller)) catch Refusal(refusal) { blocked = refusal.frames }
+  blocked = try_change(edit machine, function_of(smaller))
   expect blocked.map(frame => Int(frame.depth)) == List.filled_by(100_000, i => i + 1)
-  machine.swap(assemble_function(smaller.replace("load p; read", "push 0")))
+  machine.swap(function_of(smaller.replace("load p; read", "push 0")))
   expect machine.run() == :finished(99_999 * 100_000 / 2)
 }
 
 test "names that change scope are found quickly, however they're spread over frames" {
   (frame_count, count) = each((2000, 6), (100, 150), (3, 5000))
-  body = numbered_lines(
-    frame_count - 1,
-    i => "load n; push {i}; equal; jump_unless s{i}; push {i + 1}; call f; drop\ns{i}:",
-  )
+  body = ladder_of_calls(frame_count - 1)
     + "push 0; print\n{filler(:looping)}"
-    + numbered_lines(count, i => if i % 3 == 0 { "load g{i}; drop" } else { "push 0; store g{i}" })
+    + read_every_third(count, "g")
     + "push 0; ret"
 
   // The even names become globals, and the odd ones become locals.
@@ -141,14 +133,9 @@ test "names that change scope are found quickly, however they're spread over fra
     numbered_lines(count / 2, i => "var g{2 * i + 1}"),
   )
   globals = numbered_lines(count, i => "global g{i}")
-  var machine = start("{globals}fn f(n)\n{evens}{body}\nfn main()\npush 0; call f; ret")
-  expect machine.run() == :printed(0)
-
-  var blocked = List<BlockedFrame>()
-  machine.swap(assemble_function("fn f(n)\n{odds}{body}")) catch Refusal(refusal) {
-    blocked = refusal.frames
-  }
-
+  var machine =
+    paused("{globals}fn f(n)\n{evens}{body}\nfn main()\npush 0; call f; ret", :printed(0))
+  blocked = try_change(edit machine, function_of("fn f(n)\n{odds}{body}"))
   reasons = List.filled_by(count.ceil_div(3), i => Reason.changes_scope("g{3 * i}"))
   expect blocked.size == frame_count and blocked.all(frame => frame.reasons == reasons)
 }
