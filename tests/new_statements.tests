@@ -85,6 +85,30 @@ test "a new statement above the frame can store to a new parameter" {
   expect run_on(edit machine) == [:printed(1), :finished(3)]
 }
 
+// Returns a machine whose frame has been rewound to `push 5; ret`, just below this statement.
+fn rewound_below(above: Str) -> Machine {
+  var machine = start("fn main() / {above} / push 5; ret")
+  machine.rewind(0, 3)
+  machine
+}
+
+test "a ret in the middle of the statement above allows a replacement, but not new statements" {
+  above = "push 1; ret; push 0; drop"
+  var replaced = rewound_below(above), extended = rewound_below(above)
+  expect try_swap(edit replaced, "fn main() / {above} / push 6; ret") == "accepted"
+  expect replaced.run() == :finished(6)
+
+  expect try_swap(edit extended, "fn main() / {above} / push 9; print / push 5; ret") == "accepted"
+  expect extended.frame(0)?.line == 4
+  expect extended.run() == :finished(5)
+}
+
+test "a ret at the end of the statement above doesn't allow a replacement" {
+  var machine = rewound_below("push 1; ret")
+  expect try_swap(edit machine, "fn main() / push 1; ret / push 6; ret")
+    == "can't swap main:\n  frame 0, line 3: no new statement matches the one that it's in"
+}
+
 // How a statement ends once it has printed its own index, and how many instructions that takes.
 type Ending { code: Text, steps: Int }
 

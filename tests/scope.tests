@@ -1,5 +1,6 @@
 // Swaps after which a name stands for another variable.
 
+import hotswap { Value }
 import random { Rng }
 import ./drafts { pick }
 import ./helpers { function_of, paused, run_on, start, try_swap, try_swap_and_rewind }
@@ -48,6 +49,26 @@ test "a frame that goes on from the first instruction may read the name" {
   expect try_swap(edit machine, hiding) == "can't swap main:{rescoped(0, 4, "sum")}"
   expect try_swap_and_rewind(edit machine, hiding, 0, 3) == "accepted"
   expect run_on(edit machine) == [:printed(0), :finished(4)]
+}
+
+test "a new statement above the frame can store to a name that changes scope" {
+  var machine = paused("global t / fn main() / {keeps_total.replace("total", "t")}", :printed(0))
+  body = "push 12; store t / push 0; print / push 7; store t / push 1; print / load t; ret"
+  expect try_swap(edit machine, "fn main() / var t / {body}") == "accepted"
+  expect machine.frame(0)?.line == 5
+  expect run_on(edit machine) == [:printed(1), :finished(7)]
+  expect machine.globals().get("t") == [Value.number(12)]
+}
+
+test "a statement that starts again may read the name just if it's the function's first" {
+  (faulty, fixed) = ("push 8; load g; divide; ret", "push 8; load g; push 2; add; divide; ret")
+  var first = paused("global g / fn main() / {faulty}", :fault(:division_by_zero))
+  expect try_swap(edit first, "fn main() / var g / {fixed}") == "accepted"
+  expect first.run() == :finished(4)
+
+  var second = paused("global g / fn main() / push 0; drop / {faulty}", :fault(:division_by_zero))
+  expect try_swap(edit second, "fn main() / var g / push 0; drop / {fixed}")
+    == "can't swap main:{rescoped(0, 4, "g")}"
 }
 
 const waits = "push 0; print / push 1; print"

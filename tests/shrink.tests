@@ -1,6 +1,6 @@
 // Swaps that make a variable smaller.
 
-import hotswap { Machine, Value }
+import hotswap { Location, Machine, Value }
 import ./helpers { paused, try_swap, try_swap_and_rewind }
 
 fn shows(machine: Machine, depth: Int, name: Str, numbers: [Int]) -> Bool {
@@ -185,4 +185,21 @@ test "growing an array and shrinking it again leaves the machine as it was" {
   expect try_swap(edit machine, pointed_at.replace("[4]", "[9]")) == "accepted"
   expect try_swap(edit machine, pointed_at) == "accepted"
   expect machine == before
+}
+
+test "a pointer in a global array's later word keeps its target" {
+  main = """
+    fn main() / var a[4] / address row; push 1; offset; address a; push 3; offset; write
+    push 0; print / push 0; ret
+    """
+
+  var machine = paused("global row[2] / {main}", :printed(0))
+  expect try_swap(edit machine, main.replace("a[4]", "a[3]")) == """
+    can't swap main:
+      frame 0, line 6: a[3] is removed, but the global row[1] still points at it
+    """
+
+  expect try_swap(edit machine, main.replace("a[4]", "b, a[5]")) == "accepted"
+  expect machine.globals().get("row")
+    == [Value.number(0), Value.pointer(Location { frame: 0, variable: "a", index: 3 })]
 }

@@ -1,8 +1,8 @@
 import hotswap {
-  BlockedFrame, Function, InvalidCode, Machine, Program, Refusal, Statement, Value, WordCount,
-  assemble_function,
+  BlockedFrame, Function, InvalidCode, Machine, Program, Reason, Refusal, Statement, Value,
+  WordCount, assemble_function,
 }
-import ./helpers { paused, run_on, start, try_swap }
+import ./helpers { function_of, paused, run_on, start, try_change, try_swap }
 
 // It adds where it should multiply.
 const factorial = """
@@ -193,4 +193,24 @@ test "100,000 equal statements are cut down to one" {
   expect machine.run(200_000) == :out_of_steps
   machine.swap(idling(1))
   expect machine.run(2) == :finished(7)
+}
+
+test "a frame's reasons are listed in a fixed order" {
+  f = """
+    fn f(n) / var a[2] / address a; push 1; offset; push 9; write / push 0; print / push 1; print
+    load n; load g; add; ret
+    """
+
+  program = "global g / {f} / fn main() / push 5; call f; ret"
+  var machine = paused(program, :printed(0), max_words: 10)
+  edited = f.replace("(n)", "(m)").replace("load n", "load m").replace("a[2]", "a, g, big[9]")
+  reasons: List<Reason> = [
+    :exceeds_max_words,
+    :variable_shrinks("a"),
+    :missing_argument("m"),
+    :changes_scope("g"),
+  ]
+  expect try_change(edit machine, function_of(edited))
+    == [BlockedFrame { depth: 1, line: 6, reasons }]
+  expect run_on(edit machine) == [:printed(1), :finished(5)]
 }

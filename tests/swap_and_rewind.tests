@@ -149,3 +149,22 @@ test "a dropped frame is listed even if the pointer into it is in a variable tha
       frame 1, line 5: x is removed, but row[1] in frame 0 still points at it
     """
 }
+
+test "one refusal lists a swapped frame, another function's rewound frame and a dropped one" {
+  f = "fn f(n) / push 3; call h; drop / load n; ret"
+  h = "fn h(k) / load k; print / call leaf; ret"
+  leaf =
+    "fn leaf() / var x[3] / address x; push 2; offset; store keep / push 0; print / push 0; ret"
+  var machine = paused("global keep / {f} / {h} / {leaf} / {caller}", :printed(3))
+  expect try_swap(edit machine, h.replace("k", "j")) == "accepted"
+  expect machine.run() == :printed(0)
+  expect try_swap_and_rewind(edit machine, "fn f(m) / push 3; call h; drop / load m; ret", 2, 2)
+    == """
+      can't swap f:
+        frame 1, line 3: m is a new parameter, and it has no argument in this frame
+        frame 2, line 3: j is a new parameter, and it has no argument in this frame
+        frame 3, line 12: x is removed, but the global keep still points at it
+      """
+
+  expect machine.run() == :finished(7)
+}
