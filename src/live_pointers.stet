@@ -77,10 +77,6 @@ fn Machine.removes(self, plan: Plan, address: Size) -> Bool {
   plan.relocation.removes(address) and plan.routine.layout.find(@locate(address).variable) is none
 }
 
-fn Machine.start_of_dropped(self, plan: Plan) -> Size {
-  @frames.get(plan.frame_count)?.base else @memory.size
-}
-
 // Returns the addresses of the words that hold live pointers, in order.
 fn Machine.live_pointers(self, plan: Plan) -> List<Size> {
   proved require @is_planned(plan)
@@ -205,14 +201,6 @@ fn Machine.may_read(
   spec variables = if is_global { @symbols.globals.variables } else { future.layout.variables }
   prove group_of(variables, group)[bit] == variables[index]
   is_set(mask, bit)
-}
-
-fn Plan.next_place(self, depth: Size, frame: Frame) -> Place? {
-  if @rewind is some(rewind) and depth >= rewind.depth {
-    return if depth == rewind.depth { Place { next: rewind.next, restarts: true } } else { none }
-  }
-
-  if frame.routine == @index { @places.get(frame.next) } else { Place { next: frame.next } }
 }
 
 fn Machine.holder(self, address: Size) -> Holder {

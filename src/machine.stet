@@ -1,6 +1,7 @@
 // The simulated machine. It's paused whenever `run` isn't running.
 
-part inspect, swap, rewind, arguments, live_pointers, scope, shrink
+part inspect, swap, rewind, plan, judge, carry_out
+part arguments, live_pointers, scope, shrink
 part rules/live_pointers, rules/refusal, rules/rewind, rules/scope, rules/swap
 part proofs/live_pointers, proofs/locks, proofs/machine, proofs/rewind, proofs/swap
 
