@@ -16,10 +16,11 @@ fn Machine.missing_arguments(
 
   frame = @frames[depth]
   if plan.rewind is some(rewind) and rewind.depth == depth {
-    future = if frame.routine == plan.index { plan.routine } else { @routines[frame.routine] }
+    future = @future_routine(frame.routine, plan.index, plan.routine)
     unpassed = @missing_among(depth, parameters_of(future))
-    var cache = ReadCache { addresses: @resume_addresses(plan) }
-    return @read_among(plan, frame.routine, rewind.next, unpassed, edit cache)
+    var cache = @read_cache(plan)
+    from = Position { routine: frame.routine, next: rewind.next }
+    return @read_among(plan, from, unpassed, edit cache)
   }
 
   @missing_among(depth, to_check.get(frame.next) else [])
@@ -35,7 +36,7 @@ fn Machine.parameters_to_check(self, plan: Plan) -> Map<Size, List<Text>> {
   parameters = @unpassed_parameters(plan)
   if parameters.is_empty() or plan.places.is_empty() { return to_check }
 
-  var cache = ReadCache { addresses: @resume_addresses(plan) }
+  var cache = @read_cache(plan)
   for address, place in plan.places {
     invariant @agrees_with(cache, plan)
     invariant every done, found in to_check {
@@ -48,39 +49,12 @@ fn Machine.parameters_to_check(self, plan: Plan) -> Map<Size, List<Text>> {
       }
     }
 
-    names = @read_among(plan, plan.index, place.next, parameters, edit cache)
+    from = Position { routine: plan.index, next: place.next }
+    names = @read_among(plan, from, parameters, edit cache)
     if not names.is_empty() { to_check[address] = names }
   }
 
   to_check
-}
-
-// Returns those of these names that a frame may read, if it goes on from this new address.
-fn Machine.read_among(
-  self,
-  plan: Plan,
-  routine: Size,
-  next: Size,
-  candidates: [Text],
-  edit cache: ReadCache,
-) -> List<Text> {
-  proved require @agrees_with(cache, plan)
-  claim @agrees_with(cache, plan)
-  claim every name: Text {
-    result.has(name) == (candidates.has(name) and @reads_later(plan, routine, next, name))
-  }
-
-  var names = List<Text>()
-  for index, name in candidates {
-    invariant @agrees_with(cache, plan)
-    invariant every each: Text {
-      names.has(each) == (candidates[..index].has(each) and @reads_later(plan, routine, next, each))
-    }
-
-    if @may_read(plan, routine, next, name, edit cache) { names.push(name) }
-  }
-
-  names
 }
 
 // Returns the new code's parameters that some frame has no argument for, in order.

@@ -5,14 +5,6 @@
 
 part of machine
 
-// What `find_later_reads` answered, for just the addresses that frames go on from.
-type ReadCache {
-  addresses: List<Set<Size>>,      // By a routine's index.
-  flows: Map<Size, Flow> = Map(),  // By that too.
-  // By that, an address, whether the group is of globals, and its number.
-  masks: Map<(Size, Size, Bool, Size), u64> = Map(),
-}
-
 // For each frame that would lose a word that a live pointer points at, returns a reason for
 // each such pointer.
 fn Machine.lost_targets(self, plan: Plan) -> Map<Size, List<Reason>> {
@@ -114,7 +106,7 @@ fn Machine.group_pointers(self, plan: Plan, edit behind_lock: Map<Int, List<Size
   claim every holder in result { holder < @memory.size and @is_live(plan, holder) }
   claim @has_grouped(plan, @memory.size, result, behind_lock)
 
-  var direct = List<Size>(), cache = ReadCache { addresses: @resume_addresses(plan) }
+  var direct = List<Size>(), cache = @read_cache(plan)
   proof @removes_just_those(plan)
   for holder, cell in @memory[..@start_of_dropped(plan)] {
     invariant @has_grouped(plan, holder, direct, behind_lock)
@@ -131,16 +123,6 @@ fn Machine.group_pointers(self, plan: Plan, edit behind_lock: Map<Int, List<Size
   direct
 }
 
-// For each routine, returns the addresses that its frames go on from after the swap.
-fn Machine.resume_addresses(self, plan: Plan) -> List<Set<Size>> {
-  var addresses = List.filled(@routines.size, Set<Size>())
-  for depth, frame in @frames {
-    if plan.next_place(depth, frame) is some(place) { addresses[frame.routine].add(place.next) }
-  }
-
-  addresses
-}
-
 // Whether the program could read this word after the swap, without going through a pointer. A frame
 // that has no place in the new code has no future to judge by, so it reads nothing.
 fn Machine.may_read_directly(self, address: Size, plan: Plan, edit cache: ReadCache) -> Bool {
@@ -155,52 +137,7 @@ fn Machine.may_read_directly(self, address: Size, plan: Plan, edit cache: ReadCa
   if @is_operand(depth, address) { return not place.restarts }
 
   name = @routines[frame.routine].layout.name_at(address - frame.base)
-  @may_read(plan, frame.routine, place.next, name, edit cache)
-}
-
-// Whether a frame that goes on from this address after the swap may read the variable that then
-// has this name, which is its own or else a global.
-fn Machine.may_read(
-  self,
-  plan: Plan,
-  routine: Size,
-  next: Size,
-  name: Str,
-  edit cache: ReadCache,
-) -> Bool {
-  require routine < @routines.size
-  proved require @agrees_with(cache, plan)
-  claim result == @reads_later(plan, routine, next, name)
-  claim @agrees_with(cache, plan)
-
-  future = if routine == plan.index { plan.routine } else { @routines[routine] }
-  own = future.layout.index_of(name)
-  is_global = own is none
-  index = own else @symbols.globals.index_of(name) else panic("the new code has that name")
-  (group, bit) = (index / group_size, index % group_size)
-  if not cache.masks.has((routine, next, is_global, group)) {
-    flow = cache.flows.get_or_insert_by(routine, () => Flow(future.code))
-    masks = if is_global {
-      find_later_reads(
-        globals_as_locals(future.code),
-        flow,
-        group_of(@symbols.globals.variables, group),
-      )
-    } else {
-      find_later_reads(future.code, flow, group_of(future.layout.variables, group))
-    }
-
-    for address in cache.addresses[routine] {
-      invariant @agrees_with(cache, plan)
-
-      cache.masks[(routine, address, is_global, group)] = masks[address]
-    }
-  }
-
-  mask = cache.masks.get((routine, next, is_global, group)) else panic("a frame goes on from there")
-  spec variables = if is_global { @symbols.globals.variables } else { future.layout.variables }
-  prove group_of(variables, group)[bit] == variables[index]
-  is_set(mask, bit)
+  @may_read(plan, Position { routine: frame.routine, next: place.next }, name, edit cache)
 }
 
 fn Machine.holder(self, address: Size) -> Holder {

@@ -1,9 +1,14 @@
 // The simulated machine. It's paused whenever `run` isn't running.
 
 part inspect, swap, rewind, plan, judge, carry_out
-part arguments, live_pointers, scope, shrink
-part rules/live_pointers, rules/refusal, rules/rewind, rules/scope, rules/swap
-part proofs/live_pointers, proofs/locks, proofs/machine, proofs/rewind, proofs/swap
+part arguments, later_reads, live_pointers, scope, shrink
+part rules/later_reads, rules/live_pointers, rules/refusal, rules/rewind, rules/scope, rules/swap
+part proofs/later_reads
+part proofs/live_pointers
+part proofs/locks
+part proofs/machine
+part proofs/rewind
+part proofs/swap
 
 import ./code { Function, Operator, Program, WordCount }
 import ./layout { Layout, Placed }

@@ -78,9 +78,13 @@ fn Machine.plan_both(self, function: Function, depth: Int, line: Int) -> Plan
 
   index = @symbols.index_of_replaced(function)
   routine = @symbols.link(function)
-  rewound = @routine_at(depth)
-  next = start_of_line(if rewound == index { routine } else { @routines[rewound] }, line)
+  next = start_of_line(@future_routine(@routine_at(depth), index, routine), line)
   @plan_change(index, routine, Rewind { depth, next })
+}
+
+// Returns the code that the routine at `index` will have, once the one at `replaced` is swapped.
+fn Machine.future_routine(self, index: Size, replaced: Size, replacement: Routine) -> read Routine {
+  if index == replaced { replacement } else { @routines[index] }
 }
 
 fn Machine.routine_at(self, depth: Int) -> Size fails InvalidRewind {

@@ -13,7 +13,7 @@ fn Machine.rescoped_reads(self, plan: Plan) -> Map<Size, List<Text>> {
   names = rescoped_names(@routines[plan.index], plan.routine, @symbols.globals)
   if names.is_empty() { return reads }
 
-  var cache = ReadCache { addresses: @resume_addresses(plan) }
+  var cache = @read_cache(plan)
   for done, depth in plan.depths {
     invariant @agrees_with(cache, plan)
     invariant every next, found in reads {
@@ -29,7 +29,7 @@ fn Machine.rescoped_reads(self, plan: Plan) -> Map<Size, List<Text>> {
     // From the first instruction, a frame reads nothing that a fresh call wouldn't.
     next = plan.next_place(depth, @frames[depth])?.next else continue
     if next == 0 or reads.has(next) { continue }
-    reads[next] = @read_among(plan, plan.index, next, names, edit cache)
+    reads[next] = @read_among(plan, Position { routine: plan.index, next }, names, edit cache)
   }
 
   reads.retain((_, found) => not found.is_empty())
@@ -97,18 +97,4 @@ fn used_slots(code: [Op]) -> Set<Size> {
   }
 
   slots
-}
-
-// Puts the globals in the locals' place, so that a search of the locals will find their uses.
-fn globals_as_locals(code: [Op]) -> List<Op> {
-  claim result == on_globals(code)
-
-  code.map(op => match op {
-    :load_global(slot) => Op.load(slot)
-    :store_global(slot) => :store(slot)
-    :address_global(slot, size) => :address(slot, size)
-    :load(_) | :address(_, _) => :push(0)
-    :store(_) => :drop
-    else => op
-  })
 }

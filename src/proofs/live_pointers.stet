@@ -8,25 +8,6 @@ spec fn Machine.are_lost_targets(self, plan: Plan, depth: Int, reasons: [Reason]
   }
 }
 
-spec fn Machine.agrees_with(self, cache: ReadCache, plan: Plan) -> Bool {
-  (every routine, flow in cache.flows {
-    @future_of(plan, routine) is some(future) and flow.is_of(future.code)
-  })
-    and every (routine, next, is_global, group), mask in cache.masks {
-      @future_of(plan, routine) is some(future)
-        and if is_global {
-          marks_group(mask, on_globals(future.code), next, @symbols.globals, group)
-        } else {
-          marks_group(mask, future.code, next, future.layout, group)
-        }
-    }
-}
-
-spec fn marks_group(mask: u64, code: [Op], next: Int, layout: Layout, group: Size) -> Bool {
-  group * group_size <= layout.variables.size
-    and marks_later_reads(mask, code, next, group_of(layout.variables, group))
-}
-
 // Whether each pointer below `end` is found, or else can only be read through its lock.
 spec fn Machine.has_grouped(
   self,

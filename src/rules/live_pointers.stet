@@ -113,11 +113,6 @@ spec fn Plan.place_of(self, depth: Int, frame: Frame) -> Place? {
   if frame.routine == @index { @places.get(frame.next) } else { Place { next: frame.next } }
 }
 
-spec fn Machine.reads_later(self, plan: Plan, routine: Int, next: Int, name: Str) -> Bool {
-  future = @future_of(plan, routine) else return false
-  is_name_read_later(name, future, next, @symbols.globals)
-}
-
 spec fn Machine.future_of(self, plan: Plan, routine: Int) -> Routine? {
   current = try @routines.get(routine)
   if routine == plan.index { plan.routine } else { current }
