@@ -2,76 +2,59 @@
 
 part of machine
 
-// Returns the parameters that this frame may read but has no argument for, in order. It's either
-// rewound or a frame of the swapped function.
-fn Machine.missing_arguments(
-  self,
-  plan: Plan,
-  depth: Size,
-  to_check: Map<Size, List<Text>>,
-) -> List<Text> {
-  proved require @is_planned(plan) and @are_to_check(plan, to_check)
-  proved require plan.depths.has(depth) or plan.is_rewound(depth)
+// Returns the parameters that this frame may read but has no argument for, in order.
+fn Machine.missing_arguments(self, plan: Plan, depth: Size, unpassed: Reads) -> List<Text> {
+  proved require @is_planned(plan) and @are_unpassed_reads(plan, unpassed)
+  proved require depth < @frames.size and plan.sends(depth, @frames[depth])
   claim every name: Text { result.has(name) == @lacks_argument(plan, depth, name) }
 
-  frame = @frames[depth]
-  if plan.rewind is some(rewind) and rewind.depth == depth {
-    future = @future_routine(frame.routine, plan.index, plan.routine)
-    unpassed = @missing_among(depth, parameters_of(future))
-    var cache = @read_cache(plan)
-    from = Position { routine: frame.routine, next: rewind.next }
-    return @read_among(plan, from, unpassed, edit cache)
-  }
-
-  @missing_among(depth, to_check.get(frame.next) else [])
+  @missing_among(depth, @reads_of_frame(plan, depth, unpassed))
 }
 
-// Returns the parameters that frames may read, in order, by their addresses in the old code. It
-// leaves out those that every frame has an argument for, which is usually all of them.
-fn Machine.parameters_to_check(self, plan: Plan) -> Map<Size, List<Text>> {
+// Returns the parameters that swapped or rewound frames may read, in order. It leaves out those
+// that every such frame has an argument for, which is usually all of them.
+fn Machine.unpassed_reads(self, plan: Plan) -> Reads {
   proved require @is_planned(plan)
-  claim @are_to_check(plan, result)
+  claim @are_unpassed_reads(plan, result)
 
-  var to_check = Map<Size, List<Text>>()
-  parameters = @unpassed_parameters(plan)
-  if parameters.is_empty() or plan.places.is_empty() { return to_check }
-
-  var cache = @read_cache(plan)
-  for address, place in plan.places {
-    invariant @agrees_with(cache, plan)
-    invariant every done, found in to_check {
-      not found.is_empty() and every name in found { @is_to_check(plan, done, name) }
-    }
-
-    invariant every done, _ in plan.places {
-      _rest.has(done) or every name: Text {
-        if @is_to_check(plan, done, name) { to_check.get(done) is some(found) and found.has(name) }
-      }
-    }
-
-    from = Position { routine: plan.index, next: place.next }
-    names = @read_among(plan, from, parameters, edit cache)
-    if not names.is_empty() { to_check[address] = names }
+  var reads: Reads = Map()
+  @add_unpassed_reads(plan, plan.index, plan.depths, edit reads)
+  if @rewound_elsewhere(plan) is some(depth) {
+    @add_unpassed_reads(plan, @frames[depth].routine, [depth], edit reads)
   }
 
-  to_check
+  reads
 }
 
-// Returns the new code's parameters that some frame has no argument for, in order.
-fn Machine.unpassed_parameters(self, plan: Plan) -> List<Text> {
-  proved require @is_planned(plan)
-  claim every name: Text { result.has(name) == @is_unpassed(plan, name) }
-
-  parameters_of(plan.routine).filter(name => @some_frame_lacks(plan, name))
-}
-
-fn Machine.some_frame_lacks(self, plan: Plan, name: Str) -> Bool {
-  claim if @is_planned(plan) {
-    result == any depth in plan.depths { @has_no_argument(depth, name) }
+// These are all of the routine's frames that are swapped or rewound.
+fn Machine.add_unpassed_reads(self, plan: Plan, routine: Size, depths: [Size], edit reads: Reads) {
+  proved require @is_planned(plan) and @are_frames_of(depths, routine)
+  proved require every from, _ in reads { from.routine != routine }
+  claim every depth in depths {
+    if plan.sends(depth, @frames[depth]) { @lists_unpassed(plan, depth, reads) }
   }
 
-  variable = @routines[plan.index].layout.find(name) else return not plan.depths.is_empty()
-  @has_gained_a_parameter and plan.depths.any(depth => {
+  claim every from: Position {
+    every name: Text {
+      from.routine == routine or lists_read(reads, from, name) == lists_read(old reads, from, name)
+    }
+  }
+
+  claim every from, _ in reads { from.routine == routine or (old reads).has(from) }
+
+  parameters = parameters_of(@future_routine(routine, plan.index, plan.routine))
+  unpassed = parameters.filter(name => @some_frame_lacks(routine, depths, name))
+  if unpassed.is_empty() { return }
+  @add_reads(plan, routine, @new_addresses(plan, routine), unpassed, edit reads)
+}
+
+fn Machine.some_frame_lacks(self, routine: Size, depths: [Size], name: Str) -> Bool {
+  claim if @are_frames_of(depths, routine) {
+    result == any depth in depths { @has_no_argument(depth, name) }
+  }
+
+  variable = @routines[routine].layout.find(name) else return not depths.is_empty()
+  @has_gained_a_parameter and depths.any(depth => {
     @memory[@frames[depth].base + variable.slot].word is :no_argument
   })
 }

@@ -9,7 +9,7 @@ fn Machine.blocked_frames(self, plan: Plan) -> List<BlockedFrame> {
   proof @others_are_clear(plan)
   room = @room_to_grow(plan)
   tails = lost_tails(@routines[plan.index].layout, plan.routine.layout)
-  to_check = @parameters_to_check(plan)
+  unpassed = @unpassed_reads(plan)
   rescoped = @rescoped_reads(plan)
   lost = @lost_targets(plan)
 
@@ -17,7 +17,7 @@ fn Machine.blocked_frames(self, plan: Plan) -> List<BlockedFrame> {
   if plan.rewind is none
       and plan.misfits.is_empty()
       and room >= plan.depths.size
-      and to_check.is_empty()
+      and unpassed.is_empty()
       and rescoped.is_empty()
       and lost.is_empty()
       and not @some_frame_loses_a_value(plan, tails) {
@@ -36,8 +36,8 @@ fn Machine.blocked_frames(self, plan: Plan) -> List<BlockedFrame> {
       if plan.rewinds(depth) { none } else { plan.misfits.get(@frames[depth].next) },
       older >= room,
       shrunk,
-      @missing_arguments(plan, depth, to_check),
-      @rescoped_in(plan, depth, rescoped),
+      @missing_arguments(plan, depth, unpassed),
+      @reads_of_frame(plan, depth, rescoped),
       if shrunk.is_empty() { lost.get(depth) else [] } else { [] },
     )
     prove (older >= room) == @lacks_room(plan, depth)
@@ -46,25 +46,19 @@ fn Machine.blocked_frames(self, plan: Plan) -> List<BlockedFrame> {
     if not reasons.is_empty() { blocked.push(@blocked_frame(depth, reasons)) }
   }
 
-  @add_rewound_frame(plan, to_check, edit blocked)
+  @add_rewound_frame(plan, unpassed, edit blocked)
   @add_dropped_frames(plan, lost, edit blocked)
   blocked
 }
 
 // A rewound frame of another function keeps all of its variables, so it can only lack an argument.
-fn Machine.add_rewound_frame(
-  self,
-  plan: Plan,
-  to_check: Map<Size, List<Text>>,
-  edit blocked: List<BlockedFrame>,
-) {
-  proved require @is_planned(plan) and @are_to_check(plan, to_check)
+fn Machine.add_rewound_frame(self, plan: Plan, unpassed: Reads, edit blocked: List<BlockedFrame>) {
+  proved require @is_planned(plan) and @are_unpassed_reads(plan, unpassed)
   proved require @lists_blocked(plan, blocked, @end_of_swapped(plan))
   claim @lists_blocked(plan, blocked, plan.frame_count)
 
-  depth = plan.rewind?.depth else return
-  if @frames[depth].routine == plan.index { return }
-  reasons = list_reasons(none, false, [], @missing_arguments(plan, depth, to_check), [], [])
+  depth = @rewound_elsewhere(plan) else return
+  reasons = list_reasons(none, false, [], @missing_arguments(plan, depth, unpassed), [], [])
   proof @reasons_decide(plan, depth, reasons)
   if not reasons.is_empty() { blocked.push(@blocked_frame(depth, reasons)) }
 }

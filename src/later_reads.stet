@@ -6,6 +6,9 @@ part of machine
 // Where a frame goes on: a routine's index, and an address in the code that it will have.
 type Position { routine: Size, next: Size }
 
+// Which of some names may be read from each position. One that reads none of them is left out.
+type Reads = Map<Position, List<Text>>
+
 // The variables that one search is for, which are some of a routine's own or some of the globals.
 type Group { is_global: Bool, number: Size }
 
@@ -17,6 +20,53 @@ type ReadCache {
 }
 
 type MaskKey { from: Position, group: Group }
+
+// Notes which of these names may be read from each of these addresses in a routine's future code.
+fn Machine.add_reads(
+  self,
+  plan: Plan,
+  routine: Size,
+  addresses: Set<Size>,
+  candidates: [Text],
+  edit reads: Reads,
+) {
+  proved require every from, _ in reads { from.routine != routine }
+  claim every from: Position {
+    every name: Text {
+      lists_read(reads, from, name)
+        == if from.routine == routine {
+          addresses.has(from.next)
+            and candidates.has(name)
+            and @reads_later(plan, routine, from.next, name)
+        } else {
+          lists_read(old reads, from, name)
+        }
+    }
+  }
+
+  claim every from, _ in reads { from.routine == routine or (old reads).has(from) }
+
+  if addresses.is_empty() { return }
+  var cache = @read_cache(plan)
+  for next in addresses {
+    invariant @agrees_with(cache, plan)
+
+    from = Position { routine, next }
+    names = @read_among(plan, from, candidates, edit cache)
+    if not names.is_empty() { reads[from] = names }
+  }
+}
+
+// Returns the names that were noted for the position that this frame goes on from.
+fn Machine.reads_of_frame(self, plan: Plan, depth: Size, reads: Reads) -> [Text] {
+  require depth < @frames.size
+  claim every name: Text { result.has(name) == @is_listed_for(plan, depth, reads, name) }
+
+  if reads.is_empty() { return [] }
+  frame = @frames[depth]
+  place = plan.next_place(depth, frame) else return []
+  reads.get(Position { routine: frame.routine, next: place.next }) else return []
+}
 
 fn Machine.read_cache(self, plan: Plan) -> ReadCache {
   claim @agrees_with(result, plan)

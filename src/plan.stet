@@ -169,6 +169,35 @@ fn Plan.next_place(self, depth: Size, frame: Frame) -> Place? {
   if frame.routine == @index { @places.get(frame.next) } else { Place { next: frame.next } }
 }
 
+// Returns the addresses that the plan sends this routine's frames to, by a swap or by a rewind.
+fn Machine.new_addresses(self, plan: Plan, routine: Size) -> Set<Size> {
+  proved require @is_planned(plan)
+  claim every depth, frame in @frames {
+    if frame.routine == routine
+        and plan.sends(depth, frame)
+        and plan.place_of(depth, frame) is some(place) {
+      result.has(place.next)
+    }
+  }
+
+  var addresses = Set<Size>()
+  if routine == plan.index {
+    for _, place in plan.places { addresses.add(place.next) }
+  }
+
+  if plan.rewind is some(rewind) and @frames[rewind.depth].routine == routine {
+    addresses.add(rewind.next)
+  }
+
+  addresses
+}
+
+// Returns the depth of the rewound frame, if it isn't one of the swapped function's.
+fn Machine.rewound_elsewhere(self, plan: Plan) -> Size? {
+  depth = try plan.rewind?.depth
+  if @frames[depth].routine == plan.index { none } else { depth }
+}
+
 fn Plan.rewinds(self, depth: Size) -> Bool { @rewind?.depth == depth }
 
 fn Machine.start_of_dropped(self, plan: Plan) -> Size {

@@ -2,47 +2,21 @@
 
 part of machine
 
-// Returns the names that change scope and that frames may read, in the globals' order, by the new
-// addresses that those frames go on from.
-fn Machine.rescoped_reads(self, plan: Plan) -> Map<Size, List<Text>> {
+// Returns the names that change scope and that swapped frames may read, in the globals' order.
+fn Machine.rescoped_reads(self, plan: Plan) -> Reads {
   proved require @is_planned(plan)
   claim @are_rescoped_reads(plan, result)
 
-  var reads = Map<Size, List<Text>>()
+  var reads: Reads = Map()
   if plan.depths.is_empty() { return reads }
   names = rescoped_names(@routines[plan.index], plan.routine, @symbols.globals)
   if names.is_empty() { return reads }
 
-  var cache = @read_cache(plan)
-  for done, depth in plan.depths {
-    invariant @agrees_with(cache, plan)
-    invariant every next, found in reads {
-      every name: Text { found.has(name) == @is_rescoped_read(plan, next, name) }
-    }
-
-    invariant every i in 0..done {
-      if plan.place_of(plan.depths[i], @frames[plan.depths[i]]) is some(place) {
-        place.next == 0 or reads.has(place.next)
-      }
-    }
-
-    // From the first instruction, a frame reads nothing that a fresh call wouldn't.
-    next = plan.next_place(depth, @frames[depth])?.next else continue
-    if next == 0 or reads.has(next) { continue }
-    reads[next] = @read_among(plan, Position { routine: plan.index, next }, names, edit cache)
-  }
-
-  reads.retain((_, found) => not found.is_empty())
+  // From the first instruction, a frame reads nothing that a fresh call wouldn't.
+  var addresses = @new_addresses(plan, plan.index)
+  _ = addresses.swap_remove(0)
+  @add_reads(plan, plan.index, addresses, names, edit reads)
   reads
-}
-
-fn Machine.rescoped_in(self, plan: Plan, depth: Size, reads: Map<Size, List<Text>>) -> List<Text> {
-  proved require @is_planned(plan) and @are_rescoped_reads(plan, reads) and plan.depths.has(depth)
-  claim every name: Text { result.has(name) == @misreads(plan, depth, name) }
-
-  if reads.is_empty() { return [] }
-  place = plan.next_place(depth, @frames[depth]) else return []
-  reads.get(place.next) else []
 }
 
 // Returns the names that change scope, in the globals' order. It leaves out new parameters, since a

@@ -26,3 +26,14 @@ spec fn marks_group(mask: u64, code: [Op], next: Int, layout: Layout, group: Siz
   group * group_size <= layout.variables.size
     and marks_later_reads(mask, code, next, group_of(layout.variables, group))
 }
+
+spec fn lists_read(reads: Reads, from: Position, name: Str) -> Bool {
+  reads.get(from) is some(names) and names.has(name)
+}
+
+// Whether this name is listed for the position that this frame goes on from.
+spec fn Machine.is_listed_for(self, plan: Plan, depth: Int, reads: Reads, name: Str) -> Bool {
+  frame = @frames.get(depth) else return false
+  place = plan.place_of(depth, frame) else return false
+  lists_read(reads, Position { routine: frame.routine, next: place.next }, name)
+}

@@ -143,36 +143,33 @@ proof fn Machine.tails_decide(self, plan: Plan, depth: Int, tails: [Placed]) {
   }
 }
 
-spec fn Machine.is_unpassed(self, plan: Plan, name: Str) -> Bool {
-  is_parameter(name, plan.routine) and any depth in plan.depths { @has_no_argument(depth, name) }
+spec fn Machine.are_frames_of(self, depths: [Size], routine: Int) -> Bool {
+  0 <= routine < @routines.size and every depth in depths { @frames.get(depth)?.routine == routine }
 }
 
-// Whether some frame has no argument for this parameter, and one at this old address may read it.
-spec fn Machine.is_to_check(self, plan: Plan, address: Size, name: Str) -> Bool {
-  place = plan.places.get(address) else return false
-  @is_unpassed(plan, name) and @reads_later(plan, plan.index, place.next, name)
+spec fn Machine.are_unpassed_reads(self, plan: Plan, reads: Reads) -> Bool {
+  every depth, frame in @frames {
+    if plan.sends(depth, frame) { @lists_unpassed(plan, depth, reads) }
+  }
 }
 
-spec fn Machine.are_to_check(self, plan: Plan, to_check: Map<Size, List<Text>>) -> Bool {
-  (every address, names in to_check {
-    not names.is_empty() and every name in names { @is_to_check(plan, address, name) }
-  })
-    and every address, _ in plan.places {
-      every name: Text {
-        if @is_to_check(plan, address, name) {
-          to_check.get(address) is some(names) and names.has(name)
-        }
-      }
-    }
+// Whether the frame's missing arguments are just those of its listed names that it has none for.
+spec fn Machine.lists_unpassed(self, plan: Plan, depth: Int, reads: Reads) -> Bool {
+  every name: Text {
+    @lacks_argument(plan, depth, name)
+      == (@is_listed_for(plan, depth, reads, name) and @has_no_argument(depth, name))
+  }
 }
 
-spec fn Machine.are_rescoped_reads(self, plan: Plan, reads: Map<Size, List<Text>>) -> Bool {
+// Whether this frame is given a new place, by the swap or by the rewind.
+spec fn Plan.sends(self, depth: Int, frame: Frame) -> Bool {
+  @swaps(depth, frame) or @is_rewound(depth)
+}
+
+spec fn Machine.are_rescoped_reads(self, plan: Plan, reads: Reads) -> Bool {
   every depth in plan.depths {
-    if @frames.get(depth) is some(frame) and plan.place_of(depth, frame) is some(place) {
-      every name: Text {
-        @is_rescoped_read(plan, place.next, name)
-          == (reads.get(place.next) is some(names) and names.has(name))
-      }
+    every name: Text {
+      @misreads(plan, depth, name) == @is_listed_for(plan, depth, reads, name)
     }
   }
 }
