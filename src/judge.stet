@@ -1,140 +1,123 @@
-// Judges a plan, by finding the frames that are in its way and the reasons for each.
+// Judges a plan, by finding the frames that are in its way. Each rule looks at the whole machine
+// once, and then `reasons_against` reads off what they found about one frame.
 
 part of machine
+
+// What the rules have found, apart from the frames that have no place, which the plan knows.
+type Findings {
+  out_of_room_from: Size,  // No swapped frame at this depth or deeper has room to grow.
+  tails: List<Placed>,     // The words that shrinks take from each swapped frame.
+  unpassed_reads: Reads,
+  rescoped_reads: Reads,
+  lost_targets: Map<Size, List<Reason>>,  // By the depths of the frames that lose them.
+}
 
 fn Machine.blocked_frames(self, plan: Plan) -> List<BlockedFrame> {
   proved require @is_planned(plan) and @has_matching_places(plan)
   claim @lists_blocked(plan, result, @frames.size)
 
   proof @others_are_clear(plan)
-  room = @room_to_grow(plan)
-  tails = lost_tails(@routines[plan.index].layout, plan.routine.layout)
-  unpassed = @unpassed_reads(plan)
-  rescoped = @rescoped_reads(plan)
-  lost = @lost_targets(plan)
+  findings = @findings(plan)
+  if @is_plainly_clear(plan, findings) { return [] }
 
-  // Most swaps are accepted, and needn't visit each frame to find that out.
-  if plan.rewind is none
-      and plan.misfits.is_empty()
-      and room >= plan.depths.size
-      and unpassed.is_empty()
-      and rescoped.is_empty()
-      and lost.is_empty()
-      and not @some_frame_loses_a_value(plan, tails) {
-    prove every depth in plan.depths { not @lacks_an_argument(plan, depth) }
-    prove every depth in plan.depths { not @is_in_the_way(plan, depth) }
-    return []
-  }
-
+  // Another function's frame can only be in the way if it's rewound or dropped.
   var blocked = List<BlockedFrame>()
-  for older, depth in plan.depths {
-    invariant @lists_blocked(plan, blocked, plan.depths.get(older) else @end_of_swapped(plan))
+  others = @rewound_elsewhere(plan) else plan.frame_count
+  for done, depth in plan.depths {
+    invariant @lists_blocked(plan, blocked, plan.depths.get(done) else others)
 
-    shrunk = @lost_values(plan, depth, tails)
-    prove shrunk.is_empty() != @loses_a_value(plan, depth)
-    reasons = list_reasons(
-      if plan.rewinds(depth) { none } else { plan.misfits.get(@frames[depth].next) },
-      older >= room,
-      shrunk,
-      @missing_arguments(plan, depth, unpassed),
-      @reads_of_frame(plan, depth, rescoped),
-      if shrunk.is_empty() { lost.get(depth) else [] } else { [] },
-    )
-    prove (older >= room) == @lacks_room(plan, depth)
-    prove @are_reasons(plan, depth, reasons)
-    proof @reasons_decide(plan, depth, reasons)
-    if not reasons.is_empty() { blocked.push(@blocked_frame(depth, reasons)) }
+    if @blocked_frame(plan, findings, depth) is some(frame) { blocked.push(frame) }
   }
 
-  @add_rewound_frame(plan, unpassed, edit blocked)
-  @add_dropped_frames(plan, lost, edit blocked)
+  for depth in others..@frames.size {
+    invariant @lists_blocked(plan, blocked, depth)
+
+    if @blocked_frame(plan, findings, depth) is some(frame) { blocked.push(frame) }
+  }
+
   blocked
 }
 
-// A rewound frame of another function keeps all of its variables, so it can only lack an argument.
-fn Machine.add_rewound_frame(self, plan: Plan, unpassed: Reads, edit blocked: List<BlockedFrame>) {
-  proved require @is_planned(plan) and @are_unpassed_reads(plan, unpassed)
-  proved require @lists_blocked(plan, blocked, @end_of_swapped(plan))
-  claim @lists_blocked(plan, blocked, plan.frame_count)
+fn Machine.findings(self, plan: Plan) -> Findings {
+  proved require @is_planned(plan) and @has_matching_places(plan)
+  claim @are_findings(plan, result)
 
-  depth = @rewound_elsewhere(plan) else return
-  reasons = list_reasons(none, false, [], @missing_arguments(plan, depth, unpassed), [], [])
+  Findings {
+    out_of_room_from: @out_of_room_from(plan),
+    tails: lost_tails(@routines[plan.index].layout, plan.routine.layout),
+    unpassed_reads: @unpassed_reads(plan),
+    rescoped_reads: @rescoped_reads(plan),
+    lost_targets: @lost_targets(plan),
+  }
+}
+
+// Most changes are accepted, and needn't visit each frame to find that out.
+fn Machine.is_plainly_clear(self, plan: Plan, findings: Findings) -> Bool {
+  proved require @are_findings(plan, findings)
+  claim if result { @is_clear(plan) }
+
+  plan.misfits.is_empty()
+    and findings.out_of_room_from >= plan.frame_count
+    and findings.unpassed_reads.is_empty()
+    and findings.rescoped_reads.is_empty()
+    and findings.lost_targets.is_empty()
+    and not @some_frame_loses_a_value(plan, findings.tails)
+}
+
+fn Machine.blocked_frame(self, plan: Plan, findings: Findings, depth: Size) -> BlockedFrame? {
+  proved require @are_findings(plan, findings) and @is_changed(plan, depth)
+  claim (result is not none) == @is_in_the_way(plan, depth)
+  claim if result is some(blocked) {
+    blocked.depth == depth and @are_reasons(plan, depth, blocked.reasons)
+  }
+
+  reasons = @reasons_against(plan, findings, depth)
   proof @reasons_decide(plan, depth, reasons)
-  if not reasons.is_empty() { blocked.push(@blocked_frame(depth, reasons)) }
-}
-
-fn Machine.add_dropped_frames(
-  self,
-  plan: Plan,
-  lost: Map<Size, List<Reason>>,
-  edit blocked: List<BlockedFrame>,
-) {
-  proved require @is_planned(plan) and @lists_blocked(plan, blocked, plan.frame_count)
-  proved require every depth in plan.frame_count..@frames.size {
-    lost.has(depth) == @loses_a_target(plan, depth)
-  }
-
-  proved require every depth, reasons in lost { @are_lost_targets(plan, depth, reasons) }
-  claim @lists_blocked(plan, blocked, @frames.size)
-
-  for depth in plan.frame_count..@frames.size {
-    invariant @lists_blocked(plan, blocked, depth)
-
-    prove lost.has(depth) == @is_in_the_way(plan, depth)
-    reasons = lost.get(depth) else continue
-    prove reasons[0] is :loses_target(_, _, _)
-    prove @are_reasons(plan, depth, reasons)
-    blocked.push(@blocked_frame(depth, reasons))
-  }
-}
-
-// Returns how many of the swapped frames can grow, oldest first.
-fn Machine.room_to_grow(self, plan: Plan) -> Int {
-  proved require @is_planned(plan)
-  claim every older, depth in plan.depths { (older >= result) == @lacks_room(plan, depth) } by {
-    prove count_frames(plan.index, @frames[..depth + 1]) == older + 1
-  }
-
-  growth = plan.routine.layout.size - @routines[plan.index].layout.size
-  if growth <= 0 { return plan.depths.size }
-  (@max_words - @size_after_rewind(plan) - plan.frame_count).floor_div(growth)
-}
-
-fn Machine.blocked_frame(self, depth: Size, take reasons: List<Reason>) -> BlockedFrame {
+  if reasons.is_empty() { return none }
   frame = @frames[depth]
   BlockedFrame { depth, line: @routines[frame.routine].line_at(frame.next), reasons }
 }
 
-fn list_reasons(
-  misfit: Reason?,
-  lacks_room: Bool,
-  shrunk: [Text],
-  missing: [Text],
-  rescoped: [Text],
-  lost: [Reason],
-) -> List<Reason> {
-  claim every reason in result {
-    reason == misfit
-      or (lacks_room and reason == :exceeds_max_words)
-      or (reason is :variable_shrinks(name) and shrunk.has(name))
-      or (reason is :missing_argument(parameter) and missing.has(parameter))
-      or (reason is :changes_scope(other) and rescoped.has(other))
-      or lost.has(reason)
-  }
+// Returns the reasons why a frame that's swapped, rewound or dropped is in the way, if it is.
+fn Machine.reasons_against(self, plan: Plan, findings: Findings, depth: Size) -> List<Reason> {
+  proved require @are_findings(plan, findings) and @is_changed(plan, depth)
+  claim @are_reasons(plan, depth, result)
 
-  claim if misfit is some(reason) { result.has(reason) }
-  claim if lacks_room { result.has(:exceeds_max_words) }
-  claim every name in shrunk { result.has(:variable_shrinks(name)) }
-  claim every name in missing { result.has(:missing_argument(name)) }
-  claim every name in rescoped { result.has(:changes_scope(name)) }
-  claim if lost.first() is some(reason) { result.has(reason) }
+  // A frame that's dropped runs no more, so all that matters is what points into it.
+  if depth >= plan.frame_count { return findings.lost_targets.get(depth) else [] }
+
+  // A rewound frame of another function keeps its variables, so it can only lack an argument.
+  frame = @frames[depth]
+  missing = @missing_arguments(plan, depth, findings.unpassed_reads)
+  if frame.routine != plan.index { return missing.map(name => Reason.missing_argument(name)) }
+
+  shrunk = @lost_values(plan, depth, findings.tails)
+  rescoped = @reads_of_frame(plan, depth, findings.rescoped_reads)
 
   var reasons = List<Reason>()
-  if misfit is some(reason) { reasons.push(reason) }
-  if lacks_room { reasons.push(:exceeds_max_words) }
+  if not plan.rewinds(depth) and plan.misfits.get(frame.next) is some(misfit) {
+    reasons.push(misfit)
+  }
+
+  if depth >= findings.out_of_room_from { reasons.push(:exceeds_max_words) }
   reasons.append(shrunk.map(name => Reason.variable_shrinks(name)))
   reasons.append(missing.map(name => Reason.missing_argument(name)))
   reasons.append(rescoped.map(name => Reason.changes_scope(name)))
-  reasons.extend(lost)
+  if shrunk.is_empty() and findings.lost_targets.get(depth) is some(lost) { reasons.extend(lost) }
   reasons
+}
+
+// Returns the depth of the oldest swapped frame that has no room to grow, once the older ones have.
+// If they all have room, it's past the last frame that stays.
+fn Machine.out_of_room_from(self, plan: Plan) -> Size {
+  proved require @is_planned(plan)
+  claim every older, depth in plan.depths { (depth >= result) == @lacks_room(plan, depth) } by {
+    prove count_frames(plan.index, @frames[..depth + 1]) == older + 1
+  }
+
+  growth = plan.routine.layout.size - @routines[plan.index].layout.size
+  if growth <= 0 { return plan.frame_count }
+  free_words = @max_words - @size_after_rewind(plan) - plan.frame_count
+  if free_words < 0 { return 0 }
+  plan.depths.get(free_words / growth) else plan.frame_count
 }

@@ -213,10 +213,23 @@ proof fn Machine.swap_keeps_arguments(self, plan: Plan, memory: [Cell]) {
   }
 }
 
-// The count of the frames that stay, without the rewound one if it's another function's.
-spec fn Machine.end_of_swapped(self, plan: Plan) -> Int {
-  is_other = plan.rewind is some(rewind) and @frames.get(rewind.depth)?.routine != plan.index
-  plan.frame_count - Int(is_other)
+spec fn Machine.are_findings(self, plan: Plan, findings: Findings) -> Bool {
+  @has_matching_places(plan)
+    and (every depth in plan.depths {
+      (depth >= findings.out_of_room_from) == @lacks_room(plan, depth)
+    })
+    and @has_tails(plan, findings.tails)
+    and @are_unpassed_reads(plan, findings.unpassed_reads)
+    and @are_rescoped_reads(plan, findings.rescoped_reads)
+    and (every depth: Size {
+      findings.lost_targets.has(depth) == @loses_a_target(plan, depth)
+    })
+    and every depth, reasons in findings.lost_targets { @are_lost_targets(plan, depth, reasons) }
+}
+
+// Whether this frame is swapped, rewound or dropped.
+spec fn Machine.is_changed(self, plan: Plan, depth: Int) -> Bool {
+  @frames.get(depth) is some(frame) and (plan.sends(depth, frame) or plan.drops(depth))
 }
 
 proof fn Machine.reasons_decide(self, plan: Plan, depth: Int, reasons: [Reason]) {
