@@ -6,7 +6,7 @@ part of machine
 pub data Location { frame: Size?, variable: Text, index: Size = 0 }
 
 // A pointer dangles once its variable's frame has returned or been dropped, or a swap has removed
-// the variable.
+// the variable, or has shrunk it so that it ends before the word that's pointed at.
 pub type Value = number(Int) | pointer(Location) | dangling
 
 // The line is that of the statement that the frame is in, or is about to start.

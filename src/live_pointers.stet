@@ -2,6 +2,9 @@
 //
 // A pointer is live if the program could read it afterward. Those in globals and operands are, and
 // so is one in a variable that its frame may go on to read, or that a live pointer points into.
+//
+// A word is *removed* if its whole variable goes, with an edit or with a dropped frame. It's *lost*
+// if it's removed, or if its variable shrinks and ends before it.
 
 part of machine
 
@@ -13,9 +16,9 @@ fn Machine.lost_targets(self, plan: Plan) -> Map<Size, List<Reason>> {
   claim every depth, reasons in result { @are_lost_targets(plan, depth, reasons) }
 
   var lost = Map<Size, List<Reason>>()
-  proof @removes_just_those(plan)
-  removes_words = not plan.depths.is_empty() and plan.relocation.removes_a_word()
-  if not removes_words and plan.frame_count == @frames.size { return lost }
+  proof @relocation_loses_just_those(plan)
+  loses_words = not plan.depths.is_empty() and plan.relocation.loses_a_word()
+  if not loses_words and plan.frame_count == @frames.size { return lost }
 
   // It's much cheaper to find that no pointer loses its target than to find which are live.
   staying = @memory[..@start_of_dropped(plan)]
@@ -31,7 +34,7 @@ fn Machine.lost_targets(self, plan: Plan) -> Map<Size, List<Reason>> {
     }
 
     target = @lost_target(@memory[holder].word, plan) else continue
-    depth = @depth_at(target) else panic("no global is ever removed")
+    depth = @depth_at(target) else panic("no global is ever lost")
     at = @locate(target)
     index = if @removes(plan, target) { none } else { some(at.index) }
     prove @is_loss(plan, depth, at.variable, index)
@@ -50,9 +53,9 @@ fn Machine.lost_target(self, word: Word, plan: Plan) -> Size? {
       none
     }
 
-  proof @removes_just_those(plan)
+  proof @relocation_loses_just_those(plan)
   target = try word.target(@memory)
-  if target >= @start_of_dropped(plan) or plan.relocation.removes(target) { target } else { none }
+  if target >= @start_of_dropped(plan) or plan.relocation.loses(target) { target } else { none }
 }
 
 // Whether this word is in a frame that's dropped, or in a variable that the edit removes. Pointers
@@ -61,12 +64,11 @@ fn Machine.removes(self, plan: Plan, address: Size) -> Bool {
   proved require @is_planned(plan) and address < @memory.size
   claim result == @is_removed(plan, address)
 
-  proof @removes_just_those(plan)
+  proof @relocation_loses_just_those(plan)
   if address >= @start_of_dropped(plan) { return true }
-  proof @removes_word(plan, address)
+  proof @relocation_loses_word(plan, address)
 
-  // A relocation also leaves out the last words of a variable that shrinks.
-  plan.relocation.removes(address) and plan.routine.layout.find(@locate(address).variable) is none
+  plan.relocation.loses(address) and plan.routine.layout.find(@locate(address).variable) is none
 }
 
 // Returns the addresses of the words that hold live pointers, in order.
@@ -107,7 +109,7 @@ fn Machine.group_pointers(self, plan: Plan, edit behind_lock: Map<Int, List<Size
   claim @has_grouped(plan, @memory.size, result, behind_lock)
 
   var direct = List<Size>(), cache = @read_cache(plan)
-  proof @removes_just_those(plan)
+  proof @relocation_loses_just_those(plan)
   for holder, cell in @memory[..@start_of_dropped(plan)] {
     invariant @has_grouped(plan, holder, direct, behind_lock)
 

@@ -1,5 +1,6 @@
 // Gives some frames a new layout, in place. The words above each one slide up or down to fit, and
-// the pointers to everything that moves are adjusted.
+// the pointers to everything that moves are adjusted. A word is *lost* if it has nowhere to go,
+// because its variable is removed, or shrinks and ends before it.
 
 part proofs/relocate
 
@@ -53,7 +54,7 @@ pub fn Relocation.new(
   }
 
   claim every variable in before.variables {
-    if after.find(variable.name) is none { result.drops(variable) }
+    if after.find(variable.name) is none { result.removes_variable(variable) }
   }
 
   claim result.is_between(before, after)
@@ -89,7 +90,7 @@ pub fn Relocation.new(
   }
 }
 
-pub fn Relocation.removes_a_word(self) -> Bool {
+pub fn Relocation.loses_a_word(self) -> Bool {
   claim if not result {
     every address: Size { @destination(address) is not none }
   }
@@ -109,7 +110,7 @@ pub fn Relocation.removes_a_word(self) -> Bool {
 }
 
 // Unlike `new_address`, this can be asked even if the new frames would be far too large.
-pub fn Relocation.removes(self, address: Size) -> Bool {
+pub fn Relocation.loses(self, address: Size) -> Bool {
   claim result == (@destination(address) is none)
 
   base = @bases.get(@bases.partition_point(base => base <= address) - 1) else return false
@@ -129,7 +130,7 @@ inline fn Relocation.kept_at(self, slot: Int) -> Kept? {
   if slot < kept.from + kept.size { kept } else { none }
 }
 
-// Returns where the word at this address goes, or none if it's removed.
+// Returns where the word at this address goes, or none if it's lost.
 pub fn Relocation.new_address(self, address: Size) -> Size? {
   claim result == @destination(address)
 
@@ -143,7 +144,7 @@ pub fn Relocation.new_address(self, address: Size) -> Size? {
 }
 
 // A pointer to a word that's kept has that word's new address and the same key, and one to a word
-// that's removed has the spare key. A parameter that had no argument is 0 once it's a local.
+// that's lost has the spare key. A parameter that had no argument is 0 once it's a local.
 // Nothing else changes.
 pub spec fn Relocation.is_adjusted(self, address: Int, after: Word, memory: [Cell]) -> Bool {
   before = memory.get(address)?.word else return false
@@ -160,7 +161,7 @@ pub spec fn Relocation.is_adjusted(self, address: Int, after: Word, memory: [Cel
   }
 }
 
-// Every word that isn't removed arrives, with its lock, at the address that's given to pointers.
+// Every word that isn't lost arrives, with its lock, at the address that's given to pointers.
 pub spec fn Relocation.has_delivered(self, before: [Cell], after: [Cell]) -> Bool {
   every address, cell in before {
     if @destination(address) is some(moved) {
@@ -227,9 +228,7 @@ pub fn Relocation.apply(self, edit memory: List<Cell>) -> Bool {
 // Most fixes leave the variables alone, and then there's no need to look at memory at all.
 fn Relocation.changes_nothing(self) -> Bool {
   @bases.is_empty()
-    or (@old_size == @new_size
-      and not @removes_a_word()
-      and @kept.all(kept => kept.from == kept.to))
+    or (@old_size == @new_size and not @loses_a_word() and @kept.all(kept => kept.from == kept.to))
 }
 
 fn Relocation.new_base(self, index: Size) -> Size {

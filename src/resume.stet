@@ -78,7 +78,7 @@ pub fn Alignment.place(self, address: Size) -> Place fails Reason {
   }
 
   partner = @partners[statement] else {
-    @rewrite_of(statement) else fail Reason.no_matching_statement
+    @replacement_of(statement) else fail Reason.no_matching_statement
   }
 
   span = @after.routine.statements[partner]
@@ -94,18 +94,18 @@ pub fn Alignment.place(self, address: Size) -> Place fails Reason {
 // this one now leads there.
 fn Alignment.first_new_above(self, statement: Size) -> Size? {
   require statement < @partners.size
-  claim result == first_addition_above(@before.routine, @after.routine, @partners, statement)
+  claim result == first_new_above(@before.routine, @after.routine, @partners, statement)
 
   (start, end) = (try @start_of_run(statement), try @partners[statement])
   if start >= end or @moves_in[start..end].has(true) { return none }
-  if not @before.is_jumped_to(statement) and not @before.runs_into(statement) { return none }
+  if @before.above_has_exit(statement) and not @before.is_jumped_to(statement) { return none }
   if @redirects_all_jumps(statement, start) { start } else { none }
 }
 
 // This statement is kept, so its jumps to itself count like any others.
 fn Alignment.redirects_all_jumps(self, statement: Size, index: Size) -> Bool {
   spec target = @before.routine.statements[statement].start
-  claim result == redirects_jumps(@before.routine, @after.routine, @partners, target, index)
+  claim result == redirects_all_jumps(@before.routine, @after.routine, @partners, target, index)
 
   @before.all_jumps_to(statement).all(address => @now_jumps_to(address, index))
 }
@@ -117,7 +117,7 @@ fn Alignment.start_of_run(self, statement: Size) -> Size? {
 
 // A statement with no partner is in a run of old ones that a run of new ones replaces. Only the
 // starts of the two runs are known to match.
-fn Alignment.rewrite_of(self, statement: Size) -> Size? {
+fn Alignment.replacement_of(self, statement: Size) -> Size? {
   require statement < @partners.size
   claim result == replacement_of(@before.routine, @after.routine, @partners, statement)
 
@@ -134,12 +134,18 @@ fn Alignment.rewrite_of(self, statement: Size) -> Size? {
 
   // A frame doesn't know how it came to its statement, so every way that it could have come has to
   // lead to the new one. If there's no such way, nothing shows that they're in the same branch.
-  if not @before.is_reached(statement) or not @all_jumps_follow(statement, start) { return none }
+  if @before.is_cut_off(statement) or not @redirects_jumps_from_others(statement, start) {
+    return none
+  }
+
   start
 }
 
-fn Alignment.all_jumps_follow(self, statement: Size, replacement: Size) -> Bool {
-  claim result == keeps_jumps(@before.routine, @after.routine, @partners, statement, replacement)
+// This statement is replaced, so its jumps to itself go with it.
+fn Alignment.redirects_jumps_from_others(self, statement: Size, replacement: Size) -> Bool {
+  claim result == redirects_jumps_from_others(
+    @before.routine, @after.routine, @partners, statement, replacement,
+  )
 
   @before.jumps_from_others(statement).all(address => @now_jumps_to(address, replacement))
 }
@@ -287,18 +293,22 @@ fn Version.is_jumped_to(self, statement: Size) -> Bool {
   @jumps.has(@routine.statements[statement].start)
 }
 
-fn Version.is_reached(self, statement: Size) -> Bool {
-  claim result == has_way_in(@routine, statement)
+// Whether the statement above ends in an exit, and no other statement jumps to this one. An exit is
+// a `ret` or a `jump`.
+fn Version.is_cut_off(self, statement: Size) -> Bool {
+  claim result == is_cut_off(@routine, statement)
 
-  previous = @routine.code.get(@routine.statements[statement].start - 1)
-  previous is not some(:ret | :jump(_)) or not @jumps_from_others(statement).is_empty()
+  above_ends_in_exit =
+    @routine.code.get(@routine.statements[statement].start - 1) is some(:ret | :jump(_))
+  above_ends_in_exit and @jumps_from_others(statement).is_empty()
 }
 
-fn Version.runs_into(self, statement: Size) -> Bool {
-  claim result == is_run_into(@routine, statement)
+// Unlike `is_cut_off`, this counts an exit anywhere in the statement above.
+fn Version.above_has_exit(self, statement: Size) -> Bool {
+  claim result == above_has_exit(@routine, statement)
 
-  above = @routine.statements.get(statement - 1) else return true
-  @routine.code[above.start..above.end].all(op => op is not :ret | :jump(_))
+  above = @routine.statements.get(statement - 1) else return false
+  @routine.code[above.start..above.end].any(op => op is :ret | :jump(_))
 }
 
 fn Version.all_jumps_to(self, statement: Size) -> List<Size> {

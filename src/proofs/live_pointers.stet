@@ -74,7 +74,7 @@ spec fn Machine.is_lost(self, plan: Plan, address: Int) -> Bool {
 }
 
 // In the frames that stay, the relocation leaves out just the words that are lost.
-proof fn Machine.removes_word(self, plan: Plan, address: Int) {
+proof fn Machine.relocation_loses_word(self, plan: Plan, address: Int) {
   require @is_planned(plan), 0 <= address < @start_of(plan.frame_count)
   claim @is_lost(plan, address) == (plan.relocation.destination(address) is none)
   claim if plan.relocation.destination(address) is none {
@@ -119,11 +119,11 @@ proof fn Machine.relocates_if_declared(
   if plan.routine.layout.find(variable.name) is some(successor) {
     plan.relocation.moves_variable(index, variable, successor, address)
   } else {
-    plan.relocation.drops_variable(index, variable, address)
+    plan.relocation.loses_removed_word(index, variable, address)
   }
 }
 
-proof fn Machine.removes_just_those(self, plan: Plan) {
+proof fn Machine.relocation_loses_just_those(self, plan: Plan) {
   require @is_planned(plan)
   claim every address in 0..@memory.size {
     if address >= @start_of(plan.frame_count) {
@@ -135,7 +135,7 @@ proof fn Machine.removes_just_those(self, plan: Plan) {
     if address >= @start_of(plan.frame_count) {
       @drops_word(plan, plan.frame_count, address)
     } else {
-      @removes_word(plan, address)
+      @relocation_loses_word(plan, address)
     }
   }
 }

@@ -81,7 +81,7 @@ pub spec fn Relocation.keeps(self, variable: Placed, successor: Placed) -> Bool 
     }
 }
 
-// Whether some pointer's target is removed.
+// Whether some pointer's target is lost.
 pub spec fn Relocation.orphans_a_pointer(self, memory: [Cell]) -> Bool {
   any cell in memory {
     cell.word.target(memory) is some(target) and @destination(target) is none
@@ -108,14 +108,16 @@ pub proof fn Relocation.moves_variable(
   }
 }
 
-pub spec fn Relocation.drops(self, variable: Placed) -> Bool {
+pub spec fn Relocation.removes_variable(self, variable: Placed) -> Bool {
   variable.slot + variable.size <= @old_size and every kept in @kept {
     kept.from + kept.size <= variable.slot or variable.slot + variable.size <= kept.from
   }
 }
 
-pub proof fn Relocation.drops_variable(self, index: Int, variable: Placed, address: Int) {
-  require 0 <= index < @bases.size, @drops(variable), variable.has(address - @bases[index])
+pub proof fn Relocation.loses_removed_word(self, index: Int, variable: Placed, address: Int) {
+  require 0 <= index < @bases.size,
+    @removes_variable(variable),
+    variable.has(address - @bases[index])
   claim @destination(address) is none
 }
 

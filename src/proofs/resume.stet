@@ -93,8 +93,8 @@ pub proof fn matching_place_is_safe(
 
   reordering_is_a_move(partners, statements_of(before), statements_of(after))
   statement = statement_with(before, address)
-  if first_addition_above(before, after, partners, statement) is some(first) {
-    addition_is_above(before, after, partners, statement, first)
+  if first_new_above(before, after, partners, statement) is some(first) {
+    first_new_is_above(before, after, partners, statement, first)
   }
 
   if partners[statement] is none
@@ -121,10 +121,10 @@ proof fn replacement_is_alike(
   require partners[statement] is none, replacement_of(before, after, partners, statement) == index
 
   claim not is_plainly_kept(olds, statement, news) and not is_plainly_kept(news, index, olds)
-  claim has_way_in(before, statement) and is_reached_alike(before, statement, after, index)
+  claim not is_cut_off(before, statement) and is_reached_alike(before, statement, after, index)
 }
 
-proof fn addition_is_above(
+proof fn first_new_is_above(
   before: Routine,
   after: Routine,
   partners: [Size?],
@@ -133,7 +133,7 @@ proof fn addition_is_above(
 ) {
   require 0 <= statement < partners.size,
     is_pairing(partners, statements_of(before), statements_of(after))
-  require first_addition_above(before, after, partners, statement) == first
+  require first_new_above(before, after, partners, statement) == first
   claim is_put_above(before, statement, after, first)
   claim is_reached_alike(before, statement, after, first)
 }

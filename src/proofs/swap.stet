@@ -58,7 +58,7 @@ spec fn Machine.is_planned(self, plan: Plan) -> Bool {
       if plan.routine.layout.find(variable.name) is some(successor) {
         relocation.keeps(variable, successor)
       } else {
-        relocation.drops(variable)
+        relocation.removes_variable(variable)
       }
     })
 }
@@ -413,7 +413,7 @@ spec fn Machine.has_swapped(self, before: Machine, plan: Plan) -> Bool {
 }
 
 // A variable is gone just if the plan removes its words, and a word just if it's lost.
-proof fn Machine.is_gone_if_removed(self, before: Machine, plan: Plan, at: Location, address: Int) {
+proof fn Machine.is_gone_if_lost(self, before: Machine, plan: Plan, at: Location, address: Int) {
   require @has_swapped(before, plan), before.address_of(at) == address
   claim (@variable_at(at) is none) == before.is_removed(plan, address)
   claim (@address_of(at) is none) == before.is_lost(plan, address)
@@ -439,7 +439,7 @@ proof fn Machine.keeps_target(self, before: Machine, plan: Plan, holder: Int, ta
 
   before.chain_starts(plan, holder)
   if before.address_of(target) is some(address) {
-    @is_gone_if_removed(before, plan, target, address)
+    @is_gone_if_lost(before, plan, target, address)
     prove every depth in 0..before.frames.size { not before.is_lost_from(plan, depth, address) }
   }
 }
@@ -452,7 +452,7 @@ proof fn Machine.keeps_needed_targets(self, before: Machine, plan: Plan) {
     }
   } by {
     if before.address_of(holder) is some(from) {
-      @is_gone_if_removed(before, plan, holder, from)
+      @is_gone_if_lost(before, plan, holder, from)
       @keeps_target(before, plan, from, target)
     }
   }
@@ -468,7 +468,7 @@ proof fn Machine.keeps_operand(self, before: Machine, plan: Plan, depth: Int, fr
   before.frames_are_in_order()
   before.frames_are_apart()
   plan.relocation.slides(count_below(plan.depths, depth + 1), from)
-  before.removes_word(plan, from)
+  before.relocation_loses_word(plan, from)
   @gains_no_target(before, plan, from, from + plan.shift_at(depth + 1))
   before.target_has_location(from)
   prove every target: Location {
@@ -548,7 +548,7 @@ proof fn Machine.gains_no_target(self, before: Machine, plan: Plan, from: Int, t
 
   if @target_of(to) is some(opened) {
     before.key_had_target(plan, from, opened, @memory, @frames, @routines)
-    if before.target_of(from) is some(target) { before.removes_word(plan, target) }
+    if before.target_of(from) is some(target) { before.relocation_loses_word(plan, target) }
   }
 }
 
@@ -565,7 +565,7 @@ proof fn Machine.leaves_orphans_dangling(self, before: Machine, plan: Plan) {
             @target_of(to) is none
           }
         } by {
-          @is_gone_if_removed(before, plan, target, address)
+          @is_gone_if_lost(before, plan, target, address)
         }
       }
     }

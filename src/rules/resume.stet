@@ -29,7 +29,7 @@ pub spec fn is_safe_place(before: Routine, address: Size, after: Routine, place:
     fits
       and if news[index] != olds[statement] {
         is_reached_alike(before, statement, after, index)
-          and ((not is_kept and has_way_in(before, statement))
+          and ((not is_kept and not is_cut_off(before, statement))
             or (done.is_empty() and is_put_above(before, statement, after, index)))
       }
   }
@@ -42,7 +42,7 @@ spec fn is_put_above(before: Routine, statement: Int, after: Routine, index: Int
 
   (olds, news) = (statements_of(before), statements_of(after))
   span = before.statements.get(statement) else return false
-  (is_run_into(before, statement) or jumps_to(before, span.start))
+  (not above_has_exit(before, statement) or jumps_to(before, span.start))
     and any below in index + 1..news.size {
       news.get(below) == olds[statement]
         and every between in index..below { not is_plainly_kept(news, between, olds) }
@@ -58,7 +58,7 @@ pub spec fn skips_nothing(before: Routine, address: Size, after: Routine, next: 
   every statement, span in before.statements {
     are_kept = news.has(olds[statement]) and (statement == 0 or news.has(olds[statement - 1]))
     if span.start == address
-        and is_run_into(before, statement)
+        and not above_has_exit(before, statement)
         and not jumps_to(before, address)
         and are_kept
         and keeps_order(olds, news) {
@@ -69,10 +69,10 @@ pub spec fn skips_nothing(before: Routine, address: Size, after: Routine, next: 
   }
 }
 
-// Whether a call starts at this statement, or the one above can run to its end and go on.
-spec fn is_run_into(routine: Routine, statement: Int) -> Bool {
-  above = routine.statements.get(statement - 1) else return true
-  every address in above.start..above.end { routine.code[address] is not :ret | :jump(_) }
+// Whether there's a statement above this one, with a `ret` or a `jump` anywhere in it.
+spec fn above_has_exit(routine: Routine, statement: Int) -> Bool {
+  above = routine.statements.get(statement - 1) else return false
+  any address in above.start..above.end { routine.code[address] is :ret | :jump(_) }
 }
 
 // Whether the frame would have come to the new statement too, however it came to the old one. So a
@@ -90,13 +90,13 @@ spec fn is_reached_alike(before: Routine, statement: Int, after: Routine, index:
   }
 }
 
-// Whether a call starts at this statement, or some other statement runs on or jumps into it.
-spec fn has_way_in(routine: Routine, statement: Int) -> Bool {
+// Whether the statement above ends with a `ret` or a `jump`, and no other one jumps to this one.
+spec fn is_cut_off(routine: Routine, statement: Int) -> Bool {
   opaque
 
-  span = routine.statements.get(statement) else return false
-  routine.code.get(span.start - 1) is not some(:ret | :jump(_))
-    or any address in 0..routine.code.size { jumps_into(routine, address, statement) }
+  span = routine.statements.get(statement) else return true
+  routine.code.get(span.start - 1) is some(:ret | :jump(_))
+    and every address in 0..routine.code.size { not jumps_into(routine, address, statement) }
 }
 
 // Whether the instruction at this address is a jump to this statement from another.
@@ -162,7 +162,7 @@ pub spec fn matching_place(
   }
 
   done = done_at(before, address)
-  if done.is_empty() and first_addition_above(before, after, partners, statement) is some(first) {
+  if done.is_empty() and first_new_above(before, after, partners, statement) is some(first) {
     return Place { next: after.statements[first].start }
   }
 
@@ -177,7 +177,7 @@ pub spec fn matching_place(
 }
 
 // The first of the new statements that a frame at the start of this one has to run before it.
-spec fn first_addition_above(
+spec fn first_new_above(
   before: Routine,
   after: Routine,
   partners: [Size?],
@@ -194,12 +194,12 @@ spec fn first_addition_above(
   if first >= partner or has_moved { return none }
 
   start = before.statements[statement].start
-  if not is_run_into(before, statement) and not jumps_to(before, start) { return none }
-  if redirects_jumps(before, after, partners, start, first) { first } else { none }
+  if above_has_exit(before, statement) and not jumps_to(before, start) { return none }
+  if redirects_all_jumps(before, after, partners, start, first) { first } else { none }
 }
 
 // Whether each jump to this old address is kept, and goes to the new statement.
-spec fn redirects_jumps(
+spec fn redirects_all_jumps(
   before: Routine,
   after: Routine,
   partners: [Size?],
@@ -236,13 +236,13 @@ spec fn replacement_of(
 
   is_jumped_to = jumps_to(before, before.statements[statement].start)
   if is_jumped_to and not jumps_enter_at(after, start, end) { return none }
-  if not has_way_in(before, statement) { return none }
-  if not keeps_jumps(before, after, partners, statement, start) { return none }
+  if is_cut_off(before, statement) { return none }
+  if not redirects_jumps_from_others(before, after, partners, statement, start) { return none }
   start
 }
 
 // Whether each jump from another statement to the old one is kept, and goes to the new one.
-spec fn keeps_jumps(
+spec fn redirects_jumps_from_others(
   before: Routine,
   after: Routine,
   partners: [Size?],
