@@ -7,8 +7,12 @@ part of machine
 // Replaces the function of the same name, in its active frames as well as in later calls. It has
 // to take as many parameters as before, since its callers stay as they are.
 pub fn Machine.swap(edit self, function: Function) fails InvalidCode | Refusal {
-  // A refusal changes nothing.
+  // It happens whole or not at all, and never takes the machine past its limit.
   claim if fails { identical(self, old self) }
+  claim @word_count() <= max((old self).word_count(), @max_words)
+  claim if succeeds {
+    @keeps_promises_of_swap(old self, function, rewound: none) and @frames.size == old @frames.size
+  }
 
   // It's refused just if some frame is in the way, and then it lists each one, with true reasons.
   // Otherwise each frame goes to the place that the rules give it.
@@ -17,15 +21,11 @@ pub fn Machine.swap(edit self, function: Function) fails InvalidCode | Refusal {
   //   tested.
   claim if (old self).plan_swap(function) returns planned {
     (old self).has_matching_places(planned)
+      and planned.routine.name == function.name
       and if (old self).is_clear(planned) {
-        succeeds and every depth, frame in old @frames {
-          planned.place_of(depth, frame)?.next == @frames.get(depth)?.next
-        }
+        succeeds and @has_planned_places(old self, planned)
       } else {
-        fails Refusal(refusal)
-          and refusal.function == function.name
-          and refusal.change == :swap
-          and (old self).lists_blocked(planned, refusal.frames, old @frames.size)
+        fails Refusal(refusal) and (old self).is_refusal_of(planned, :swap, refusal)
       }
   } else {
     fails InvalidCode
@@ -41,108 +41,30 @@ pub fn Machine.swap(edit self, function: Function) fails InvalidCode | Refusal {
     }
   }
 
-  // It never takes the machine past its limit.
-  claim @word_count() <= max((old self).word_count(), @max_words)
-
-  // Every word that a frame gives up is free for later calls.
-  claim if succeeds { @has_freed_words(old self, function) }
-
-  // The function has its new code, and the others keep theirs.
-  claim if succeeds { @has_installed(old self, function) }
-
-  // Every frame goes on from a place that matches where it was, with the operands that it needs
-  // there.
-  claim if succeeds {
-    @frames.size == old @frames.size
-      and every depth in 0..@frames.size { @has_resumed(old self, function, depth) }
-  }
-
-  // A variable only goes away if the new code doesn't declare it.
-  claim if succeeds {
-    every at: Location {
-      if (old self).is_kept_by(function, at) { @variable_at(at) is not none }
-    }
-  }
-
-  // The variables that stay only lose zeros. Their other words have the same numbers and the same
-  // targets.
-  claim if succeeds {
-    every at: Location { @has_kept(old self, at) }
-  }
-
-  claim if succeeds {
-    every holder: Location {
-      every target: Location { @has_kept_pointer(old self, holder, target) }
-    }
-  }
-
-  // A new parameter has no argument. A new local is 0, and so are the words that an array gains.
-  claim if succeeds {
-    every at: Location { @is_blank_if_new(old self, at) }
-  }
-
-  // No frame can read a parameter that it didn't have, or had no argument for, before it has
-  // stored to it.
-  claim if succeeds {
-    every at: Location {
-      if @is_parameter_of(function, at) and @is_needed(at) {
-        (old self).variable_at(at) is not none and (old self).word_at(at) != Word.no_argument
-      }
-    }
-  }
-
-  // Nor can it read a name that has changed scope, except from the function's first instruction.
-  claim if succeeds { @has_safe_names(old self, function) }
-
-  // A pointer keeps its target if it's in a global, or in a variable that may still be read.
-  claim if succeeds {
-    every holder: Location {
-      every target: Location {
-        if (old self).points(holder, target) and @is_needed(holder) { @points(holder, target) }
-      }
-    }
-  }
-
-  // No pointer ever comes to point at something else.
-  claim if succeeds {
-    every holder: Location { @dangles_if_orphaned(old self, holder) }
-  }
-
   plan = @plan_swap(function)
   spec (before, original_plan) = (self, plan)
   proof @extension_is_clear(plan)
   @attempt(plan, :swap)
-  proof @keeps_variables(before, original_plan)
-  proof @clears_new_words(before, original_plan)
-  proof @leaves_orphans_dangling(before, original_plan)
-  proof @keeps_needed_targets(before, original_plan)
-  proof @resumes_frames(before, original_plan, function)
-  proof @frees_words(before, original_plan, function)
-  proof @leaves_safe_names(before, original_plan, function)
-
-  // Without this step, the proof takes a long search.
-  proof @leaves_arguments(before, original_plan)
+  proof @swap_keeps_promises(before, original_plan, function)
 }
 
 // Swaps a function and rewinds a frame, as one change that's judged by what it would leave. The
 // frame can be any function's, and the line is in the code that it will have afterward.
 pub fn Machine.swap_and_rewind(edit self, function: Function, depth: Int, line: Int)
     fails InvalidCode | InvalidRewind | Refusal {
-  // It happens whole or not at all.
+  // It happens whole or not at all, and never takes the machine past its limit.
   claim if fails { identical(self, old self) }
+  claim @word_count() <= max((old self).word_count(), @max_words)
   claim if succeeds {
-    @has_installed(old self, function) and @has_rewound(old self, depth, line)
+    @keeps_promises_of_swap(old self, function, rewound: depth)
+      and @has_rewound(old self, depth, line)
   }
 
-  // If the request is valid, it's refused just if some frame is in the way, and then it lists each
-  // one, with true reasons. Otherwise each frame that stays goes to the place that the rules give
-  // it.
+  // If the request is valid, it's refused or carried out by the same rules as a swap alone.
   claim if (old self).plan_both(function, depth, line) returns planned {
     (old self).has_matching_places(planned)
       and if (old self).is_clear(planned) {
-        succeeds and every each, frame in old @frames {
-          planned.place_of(each, frame)?.next == @frames.get(each)?.next
-        }
+        succeeds and @has_planned_places(old self, planned)
       } else {
         fails Refusal(refusal) and (old self).is_refusal_of(planned, :swap, refusal)
       }
@@ -150,40 +72,11 @@ pub fn Machine.swap_and_rewind(edit self, function: Function, depth: Int, line: 
     fails InvalidCode or fails InvalidRewind
   }
 
-  // The rest is what `swap` claims, of the frames that stay.
-  claim @word_count() <= max((old self).word_count(), @max_words)
-  claim if succeeds {
-    @has_freed_words(old self, function) and @has_safe_names(old self, function)
-  }
-
-  claim if succeeds {
-    every older in 0..depth { @has_resumed(old self, function, older) }
-  }
-
-  claim if succeeds {
-    every at: Location {
-      if stays(at, depth) and (old self).is_kept_by(function, at) { @variable_at(at) is not none }
-    }
-  }
-
-  claim if succeeds { @has_kept_values(old self) and @has_safe_pointers(old self) }
-  claim if succeeds {
-    every each, frame in @frames {
-      if each == depth or @symbols.functions.get(function.name)?.index == frame.routine {
-        @has_its_arguments(old self, each)
-      }
-    }
-  }
-
   plan = @plan_both(function, depth, line)
   spec (before, original_plan) = (self, plan)
   @attempt(plan, :swap)
   proof @rewinds_frame(before, original_plan, depth, line)
-  proof @resumes_frames(before, original_plan, function)
-  proof @frees_words(before, original_plan, function)
-  proof @leaves_safe_names(before, original_plan, function)
-  proof @keeps_values_and_pointers(before, original_plan)
-  proof @leaves_arguments(before, original_plan)
+  proof @swap_keeps_promises(before, original_plan, function)
 }
 
 // Carries out the plan, unless some frame is in the way.

@@ -571,3 +571,19 @@ proof fn Machine.leaves_orphans_dangling(self, before: Machine, plan: Plan) {
     }
   }
 }
+
+proof fn Machine.swap_keeps_promises(self, before: Machine, plan: Plan, function: Function) {
+  require @has_swapped(before, plan), before.symbols.has_linked(function, plan.routine)
+  require before.symbols.functions.get(function.name)?.index == plan.index
+  claim @keeps_promises_of_swap(
+    before,
+    function,
+    if plan.rewind is some(rewind) { some(Int(rewind.depth)) } else { none },
+  )
+
+  @resumes_frames(before, plan, function)
+  @frees_words(before, plan, function)
+  @leaves_safe_names(before, plan, function)
+  @keeps_values_and_pointers(before, plan)
+  @leaves_arguments(before, plan)
+}

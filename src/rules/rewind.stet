@@ -42,31 +42,3 @@ spec fn Machine.has_stayed(self, before: Machine, depth: Int) -> Bool {
 spec fn stays(at: Location, depth: Int) -> Bool {
   if at.frame is some(own) { own <= depth }
 }
-
-// Whether the variables that are still there have only lost zeros, their other words have the same
-// numbers and the same targets, and the new words are blank.
-spec fn Machine.has_kept_values(self, before: Machine) -> Bool {
-  (every at: Location { @has_kept(before, at) and @is_blank_if_new(before, at) })
-    and every holder: Location {
-      every target: Location { @has_kept_pointer(before, holder, target) }
-    }
-}
-
-// Whether each pointer that may still be read has its target, and each whose target is gone
-// dangles.
-spec fn Machine.has_safe_pointers(self, before: Machine) -> Bool {
-  every holder: Location {
-    @dangles_if_orphaned(before, holder) and every target: Location {
-      if before.points(holder, target) and @is_needed(holder) { @points(holder, target) }
-    }
-  }
-}
-
-// Whether each parameter that this frame may read is one that it had a value for.
-spec fn Machine.has_its_arguments(self, before: Machine, depth: Int) -> Bool {
-  every at: Location {
-    if at.frame == depth and @is_parameter_at(at) and @is_needed(at) {
-      before.variable_at(at) is not none and before.word_at(at) != Word.no_argument
-    }
-  }
-}

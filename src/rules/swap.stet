@@ -1,6 +1,33 @@
-// The terms in which `Machine.swap` makes its claims. None of this is compiled.
+// The terms in which a swap makes its claims, with or without a rewind. None of this is compiled.
 
 part of machine
+
+// What every swap that succeeds promises of the code, the globals and the frames that stay.
+spec fn Machine.keeps_promises_of_swap(
+  self,
+  before: Machine,
+  function: Function,
+  rewound: Int?,
+) -> Bool {
+  @has_installed(before, function)
+    and @has_freed_words(before, function)
+    and @has_declared_variables(before, function)
+    and @has_kept_values(before)
+    and @has_safe_pointers(before)
+    and @has_safe_names(before, function)
+    and every depth, frame in @frames {
+      is_swapped = @symbols.functions.get(function.name)?.index == frame.routine
+      (depth == rewound or @has_resumed(before, function, depth))
+        and if is_swapped or depth == rewound { @has_its_arguments(before, depth) }
+    }
+}
+
+// Whether just the frames that the plan keeps are there, each at the place that it gives them.
+spec fn Machine.has_planned_places(self, before: Machine, plan: Plan) -> Bool {
+  every depth, frame in before.frames {
+    plan.place_of(depth, frame)?.next == @frames.get(depth)?.next
+  }
+}
 
 // Whether this function's routine has its new code, and nothing else about the program has changed.
 spec fn Machine.has_installed(self, before: Machine, function: Function) -> Bool {
@@ -30,6 +57,43 @@ spec fn Machine.has_freed_words(self, before: Machine, function: Function) -> Bo
     growth = (new_size - old_size) * count_frames(index, before.frames[..@frames.size])
     @word_count()
       == before.end_of_variables(newest) + growth + @operand_count(newest) + @frames.size
+  }
+}
+
+// Whether a variable has only gone if its frame is dropped, or the new code doesn't declare it.
+spec fn Machine.has_declared_variables(self, before: Machine, function: Function) -> Bool {
+  every at: Location {
+    if stays(at, @frames.size - 1) and before.is_kept_by(function, at) {
+      @variable_at(at) is not none
+    }
+  }
+}
+
+// Whether the variables that are still there have only lost zeros, their other words have the same
+// numbers and the same targets, and the new words are blank.
+spec fn Machine.has_kept_values(self, before: Machine) -> Bool {
+  (every at: Location { @has_kept(before, at) and @is_blank_if_new(before, at) })
+    and every holder: Location {
+      every target: Location { @has_kept_pointer(before, holder, target) }
+    }
+}
+
+// Whether each pointer that may still be read has its target, and each whose target is gone
+// dangles.
+spec fn Machine.has_safe_pointers(self, before: Machine) -> Bool {
+  every holder: Location {
+    @dangles_if_orphaned(before, holder) and every target: Location {
+      if before.points(holder, target) and @is_needed(holder) { @points(holder, target) }
+    }
+  }
+}
+
+// Whether each parameter that this frame may read is one that it had a value for.
+spec fn Machine.has_its_arguments(self, before: Machine, depth: Int) -> Bool {
+  every at: Location {
+    if at.frame == depth and @is_parameter_at(at) and @is_needed(at) {
+      before.variable_at(at) is not none and before.word_at(at) != Word.no_argument
+    }
   }
 }
 
@@ -85,13 +149,6 @@ spec fn Machine.is_needed(self, at: Location) -> Bool {
   frame = @frames.get(depth) else return false
   @routines.get(frame.routine) is some(routine)
     and is_read_later(routine.code, frame.next, variable)
-}
-
-spec fn Machine.is_parameter_of(self, function: Function, at: Location) -> Bool {
-  at.frame is some(depth)
-    and @frames.get(depth) is some(frame)
-    and @symbols.functions.get(function.name)?.index == frame.routine
-    and function.parameters.has(at.variable)
 }
 
 // Where a word of a variable is, if there is such a word.
