@@ -1,14 +1,17 @@
 // The simulated machine. It's paused whenever `run` isn't running.
 
+// Looking at a machine, and the steps of changing one.
 part inspect, swap, rewind, plan, judge, carry_out
-part arguments, later_reads, live_pointers, scope, shrink
-part rules/later_reads, rules/live_pointers, rules/refusal, rules/rewind, rules/scope, rules/swap
-part proofs/later_reads
-part proofs/live_pointers
-part proofs/locks
-part proofs/machine
-part proofs/rewind
-part proofs/swap
+
+// The rules that can put a frame in the way, and the search that three of them share.
+part arguments, live_pointers, scope, shrink, later_reads
+
+// The terms that the claims use, and their proofs.
+part rules/later_reads, rules/live_pointers, rules/plan, rules/refusal, rules/rewind, rules/scope
+part rules/swap
+part proofs/arguments, proofs/carry_out, proofs/judge, proofs/later_reads, proofs/live_pointers
+part proofs/locks, proofs/machine, proofs/plan, proofs/rewind, proofs/scope, proofs/shrink
+part proofs/swap, proofs/values
 
 import ./code { Function, Operator, Program, WordCount }
 import ./layout { Layout, Placed }

@@ -2,26 +2,6 @@
 
 part of machine
 
-proof fn Machine.keeps_values_and_pointers(self, before: Machine, plan: Plan) {
-  require @has_swapped(before, plan)
-  claim @has_kept_values(before) and @has_safe_pointers(before)
-
-  @keeps_variables(before, plan)
-  @clears_new_words(before, plan)
-  @leaves_orphans_dangling(before, plan)
-  @keeps_needed_targets(before, plan)
-}
-
-proof fn Machine.leaves_arguments(self, before: Machine, plan: Plan) {
-  require @has_swapped(before, plan)
-  claim every depth, frame in @frames {
-    if frame.routine == plan.index or plan.is_rewound(depth) { @has_its_arguments(before, depth) }
-  } by {
-    prove not before.is_in_the_way(plan, depth)
-    prove every at: Location { not before.lacks_argument(plan, depth, at.variable) }
-  }
-}
-
 proof fn Machine.rewinds_frame(self, before: Machine, plan: Plan, depth: Int, line: Int) {
   require @has_swapped(before, plan), before.is_plan_to_rewind(plan, depth, line)
   claim @has_rewound(before, depth, line)

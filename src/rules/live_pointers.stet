@@ -102,22 +102,6 @@ spec fn Machine.frame_reads(self, plan: Plan, depth: Int, address: Int) -> Bool 
   @reads_later(plan, frame.routine, place.next, variable.name)
 }
 
-spec fn Plan.drops(self, depth: Int) -> Bool { @rewind is some(rewind) and depth > rewind.depth }
-
-spec fn Plan.place_of(self, depth: Int, frame: Frame) -> Place? {
-  if @drops(depth) { return none }
-  if @rewind is some(rewind) and rewind.depth == depth {
-    return Place { next: rewind.next, restarts: true }
-  }
-
-  if frame.routine == @index { @places.get(frame.next) } else { Place { next: frame.next } }
-}
-
-spec fn Machine.future_of(self, plan: Plan, routine: Int) -> Routine? {
-  current = try @routines.get(routine)
-  if routine == plan.index { plan.routine } else { current }
-}
-
 spec fn Machine.target_of(self, holder: Int) -> Int? {
   cell = try @memory.get(holder)
   if cell.word is :pointer(target, key) and @memory.get(target)?.lock == key {
