@@ -32,6 +32,8 @@ fn Machine.blocked_frames(self, plan: Plan) -> List<BlockedFrame> {
   for depth in others..@frames.size {
     invariant @lists_blocked(plan, blocked, depth)
 
+    // A rewind can drop a million frames, and few are pointed into.
+    if depth >= plan.frame_count and not findings.lost_targets.has(depth) { continue }
     if @blocked_frame(plan, findings, depth) is some(frame) { blocked.push(frame) }
   }
 
@@ -64,7 +66,12 @@ fn Machine.is_plainly_clear(self, plan: Plan, findings: Findings) -> Bool {
     and not @some_frame_loses_a_value(plan, findings.tails)
 }
 
-fn Machine.blocked_frame(self, plan: Plan, findings: Findings, depth: Size) -> BlockedFrame? {
+inline fn Machine.blocked_frame(
+  self,
+  plan: Plan,
+  findings: Findings,
+  depth: Size,
+) -> BlockedFrame? {
   proved require @are_findings(plan, findings) and @is_changed(plan, depth)
   claim (result is not none) == @is_in_the_way(plan, depth)
   claim if result is some(blocked) {
@@ -79,7 +86,12 @@ fn Machine.blocked_frame(self, plan: Plan, findings: Findings, depth: Size) -> B
 }
 
 // Returns the reasons why a frame that's swapped, rewound or dropped is in the way, if it is.
-fn Machine.reasons_against(self, plan: Plan, findings: Findings, depth: Size) -> List<Reason> {
+inline fn Machine.reasons_against(
+  self,
+  plan: Plan,
+  findings: Findings,
+  depth: Size,
+) -> List<Reason> {
   proved require @are_findings(plan, findings) and @is_changed(plan, depth)
   claim @are_reasons(plan, depth, result)
 
