@@ -56,7 +56,7 @@ fn Machine.findings(self, plan: Plan) -> Findings {
 // Most changes are accepted, and needn't visit each frame to find that out.
 fn Machine.is_plainly_clear(self, plan: Plan, findings: Findings) -> Bool {
   proved require @are_findings(plan, findings)
-  claim if result { @is_clear(plan) }
+  claim if result { @is_clear(plan) } by { @nothing_found_is_clear(plan, findings) }
 
   plan.misfits.is_empty()
     and findings.out_of_room_from >= plan.frame_count
@@ -95,6 +95,8 @@ inline fn Machine.reasons_against(
   proved require @are_findings(plan, findings) and @is_changed(plan, depth)
   claim @are_reasons(plan, depth, result)
 
+  prove if findings.lost_targets.get(depth) is some(found) { found[0] is :loses_target(_, _, _) }
+
   // A frame that's dropped runs no more, so all that matters is what points into it.
   if depth >= plan.frame_count { return findings.lost_targets.get(depth) else [] }
 
@@ -105,6 +107,12 @@ inline fn Machine.reasons_against(
 
   shrunk = @lost_values(plan, depth, findings.tails)
   rescoped = @reads_of_frame(plan, depth, findings.rescoped_reads)
+  prove shrunk.is_empty() != @loses_a_value(plan, depth)
+  prove every name: Text { rescoped.has(name) == @misreads(plan, depth, name) }
+  prove (depth >= findings.out_of_room_from) == @lacks_room(plan, depth)
+  prove if plan.misfit_of(depth, frame) is some(own) {
+    own is :no_matching_statement | :past_the_change
+  }
 
   var reasons = List<Reason>()
   if not plan.rewinds(depth) and plan.misfits.get(frame.next) is some(misfit) {
@@ -115,7 +123,11 @@ inline fn Machine.reasons_against(
   reasons.append(shrunk.map(name => Reason.variable_shrinks(name)))
   reasons.append(missing.map(name => Reason.missing_argument(name)))
   reasons.append(rescoped.map(name => Reason.changes_scope(name)))
-  if shrunk.is_empty() and findings.lost_targets.get(depth) is some(lost) { reasons.extend(lost) }
+  if shrunk.is_empty() and findings.lost_targets.get(depth) is some(lost) {
+    reasons.extend(lost)
+    prove reasons.has(lost[0])
+  }
+
   reasons
 }
 

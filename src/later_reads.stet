@@ -50,6 +50,24 @@ fn Machine.add_reads(
   var cache = @read_cache(plan)
   for next in addresses {
     invariant @agrees_with(cache, plan)
+    invariant every at, _ in reads {
+      if at.routine == routine {
+        addresses.has(at.next) and not _rest.has(at.next)
+      } else {
+        (old reads).has(at)
+      }
+    }
+
+    invariant every at: Position {
+      at.routine == routine or reads.get(at) == (old reads).get(at)
+    }
+
+    invariant every done in addresses {
+      _rest.has(done) or every name: Text {
+        lists_read(reads, Position { routine, next: done }, name)
+          == (candidates.has(name) and @reads_later(plan, routine, done, name))
+      }
+    }
 
     from = Position { routine, next }
     names = @read_among(plan, from, candidates, edit cache)

@@ -35,6 +35,20 @@ proof fn Machine.others_are_clear(self, plan: Plan) {
   }
 }
 
+proof fn Machine.nothing_found_is_clear(self, plan: Plan, findings: Findings) {
+  require @are_findings(plan, findings), plan.misfits.is_empty()
+  require findings.out_of_room_from >= plan.frame_count, findings.lost_targets.is_empty()
+  require findings.unpassed_reads.is_empty(), findings.rescoped_reads.is_empty()
+  require every depth in plan.depths { not @loses_a_value(plan, depth) }
+  claim every depth, frame in @frames { not @is_in_the_way(plan, depth) } by {
+    prove plan.swaps(depth, frame) == plan.depths.has(depth)
+    prove not @lacks_an_argument(plan, depth)
+    prove not @misreads_a_name(plan, depth)
+    prove not @loses_a_target(plan, depth)
+    prove not @loses_a_value(plan, depth)
+  }
+}
+
 proof fn Machine.extension_is_clear(self, plan: Plan) {
   require @is_planned(plan), @has_matching_places(plan), plan.rewind is none
   require @symbols.functions.get(plan.routine.name)?.index == plan.index
