@@ -16,20 +16,14 @@ None.
 10. Every word that a shrink gives up is free for later calls.
 
 ## Other rules
-- For a frame to run new statements above its own, each jump to its own has to go to the first of them, even if one statement has two.
-- Two rules ask whether a statement leads to the one below, and they differ. For a frame to run new statements, it doesn't if it has a `ret` or a `jump` anywhere. For a statement to have a replacement, it only doesn't if it ends with one.
+- Two rules ask whether a statement led to the one below it, and they differ. For a frame to run new statements, it did unless it has a `ret` or a `jump` anywhere. For the one below to have a replacement, it did unless it ends with one.
 - Part of a statement never starts again, so a fault in `call f; push 0; divide` can't be fixed by changing the 0, unless a rewind makes the call again.
 - A frame's statement that has no twin may be rewritten into one that has, even in an edit that also moves something. Rule 6 is about the statement that a frame was in, and not its replacement.
-- A frame can miss a statement that moves from below it to above it.
-- A frame that stays gets `variable_shrinks` for each variable that would lose a word that isn't the number 0, even a pointer that dangles or a word that it won't read again. Renaming the variable drops the old value on purpose.
-- A dead pointer at a word that a shrink loses dangles for good, even if the array grows again. It's still `equal` to just the pointers that it was equal to.
-- In finding which pointers are live, a variable that shrinks is judged as if it kept all of its words. So a frame is listed if a live pointer in one of those words would lose a target in it. Whether a `store` overwrites the variable goes by its new size.
-- All of an array's pointers are live if the array may be loaded, though `load` only reads its first word.
-- Mending one refusal can reveal another. The pointers in a frame that has no place aren't live unless a live pointer leads to them, and a frame that gets `variable_shrinks` is given no `loses_target`.
-- An edit's size has no limit.
-- For a lost target, a refusal lists the frame that has the variable, with one reason for each live pointer.
-- Parameters are matched by name like any variable, but later calls still pass them by position.
 - A local hides a global of its name, so adding one changes each statement that uses the name.
-- For a name that changes scope, a `store` doesn't overwrite an array, which goes by the size of the variable that has the name in the new code. What other functions do to a global of that name isn't counted.
+- In judging what a frame may read, `load` counts as reading all of an array, and `store` doesn't overwrite one. Whether a name is an array goes by its size in the new code. What other functions do to a global that changes scope isn't counted.
+- In finding which pointers are live, a variable that shrinks is judged as if it kept all of its words. So a frame is listed if a live pointer in one of those words would lose a target in it.
+- A pointer that a shrink leaves dangling is still `equal` to just the pointers that it was equal to.
+- A frame gets one `loses_target` for each live pointer that would lose a target in it.
+- Mending one refusal can reveal another. The pointers in a frame that has no place aren't live unless a live pointer leads to them, and a frame that gets `variable_shrinks` is given no `loses_target`.
 - `max_words` counts the variables, the operands and one word for each frame. It's tested at each call, and by a swap that makes frames larger, which still counts the operands of a statement that starts again without a rewind.
 - `divide` rounds toward zero, and `main` has to return a number.

@@ -1,6 +1,6 @@
-// The rules in NOTES.md whose results might surprise a user.
+// The rules in README.md and NOTES.md whose results might surprise a user.
 
-import ./helpers { run_on, start, try_swap }
+import ./helpers { run_on, start, try_swap, try_swap_and_rewind }
 
 // Runs to the first stop, and swaps. Returns the later stops, or else the refusal's last reason.
 fn after_swap(program: Str, function: Str, max_words: Size = 1000) -> Text {
@@ -54,4 +54,13 @@ test "giving one frame a place can show that another is in the way" {
     == "can't swap f:\n  frame 2, line 5: no new statement matches the one that it's in"
   expect try_swap(edit machine, edited)
     == "can't swap f:\n  frame 1, line 7: x is removed, but p in frame 2 still points at it"
+}
+
+test "correcting the order of parameters only reaches a call that's made afresh" {
+  body = "load a; load b; subtract; ret"
+  var machine = start("fn sub(b, a) / {body} / fn main() / push 10; push 3; call sub; ret")
+  expect machine.run(3) == :out_of_steps
+  (depth, line, answer) = each((1, 2, -7), (0, 4, 7))
+  expect try_swap_and_rewind(edit machine, "fn sub(a, b) / {body}", depth, line) == "accepted"
+  expect machine.run() == :finished(answer)
 }
